@@ -1,0 +1,66 @@
+// The shape of a day ashore. A Plan is only a proposal until rules.stet has approved it.
+import ./clock { IslandTime, PortCall }
+import ./island { Place, travel_minutes }
+import ./party { Party, Person }
+import ./tours { Tour, check_in_minutes }
+
+pub const lunch_minutes = 60
+
+// All that a day is planned from. `skipped` has the tours that the party has turned down.
+pub data Trip { party: Party, call: PortCall, skipped: List<Tour> = [] }
+
+// A time and place at which the whole party is together.
+pub data Meeting { place: Place, time: IslandTime }
+
+pub data Booking { tour: Tour, starts: IslandTime }
+
+// A group that has no booking goes straight to the next meeting.
+pub data Group { members: List<Person>, booking: Booking? }
+
+// The part of the day between two meetings, during which nobody changes group.
+pub data Leg { from: Meeting, groups: List<Group>, to: Meeting }
+
+// The party has lunch together between one leg and the next, so a day with no lunch has one leg.
+pub data Plan { legs: List<Leg> }
+
+pub fn Booking.ends(self) -> IslandTime { @starts.plus(@tour.minutes) }
+
+// The latest that a group can set out from `place` and still check in.
+pub fn Booking.leave_by(self, place: Place) -> IslandTime {
+  @starts.plus(-check_in_minutes - travel_minutes(place, @tour.place))
+}
+
+pub fn Booking.reaches(self, place: Place) -> IslandTime {
+  @ends().plus(travel_minutes(@tour.place, place))
+}
+
+pub fn Booking.fits_between(self, from: Meeting, to: Meeting) -> Bool {
+  from.time.minutes <= @leave_by(from.place).minutes
+    and @reaches(to.place).minutes <= to.time.minutes
+}
+
+// When the group gets to the meeting at the end of this leg.
+pub fn Leg.arrival(self, group: Group) -> IslandTime {
+  booking = group.booking else return @from.time.plus(travel_minutes(@from.place, @to.place))
+  booking.reaches(@to.place)
+}
+
+pub fn Plan.groups(self) -> List<Group> { @legs.flat_map(leg => leg.groups) }
+
+pub fn Plan.is_together(self) -> Bool { @legs.all(leg => leg.groups.size == 1) }
+
+pub fn Plan.tours_of(self, person: Person) -> List<Tour> {
+  @groups().filter(group => group.members.has(person)).filter_map(group => group.booking?.tour)
+}
+
+pub fn Plan.tour_granting_wish(self, person: Person) -> Tour? {
+  @tours_of(person).first_where(tour => tour.grants_wish_of(person))
+}
+
+pub fn Plan.wishes_granted(self, party: [Person]) -> Int {
+  party.count(person => @tour_granting_wish(person) is not none)
+}
+
+pub fn Group.dollars(self) -> Int { (@booking?.tour.dollars else 0) * @members.size }
+
+pub fn Plan.dollars(self) -> Int { @groups().sum(group => group.dollars()) }

@@ -1,0 +1,80 @@
+// What a party can count on in any Day. These are worded from the plain facts, and not with the
+// helpers that rules.stet uses, so a slip in one of those can't make both sides agree.
+import ./island { travel_minutes }
+import ./party { Level, Person }
+import ./plan { Group, Leg }
+import ./rules { Day }
+import ./tours { limits }
+
+pub proof fn everyone_is_in_exactly_one_group(day: Day, leg: Leg, person: Person) {
+  require day.plan.legs.has(leg) and day.trip.party.has(person)
+  claim leg.groups.count(group => group.members.has(person)) == 1
+}
+
+// No tour runs into lunch from either side, so nobody is wanted by two groups at once.
+pub proof fn groups_never_overlap(day: Day, leg: Leg, group: Group) {
+  require day.plan.legs.has(leg) and leg.groups.has(group)
+
+  spec legs = day.plan.legs
+  claim every i in 1..legs.size {
+    legs[i - 1].to.place == legs[i].from.place
+      and legs[i - 1].to.time.minutes + 60 == legs[i].from.time.minutes
+  }
+
+  claim if group.booking is some(booking) {
+    leg.from.time.minutes + travel_minutes(leg.from.place, booking.tour.place) + 10
+        <= booking.starts.minutes
+      and booking.starts.minutes
+          + booking.tour.minutes
+          + travel_minutes(booking.tour.place, leg.to.place)
+        <= leg.to.time.minutes
+  }
+}
+
+pub proof fn every_child_is_with_an_approved_adult(
+  day: Day,
+  leg: Leg,
+  group: Group,
+  child: Person,
+) {
+  require day.plan.legs.has(leg) and leg.groups.has(group)
+  require group.members.has(child) and child.age < 18
+  claim any adult in group.members {
+    adult.age >= 18 and child.approved_adults.has(adult.name) and day.trip.party.has(adult)
+  }
+}
+
+spec fn said_enough(answer: Level?, needed: Level) -> Bool {
+  needed == :low or answer == Level.strong or answer == needed
+}
+
+pub proof fn nobody_fails_a_limit(day: Day, leg: Leg, group: Group, person: Person) {
+  require day.plan.legs.has(leg) and leg.groups.has(group) and group.members.has(person)
+  claim if group.booking is some(booking) {
+    limit = limits(booking.tour)
+    person.age >= limit.min_age
+      and (if limit.max_age is some(oldest) { person.age <= oldest })
+      and said_enough(person.swimming, limit.swimming)
+      and said_enough(person.walking, limit.walking)
+  }
+}
+
+spec fn island_minutes_at_pier(leg: Leg, group: Group) -> Int {
+  booking = group.booking else return leg.from.time.minutes + travel_minutes(leg.from.place, :pier)
+  booking.starts.minutes + booking.tour.minutes + travel_minutes(booking.tour.place, :pier)
+}
+
+pub proof fn nobody_misses_the_ship(day: Day) {
+  spec call = day.trip.call
+  claim day.plan.legs.last() is some(leg) and every group in leg.groups {
+    island_minutes_at_pier(leg, group) - call.hours_ahead * 60 + call.margin
+      <= call.aboard.ship_minutes
+  }
+}
+
+pub proof fn nobody_is_separated_unwillingly(day: Day, leg: Leg, group: Group, person: Person) {
+  require day.plan.legs.has(leg) and leg.groups.has(group)
+  require group.members.has(person) and person.will_separate != true
+  claim every other in day.trip.party { other.will_separate == true or group.members.has(other) }
+  claim day.trip.party.size == 1 or any other in group.members { other != person }
+}

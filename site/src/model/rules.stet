@@ -1,0 +1,71 @@
+// The rules that every recommended day keeps. The page only draws a Day, and `approve` is the only
+// way to make one, so a mistake in the planner can't reach the party.
+import ./clock { PortCall }
+import ./party { Person }
+import ./plan { Group, Leg, Plan, Trip, lunch_minutes }
+
+pub type Day { pub readonly trip: Trip, pub readonly plan: Plan }
+  claim keeps_rules(@trip, @plan)
+
+pub fn approve(trip: Trip, plan: Plan) -> Day? {
+  claim (result is not none) == keeps_rules(trip, plan)
+  claim if result is some(day) { day.trip == trip and day.plan == plan }
+
+  if not keeps_rules(trip, plan) { return none }
+  Day { trip, plan }
+}
+
+pub fn keeps_rules(trip: Trip, plan: Plan) -> Bool {
+  keeps_ship_hours(trip.call, plan)
+    and meets_for_lunch(plan)
+    and plan.legs.all(leg => is_sound_leg(trip.party, leg))
+}
+
+fn keeps_ship_hours(call: PortCall, plan: Plan) -> Bool {
+  start = plan.legs.first()?.from else return false
+  end = plan.legs.last()?.to else return false
+  start.place == :pier
+    and call.on_ship(start.time).ship_minutes >= call.ashore.ship_minutes
+    and end.place == :pier
+    and call.on_ship(end.time).ship_minutes <= call.back_by().ship_minutes
+}
+
+fn meets_for_lunch(plan: Plan) -> Bool {
+  match plan.legs {
+    [_] => true
+    [before, after] =>
+      before.to.place == after.from.place and before.to.time.plus(lunch_minutes) == after.from.time
+    else => false
+  }
+}
+
+fn is_sound_leg(party: [Person], leg: Leg) -> Bool {
+  party.all(person => leg.groups.count(group => group.members.has(person)) == 1)
+    and leg.groups.all(group => {
+      may_go_together(party, group.members) and meets_limits(group) and is_on_time(leg, group)
+    })
+}
+
+// Whether these people can be a group, whatever it does.
+pub fn may_go_together(party: [Person], members: [Person]) -> Bool {
+  not members.is_empty()
+    and members.all(member => party.has(member) and member.is_safe_with(members))
+    and respects_stayers(party, members)
+}
+
+// Those who won't separate are all in one group, and aren't left alone by the others' leaving.
+fn respects_stayers(party: [Person], members: [Person]) -> Bool {
+  if not members.any(member => member.stays_with_party()) { return true }
+  party.all(person => not person.stays_with_party() or members.has(person))
+    and (party.size == 1 or members.any(member => member != members[0]))
+}
+
+fn meets_limits(group: Group) -> Bool {
+  booking = group.booking else return true
+  group.members.all(member => booking.tour.takes(member))
+}
+
+fn is_on_time(leg: Leg, group: Group) -> Bool {
+  booking = group.booking else return leg.arrival(group).minutes <= leg.to.time.minutes
+  booking.fits_between(leg.from, leg.to)
+}

@@ -1,0 +1,91 @@
+import ./party { Level }
+import ./plan { Booking, Meeting }
+import ./samples { island, port_call }
+
+const gran = Person { name: "Gran", age: 74, will_separate: true }
+const dad = Person { name: "Dad", age: 45, swimming: :strong, will_separate: true }
+
+const leo = Person {
+  name: "Leo",
+  age: 17,
+  approved_adults: ["Dad"],
+  swimming: :strong,
+  will_separate: true,
+}
+
+// The morning is split between the reef and the beach. Everyone is at the pier at 1:40 pm.
+fn split_day(at_reef: List<Person>, at_beach: List<Person>, party: List<Person>) -> Plan {
+  morning = Leg {
+    from: Meeting { place: :pier, time: island(9) },
+    groups: [
+      Group { members: at_reef, booking: Booking { tour: :reef, starts: island(9, 45) } },
+      Group { members: at_beach, booking: Booking { tour: :beach, starts: island(10) } },
+    ],
+    to: Meeting { place: :wharf, time: island(12, 30) },
+  }
+
+  afternoon = Leg {
+    from: Meeting { place: :wharf, time: island(13, 30) },
+    groups: [Group { members: party, booking: none }],
+    to: Meeting { place: :pier, time: island(13, 40) },
+  }
+
+  Plan { legs: [morning, afternoon] }
+}
+
+const usual_trip = Trip { party: [gran, dad, leo], call: port_call("08:00", "17:00") }
+const usual_plan = split_day([dad, leo], [gran], usual_trip.party)
+
+fn allows(at_reef: List<Person>, at_beach: List<Person>) -> Bool {
+  party = at_reef + at_beach
+  keeps_rules(Trip { ..usual_trip, party }, split_day(at_reef, at_beach, party))
+}
+
+test "a sound plan is approved, and priced by the head" {
+  expect approve(usual_trip, usual_plan)?.plan == usual_plan
+  expect usual_plan.dollars() == 2 * 79 + 20
+}
+
+test "nobody is left out, or in two groups" {
+  expect not keeps_rules(usual_trip, split_day([dad], [gran], usual_trip.party))
+  expect not keeps_rules(usual_trip, split_day([dad, leo], [gran, dad], usual_trip.party))
+}
+
+test "a child needs someone who is both approved and grown up" {
+  expect not allows([dad], [gran, leo])
+  expect allows([dad], [gran, Person { ..leo, age: 18 }])
+  mia = Person { name: "Mia", age: 12, approved_adults: ["Leo"], will_separate: true }
+  expect not allows([dad], [gran, Person { ..leo, approved_adults: ["Gran"] }, mia])
+}
+
+test "a limit has to be known to be met" {
+  expect not allows([Person { ..dad, swimming: each(none, some(Level.fair)) }, leo], [gran])
+}
+
+test "those who won't separate are kept together, and never left alone" {
+  (staying_gran, staying_dad) =
+    (Person { ..gran, will_separate: false }, Person { ..dad, will_separate: none })
+  aunt = Person { name: "Aunt", age: 50, will_separate: true }
+  expect not allows([dad, leo], [staying_gran])
+  expect allows([dad, leo], [staying_gran, aunt])
+  expect not allows([staying_dad, leo], [staying_gran, aunt])
+}
+
+fn fits(call: PortCall) -> Bool { keeps_rules(Trip { ..usual_trip, call }, usual_plan) }
+
+test "the margin is measured to the minute, by the ship's clock" {
+  expect fits(port_call("08:00", "14:40")) and not fits(port_call("08:00", "14:39"))
+  expect fits(port_call("08:00", "15:40", hours_ahead: -1))
+  expect not fits(port_call("08:00", "15:39", hours_ahead: -1))
+  expect fits(port_call("08:00", "13:10", hours_ahead: 1, margin: 30))
+}
+
+test "the day can't start before the gangway opens" {
+  expect not fits(port_call("08:01", "17:00", hours_ahead: 1))
+}
+
+test "a group has to reach its tour, and then lunch, in time" {
+  var plan = usual_plan
+  plan.legs[0].groups[1].booking = Booking { tour: :beach, starts: island(each(9, 11)) }
+  expect not keeps_rules(usual_trip, plan)
+}
