@@ -1,6 +1,6 @@
 import ./party { Level }
 import ./plan { Booking, Meeting }
-import ./samples { island, port_call }
+import ./samples { island_time, port_call }
 
 const gran = Person { name: "Gran", age: 74, will_separate: true }
 const dad = Person { name: "Dad", age: 45, swimming: :strong, will_separate: true }
@@ -16,18 +16,18 @@ const leo = Person {
 // The morning is split between the reef and the beach. Everyone is at the pier at 1:40 pm.
 fn split_day(at_reef: List<Person>, at_beach: List<Person>, party: List<Person>) -> Plan {
   morning = Leg {
-    from: Meeting { place: :pier, time: island(9) },
+    from: Meeting { place: :pier, time: island_time(9) },
     groups: [
-      Group { members: at_reef, booking: Booking { tour: :reef, starts: island(9, 45) } },
-      Group { members: at_beach, booking: Booking { tour: :beach, starts: island(10) } },
+      Group { members: at_reef, booking: Booking { tour: :reef, starts: island_time(9, 45) } },
+      Group { members: at_beach, booking: Booking { tour: :beach, starts: island_time(10) } },
     ],
-    to: Meeting { place: :wharf, time: island(12, 30) },
+    to: Meeting { place: :wharf, time: island_time(12, 30) },
   }
 
   afternoon = Leg {
-    from: Meeting { place: :wharf, time: island(13, 30) },
+    from: Meeting { place: :wharf, time: island_time(13, 30) },
     groups: [Group { members: party, booking: none }],
-    to: Meeting { place: :pier, time: island(13, 40) },
+    to: Meeting { place: :pier, time: island_time(13, 40) },
   }
 
   Plan { legs: [morning, afternoon] }
@@ -86,6 +86,6 @@ test "the day can't start before the gangway opens" {
 
 test "a group has to reach its tour, and then lunch, in time" {
   var plan = usual_plan
-  plan.legs[0].groups[1].booking = Booking { tour: :beach, starts: island(each(9, 11)) }
+  plan.legs[0].groups[1].booking = Booking { tour: :beach, starts: island_time(each(9, 11)) }
   expect not keeps_rules(usual_trip, plan)
 }

@@ -1,7 +1,7 @@
 // Values that several files' tests start from.
 import ./clock { HoursAhead, IslandTime, Margin, PortCall, ShipTime }
 
-pub fn island(hour: Int, minute: Int = 0) -> IslandTime {
+pub fn island_time(hour: Int, minute: Int = 0) -> IslandTime {
   IslandTime { minutes: hour * 60 + minute }
 }
 

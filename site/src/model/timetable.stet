@@ -1,0 +1,63 @@
+// When things can happen: the ways to cut the day at lunch, and the departures that fit each part.
+import ./clock { IslandTime, PortCall }
+import ./island { lunch_places, travel_minutes }
+import ./plan { Booking, Meeting, Plan, lunch_minutes }
+import ./tours { Tour, departures }
+
+// Tables can be had every half hour from 11:30 am to 1:30 pm, island time.
+const lunch_times = List.filled_by(5, sitting => IslandTime { minutes: 690 + sitting * 30 })
+
+// The time that a leg has to fit in.
+pub data Span { from: Meeting, to: Meeting }
+
+fn whole_day(call: PortCall) -> Span {
+  Span {
+    from: Meeting { place: :pier, time: call.on_island(call.ashore) },
+    to: Meeting { place: :pier, time: call.on_island(call.back_by()) },
+  }
+}
+
+// Each outline has a span for each leg. The first is the whole day, and the others stop for lunch.
+pub fn outlines(call: PortCall) -> List<List<Span>> {
+  day = whole_day(call)
+  var found: List<List<Span>> = [[day]]
+  for place in lunch_places {
+    for time in lunch_times {
+      morning = Span { from: day.from, to: Meeting { place, time } }
+      afternoon = Span { from: Meeting { place, time: time.plus(lunch_minutes) }, to: day.to }
+      if morning.can_be_crossed() and afternoon.can_be_crossed() {
+        found.push([morning, afternoon])
+      }
+    }
+  }
+
+  found
+}
+
+fn Span.can_be_crossed(self) -> Bool {
+  @from.time.minutes + travel_minutes(@from.place, @to.place) <= @to.time.minutes
+}
+
+// Of the departures that fit, this takes the one that leaves the least waiting: the last before
+// lunch, and otherwise the first.
+pub fn Span.book(self, tour: Tour) -> Booking? {
+  bookings = departures(tour).map(starts => Booking { tour, starts })
+  fitting = bookings.filter(booking => booking.fits_between(@from, @to))
+  if @to.place == :pier { fitting.first() } else { fitting.last() }
+}
+
+pub fn fits_the_day(call: PortCall, tour: Tour) -> Bool { whole_day(call).book(tour) is not none }
+
+// Moves the two meetings at the pier to when the first group must leave and the last gets back.
+pub fn trim(edit plan: Plan) {
+  if edit plan.legs.first() is some(leg) {
+    straight_there = leg.to.time.plus(-travel_minutes(:pier, leg.to.place))
+    leaving = leg.groups.map(group => group.booking?.leave_by(:pier) else straight_there)
+    leg.from.time = leaving.min_by(time => time.minutes) else leg.from.time
+  }
+
+  if edit plan.legs.last() is some(leg) {
+    arrivals = leg.groups.map(group => leg.arrival(group))
+    leg.to.time = arrivals.max_by(time => time.minutes) else leg.to.time
+  }
+}
