@@ -1,0 +1,27 @@
+const mum = Person { name: "Mum", age: 40, wish: :thrills, will_separate: true }
+const dad = Person { name: "Dad", age: 41, wish: :thrills, will_separate: true }
+const baby = Person { name: "Baby", age: 1, approved_adults: ["Mum", "Dad"], will_separate: true }
+
+fn described(party: [Person], tours: [Tour], max_groups: Int) -> List<Text> {
+  lineups(party, tours, max_groups).map(lineup => {
+    lineup.seatings
+      .map(seating => {
+        names = members(party, seating.people).map(person => person.name)
+        "{seating.tour?.name else "nothing"}: {names.join(" ")}"
+      })
+      .join(", ")
+  })
+}
+
+test "either parent can ride the zip line while the other minds the baby" {
+  expect described([mum, dad, baby], [:zip_line, :beach], 2) == [
+    "nothing: Mum Dad Baby",
+    "beach: Mum Dad Baby",
+    "zip_line: Dad, beach: Mum Baby",
+    "zip_line: Mum, beach: Dad Baby",
+  ]
+}
+
+test "a tour with limits isn't lined up unless someone wishes for it" {
+  expect described([mum, dad], [:reef, :zip_line], 3) == ["nothing: Mum Dad", "zip_line: Mum Dad"]
+}
