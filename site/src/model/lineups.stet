@@ -8,7 +8,7 @@ pub type People = u16
 
 // Costs choose between lineups that grant as many wishes. One point is about as unwelcome as a
 // minute in a taxi.
-const cost_of_a_group = 10_000
+const cost_of_an_extra_group = 10_000
 const cost_of_going_alone = 1_000
 const cost_of_no_tour = 400
 const cost_of_an_unwanted_effort = 40
@@ -45,12 +45,11 @@ pub fn lineups(party: [Person], tours: [Tour], max_groups: Int) -> List<Lineup> 
   everyone = people_where(party, _ => true)
   group_costs = List.filled_by(Int(everyone) + 1, people => group_cost(party, People(people)))
   no_tour = Seating { tour: none, people: everyone }
-  var found: List<Lineup> = [
-    Lineup { seatings: [no_tour], granted: 0, cost: cost_of_a_group + cost_of_no_tour },
-  ]
+  var found: List<Lineup> = [Lineup { seatings: [no_tour], granted: 0, cost: cost_of_no_tour }]
   for offers in selections(useful_offers(party, tours), max_groups) {
     var search = Search { offers, group_costs, chosen: List.filled(offers.size, People(0)) }
-    search.seat(0, everyone, 0, -worth_of_a_star * offers.sum(offer => offer.tour.stars))
+    appeal = worth_of_a_star * offers.sum(offer => offer.tour.stars)
+    search.seat(0, everyone, 0, cost_of_an_extra_group * (offers.size - 1) - appeal)
     found.extend(unbeaten(search.cheapest.values()))
   }
 
@@ -106,7 +105,7 @@ fn Search.seat(edit self, at: Int, waiting: People, granted: People, cost: Int) 
   while group != 0 and (not is_last or group == waiting) {
     if @group_costs[group] is some(company) {
       unwanted = if offer.is_demanding { (group & ~offer.wishing).count_ones() } else { 0 }
-      total = cost + cost_of_a_group + company + unwanted * cost_of_an_unwanted_effort
+      total = cost + company + unwanted * cost_of_an_unwanted_effort
       @chosen[at] = group
       @seat(at + 1, waiting & ~group, granted | (group & offer.wishing), total)
     }

@@ -1,5 +1,8 @@
 // Values that several files' tests start from.
+import random
 import ./clock { HoursAhead, IslandTime, Margin, PortCall, ShipTime }
+import ./party { Level, Person, Wish }
+import ./plan { Plan, Trip }
 
 pub fn island_time(hour: Int, minute: Int = 0) -> IslandTime {
   IslandTime { minutes: hour * 60 + minute }
@@ -17,4 +20,45 @@ pub fn port_call(
     hours_ahead,
     margin,
   }
+}
+
+// One line for each leg, such as "reef 9:45 am Ana Leo / beach 10:00 am Gran".
+pub fn summary(day: Plan) -> List<Text> {
+  day.legs.map(leg => {
+    lines = leg.groups.map(group => {
+      names = group.members.map(member => member.name).join(" ")
+      booking = group.booking else return "nothing {names}"
+      "{booking.tour.name} {booking.starts.text()} {names}"
+    })
+
+    lines.join(" / ")
+  })
+}
+
+fn pick<T: Copy>(edit rng: random.Rng, choices: [T]) -> T { choices[rng.below(choices.size)] }
+
+// A party of this size who have answered everything. The ages lie on each side of the tours'
+// limits, and every child has at least one approved adult.
+pub fn random_trip(seed: u32, size: Int) -> Trip {
+  var rng = random.new(seed)
+  var people = List.filled_by(size, i => Person {
+    name: "P{i}",
+    age: if i == 0 { 40 } else { pick(edit rng, [3, 5, 7, 9, 10, 17, 18, 40, 70, 71]) },
+    wish: pick(edit rng, Wish.all),
+    swimming: pick(edit rng, Level.all),
+    walking: pick(edit rng, Level.all),
+    will_separate: rng.below(4) > 0,
+  })
+
+  adults = people.filter(person => person.age >= 18).map(adult => adult.name)
+  for edit person in people {
+    if person.age < 18 {
+      person.approved_adults = [pick(edit rng, adults), pick(edit rng, adults)]
+    }
+  }
+
+  ashore = pick(edit rng, ["00:00", "07:00", "08:00", "08:00", "09:10", "11:00", "12:30"])
+  aboard = pick(edit rng, ["13:00", "14:30", "16:30", "17:00", "18:00", "23:59"])
+  call = port_call(ashore, aboard, pick(edit rng, [-3, -1, 0, 1, 2]), pick(edit rng, [15, 60, 120]))
+  Trip { party: people, call }
 }

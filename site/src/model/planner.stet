@@ -1,0 +1,106 @@
+// Finds the plan that grants the most wishes, and among those the most comfortable. It's hopeful
+// about anything that hasn't been asked, so its plan may still depend on an answer.
+import ./island { travel_minutes }
+import ./lineups { Lineup }
+import ./plan { Group, Leg, Plan, Trip }
+import ./timetable { Span }
+import ./tours { Tour }
+
+// These are in the same points as a lineup's cost.
+const cost_of_no_lunch = 3_000
+const cost_of_more_of_the_same = 700
+
+pub const max_groups = 3
+
+// Old Town needs no booking and can't be skipped, so there's always somewhere for the rest to go.
+pub fn can_skip(tour: Tour) -> Bool { tour != :stroll }
+
+pub fn open_tours(trip: Trip) -> List<Tour> {
+  Tour.all.filter(tour => {
+    timetable.fits_the_day(trip.call, tour) and not (can_skip(tour) and trip.skipped.has(tour))
+  })
+}
+
+// A lineup for each span of an outline.
+data Candidate { outline: List<Span>, lineups: List<Lineup>, wishes: Int, cost: Int }
+
+// This is none if there's no time for any tour or for lunch.
+pub fn best_plan(trip: Trip, most_groups: Int) -> Plan? {
+  all = lineups.lineups(trip.party, open_tours(trip), most_groups)
+  candidates = timetable.outlines(trip.call).filter_map(outline => match outline {
+    [morning, afternoon] => best_around_lunch(morning, afternoon, all)
+    else => best_without_lunch(outline[0], all)
+  })
+
+  to_plan(trip, try candidates.min_by(candidate => (-candidate.wishes, candidate.cost)))
+}
+
+fn best_without_lunch(day: Span, all: [Lineup]) -> Candidate? {
+  touring = fitting(day, all).filter(lineup => lineup.seatings[0].tour is not none)
+  best = try touring.min_by(lineup => (-lineup.granted.count_ones(), lineup.cost))
+  wishes = best.granted.count_ones()
+  Candidate { outline: [day], lineups: [best], wishes, cost: best.cost + cost_of_no_lunch }
+}
+
+fn best_around_lunch(morning: Span, afternoon: Span, all: [Lineup]) -> Candidate? {
+  afternoons = fitting(afternoon, all)
+  var best: Candidate? = none
+  for first in fitting(morning, all) {
+    for second in afternoons {
+      wishes = (first.granted | second.granted).count_ones()
+      if wishes < (best?.wishes else 0) { continue }
+      cost = first.cost + second.cost + repeats(first, second) * cost_of_more_of_the_same
+      if best is some(known) and wishes == known.wishes and cost >= known.cost { continue }
+      best = Candidate { outline: [morning, afternoon], lineups: [first, second], wishes, cost }
+    }
+  }
+
+  best
+}
+
+// How many kinds of tour come both before and after lunch.
+fn repeats(first: Lineup, second: Lineup) -> Int {
+  first.seatings.count(earlier => {
+    earlier.tour is some(tour) and second.seatings.any(later => later.tour?.wish == tour.wish)
+  })
+}
+
+// The lineups whose tours all fit this span, with the time that each wastes added to its cost.
+fn fitting(span: Span, all: [Lineup]) -> List<Lineup> {
+  wasted = Tour.all.map(tour => wasted_minutes(span, tour))
+  all.filter_map(lineup => {
+    var cost = lineup.cost
+    for seating in lineup.seatings {
+      cost += match seating.tour {
+        some(tour) => try wasted[Int(tour)]
+        none => travel_minutes(span.from.place, span.to.place)
+      }
+    }
+
+    some(Lineup { ..lineup, cost })
+  })
+}
+
+// The time spent traveling or waiting, or none if the tour doesn't fit. Time aboard isn't counted.
+fn wasted_minutes(span: Span, tour: Tour) -> Int? {
+  booking = try span.book(tour)
+  from = if span.from.place == :pier { booking.leave_by(:pier) } else { span.from.time }
+  to = if span.to.place == :pier { booking.reaches(:pier) } else { span.to.time }
+  to.minutes - from.minutes - tour.minutes
+}
+
+fn to_plan(trip: Trip, candidate: Candidate) -> Plan {
+  var legs = List<Leg>()
+  for i, span in candidate.outline {
+    groups = candidate.lineups[i].seatings.map(seating => Group {
+      members: lineups.members(trip.party, seating.people),
+      booking: if seating.tour is some(tour) { span.book(tour) } else { none },
+    })
+
+    legs.push(Leg { from: span.from, groups, to: span.to })
+  }
+
+  var planned = Plan { legs }
+  timetable.trim(edit planned)
+  planned
+}
