@@ -2,11 +2,14 @@
 import json { Json }
 import ./clock { PortCall }
 import ./party { Age, Level, Party, Person, Skill, Wish }
+import ./plan { Trip }
 import ./tours { Tour }
 
 pub data Notes { party: Party = [], call: PortCall? = none, skipped: List<Tour> = [] }
 
 Notes is Json
+
+pub fn Notes.trip(self) -> Trip? { Trip { party: @party, call: try @call, skipped: @skipped } }
 
 // A person as they're first introduced.
 pub data Guest { name: Text, age: Age }

@@ -7,6 +7,8 @@ import ./plan { Group, Leg, Plan, Trip, lunch_minutes }
 pub type Day { pub readonly trip: Trip, pub readonly plan: Plan }
   claim keeps_rules(@trip, @plan)
 
+pub fn Day.wishes_granted(self) -> Int { @plan.wishes_granted(@trip.party) }
+
 pub fn approve(trip: Trip, plan: Plan) -> Day? {
   claim (result is not none) == keeps_rules(trip, plan)
   claim if result is some(day) { day.trip == trip and day.plan == plan }

@@ -1,0 +1,112 @@
+import ./notes { Fact }
+import ./samples { port_call, random_trip, summary }
+
+// Plays a party who know all their own answers, but give only those that they're asked for.
+// Returns the questions in order, and the advice.
+fn play(truth: Trip) -> (List<Text>, Advice?) {
+  var told = Notes {}, asked = List<Text>()
+  for _ in 0..40 {
+    match next_step(told) {
+      :ask_party => told.record(:guests(truth.party.map(person => notes.Guest {
+        name: person.name,
+        age: person.age,
+      })))
+      :ask_hours => told.record(:hours(truth.call))
+      :ask_approved_adults =>
+        tell(edit told, truth.party, it => :approved_adults(it.approved_adults))
+      :ask_wishes(trip) => {
+        people = named(truth, wishers(trip))
+        asked.push("wishes {names(people)}")
+        tell(edit told, people, it => :wish(it.wish else :anything))
+      }
+      :ask_skill(check) => {
+        people = named(truth, check.people)
+        asked.push("{check.skill.name} for {check.tour.name} {names(people)}")
+        tell(edit told, people, it => :level(check.skill, it.level(check.skill) else :strong))
+      }
+      :ask_who_would_separate(_, _) => {
+        asked.push("separate")
+        tell(edit told, truth.party, it => :will_separate(it.will_separate else true))
+      }
+      :recommend(advice) => return (asked, advice)
+      :no_time => return (asked, none)
+    }
+  }
+
+  panic("the interview didn't end")
+}
+
+fn tell(edit told: Notes, people: [Person], fact: fn(Person) -> Fact) {
+  told.record(:facts(Map.of(people, person => (person.name, fact(person)))))
+}
+
+fn named(truth: Trip, people: [Person]) -> List<Person> {
+  truth.party.filter(person => people.any(other => other.name == person.name))
+}
+
+fn names(people: [Person]) -> Text { people.map(person => person.name).join(" ") }
+
+fn full_day(people: Party) -> Trip { Trip { party: people, call: port_call("08:00", "18:00") } }
+
+const ana = Person { name: "Ana", age: 40, wish: :snorkeling }
+const ben = Person { name: "Ben", age: 41, wish: :beach }
+const tot = Person { name: "Tot", age: 2, approved_adults: ["Ben"] }
+
+test "beach lovers are asked nothing about swimming, walking or separating" {
+  (asked, advice) = play(full_day([ben, tot]))
+  expect asked == ["wishes Ben"]
+  expect advice is some(Advice { split: none, .. })
+}
+
+test "a weak swimmer moves everyone to the gentler snorkel, with no talk of splitting" {
+  (asked, some(advice)) =
+    play(full_day([ana, Person { ..ben, swimming: :fair }])) else panic("no day")
+  expect asked == ["wishes Ana Ben", "swimming for reef Ana Ben"]
+  expect advice.together.plan.groups().any(group => group.booking?.tour == Tour.cove)
+  expect advice.split is none
+}
+
+test "with a toddler along, only the one who goes off to snorkel is asked about swimming" {
+  (asked, advice) = play(full_day([ana, ben, tot]))
+  expect asked == ["wishes Ana Ben", "separate", "swimming for reef Ana"]
+  expect advice?.together.wishes_granted() == 1 and advice?.split?.wishes_granted() == 2
+}
+
+test "if nobody will separate, the party stays together and the swimming never comes up" {
+  (asked, advice) = play(full_day([ana, ben, tot].map(it => Person { ..it, will_separate: false })))
+  expect asked == ["wishes Ana Ben", "separate"]
+  expect advice is some(Advice { split: none, .. })
+}
+
+test "nobody is asked to separate when the snorkeler is the child's only approved adult" {
+  (asked, _) = play(full_day([ana, ben, Person { ..tot, approved_adults: ["Ana"] }]))
+  expect asked == ["wishes Ana Ben"]
+}
+
+test "wishes aren't asked for when no tour could grant one" {
+  (asked, some(advice)) =
+    play(Trip { party: [ana, ben], call: port_call("07:00", "10:00") }) else panic("no day")
+  expect asked.is_empty() and summary(advice.together.plan) == ["stroll 7:30 am Ana Ben"]
+}
+
+test "a child is offered only the wishes that their age allows" {
+  offered = wishes_on_offer(full_day([ben]), Person { ..tot, age: 4 })
+  expect offered == [:rainforest, :beach, :animals, :history]
+}
+
+test "asking less loses no wishes, and ends in a day that suits the whole truth" (seed: u32) {
+  set_time_limit(120s)
+  truth = random_trip(seed, 1 + seed % 6)
+  (_, found) = play(truth)
+  best = planner.best_plan(truth, planner.max_groups)
+  expect (found is none) == (best is none)
+  advice = found else return
+  day = advice.split else advice.together
+  expect day.wishes_granted() == best?.wishes_granted(truth.party)
+  expect advice.together.wishes_granted()
+    == planner.best_plan(truth, 1)?.wishes_granted(truth.party)
+  for group in day.plan.groups() {
+    tour = group.booking?.tour else continue
+    expect named(truth, group.members).all(person => tour.takes(person))
+  }
+}
