@@ -1,0 +1,43 @@
+// Reads the names and ages that were typed into the party's form.
+import unicode
+import ./notes { Guest }
+import ./party { Age, adult_age, max_party_size }
+
+pub const longest_name = 20
+
+pub data Entry { key id: Int, name: Text = "", age: Text = "" }
+pub data Problem { message: Text }
+
+// Rows that were left blank are ignored.
+pub fn read_guests(entries: [Entry]) -> List<Guest> {
+  var guests = List<Guest>()
+  for entry in entries {
+    guest = read_guest(entry) else continue
+    if guests.any(other => unicode.name_key(other.name) == unicode.name_key(guest.name)) {
+      refuse("Two of you are called {guest.name}. Add an initial so I can tell you apart.")
+    }
+
+    guests.push(guest)
+  }
+
+  if guests.is_empty() { refuse("I need at least one name to begin.") }
+  if guests.size > max_party_size { refuse("I can plan for up to {max_party_size} people.") }
+  if guests.all(guest => guest.age < adult_age) {
+    refuse("Children can't go ashore without someone who is {adult_age} or over.")
+  }
+
+  guests
+}
+
+fn read_guest(entry: Entry) -> Guest? {
+  name = unicode.trim(entry.name)
+  if name.is_empty() and entry.age.is_blank() { return none }
+  if name.is_empty() { refuse("One of you has an age but no name.") }
+  if name.char_count() > longest_name { refuse("Please keep names to {longest_name} letters.") }
+  age = read_age(entry.age) else refuse("How old is {name}? Give whole years, from 0 to 120.")
+  Guest { name, age }
+}
+
+fn read_age(text: Str) -> Age? { Age.of(try text.trim().to_int()) }
+
+fn refuse(message: Str) -> never { fail Problem { message } }
