@@ -53,3 +53,29 @@ main { display: grid; grid-template-columns: minmax(0, 7fr) minmax(0, 5fr); gap:
 @media (width < 60rem) {
   main { grid-template-columns: minmax(0, 1fr) }
 }
+
+/* Each clock keeps its own color, wherever a time is shown. */
+.ship-time { color: light-dark(#1f3f8f, #a3bcff) }
+.island-time { color: light-dark(#a8440f, #ffb380) }
+
+/* A pill is a label whose radio button or checkbox covers it, unseen. */
+.pills { display: flex; flex-wrap: wrap; gap: 0.35rem }
+.pill {
+  position: relative;
+  display: inline-flex;
+  align-items: center;
+  gap: 0.35rem;
+  padding: 0.4rem 0.75rem;
+  font-size: 0.875rem;
+  border: 1px solid var(--input);
+  border-radius: 2rem;
+}
+
+.pill input { position: absolute; inset: 0; width: 100%; height: 100%; margin: 0; opacity: 0; cursor: pointer }
+.pill:hover { background: var(--selected) }
+.pill:has(:checked) { color: var(--primary-foreground); background: var(--primary); border-color: var(--primary) }
+.pill:has(:focus-visible) { outline: 2px solid var(--ring); outline-offset: 2px }
+
+@media (forced-colors: active) {
+  .pill:has(:checked) { border: 3px solid Highlight }
+}

@@ -1,6 +1,8 @@
 import icons { Icon }
 import ./desk
+import ./views/adults_form { AdultsForm }
 import ./views/agent { Says }
+import ./views/hours_form { HoursForm }
 import ./views/party_form { PartyForm }
 
 view Page() {
@@ -18,6 +20,8 @@ view Page() {
 view Conversation() {
   match desk.step {
     :ask_party => <PartyForm/>
+    :ask_approved_adults => <AdultsForm everyone={desk.told.party}/>
+    :ask_hours => <HoursForm known={desk.told.call}/>
     else => <Says headline="Thank you.">"That makes {desk.told.party.size} of you."</Says>
   }
 }

@@ -1,5 +1,5 @@
 import test_tabs { css, open_tab, role }
-import ./visitor { headline, introduce }
+import ./visitor { headline, introduce, reply }
 
 with test_tabs
 
@@ -22,4 +22,34 @@ test "the form stops at ten people" {
   expect headline(tab) == welcome
   for _ in 0..7 { tab.click("Add a person") }
   expect tab.is_focused("Name 10") and not tab.is_visible("Add a person")
+}
+
+const hours_question = "When must you be back aboard?"
+
+test "each child needs an approved adult, and a teenager can't be one" {
+  tab = open_tab("/")
+  introduce(tab, [("Ana", 40), ("Leo", 17), ("Mia", 5)])
+  expect headline(tab) == "Who may look after Leo and Mia?"
+  expect tab.texts(css(".pill")) == ["Ana", "Ana"]
+  reply(tab, ["Leo: Ana", "Mia: Ana", "Mia: Ana"])
+  expect tab.texts(css("form .alert")) == ["Pick at least one adult for Mia."]
+  reply(tab, ["Mia: Ana"])
+  expect headline(tab) == hours_question
+}
+
+test "the hours have to make sense, and the deadline shows on both clocks" {
+  tab = open_tab("/")
+  introduce(tab, [("Ana", 40)])
+  tab.click("Continue")
+  expect tab.texts(css("form .alert")) == ["How does island time compare with the ship's?"]
+  tab.type("Island time is", "1 hour ahead of ship time")
+  tab.type("All aboard (ship time)", "04:30")
+  tab.click("Continue")
+  expect tab.is_visible("All aboard has to be later in the day than going ashore.")
+  tab.type("All aboard (ship time)", "16:30")
+  tab.type("Be at the pier", "45 minutes early")
+  expect tab.texts(css("figcaption")) == ["3:45 pm ship time", "4:45 pm island time"]
+  expect tab.attribute(css(".island-time .hour-hand"), "transform") == "rotate(142)"
+  tab.click("Continue")
+  expect headline(tab) != hours_question
 }

@@ -12,3 +12,9 @@ pub fn introduce(tab: BrowserTab, people: [(Str, Int)]) {
 
   tab.click("That's all of us")
 }
+
+// Picks answers such as "Ana: Beach", and sends the form.
+pub fn reply(tab: BrowserTab, answers: [Str]) {
+  for answer in answers { tab.click(answer) }
+  tab.click("Continue")
+}
