@@ -4,6 +4,7 @@ import ./views/adults_form { AdultsForm }
 import ./views/agent { Says }
 import ./views/hours_form { HoursForm }
 import ./views/party_form { PartyForm }
+import ./views/questions { SeparationQuestion, SkillQuestion, WishesQuestion }
 
 view Page() {
   <header class="masthead">
@@ -22,6 +23,12 @@ view Conversation() {
     :ask_party => <PartyForm/>
     :ask_approved_adults => <AdultsForm everyone={desk.told.party}/>
     :ask_hours => <HoursForm known={desk.told.call}/>
+    :ask_wishes(trip) => <WishesQuestion trip={trip}/>
+    :ask_skill(check) => <SkillQuestion check={check}/>
+    :ask_who_would_separate(together, wishes_if_split) => <SeparationQuestion
+      together={together}
+      wishes_if_split={wishes_if_split}
+    />
     else => <Says headline="Thank you.">"That makes {desk.told.party.size} of you."</Says>
   }
 }

@@ -18,3 +18,23 @@ pub fn reply(tab: BrowserTab, answers: [Str]) {
   for answer in answers { tab.click(answer) }
   tab.click("Continue")
 }
+
+// The ship is in from 8 to 5, the island is an hour ahead, and the margin is an hour.
+pub fn give_hours(tab: BrowserTab) {
+  tab.type("Island time is", "1 hour ahead of ship time")
+  tab.click("Continue")
+}
+
+pub fn bring_sample_family(tab: BrowserTab) {
+  tab.click("Try a sample family")
+  tab.click("That's all of us")
+  reply(tab, ["Theo: Dana", "Theo: Marcus", "Ivy: Dana", "Ivy: Rose"])
+  give_hours(tab)
+}
+
+pub fn wish_for_six_things(tab: BrowserTab) {
+  reply(tab, [
+    "Rose: Animals", "Walter: History", "Dana: Rainforest", "Marcus: Snorkeling", "Theo: Thrills",
+    "Ivy: Beach",
+  ])
+}

@@ -23,6 +23,8 @@ pub data Leg { from: Meeting, groups: List<Group>, to: Meeting }
 // The party has lunch together between one leg and the next, so a day with no lunch has one leg.
 pub data Plan { legs: List<Leg> }
 
+pub fn Trip.wishes_made(self) -> Int { @party.count(person => person.has_wish()) }
+
 pub fn Booking.ends(self) -> IslandTime { @starts.plus(@tour.minutes) }
 
 // The latest that a group can set out from `place` and still check in.

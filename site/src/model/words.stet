@@ -1,5 +1,5 @@
 // The desk's wording for things that show in several places.
-import ./party { Person }
+import ./party { Level, Person, Skill }
 
 // Joins words as a sentence does: "a", "a and b", or "a, b and c".
 pub fn in_prose(items: [Text]) -> Text {
@@ -14,6 +14,31 @@ pub fn clock_difference(hours_ahead: Int) -> Text {
   direction = if hours_ahead > 0 { "ahead of" } else { "behind" }
   "{hours_ahead.abs().with_noun("hour", "hours")} {direction} ship time"
 }
+
+// How a person describes themselves.
+pub table ability(skill: Skill, level: Level) -> Str {
+  :swimming | :low    => "Doesn't swim"
+  :swimming | :fair   => "Swims with a vest"
+  :swimming | :strong => "Strong swimmer"
+  :walking  | :low    => "Little or no walking"
+  :walking  | :fair   => "An easy mile"
+  :walking  | :strong => "Steep trails"
+}
+
+// How a tour describes what it needs, if it needs anything.
+pub table demand(skill: Skill, level: Level) -> Str? {
+  _         | :low    => none
+  :swimming | :fair   => "swimming with a vest"
+  :swimming | :strong => "strong swimming"
+  :walking  | :fair   => "an easy mile on foot"
+  :walking  | :strong => "a steep climb on foot"
+}
+
+pub fn separation(is_willing: Bool) -> Str {
+  if is_willing { "Happy to split off" } else { "Stays with the others" }
+}
+
+pub fn wishes(count: Int) -> Text { count.with_noun("wish", "wishes") }
 
 expect in_prose(["a"]) == "a" and in_prose(["a", "b", "c"]) == "a, b and c"
 expect clock_difference(-2) == "2 hours behind ship time"

@@ -1,0 +1,76 @@
+// The questions that are only asked when the day depends on them.
+import ../model/interview { SkillCheck }
+import ../model/notes { Fact }
+import ../model/party { Level, Person, Skill, Wish }
+import ../model/plan { Trip }
+import ../model/rules { Day }
+import ../model/words
+import ./agent { Says }
+import ./choice_form { Choice, ChoiceForm, Prompt }
+
+fn wish_prompt(trip: Trip, person: Person) -> Prompt {
+  offered = interview.wishes_on_offer(trip, person) + [Wish.anything]
+  choices = offered.map(wish => Choice { label: wish.label, fact: :wish(wish) })
+  Prompt { person, choices, known: person.wish.map(wish => Fact.wish(wish)) }
+}
+
+pub view WishesQuestion(trip: Trip) {
+  <Says headline="What would make the day for each of you?">
+    "One wish each. I'm only offering what suits your ages and fits your ship's hours."
+  </Says>
+  <ChoiceForm prompts={interview.wishers(trip).map(person => wish_prompt(trip, person))}/>
+}
+
+fn skill_prompt(skill: Skill, person: Person) -> Prompt {
+  choices = Level.all.map(level => Choice {
+    label: words.ability(skill, level),
+    fact: :level(skill, level),
+  })
+
+  Prompt { person, choices, known: person.level(skill).map(level => Fact.level(skill, level)) }
+}
+
+pub view SkillQuestion(check: SkillCheck) {
+  (tour, skill) = (check.tour, check.skill)
+  extent = if skill == :swimming { "well" } else { "far" }
+  activity = if skill == :swimming { "swim" } else { "walk" }
+
+  <Says headline="How {extent} can {words.names(check.people)} {activity}?">
+    "I have my eye on the " <b>{tour.title}</b>
+    ", but it calls for {words.demand(skill, tour.needs(skill)) else skill.name}. "
+    "If that's too much, I'll look for something gentler."
+  </Says>
+  <ChoiceForm
+    key="{tour.name} {skill.name} {words.names(check.people)}"
+    prompts={check.people.map(person => skill_prompt(skill, person))}
+  />
+}
+
+fn separation_prompt(person: Person) -> Prompt {
+  choices = [true, false].map(is_willing => Choice {
+    label: words.separation(is_willing),
+    fact: :will_separate(is_willing),
+  })
+
+  Prompt { person, choices, known: person.will_separate.map(it => Fact.will_separate(it)) }
+}
+
+pub view SeparationQuestion(together: Day, wishes_if_split: Int) {
+  <Says headline="Who would be willing to separate?">
+    "I tried keeping you all together, and the best such day grants "
+    <b>"{together.wishes_granted()} of your {words.wishes(together.trip.wishes_made())}"</b>
+    ". In smaller groups I might manage " <b>"{wishes_if_split}"</b>
+    ". Those who'd rather not will stay in one group, and never be left alone."
+  </Says>
+  <SeparationForm everyone={together.trip.party}/>
+}
+
+view SeparationForm(everyone: [Person]) {
+  <ChoiceForm
+    prompts={everyone.map(separation_prompt)}
+    shortcuts={[
+      Choice { label: "None of us", fact: :will_separate(false) },
+      Choice { label: "All of us", fact: :will_separate(true) },
+    ]}
+  />
+}

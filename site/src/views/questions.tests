@@ -1,0 +1,36 @@
+import test_tabs { css, open_tab }
+import ../visitor {
+  bring_sample_family, give_hours, headline, introduce, reply, wish_for_six_things,
+}
+
+with test_tabs
+
+test "a five-year-old isn't offered thrills, and the form waits for everyone" {
+  tab = open_tab("/")
+  bring_sample_family(tab)
+  expect tab.count("Theo: Thrills") == 1 and tab.count("Ivy: Thrills") == 0
+  reply(tab, ["Rose: Beach", "Walter: Beach", "Dana: Anything", "Marcus: Beach"])
+  expect tab.texts(css("form .alert")) == ["I still need to hear from Theo and Ivy."]
+}
+
+test "one question's answers don't carry over to the next" {
+  tab = open_tab("/")
+  introduce(tab, [("Ana", 75), ("Ben", 74)])
+  give_hours(tab)
+  reply(tab, ["Ana: Thrills", "Ben: Anything"])
+  expect headline(tab) == "How well can Ana and Ben swim?"
+  expect tab.texts(css(".speech b")) == ["River tubing"]
+  reply(tab, ["Ana: Strong swimmer", "Ben: Swims with a vest"])
+  expect headline(tab) == "How far can Ana and Ben walk?" and tab.is_focused(css("#agent"))
+  expect not tab.is_checked("Ana: Steep trails") and tab.count(css("form .alert")) == 0
+}
+
+test "separating comes up only after a day together has been worked out" {
+  tab = open_tab("/")
+  bring_sample_family(tab)
+  wish_for_six_things(tab)
+  expect headline(tab) == "Who would be willing to separate?"
+  expect tab.texts(css(".speech b")) == ["2 of your 6 wishes", "6"]
+  tab.click("All of us")
+  expect tab.is_checked("Ivy: Happy to split off")
+}
