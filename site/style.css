@@ -79,3 +79,13 @@ main { display: grid; grid-template-columns: minmax(0, 7fr) minmax(0, 5fr); gap:
 @media (forced-colors: active) {
   .pill:has(:checked) { border: 3px solid Highlight }
 }
+
+/* Each kind of tour keeps its own color too. */
+.wish-snorkeling { --tone: #1479c9 }
+.wish-thrills { --tone: #d93d36 }
+.wish-rainforest { --tone: #1f8343 }
+.wish-beach { --tone: #c47500 }
+.wish-animals { --tone: #0b8a8f }
+.wish-history { --tone: #8157c9 }
+.wish-tasting { --tone: #c23f86 }
+.wish-anything { --tone: #6b7480 }

@@ -1,10 +1,10 @@
 import icons { Icon }
 import ./desk
 import ./views/adults_form { AdultsForm }
-import ./views/agent { Says }
 import ./views/hours_form { HoursForm }
 import ./views/party_form { PartyForm }
 import ./views/questions { SeparationQuestion, SkillQuestion, WishesQuestion }
+import ./views/recommendation { NoTime, Recommendation }
 
 view Page() {
   <header class="masthead">
@@ -29,6 +29,7 @@ view Conversation() {
       together={together}
       wishes_if_split={wishes_if_split}
     />
-    else => <Says headline="Thank you.">"That makes {desk.told.party.size} of you."</Says>
+    :recommend(advice) => <Recommendation advice={advice}/>
+    :no_time => <NoTime/>
   }
 }

@@ -38,3 +38,15 @@ pub fn wish_for_six_things(tab: BrowserTab) {
     "Ivy: Beach",
   ])
 }
+
+// Takes the sample family through the whole interview, to a day that's spent apart.
+pub fn plan_a_split_day(tab: BrowserTab) {
+  bring_sample_family(tab)
+  reply(tab, [
+    "Rose: Animals", "Walter: History", "Dana: Beach", "Marcus: Snorkeling", "Theo: Snorkeling",
+    "Ivy: Animals",
+  ])
+  reply(tab, ["All of us", "Walter: Stays with the others"])
+  reply(tab, ["Marcus: Strong swimmer", "Theo: Strong swimmer"])
+  reply(tab, ["Walter: Little or no walking", "Dana: Steep trails"])
+}

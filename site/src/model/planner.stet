@@ -9,6 +9,7 @@ import ./tours { Tour }
 // These are in the same points as a lineup's cost.
 const cost_of_no_lunch = 3_000
 const cost_of_more_of_the_same = 700
+const cost_of_returning_apart = 300
 
 pub const max_groups = 3
 
@@ -49,7 +50,7 @@ fn best_around_lunch(morning: Span, afternoon: Span, all: [Lineup]) -> Candidate
     for second in afternoons {
       wishes = (first.granted | second.granted).count_ones()
       if wishes < (best?.wishes else 0) { continue }
-      cost = first.cost + second.cost + repeats(first, second) * cost_of_more_of_the_same
+      cost = first.cost + second.cost + cost_of_pairing(first, second)
       if best is some(known) and wishes == known.wishes and cost >= known.cost { continue }
       best = Candidate { outline: [morning, afternoon], lineups: [first, second], wishes, cost }
     }
@@ -58,11 +59,13 @@ fn best_around_lunch(morning: Span, afternoon: Span, all: [Lineup]) -> Candidate
   best
 }
 
-// How many kinds of tour come both before and after lunch.
-fn repeats(first: Lineup, second: Lineup) -> Int {
-  first.seatings.count(earlier => {
+// A day is better if its halves differ, and if any time apart comes before lunch.
+fn cost_of_pairing(first: Lineup, second: Lineup) -> Int {
+  repeats = first.seatings.count(earlier => {
     earlier.tour is some(tour) and second.seatings.any(later => later.tour?.wish == tour.wish)
   })
+
+  repeats * cost_of_more_of_the_same + (second.seatings.size - 1) * cost_of_returning_apart
 }
 
 // The lineups whose tours all fit this span, with the time that each wastes added to its cost.

@@ -27,6 +27,23 @@ pub table Tour | title: Str            | wish: Wish  | place: Place | minutes: I
 
 Tour is Json
 
+pub table blurb(tour: Tour) -> Str {
+  :reef      => "A catamaran to the drop-off, for eagle rays in open water."
+  :cove      => "Calm, shallow water, where green turtles graze."
+  :zip_line  => "Nine lines over the gorge, and 200 steps up to the first."
+  :tubing    => "Bob down small rapids under the bamboo."
+  :falls     => "A muddy scramble to the foot of a 90-foot fall."
+  :gardens   => "A shaded boardwalk among orchids and tree ferns."
+  :beach     => "Loungers, shade and a ramp right down to the sand."
+  :dolphins  => "A slow schooner along the coast where the spinners play."
+  :sanctuary => "Meet this season's hatchlings, all on one level."
+  :fort      => "Cannons, tunnels and the best view of your ship."
+  :railway   => "Open carriages through the old estates, with a storyteller."
+  :rum       => "A water wheel, copper stills and five rums to sip."
+  :cocoa     => "Crack the pods, grind the beans and take your bar home."
+  :stroll    => "The spice market, coconut ices and benches in the shade."
+}
+
 pub data Limits {
   min_age: Int = 0,
   max_age: Int? = none,

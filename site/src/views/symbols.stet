@@ -8,6 +8,6 @@ pub table wish_icon(wish: Wish) -> icons.Drawing {
   :beach      => icons.tree_palm
   :animals    => icons.turtle
   :history    => icons.castle
-  :tasting    => icons.wine
+  :tasting    => icons.cookie
   :anything   => icons.sun
 }

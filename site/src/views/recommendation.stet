@@ -1,0 +1,82 @@
+import widgets/tabs
+import ../desk { Arrangement }
+import ../model/interview { Advice }
+import ../model/itinerary
+import ../model/rules { Day }
+import ../model/words
+import ./agent { Says }
+import ./schedule { Schedule }
+
+pub view Recommendation(advice: Advice) {
+  day = desk.shown_day else return
+
+  if advice.split is some(split) {
+    <SplitVerdict split={split} together={advice.together}/>
+    <tabs.Tabs
+      id="days"
+      aria-label="Days to compare"
+      items={Arrangement.all}
+      selected={desk.arrangement}
+      on.select={desk.show(value)}
+    >
+      view label(arrangement) {
+        if arrangement == :split { "Split up" } else { "Stay together" }
+      }
+    </tabs.Tabs>
+    <tabs.Panel id="days"><DayInFull day={day}/></tabs.Panel>
+  } else {
+    <TogetherVerdict day={day}/>
+    <DayInFull day={day}/>
+  }
+}
+
+view SplitVerdict(split: Day, together: Day) {
+  headline = match split.plan.legs {
+    [_] => "Split up, and meet back at the pier."
+    [morning, _] if morning.groups.size == 1 => "Stay together until lunch, and then split up."
+    else => "Split up, and meet for lunch."
+  }
+
+  <Says headline={headline}>
+    "That grants {split.wishes_granted()} of your {words.wishes(split.trip.wishes_made())}, "
+    "where the best day together grants {together.wishes_granted()}. Here are both, to compare."
+  </Says>
+}
+
+view TogetherVerdict(day: Day) {
+  is_solo = day.trip.party.size == 1
+
+  <Says headline={if is_solo { "Here's your day." } else { "You can all go together." }}>
+    if day.trip.wishes_made() == 0 {
+      "This is an easy day that fits your ship's hours."
+    } else if day.wishes_granted() == day.trip.wishes_made() {
+      "Every wish comes true, and you'll be back in good time."
+    } else if is_solo {
+      "I couldn't grant your wish, so I've picked what I'd do in your place."
+    } else {
+      "I couldn't grant every wish, but from what you've told me, splitting up wouldn't grant more."
+    }
+  </Says>
+}
+
+view DayInFull(day: Day) {
+  <div class="day">
+    <dl class="figures">
+      if day.trip.wishes_made() > 0 {
+        <div>
+          <dt>"Wishes granted"</dt><dd>"{day.wishes_granted()} of {day.trip.wishes_made()}"</dd>
+        </div>
+      }
+      <div><dt>"Back before all aboard"</dt><dd>{itinerary.time_to_spare(day)}</dd></div>
+      <div><dt>"Cost of tours"</dt><dd>"${day.plan.dollars().with_commas()}"</dd></div>
+    </dl>
+    <Schedule day={day}/>
+  </div>
+}
+
+pub view NoTime() {
+  <Says headline="I'm afraid nothing fits those hours.">
+    "No tour or lunch would have you back with the margin that you chose. "
+    "Have another look at the ship's times."
+  </Says>
+}

@@ -1,0 +1,66 @@
+import test_tabs { css, open_tab }
+import ../visitor { bring_sample_family, give_hours, headline, introduce, plan_a_split_day, reply }
+
+with test_tabs
+
+test "the split day names each group, its escorts, and its meetings on both clocks" {
+  tab = open_tab("/")
+  plan_a_split_day(tab)
+  expect headline(tab) == "Split up, and meet for lunch."
+  expect tab.texts(css(".outing h3"))
+    == ["Outer reef snorkel", "Dolphin sail", "Sugar cane railway", "Sugar Bay beach"]
+  expect tab.texts(css(".outing.wish-history .members b")) == ["Walter", "Dana"]
+  expect tab.texts(css(".escort")) == [
+    "Theo is with Marcus",
+    "Ivy is with Rose",
+    "Theo is with Dana and Marcus",
+    "Ivy is with Rose and Dana",
+  ]
+  expect tab.texts(css(".meeting .stop")) == [
+    "Meet at the pier 8:25 am ship time, 9:25 am island time",
+    "Lunch at Mama Lune's on the wharf 11:30 am ship time, 12:30 pm island time",
+    "Lunch ends 12:30 pm ship time, 1:30 pm island time",
+    "Everyone is back at the pier 2:55 pm ship time, 3:55 pm island time",
+    "All aboard 5:00 pm ship time, 6:00 pm island time",
+  ]
+
+  // The 10:15 train takes 90 minutes, and its station is 15 from both the pier and the wharf.
+  expect tab.texts(css(".outing.wish-history .stop")) == [
+    "Set off by 8:50 am ship time, 9:50 am island time",
+    "Starts 9:15 am ship time, 10:15 am island time",
+    "Ends 10:45 am ship time, 11:45 am island time",
+    "Reach lunch 11:00 am ship time, 12:00 pm island time",
+  ]
+  expect tab.texts(css(".figures dd")) == ["6 of 6", "2 h 5 min", "${2 * (79 + 69 + 45) + 6 * 20}"]
+}
+
+test "the day together is there to compare" {
+  tab = open_tab("/")
+  plan_a_split_day(tab)
+  expect tab.has_text(css(".speech"), "6 of your 6 wishes, where the best day together grants 3.")
+  tab.click("Stay together")
+  expect tab.texts(css(".outing h3")) == ["Turtle sanctuary", "Sugar Bay beach"]
+  expect tab.texts(css(".figures dd")) == ["3 of 6", "2 h 5 min", "${6 * (25 + 20)}"]
+}
+
+test "a family with gentle wishes goes together, with no more questions" {
+  tab = open_tab("/")
+  bring_sample_family(tab)
+  reply(tab, [
+    "Rose: Beach", "Walter: Beach", "Dana: Anything", "Marcus: Tasting", "Theo: Beach",
+    "Ivy: Tasting",
+  ])
+  expect headline(tab) == "You can all go together."
+  expect tab.texts(css(".figures dd")).first() == "5 of 5" and not tab.is_visible("Stay together")
+}
+
+test "a call that only has room for lunch gets lunch, and a shorter one gets nothing" {
+  tab = open_tab("/")
+  (aboard, has_lunch) = each(("12:50", true), ("12:30", false))
+  introduce(tab, [("Ana", 40), ("Ben", 41)])
+  tab.type("Ashore from (ship time)", "10:20")
+  tab.type("All aboard (ship time)", aboard)
+  give_hours(tab)
+  expect tab.is_visible("Straight to lunch") == has_lunch
+  expect (headline(tab) == "I'm afraid nothing fits those hours.") == not has_lunch
+}

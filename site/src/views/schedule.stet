@@ -1,0 +1,72 @@
+// The day from the pier and back, with every time on both clocks.
+import avatar { Avatar }
+import icons { Icon }
+import ../model/itinerary { Outing, Stop }
+import ../model/rules { Day }
+import ../model/tours { Tour }
+import ./symbols { wish_icon }
+
+pub view Schedule(day: Day) {
+  <div class="schedule">
+    for i, part in itinerary.parts(day) key i {
+      match part {
+        :meeting(stops) => <div class="meeting"><Stops stops={stops} heading="All together"/></div>
+        :outings(outings) => <Outings outings={outings}/>
+      }
+    }
+  </div>
+}
+
+view Outings(outings: [Outing]) {
+  if outings.size > 1 {
+    <p class="aside"><Icon name={icons.split}/>"In {outings.size} groups"</p>
+  }
+  for i, outing in outings key i {
+    if outing.group.booking is some(booking) {
+      <TourCard outing={outing} tour={booking.tour}/>
+    } else {
+      <p class="aside"><Icon name={icons.car_taxi_front}/>{outing.title}</p>
+    }
+  }
+}
+
+view TourCard(outing: Outing, tour: Tour) {
+  price = if tour.dollars == 0 { "free" } else { "${tour.dollars} each" }
+
+  <article class="outing wish-{tour.wish.name}">
+    <div class="about">
+      <h3><Icon name={wish_icon(tour.wish)}/>{outing.title}</h3>
+      <p>"{tours.blurb(tour)} At {tour.place.label}, {price}."</p>
+      <ul class="members">
+        for member in outing.group.members {
+          <li><Avatar name={member.name} aria-hidden="true"/><b>{member.name}</b></li>
+        }
+      </ul>
+      for line in itinerary.escorts(outing.group) {
+        <p class="escort"><Icon name={icons.shield_check}/>{line}</p>
+      }
+    </div>
+    <Stops stops={outing.stops}/>
+  </article>
+}
+
+view Stops(stops: [Stop], heading: Str = "") {
+  <ol class="stops">
+    <li class="clocks" aria-hidden="true">
+      <span>{heading}</span>
+      <span class="ship-time">"Ship"</span>
+      <span class="island-time">"Island"</span>
+    </li>
+    for stop in stops {
+      <li class="stop">
+        <span>"{stop.what} "</span>
+        <span class="ship-time">
+          {stop.on_ship.text()}<span class="sr-only">" ship time, "</span>
+        </span>
+        <span class="island-time">
+          {stop.on_island.text()}<span class="sr-only">" island time"</span>
+        </span>
+      </li>
+    }
+  </ol>
+}
