@@ -1,35 +1,31 @@
 import icons { Icon }
+import widgets/dialog
 import ./desk
-import ./views/adults_form { AdultsForm }
-import ./views/hours_form { HoursForm }
-import ./views/party_form { PartyForm }
-import ./views/questions { SeparationQuestion, SkillQuestion, WishesQuestion }
-import ./views/recommendation { NoTime, Recommendation }
+import ./views/conversation { Conversation }
+import ./views/notebook { Notebook }
 
 view Page() {
   <header class="masthead">
     <Icon name={icons.ship}/>
     <hgroup><h1>"Our Day in Port"</h1><p>"The excursion desk at St. Odile"</p></hgroup>
+    if not desk.told.party.is_empty() {
+      <button class="ghost end" on.click={confirm_starting_over()}>"Start over"</button>
+    }
   </header>
   <main>
+    <Conversation key={desk.edition}/>
     <div class="column">
-      <section class="panel desk" aria-label="The desk"><Conversation/></section>
+      <Notebook/>
     </div>
   </main>
+  <dialog.ConfirmDialog/>
 }
 
-view Conversation() {
-  match desk.step {
-    :ask_party => <PartyForm/>
-    :ask_approved_adults => <AdultsForm everyone={desk.told.party}/>
-    :ask_hours => <HoursForm known={desk.told.call}/>
-    :ask_wishes(trip) => <WishesQuestion trip={trip}/>
-    :ask_skill(check) => <SkillQuestion check={check}/>
-    :ask_who_would_separate(together, wishes_if_split) => <SeparationQuestion
-      together={together}
-      wishes_if_split={wishes_if_split}
-    />
-    :recommend(advice) => <Recommendation advice={advice}/>
-    :no_time => <NoTime/>
+action confirm_starting_over() {
+  skip if running
+
+  detail = "Celeste will forget your party and all of its answers."
+  if await dialog.confirm("Start over?", detail, accept: "Forget it all", is_destructive: true) {
+    desk.start_over()
   }
 }

@@ -2,14 +2,22 @@
 import storage
 import ./model/interview
 import ./model/notes { Answer, Notes }
+import ./model/recap { Topic }
 import ./model/rules { Day }
 
 pub type Arrangement = split | together
 
-live saved = storage.slot("notes", Notes {})
+live saved = storage.slot("notes", Notes {}, on.outside_change: drop_drafts())
 
 pub live told = @saved.value
 pub live step = interview.next_step(@told)
+
+// The topic whose answers are being changed, if any.
+pub var revisiting: Topic? = none
+
+// This counts the times that the notes were replaced, after which a half-filled form is out of
+// date.
+pub var edition = 0
 
 // Which day is shown, when there are two to compare.
 pub var arrangement = Arrangement.split
@@ -24,7 +32,24 @@ pub fn show(chosen: Arrangement) { @arrangement = chosen }
 
 pub fn answer(given: Answer) {
   @saved.change(it => it.record(given))
+  revisit(none)
+}
+
+pub fn revisit(topic: Topic?) {
+  @revisiting = topic
   turn_to_agent()
+}
+
+pub fn start_over() {
+  @saved.set(Notes {})
+  @arrangement = :split
+  drop_drafts()
+  turn_to_agent()
+}
+
+fn drop_drafts() {
+  @revisiting = none
+  @edition += 1
 }
 
 // The focus goes to what the agent says next, so that it's in view and a screen reader reads it.

@@ -15,10 +15,19 @@ fn wish_prompt(trip: Trip, person: Person) -> Prompt {
 }
 
 pub view WishesQuestion(trip: Trip) {
+  wishers = interview.wishers(trip)
+
+  if wishers.is_empty() {
+    <Says headline="I have no wishes to offer.">
+      "Every tour that could grant one is skipped, or doesn't fit your ship's hours."
+    </Says>
+    return
+  }
+
   <Says headline="What would make the day for each of you?">
     "One wish each. I'm only offering what suits your ages and fits your ship's hours."
   </Says>
-  <ChoiceForm prompts={interview.wishers(trip).map(person => wish_prompt(trip, person))}/>
+  <ChoiceForm prompts={wishers.map(person => wish_prompt(trip, person))}/>
 }
 
 fn skill_prompt(skill: Skill, person: Person) -> Prompt {
@@ -46,6 +55,15 @@ pub view SkillQuestion(check: SkillCheck) {
   />
 }
 
+pub view SkillRevision(everyone: [Person], skill: Skill) {
+  asked = everyone.filter(person => person.level(skill) is not none)
+
+  <Says headline="Let's go over the {skill.name} again.">
+    "Answer for an ordinary day, and not for your best one."
+  </Says>
+  <ChoiceForm prompts={asked.map(person => skill_prompt(skill, person))}/>
+}
+
 fn separation_prompt(person: Person) -> Prompt {
   choices = [true, false].map(is_willing => Choice {
     label: words.separation(is_willing),
@@ -63,6 +81,13 @@ pub view SeparationQuestion(together: Day, wishes_if_split: Int) {
     ". Those who'd rather not will stay in one group, and never be left alone."
   </Says>
   <SeparationForm everyone={together.trip.party}/>
+}
+
+pub view SeparationRevision(everyone: [Person]) {
+  <Says headline="Who would be willing to separate?">
+    "Those who'd rather not will stay in one group, and never be left alone."
+  </Says>
+  <SeparationForm everyone={everyone}/>
 }
 
 view SeparationForm(everyone: [Person]) {

@@ -1,0 +1,57 @@
+// The notes read back by topic, so that the party can check them and change them.
+import ./clock { PortCall }
+import ./notes { Notes }
+import ./party { Person, Skill }
+import ./words
+
+pub table Topic | label: Str {
+  guests        | "Party"
+  adults        | "Approved adults"
+  hours         | "Ship's hours"
+  wishes        | "Wishes"
+  swimming      | "Swimming"
+  walking       | "Walking"
+  separating    | "Separating"
+}
+
+// This is empty for a topic that hasn't come up.
+pub fn lines(told: Notes, topic: Topic) -> List<Text> {
+  match topic {
+    :guests if told.party.is_empty() => []
+    :guests => [words.in_prose(told.party.map(person => "{person.name} ({person.age})"))]
+    :adults => by_answer(told.party, approvals)
+    :hours => hours(told.call else return [])
+    :wishes => by_answer(told.party, person => person.wish.map(wish => "{wish.label}"))
+    :swimming => abilities(told.party, :swimming)
+    :walking => abilities(told.party, :walking)
+    :separating => by_answer(told.party, person => "{words.separation(try person.will_separate)}")
+  }
+}
+
+fn approvals(person: Person) -> Text? {
+  if not person.is_child() or person.approved_adults.is_empty() { return none }
+  "With {person.approved_adults.join(" or ")}"
+}
+
+fn hours(call: PortCall) -> List<Text> {
+  [
+    "{call.ashore.text()} to {call.aboard.text()}, ship time",
+    "Island time is {words.clock_difference(call.hours_ahead)}",
+    "At the pier {call.margin} minutes early",
+  ]
+}
+
+fn abilities(people: [Person], skill: Skill) -> List<Text> {
+  by_answer(people, person => "{words.ability(skill, try person.level(skill))}")
+}
+
+// One line for each answer, with everyone who gave it.
+fn by_answer(people: [Person], answer_of: fn(Person) -> Text?) -> List<Text> {
+  var answers = Map<Text, List<Person>>()
+  for person in people {
+    answer = answer_of(person) else continue
+    answers.get_or_insert(answer, []).push(person)
+  }
+
+  answers.map((answer, givers) => "{words.names(givers)}: {answer}")
+}

@@ -1,0 +1,52 @@
+// Chooses what's on the desk: the next step of the interview, or an answer that's being changed.
+import icons { Icon }
+import ../desk
+import ../model/recap { Topic }
+import ./adults_form { AdultsForm }
+import ./hours_form { HoursForm }
+import ./party_form { PartyForm }
+import ./questions
+import ./recommendation { NoTime, Recommendation }
+
+pub view Conversation() {
+  <section class="panel desk" aria-label="The desk">
+    if desk.revisiting is some(topic) {
+      <Revision topic={topic}/>
+      <button class="ghost" on.click={desk.revisit(none)}>
+        <Icon name={icons.undo_2}/>"Leave it as it was"
+      </button>
+    } else {
+      <NextStep/>
+    }
+  </section>
+}
+
+view NextStep() {
+  match desk.step {
+    :ask_party => <PartyForm/>
+    :ask_approved_adults => <AdultsForm everyone={desk.told.party}/>
+    :ask_hours => <HoursForm known={desk.told.call}/>
+    :ask_wishes(trip) => <questions.WishesQuestion trip={trip}/>
+    :ask_skill(check) => <questions.SkillQuestion check={check}/>
+    :ask_who_would_separate(day, wishes) => <questions.SeparationQuestion
+      together={day}
+      wishes_if_split={wishes}
+    />
+    :recommend(advice) => <Recommendation advice={advice}/>
+    :no_time => <NoTime/>
+  }
+}
+
+view Revision(topic: Topic) {
+  everyone = desk.told.party
+
+  match topic {
+    :guests => <PartyForm/>
+    :adults => <AdultsForm everyone={everyone}/>
+    :hours => <HoursForm known={desk.told.call}/>
+    :wishes => if desk.told.trip() is some(trip) { <questions.WishesQuestion trip={trip}/> }
+    :swimming => <questions.SkillRevision everyone={everyone} skill={:swimming}/>
+    :walking => <questions.SkillRevision everyone={everyone} skill={:walking}/>
+    :separating => <questions.SeparationRevision everyone={everyone}/>
+  }
+}

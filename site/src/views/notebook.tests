@@ -1,0 +1,97 @@
+import test_tabs { css, open_tab }
+import ../visitor { headline, plan_a_split_day, reply }
+
+with test_tabs
+
+test "the notes hold just what was asked, and outlast a reload" {
+  tab = open_tab("/")
+  plan_a_split_day(tab)
+  tab.reload()
+  expect headline(tab) == "Split up, and meet for lunch."
+  expect tab.texts(css(".topic p")) == [
+    "Rose (76), Walter (78), Dana (44), Marcus (46), Theo (14) and Ivy (5)",
+    "Theo: With Dana or Marcus",
+    "Ivy: With Dana or Rose",
+    "8:00 am to 5:00 pm, ship time",
+    "Island time is 1 hour ahead of ship time",
+    "At the pier 60 minutes early",
+    "Rose and Ivy: Animals",
+    "Walter: History",
+    "Dana: Beach",
+    "Marcus and Theo: Snorkeling",
+    "Marcus and Theo: Strong swimmer",
+    "Walter: Little or no walking",
+    "Dana: Steep trails",
+    "Rose, Dana, Marcus, Theo and Ivy: Happy to split off",
+    "Walter: Stays with the others",
+  ]
+}
+
+test "a corrected answer changes the day at once" {
+  tab = open_tab("/")
+  plan_a_split_day(tab)
+  tab.click("Change swimming")
+  expect tab.is_checked("Marcus: Strong swimmer")
+  reply(tab, ["Theo: Swims with a vest"])
+  expect tab.texts(css(".outing.wish-snorkeling h3")) == ["Turtle Cove snorkel"]
+  tab.click("Change separating")
+  reply(tab, ["None of us"])
+  expect headline(tab) == "You can all go together."
+}
+
+test "a change that's abandoned leaves no trace" {
+  tab = open_tab("/")
+  plan_a_split_day(tab)
+  before = tab.screen()
+  tab.click("Change approved adults")
+  tab.click("Ivy: Rose")
+  tab.click("Change party")
+  tab.click("Remove person 1")
+  tab.click("Leave it as it was")
+  expect tab.screen() == before
+}
+
+test "if a child's approved adults leave the party, the desk asks again" {
+  tab = open_tab("/")
+  plan_a_split_day(tab)
+  tab.click("Change party")
+  tab.click("Remove person 3")
+  tab.click("Remove person 1")
+  tab.click("That's all of us")
+  expect headline(tab) == "Who may look after Theo and Ivy?"
+  expect tab.is_checked("Theo: Marcus") and not tab.is_checked("Ivy: Marcus")
+}
+
+test "starting over asks first, and closes a form that's open in another tab" {
+  tab = open_tab("/")
+  plan_a_split_day(tab)
+  other = open_tab("/")
+  other.click("Change party")
+  tab.click("Start over")
+  tab.click("Cancel")
+  expect other.value("Name 1") == "Rose"
+  tab.click("Start over")
+  tab.click("Forget it all")
+  expect tab.value("Name 1") == "" and other.value("Name 1") == ""
+}
+
+test "two tabs that each change an answer both keep it" {
+  tab = open_tab("/")
+  plan_a_split_day(tab)
+  other = open_tab("/")
+  tab.click("Change swimming")
+  other.click("Change swimming")
+  reply(tab, ["Theo: Swims with a vest"])
+  other.click("Change swimming")
+  reply(other, ["Marcus: Swims with a vest"])
+  expect tab.texts(css(".topic-swimming p")) == ["Marcus and Theo: Swims with a vest"]
+}
+
+test "saved notes that make no sense are set aside" {
+  tab = open_tab("/")
+  tab.store(:local, "notes", `{"party":[{"name":"Ana","age":40}]}`)
+  expect tab.texts(css(".topic p")) == ["Ana (40)"]
+  tab.store(:local, "notes", `{"party":[{"name":"Ana","age":40},{"name":"Ana","age":4}]}`)
+  tab.reload()
+  expect tab.value("Name 1") == ""
+}
