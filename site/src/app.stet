@@ -2,6 +2,7 @@ import icons { Icon }
 import widgets/dialog
 import ./desk
 import ./views/conversation { Conversation }
+import ./views/island_map { IslandMap }
 import ./views/notebook { Notebook }
 
 view Page() {
@@ -15,6 +16,7 @@ view Page() {
   <main>
     <Conversation key={desk.edition}/>
     <div class="column">
+      <IslandMap day={desk.shown_day}/>
       <Notebook/>
     </div>
   </main>

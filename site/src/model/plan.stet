@@ -49,6 +49,8 @@ pub fn Leg.arrival(self, group: Group) -> IslandTime {
 
 pub fn Plan.groups(self) -> List<Group> { @legs.flat_map(leg => leg.groups) }
 
+pub fn Plan.tours(self) -> List<Tour> { @groups().filter_map(group => group.booking?.tour) }
+
 pub fn Plan.is_together(self) -> Bool { @legs.all(leg => leg.groups.size == 1) }
 
 pub fn Plan.tours_of(self, person: Person) -> List<Tour> {
