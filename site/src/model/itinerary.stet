@@ -60,7 +60,7 @@ pub fn escorts(group: Group) -> List<Text> {
 
 // How long before all aboard the last group gets back.
 pub fn time_to_spare(day: Day) -> Text {
-  (call, legs) = (day.trip.call, day.plan.legs)
-  back = call.on_ship(legs[legs.size - 1].to.time)
+  call = day.trip.call
+  back = call.on_ship(day.plan.end().time)
   duration_text(call.aboard.ship_minutes - back.ship_minutes)
 }

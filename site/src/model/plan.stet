@@ -47,6 +47,9 @@ pub fn Leg.arrival(self, group: Group) -> IslandTime {
   booking.reaches(@to.place)
 }
 
+// The meeting at which everyone is back.
+pub fn Plan.end(self) -> Meeting { @legs[@legs.size - 1].to }
+
 pub fn Plan.groups(self) -> List<Group> { @legs.flat_map(leg => leg.groups) }
 
 pub fn Plan.tours(self) -> List<Tour> { @groups().filter_map(group => group.booking?.tour) }

@@ -6,6 +6,7 @@ import ../model/rules { Day }
 import ../model/words
 import ./agent { Says }
 import ./schedule { Schedule }
+import ./timeline { Timeline }
 
 pub view Recommendation(advice: Advice) {
   day = desk.shown_day else return
@@ -70,6 +71,7 @@ view DayInFull(day: Day) {
       <div><dt>"Back before all aboard"</dt><dd>{itinerary.time_to_spare(day)}</dd></div>
       <div><dt>"Cost of tours"</dt><dd>"${day.plan.dollars().with_commas()}"</dd></div>
     </dl>
+    <Timeline day={day}/>
     <Schedule day={day}/>
   </div>
 }
