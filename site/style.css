@@ -11,7 +11,7 @@
   --coral: #e8604c;
 }
 
-body { background: var(--sand) }
+html, body { background: var(--sand) }
 h1, h2, h3 { font-family: var(--font-heading) }
 
 .masthead, main { max-width: 78rem; margin-inline: auto; padding: 1.25rem clamp(0.75rem, 3vw, 2rem) }

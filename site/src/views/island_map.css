@@ -7,7 +7,7 @@ figcaption { margin: 0; padding: 0.5rem 1rem; font-size: 0.8rem; color: var(--mu
 .lunch { --tone: #33261f }
 
 .pin > circle { fill: var(--tone); stroke: white; stroke-width: 2.5 }
-.pin :global(svg) { width: 18px; height: 18px; font-size: 18px; color: white }
+.pin :global(svg) { width: 24px; height: 24px; color: white }
 .pin text {
   font-size: 13.5px;
   font-weight: 700;

@@ -28,7 +28,15 @@ view Routes(day: Day) {
   for i, leg in day.plan.legs key i {
     for j, group in leg.groups key j {
       wish = group.booking?.tour.wish else :anything
-      <path class="route wish-{wish.name}" class.homeward={i > 0} d={route(leg, group)}/>
+
+      // Groups that take the same road are drawn side by side.
+      shift = (2 * j + 1 - leg.groups.size) * 2
+      <path
+        class="route wish-{wish.name}"
+        class.homeward={i > 0}
+        d={route(leg, group)}
+        transform="translate({shift} {-shift})"
+      />
     }
   }
   <Pins shown={day.plan.tours()}/>
@@ -63,8 +71,8 @@ view Pins(shown: [Tour]) {
 view Pin(place: Place, icon: icons.Drawing, label: Str) {
   <g class="pin" transform="translate({place.x} {place.y})">
     <circle r="15"/>
-    <svg x="-9" y="-9" width="18" height="18"><Icon name={icon}/></svg>
-    <text y={if place == :marina or place == :station { -21 } else { 30 }}>
+    <svg x="-9" y="-9" width="18" height="18" viewBox="0 0 24 24"><Icon name={icon}/></svg>
+    <text y={if place == :marina { -21 } else { 30 }}>
       {label}
     </text>
   </g>
