@@ -4,6 +4,8 @@ import ./desk
 import ./views/conversation { Conversation }
 import ./views/island_map { IslandMap }
 import ./views/notebook { Notebook }
+import ./views/tour_board { TourBoard }
+import ./views/wish_list { WishList }
 
 view Page() {
   <header class="masthead">
@@ -17,8 +19,10 @@ view Page() {
     <Conversation key={desk.edition}/>
     <div class="column">
       <IslandMap day={desk.shown_day}/>
+      if desk.shown_day is some(day) { <WishList day={day}/> }
       <Notebook/>
     </div>
+    <TourBoard/>
   </main>
   <dialog.ConfirmDialog/>
 }

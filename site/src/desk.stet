@@ -4,6 +4,7 @@ import ./model/interview
 import ./model/notes { Answer, Notes }
 import ./model/recap { Topic }
 import ./model/rules { Day }
+import ./model/tours { Tour }
 
 pub type Arrangement = split | together
 
@@ -33,6 +34,13 @@ pub fn show(chosen: Arrangement) { @arrangement = chosen }
 pub fn answer(given: Answer) {
   @saved.change(it => it.record(given))
   revisit(none)
+}
+
+// The person is only taken back up to the desk if this changes their day.
+pub fn set_skipped(tour: Tour, is_skipped: Bool) {
+  before = copy @shown_day?.plan
+  @saved.change(it => it.record(if is_skipped { :skip(tour) } else { :restore(tour) }))
+  if @shown_day?.plan != before { turn_to_agent() }
 }
 
 pub fn revisit(topic: Topic?) {

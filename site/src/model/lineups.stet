@@ -1,5 +1,5 @@
 // Who could go on which tours during one leg, whatever the time of day.
-import ./party { Person }
+import ./party { Person, Skill }
 import ./rules { may_go_together }
 import ./tours { Tour }
 
@@ -18,8 +18,9 @@ const worth_of_a_star = 60
 pub data Seating { tour: Tour?, people: People }
 pub data Lineup { seatings: List<Seating>, granted: People, cost: Int }
 
-// A tour, with those who might go on it and those who wish to.
-data Offer { tour: Tour, able: People, wishing: People, is_demanding: Bool }
+// A tour, with those who might go on it, those who wish to, and how much swimming and walking it
+// takes.
+data Offer { tour: Tour, able: People, wishing: People, effort: Int }
 
 fn people_where(party: [Person], is_in: fn(Person) -> Bool) -> People {
   var people: People = 0
@@ -61,10 +62,10 @@ fn useful_offers(party: [Person], tours: [Tour]) -> List<Offer> {
   offers = tours.map(tour => {
     able = people_where(party, person => tour.might_take(person))
     wishing = able & people_where(party, person => tour.grants_wish_of(person))
-    Offer { tour, able, wishing, is_demanding: not tour.has_no_limits() }
+    Offer { tour, able, wishing, effort: Skill.all.sum(skill => tour.needs(skill).rank) }
   })
 
-  offers.filter(offer => offer.wishing != 0 or not offer.is_demanding)
+  offers.filter(offer => offer.wishing != 0 or offer.tour.has_no_limits())
 }
 
 // Every choice of one to `most` offers. Two tours that nobody wishes for might as well be one.
@@ -104,7 +105,7 @@ fn Search.seat(edit self, at: Int, waiting: People, granted: People, cost: Int) 
   var group = candidates
   while group != 0 and (not is_last or group == waiting) {
     if @group_costs[group] is some(company) {
-      unwanted = if offer.is_demanding { (group & ~offer.wishing).count_ones() } else { 0 }
+      unwanted = (group & ~offer.wishing).count_ones() * offer.effort
       total = cost + company + unwanted * cost_of_an_unwanted_effort
       @chosen[at] = group
       @seat(at + 1, waiting & ~group, granted | (group & offer.wishing), total)

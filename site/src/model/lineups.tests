@@ -25,3 +25,11 @@ test "either parent can ride the zip line while the other minds the baby" {
 test "a tour with limits isn't lined up unless someone wishes for it" {
   expect described([mum, dad], [:reef, :zip_line], 3) == ["nothing: Mum Dad", "zip_line: Mum Dad"]
 }
+
+test "someone who wishes for neither tour goes on the one that takes less effort" {
+  sailor = Person { name: "Sailor", age: 30, wish: :animals, will_separate: true }
+  gran = Person { name: "Gran", age: 70, will_separate: true }
+  people = [mum, dad, sailor, Person { ..sailor, name: "Mate" }, gran]
+  expect described(people, [:zip_line, :dolphins], 2).last()
+    == "zip_line: Mum Dad, dolphins: Sailor Mate Gran"
+}

@@ -13,5 +13,5 @@ test "the map starts with every place, and ends with the day's own routes" with 
     == "M132 296 Q189 249 262 254 Q196 257 146 214"
   expect tab.attribute(css(".route.homeward"), "d") == "M146 214 Q213 252 236 326 Q178 331 132 296"
   tab.click("Stay together")
-  expect tab.texts(css(".pin text")) == ["Sugar Bay", "Windward Point", "Lunch"]
+  expect tab.texts(css(".pin text")) == ["Pelican Marina", "Sugar Bay", "Lunch"]
 }

@@ -39,8 +39,8 @@ test "the day together is there to compare" {
   plan_a_split_day(tab)
   expect tab.has_text(css(".speech"), "6 of your 6 wishes, where the best day together grants 3.")
   tab.click("Stay together")
-  expect tab.texts(css(".outing h3")) == ["Turtle sanctuary", "Sugar Bay beach"]
-  expect tab.texts(css(".figures dd")) == ["3 of 6", "2 h 5 min", "${6 * (25 + 20)}"]
+  expect tab.texts(css(".outing h3")) == ["Dolphin sail", "Sugar Bay beach"]
+  expect tab.texts(css(".figures dd")) == ["3 of 6", "2 h 5 min", "${6 * (69 + 20)}"]
 }
 
 test "a family with gentle wishes goes together, with no more questions" {

@@ -1,0 +1,19 @@
+import ./rules
+import ./samples { port_call }
+
+expect limits_text(:zip_line) == "Ages 10 to 70, a steep climb on foot"
+expect limits_text(:tubing) == "Ages 7 and up, swimming with a vest, an easy mile on foot"
+expect limits_text(:beach) == "All ages"
+
+fn excuse(person: Person, aboard: Str, skipped: List<Tour> = []) -> Text? {
+  trip = Trip { party: [person], call: port_call("08:00", aboard), skipped }
+  why_not_granted(try rules.approve(trip, try planner.best_plan(trip, 1)), person)
+}
+
+test "a wish that isn't granted gets the reason that applies" {
+  ana = Person { name: "Ana", age: 40, wish: :snorkeling, swimming: :fair }
+  expect excuse(Person { ..ana, swimming: :low }, "17:00")
+    == "Every tour of this kind has a limit that Ana doesn't meet."
+  expect excuse(ana, "11:00") == "No tour that would suit fits the ship's hours."
+  expect excuse(ana, "17:00", [:cove]) == "You skipped what would have suited."
+}

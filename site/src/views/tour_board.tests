@@ -1,0 +1,51 @@
+import test_tabs { css, open_tab }
+import ../visitor { bring_sample_family, plan_a_split_day }
+
+with test_tabs
+
+test "the board says how each tour stands for the party" {
+  tab = open_tab("/")
+  plan_a_split_day(tab)
+  expect tab.texts(css(".prospect")) == [
+    "In your day",
+    "Not for Ivy",
+    "Not for Rose, Walter and Ivy",
+    "Not for Walter and Ivy",
+    "Not for Walter and Ivy",
+    "Not for Walter",
+    "In your day",
+    "In your day",
+    "Open to all of you",
+    "Not for Walter",
+    "In your day",
+    "Not for Theo and Ivy",
+    "Open to all of you",
+    "Open to all of you",
+  ]
+  for fact in ["Ages 10 and up, strong swimming", "9:45 am, 2:00 pm", "2 h 15 min", "$79"] {
+    expect tab.has_text(css("tr:has(.booked):has(.wish-snorkeling)"), fact)
+  }
+}
+
+test "skipping a tour plans the day again, and restoring it brings the first day back" {
+  tab = open_tab("/")
+  plan_a_split_day(tab)
+  before = tab.texts(css(".wish-list p"))
+  expect before[..3]
+    == ["Rose: Dolphin sail", "Walter: Sugar cane railway", "Dana: Sugar Bay beach"]
+  tab.click("Skip Sugar cane railway")
+  expect tab.texts(css(".missed p")) == ["Walter: no history. You skipped what would have suited."]
+  expect tab.is_focused(css("#agent"))
+  tab.click("Restore Sugar cane railway")
+  expect tab.texts(css(".wish-list p")) == before
+}
+
+test "skipping a tour in the middle of the wishes drops only the wishes that needed it" {
+  tab = open_tab("/")
+  bring_sample_family(tab)
+  tab.click("Rose: Beach")
+  tab.click("Walter: History")
+  tab.click("Skip Sugar Bay beach")
+  tab.click("Continue")
+  expect tab.is_visible("I still need to hear from Rose, Dana, Marcus, Theo and Ivy.")
+}
