@@ -89,3 +89,11 @@ main { display: grid; grid-template-columns: minmax(0, 7fr) minmax(0, 5fr); gap:
 .wish-history { --tone: #8157c9 }
 .wish-tasting { --tone: #c23f86 }
 .wish-anything { --tone: #6b7480 }
+
+/* A printout has only the day that's showing, to carry ashore. */
+@media print {
+  html, body { background: none }
+  main { display: block }
+  .desk { padding: 0; border: 0; background: none }
+  .desk::before, .column, .board, .agent, [role="tablist"], button { display: none !important }
+}

@@ -1,5 +1,6 @@
 import icons { Icon }
 import widgets/dialog
+import widgets/toasts
 import ./desk
 import ./views/conversation { Conversation }
 import ./views/island_map { IslandMap }
@@ -25,6 +26,7 @@ view Page() {
     <TourBoard/>
   </main>
   <dialog.ConfirmDialog/>
+  <toasts.ToastList/>
 }
 
 action confirm_starting_over() {

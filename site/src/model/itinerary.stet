@@ -64,3 +64,24 @@ pub fn time_to_spare(day: Day) -> Text {
   back = call.on_ship(day.plan.end().time)
   duration_text(call.aboard.ship_minutes - back.ship_minutes)
 }
+
+// The whole day as a message, for the family's group chat.
+pub fn as_text(day: Day) -> Text {
+  heading =
+    "Our day in St. Odile\nIsland time is {words.clock_difference(day.trip.call.hours_ahead)}."
+  paragraphs = parts(day).map(part => match part {
+    :meeting(stops) => stops.map(stop_text).join("\n")
+    :outings(outings) => outings.map(outing_text).join("\n\n")
+  })
+
+  "{heading}\n\n{paragraphs.join("\n\n")}"
+}
+
+fn outing_text(shown: Outing) -> Text {
+  details = escorts(shown.group) + shown.stops.map(stop_text)
+  "{shown.title}: {words.names(shown.group.members)}{details.map(line => "\n- {line}").join("")}"
+}
+
+fn stop_text(shown: Stop) -> Text {
+  "{shown.what}: {shown.on_ship.text()} ship, {shown.on_island.text()} island"
+}

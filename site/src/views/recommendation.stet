@@ -1,4 +1,6 @@
+import icons { Icon }
 import widgets/tabs
+import widgets/toasts
 import ../desk { Arrangement }
 import ../model/interview { Advice }
 import ../model/itinerary
@@ -73,7 +75,23 @@ view DayInFull(day: Day) {
     </dl>
     <Timeline day={day}/>
     <Schedule day={day}/>
+    <div class="row">
+      <button class="primary" on.click={copy_day(itinerary.as_text(day))}>
+        <Icon name={icons.copy_icon}/>"Copy for the family chat"
+      </button>
+      <button on.click={Window.print()}><Icon name={icons.printer}/>"Print"</button>
+    </div>
   </div>
+}
+
+action copy_day(message: Text) {
+  skip if running
+
+  if await Clipboard.write(message) {
+    toasts.show("The day is copied, with both clocks.", kind: :success)
+  } else {
+    toasts.show("This browser wouldn't copy it. You could print it instead.", kind: :error)
+  }
 }
 
 pub view NoTime() {

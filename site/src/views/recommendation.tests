@@ -64,3 +64,25 @@ test "a call that only has room for lunch gets lunch, and a shorter one gets not
   expect tab.is_visible("Straight to lunch") == has_lunch
   expect (headline(tab) == "I'm afraid nothing fits those hours.") == not has_lunch
 }
+
+test "the day that's showing is the one that's copied" {
+  tab = open_tab("/")
+  plan_a_split_day(tab)
+  tab.click("Copy for the family chat")
+  expect (tab.copied() else "").lines()[..9] == [
+    "Our day in St. Odile",
+    "Island time is 1 hour ahead of ship time.",
+    "",
+    "Meet at the pier: 8:25 am ship, 9:25 am island",
+    "",
+    "Outer reef snorkel: Marcus and Theo",
+    "- Theo is with Marcus",
+    "- Set off by: 8:25 am ship, 9:25 am island",
+    "- Starts: 8:45 am ship, 9:45 am island",
+  ]
+  tab.click("Stay together")
+  tab.click("Copy for the family chat")
+  message = tab.copied() else ""
+  expect not message.contains("reef")
+    and message.ends_with("All aboard: 5:00 pm ship, 6:00 pm island")
+}
