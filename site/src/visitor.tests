@@ -1,5 +1,9 @@
 // Steps that the page's tests share.
+import json
 import test_tabs { BrowserTab, css }
+import ./model/notes { Notes }
+import ./model/party { Person, Wish }
+import ./model/samples { port_call }
 
 pub fn headline(tab: BrowserTab) -> Text { tab.texts(css("#agent")).join("") }
 
@@ -49,4 +53,22 @@ pub fn plan_a_split_day(tab: BrowserTab) {
   reply(tab, ["All of us", "Walter: Stays with the others"])
   reply(tab, ["Marcus: Strong swimmer", "Theo: Strong swimmer"])
   reply(tab, ["Walter: Little or no walking", "Dana: Steep trails"])
+}
+
+// The planner's hardest case: ten able adults with every kind of wish, who are all willing to part.
+pub fn bring_largest_party(tab: BrowserTab) {
+  names: List<Text> = [
+    "Alexandria-Josephine", "Bo", "Cy", "Di", "Ed", "Flo", "Gus", "Hal", "Ida", "Jo",
+  ]
+  people = List.filled_by(names.size, i => Person {
+    name: names[i],
+    age: 30 + i,
+    wish: Wish.all[i % 7],
+    swimming: :strong,
+    walking: :strong,
+    will_separate: true,
+  })
+
+  told = Notes { party: people, call: port_call("07:00", "20:00", hours_ahead: -1) }
+  tab.store(:local, "notes", json.encode(told))
 }

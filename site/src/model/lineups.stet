@@ -51,7 +51,7 @@ pub fn lineups(party: [Person], tours: [Tour], max_groups: Int) -> List<Lineup> 
     var search = Search { offers, group_costs, chosen: List.filled(offers.size, People(0)) }
     appeal = worth_of_a_star * offers.sum(offer => offer.tour.stars)
     search.seat(0, everyone, 0, cost_of_an_extra_group * (offers.size - 1) - appeal)
-    found.extend(unbeaten(search.cheapest.values()))
+    found.extend(search.kept)
   }
 
   found
@@ -88,18 +88,22 @@ fn group_cost(party: [Person], people: People) -> Int? {
   partings * cost_of_parting_child_and_adult
 }
 
-// Tries every way to divide the party among some offers, and keeps the cheapest for each set of
-// wishes that's granted.
-data Search {
-  offers: [Offer],
-  group_costs: [Int?],
-  chosen: List<People>,
-  cheapest: Map<People, Lineup> = Map(),
+// Tries the ways to divide the party among some offers, and keeps those that no other outdoes.
+data Search { offers: [Offer], group_costs: [Int?], chosen: List<People>, kept: List<Lineup> = [] }
+
+// Whether this grants those wishes and more, or just those at no greater cost.
+fn Lineup.outdoes(self, granted: People, cost: Int) -> Bool {
+  if @granted == granted { @cost <= cost } else { (granted & ~@granted) == 0 }
 }
 
 // Seats the people who are `waiting` on the offers from `at` onward.
 fn Search.seat(edit self, at: Int, waiting: People, granted: People, cost: Int) {
-  offer = @offers.get(at) else return @record(granted, cost)
+  // The cost only rises from here, so give up if even the best outcome is already outdone.
+  var at_best = granted
+  for later in @offers[at..] { at_best |= waiting & later.wishing }
+  if @kept.any(lineup => lineup.outdoes(at_best, cost)) { return }
+
+  offer = @offers.get(at) else return @keep(granted, cost)
   is_last = at == @offers.size - 1
   candidates = waiting & offer.able
   var group = candidates
@@ -116,16 +120,10 @@ fn Search.seat(edit self, at: Int, waiting: People, granted: People, cost: Int) 
   }
 }
 
-fn Search.record(edit self, granted: People, cost: Int) {
-  if @cheapest.get(granted) is some(known) and known.cost <= cost { return }
+fn Search.keep(edit self, granted: People, cost: Int) {
   seatings =
     List.filled_by(@offers.size, i => Seating { tour: @offers[i].tour, people: @chosen[i] })
-  @cheapest[granted] = Lineup { seatings, granted, cost }
-}
-
-// Drops each lineup that grants only some of the wishes that another one does.
-fn unbeaten(rivals: [Lineup]) -> List<Lineup> {
-  rivals.filter(lineup => {
-    rivals.all(rival => rival.granted == lineup.granted or (lineup.granted & ~rival.granted) != 0)
-  })
+  found = Lineup { seatings, granted, cost }
+  @kept.retain(lineup => not found.outdoes(lineup.granted, lineup.cost))
+  @kept.push(found)
 }

@@ -86,3 +86,10 @@ test "the day that's showing is the one that's copied" {
   expect not message.contains("reef")
     and message.ends_with("All aboard: 5:00 pm ship, 6:00 pm island")
 }
+
+// Six tours can cover the three wishes that two people share, and three of the four others.
+test "the largest party is planned in three groups at a time" {
+  tab = open_tab("/")
+  visitor.bring_largest_party(tab)
+  expect tab.count(css(".outing")) == 6 and tab.texts(css(".figures dd")).first() == "9 of 10"
+}
