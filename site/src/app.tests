@@ -53,3 +53,20 @@ test "the hours have to make sense, and the deadline shows on both clocks" {
   tab.click("Continue")
   expect headline(tab) != hours_question
 }
+
+test "no screen runs off the side of a phone" {
+  tab = open_tab("/")
+  tab.resize(360, 740)
+  expect not tab.overflows_horizontally(css("html"))
+  visitor.bring_sample_family(tab)
+  expect not tab.overflows_horizontally(css("html"))
+  visitor.bring_largest_party(tab)
+  expect tab.is_visible("Print") and not tab.overflows_horizontally(css("html"))
+}
+
+test "clicking and typing at random never breaks the page" {
+  set_time_limit(120s)
+  tab = open_tab("/")
+  if each(false, true) { visitor.plan_a_split_day(tab) }
+  tab.run_random_steps(60)
+}

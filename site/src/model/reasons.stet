@@ -41,5 +41,5 @@ pub fn why_not_granted(day: Day, person: Person) -> Text {
   if timely.is_empty() { return "No tour that would suit fits the ship's hours." }
   if timely.all(tour => day.trip.skipped.has(tour)) { return "You skipped what would have suited." }
   if day.plan.is_together() { return "It doesn't fit in this day together." }
-  "It doesn't fit around the other wishes, and who must stay with whom."
+  "I couldn't fit it in with everyone else's day."
 }

@@ -48,11 +48,15 @@ pub fn Layout.hours(self) -> List<IslandTime> {
 // Where a strand runs while the whole party is together.
 pub fn Layout.y_together(self, person: Person) -> Int { @y_among(@order, person) }
 
+// Where it runs if the party is together, but still sorted into this leg's groups.
+pub fn Layout.y_by_group(self, leg: Leg, person: Person) -> Int {
+  @y_among(@order.sorted_by(other => group_number(leg, other)), person)
+}
+
 // Where it runs during this leg's tours.
 pub fn Layout.y_on_tour(self, leg: Leg, person: Person) -> Int {
-  by_group = @order.sorted_by(other => group_number(leg, other))
   spread = (2 * group_number(leg, person) + 1 - leg.groups.size) * gap_between_groups / 2
-  @y_among(by_group, person) + spread
+  @y_by_group(leg, person) + spread
 }
 
 fn Layout.y_among(self, people: [Person], person: Person) -> Int {
@@ -68,8 +72,9 @@ pub fn Layout.path(self, legs: [Leg], person: Person) -> Text {
     (from, to) = (@x(leg.from.time), @x(leg.to.time))
     if leg.groups[group_number(leg, person)].booking is some(booking) {
       apart = @y_on_tour(leg, person)
+      rejoined = if leg.to.place == :pier { @y_by_group(leg, person) } else { together }
       drawn.add(bend(from, together, @x(booking.starts), apart))
-      drawn.add(bend(@x(booking.ends()), apart, to, together))
+      drawn.add(bend(@x(booking.ends()), apart, to, rejoined))
     } else {
       drawn.add(" H{to}")
     }

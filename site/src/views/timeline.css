@@ -2,6 +2,7 @@
 svg { display: block; width: 100%; min-width: 32rem }
 text { font-size: 11.5px; text-anchor: middle; fill: currentColor }
 .legend { font-weight: 700; text-anchor: start }
+.hint { display: none }
 .grid { stroke: var(--border) }
 
 .strand path { fill: none; stroke: var(--tone); stroke-width: 3.5; stroke-linecap: round }
@@ -14,3 +15,7 @@ text { font-size: 11.5px; text-anchor: middle; fill: currentColor }
 
 .margin rect { fill: var(--coral); fill-opacity: 0.15 }
 .margin path { stroke: var(--coral); stroke-width: 2.5 }
+
+@media screen and (width < 35rem) {
+  .hint { display: block; margin-top: -0.75rem }
+}

@@ -29,7 +29,11 @@ pub view Timeline(day: Day) {
       for person in layout.order {
         <g class="strand wish-{(person.wish else :anything).name}">
           <path d={layout.path(legs, person)}/>
-          <circle cx={layout.x(day.plan.end().time)} cy={layout.y_together(person)} r="4"/>
+          <circle
+            cx={layout.x(day.plan.end().time)}
+            cy={layout.y_by_group(legs[legs.size - 1], person)}
+            r="4"
+          />
         </g>
       }
       for i, leg in legs key i {
@@ -40,6 +44,7 @@ pub view Timeline(day: Day) {
       }
     </svg>
   </div>
+  <small class="muted hint">"Scroll the chart sideways for the rest of the day."</small>
 }
 
 view Hours(layout: Layout, call: PortCall) {

@@ -1,4 +1,4 @@
-.board { grid-column: 1 / -1; font-size: 0.875rem }
+.board { --background: var(--paper); grid-column: 1 / -1; font-size: 0.875rem }
 b { display: inline-flex; align-items: center; gap: 0.5rem }
 b :global(svg) { color: var(--tone) }
 .booked { font-weight: 700; color: var(--success) }

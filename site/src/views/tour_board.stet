@@ -40,7 +40,7 @@ fn listing(tour: Tour, trip: Trip?, booked: [Tour]) -> Listing {
 fn starting_times(tour: Tour) -> Text {
   times = departures(tour).map(time => time.text())
   if times.size <= 4 { return times.join(", ") }
-  "{times.size} times from {times[0]} to {times[times.size - 1]}"
+  "{times.size} times, {times[0]} to {times[times.size - 1]}"
 }
 
 pub view TourBoard() {
