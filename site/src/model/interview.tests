@@ -4,7 +4,7 @@ import ./samples { port_call, random_trip, summary }
 // Plays a party who know all their own answers, but give only those that they're asked for.
 // Returns the questions in order, and the advice.
 fn play(truth: Trip) -> (List<Text>, Advice?) {
-  var told = Notes {}, asked = List<Text>()
+  var told = Notes { skipped: truth.skipped }, asked = List<Text>()
   for _ in 0..40 {
     match next_step(told) {
       :ask_party => told.record(:guests(truth.party.map(person => notes.Guest {

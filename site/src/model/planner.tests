@@ -30,6 +30,15 @@ test "once everything is answered, the plan keeps the rules" (seed: u32) {
   if best_plan(trip, each(1, max_groups)) is some(day) { expect rules.keeps_rules(trip, day) }
 }
 
+test "every booking is a real departure of a tour that wasn't skipped" (seed: u32) {
+  trip = random_trip(seed, 1 + seed % 7)
+  day = best_plan(trip, max_groups) else return
+  for booking in day.groups().filter_map(group => group.booking) {
+    expect tours.departures(booking.tour).has(booking.starts)
+    expect booking.tour == :stroll or not trip.skipped.has(booking.tour)
+  }
+}
+
 // Tries every tour for every person, and returns each set of wishes that one span can grant.
 fn grantable(trip: Trip, span: Span, most_groups: Int) -> Set<List<Bool>> {
   running = open_tours(trip).filter(tour => span.book(tour) is not none)

@@ -64,6 +64,13 @@ spec fn island_minutes_at_pier(leg: Leg, group: Group) -> Int {
   booking.starts.minutes + booking.tour.minutes + travel_minutes(booking.tour.place, :pier)
 }
 
+pub proof fn nobody_is_due_ashore_before_the_ship_is_in(day: Day) {
+  spec call = day.trip.call
+  claim day.plan.legs.first() is some(leg)
+    and leg.from.place == :pier
+    and leg.from.time.minutes - call.hours_ahead * 60 >= call.ashore.ship_minutes
+}
+
 pub proof fn nobody_misses_the_ship(day: Day) {
   spec call = day.trip.call
   claim day.plan.legs.last() is some(leg) and every group in leg.groups {

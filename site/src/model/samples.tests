@@ -3,6 +3,7 @@ import random
 import ./clock { HoursAhead, IslandTime, Margin, PortCall, ShipTime }
 import ./party { Level, Person, Wish }
 import ./plan { Plan, Trip }
+import ./tours { Tour }
 
 pub fn island_time(hour: Int, minute: Int = 0) -> IslandTime {
   IslandTime { minutes: hour * 60 + minute }
@@ -60,5 +61,6 @@ pub fn random_trip(seed: u32, size: Int) -> Trip {
   ashore = pick(edit rng, ["00:00", "07:00", "08:00", "08:00", "09:10", "11:00", "12:30"])
   aboard = pick(edit rng, ["13:00", "14:30", "16:30", "17:00", "18:00", "23:59"])
   call = port_call(ashore, aboard, pick(edit rng, [-3, -1, 0, 1, 2]), pick(edit rng, [15, 60, 120]))
-  Trip { party: people, call }
+  skipping = pick(edit rng, [0, 0, 3, 10])
+  Trip { party: people, call, skipped: Tour.all.filter(_ => rng.below(10) < skipping) }
 }
