@@ -37,6 +37,25 @@ test "a corrected answer changes the day at once" {
   tab.click("Change separating")
   reply(tab, ["None of us"])
   expect headline(tab) == "You can all go together."
+  expect tab.has_text(css(".speech"), "I couldn't grant every wish")
+  expect tab.texts(css(".missed b")) == ["Walter", "Marcus", "Theo"]
+}
+
+test "new hours bring the party back sooner, and are there when the form is reopened" {
+  tab = open_tab("/")
+  plan_a_split_day(tab)
+  tab.click("Change ship's hours")
+  tab.type("Ashore from (ship time)", "07:30")
+  tab.type("All aboard (ship time)", "15:00")
+  tab.type("Be at the pier", "120 minutes early")
+  tab.click("Continue")
+
+  // An early lunch leaves time for Old Town until 1:45 on the island, 10 minutes from the pier.
+  expect tab.texts(css(".outing h3")).last() == "Old Town at leisure"
+  expect tab.texts(css(".figures dd"))[1] == "2 h 5 min"
+  tab.click("Change ship's hours")
+  expect tab.value("Ashore from (ship time)") == "07:30"
+  expect tab.texts(css(".deadline figcaption")) == ["1:00 pm ship time", "2:00 pm island time"]
 }
 
 test "a change that's abandoned leaves no trace" {

@@ -34,6 +34,20 @@ test "the split day names each group, its escorts, and its meetings on both cloc
   expect tab.texts(css(".figures dd")) == ["6 of 6", "2 h 5 min", "${2 * (79 + 69 + 45) + 6 * 20}"]
 }
 
+test "an afternoon tour is timed from the restaurant, and shows its price" {
+  tab = open_tab("/")
+  plan_a_split_day(tab)
+
+  // The bay is 15 minutes from the wharf, and 10 from the pier.
+  expect tab.texts(css(".outing.wish-beach .stop")) == [
+    "Set off by 12:35 pm ship time, 1:35 pm island time",
+    "Starts 1:00 pm ship time, 2:00 pm island time",
+    "Ends 2:45 pm ship time, 3:45 pm island time",
+    "Reach the pier 2:55 pm ship time, 3:55 pm island time",
+  ]
+  expect tab.has_text(css(".outing.wish-beach"), "At Sugar Bay, $20 each.")
+}
+
 test "the day together is there to compare" {
   tab = open_tab("/")
   plan_a_split_day(tab)
@@ -51,6 +65,7 @@ test "a family with gentle wishes goes together, with no more questions" {
     "Ivy: Tasting",
   ])
   expect headline(tab) == "You can all go together."
+  expect tab.has_text(css(".speech"), "Every wish comes true")
   expect tab.texts(css(".figures dd")).first() == "5 of 5" and not tab.is_visible("Stay together")
 }
 

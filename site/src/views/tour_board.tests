@@ -27,6 +27,21 @@ test "the board says how each tour stands for the party" {
   }
 }
 
+test "the board doesn't call a tour open while it depends on an answer" {
+  tab = open_tab("/")
+  visitor.introduce(tab, [("Ana", 40)])
+  tab.type("Ashore from (ship time)", "09:00")
+  visitor.give_hours(tab)
+  tab.click("Skip Turtle Cove snorkel")
+  expect tab.texts(css(".prospect"))[..5] == [
+    "Depends on swimming",
+    "Skipped",
+    "Depends on walking",
+    "Depends on swimming and walking",
+    "Doesn't fit your hours",
+  ]
+}
+
 test "skipping a tour plans the day again, and restoring it brings the first day back" {
   tab = open_tab("/")
   plan_a_split_day(tab)
