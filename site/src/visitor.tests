@@ -50,7 +50,7 @@ pub fn plan_a_split_day(tab: BrowserTab) {
     "Rose: Animals", "Walter: History", "Dana: Beach", "Marcus: Snorkeling", "Theo: Snorkeling",
     "Ivy: Animals",
   ])
-  reply(tab, ["All of us", "Walter: Stays with the others"])
+  reply(tab, ["All of us", "Walter: Would rather not"])
   reply(tab, ["Marcus: Strong swimmer", "Theo: Strong swimmer"])
   reply(tab, ["Walter: Little or no walking", "Dana: Steep trails"])
 }

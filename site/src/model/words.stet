@@ -35,7 +35,7 @@ pub table demand(skill: Skill, level: Level) -> Str? {
 }
 
 pub fn separation(is_willing: Bool) -> Str {
-  if is_willing { "Happy to split off" } else { "Stays with the others" }
+  if is_willing { "Happy to split off" } else { "Would rather not" }
 }
 
 pub fn wishes(count: Int) -> Text { count.with_noun("wish", "wishes") }

@@ -23,7 +23,7 @@ test "the notes hold just what was asked, and outlast a reload" {
     "Walter: Little or no walking",
     "Dana: Steep trails",
     "Rose, Dana, Marcus, Theo and Ivy: Happy to split off",
-    "Walter: Stays with the others",
+    "Walter: Would rather not",
   ]
 }
 
@@ -37,7 +37,7 @@ test "a corrected answer changes the day at once" {
   tab.click("Change separating")
   reply(tab, ["None of us"])
   expect headline(tab) == "You can all go together."
-  expect tab.has_text(css(".speech"), "I couldn't grant every wish")
+  expect tab.has_text(css(".speech"), "without separating those who'd rather not")
   expect tab.texts(css(".missed b")) == ["Walter", "Marcus", "Theo"]
 }
 

@@ -56,6 +56,9 @@ view TogetherVerdict(day: Day) {
       "Every wish comes true, and you'll be back in good time."
     } else if is_solo {
       "I couldn't grant your wish, so I've picked what I'd do in your place."
+    } else if day.trip.party.any(person => person.will_separate == false) {
+      "I couldn't grant every wish. "
+      "This is the most I can do without separating those who'd rather not."
     } else {
       "I couldn't grant every wish, but from what you've told me, splitting up wouldn't grant more."
     }
