@@ -2,7 +2,7 @@
 // plans again with the answer, so a question that couldn't matter is never reached.
 import ./notes { Notes }
 import ./party { Party, Person, Skill, Wish }
-import ./plan { Plan, Trip }
+import ./plan { Plan, Trip, max_groups }
 import ./planner
 import ./rules { Day }
 import ./tours { Tour }
@@ -64,7 +64,7 @@ fn plan_the_day(trip: Trip) -> Step {
   together = approved(trip, as_one)
 
   hopeful = assume_willing(trip)
-  apart = planner.best_plan(hopeful, planner.max_groups) else panic("a day together is still a day")
+  apart = planner.best_plan(hopeful, max_groups) else panic("a day together is still a day")
   wishes_if_split = apart.wishes_granted(hopeful.party)
   if wishes_if_split <= together.wishes_granted() {
     return :recommend(Advice { together, split: none })

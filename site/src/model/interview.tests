@@ -98,7 +98,7 @@ test "asking less loses no wishes, and ends in a day that suits the whole truth"
   set_time_limit(120s)
   truth = random_trip(seed, 1 + seed % 6)
   (_, found) = play(truth)
-  best = planner.best_plan(truth, planner.max_groups)
+  best = planner.best_plan(truth, max_groups)
   expect (found is none) == (best is none)
   advice = found else return
   day = advice.split else advice.together

@@ -1,4 +1,5 @@
 // St. Odile is an imaginary island. Its places have their positions on the map that the page draws.
+import ./clock { IslandTime }
 
 const map_units_per_minute = 11
 
@@ -23,6 +24,9 @@ pub table Place | label: Str                 | x: Int | y: Int {
 }
 
 pub const lunch_places: List<Place> = [:wharf, :terrace, :shack]
+
+// Tables can be had every half hour from 11:30 am to 1:30 pm, island time.
+pub const lunch_times = List.filled_by(5, sitting => IslandTime { minutes: 690 + sitting * 30 })
 
 // The time to allow for getting from one place to another, rounded up to five minutes.
 pub fn travel_minutes(from: Place, to: Place) -> Int {

@@ -5,6 +5,7 @@ import ./party { Party, Person }
 import ./tours { Tour, check_in_minutes }
 
 pub const lunch_minutes = 60
+pub const max_groups = 3
 
 // All that a day is planned from. `skipped` has the tours that the party has turned down.
 pub data Trip { party: Party, call: PortCall, skipped: List<Tour> = [] }
@@ -24,6 +25,8 @@ pub data Leg { from: Meeting, groups: List<Group>, to: Meeting }
 pub data Plan { legs: List<Leg> }
 
 pub fn Trip.wishes_made(self) -> Int { @party.count(person => person.has_wish()) }
+
+pub fn Trip.skips(self, tour: Tour) -> Bool { tour.can_be_skipped() and @skipped.has(tour) }
 
 pub fn Booking.ends(self) -> IslandTime { @starts.plus(@tour.minutes) }
 

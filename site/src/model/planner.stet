@@ -11,15 +11,8 @@ const cost_of_no_lunch = 3_000
 const cost_of_more_of_the_same = 700
 const cost_of_returning_apart = 300
 
-pub const max_groups = 3
-
-// Old Town needs no booking and can't be skipped, so there's always somewhere for the rest to go.
-pub fn can_skip(tour: Tour) -> Bool { tour != :stroll }
-
 pub fn open_tours(trip: Trip) -> List<Tour> {
-  Tour.all.filter(tour => {
-    timetable.fits_the_day(trip.call, tour) and not (can_skip(tour) and trip.skipped.has(tour))
-  })
+  Tour.all.filter(tour => timetable.fits_the_day(trip.call, tour) and not trip.skips(tour))
 }
 
 // A lineup for each span of an outline.

@@ -1,4 +1,5 @@
 import ./party { Person }
+import ./plan { max_groups }
 import ./rules
 import ./samples { port_call, random_trip, summary }
 

@@ -4,11 +4,45 @@ import ./island { travel_minutes }
 import ./party { Level, Person }
 import ./plan { Group, Leg }
 import ./rules { Day }
-import ./tours { limits }
+import ./tours { departures, limits }
 
 pub proof fn everyone_is_in_exactly_one_group(day: Day, leg: Leg, person: Person) {
   require day.plan.legs.has(leg) and day.trip.party.has(person)
   claim leg.groups.count(group => group.members.has(person)) == 1
+}
+
+pub proof fn a_group_lists_only_the_party_and_nobody_twice(day: Day, leg: Leg, group: Group) {
+  require day.plan.legs.has(leg) and leg.groups.has(group)
+  claim group.members.size > 0
+  claim every member in group.members {
+    day.trip.party.has(member) and group.members.count(other => other.name == member.name) == 1
+  }
+}
+
+pub proof fn a_split_is_into_two_or_three_tours(day: Day, leg: Leg) {
+  require day.plan.legs.has(leg)
+  claim leg.groups.size <= 3
+  claim if leg.groups.size > 1 {
+    every group in leg.groups { group.booking is not none }
+  }
+}
+
+pub proof fn every_tour_runs_then_and_was_not_skipped(day: Day, leg: Leg, group: Group) {
+  require day.plan.legs.has(leg) and leg.groups.has(group)
+  claim if group.booking is some(booking) {
+    departures(booking.tour).has(booking.starts)
+      and (booking.tour == :stroll or not day.trip.skipped.has(booking.tour))
+  }
+}
+
+pub proof fn lunch_is_at_a_restaurant_that_is_serving(day: Day) {
+  claim 1 <= day.plan.legs.size <= 2
+  claim if day.plan.legs is [morning, _] {
+    minutes = morning.to.time.minutes
+    morning.to.place is :wharf | :terrace | :shack
+      and 11 * 60 + 30 <= minutes <= 13 * 60 + 30
+      and minutes % 30 == 0
+  }
 }
 
 // No tour runs into lunch from either side, so nobody is wanted by two groups at once.
@@ -56,6 +90,21 @@ pub proof fn nobody_fails_a_limit(day: Day, leg: Leg, group: Group, person: Pers
       and (if limit.max_age is some(oldest) { person.age <= oldest })
       and said_enough(person.swimming, limit.swimming)
       and said_enough(person.walking, limit.walking)
+  }
+}
+
+// This doesn't look at the table of limits, so it would notice a slip there too.
+pub proof fn no_child_drinks_and_no_non_swimmer_is_in_the_water(
+  day: Day,
+  leg: Leg,
+  group: Group,
+  person: Person,
+) {
+  require day.plan.legs.has(leg) and leg.groups.has(group) and group.members.has(person)
+  claim if group.booking is some(booking) and booking.tour == :rum { person.age >= 18 }
+  claim if group.booking is some(booking)
+      and (booking.tour.wish == :snorkeling or booking.tour == :tubing) {
+    person.swimming == Level.fair or person.swimming == Level.strong
   }
 }
 

@@ -1,8 +1,10 @@
 // The rules that every recommended day keeps. The page only draws a Day, and `approve` is the only
 // way to make one, so a mistake in the planner can't reach the party.
 import ./clock { PortCall }
-import ./party { Person }
-import ./plan { Group, Leg, Plan, Trip, lunch_minutes }
+import ./island { lunch_places, lunch_times }
+import ./party { Person, have_distinct_names }
+import ./plan { Group, Leg, Plan, Trip, lunch_minutes, max_groups }
+import ./tours { departures }
 
 pub type Day { pub readonly trip: Trip, pub readonly plan: Plan }
   claim keeps_rules(@trip, @plan)
@@ -20,7 +22,7 @@ pub fn approve(trip: Trip, plan: Plan) -> Day? {
 pub fn keeps_rules(trip: Trip, plan: Plan) -> Bool {
   keeps_ship_hours(trip.call, plan)
     and meets_for_lunch(plan)
-    and plan.legs.all(leg => is_sound_leg(trip.party, leg))
+    and plan.legs.all(leg => is_sound_leg(trip, leg))
 }
 
 fn keeps_ship_hours(call: PortCall, plan: Plan) -> Bool {
@@ -35,16 +37,23 @@ fn keeps_ship_hours(call: PortCall, plan: Plan) -> Bool {
 fn meets_for_lunch(plan: Plan) -> Bool {
   match plan.legs {
     [_] => true
-    [before, after] =>
-      before.to.place == after.from.place and before.to.time.plus(lunch_minutes) == after.from.time
+    [before, after] => lunch_places.has(before.to.place)
+      and lunch_times.has(before.to.time)
+      and before.to.place == after.from.place
+      and before.to.time.plus(lunch_minutes) == after.from.time
     else => false
   }
 }
 
-fn is_sound_leg(party: [Person], leg: Leg) -> Bool {
-  party.all(person => leg.groups.count(group => group.members.has(person)) == 1)
+fn is_sound_leg(trip: Trip, leg: Leg) -> Bool {
+  leg.groups.size <= max_groups
+    and trip.party.all(person => leg.groups.count(group => group.members.has(person)) == 1)
     and leg.groups.all(group => {
-      may_go_together(party, group.members) and meets_limits(group) and is_on_time(leg, group)
+      have_distinct_names(group.members)
+        and may_go_together(trip.party, group.members)
+        and is_on_offer(trip, leg, group)
+        and meets_limits(group)
+        and is_on_time(leg, group)
     })
 }
 
@@ -60,6 +69,12 @@ fn respects_stayers(party: [Person], members: [Person]) -> Bool {
   if not members.any(member => member.stays_with_party()) { return true }
   party.all(person => not person.stays_with_party() or members.has(person))
     and (party.size == 1 or members.any(member => member != members[0]))
+}
+
+// Only the whole party goes without a tour, since the schedule names people only under their tour.
+fn is_on_offer(trip: Trip, leg: Leg, group: Group) -> Bool {
+  booking = group.booking else return leg.groups.size == 1
+  departures(booking.tour).has(booking.starts) and not trip.skips(booking.tour)
 }
 
 fn meets_limits(group: Group) -> Bool {

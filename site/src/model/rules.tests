@@ -1,3 +1,5 @@
+import ./clock { IslandTime }
+import ./island { Place }
 import ./party { Level }
 import ./plan { Booking, Meeting }
 import ./samples { island_time, port_call }
@@ -88,4 +90,57 @@ test "a group has to reach its tour, and then lunch, in time" {
   var plan = usual_plan
   plan.legs[0].groups[1].booking = Booking { tour: :beach, starts: island_time(each(9, 11)) }
   expect not keeps_rules(usual_trip, plan)
+}
+
+test "a booking has to be one of its own tour's departures" {
+  var plan = usual_plan
+
+  // There would be time for the beach at 9:45, but it's the reef that leaves then.
+  plan.legs[0].groups[1].booking = Booking { tour: :beach, starts: island_time(9, 45) }
+  expect not keeps_rules(usual_trip, plan)
+}
+
+test "a skipped tour can't be booked, but Old Town can't be skipped" {
+  expect not keeps_rules(Trip { ..usual_trip, skipped: [:rum, :beach] }, usual_plan)
+  var plan = usual_plan
+  plan.legs[0].groups[1].booking = Booking { tour: :stroll, starts: island_time(10) }
+  expect keeps_rules(Trip { ..usual_trip, skipped: [:beach, :stroll] }, plan)
+}
+
+test "there can be three groups, but not four" {
+  (size, is_allowed) = each((3, true), (4, false))
+  party = List.filled_by(size, i => Person { ..dad, name: "P{i}" })
+  bookings = [
+    Booking { tour: :reef, starts: island_time(9, 45) },
+    Booking { tour: :beach, starts: island_time(10) },
+    Booking { tour: :dolphins, starts: island_time(10) },
+    Booking { tour: :stroll, starts: island_time(10) },
+  ]
+  var plan = split_day([], [], party)
+  plan.legs[0].groups =
+    List.filled_by(size, i => Group { members: [party[i]], booking: bookings[i] })
+  expect keeps_rules(Trip { ..usual_trip, party }, plan) == is_allowed
+}
+
+test "nobody is listed twice in a group, or sent off in a group that has no tour" {
+  expect not keeps_rules(usual_trip, split_day([dad, leo, dad], [gran], usual_trip.party))
+  var plan = usual_plan
+  plan.legs[0].groups[1].booking = none
+  expect not keeps_rules(usual_trip, plan)
+}
+
+// The day has nothing but lunch, and hours to spare on each side of it.
+fn serves_lunch(place: Place, time: IslandTime) -> Bool {
+  var plan = usual_plan
+  plan.legs[0].groups = [Group { members: usual_trip.party, booking: none }]
+  plan.legs[0].to = Meeting { place, time }
+  plan.legs[1].from = Meeting { place, time: time.plus(60) }
+  plan.legs[1].to.time = island_time(16)
+  keeps_rules(usual_trip, plan)
+}
+
+test "lunch is at a restaurant, and at one of its sittings" {
+  expect serves_lunch(:wharf, island_time(11, 30)) and serves_lunch(:shack, island_time(13, 30))
+  expect not serves_lunch(each(Place.pier, :falls), island_time(12))
+  expect not serves_lunch(:wharf, each(island_time(11), island_time(12, 15), island_time(14)))
 }

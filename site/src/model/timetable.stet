@@ -1,11 +1,8 @@
 // When things can happen: the ways to cut the day at lunch, and the departures that fit each part.
-import ./clock { IslandTime, PortCall }
-import ./island { lunch_places, travel_minutes }
+import ./clock { PortCall }
+import ./island { lunch_places, lunch_times, travel_minutes }
 import ./plan { Booking, Meeting, Plan, lunch_minutes }
 import ./tours { Tour, departures }
-
-// Tables can be had every half hour from 11:30 am to 1:30 pm, island time.
-const lunch_times = List.filled_by(5, sitting => IslandTime { minutes: 690 + sitting * 30 })
 
 // The time that a leg has to fit in.
 pub data Span { from: Meeting, to: Meeting }

@@ -114,6 +114,9 @@ pub fn Tour.takes(self, person: Person) -> Bool {
   @might_take(person) and not @must_ask(person, :swimming) and not @must_ask(person, :walking)
 }
 
+// Old Town needs no booking and can't be skipped, so there's always somewhere for the rest to go.
+pub fn Tour.can_be_skipped(self) -> Bool { self != :stroll }
+
 pub fn Tour.has_no_limits(self) -> Bool { limits(self) == Limits {} }
 
 pub fn Tour.grants_wish_of(self, person: Person) -> Bool {

@@ -5,7 +5,6 @@ import extra/data_table
 import ../desk
 import ../model/clock { duration_text }
 import ../model/plan { Trip }
-import ../model/planner
 import ../model/reasons
 import ../model/tours { Tour, departures }
 import ./symbols { wish_icon }
@@ -80,7 +79,7 @@ pub view TourBoard() {
 }
 
 view SkipButton(tour: Tour) {
-  if desk.told.call is none or not planner.can_skip(tour) { return }
+  if desk.told.call is none or not tour.can_be_skipped() { return }
 
   is_skipped = desk.told.skipped.has(tour)
   verb = if is_skipped { "Restore" } else { "Skip" }
