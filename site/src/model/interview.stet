@@ -1,13 +1,11 @@
 // Decides what the desk says next. It plans hopefully, asks only for what that plan depends on, and
 // plans again with the answer, so a question that couldn't matter is never reached.
 import ./notes { Notes }
-import ./party { Party, Person, Skill, Wish }
+import ./party { Party, Person, Skill, Wish, youngest_with_a_wish }
 import ./plan { Plan, Trip, max_groups }
 import ./planner
 import ./rules { Day }
 import ./tours { Tour }
-
-const youngest_with_a_wish = 3
 
 // A tour that the desk would like to book for some people, if they're up to it.
 pub data SkillCheck { tour: Tour, skill: Skill, people: List<Person> }

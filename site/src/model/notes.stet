@@ -46,7 +46,10 @@ fn welcome(guests: [Guest], known: [Person]) -> List<Person> {
     person = known.first_where(other => other.name == guest.name)
       else return Person { name: guest.name, age: guest.age }
     approved_adults = person.approved_adults.filter(name => adults.has(name))
-    Person { ..person, age: guest.age, approved_adults }
+
+    // The form for wishes leaves out the very young, so a wish of theirs couldn't be taken back.
+    wish = if guest.age >= party.youngest_with_a_wish { person.wish } else { none }
+    Person { ..person, age: guest.age, approved_adults, wish }
   })
 }
 

@@ -27,6 +27,15 @@ test "an adult who leaves the party isn't approved on coming back" {
   expect notes.party[1].approved_adults == ["Mum"]
 }
 
+test "a child whose age is corrected to under three no longer has a wish" {
+  var notes = family()
+  notes.record(:facts(Map.of([mia], child => (child.name, Fact.wish(:beach)))))
+  notes.record(:guests([mum, dad, Guest { ..mia, age: 3 }]))
+  expect notes.party[2].wish == Wish.beach
+  notes.record(:guests([mum, dad, Guest { ..mia, age: 2 }]))
+  expect notes.party[2].wish is none
+}
+
 test "notes read back as they were saved" (notes: Notes) {
   expect json.try_decode<Notes>(json.encode(notes)) == notes
 }

@@ -2,6 +2,7 @@
 import json { Json }
 
 pub const adult_age = 18
+pub const youngest_with_a_wish = 3
 
 // The planner tries every way to divide the party, and each further person triples that work.
 pub const max_party_size = 10
