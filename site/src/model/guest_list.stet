@@ -10,6 +10,31 @@ pub data Problem { message: Text }
 
 // Rows that were left blank are ignored.
 pub fn read_guests(entries: [Entry]) -> List<Guest> {
+  // Whatever the form accepts is a party that the notes can hold, and has an adult.
+  claim if succeeds {
+    result.size <= 10
+      and (any guest in result { guest.age >= 18 })
+      and every later in 0..result.size {
+        every earlier in 0..later { result[earlier].name != result[later].name }
+      }
+  }
+
+  // Nobody is left out, and a name keeps the age that was typed beside it.
+  claim if succeeds {
+    every entry in entries {
+      unicode.trim(entry.name).is_empty()
+        or any guest in result { guest.name == unicode.trim(entry.name) }
+    }
+  }
+
+  claim if succeeds {
+    every guest in result {
+      any entry in entries {
+        guest.name == unicode.trim(entry.name) and entry.age.trim().to_int() == Int(guest.age)
+      }
+    }
+  }
+
   var guests = List<Guest>()
   for entry in entries {
     guest = read_guest(entry) else continue

@@ -8,3 +8,9 @@ expect read_rows([("", "4")]) fails Problem { message: "One of you has an age bu
 expect read_rows([("Ana", each("", "4.5", "-1", "121"))]) fails Problem { .. }
 expect read_rows([("Zoé", "40"), ("ZOÉ", "9")]) fails Problem { .. }
 expect read_rows([("Leo", "17")]) fails Problem { .. }
+
+test "ten people are accepted, and eleven aren't" {
+  entries = List.filled_by(11, id => Entry { id, name: "P{id}", age: "{id + 9}" })
+  expect read_guests(entries[..10]).size == 10
+  expect read_guests(entries) fails Problem { message: "I can plan for up to 10 people." }
+}

@@ -25,6 +25,35 @@ pub type Answer =
   | restore(Tour)
 
 pub fn Notes.record(edit self, answer: Answer) {
+  // An answer changes only the part of the notes that it's about.
+  claim answer is :guests(_) | :facts(_) or @party == old @party
+  claim answer is :hours(_) or @call == old @call
+  claim answer is :skip(_) | :restore(_) or @skipped == old @skipped
+
+  claim if answer is :hours(call) { @call == call }
+  claim if answer is :skip(tour) {
+    every other: Tour {
+      @skipped.has(other) == (other == tour or (old @skipped).has(other))
+    }
+  }
+
+  claim if answer is :restore(tour) {
+    every other: Tour {
+      @skipped.has(other) == (other != tour and (old @skipped).has(other))
+    }
+  }
+
+  claim if answer is :facts(facts) {
+    @party.size == (old @party).size and every i, before in old @party {
+      has_learned_just(facts.get(before.name), before, @party[i])
+    }
+  }
+
+  claim if answer is :guests(guests) {
+    @party.size == guests.size
+      and every i, guest in guests { has_only_own_answers(@party[i], guest, guests, old @party) }
+  }
+
   match answer {
     :guests(guests) => @set_party(welcome(guests, @party))
     :hours(call) => @call = call
@@ -32,6 +61,46 @@ pub fn Notes.record(edit self, answer: Answer) {
     :skip(tour) => if not @skipped.has(tour) { @skipped.push(tour) }
     :restore(tour) => @skipped.retain(other => other != tour)
   }
+}
+
+// Whether `after` is `before` with this fact in its place, and with nothing else changed.
+spec fn has_learned_just(said: Fact?, before: Person, after: Person) -> Bool {
+  fact = said else return after == before
+  match fact {
+    :approved_adults(names) => after.approved_adults == names
+      and Person { ..after, approved_adults: before.approved_adults } == before
+    :wish(wish) => after.wish == wish and Person { ..after, wish: before.wish } == before
+    :level(:swimming, level) =>
+      after.swimming == level and Person { ..after, swimming: before.swimming } == before
+    :level(:walking, level) =>
+      after.walking == level and Person { ..after, walking: before.walking } == before
+    :will_separate(is_willing) => after.will_separate == is_willing
+      and Person { ..after, will_separate: before.will_separate } == before
+  }
+}
+
+// Whether `person` is this guest, with the answers that were `known` under that name and no others.
+spec fn has_only_own_answers(
+  person: Person,
+  guest: Guest,
+  guests: [Guest],
+  known: [Person],
+) -> Bool {
+  before = known.first_where(other => other.name == guest.name)
+    else return person == Person { name: guest.name, age: guest.age }
+  person.age == guest.age
+    and person.wish == (if guest.age < 3 { none } else { before.wish })
+    and Person {
+      ..person,
+      age: before.age,
+      wish: before.wish,
+      approved_adults: before.approved_adults,
+    } == before
+    and every name: Text {
+      person.approved_adults.has(name)
+        == (before.approved_adults.has(name)
+          and any adult in guests { adult.name == name and adult.age >= 18 })
+    }
 }
 
 fn Notes.set_party(edit self, take people: List<Person>) {
