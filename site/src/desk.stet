@@ -29,6 +29,9 @@ pub live shown_day: Day? = match @step {
   else => none
 }
 
+// No handler leaves a day on the page that was planned from other notes.
+tested claim if @shown_day is some(day) { @told.trip() == day.trip }
+
 pub fn show(chosen: Arrangement) { @arrangement = chosen }
 
 pub fn answer(given: Answer) {

@@ -24,11 +24,47 @@ pub type Step =
   | no_time
 
 pub fn next_step(told: Notes) -> Step {
+  // The first three questions come in order, and each just when its answer is missing.
+  spec is_introduced = told.party.size > 0 and has_an_adult_for_each_child(told.party)
+  claim (result is :ask_party) == told.party.is_empty()
+  claim (result is :ask_approved_adults) == not has_an_adult_for_each_child(told.party)
+  claim (result is :ask_hours) == (is_introduced and told.call is none)
+  claim if result is :ask_wishes(asked) {
+    is_as_noted(asked, told)
+      and any person in told.party { person.age >= 3 and person.wish is none }
+  }
+
+  claim if result is :ask_skill(check) { is_needed(check) }
+  claim if result is :ask_who_would_separate(day, hoped_for) {
+    is_as_noted(day.trip, told) and day.plan.is_together() and day.wishes_granted() < hoped_for
+  }
+
+  claim if result is :recommend(advice) {
+    is_as_noted(advice.together.trip, told) and advice.together.plan.is_together()
+  }
+
+  claim if result is :recommend(advice) and advice.split is some(day) {
+    is_as_noted(day.trip, told)
+      and day.wishes_granted() > advice.together.wishes_granted()
+      and every person in told.party { person.will_separate is not none }
+  }
+
   if told.party.is_empty() { return :ask_party }
   if not told.party.all(person => person.is_safe_with(told.party)) { return :ask_approved_adults }
   trip = told.trip() else return :ask_hours
   if wishers(trip).any(person => person.wish is none) { return :ask_wishes(trip) }
   plan_the_day(trip)
+}
+
+spec fn is_as_noted(trip: Trip, told: Notes) -> Bool {
+  trip.party == told.party and told.call == trip.call and trip.skipped == told.skipped
+}
+
+spec fn has_an_adult_for_each_child(people: [Person]) -> Bool {
+  every person in people {
+    person.age >= 18
+      or any adult in people { adult.age >= 18 and person.approved_adults.has(adult.name) }
+  }
 }
 
 // The wishes that some tour could grant to a person of this age, in the ship's hours.
@@ -43,19 +79,6 @@ pub fn wishers(trip: Trip) -> List<Person> {
 }
 
 fn plan_the_day(trip: Trip) -> Step {
-  claim if result is :ask_skill(check) { is_needed(check) }
-  claim if result is :ask_who_would_separate(day, hoped_for) {
-    day.trip == trip and day.plan.is_together() and day.wishes_granted() < hoped_for
-  }
-
-  claim if result is :recommend(advice) {
-    advice.together.trip == trip and advice.together.plan.is_together()
-  }
-
-  claim if result is :recommend(advice) and advice.split is some(day) {
-    day.trip == trip and day.wishes_granted() > advice.together.wishes_granted()
-  }
-
   as_one = planner.best_plan(trip, 1) else return :no_time
   if skill_to_check(as_one) is some(check) { return :ask_skill(check) }
   if not as_one.is_together() { panic("the planner was allowed only one group") }
