@@ -1,14 +1,16 @@
 // Decides what the desk says next. It plans hopefully, asks only for what that plan depends on, and
 // plans again with the answer, so a question that couldn't matter is never reached.
+import ./hopes { only_fills_in_blanks }
 import ./notes { Notes }
 import ./party { Party, Person, Skill, Wish, youngest_with_a_wish }
-import ./plan { Plan, Trip, max_groups }
+import ./plan { Plan, Trip, max_groups, wish_count }
 import ./planner
 import ./rules { Day }
-import ./tours { Tour }
+import ./tours { Tour, limits }
 
-// A tour that the desk would like to book for some people, if they're up to it.
-pub data SkillCheck { tour: Tour, skill: Skill, people: List<Person> }
+// A tour that the desk would like to book for some people, if they're up to it. `hope` is the day
+// that it would be part of.
+pub data SkillCheck { tour: Tour, skill: Skill, people: List<Person>, hope: Day }
 
 // The best day together, and a day apart if that grants more wishes.
 pub data Advice { together: Day, split: Day? }
@@ -19,7 +21,7 @@ pub type Step =
   | ask_hours
   | ask_wishes(Trip)
   | ask_skill(SkillCheck)
-  | ask_who_would_separate(together: Day, wishes_if_split: Int)
+  | ask_who_would_separate(together: Day, hope: Day)
   | recommend(Advice)
   | no_time
 
@@ -34,9 +36,19 @@ pub fn next_step(told: Notes) -> Step {
       and any person in told.party { person.age >= 3 and person.wish is none }
   }
 
-  claim if result is :ask_skill(check) { is_needed(check) }
-  claim if result is :ask_who_would_separate(day, hoped_for) {
-    is_as_noted(day.trip, told) and day.plan.is_together() and day.wishes_granted() < hoped_for
+  claim if result is :ask_skill(check) {
+    could_come_true(check.hope, told)
+      and is_needed(check, told.party)
+      and (check.hope.plan.is_together()
+        or every person in told.party { person.will_separate is not none })
+  }
+
+  claim if result is :ask_who_would_separate(day, hope) {
+    is_as_noted(day.trip, told)
+      and day.plan.is_together()
+      and could_come_true(hope, told)
+      and grants_more(hope, day)
+      and any person in told.party { person.will_separate is none }
   }
 
   claim if result is :recommend(advice) {
@@ -45,7 +57,7 @@ pub fn next_step(told: Notes) -> Step {
 
   claim if result is :recommend(advice) and advice.split is some(day) {
     is_as_noted(day.trip, told)
-      and day.wishes_granted() > advice.together.wishes_granted()
+      and grants_more(day, advice.together)
       and every person in told.party { person.will_separate is not none }
   }
 
@@ -58,6 +70,35 @@ pub fn next_step(told: Notes) -> Step {
 
 spec fn is_as_noted(trip: Trip, told: Notes) -> Bool {
   trip.party == told.party and told.call == trip.call and trip.skipped == told.skipped
+}
+
+spec fn grants_more(day: Day, other: Day) -> Bool {
+  wish_count(day.plan, day.trip.party) > wish_count(other.plan, other.trip.party)
+}
+
+spec fn could_come_true(hope: Day, told: Notes) -> Bool {
+  call = told.call else return false
+  only_fills_in_blanks(hope.trip, Trip { party: told.party, call, skipped: told.skipped })
+}
+
+// The question goes to just those who'd be on the tour, and haven't said if they meet its limit.
+spec fn is_needed(check: SkillCheck, everyone: [Person]) -> Bool {
+  check.people.size > 0 and any leg in check.hope.plan.legs {
+    any group in leg.groups {
+      group.booking?.tour == check.tour
+        and check.people == everyone.filter(person => {
+          group.members.any(member => member.name == person.name)
+            and is_unsettled(check.tour, check.skill, person)
+        })
+    }
+  }
+}
+
+spec fn is_unsettled(tour: Tour, skill: Skill, person: Person) -> Bool {
+  match skill {
+    :swimming => limits(tour).swimming != :low and person.swimming is none
+    :walking => limits(tour).walking != :low and person.walking is none
+  }
 }
 
 spec fn has_an_adult_for_each_child(people: [Person]) -> Bool {
@@ -80,20 +121,28 @@ pub fn wishers(trip: Trip) -> List<Person> {
 
 fn plan_the_day(trip: Trip) -> Step {
   as_one = planner.best_plan(trip, 1) else return :no_time
-  if skill_to_check(as_one) is some(check) { return :ask_skill(check) }
+  hope_as_one = hoped_for(trip, as_one)
   if not as_one.is_together() { panic("the planner was allowed only one group") }
+  if skill_to_check(trip.party, hope_as_one) is some(check) { return :ask_skill(check) }
   together = approved(trip, as_one)
 
-  hopeful = assume_willing(trip)
-  apart = planner.best_plan(hopeful, max_groups) else panic("a day together is still a day")
-  wishes_if_split = apart.wishes_granted(hopeful.party)
-  if wishes_if_split <= together.wishes_granted() {
+  apart =
+    planner.best_plan(assume_willing(trip), max_groups) else panic("a day together is still a day")
+  hope = hoped_for(trip, apart)
+  if hope.wishes_granted() <= together.wishes_granted() {
     return :recommend(Advice { together, split: none })
   }
 
-  if hopeful != trip { return :ask_who_would_separate(together, wishes_if_split) }
-  if skill_to_check(apart) is some(check) { return :ask_skill(check) }
+  if trip.party.any(person => person.will_separate is none) {
+    return :ask_who_would_separate(together, hope)
+  }
+
+  if skill_to_check(trip.party, hope) is some(check) { return :ask_skill(check) }
   :recommend(Advice { together, split: approved(trip, apart) })
+}
+
+fn hoped_for(trip: Trip, proposal: Plan) -> Day {
+  hopes.at_best(trip, proposal) else panic("the planner proposed a day that no answers could allow")
 }
 
 fn approved(trip: Trip, proposal: Plan) -> Day {
@@ -107,21 +156,20 @@ fn assume_willing(trip: Trip) -> Trip {
   Trip { ..trip, party: Party.of(people) else panic("the names haven't changed") }
 }
 
-spec fn is_needed(check: SkillCheck) -> Bool {
-  check.tour.needs(check.skill) != :low
-    and check.people.size > 0
-    and every person in check.people { person.level(check.skill) is none }
-}
+// The first unanswered question that one of the day's bookings depends on.
+fn skill_to_check(everyone: [Person], hope: Day) -> SkillCheck? {
+  claim if result is some(check) { check.hope == hope and is_needed(check, everyone) }
 
-// The first unanswered question that one of the plan's bookings depends on.
-fn skill_to_check(proposal: Plan) -> SkillCheck? {
-  claim if result is some(check) { is_needed(check) }
+  for leg in hope.plan.legs {
+    for group in leg.groups {
+      tour = group.booking?.tour else continue
+      for skill in Skill.all {
+        people = everyone.filter(person => {
+          group.members.any(member => member.name == person.name) and tour.must_ask(person, skill)
+        })
 
-  for group in proposal.groups() {
-    tour = group.booking?.tour else continue
-    for skill in Skill.all {
-      people = group.members.filter(member => tour.must_ask(member, skill))
-      if not people.is_empty() { return SkillCheck { tour, skill, people } }
+        if not people.is_empty() { return SkillCheck { tour, skill, people, hope } }
+      }
     }
   }
 

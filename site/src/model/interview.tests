@@ -1,3 +1,4 @@
+import random
 import ./notes { Fact }
 import ./samples { port_call, random_trip, summary }
 
@@ -109,4 +110,26 @@ test "asking less loses no wishes, and ends in a day that suits the whole truth"
     tour = group.booking?.tour else continue
     expect named(truth, group.members).all(person => tour.takes(person))
   }
+}
+
+// Adding people and changing answers can leave any mix of blanks in the notes.
+test "whatever is still blank, the hoped-for answers bring the hoped-for wishes" (seed: u32) {
+  set_time_limit(120s)
+  trip = random_trip(seed, 1 + seed % 7)
+  var rng = random.new(seed)
+  people = trip.party.map(person => Person {
+    ..person,
+    swimming: if rng.below(2) == 0 { none } else { person.swimming },
+    walking: if rng.below(2) == 0 { none } else { person.walking },
+    will_separate: if rng.below(4) == 0 { none } else { person.will_separate },
+  })
+
+  hope = match next_step(Notes { party: people, call: trip.call, skipped: trip.skipped }) {
+    :ask_skill(check) => check.hope
+    :ask_who_would_separate(_, hoped) => hoped
+    else => return
+  }
+
+  (_, some(advice)) = play(hope.trip) else panic("no day")
+  expect (advice.split else advice.together).wishes_granted() >= hope.wishes_granted()
 }

@@ -1,7 +1,7 @@
 // The shape of a day ashore. A Plan is only a proposal until rules.stet has approved it.
 import ./clock { IslandTime, PortCall }
 import ./island { Place, travel_minutes }
-import ./party { Party, Person }
+import ./party { Party, Person, Wish }
 import ./tours { Tour, check_in_minutes }
 
 pub const lunch_minutes = 60
@@ -63,11 +63,29 @@ pub fn Plan.tours_of(self, person: Person) -> List<Tour> {
   @groups().filter(group => group.members.has(person)).filter_map(group => group.booking?.tour)
 }
 
+pub spec fn gets_their_wish(plan: Plan, person: Person) -> Bool {
+  person.wish != Wish.anything and any leg in plan.legs {
+    any group in leg.groups {
+      group.members.has(person)
+        and group.booking is some(booking)
+        and person.wish == booking.tour.wish
+    }
+  }
+}
+
+pub spec fn wish_count(plan: Plan, party: [Person]) -> Int {
+  party.count(person => gets_their_wish(plan, person))
+}
+
 pub fn Plan.tour_granting_wish(self, person: Person) -> Tour? {
+  claim (result is not none) == gets_their_wish(self, person)
+
   @tours_of(person).first_where(tour => tour.grants_wish_of(person))
 }
 
 pub fn Plan.wishes_granted(self, party: [Person]) -> Int {
+  claim result == wish_count(self, party)
+
   party.count(person => @tour_granting_wish(person) is not none)
 }
 

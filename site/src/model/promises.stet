@@ -1,7 +1,7 @@
 // What a party can count on in any Day. These are worded from the plain facts, and not with the
 // helpers that rules.stet uses, so a slip in one of those can't make both sides agree.
 import ./island { travel_minutes }
-import ./party { Level, Person, Wish }
+import ./party { Level, Person }
 import ./plan { Group, Leg }
 import ./rules { Day }
 import ./tours { departures, limits }
@@ -138,30 +138,4 @@ pub proof fn nobody_is_separated_unwillingly(day: Day, leg: Leg, group: Group, p
   require group.members.has(person) and person.will_separate != true
   claim every other in day.trip.party { other.will_separate == true or group.members.has(other) }
   claim day.trip.party.size == 1 or any other in group.members { other != person }
-}
-
-spec fn gets_their_wish(day: Day, person: Person) -> Bool {
-  person.wish != Wish.anything and any leg in day.plan.legs {
-    any group in leg.groups {
-      group.members.has(person)
-        and group.booking is some(booking)
-        and person.wish == booking.tour.wish
-    }
-  }
-}
-
-// This count is what decides between a day together and a day apart.
-pub proof fn wishes_are_counted_truly(day: Day) {
-  claim day.wishes_granted() == day.trip.party.count(person => gets_their_wish(day, person))
-
-  prove every person in day.trip.party {
-    (day.plan.tour_granting_wish(person) is not none) == gets_their_wish(day, person)
-  } by {
-    a_wish_is_granted_by_being_on_its_tour(day, person)
-  }
-}
-
-proof fn a_wish_is_granted_by_being_on_its_tour(day: Day, person: Person) {
-  claim if day.plan.tour_granting_wish(person) is not none { gets_their_wish(day, person) }
-  claim if gets_their_wish(day, person) { day.plan.tour_granting_wish(person) is not none }
 }

@@ -14,9 +14,18 @@ pub fn Day.wishes_granted(self) -> Int { @plan.wishes_granted(@trip.party) }
 pub fn approve(trip: Trip, plan: Plan) -> Day? {
   claim (result is not none) == keeps_rules(trip, plan)
   claim if result is some(day) { day.trip == trip and day.plan == plan }
+  claim if result is not none { has_no_strangers(plan, trip.party) }
 
   if not keeps_rules(trip, plan) { return none }
   Day { trip, plan }
+}
+
+pub spec fn has_no_strangers(plan: Plan, party: [Person]) -> Bool {
+  every leg in plan.legs {
+    every group in leg.groups {
+      every member in group.members { party.has(member) }
+    }
+  }
 }
 
 pub fn keeps_rules(trip: Trip, plan: Plan) -> Bool {

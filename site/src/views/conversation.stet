@@ -28,9 +28,9 @@ view NextStep() {
     :ask_hours => <HoursForm known={desk.told.call}/>
     :ask_wishes(trip) => <questions.WishesQuestion trip={trip}/>
     :ask_skill(check) => <questions.SkillQuestion check={check}/>
-    :ask_who_would_separate(day, wishes) => <questions.SeparationQuestion
+    :ask_who_would_separate(day, hope) => <questions.SeparationQuestion
       together={day}
-      wishes_if_split={wishes}
+      wishes_if_split={hope.wishes_granted()}
     />
     :recommend(advice) => <Recommendation advice={advice}/>
     :no_time => <NoTime/>
