@@ -1,7 +1,9 @@
-import ./party { Person }
+import ./exhaustive { Merits }
+import ./island { Place }
+import ./party { Age, Person }
 import ./plan { max_groups }
 import ./rules
-import ./samples { port_call, random_trip, summary }
+import ./samples { port_call, random_call, random_trip, summary }
 
 const ana = Person { name: "Ana", age: 40, wish: :beach }
 const ben = Person { name: "Ben", age: 42, wish: :history }
@@ -40,46 +42,46 @@ test "every booking is a real departure of a tour that wasn't skipped" (seed: u3
   }
 }
 
-// Tries every tour for every person, and returns each set of wishes that one span can grant.
-fn grantable(trip: Trip, span: Span, most_groups: Int) -> Set<List<Bool>> {
-  running = open_tours(trip).filter(tour => span.book(tour) is not none)
-  var choices: List<List<Tour>> = [[]]
-  for person in trip.party {
-    allowed = running.filter(tour => tour.takes(person))
-    choices = choices.flat_map(chosen => allowed.map(tour => chosen + [tour]))
-  }
+fn expect_the_best_day(trip: Trip, most_groups: Int) {
+  found = best_plan(trip, most_groups)
+  if found is some(day) { expect rules.keeps_rules(trip, day) }
+  merits = found.map(day => Merits {
+    wishes: day.wishes_granted(trip.party),
+    extra_groups: day.groups().size - day.legs.size,
+    has_lunch: day.legs.size == 2,
+  })
 
-  positions = List.filled_by(trip.party.size, i => i)
-  var found = Set.of([positions.map(_ => false)])
-  for chosen in choices {
-    groups = positions.group_by(i => chosen[i]).values().map(group => group.map(i => trip.party[i]))
-    if groups.size <= most_groups
-        and groups.all(group => rules.may_go_together(trip.party, group)) {
-      _ = found.add(positions.map(i => chosen[i].grants_wish_of(trip.party[i])))
-    }
-  }
-
-  found
+  expect merits == exhaustive.best_day(trip, most_groups)
 }
 
-fn most_wishes(trip: Trip, most_groups: Int) -> Int {
-  var most = 0
-  for outline in timetable.outlines(trip.call) {
-    later = grantable(trip, outline[outline.size - 1], most_groups)
-    for first in grantable(trip, outline[0], most_groups) {
-      for second in later {
-        both = List.filled_by(first.size, i => first[i] or (outline.size == 2 and second[i]))
-        most = max(most, both.count(is_granted => is_granted))
-      }
-    }
-  }
-
-  most
-}
-
-test "no plan grants more wishes than the one that's found" (seed: u32) {
+test "no day has more wishes, or as many with fewer groups or with lunch" (seed: u32) {
   set_time_limit(120s)
-  (trip, most_groups) = (random_trip(seed, 2 + seed % 3), each(1, max_groups))
-  found = best_plan(trip, most_groups)?.wishes_granted(trip.party) else 0
-  expect found == most_wishes(trip, most_groups)
+  expect_the_best_day(random_trip(seed, 1 + seed % 8), each(1, max_groups))
+}
+
+test "the best day is found in awkward hours too" (seed: u32) {
+  set_time_limit(120s)
+  trip = Trip { ..random_trip(seed, 1 + seed % 6), call: random_call(seed) }
+  expect_the_best_day(trip, each(1, max_groups))
+}
+
+test "the best day is found for the sample family's ages, whatever they answer" (seed: u32) {
+  set_time_limit(120s)
+  trip = random_trip(seed, 6)
+  ages: List<Age> = [76, 78, 44, 46, 14, 5]
+  approvals: List<List<Text>> = [[], [], [], [], ["P2", "P3"], ["P2", "P0"]]
+  family =
+    List.filled_by(6, i => Person { ..trip.party[i], age: ages[i], approved_adults: approvals[i] })
+  expect_the_best_day(Trip { party: family, call: port_call("08:00", "17:00", 1) }, max_groups)
+}
+
+test "the best day is found for parties of nine and ten" (seed: u32) {
+  set_time_limit(120s)
+  trip = random_trip(seed, 9 + seed % 2)
+  expect_the_best_day(Trip { party: trip.party, call: port_call("08:00", "18:00") }, max_groups)
+}
+
+test "every journey takes as long as the map says" {
+  (from, to) = (each(Place.all), each(Place.all))
+  expect travel_minutes(from, to) == exhaustive.taxi_minutes(from, to)
 }

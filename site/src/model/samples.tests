@@ -64,3 +64,17 @@ pub fn random_trip(seed: u32, size: Int) -> Trip {
   skipping = pick(edit rng, [0, 0, 3, 10])
   Trip { party: people, call, skipped: Tour.all.filter(_ => rng.below(10) < skipping) }
 }
+
+// Hours that often end just as a tour or lunch would, since all of those fall on five minutes.
+pub fn random_call(seed: u32) -> PortCall {
+  var rng = random.new(seed)
+  ashore = 6 * 60 + 5 * rng.below(100)
+  PortCall {
+    ashore: ShipTime { ship_minutes: ashore + pick(edit rng, [0, 0, 0, 1]) },
+    aboard: ShipTime {
+      ship_minutes: ashore + 60 + 5 * rng.below(100) - pick(edit rng, [0, 0, 0, 1]),
+    },
+    hours_ahead: pick(edit rng, [-3, -2, -1, 0, 1, 2, 3]),
+    margin: pick(edit rng, [15, 30, 45, 60, 90, 120]),
+  }
+}

@@ -1,0 +1,149 @@
+// A search of every possible day, written from README.md, for the planner to be compared with. It
+// reads the tables of tours and places, and must call none of the program's logic, or a slip there
+// would change both sides.
+import ./island { Place }
+import ./party { Level, Person, Wish }
+import ./plan { Trip }
+import ./tours { Tour, departures, limits }
+
+// `extra_groups` adds up the groups beyond the first, before lunch and after.
+pub data Merits { wishes: Int, extra_groups: Int, has_lunch: Bool }
+
+// The best day has the most wishes, then the fewest groups, and then lunch. This is none if there's
+// no time for a tour or for lunch.
+pub fn best_day(trip: Trip, most_groups: Int) -> Merits? {
+  call = trip.call
+  start = call.ashore.ship_minutes + 60 * call.hours_ahead
+  end = call.aboard.ship_minutes + 60 * call.hours_ahead - call.margin
+  ways = divisions(trip.party, most_groups)
+  var found = Set<Merits>()
+
+  all_day = running(trip, :pier, start, :pier, end)
+  if not all_day.is_empty() {
+    for pleased, groups in outcomes(trip.party, ways, all_day) {
+      found.add(Merits { wishes: pleased.count_ones(), extra_groups: groups - 1, has_lunch: false })
+    }
+  }
+
+  for place in [Place.wharf, :terrace, :shack] {
+    for lunch in (11 * 60 + 30)..=(13 * 60 + 30) by 30 {
+      ride = taxi_minutes(:pier, place)
+      if start + ride > lunch or lunch + 60 + ride > end { continue }
+      mornings = outcomes(trip.party, ways, running(trip, :pier, start, place, lunch))
+      afternoons = outcomes(trip.party, ways, running(trip, place, lunch + 60, :pier, end))
+      for earlier, groups_before in mornings {
+        for later, groups_after in afternoons {
+          wishes = (earlier | later).count_ones()
+          found.add(Merits {
+            wishes,
+            extra_groups: groups_before + groups_after - 2,
+            has_lunch: true,
+          })
+        }
+      }
+    }
+  }
+
+  found.keys().max_by(day => (day.wishes, -day.extra_groups, day.has_lunch))
+}
+
+// A taxi covers 55 units of the map in five minutes, and a part of a unit doesn't count.
+pub fn taxi_minutes(from: Place, to: Place) -> Int {
+  squared = (from.x - to.x).pow(2) + (from.y - to.y).pow(2)
+  var minutes = 0
+  while (minutes * 11 + 1).pow(2) <= squared { minutes += 5 }
+  minutes
+}
+
+// The tours that could be taken between two meetings, whose times are in island minutes.
+fn running(trip: Trip, from: Place, start: Int, to: Place, end: Int) -> List<Tour> {
+  Tour.all.filter(tour => {
+    earliest = start + taxi_minutes(from, tour.place) + 10
+    latest = end - taxi_minutes(tour.place, to) - tour.minutes
+    (tour == :stroll or not trip.skipped.has(tour))
+      and departures(tour).any(time => earliest <= time.minutes <= latest)
+  })
+}
+
+// Some of the party, with one bit for each position in it.
+type Subset = u16
+
+fn subset(party: [Person], is_in: fn(Person) -> Bool) -> Subset {
+  var found: Subset = 0
+  for i, person in party {
+    if is_in(person) { found |= 1 << i }
+  }
+
+  found
+}
+
+// Every way to divide the party into groups that are allowed.
+fn divisions(party: [Person], most_groups: Int) -> List<List<Subset>> {
+  var found: List<List<List<Person>>> = [[]]
+  for person in party {
+    var longer = List<List<List<Person>>>()
+    for groups in found {
+      if groups.size < most_groups { longer.push(groups + [[person]]) }
+      for i in 0..groups.size {
+        var joined = groups
+        joined[i].push(person)
+        longer.push(joined)
+      }
+    }
+
+    found = longer
+  }
+
+  found
+    .filter(groups => groups.all(group => is_allowed(party, group)))
+    .map(groups => groups.map(group => subset(party, person => group.has(person))))
+}
+
+fn is_allowed(party: [Person], group: [Person]) -> Bool {
+  adults = group.filter(person => person.age >= 18)
+  children = group.filter(person => person.age < 18)
+  unwilling = group.count(person => person.will_separate != true)
+  children.all(child => adults.any(adult => child.approved_adults.has(adult.name)))
+    and (unwilling == 0 or unwilling == party.count(person => person.will_separate != true))
+    and (unwilling == 0 or group.size > 1 or party.size == 1)
+}
+
+// Each set of people whose wishes could be granted at once, with the fewest groups that do it. Any
+// group may go without a tour here, to show that a Day loses nothing by ruling that out.
+fn outcomes(party: [Person], ways: [List<Subset>], on_offer: [Tour]) -> Map<Subset, Int> {
+  offers = on_offer.map(
+    tour => (
+      subset(party, person => not meets_limits(person, tour)),
+      subset(party, person => person.wish == tour.wish and tour.wish != Wish.anything),
+    )
+  )
+
+  var found = Map<Subset, Int>()
+  for groups in ways {
+    var so_far: List<Subset> = [0]
+    for group in groups {
+      without_a_tour = copy so_far
+      for (barred, keen) in offers {
+        if group & barred != 0 or group & keen == 0 { continue }
+        for pleased in without_a_tour { so_far.push(pleased | (group & keen)) }
+      }
+    }
+
+    for pleased in so_far {
+      found[pleased] = min(groups.size, found.get(pleased) else groups.size)
+    }
+  }
+
+  found
+}
+
+fn meets_limits(person: Person, tour: Tour) -> Bool {
+  limit = limits(tour)
+  limit.min_age <= person.age <= (limit.max_age else 120)
+    and reaches(person.swimming, limit.swimming)
+    and reaches(person.walking, limit.walking)
+}
+
+fn reaches(said: Level?, needed: Level) -> Bool {
+  needed == :low or said == Level.strong or said == needed
+}
