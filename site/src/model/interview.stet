@@ -6,6 +6,7 @@ import ./party { Party, Person, Skill, Wish, youngest_with_a_wish }
 import ./plan { Plan, Trip, max_groups, wish_count }
 import ./planner
 import ./rules { Day }
+import ./timetable { runs_in_time }
 import ./tours { Tour, limits }
 
 // A tour that the desk would like to book for some people, if they're up to it. `hope` is the day
@@ -108,8 +109,19 @@ spec fn has_an_adult_for_each_child(people: [Person]) -> Bool {
   }
 }
 
+spec fn could_be_granted(trip: Trip, person: Person, wish: Wish) -> Bool {
+  person.age >= 3 and wish != :anything and any tour: Tour {
+    tour.wish == wish
+      and limits(tour).min_age <= person.age <= (limits(tour).max_age else 120)
+      and runs_in_time(trip.call, tour)
+      and not trip.skipped.has(tour)
+  }
+}
+
 // The wishes that some tour could grant to a person of this age, in the ship's hours.
 pub fn wishes_on_offer(trip: Trip, person: Person) -> List<Wish> {
+  claim every wish: Wish { result.has(wish) == could_be_granted(trip, person, wish) }
+
   if person.age < youngest_with_a_wish { return [] }
   open = planner.open_tours(trip).filter(tour => tour.takes_age(person.age))
   Wish.all.filter(wish => wish != :anything and open.any(tour => tour.wish == wish))

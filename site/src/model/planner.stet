@@ -3,7 +3,7 @@
 import ./island { travel_minutes }
 import ./lineups { Lineup }
 import ./plan { Group, Leg, Plan, Trip }
-import ./timetable { Span }
+import ./timetable { Span, runs_in_time }
 import ./tours { Tour }
 
 // These are in the same points as a lineup's cost.
@@ -12,6 +12,11 @@ const cost_of_more_of_the_same = 700
 const cost_of_returning_apart = 300
 
 pub fn open_tours(trip: Trip) -> List<Tour> {
+  claim every tour: Tour {
+    result.has(tour)
+      == (runs_in_time(trip.call, tour) and (tour == :stroll or not trip.skipped.has(tour)))
+  }
+
   Tour.all.filter(tour => timetable.fits_the_day(trip.call, tour) and not trip.skips(tour))
 }
 

@@ -43,7 +43,21 @@ pub fn Span.book(self, tour: Tour) -> Booking? {
   if @to.place == :pier { fitting.first() } else { fitting.last() }
 }
 
-pub fn fits_the_day(call: PortCall, tour: Tour) -> Bool { whole_day(call).book(tour) is not none }
+// Whether some departure can be reached from the ship, and gets back with the margin.
+pub spec fn runs_in_time(call: PortCall, tour: Tour) -> Bool {
+  any starts in departures(tour) {
+    on_ship = starts.minutes - call.hours_ahead * 60
+    call.ashore.ship_minutes + travel_minutes(:pier, tour.place) + 10 <= on_ship
+      and on_ship + tour.minutes + travel_minutes(tour.place, :pier) + call.margin
+        <= call.aboard.ship_minutes
+  }
+}
+
+pub fn fits_the_day(call: PortCall, tour: Tour) -> Bool {
+  claim result == runs_in_time(call, tour)
+
+  whole_day(call).book(tour) is not none
+}
 
 // Moves the two meetings at the pier to when the first group must leave and the last gets back.
 pub fn trim(edit plan: Plan) {
