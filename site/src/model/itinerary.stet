@@ -1,6 +1,8 @@
 // A day laid out in the order that it happens, for reading.
 import ./clock { IslandTime, PortCall, ShipTime, duration_text }
-import ./plan { Group, Leg }
+import ./island { travel_minutes }
+import ./party { Person }
+import ./plan { Group, Leg, Meeting }
 import ./rules { Day }
 import ./words
 
@@ -18,10 +20,70 @@ fn stop(call: PortCall, what: Str, time: IslandTime) -> Stop {
   Stop { what, on_ship: call.on_ship(time), on_island: time }
 }
 
+// `minutes` is by the island's clock.
+spec fn says(shown: Stop, call: PortCall, what: [u8], minutes: Int) -> Bool {
+  shown.what.bytes == what
+    and shown.on_island.minutes == minutes
+    and shown.on_ship.ship_minutes == minutes - call.hours_ahead * 60
+}
+
+spec fn describes(shown: Outing, call: PortCall, leg: Leg, group: Group) -> Bool {
+  opaque
+
+  booking = group.booking else return shown.group == group and shown.stops.is_empty()
+  (tour, starts) = (booking.tour, booking.starts.minutes)
+  arriving = if leg.to.place == :pier { "Reach the pier" } else { "Reach lunch" }
+  shown.group == group
+    and shown.title == tour.title
+    and shown.stops is [leaving, start, end, arrival]
+    and says(leaving, call, "Set off by", starts - 10 - travel_minutes(leg.from.place, tour.place))
+    and says(start, call, "Starts", starts)
+    and says(end, call, "Ends", starts + tour.minutes)
+    and says(
+      arrival,
+      call,
+      arriving,
+      starts + tour.minutes + travel_minutes(tour.place, leg.to.place),
+    )
+}
+
+spec fn lists_each_group(part: Part, call: PortCall, leg: Leg) -> Bool {
+  part is :outings(shown)
+    and shown.size == leg.groups.size
+    and every i, group in leg.groups { describes(shown[i], call, leg, group) }
+}
+
+spec fn is_lunch(part: Part, call: PortCall, lunch: Meeting) -> Bool {
+  part is :meeting([start, end])
+    and says(start, call, "Lunch at {lunch.place.label}", lunch.time.minutes)
+    and says(end, call, "Lunch ends", lunch.time.minutes + 60)
+}
+
+// The schedule and the copied message are both written from these.
 pub fn parts(day: Day) -> List<Part> {
+  spec hours = day.trip.call
+  spec first = day.plan.legs[0]
+  spec last = day.plan.legs[day.plan.legs.size - 1]
+  claim result.size == 2 * day.plan.legs.size + 1
+  claim result[0] is :meeting([start])
+    and says(start, hours, "Meet at the pier", first.from.time.minutes)
+  claim lists_each_group(result[1], hours, first)
+  claim if day.plan.legs.size == 2 {
+    is_lunch(result[2], hours, first.to) and lists_each_group(result[3], hours, last)
+  }
+
+  claim result[result.size - 1] is :meeting([back, aboard])
+    and says(back, hours, "Everyone is back at the pier", last.to.time.minutes)
+    and says(aboard, hours, "All aboard", hours.aboard.ship_minutes + hours.hours_ahead * 60)
+
   (call, legs) = (day.trip.call, day.plan.legs)
   var found: List<Part> = [:meeting([stop(call, "Meet at the pier", legs[0].from.time)])]
   for i, leg in legs {
+    invariant found.size == 2 * i + 1
+    invariant if i >= 1 { lists_each_group(found[1], call, first) }
+    invariant if i >= 1 and legs.size == 2 { is_lunch(found[2], call, first.to) }
+    invariant if i == 2 { lists_each_group(found[3], call, last) }
+
     found.push(:outings(leg.groups.map(group => outing(call, leg, group))))
     found.push(match legs.get(i + 1) {
       some(next) => :meeting([
@@ -39,6 +101,8 @@ pub fn parts(day: Day) -> List<Part> {
 }
 
 fn outing(call: PortCall, leg: Leg, group: Group) -> Outing {
+  claim describes(result, call, leg, group)
+
   destination = if leg.to.place == :pier { "the pier" } else { "lunch" }
   booking = group.booking
     else return Outing { group, title: "Straight to {destination}", stops: [] }
@@ -51,12 +115,23 @@ fn outing(call: PortCall, leg: Leg, group: Group) -> Outing {
   Outing { group, title: booking.tour.title, stops }
 }
 
-// Says who is in charge of each child in the group, as in "Ivy is with Rose".
-pub fn escorts(group: Group) -> List<Text> {
+// A child, and those in their group who may be in charge of them.
+pub data Escort { child: Person, adults: List<Person> }
+
+pub fn escorts(group: Group) -> List<Escort> {
+  claim result.map(escort => escort.child) == group.members.filter(member => member.age < 18)
+  claim every escort in result {
+    escort.adults == group.members.filter(
+      adult => adult.age >= 18 and escort.child.approved_adults.has(adult.name)
+    )
+  }
+
   group.members.filter(member => member.is_child()).map(child => {
-    "{child.name} is with {words.names(group.members.filter(adult => adult.may_look_after(child)))}"
+    Escort { child, adults: group.members.filter(adult => adult.may_look_after(child)) }
   })
 }
+
+pub fn Escort.text(self) -> Text { "{@child.name} is with {words.names(@adults)}" }
 
 // How long before all aboard the last group gets back.
 pub fn time_to_spare(day: Day) -> Text {
@@ -78,7 +153,7 @@ pub fn as_text(day: Day) -> Text {
 }
 
 fn outing_text(shown: Outing) -> Text {
-  details = escorts(shown.group) + shown.stops.map(stop_text)
+  details = escorts(shown.group).map(escort => escort.text()) + shown.stops.map(stop_text)
   "{shown.title}: {words.names(shown.group.members)}{details.map(line => "\n- {line}").join("")}"
 }
 

@@ -1,6 +1,7 @@
 // What a party can count on in any Day. These are worded from the plain facts, and not with the
 // helpers that rules.stet uses, so a slip in one of those can't make both sides agree.
 import ./island { travel_minutes }
+import ./itinerary
 import ./party { Level, Person }
 import ./plan { Group, Leg }
 import ./rules { Day }
@@ -138,4 +139,17 @@ pub proof fn nobody_is_separated_unwillingly(day: Day, leg: Leg, group: Group, p
   require group.members.has(person) and person.will_separate != true
   claim every other in day.trip.party { other.will_separate == true or group.members.has(other) }
   claim day.trip.party.size == 1 or any other in group.members { other != person }
+}
+
+// Someone who goes only by the ship times on the schedule is back with the margin.
+pub proof fn the_schedule_gets_each_tour_back_in_time(day: Day) {
+  claim if itinerary.parts(day) returns parts {
+    parts[parts.size - 2] is :outings(outings) and every outing in outings {
+      if outing.group.booking is not none {
+        outing.stops.last() is some(stop)
+          and stop.what == "Reach the pier"
+          and stop.on_ship.ship_minutes + day.trip.call.margin <= day.trip.call.aboard.ship_minutes
+      }
+    }
+  }
 }

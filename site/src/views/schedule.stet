@@ -42,8 +42,8 @@ view TourCard(outing: Outing, tour: Tour) {
           <li><Avatar name={member.name} aria-hidden="true"/><b>{member.name}</b></li>
         }
       </ul>
-      for line in itinerary.escorts(outing.group) {
-        <p class="escort"><Icon name={icons.shield_check}/>{line}</p>
+      for escort in itinerary.escorts(outing.group) key escort.child.name {
+        <p class="escort"><Icon name={icons.shield_check}/>{escort.text()}</p>
       }
     </div>
     <Stops stops={outing.stops}/>
