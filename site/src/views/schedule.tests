@@ -1,0 +1,184 @@
+// Reads whole generated days back from the page, and compares them with the checked Day. What's
+// expected is written here without itinerary.stet, words.stet or the clocks' own text.
+import json
+import test_tabs { BrowserTab, css, open_tab }
+import ../model/exhaustive { taxi_minutes }
+import ../model/interview
+import ../model/notes { Notes }
+import ../model/party { Person, Wish }
+import ../model/plan { Group, Leg }
+import ../model/rules { Day }
+import ../model/samples { random_trip }
+
+with test_tabs
+
+type Line =
+  | meeting(what: Text, minutes: Int)
+  | tour(title: Text, members: List<Person>)
+  | ride(title: Text, members: List<Person>)
+  | escort(Text)
+  | stop(what: Text, minutes: Int)
+
+fn lines_of(day: Day) -> List<Line> {
+  (call, first) = (day.trip.call, day.plan.legs[0])
+  var lines: List<Line> = [:meeting("Meet at the pier", first.from.time.minutes)]
+  for leg in day.plan.legs {
+    if leg != first { lines.push(:meeting("Lunch ends", leg.from.time.minutes)) }
+    for group in leg.groups { lines.append(lines_of_group(leg, group)) }
+    lines.push(match leg.to.place {
+      :pier => :meeting("Everyone is back at the pier", leg.to.time.minutes)
+      else => :meeting("Lunch at {leg.to.place.label}", leg.to.time.minutes)
+    })
+  }
+
+  lines + [Line.meeting("All aboard", call.aboard.ship_minutes + 60 * call.hours_ahead)]
+}
+
+fn lines_of_group(leg: Leg, group: Group) -> List<Line> {
+  destination = if leg.to.place == :pier { "the pier" } else { "lunch" }
+  escorts = group.members.filter(member => member.age < 18).map(child => {
+    adults = group.members.filter(it => it.age >= 18 and child.approved_adults.has(it.name))
+    Line.escort("{child.name} is with {listed(adults)}")
+  })
+
+  booking =
+    group.booking else return [Line.ride("Straight to {destination}", group.members)] + escorts
+  (tour, starts) = (booking.tour, booking.starts.minutes)
+  stops: List<Line> = [
+    :stop("Set off by", starts - 10 - taxi_minutes(leg.from.place, tour.place)),
+    :stop("Starts", starts),
+    :stop("Ends", starts + tour.minutes),
+    :stop("Reach {destination}", starts + tour.minutes + taxi_minutes(tour.place, leg.to.place)),
+  ]
+  [Line.tour(tour.title, group.members)] + escorts + stops
+}
+
+fn listed(people: [Person]) -> Text {
+  match people {
+    [only] => only.name
+    [one, other] => "{one.name} and {other.name}"
+    else => "{people[0].name}, {listed(people[1..])}"
+  }
+}
+
+fn reading(minutes: Int) -> Text {
+  hour = minutes.floor_div(60).floor_mod(24)
+  on_dial = if hour % 12 == 0 { 12 } else { hour % 12 }
+  "{on_dial}:{minutes.floor_mod(60).zero_pad(2)} {if hour < 12 { "am" } else { "pm" }}"
+}
+
+fn expect_schedule(tab: BrowserTab, day: Day) {
+  ahead = 60 * day.trip.call.hours_ahead
+  var expected = List<Text>(), is_on_tour = false
+  for line in lines_of(day) {
+    match line {
+      :meeting(what, minutes) | :stop(what, minutes) =>
+        expected.push("{what} {reading(minutes - ahead)} ship time, {reading(minutes)} island time")
+      :tour(title, members) => {
+        is_on_tour = true
+        expected.push(title)
+        expected.append(members.map(member => member.name))
+      }
+      :ride(title, _) => {
+        is_on_tour = false
+        expected.push(title)
+      }
+      :escort(text) => if is_on_tour { expected.push(text) }
+    }
+  }
+
+  shown = tab.texts(css(".schedule .stop, .outing h3, .members b, .escort, .schedule .aside"))
+  splits =
+    day.plan.legs.filter(leg => leg.groups.size > 1).map(leg => "In {leg.groups.size} groups")
+  expect shown.filter(text => not text.starts_with("In ")) == expected
+  expect shown.filter(text => text.starts_with("In ")) == splits
+}
+
+fn expect_message(tab: BrowserTab, day: Day) {
+  ahead = 60 * day.trip.call.hours_ahead
+  expected = lines_of(day).map(line => match line {
+    :meeting(what, minutes) => "{what}: {reading(minutes - ahead)} ship, {reading(minutes)} island"
+    :stop(what, minutes) => "- {what}: {reading(minutes - ahead)} ship, {reading(minutes)} island"
+    :tour(title, members) | :ride(title, members) => "{title}: {listed(members)}"
+    :escort(text) => "- {text}"
+  })
+
+  differences = [
+    "3 hours behind", "2 hours behind", "1 hour behind", "the same as", "1 hour ahead of",
+    "2 hours ahead of", "3 hours ahead of",
+  ]
+  tab.click("Copy for the family chat")
+  copied = tab.copied() else ""
+  lines = copied.lines().filter(line => not line.is_empty())
+  expect lines[1] == "Island time is {differences[day.trip.call.hours_ahead + 3]} ship time."
+  expect lines[2..].join("\n") == expected.join("\n")
+}
+
+fn expect_figures(tab: BrowserTab, day: Day) {
+  (call, legs) = (day.trip.call, day.plan.legs)
+  var dollars = 0, pleased = Set<Text>(), on_tours = List<Text>()
+  for group in legs.flat_map(leg => leg.groups) {
+    tour = group.booking?.tour else continue
+    for member in group.members {
+      dollars += tour.dollars
+      on_tours.push(member.name)
+      if member.wish == tour.wish { pleased.add(member.name) }
+    }
+  }
+
+  wishers = day.trip.party.filter(it => it.wish != Wish.anything).map(it => it.name)
+  missed = wishers.filter(name => not pleased.has(name))
+  spare = call.aboard.ship_minutes + 60 * call.hours_ahead - legs[legs.size - 1].to.time.minutes
+  units = [(spare / 60, "h"), (spare % 60, "min")].filter(((count, _)) => count > 0)
+  var figures: List<Text> = [
+    units.map(((count, unit)) => "{count} {unit}").join(" "),
+    "${dollars.with_commas()}",
+  ]
+  if not wishers.is_empty() {
+    figures.insert(0, "{wishers.size - missed.size} of {wishers.size}")
+  }
+
+  expect tab.texts(css(".figures dd")) == figures
+  expect tab.texts(css(".missed b")) == missed
+  expect tab.texts(css(".timeline .name")) == on_tours
+}
+
+fn expect_day(tab: BrowserTab, day: Day) {
+  expect_schedule(tab, day)
+  expect_message(tab, day)
+  expect_figures(tab, day)
+}
+
+fn expect_advice(tab: BrowserTab, told: Notes) {
+  tab.store(:local, "notes", json.encode(told))
+  :recommend(advice) = interview.next_step(told) else return
+  if advice.split is some(day) {
+    tab.click("Split up")
+    expect_day(tab, day)
+    tab.click("Stay together")
+  }
+
+  expect_day(tab, advice.together)
+}
+
+// One day replaces another in the same tab, so anything that's left over would show.
+test "the schedule, the message and the figures all give the checked day" (seed: u32) {
+  set_time_limit(120s)
+  tab = open_tab("/")
+  for size in [1 + seed % 10, 6] {
+    trip = random_trip(seed, size)
+    expect_advice(tab, Notes { party: trip.party, call: trip.call, skipped: trip.skipped })
+  }
+}
+
+test "so do those of a day that's only lunch, has no lunch, or ends past the island's midnight" {
+  (call, tours_and_legs) = each(
+    (samples.port_call("11:20", "13:50"), (false, 2)),
+    (samples.port_call("17:00", "22:00", hours_ahead: -3), (true, 1)),
+    (samples.port_call("00:00", "23:59", hours_ahead: 3), (true, 2)),
+  )
+  told = Notes { party: random_trip(1, 6).party, call }
+  :recommend(advice) = interview.next_step(told) else panic("no day")
+  expect (advice.together.plan.tours().size > 0, advice.together.plan.legs.size) == tours_and_legs
+  expect_advice(open_tab("/"), told)
+}
