@@ -1,0 +1,101 @@
+// Generated parties answer through the real forms, which no claim covers.
+import json
+import test_tabs { BrowserTab, css, open_tab }
+import ../model/interview
+import ../model/notes { Notes }
+import ../model/party { Person, Skill, Wish }
+import ../model/plan { Trip }
+import ../model/samples { random_trip }
+import ../model/words
+import ../visitor { introduce }
+
+with test_tabs
+
+fn saved(tab: BrowserTab) -> Notes {
+  json.try_decode<Notes>(tab.stored(:local, "notes") else "") else panic("no notes were saved")
+}
+
+// The labels are written out, so that it shows if one of them comes to mean another level.
+fn ability(person: Person, skill: Skill) -> Str {
+  match (skill, person.swimming, person.walking) {
+    (:swimming, some(:strong), _) => "Strong swimmer"
+    (:swimming, some(:fair), _) => "Swims with a vest"
+    (:swimming, _, _) => "Doesn't swim"
+    (:walking, _, some(:strong)) => "Steep trails"
+    (:walking, _, some(:fair)) => "An easy mile"
+    (:walking, _, _) => "Little or no walking"
+  }
+}
+
+// Fills in the form that's showing, and writes the same answers in `said`. Returns false if the
+// interview is over.
+fn fill_in_form(tab: BrowserTab, truth: Trip, edit said: Notes) -> Bool {
+  var people: List<Person> = said.party
+  match interview.next_step(said) {
+    :ask_approved_adults => for i, child in truth.party {
+      for adult in truth.party.filter(it => child.approved_adults.has(it.name)) {
+        tab.click("{child.name}: {adult.name}")
+        people[i].approved_adults.push(adult.name)
+      }
+    }
+    :ask_hours => {
+      tab.type("Ashore from (ship time)", truth.call.ashore.for_field())
+      tab.type("All aboard (ship time)", truth.call.aboard.for_field())
+      tab.type("Island time is", words.clock_difference(truth.call.hours_ahead))
+      tab.type("Be at the pier", "{truth.call.margin} minutes early")
+      said.call = truth.call
+    }
+    :ask_wishes(trip) => for i, person in truth.party {
+      offered = interview.wishes_on_offer(trip, person)
+      if offered.is_empty() { continue }
+      wish = offered.first_where(it => person.wish == it) else Wish.anything
+      tab.click("{person.name}: {wish.label}")
+      people[i].wish = wish
+    }
+    :ask_skill(check) => {
+      expect tab.texts(css(".who b")) == check.people.map(person => person.name)
+      expect tab.texts(css(".speech b")) == [check.tour.title]
+      for i, person in truth.party {
+        if not check.people.any(asked => asked.name == person.name) { continue }
+        tab.click("{person.name}: {ability(person, check.skill)}")
+        match check.skill {
+          :swimming => people[i].swimming = person.swimming
+          :walking => people[i].walking = person.walking
+        }
+      }
+    }
+    :ask_who_would_separate(_, hope) => {
+      expect tab.texts(css(".speech b")).last() == "{hope.wishes_granted()}"
+      for i, person in truth.party {
+        answer = if person.will_separate == true {
+          "Happy to split off"
+        } else {
+          "Would rather not"
+        }
+
+        tab.click("{person.name}: {answer}")
+        people[i].will_separate = person.will_separate
+      }
+    }
+    :ask_party => panic("the party has been introduced")
+    :recommend(_) | :no_time => return false
+  }
+
+  said.party = people
+  true
+}
+
+test "after each form, the notes hold just what the party has said" (seed: u32) {
+  set_time_limit(120s)
+  truth = random_trip(seed, 1 + seed % 6)
+  tab = open_tab("/")
+  introduce(tab, truth.party.map(person => (person.name[..], Int(person.age))))
+  var said = Notes { party: truth.party.map(it => Person { name: it.name, age: it.age }) }
+  expect saved(tab) == said
+  while fill_in_form(tab, truth, edit said) {
+    tab.click("Continue")
+    expect saved(tab) == said
+  }
+
+  expect tab.is_visible("Print") == (interview.next_step(said) is :recommend(_))
+}
