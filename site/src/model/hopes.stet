@@ -86,8 +86,4 @@ proof fn answers_change_no_seat(known: Party, group: Group, hoped: Group) {
   require every member in group.members { known.has(member) }
   require hoped.booking == group.booking and hoped.members == group.members.map(with_best_answers)
   claim seats_the_same(known, group, hoped)
-
-  prove every a in known {
-    every b in known { a.name != b.name or a == b }
-  }
 }

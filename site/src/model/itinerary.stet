@@ -82,6 +82,8 @@ pub fn parts(day: Day) -> List<Part> {
     invariant found.size == 2 * i + 1
     invariant if i >= 1 { lists_each_group(found[1], call, first) }
     invariant if i >= 1 and legs.size == 2 { is_lunch(found[2], call, first.to) }
+
+    // A day has at most two legs, so this covers the rest.
     invariant if i == 2 { lists_each_group(found[3], call, last) }
 
     found.push(:outings(leg.groups.map(group => outing(call, leg, group))))
