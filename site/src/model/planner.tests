@@ -1,6 +1,7 @@
+import ./clock { PortCall, ShipTime }
 import ./exhaustive { Merits }
 import ./island { Place }
-import ./party { Age, Person }
+import ./party { Age, Person, Wish }
 import ./plan { max_groups }
 import ./rules
 import ./samples { port_call, random_call, random_trip, summary }
@@ -63,6 +64,18 @@ test "the best day is found in awkward hours too" (seed: u32) {
   set_time_limit(120s)
   trip = Trip { ..random_trip(seed, 1 + seed % 6), call: random_call(seed) }
   expect_the_best_day(trip, each(1, max_groups))
+}
+
+// Generated hours seldom land on the very minute at which a lunch or a departure stops fitting.
+test "no lunch or departure is lost at either end of the day" {
+  set_time_limit(120s)
+  person = Person { ..ana, wish: each(Wish.all), swimming: :strong, walking: :strong }
+  all_day = port_call("00:00", "23:59")
+  for minutes in (6 * 60)..(22 * 60) by 5 {
+    time = ShipTime { ship_minutes: minutes }
+    expect_the_best_day(Trip { party: [person], call: PortCall { ..all_day, ashore: time } }, 1)
+    expect_the_best_day(Trip { party: [person], call: PortCall { ..all_day, aboard: time } }, 1)
+  }
 }
 
 test "the best day is found for the sample family's ages, whatever they answer" (seed: u32) {
