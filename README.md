@@ -12,32 +12,48 @@ It's written in Stet, whose pages are experimental. It has been tried only in Ch
 
 ## The rules
 
-The planner only proposes. Its answer is **checked on every call** by [rules.stet](site/src/model/rules.stet), and a plan that failed would be an error, and never be shown. [promises.stet](site/src/model/promises.stet) **proves** that in any day that passes:
+The planner only proposes. Its answer is **checked on every call** by [rules.stet](site/src/model/rules.stet), and a plan that failed would be an error, and never be shown. So is the fact that a day together has one group. The proofs below are about calls that return, and don't rule out such an error.
 
-- Everyone is in exactly one group between one meeting and the next, and no tour or its travel runs into lunch.
+### Proved of any day that passes the check
+
+These are in [promises.stet](site/src/model/promises.stet). They take the tours' departures, lengths and limits, and the travel times, as given.
+
+- Everyone is in exactly one group between one meeting and the next, and no tour or its travel runs into lunch. A group lists only people of the party, and none twice.
 - Every child is in a group with an adult of the party who was approved for that child.
-- Nobody is on a tour whose age, swimming or walking limit they fail. An unanswered question doesn't meet a limit.
-- Every group reaches the pier with the chosen margin, by the ship's clock, and the day doesn't start before the party can go ashore. This takes the tours' lengths and the travel times as given.
+- Nobody is on a tour whose age, swimming or walking limit they fail. An unanswered question doesn't meet a limit. No child is at the rum distillery, and nobody snorkels or goes tubing unless they've said that they swim.
+- Every group reaches the pier with the chosen margin, by the ship's clock, and the day doesn't start before the party can go ashore.
 - Those who haven't agreed to separate are all in one group, and none of them is left alone by the others.
+- Every booking is a real departure, of a tour that wasn't skipped.
+- There are at most three groups at a time, and when the party is split, each has a tour.
+- Any lunch is at one of the three restaurants, on the hour or half hour from 11:30 to 1:30, island time.
 
-These are **proved** of the interview's planning step:
+### Proved on the way from the answers to the schedule
 
-- A question about swimming or walking names a tour that has such a limit, and goes only to people who haven't answered it.
-- It asks who would separate only once it has a checked day with everyone together.
-- It recommends a split only if that grants more wishes than that day together.
+- **The party** ([guest_list.stet](site/src/model/guest_list.stet)). A list that's accepted has every name that was typed, once, with the age that was typed beside it. It has an adult, and at most 10 people. That a good list is accepted is only tested.
+- **The notes** ([notes.stet](site/src/model/notes.stet)). An answer goes to the person and the topic that it was given for, and changes nothing else. When the party changes, a newcomer starts with no answers. The others keep theirs, apart from approvals of anyone who is no longer an adult of the party, and the wish of a child who is now under 3.
+- **The advice** (`next_step` in [interview.stet](site/src/model/interview.stet)). A recommended day is for exactly the party, hours and skipped tours in the notes. A split is recommended only if everyone has answered about separating, and it grants more wishes than the day together that's shown beside it. A wish counts just when that person is on a tour of that kind.
+- **The questions** (the same file). Behind each question about swimming, walking or separating is a hoped-for day, which passes the check once such blanks are filled in, and overrules no answer.
+  - One about swimming or walking names a tour of that day which has such a limit. It goes to just those who'd be in that group and haven't answered it. If that day is a split, everyone has already answered about separating.
+  - It asks who would separate only once it has a checked day with everyone together, someone hasn't answered, and the hoped-for day grants more wishes.
+  - A wish is offered to someone of 3 or over just when a tour of that kind takes their age, fits the hours and isn't skipped.
+- **The itinerary** ([itinerary.stet](site/src/model/itinerary.stet)), from which the schedule and the copied message are written. It has the day's groups and tours, with each meeting and each step of a tour at its right time on both clocks. Each child's escorts are just the approved adults in their group. The proof stops before names and times are turned into text.
 
-These are **only tested**:
+### Only tested
 
-- That the planner's days pass the check, use real departures and leave out skipped tours, on generated parties.
-- That no day grants more wishes, together or apart. It's compared with an exhaustive search on generated parties of two to four, which shares the planner's timetable.
-- That only those who'd be on a tour are asked about it, that only possible wishes are offered, and that asking so little loses no wishes.
-- Counting wishes, travel times, prices, recording and saving answers, and all that the page draws.
+- That the planner's days pass the check, and that the interview ends, on generated parties.
+- That no day grants more wishes, or as many with fewer groups or with lunch, and that "nothing fits" is true. The planner is compared with [an exhaustive search](site/src/model/exhaustive.tests) on generated parties of one to ten. The two share only the tables of tours and places.
+- That asking so little loses no wishes, on generated parties of up to six.
+- That the forms pass on what was typed and clicked. Generated parties of up to six answer through the page, and the saved notes are read back after each form. Changing an answer is tested by examples.
+- That the schedule, the copied message and the figures above them give the checked day. They're read back from the page for generated parties of up to ten. After each event in a page test, the day that's shown has to be for the current notes.
+- Travel times, for every pair of places.
+- Saving, the choice among equally good days, the reasons that are given, the map, the timeline and all else that the page draws.
 
 ## What the brief left open
 
 - A child is under 18. A party has up to 10 people, with different names. Renaming someone makes them a new person, who is asked afresh.
 - A day has up to one tour before lunch and one after, and up to three groups at a time. Groups can change at lunch, which everyone has together for an hour. Lunch is dropped if it doesn't fit, or would cost a wish or an extra group.
 - Each person of 3 or over has one wish, and all wishes count the same. Among days that grant as many, the planner leans to fewer groups, nobody alone, gentler tours for those who didn't ask for them, and less waiting. It doesn't weigh the price.
+- Old Town can't be skipped, so there's somewhere to go for those who can't join a tour.
 - The margin is from 15 minutes to 2 hours. Island time is up to 3 whole hours from the ship's, and has no default. The ship leaves on the day that it arrives.
 - Travel times come from distances on the map, and each tour has 10 minutes to check in.
 
