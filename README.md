@@ -12,7 +12,7 @@ It's written in Stet, whose pages are experimental. It has been tried only in Ch
 
 ## The rules
 
-The planner only proposes. Its answer is **checked on every call** by [rules.stet](site/src/model/rules.stet), and a plan that failed would be an error, and never be shown. So is the fact that a day together has one group. The proofs below are about calls that return, and don't rule out such an error.
+The planner only proposes. Its answer is **checked on every call** by [rules.stet](site/src/model/rules.stet), and a plan that failed would be an error, and never be shown. That the day together has just one group is checked in the same way. The proofs below are about calls that return, and don't rule out such an error.
 
 ### Proved of any day that passes the check
 
