@@ -1,5 +1,5 @@
 import test_tabs { css, open_tab }
-import ../visitor { headline, plan_a_split_day, reply }
+import ../visitor { give_hours, headline, introduce, plan_a_split_day, reply }
 
 with test_tabs
 
@@ -79,6 +79,21 @@ test "if a child's approved adults leave the party, the desk asks again" {
   tab.click("That's all of us")
   expect headline(tab) == "Who may look after Theo and Ivy?"
   expect tab.is_checked("Theo: Marcus") and not tab.is_checked("Ivy: Marcus")
+}
+
+test "a son who joins under his father's name is asked about swimming for himself" {
+  tab = open_tab("/")
+  introduce(tab, [("Sam", 40)])
+  give_hours(tab)
+  reply(tab, ["Sam: Snorkeling"])
+  reply(tab, ["Sam: Strong swimmer"])
+  tab.click("Change party")
+  tab.click("Add a person")
+  introduce(tab, [("Sam Sr", 40), ("Sam", 10)])
+  expect tab.texts(css(".topic-swimming p")) == []
+  reply(tab, ["Sam: Sam Sr"])
+  reply(tab, ["Sam Sr: Snorkeling", "Sam: Snorkeling"])
+  expect headline(tab) == "How well can Sam Sr and Sam swim?"
 }
 
 test "starting over asks first, and closes a form that's open in another tab" {
