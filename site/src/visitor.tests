@@ -7,6 +7,10 @@ import ./model/samples { port_call }
 
 pub fn headline(tab: BrowserTab) -> Text { tab.texts(css("#agent")).join("") }
 
+pub fn saved(tab: BrowserTab) -> Notes {
+  json.try_decode<Notes>(tab.stored(:local, "notes") else "") else panic("no notes were saved")
+}
+
 pub fn introduce(tab: BrowserTab, people: [(Str, Int)]) {
   for i, (name, age) in people {
     if i >= 3 { tab.click("Add a person") }

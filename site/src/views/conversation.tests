@@ -1,5 +1,4 @@
 // Generated parties answer through the real forms, which no claim covers.
-import json
 import test_tabs { BrowserTab, css, open_tab }
 import ../model/interview
 import ../model/notes { Notes }
@@ -7,13 +6,9 @@ import ../model/party { Person, Skill, Wish }
 import ../model/plan { Trip }
 import ../model/samples { random_trip }
 import ../model/words
-import ../visitor { introduce }
+import ../visitor { introduce, saved }
 
 with test_tabs
-
-fn saved(tab: BrowserTab) -> Notes {
-  json.try_decode<Notes>(tab.stored(:local, "notes") else "") else panic("no notes were saved")
-}
 
 // The labels are written out, so that it shows if one of them comes to mean another level.
 fn ability(person: Person, skill: Skill) -> Str {
