@@ -30,7 +30,7 @@ These are in [promises.stet](site/src/model/promises.stet). They take the tours'
 ### Proved on the way from the answers to the schedule
 
 - **The party** ([guest_list.stet](site/src/model/guest_list.stet)). A list that's accepted has every name that was typed, once, with the age that was typed beside it. It has an adult, and at most 10 people. That a good list is accepted is only tested.
-- **The notes** ([notes.stet](site/src/model/notes.stet)). An answer goes to the person and the topic that it was given for, and changes nothing else. When the party changes, a newcomer starts with no answers. The others keep theirs, apart from approvals of anyone who is no longer an adult of the party, and the wish of a child who is now under 3.
+- **The notes** ([notes.stet](site/src/model/notes.stet)). An answer goes to the person and the topic that it was given for, and changes nothing else. When the party changes, a newcomer starts with no answers and is approved for no child, even under a name that someone else had. Anyone is a newcomer unless their row of the form began with their name, and that the form knows what each row began with is only tested. The others keep their answers, apart from approvals of anyone who is no longer an adult of the party, and the wish of a child who is now under 3.
 - **The advice** (`next_step` in [interview.stet](site/src/model/interview.stet)). A recommended day is for exactly the party, hours and skipped tours in the notes. A split is recommended only if everyone has answered about separating, and it grants more wishes than the day together that's shown beside it. A wish counts just when that person is on a tour of that kind.
 - **The questions** (the same file). Behind each question about swimming, walking or separating is a hoped-for day, which passes the check once such blanks are filled in, and overrules no answer.
   - One about swimming or walking names a tour of that day which has such a limit. It goes to just those who'd be in that group and haven't answered it. If that day is a split, everyone has already answered about separating.
@@ -43,7 +43,7 @@ These are in [promises.stet](site/src/model/promises.stet). They take the tours'
 - That the planner's days pass the check, and that the interview ends, on generated parties.
 - That no day grants more wishes, or as many with fewer groups or with lunch, and that "nothing fits" is true. The planner is compared with [an exhaustive search](site/src/model/exhaustive.tests) on generated parties of one to ten. The two share only the tables of tours and places.
 - That asking so little loses no wishes, on generated parties of up to six.
-- That the forms pass on what was typed and clicked. Generated parties of up to six answer through the page, and the saved notes are read back after each form. Changing an answer is tested by examples.
+- That the forms pass on what was typed and clicked. Generated parties of up to six answer through the page, and the saved notes are read back after each form. Generated edits of the party are read back too. Changing any other answer is tested by examples.
 - That the schedule, the copied message and the figures above them give the checked day. They're read back from the page for generated parties of up to ten. After each event in a page test, the day that's shown has to be for the current notes.
 - Travel times, for every pair of places.
 - Saving, the choice among equally good days, the reasons that are given, the map, the timeline and all else that the page draws.

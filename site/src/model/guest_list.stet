@@ -5,7 +5,8 @@ import ./party { Age, adult_age, max_party_size }
 
 pub const longest_name = 20
 
-pub data Entry { key id: Int, name: Text = "", age: Text = "" }
+// `noted_name` is the name that the row began with, if it came from the notes.
+pub data Entry { key id: Int, name: Text = "", age: Text = "", noted_name: Text? = none }
 pub data Problem { message: Text }
 
 // Rows that were left blank are ignored.
@@ -35,6 +36,16 @@ pub fn read_guests(entries: [Entry]) -> List<Guest> {
     }
   }
 
+  // Nobody passes for someone in the notes by typing that name into another row.
+  claim if succeeds {
+    every guest in result {
+      any entry in entries {
+        guest.name == unicode.trim(entry.name)
+          and guest.is_known == (entry.noted_name == guest.name)
+      }
+    }
+  }
+
   var guests = List<Guest>()
   for entry in entries {
     guest = read_guest(entry) else continue
@@ -60,7 +71,7 @@ fn read_guest(entry: Entry) -> Guest? {
   if name.is_empty() { refuse("One of you has an age but no name.") }
   if name.char_count() > longest_name { refuse("Please keep names to {longest_name} letters.") }
   age = read_age(entry.age) else refuse("How old is {name}? Give whole years, from 0 to 120.")
-  Guest { name, age }
+  Guest { name, age, is_known: entry.noted_name == name }
 }
 
 fn read_age(text: Str) -> Age? { Age.of(try text.trim().to_int()) }

@@ -11,8 +11,9 @@ Notes is Json
 
 pub fn Notes.trip(self) -> Trip? { Trip { party: @party, call: try @call, skipped: @skipped } }
 
-// A person as they're first introduced.
-pub data Guest { name: Text, age: Age }
+// A person as they're introduced. `is_known` says that they're the one who's already in the notes
+// under this name. The name alone can't say so, since a newcomer may take one that's given up.
+pub data Guest { name: Text, age: Age, is_known: Bool = false }
 
 // One thing that's said about one person.
 pub type Fact = approved_adults(List<Text>) | wish(Wish) | level(Skill, Level) | will_separate(Bool)
@@ -79,14 +80,14 @@ spec fn has_learned_just(said: Fact?, before: Person, after: Person) -> Bool {
   }
 }
 
-// Whether `person` is this guest, with the answers that were `known` under that name and no others.
+// Whether `person` is this guest, with any answers that they gave themselves and no others.
 spec fn has_only_own_answers(
   person: Person,
   guest: Guest,
   guests: [Guest],
   known: [Person],
 ) -> Bool {
-  before = known.first_where(other => other.name == guest.name)
+  before = known.first_where(other => guest.is_known and other.name == guest.name)
     else return person == Person { name: guest.name, age: guest.age }
   person.age == guest.age
     and person.wish == (if guest.age < 3 { none } else { before.wish })
@@ -99,7 +100,7 @@ spec fn has_only_own_answers(
     and every name: Text {
       person.approved_adults.has(name)
         == (before.approved_adults.has(name)
-          and any adult in guests { adult.name == name and adult.age >= 18 })
+          and any adult in guests { adult.is_known and adult.name == name and adult.age >= 18 })
     }
 }
 
@@ -108,11 +109,12 @@ fn Notes.set_party(edit self, take people: List<Person>) {
 }
 
 // Those who were already in the party keep their answers. An approval goes when its adult does, so
-// that it can't pass to someone who joins later under the same name.
+// that it can't pass to someone who joins under the same name.
 fn welcome(guests: [Guest], known: [Person]) -> List<Person> {
-  adults = guests.filter(guest => guest.age >= party.adult_age).map(guest => guest.name)
+  adults =
+    guests.filter(guest => guest.is_known and guest.age >= party.adult_age).map(guest => guest.name)
   guests.map(guest => {
-    person = known.first_where(other => other.name == guest.name)
+    person = known.first_where(other => guest.is_known and other.name == guest.name)
       else return Person { name: guest.name, age: guest.age }
     approved_adults = person.approved_adults.filter(name => adults.has(name))
 

@@ -2,6 +2,8 @@ const mum = Guest { name: "Mum", age: 40 }
 const dad = Guest { name: "Dad", age: 41 }
 const mia = Guest { name: "Mia", age: 6 }
 
+fn known(guests: [Guest]) -> List<Guest> { guests.map(guest => Guest { ..guest, is_known: true }) }
+
 fn family() -> Notes {
   var notes = Notes {}
   notes.record(:guests([mum, dad, mia]))
@@ -10,9 +12,9 @@ fn family() -> Notes {
   notes
 }
 
-test "answers follow a name when the party is reordered or an age is corrected" {
+test "answers follow a person when the party is reordered or an age is corrected" {
   var notes = family()
-  notes.record(:guests([Guest { ..mia, age: 7 }, dad, mum]))
+  notes.record(:guests(known([Guest { ..mia, age: 7 }, dad, mum])))
   expect notes.party == [
     Person { name: "Mia", age: 7, approved_adults: ["Mum", "Dad"], swimming: :fair },
     Person { name: "Dad", age: 41 },
@@ -22,17 +24,17 @@ test "answers follow a name when the party is reordered or an age is corrected" 
 
 test "an adult who leaves the party isn't approved on coming back" {
   var notes = family()
-  notes.record(:guests([mum, mia]))
-  notes.record(:guests([mum, mia, dad]))
+  notes.record(:guests(known([mum, mia])))
+  notes.record(:guests(known([mum, mia]) + [dad]))
   expect notes.party[1].approved_adults == ["Mum"]
 }
 
 test "a child whose age is corrected to under three no longer has a wish" {
   var notes = family()
   notes.record(:facts(Map.of([mia], child => (child.name, Fact.wish(:beach)))))
-  notes.record(:guests([mum, dad, Guest { ..mia, age: 3 }]))
+  notes.record(:guests(known([mum, dad, Guest { ..mia, age: 3 }])))
   expect notes.party[2].wish == Wish.beach
-  notes.record(:guests([mum, dad, Guest { ..mia, age: 2 }]))
+  notes.record(:guests(known([mum, dad, Guest { ..mia, age: 2 }])))
   expect notes.party[2].wish is none
 }
 

@@ -4,18 +4,21 @@ import ../model/guest_list { Entry }
 import ../model/party { Person, max_party_size }
 import ./agent { Says }
 
-const sample_family: List<Person> = [
-  Person { name: "Rose", age: 76 },
-  Person { name: "Walter", age: 78 },
-  Person { name: "Dana", age: 44 },
-  Person { name: "Marcus", age: 46 },
-  Person { name: "Theo", age: 14 },
-  Person { name: "Ivy", age: 5 },
+const sample_family: List<Entry> = [
+  Entry { id: 0, name: "Rose", age: "76" },
+  Entry { id: 1, name: "Walter", age: "78" },
+  Entry { id: 2, name: "Dana", age: "44" },
+  Entry { id: 3, name: "Marcus", age: "46" },
+  Entry { id: 4, name: "Theo", age: "14" },
+  Entry { id: 5, name: "Ivy", age: "5" },
 ]
 
 fn entries_for(people: [Person]) -> List<Entry> {
   if people.is_empty() { return List.filled_by(3, id => Entry { id }) }
-  List.filled_by(people.size, id => Entry { id, name: people[id].name, age: "{people[id].age}" })
+  List.filled_by(people.size, id => {
+    person = people[id]
+    Entry { id, name: person.name, age: "{person.age}", noted_name: person.name }
+  })
 }
 
 pub view PartyForm() {
@@ -29,7 +32,7 @@ pub view PartyForm() {
   }
 
   fn fill_in_sample() {
-    @entries = entries_for(sample_family)
+    @entries = sample_family
     @problem = none
   }
 
