@@ -54,6 +54,18 @@ test "the hours have to make sense, and the deadline shows on both clocks" {
   expect headline(tab) != hours_question
 }
 
+test "an all-aboard time that's lost in a reload isn't replaced by a later one" {
+  tab = open_tab("/")
+  introduce(tab, [("Ana", 40)])
+  tab.type("All aboard (ship time)", "14:00")
+  tab.reload()
+  tab.type("Ashore from (ship time)", "08:00")
+  tab.type("Island time is", "the same as ship time")
+  tab.click("Continue")
+  expect tab.texts(css(".topic-hours p")) == []
+  expect tab.texts(css("form .alert")) == ["When is all aboard?"]
+}
+
 test "no screen runs off the side of a phone" {
   tab = open_tab("/")
   tab.resize(360, 740)
