@@ -66,6 +66,23 @@ test "an all-aboard time that's lost in a reload isn't replaced by a later one" 
   expect tab.texts(css("form .alert")) == ["When is all aboard?"]
 }
 
+test "hours are noted just when every fact about the ship has been given" {
+  facts = [
+    ("Ashore from (ship time)", "09:00"),
+    ("All aboard (ship time)", "15:00"),
+    ("Island time is", "the same as ship time"),
+  ]
+  is_given = [each(false, true), each(false, true), each(false, true)]
+  tab = open_tab("/")
+  introduce(tab, [("Ana", 40)])
+  for i, (field, answer) in facts {
+    if is_given[i] { tab.type(field, answer) }
+  }
+
+  tab.click("Continue")
+  expect (visitor.saved(tab).call is none) == is_given.has(false)
+}
+
 test "no screen runs off the side of a phone" {
   tab = open_tab("/")
   tab.resize(360, 740)
