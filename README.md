@@ -54,7 +54,7 @@ These are in [promises.stet](site/src/model/promises.stet). They take the tours'
 - A day has up to one tour before lunch and one after, and up to three groups at a time. Groups can change at lunch, which everyone has together for an hour. Lunch is dropped if it doesn't fit, or would cost a wish or an extra group.
 - Each person of 3 or over has one wish, and all wishes count the same. Among days that grant as many, the planner leans to fewer groups, nobody alone, gentler tours for those who didn't ask for them, and less waiting. It doesn't weigh the price.
 - Old Town can't be skipped, so there's somewhere to go for those who can't join a tour.
-- The margin is from 15 minutes to 2 hours. Island time is up to 3 whole hours from the ship's, and has no default. The ship leaves on the day that it arrives.
+- The margin is from 15 minutes to 2 hours. Island time is up to 3 whole hours from the ship's. Neither it nor the ship's times have a default. The ship leaves on the day that it arrives.
 - Travel times come from distances on the map, and each tour has 10 minutes to check in.
 
 ## The code

@@ -40,6 +40,8 @@ test "each child needs an approved adult, and a teenager can't be one" {
 test "the hours have to make sense, and the deadline shows on both clocks" {
   tab = open_tab("/")
   introduce(tab, [("Ana", 40)])
+  tab.type("Ashore from (ship time)", "08:00")
+  tab.type("All aboard (ship time)", "17:00")
   tab.click("Continue")
   expect tab.texts(css("form .alert")) == ["How does island time compare with the ship's?"]
   tab.type("Island time is", "1 hour ahead of ship time")

@@ -27,8 +27,10 @@ pub fn reply(tab: BrowserTab, answers: [Str]) {
   tab.click("Continue")
 }
 
-// The ship is in from 8 to 5, the island is an hour ahead, and the margin is an hour.
-pub fn give_hours(tab: BrowserTab) {
+// The island is an hour ahead, and the margin is an hour.
+pub fn give_hours(tab: BrowserTab, ashore: Str = "08:00", aboard: Str = "17:00") {
+  tab.type("Ashore from (ship time)", ashore)
+  tab.type("All aboard (ship time)", aboard)
   tab.type("Island time is", "1 hour ahead of ship time")
   tab.click("Continue")
 }

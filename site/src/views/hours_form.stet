@@ -19,11 +19,11 @@ fn read_call(ashore_text: Str, aboard_text: Str, ahead: HoursAhead?, margin: Mar
 }
 
 pub view HoursForm(known: PortCall?) {
-  var ashore = known?.ashore.for_field() else "08:00"
-  var aboard = known?.aboard.for_field() else "17:00"
-
-  // This has no default, since a wrong guess that went unnoticed could cost someone the ship.
+  // These have no defaults, since a wrong guess that went unnoticed could cost someone the ship.
+  var ashore = known?.ashore.for_field() else ""
+  var aboard = known?.aboard.for_field() else ""
   var hours_ahead: HoursAhead? = known?.hours_ahead
+
   var margin: Margin = known?.margin else 60
   var problem: Text? = none
   live draft: PortCall? = some(read_call(@ashore, @aboard, @hours_ahead, @margin)) catch _ { none }

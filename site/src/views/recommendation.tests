@@ -73,9 +73,7 @@ test "a call that only has room for lunch gets lunch, and a shorter one gets not
   tab = open_tab("/")
   (aboard, has_lunch) = each(("12:50", true), ("12:30", false))
   introduce(tab, [("Ana", 40), ("Ben", 41)])
-  tab.type("Ashore from (ship time)", "10:20")
-  tab.type("All aboard (ship time)", aboard)
-  give_hours(tab)
+  give_hours(tab, ashore: "10:20", aboard: aboard)
   expect tab.is_visible("Straight to lunch") == has_lunch
   expect (headline(tab) == "I'm afraid nothing fits those hours.") == not has_lunch
 }
