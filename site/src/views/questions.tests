@@ -34,3 +34,19 @@ test "separating comes up only after a day together has been worked out" {
   tab.click("All of us")
   expect tab.is_checked("Ivy: Happy to split off")
 }
+
+test "wishes that were picked are still there after a forgotten person is added" {
+  tab = open_tab("/")
+  bring_sample_family(tab)
+  for wish in ["Rose: Beach", "Walter: History", "Dana: Beach", "Marcus: Thrills"] {
+    tab.click(wish)
+  }
+
+  tab.click("Change party")
+  tab.click("Add a person")
+  tab.type("Name 7", "Jo")
+  tab.type("Age 7", "50")
+  tab.click("That's all of us")
+  tab.click("Continue")
+  expect tab.texts(css("form .alert")) == ["I still need to hear from Theo, Ivy and Jo."]
+}
