@@ -22,6 +22,12 @@ fn ability(person: Person, skill: Skill) -> Str {
   }
 }
 
+// Introduces the party, and returns what has then been said.
+fn begin_interview(tab: BrowserTab, truth: Trip) -> Notes {
+  introduce(tab, truth.party.map(person => (person.name[..], Int(person.age))))
+  Notes { party: truth.party.map(it => Person { name: it.name, age: it.age }) }
+}
+
 // Fills in the form that's showing, and writes the same answers in `said`. Returns false if the
 // interview is over.
 fn fill_in_form(tab: BrowserTab, truth: Trip, edit said: Notes) -> Bool {
@@ -84,8 +90,7 @@ test "after each form, the notes hold just what the party has said" (seed: u32) 
   set_time_limit(120s)
   truth = random_trip(seed, 1 + seed % 6)
   tab = open_tab("/")
-  introduce(tab, truth.party.map(person => (person.name[..], Int(person.age))))
-  var said = Notes { party: truth.party.map(it => Person { name: it.name, age: it.age }) }
+  var said = begin_interview(tab, truth)
   expect saved(tab) == said
   while fill_in_form(tab, truth, edit said) {
     tab.click("Continue")
@@ -93,4 +98,54 @@ test "after each form, the notes hold just what the party has said" (seed: u32) 
   }
 
   expect tab.is_visible("Print") == (interview.next_step(said) is :recommend(_))
+}
+
+type Detour = look_at_party | send_party | skip_here | skip_in_another_tab
+
+// None of these leaves the notes any different.
+fn take_detour(tab: BrowserTab, other: BrowserTab, detour: Detour) {
+  match detour {
+    :look_at_party | :send_party => {
+      tab.click("Change party")
+      expect tab.count(css("form")) == 1 and tab.is_focused(css(".speech h2"))
+      tab.click(if detour == :send_party { "That's all of us" } else { "Leave it as it was" })
+      expect tab.is_focused(css(".speech h2"))
+    }
+    :skip_here | :skip_in_another_tab => {
+      board = if detour == :skip_here { tab } else { other }
+      board.click("Skip Rum distillery")
+      board.click("Restore Rum distillery")
+    }
+  }
+}
+
+test "every form keeps what was entered in it through every detour" {
+  set_time_limit(120s)
+  detour = each(Detour.all)
+  truth = Trip {
+    party: [
+      Person {
+        name: "Ana",
+        age: 75,
+        wish: :thrills,
+        swimming: :fair,
+        walking: :strong,
+        will_separate: true,
+      },
+      Person { name: "Ben", age: 41, wish: :beach, will_separate: false },
+      Person { name: "Mia", age: 4, approved_adults: ["Ben"], wish: :beach, will_separate: false },
+    ],
+    call: samples.port_call("07:30", "18:00", hours_ahead: -1, margin: 90),
+  }
+
+  (tab, other) = (open_tab("/"), open_tab("/"))
+  var said = begin_interview(tab, truth)
+  while fill_in_form(tab, truth, edit said) {
+    take_detour(tab, other, detour)
+    tab.click("Continue")
+    expect saved(tab) == said
+  }
+
+  // So each kind of question came up.
+  expect said.party == truth.party
 }
