@@ -43,7 +43,7 @@ These are in [promises.stet](site/src/model/promises.stet). They take the tours'
 - That the planner's days pass the check, and that the interview ends, on generated parties.
 - That no day grants more wishes, or as many with fewer groups or with lunch, and that "nothing fits" is true. The planner is compared with [an exhaustive search](site/src/model/exhaustive.tests) on generated parties of one to ten. The two share only the tables of tours and places.
 - That asking so little loses no wishes, on generated parties of up to six.
-- That the forms pass on what was typed and clicked. Generated parties of up to six answer through the page, and the saved notes are read back after each form. Generated edits of the party are read back too. Changing any other answer is tested by examples.
+- That the forms pass on what was typed and clicked. Generated parties of up to six answer through the page, and the saved notes are read back after each form. Generated edits of the party are read back too. Each kind of question keeps what was entered through a visit to the notes, a skip, or a save in another tab. Changing any other answer is tested by examples.
 - That the schedule, the copied message and the figures above them give the checked day. They're read back from the page for generated parties of up to ten. After each event in a page test, the day that's shown has to be for the current notes.
 - Travel times, for every pair of places.
 - Saving, the choice among equally good days, the reasons that are given, the map, the timeline and all else that the page draws.
@@ -55,6 +55,7 @@ These are in [promises.stet](site/src/model/promises.stet). They take the tours'
 - Each person of 3 or over has one wish, and all wishes count the same. Among days that grant as many, the planner leans to fewer groups, nobody alone, gentler tours for those who didn't ask for them, and less waiting. It doesn't weigh the price.
 - Old Town can't be skipped, so there's somewhere to go for those who can't join a tour.
 - The margin is from 15 minutes to 2 hours. Island time is up to 3 whole hours from the ship's. Neither it nor the ship's times have a default. The ship leaves on the day that it arrives.
+- A half-answered question waits while the notes are changed. A form that hasn't been sent is lost in a reload. A half-made change to the notes is also dropped if another is begun, or another tab saves one.
 - Travel times come from distances on the map, and each tour has 10 minutes to check in.
 
 ## The code

@@ -17,7 +17,7 @@ view Page() {
     }
   </header>
   <main>
-    <Conversation key={desk.edition}/>
+    <Conversation/>
     <div class="column">
       <IslandMap day={desk.shown_day}/>
       if desk.shown_day is some(day) { <WishList day={day}/> }

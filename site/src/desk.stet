@@ -8,17 +8,13 @@ import ./model/tours { Tour }
 
 pub type Arrangement = split | together
 
-live saved = storage.slot("notes", Notes {}, on.outside_change: drop_drafts())
+live saved = storage.slot("notes", Notes {}, on.outside_change: close_revision())
 
 pub live told = @saved.value
 pub live step = interview.next_step(@told)
 
 // The topic whose answers are being changed, if any.
 pub var revisiting: Topic? = none
-
-// This counts the times that the notes were replaced, after which a half-filled form is out of
-// date.
-pub var edition = 0
 
 // Which day is shown, when there are two to compare.
 pub var arrangement = Arrangement.split
@@ -54,14 +50,12 @@ pub fn revisit(topic: Topic?) {
 pub fn start_over() {
   @saved.set(Notes {})
   @arrangement = :split
-  drop_drafts()
+  close_revision()
   turn_to_agent()
 }
 
-fn drop_drafts() {
-  @revisiting = none
-  @edition += 1
-}
+// A revision starts from a copy of the notes, so it would undo whatever has replaced them since.
+fn close_revision() { @revisiting = none }
 
 // The focus goes to what the agent says next, so that it's in view and a screen reader reads it.
 fn turn_to_agent() { Window.focus("agent") }

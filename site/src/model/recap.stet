@@ -18,7 +18,7 @@ pub table Topic | label: Str {
 pub fn lines(told: Notes, topic: Topic) -> List<Text> {
   match topic {
     :guests if told.party.is_empty() => []
-    :guests => [words.in_prose(told.party.map(person => "{person.name} ({person.age})"))]
+    :guests => [words.in_prose(told.party.map(words.name_and_age))]
     :adults => by_answer(told.party, approvals)
     :hours => hours(told.call else return [])
     :wishes => by_answer(told.party, person => person.wish.map(wish => "{wish.label}"))

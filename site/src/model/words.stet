@@ -9,6 +9,8 @@ pub fn in_prose(items: [Text]) -> Text {
 
 pub fn names(people: [Person]) -> Text { in_prose(people.map(person => person.name)) }
 
+pub fn name_and_age(person: Person) -> Text { "{person.name} ({person.age})" }
+
 pub fn clock_difference(hours_ahead: Int) -> Text {
   if hours_ahead == 0 { return "the same as ship time" }
   direction = if hours_ahead > 0 { "ahead of" } else { "behind" }

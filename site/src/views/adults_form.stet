@@ -5,16 +5,22 @@ import ../model/words
 import ./agent { Says }
 import ./people { PersonRow }
 
-pub view AdultsForm(everyone: [Person]) {
-  // These are drafts, so nothing is approved until the form is sent.
-  var minors = everyone.filter(person => person.is_child())
-  var was_sent = false
-  live unescorted = @minors.filter(child => not child.is_safe_with(everyone))
+// The party can change while the form waits, and the ages keep a tick from passing to a namesake.
+fn box(child: Person, adult: Person) -> (Text, Text) {
+  (words.name_and_age(child), words.name_and_age(adult))
+}
 
-  fn set_approved(position: Int, adult: Str, is_approved: Bool) {
-    @minors[position].approved_adults.retain(name => name != adult)
-    if is_approved { @minors[position].approved_adults.push(adult) }
-  }
+pub view AdultsForm(everyone: [Person]) {
+  // The boxes that were clicked, by child and adult. Nothing is approved until the form is sent.
+  var clicked = Map<(Text, Text), Bool>()
+  var was_sent = false
+  live adults = everyone.filter(person => not person.is_child())
+  live minors = everyone.filter(person => person.is_child()).map(child => {
+    approved = @adults.filter(adult => @clicked.get(box(child, adult)) else adult.may_look_after(child))
+    Person { ..child, approved_adults: approved.map(adult => adult.name) }
+  })
+
+  live unescorted = @minors.filter(child => not child.is_safe_with(everyone))
 
   fn submit() {
     @was_sent = true
@@ -29,15 +35,15 @@ pub view AdultsForm(everyone: [Person]) {
   </Says>
   <form on.submit={submit()}>
     <div>
-      for position, child in @minors {
+      for child in @minors {
         <PersonRow person={child}>
-          for adult in everyone.filter(person => not person.is_child()) {
+          for adult in @adults {
             <label class="pill">
               <input
                 type="checkbox"
                 aria-label="{child.name}: {adult.name}"
                 checked={child.approved_adults.has(adult.name)}
-                on.change={set_approved(position, adult.name, checked)}
+                on.change={@clicked[box(child, adult)] = checked}
               />
               {adult.name}
             </label>

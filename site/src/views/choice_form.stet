@@ -12,9 +12,10 @@ pub data Choice { key label: Text, fact: Fact }
 // `known` is the answer that this person gave before, if they did.
 pub data Prompt { person: Person, choices: List<Choice>, known: Fact? }
 
-// An answer only counts while it's among the choices, which can change if another tab answers.
+// The notes can change while a form waits. So a pick only counts while it's among the choices, and
+// is kept by name and age, so that it doesn't pass to a namesake.
 fn Prompt.answer(self, picked: Map<Text, Fact>) -> Fact? {
-  fact = picked.get(@person.name) else try @known
+  fact = picked.get(words.name_and_age(@person)) else try @known
   @choices.first_where(choice => choice.fact == fact)?.fact
 }
 
@@ -23,6 +24,8 @@ pub view ChoiceForm(prompts: List<Prompt>, shortcuts: List<Choice> = []) {
   var picked = Map<Text, Fact>()
   var was_sent = false
   live unanswered = prompts.filter(prompt => prompt.answer(@picked) is none).map(it => it.person)
+
+  fn pick(person: Person, fact: Fact) { @picked[words.name_and_age(person)] = fact }
 
   fn submit() {
     @was_sent = true
@@ -45,7 +48,7 @@ pub view ChoiceForm(prompts: List<Prompt>, shortcuts: List<Choice> = []) {
                 name="answer-{position}"
                 aria-label="{prompt.person.name}: {choice.label}"
                 checked={prompt.answer(@picked) == choice.fact}
-                on.change={@picked[prompt.person.name] = choice.fact}
+                on.change={pick(prompt.person, choice.fact)}
               />
               if choice.fact is :wish(wish) { <Icon name={wish_icon(wish)}/> }
               {choice.label}
@@ -64,7 +67,7 @@ pub view ChoiceForm(prompts: List<Prompt>, shortcuts: List<Choice> = []) {
         <button
           type="button"
           class="ghost"
-          on.click={@picked = Map.of(prompts, prompt => (prompt.person.name, shortcut.fact))}
+          on.click={for prompt in prompts { pick(prompt.person, shortcut.fact) }}
         >
           {shortcut.label}
         </button>

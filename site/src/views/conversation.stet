@@ -15,9 +15,13 @@ pub view Conversation() {
       <button class="ghost" on.click={desk.revisit(none)}>
         <Icon name={icons.undo_2}/>"Leave it as it was"
       </button>
-    } else {
-      <NextStep/>
     }
+
+    // A question that's waiting is only hidden, so that it keeps what was entered. It has to come
+    // last, since both have a headline called "agent" and the focus goes to the first.
+    <div style.display={if desk.revisiting is none { "contents" } else { "none" }}>
+      <NextStep/>
+    </div>
   </section>
 }
 

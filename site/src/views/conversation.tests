@@ -100,21 +100,26 @@ test "after each form, the notes hold just what the party has said" (seed: u32) 
   expect tab.is_visible("Print") == (interview.next_step(said) is :recommend(_))
 }
 
-type Detour = look_at_party | send_party | skip_here | skip_in_another_tab
+type Detour = look_at_party | send_party | skip_a_tour | save_in_another_tab
 
 // None of these leaves the notes any different.
 fn take_detour(tab: BrowserTab, other: BrowserTab, detour: Detour) {
   match detour {
     :look_at_party | :send_party => {
       tab.click("Change party")
-      expect tab.count(css("form")) == 1 and tab.is_focused(css(".speech h2"))
+      expect not tab.is_visible("Continue") and tab.has_text(css("h2:focus"), "Who's coming")
       tab.click(if detour == :send_party { "That's all of us" } else { "Leave it as it was" })
       expect tab.is_focused(css(".speech h2"))
     }
-    :skip_here | :skip_in_another_tab => {
-      board = if detour == :skip_here { tab } else { other }
-      board.click("Skip Rum distillery")
-      board.click("Restore Rum distillery")
+    // Tours can only be skipped once the hours are known.
+    :skip_a_tour => if saved(tab).call is not none {
+      tab.click("Skip Rum distillery")
+      tab.click("Restore Rum distillery")
+    }
+    :save_in_another_tab => for age in ["42", "41"] {
+      other.click("Change party")
+      other.type("Age 2", age)
+      other.click("That's all of us")
     }
   }
 }

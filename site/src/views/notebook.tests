@@ -11,7 +11,7 @@ test "the notes hold just what was asked, and outlast a reload" {
   expect tab.texts(css(".topic p")) == [
     "Rose (76), Walter (78), Dana (44), Marcus (46), Theo (14) and Ivy (5)",
     "Theo: With Dana or Marcus",
-    "Ivy: With Dana or Rose",
+    "Ivy: With Rose or Dana",
     "8:00 am to 5:00 pm, ship time",
     "Island time is 1 hour ahead of ship time",
     "At the pier 60 minutes early",

@@ -50,3 +50,17 @@ test "wishes that were picked are still there after a forgotten person is added"
   tab.click("Continue")
   expect tab.texts(css("form .alert")) == ["I still need to hear from Theo, Ivy and Jo."]
 }
+
+test "what was picked for someone doesn't pass to a namesake while the question waits" {
+  tab = open_tab("/")
+  introduce(tab, [("Sam", 70), ("Mia", 8)])
+  for (pick, age) in [("Mia: Sam", 40), ("Sam: Beach", 19)] {
+    tab.click(pick)
+    tab.click("Change party")
+    tab.type("Age 1", "{age}")
+    tab.click("That's all of us")
+    expect not tab.is_checked(pick)
+    reply(tab, [pick])
+    if age == 40 { give_hours(tab) }
+  }
+}
