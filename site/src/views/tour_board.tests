@@ -63,3 +63,14 @@ test "skipping a tour in the middle of the wishes drops only the wishes that nee
   tab.click("Continue")
   expect tab.is_visible("I still need to hear from Rose, Dana, Marcus, Theo and Ivy.")
 }
+
+test "a wish whose tour is skipped outlasts a change to someone else's" {
+  tab = open_tab("/")
+  plan_a_split_day(tab)
+  tab.click("Skip Sugar Bay beach")
+  tab.click("Change wishes")
+  visitor.reply(tab, ["Walter: Animals"])
+  expect tab.texts(css("form .alert")) == []
+  tab.click("Restore Sugar Bay beach")
+  expect tab.texts(css(".wish-list p")).has("Dana: Sugar Bay beach")
+}
