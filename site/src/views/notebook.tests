@@ -1,4 +1,8 @@
+import json
 import test_tabs { css, open_tab }
+import ../model/notes { Notes }
+import ../model/party { Person, Wish }
+import ../model/samples { random_trip }
 import ../visitor { give_hours, headline, introduce, plan_a_split_day, reply }
 
 with test_tabs
@@ -128,4 +132,31 @@ test "saved notes that make no sense are set aside" {
   tab.store(:local, "notes", `{"party":[{"name":"Ana","age":40},{"name":"Ana","age":4}]}`)
   tab.reload()
   expect tab.value("Name 1") == ""
+}
+
+test "every form opens on all that's noted, and sending it untouched changes nothing" (seed: u32) {
+  set_time_limit(120s)
+  trip = random_trip(seed, 1 + seed % 3)
+  names = trip.party.map(person => person.name)
+  people = trip.party.map(person => Person {
+    ..person,
+    approved_adults: names.filter(name => person.approved_adults.has(name)),
+  })
+
+  told = Notes { party: people, call: trip.call, skipped: trip.skipped }
+  topic = Topic.all[seed % Topic.all.size]
+  if topic == :adults and people.all(person => person.age >= 18) { return }
+  if topic == :wishes and trip.wishes_made() == 0 { return }
+
+  tab = open_tab("/")
+  tab.store(:local, "notes", json.encode(told))
+  tab.click("Change {topic.label.lower_ascii()}")
+  if topic == :wishes {
+    expect people.all(
+      person => person.wish == Wish.anything or tab.texts(css(".who b")).has(person.name)
+    )
+  }
+
+  tab.click(if topic == :guests { "That's all of us" } else { "Continue" })
+  expect not tab.is_visible("Leave it as it was") and visitor.saved(tab) == told
 }
