@@ -35,7 +35,7 @@ These are in [promises.stet](site/src/model/promises.stet). They take the tours'
 - **The questions** (the same file). Behind each question about swimming, walking or separating is a hoped-for day, which passes the check once such blanks are filled in, and overrules no answer.
   - One about swimming or walking names a tour of that day which has such a limit. It goes to just those who'd be in that group and haven't answered it. If that day is a split, everyone has already answered about separating.
   - It asks who would separate only once it has a checked day with everyone together, someone hasn't answered, and the hoped-for day grants more wishes.
-  - A wish is offered to someone of 3 or over just when a tour of that kind takes their age, fits the hours and isn't skipped.
+  - A wish is offered to someone of 3 or over just when a tour of that kind takes their age, fits the hours and isn't skipped. The form also shows the wish that they've already made, which is only tested.
 - **The itinerary** ([itinerary.stet](site/src/model/itinerary.stet)), from which the schedule and the copied message are written. It has the day's groups and tours, with each meeting and each step of a tour at its right time on both clocks. Each child's escorts are just the approved adults in their group. The proof stops before names and times are turned into text.
 
 ### Only tested
@@ -43,7 +43,7 @@ These are in [promises.stet](site/src/model/promises.stet). They take the tours'
 - That the planner's days pass the check, and that the interview ends, on generated parties.
 - That no day grants more wishes, or as many with fewer groups or with lunch, and that "nothing fits" is true. The planner is compared with [an exhaustive search](site/src/model/exhaustive.tests) on generated parties of one to ten. The two share only the tables of tours and places.
 - That asking so little loses no wishes, on generated parties of up to six.
-- That the forms pass on what was typed and clicked. Generated parties of up to six answer through the page, and the saved notes are read back after each form. Generated edits of the party are read back too. Each kind of question keeps what was entered through a visit to the notes, a skip, or a save in another tab. Changing any other answer is tested by examples.
+- That the forms pass on what was typed and clicked. Generated parties of up to six answer through the page, and the saved notes are read back after each form. Generated edits of the party are read back too. Each kind of question keeps what was entered through a visit to the notes, a skip, or a save in another tab. Each topic of generated notes can be reopened and sent unchanged. Other changes are tested by examples.
 - That the schedule, the copied message and the figures above them give the checked day. They're read back from the page for generated parties of up to ten. After each event in a page test, the day that's shown has to be for the current notes.
 - Travel times, for every pair of places.
 - Saving, the choice among equally good days, the reasons that are given, the map, the timeline and all else that the page draws.

@@ -127,8 +127,14 @@ pub fn wishes_on_offer(trip: Trip, person: Person) -> List<Wish> {
   Wish.all.filter(wish => wish != :anything and open.any(tour => tour.wish == wish))
 }
 
+// A wish that has been made can be kept or taken back, even once it's no longer on offer.
+pub fn wishes_to_choose_from(trip: Trip, person: Person) -> List<Wish> {
+  offered = wishes_on_offer(trip, person)
+  Wish.all.filter(wish => offered.has(wish) or person.wish == wish or wish == :anything)
+}
+
 pub fn wishers(trip: Trip) -> List<Person> {
-  trip.party.filter(person => not wishes_on_offer(trip, person).is_empty())
+  trip.party.filter(person => person.has_wish() or not wishes_on_offer(trip, person).is_empty())
 }
 
 fn plan_the_day(trip: Trip) -> Step {

@@ -1,7 +1,7 @@
 // The questions that are only asked when the day depends on them.
 import ../model/interview { SkillCheck }
 import ../model/notes { Fact }
-import ../model/party { Level, Person, Skill, Wish }
+import ../model/party { Level, Person, Skill }
 import ../model/plan { Trip }
 import ../model/rules { Day }
 import ../model/words
@@ -9,7 +9,7 @@ import ./agent { Says }
 import ./choice_form { Choice, ChoiceForm, Prompt }
 
 fn wish_prompt(trip: Trip, person: Person) -> Prompt {
-  offered = interview.wishes_on_offer(trip, person) + [Wish.anything]
+  offered = interview.wishes_to_choose_from(trip, person)
   choices = offered.map(wish => Choice { label: wish.label, fact: :wish(wish) })
   Prompt { person, choices, known: person.wish.map(wish => Fact.wish(wish)) }
 }
