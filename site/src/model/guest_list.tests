@@ -7,6 +7,7 @@ expect read_rows([("", "")]) fails Problem { message: "I need at least one name 
 expect read_rows([("", "4")]) fails Problem { message: "One of you has an age but no name." }
 expect read_rows([("Ana", each("", "4.5", "-1", "121"))]) fails Problem { .. }
 expect read_rows([("Zoé", "40"), ("ZOÉ", "9")]) fails Problem { .. }
+expect read_rows([("Sam R", "40"), ("Sam  R", "70")]) fails Problem { .. }
 expect read_rows([("Leo", "17")]) fails Problem { .. }
 
 test "ten people are accepted, and eleven aren't" {
