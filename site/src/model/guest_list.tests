@@ -15,3 +15,14 @@ test "ten people are accepted, and eleven aren't" {
   expect read_guests(entries[..10]).size == 10
   expect read_guests(entries) fails Problem { message: "I can plan for up to 10 people." }
 }
+
+test "what can't be seen neither makes a name nor tells two apart" {
+  unseen = each(" ", "\t", "\u{a0}", "\u{ad}", "\u{200b}", "\u{200e}", "\u{2060}", "\u{feff}")
+  twin = each("{unseen}Sam R", "Sam{unseen} R", "Sam {unseen}R", "Sam R{unseen}")
+  expect read_rows([(twin, "70"), ("Sam T", "40"), ("SamR", "9")]).size == 3
+  expect read_rows([(twin, "70"), ("Sam R", "40")]) fails Problem {
+    message: "Two of you are called Sam R. Add an initial so I can tell you apart.",
+  }
+
+  expect read_rows([(unseen, "40")]) fails Problem { message: "One of you has an age but no name." }
+}
