@@ -49,7 +49,7 @@ pub fn read_guests(entries: [Entry]) -> List<Guest> {
   var guests = List<Guest>()
   for entry in entries {
     guest = read_guest(entry) else continue
-    if guests.any(other => unicode.name_key(other.name) == unicode.name_key(guest.name)) {
+    if guests.any(other => as_read(other.name) == as_read(guest.name)) {
       refuse("Two of you are called {guest.name}. Add an initial so I can tell you apart.")
     }
 
@@ -68,10 +68,20 @@ pub fn read_guests(entries: [Entry]) -> List<Guest> {
 fn read_guest(entry: Entry) -> Guest? {
   name = unicode.trim(entry.name)
   if name.is_empty() and entry.age.is_blank() { return none }
-  if name.is_empty() { refuse("One of you has an age but no name.") }
+  if as_read(name).is_empty() { refuse("One of you has an age but no name.") }
   if name.char_count() > longest_name { refuse("Please keep names to {longest_name} letters.") }
   age = read_age(entry.age) else refuse("How old is {name}? Give whole years, from 0 to 120.")
   Guest { name, age, is_known: entry.noted_name == name }
+}
+
+// What tells names apart on a schedule, which isn't case, extra spaces or invisible characters.
+fn as_read(name: Str) -> Text {
+  var visible = ""
+  for char in name.chars {
+    if not unicode.is_default_ignorable(char) { visible.push_char(char) }
+  }
+
+  unicode.name_key(unicode.words(visible).join(" "))
 }
 
 fn read_age(text: Str) -> Age? { Age.of(try text.trim().to_int()) }
