@@ -57,6 +57,17 @@ test "the day together is there to compare" {
   expect tab.texts(css(".figures dd")) == ["3 of 6", "2 h 5 min", "${6 * (69 + 20)}"]
 }
 
+test "a new party is shown the day that's recommended, whichever tab started over" {
+  tab = open_tab("/")
+  plan_a_split_day(tab)
+  tab.click("Stay together")
+  starter = if each(false, true) { open_tab("/") } else { tab }
+  starter.click("Start over")
+  starter.click("Forget it all")
+  plan_a_split_day(tab)
+  expect headline(tab) == "Split up, and meet for lunch." and tab.is_visible("In 3 groups")
+}
+
 test "a family with gentle wishes goes together, with no more questions" {
   tab = open_tab("/")
   bring_sample_family(tab)
