@@ -28,6 +28,9 @@ pub live shown_day: Day? = match @step {
 // No handler leaves a day on the page that was planned from other notes.
 tested claim if @shown_day is some(day) { @told.trip() == day.trip }
 
+// Nothing that one party chose is left for the next.
+tested claim if @told.party.is_empty() { @arrangement == :split and @revisiting is none }
+
 pub fn show(chosen: Arrangement) { @arrangement = chosen }
 
 pub fn answer(given: Answer) {
