@@ -8,7 +8,7 @@ import ./model/tours { Tour }
 
 pub type Arrangement = split | together
 
-live saved = storage.slot("notes", Notes {}, on.outside_change: close_revision())
+live saved = storage.slot("notes", Notes {}, on.outside_change: follow_replaced_notes())
 
 pub live told = @saved.value
 pub live step = interview.next_step(@told)
@@ -52,13 +52,15 @@ pub fn revisit(topic: Topic?) {
 
 pub fn start_over() {
   @saved.set(Notes {})
-  @arrangement = :split
-  close_revision()
+  follow_replaced_notes()
   turn_to_agent()
 }
 
-// A revision starts from a copy of the notes, so it would undo whatever has replaced them since.
-fn close_revision() { @revisiting = none }
+fn follow_replaced_notes() {
+  // A revision starts from a copy of the notes, so it would undo whatever has replaced them since.
+  @revisiting = none
+  if @told.party.is_empty() { @arrangement = :split }
+}
 
 // The focus goes to what the agent says next, so that it's in view and a screen reader reads it.
 fn turn_to_agent() { Window.focus("agent") }
