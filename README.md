@@ -18,10 +18,10 @@ The planner only proposes. Its answer is **checked on every call** by [rules.ste
 
 These are in [promises.stet](site/src/model/promises.stet). They take the tours' departures, lengths and limits, and the travel times, as given.
 
-- Everyone is in exactly one group between one meeting and the next, and no tour or its travel runs into lunch. A group lists only people of the party, and none twice.
+- Everyone is in exactly one group between one meeting and the next, and no tour or ride runs into lunch. A group lists only people of the party, and none twice.
 - Every child is in a group with an adult of the party who was approved for that child.
-- Nobody is on a tour whose age, swimming or walking limit they fail. An unanswered question doesn't meet a limit. No child is at the rum distillery, and nobody snorkels or goes tubing unless they've said that they swim.
-- Every group reaches the pier with the chosen margin, by the ship's clock, and the day doesn't start before the party can go ashore.
+- Nobody is on a tour whose age, swimming or walking limit they fail. An unanswered question doesn't meet a limit. No child is at the rum distillery, and nobody snorkels or goes tubing unless they've said that they swim, or is sent on a walk or a climb unless they've said that they can manage it.
+- Every group reaches the pier with the chosen margin, by the ship's clock, and the last meeting there keeps it too. The day doesn't start before the party can go ashore.
 - Those who haven't agreed to separate are all in one group, and none of them is left alone by the others.
 - Every booking is a real departure, of a tour that wasn't skipped.
 - There are at most three groups at a time, and when the party is split, each has a tour.

@@ -71,6 +71,11 @@ pub proof fn groups_never_overlap(day: Day, leg: Leg, group: Group) {
   }
 }
 
+pub proof fn a_party_with_no_tour_has_time_for_its_ride(day: Day, leg: Leg, group: Group) {
+  require day.plan.legs.has(leg) and leg.groups.has(group) and group.booking is none
+  claim leg.from.time.minutes + travel_minutes(leg.from.place, leg.to.place) <= leg.to.time.minutes
+}
+
 pub proof fn every_child_is_with_an_approved_adult(
   day: Day,
   leg: Leg,
@@ -114,6 +119,23 @@ pub proof fn no_child_drinks_and_no_non_swimmer_is_in_the_water(
   }
 }
 
+// Nor does this.
+pub proof fn nobody_is_sent_on_a_walk_that_is_beyond_them(
+  day: Day,
+  leg: Leg,
+  group: Group,
+  person: Person,
+) {
+  require day.plan.legs.has(leg) and leg.groups.has(group) and group.members.has(person)
+  claim if group.booking is some(booking) and booking.tour is :falls | :zip_line {
+    person.walking == Level.strong
+  }
+
+  claim if group.booking is some(booking) and booking.tour is :gardens | :fort | :tubing {
+    person.walking == Level.fair or person.walking == Level.strong
+  }
+}
+
 spec fn island_minutes_at_pier(leg: Leg, group: Group) -> Int {
   booking = group.booking else return leg.from.time.minutes + travel_minutes(leg.from.place, :pier)
   booking.starts.minutes + booking.tour.minutes + travel_minutes(booking.tour.place, :pier)
@@ -132,6 +154,14 @@ pub proof fn nobody_misses_the_ship(day: Day) {
     island_minutes_at_pier(leg, group) - call.hours_ahead * 60 + call.margin
       <= call.aboard.ship_minutes
   }
+}
+
+// Those who are back early wait for this meeting, so it has to keep the margin too.
+pub proof fn the_last_meeting_is_at_the_pier_in_time(day: Day) {
+  spec call = day.trip.call
+  claim day.plan.legs.last() is some(leg)
+    and leg.to.place == :pier
+    and leg.to.time.minutes - call.hours_ahead * 60 + call.margin <= call.aboard.ship_minutes
 }
 
 pub proof fn nobody_is_separated_unwillingly(day: Day, leg: Leg, group: Group, person: Person) {

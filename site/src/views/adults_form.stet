@@ -16,7 +16,8 @@ pub view AdultsForm(everyone: [Person]) {
   var was_sent = false
   live adults = everyone.filter(person => not person.is_child())
   live minors = everyone.filter(person => person.is_child()).map(child => {
-    approved = @adults.filter(adult => @clicked.get(box(child, adult)) else adult.may_look_after(child))
+    approved =
+      @adults.filter(adult => @clicked.get(box(child, adult)) else adult.may_look_after(child))
     Person { ..child, approved_adults: approved.map(adult => adult.name) }
   })
 
