@@ -35,6 +35,7 @@ These are in [promises.stet](site/src/model/promises.stet). They take the tours'
 - **The questions** (the same file). Behind each question about swimming, walking or separating is a hoped-for day, which passes the check once such blanks are filled in, and overrules no answer.
   - One about swimming or walking names a tour of that day which has such a limit. It goes to just those who'd be in that group and haven't answered it. If that day is a split, everyone has already answered about separating.
   - It asks who would separate only once it has a checked day with everyone together, someone hasn't answered, and the hoped-for day grants more wishes.
+  - Once the party and the hours are known, it asks for wishes just when someone who could be offered one hasn't answered.
   - A wish is offered to someone of 3 or over just when a tour of that kind takes their age, fits the hours and isn't skipped. The form also shows the wish that they've already made, which is only tested.
 - **The itinerary** ([itinerary.stet](site/src/model/itinerary.stet)), from which the schedule and the copied message are written. It has the day's groups and tours, with each meeting and each step of a tour at its right time on both clocks. Each child's escorts are just the approved adults in their group. The proof stops before names and times are turned into text.
 

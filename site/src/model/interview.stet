@@ -37,6 +37,13 @@ pub fn next_step(told: Notes) -> Step {
       and any person in told.party { person.age >= 3 and person.wish is none }
   }
 
+  // Nothing is planned until everyone who could be granted a wish has been asked for one.
+  claim if is_introduced and told.trip() is some(noted) {
+    (result is :ask_wishes(_)) == any person in told.party {
+      person.wish is none and any wish: Wish { could_be_granted(noted, person, wish) }
+    }
+  }
+
   claim if result is :ask_skill(check) {
     could_come_true(check.hope, told)
       and is_needed(check, told.party)
@@ -121,6 +128,7 @@ spec fn could_be_granted(trip: Trip, person: Person, wish: Wish) -> Bool {
 // The wishes that some tour could grant to a person of this age, in the ship's hours.
 pub fn wishes_on_offer(trip: Trip, person: Person) -> List<Wish> {
   claim every wish: Wish { result.has(wish) == could_be_granted(trip, person, wish) }
+  claim (result.size > 0) == any wish: Wish { could_be_granted(trip, person, wish) }
 
   if person.age < youngest_with_a_wish { return [] }
   open = planner.open_tours(trip).filter(tour => tour.takes_age(person.age))
