@@ -10,6 +10,17 @@ Tell her who's coming (or press "Try a sample family"), who may look after each 
 
 It's written in Stet, whose pages are experimental. It has been tried only in Chromium.
 
+## Open questions for the owner
+
+The rules allow each of these today. The first two should be settled before a release.
+
+1. **What does "would rather not separate" promise?** Only that such people share a group, and that nobody among them is literally alone. Walter, 78, can be sent on the railway with just a one-year-old he's approved for, while the others snorkel. It could instead promise him another adult, or the largest group, or rule out any split.
+2. **May a party be split with no lunch?** The brief says "split up and meet for lunch", but a wish outranks lunch. In port from 8 to 2:30, a snorkeler and a rum taster are told to meet back at the pier, though a lunch would fit. Requiring lunch would cost wishes, and rule out any split on an afternoon call.
+3. **Is someone whose row is edited the same person?** A new name makes a new person, so mending a typo loses their answers and approvals. A new age doesn't, so changing Sam from 40 to 10 keeps "Strong swimmer". The form could ask.
+4. **Should an adult who joins later be offered as a child's escort?** The desk asks again only if a child has nobody, so it can miss a better split until "Approved adults" is changed.
+5. **May someone pay for the same tour twice?** It happens, rarely, to keep another person company. The alternative is that one of them goes alone.
+6. **Should a leg with no tour name people and escorts?** It's always the whole party, and the page says only "Straight to lunch". So the printout of a day that's just lunch names nobody. The copied message does.
+
 ## The rules
 
 The planner only proposes. Its answer is **checked on every call** by [rules.stet](site/src/model/rules.stet), and a plan that failed would be an error, and never be shown. That the day together has just one group is checked in the same way. The proofs below are about calls that return, and don't rule out such an error.
@@ -31,7 +42,7 @@ These are in [promises.stet](site/src/model/promises.stet). They take the tours'
 
 - **The party** ([guest_list.stet](site/src/model/guest_list.stet)). A list that's accepted has every name that was typed, once, with the age that was typed beside it. It has an adult, and at most 10 people. That a good list is accepted is only tested.
 - **The notes** ([notes.stet](site/src/model/notes.stet)). An answer goes to the person and the topic that it was given for, and changes nothing else. When the party changes, a newcomer starts with no answers and is approved for no child, even under a name that someone else had. Anyone is a newcomer unless their row of the form began with their name, and that the form knows what each row began with is only tested. The others keep their answers, apart from approvals of anyone who is no longer an adult of the party, and the wish of a child who is now under 3.
-- **The advice** (`next_step` in [interview.stet](site/src/model/interview.stet)). A recommended day is for exactly the party, hours and skipped tours in the notes. A split is recommended only if everyone has answered about separating, and it grants more wishes than the day together that's shown beside it. A wish counts just when that person is on a tour of that kind.
+- **The advice** (`next_step` in [interview.stet](site/src/model/interview.stet)). A recommended day is for exactly the party, hours and skipped tours in the notes. A split is recommended only if everyone has answered about separating, and it grants more wishes than the day together that's shown beside it. A wish counts just when that person is on a tour of that kind. That a day is recommended whenever one fits, and a split whenever it would help, is only tested.
 - **The questions** (the same file). Behind each question about swimming, walking or separating is a hoped-for day, which passes the check once such blanks are filled in, and overrules no answer.
   - One about swimming or walking names a tour of that day which has such a limit. It goes to just those who'd be in that group and haven't answered it. If that day is a split, everyone has already answered about separating.
   - It asks who would separate only once it has a checked day with everyone together, someone hasn't answered, and the hoped-for day grants more wishes.
@@ -45,13 +56,13 @@ These are in [promises.stet](site/src/model/promises.stet). They take the tours'
 - That no day grants more wishes, or as many with fewer groups or with lunch, and that "nothing fits" is true. The planner is compared with [an exhaustive search](site/src/model/exhaustive.tests) on generated parties of one to ten. The two share only the tables of tours and places.
 - That asking so little loses no wishes, on generated parties of up to six.
 - That the forms pass on what was typed and clicked. Generated parties of up to six answer through the page, and the saved notes are read back after each form. Generated edits of the party are read back too. Each kind of question keeps what was entered through a visit to the notes, a skip, or a save in another tab. Each topic of generated notes can be reopened and sent unchanged. Other changes are tested by examples.
-- That the schedule, the copied message and the figures above them give the checked day. They're read back from the page for generated parties of up to ten. After each event in a page test, the day that's shown has to be for the current notes.
+- That the schedule, the copied message and the figures above them give the checked day. They're read back from the page for generated parties of up to ten. After each event in a page test, the day that's shown has to be for the current notes, and an empty desk may keep nothing that the last party chose.
 - Travel times, for every pair of places.
 - Saving, the choice among equally good days, the reasons that are given, the map, the timeline and all else that the page draws.
 
 ## What the brief left open
 
-- A child is under 18. A party has up to 10 people, with different names. Renaming someone makes them a new person, who is asked afresh.
+- A child is under 18. A party has up to 10 people, whose names differ by more than case, extra spaces or invisible characters. Renaming someone, or removing and adding them, makes them a new person with no answers.
 - A day has up to one tour before lunch and one after, and up to three groups at a time. Groups can change at lunch, which everyone has together for an hour. Lunch is dropped if it doesn't fit, or would cost a wish or an extra group.
 - Each person of 3 or over has one wish, and all wishes count the same. Among days that grant as many, the planner leans to fewer groups, nobody alone, gentler tours for those who didn't ask for them, and less waiting. It doesn't weigh the price.
 - Old Town can't be skipped, so there's somewhere to go for those who can't join a tour.
