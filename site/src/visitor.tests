@@ -1,6 +1,6 @@
 // Steps that the page's tests share.
 import json
-import test_tabs { BrowserTab, css }
+import test_tabs { BrowserTab, css, role }
 import ./model/notes { Notes }
 import ./model/party { Person, Wish }
 import ./model/samples { port_call }
@@ -27,13 +27,42 @@ pub fn reply(tab: BrowserTab, answers: [Str]) {
   tab.click("Continue")
 }
 
-// The island is an hour ahead, and the margin is an hour.
-pub fn give_hours(tab: BrowserTab, ashore: Str = "08:00", aboard: Str = "17:00") {
+pub const same_time = "the same as ship time"
+
+// The margin is an hour.
+pub fn give_hours(
+  tab: BrowserTab,
+  ashore: Str = "08:00",
+  aboard: Str = "17:00",
+  island: Str = "1 hour ahead of ship time",
+) {
   tab.type("Ashore from (ship time)", ashore)
   tab.type("All aboard (ship time)", aboard)
-  tab.type("Island time is", "1 hour ahead of ship time")
+  tab.type("Island time is", island)
   tab.click("Continue")
 }
+
+// Answers whatever is asked about swimming, walking and separating, and returns those questions.
+// Everyone is able and willing, apart from exceptions such as "Ana: Doesn't swim".
+pub fn finish_interview(tab: BrowserTab, exceptions: [Str] = []) -> List<Text> {
+  var asked = List<Text>()
+  while tab.is_visible("Continue") {
+    asked.push(headline(tab))
+    for name in tab.texts(css(".who b")) {
+      for answer in ["Strong swimmer", "Steep trails", "Happy to split off"] {
+        if tab.is_visible(role(:radio, "{name}: {answer}")) { tab.click("{name}: {answer}") }
+      }
+    }
+
+    reply(tab, exceptions.filter(answer => tab.is_visible(role(:radio, answer))))
+    expect headline(tab) != asked[asked.size - 1]
+  }
+
+  asked
+}
+
+// Such as "1 of 2".
+pub fn wishes_granted(tab: BrowserTab) -> Text { tab.texts(css(".figures dd"))[0] }
 
 pub fn bring_sample_family(tab: BrowserTab) {
   tab.click("Try a sample family")

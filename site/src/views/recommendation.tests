@@ -1,5 +1,8 @@
-import test_tabs { css, open_tab }
-import ../visitor { bring_sample_family, give_hours, headline, introduce, plan_a_split_day, reply }
+import test_tabs { BrowserTab, css, open_tab }
+import ../visitor {
+  bring_sample_family, finish_interview, give_hours, headline, introduce, plan_a_split_day, reply,
+  same_time, wishes_granted,
+}
 
 with test_tabs
 
@@ -116,4 +119,33 @@ test "the largest party is planned in three groups at a time" {
   tab = open_tab("/")
   visitor.bring_largest_party(tab)
   expect tab.count(css(".outing")) == 6 and tab.texts(css(".figures dd")).first() == "9 of 10"
+}
+
+// Returns the questions that came after the wishes.
+fn bring_snorkeler_and_taster(tab: BrowserTab, aboard: Str) -> List<Text> {
+  introduce(tab, [("Ann", 40), ("Bob", 42)])
+  give_hours(tab, aboard: aboard, island: same_time)
+  reply(tab, ["Ann: Snorkeling", "Bob: Tasting"])
+  finish_interview(tab)
+}
+
+test "when there's time for lunch, a party isn't split without it, even for a wish" {
+  tab = open_tab("/")
+  asked = bring_snorkeler_and_taster(tab, aboard: "14:30")
+  expect headline(tab) == "You can all go together." and wishes_granted(tab) == "1 of 2"
+  expect not asked.has("Who would be willing to separate?")
+  expect tab.has_text(css(".speech"), "splitting up and meeting for lunch wouldn't grant more.")
+
+  tab.click("Change ship's hours")
+  give_hours(tab, aboard: "14:30", island: "1 hour ahead of ship time")
+  expect finish_interview(tab).has("Who would be willing to separate?")
+  expect headline(tab) == "Split up, and meet for lunch." and wishes_granted(tab) == "2 of 2"
+  expect not tab.has_text(css(".speech"), "no room for lunch")
+}
+
+test "when no lunch fits, a split ends at the pier, and Celeste says why" {
+  tab = open_tab("/")
+  _ = bring_snorkeler_and_taster(tab, aboard: "13:30")
+  expect headline(tab) == "Split up, and meet back at the pier." and wishes_granted(tab) == "2 of 2"
+  expect tab.has_text(css(".speech"), "The ship's hours leave no room for lunch.")
 }
