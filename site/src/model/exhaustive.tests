@@ -18,13 +18,6 @@ pub fn best_day(trip: Trip, most_groups: Int) -> Merits? {
   ways = divisions(trip.party, most_groups)
   var found = Set<Merits>()
 
-  all_day = running(trip, :pier, start, :pier, end)
-  if not all_day.is_empty() {
-    for pleased, groups in outcomes(trip.party, ways, all_day) {
-      found.add(Merits { wishes: pleased.count_ones(), extra_groups: groups - 1, has_lunch: false })
-    }
-  }
-
   for place in [Place.wharf, :terrace, :shack] {
     for lunch in (11 * 60 + 30)..=(13 * 60 + 30) by 30 {
       ride = taxi_minutes(:pier, place)
@@ -41,6 +34,16 @@ pub fn best_day(trip: Trip, most_groups: Int) -> Merits? {
           })
         }
       }
+    }
+  }
+
+  // Only a day together may go without a lunch that would have fitted.
+  lunch_fits = found.size > 0
+  all_day = running(trip, :pier, start, :pier, end)
+  if not all_day.is_empty() {
+    for pleased, groups in outcomes(trip.party, ways, all_day) {
+      if lunch_fits and groups > 1 { continue }
+      found.add(Merits { wishes: pleased.count_ones(), extra_groups: groups - 1, has_lunch: false })
     }
   }
 

@@ -78,6 +78,28 @@ test "no lunch or departure is lost at either end of the day" {
   }
 }
 
+// A snorkeler and a taster can only both be pleased apart, until there's time for two tours.
+test "a split goes without lunch until the very minute that one fits" {
+  set_time_limit(120s)
+  people = [Wish.snorkeling, :tasting].map(wish => Person {
+    name: wish.name,
+    age: 40,
+    wish,
+    swimming: :strong,
+    will_separate: true,
+  })
+
+  for minutes in (13 * 60 + 30)..(13 * 60 + 50) {
+    call = PortCall { ..port_call("08:00", "23:59"), aboard: ShipTime { ship_minutes: minutes } }
+    expect_the_best_day(Trip { party: people, call }, max_groups)
+  }
+
+  for minutes in (13 * 60 + 10)..(13 * 60 + 30) {
+    call = PortCall { ..port_call("08:00", "18:00"), ashore: ShipTime { ship_minutes: minutes } }
+    expect_the_best_day(Trip { party: people, call }, max_groups)
+  }
+}
+
 test "the best day is found for the sample family's ages, whatever they answer" (seed: u32) {
   set_time_limit(120s)
   trip = random_trip(seed, 6)

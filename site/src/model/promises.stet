@@ -1,6 +1,6 @@
 // What a party can count on in any Day. These are worded from the plain facts, and not with the
 // helpers that rules.stet uses, so a slip in one of those can't make both sides agree.
-import ./island { travel_minutes }
+import ./island { Place, travel_minutes }
 import ./itinerary
 import ./party { Level, Person }
 import ./plan { Group, Leg }
@@ -49,6 +49,23 @@ pub proof fn lunch_is_at_a_restaurant_that_is_serving(day: Day) {
       and 11 * 60 + 30 <= minutes <= 13 * 60 + 30
       and minutes % 30 == 0
   }
+}
+
+// `minutes` is any sitting that the party could have got to and back from, by the island's clock.
+pub proof fn those_who_split_up_have_lunch_if_there_is_time(
+  day: Day,
+  leg: Leg,
+  restaurant: Place,
+  minutes: Int,
+) {
+  spec call = day.trip.call
+  spec on_ship = minutes - call.hours_ahead * 60
+  require day.plan.legs.has(leg) and leg.groups.size > 1
+  require restaurant is :wharf | :terrace | :shack
+  require 11 * 60 + 30 <= minutes <= 13 * 60 + 30 and minutes % 30 == 0
+  require call.ashore.ship_minutes + travel_minutes(:pier, restaurant) <= on_ship
+  require on_ship + 60 + travel_minutes(restaurant, :pier) + call.margin <= call.aboard.ship_minutes
+  claim day.plan.legs is [morning, _] and morning.to.place is :wharf | :terrace | :shack
 }
 
 // No tour runs into lunch from either side, so nobody is wanted by two groups at once.
