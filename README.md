@@ -12,14 +12,13 @@ It's written in Stet, whose pages are experimental. It has been tried only in Ch
 
 ## Open questions for the owner
 
-The rules allow each of these today. The first two should be settled before a release.
+The rules allow each of these today. The first should be settled before a release.
 
 1. **What does "would rather not separate" promise?** Only that such people share a group, and that nobody among them is literally alone. Walter, 78, can be sent on the railway with just a one-year-old he's approved for, while the others snorkel. It could instead promise him another adult, or the largest group, or rule out any split.
-2. **May a party be split with no lunch?** The brief says "split up and meet for lunch", but a wish outranks lunch. In port from 8 to 2:30, a snorkeler and a rum taster are told to meet back at the pier, though a lunch would fit. Requiring lunch would cost wishes, and rule out any split on an afternoon call.
-3. **Is someone whose row is edited the same person?** A new name makes a new person, so mending a typo loses their answers and approvals. A new age doesn't, so changing Sam from 40 to 10 keeps "Strong swimmer". The form could ask.
-4. **Should an adult who joins later be offered as a child's escort?** The desk asks again only if a child has nobody, so it can miss a better split until "Approved adults" is changed.
-5. **May someone pay for the same tour twice?** It happens, rarely, to keep another person company. The alternative is that one of them goes alone.
-6. **Should a leg with no tour name people and escorts?** It's always the whole party, and the page says only "Straight to lunch". So the printout of a day that's just lunch names nobody. The copied message does.
+2. **Is someone whose row is edited the same person?** A new name makes a new person, so mending a typo loses their answers and approvals. A new age doesn't, so changing Sam from 40 to 10 keeps "Strong swimmer". The form could ask.
+3. **Should an adult who joins later be offered as a child's escort?** The desk asks again only if a child has nobody, so it can miss a better split until "Approved adults" is changed.
+4. **May someone pay for the same tour twice?** It happens, rarely, to keep another person company. The alternative is that one of them goes alone.
+5. **Should a leg with no tour name people and escorts?** It's always the whole party, and the page says only "Straight to lunch". So the printout of a day that's just lunch names nobody. The copied message does.
 
 ## The rules
 
@@ -36,6 +35,7 @@ These are in [promises.stet](site/src/model/promises.stet). They take the tours'
 - Those who haven't agreed to separate are all in one group, and none of them is left alone by the others.
 - Every booking is a real departure, of a tour that wasn't skipped.
 - There are at most three groups at a time, and when the party is split, each has a tour.
+- A party that splits up has lunch together, if any lunch at all fits the ship's hours, with the rides to it and back and the margin.
 - Any lunch is at one of the three restaurants, on the hour or half hour from 11:30 to 1:30, island time.
 
 ### Proved on the way from the answers to the schedule
@@ -63,7 +63,8 @@ These are in [promises.stet](site/src/model/promises.stet). They take the tours'
 ## What the brief left open
 
 - A child is under 18. A party has up to 10 people, whose names differ by more than case, extra spaces or invisible characters. Renaming someone, or removing and adding them, makes them a new person with no answers.
-- A day has up to one tour before lunch and one after, and up to three groups at a time. Groups can change at lunch, which everyone has together for an hour. Lunch is dropped if it doesn't fit, or would cost a wish or an extra group.
+- A day has up to one tour before lunch and one after, and up to three groups at a time. Groups can change at lunch, which everyone has together for an hour. A day together drops lunch if it doesn't fit, or would cost a wish.
+- If any lunch fits, a split day has it, even at the cost of a wish. Otherwise a split ends at the pier, and Celeste says that the hours leave no room for lunch.
 - Each person of 3 or over has one wish, and all wishes count the same. Among days that grant as many, the planner leans to fewer groups, nobody alone, gentler tours for those who didn't ask for them, and less waiting. It doesn't weigh the price.
 - Old Town can't be skipped, so there's somewhere to go for those who can't join a tour.
 - The margin is from 15 minutes to 2 hours. Island time is up to 3 whole hours from the ship's. Neither it nor the ship's times have a default. The ship leaves on the day that it arrives.

@@ -28,14 +28,17 @@ pub fn best_plan(trip: Trip, most_groups: Int) -> Plan? {
   all = lineups.lineups(trip.party, open_tours(trip), most_groups)
   candidates = timetable.outlines(trip.call).filter_map(outline => match outline {
     [morning, afternoon] => best_around_lunch(morning, afternoon, all)
-    else => best_without_lunch(outline[0], all)
+    else => best_without_lunch(outline[0], all, not timetable.lunch_fits(trip.call))
   })
 
   to_plan(trip, try candidates.min_by(candidate => (-candidate.wishes, candidate.cost)))
 }
 
-fn best_without_lunch(day: Span, all: [Lineup]) -> Candidate? {
-  touring = fitting(day, all).filter(lineup => lineup.seatings[0].tour is not none)
+fn best_without_lunch(day: Span, all: [Lineup], may_split: Bool) -> Candidate? {
+  touring = fitting(day, all).filter(lineup => {
+    lineup.seatings[0].tour is not none and (may_split or lineup.seatings.size == 1)
+  })
+
   best = try touring.min_by(lineup => (-lineup.granted.count_ones(), lineup.cost))
   wishes = best.granted.count_ones()
   Candidate { outline: [day], lineups: [best], wishes, cost: best.cost + cost_of_no_lunch }

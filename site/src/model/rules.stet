@@ -4,6 +4,7 @@ import ./clock { PortCall }
 import ./island { lunch_places, lunch_times }
 import ./party { Person, have_distinct_names }
 import ./plan { Group, Leg, Plan, Trip, lunch_minutes, max_groups }
+import ./timetable { lunch_fits }
 import ./tours { departures }
 
 pub type Day { pub readonly trip: Trip, pub readonly plan: Plan }
@@ -30,7 +31,7 @@ pub spec fn has_no_strangers(plan: Plan, party: [Person]) -> Bool {
 
 pub fn keeps_rules(trip: Trip, plan: Plan) -> Bool {
   keeps_ship_hours(trip.call, plan)
-    and meets_for_lunch(plan)
+    and meets_for_lunch(trip.call, plan)
     and plan.legs.all(leg => is_sound_leg(trip, leg))
 }
 
@@ -43,9 +44,10 @@ fn keeps_ship_hours(call: PortCall, plan: Plan) -> Bool {
     and call.on_ship(end.time).ship_minutes <= call.back_by().ship_minutes
 }
 
-fn meets_for_lunch(plan: Plan) -> Bool {
+// A day together may go without lunch, but a split may only if no lunch fits.
+fn meets_for_lunch(call: PortCall, plan: Plan) -> Bool {
   match plan.legs {
-    [_] => true
+    [all_day] => all_day.groups.size == 1 or not lunch_fits(call)
     [before, after] => lunch_places.has(before.to.place)
       and lunch_times.has(before.to.time)
       and before.to.place == after.from.place

@@ -129,6 +129,16 @@ test "nobody is listed twice in a group, or sent off in a group that has no tour
   expect not keeps_rules(usual_trip, plan)
 }
 
+// The earliest lunch ends at 12:30 on the wharf, which is 10 minutes from the pier.
+test "a split may go without lunch only if none fits, and a day together always may" {
+  (aboard, has_time) = each(("13:39", false), ("13:40", true))
+  trip = Trip { ..usual_trip, call: port_call("08:00", aboard) }
+  apart = Leg { ..usual_plan.legs[0], to: Meeting { place: :pier, time: island_time(12, 30) } }
+  as_one = Leg { ..apart, groups: [Group { ..apart.groups[1], members: trip.party }] }
+  expect keeps_rules(trip, Plan { legs: [apart] }) == not has_time
+  expect keeps_rules(trip, Plan { legs: [as_one] })
+}
+
 // The day has nothing but lunch, and hours to spare on each side of it.
 fn serves_lunch(place: Place, time: IslandTime) -> Bool {
   var plan = usual_plan

@@ -20,15 +20,36 @@ pub fn outlines(call: PortCall) -> List<List<Span>> {
   var found: List<List<Span>> = [[day]]
   for place in lunch_places {
     for time in lunch_times {
-      morning = Span { from: day.from, to: Meeting { place, time } }
-      afternoon = Span { from: Meeting { place, time: time.plus(lunch_minutes) }, to: day.to }
-      if morning.can_be_crossed() and afternoon.can_be_crossed() {
+      if day.around_lunch(Meeting { place, time }) is some((morning, afternoon)) {
         found.push([morning, afternoon])
       }
     }
   }
 
   found
+}
+
+// Whether the party could have any lunch at all, if it took no tour.
+pub fn lunch_fits(call: PortCall) -> Bool {
+  claim result == any place in lunch_places {
+    any time in lunch_times {
+      on_ship = time.minutes - call.hours_ahead * 60
+      call.ashore.ship_minutes + travel_minutes(:pier, place) <= on_ship
+        and on_ship + 60 + travel_minutes(place, :pier) + call.margin <= call.aboard.ship_minutes
+    }
+  }
+
+  day = whole_day(call)
+  lunch_places.any(place => {
+    lunch_times.any(time => day.around_lunch(Meeting { place, time }) is not none)
+  })
+}
+
+// The spans before and after this lunch, or none if there's no time for the rides.
+fn Span.around_lunch(self, lunch: Meeting) -> (Span, Span)? {
+  morning = Span { from: @from, to: lunch }
+  afternoon = Span { from: Meeting { ..lunch, time: lunch.time.plus(lunch_minutes) }, to: @to }
+  if morning.can_be_crossed() and afternoon.can_be_crossed() { (morning, afternoon) } else { none }
 }
 
 fn Span.can_be_crossed(self) -> Bool {

@@ -5,6 +5,7 @@ import ../desk { Arrangement }
 import ../model/interview { Advice }
 import ../model/itinerary
 import ../model/rules { Day }
+import ../model/timetable { lunch_fits }
 import ../model/words
 import ./agent { Says }
 import ./schedule { Schedule }
@@ -41,6 +42,7 @@ view SplitVerdict(split: Day, together: Day) {
   }
 
   <Says headline={headline}>
+    if not lunch_fits(split.trip.call) { "The ship's hours leave no room for lunch. " }
     "That grants {split.wishes_granted()} of your {words.wishes(split.trip.wishes_made())}, "
     "where the best day together grants {together.wishes_granted()}. Here are both, to compare."
   </Says>
@@ -59,6 +61,9 @@ view TogetherVerdict(day: Day) {
     } else if day.trip.party.any(person => person.will_separate == false) {
       "I couldn't grant every wish. "
       "This is the most I can do without separating those who'd rather not."
+    } else if lunch_fits(day.trip.call) {
+      "I couldn't grant every wish, but from what you've told me, "
+      "splitting up and meeting for lunch wouldn't grant more."
     } else {
       "I couldn't grant every wish, but from what you've told me, splitting up wouldn't grant more."
     }

@@ -149,3 +149,12 @@ test "when no lunch fits, a split ends at the pier, and Celeste says why" {
   expect headline(tab) == "Split up, and meet back at the pier." and wishes_granted(tab) == "2 of 2"
   expect tab.has_text(css(".speech"), "The ship's hours leave no room for lunch.")
 }
+
+test "when no lunch fits, Celeste doesn't speak of meeting for one" {
+  tab = open_tab("/")
+  introduce(tab, [("Ann", 40), ("Bob", 42)])
+  give_hours(tab, aboard: "13:30", island: same_time)
+  reply(tab, ["Ann: Snorkeling", "Bob: Beach"])
+  _ = finish_interview(tab, ["Ann: Doesn't swim"])
+  expect tab.has_text(css(".speech"), "splitting up wouldn't grant more.")
+}
