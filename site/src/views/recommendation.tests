@@ -158,3 +158,55 @@ test "when no lunch fits, Celeste doesn't speak of meeting for one" {
   _ = finish_interview(tab, ["Ann: Doesn't swim"])
   expect tab.has_text(css(".speech"), "splitting up wouldn't grant more.")
 }
+
+const walter_and_pip: List<Text> = [
+  "Walter: Little or no walking", "Walter: Doesn't swim", "Walter: Would rather not",
+  "Pip: Little or no walking", "Pip: Doesn't swim",
+]
+
+fn bring_walter_and_pip(tab: BrowserTab, snorkelers: [(Str, Int)]) {
+  introduce(tab, [("Walter", 78)] + snorkelers + [("Pip", 1)])
+  reply(tab, ["Pip: Walter", "Pip: Dana"])
+  give_hours(tab, island: same_time)
+  for (name, _) in snorkelers { tab.click("{name}: Snorkeling") }
+  reply(tab, ["Walter: History"])
+}
+
+test "someone is left with only a baby just if they're happy to split off" {
+  tab = open_tab("/")
+  bring_walter_and_pip(tab, [("Dana", 44)])
+  asked = finish_interview(tab, walter_and_pip)
+  expect headline(tab) == "You can all go together." and wishes_granted(tab) == "1 of 2"
+  expect not asked.has("How well can Dana swim?")
+
+  tab.click("Change separating")
+  reply(tab, ["Walter: Happy to split off"])
+  expect finish_interview(tab, walter_and_pip).has("How well can Dana swim?")
+  expect headline(tab) == "Split up, and meet for lunch." and wishes_granted(tab) == "2 of 2"
+  expect tab.texts(css(".outing.wish-snorkeling .members b")) == ["Dana"]
+  expect tab.texts(css(".escort")).has("Pip is with Walter")
+}
+
+test "two snorkelers take turns to stay with someone who'd rather not separate" {
+  tab = open_tab("/")
+  bring_walter_and_pip(tab, [("Dana", 44), ("Marcus", 46)])
+  _ = finish_interview(tab, walter_and_pip)
+  expect headline(tab) == "Split up, and meet for lunch." and wishes_granted(tab) == "3 of 3"
+  expect tab.texts(css(".schedule .aside")) == ["In 2 groups", "In 2 groups"]
+  [early, late] = tab.texts(css(".outing.wish-snorkeling .members b")) else panic("two snorkel")
+  expect [early, late].sorted() == ["Dana", "Marcus"]
+  expect tab.texts(css(".outing:not(.wish-snorkeling) .members b"))
+    == ["Walter", late, "Pip", "Walter", early, "Pip"]
+}
+
+test "the question about separating and its form under Change make the same promise" {
+  promise = "Those who'd rather not will stay in one group, "
+    + "and each will have another adult with them while you're apart."
+  tab = open_tab("/")
+  bring_walter_and_pip(tab, [("Dana", 44)])
+  expect headline(tab) == "Who would be willing to separate?"
+  expect tab.has_text(css(".speech"), promise)
+  _ = finish_interview(tab)
+  tab.click("Change separating")
+  expect tab.has_text(css(".speech"), promise)
+}
