@@ -106,9 +106,13 @@ fn is_allowed(party: [Person], group: [Person]) -> Bool {
   adults = group.filter(person => person.age >= 18)
   children = group.filter(person => person.age < 18)
   unwilling = group.count(person => person.will_separate != true)
+  has_company = group.all(person => {
+    person.will_separate == true or adults.any(adult => adult.name != person.name)
+  })
+
   children.all(child => adults.any(adult => child.approved_adults.has(adult.name)))
     and (unwilling == 0 or unwilling == party.count(person => person.will_separate != true))
-    and (unwilling == 0 or group.size > 1 or party.size == 1)
+    and (has_company or group.size == party.size)
 }
 
 // Each set of people whose wishes could be granted at once, with the fewest groups that do it. Any

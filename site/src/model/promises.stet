@@ -188,6 +188,19 @@ pub proof fn nobody_is_separated_unwillingly(day: Day, leg: Leg, group: Group, p
   claim day.trip.party.size == 1 or any other in group.members { other != person }
 }
 
+pub proof fn whoever_would_rather_not_separate_has_another_adult(
+  day: Day,
+  leg: Leg,
+  group: Group,
+  person: Person,
+) {
+  require day.plan.legs.has(leg) and leg.groups.size > 1 and leg.groups.has(group)
+  require group.members.has(person) and person.will_separate != true
+  claim any other in group.members {
+    other.age >= 18 and other.name != person.name and day.trip.party.has(other)
+  }
+}
+
 // Someone who goes only by the ship times on the schedule is back with the margin.
 pub proof fn the_schedule_gets_each_tour_back_in_time(day: Day) {
   claim if itinerary.parts(day) returns parts {
