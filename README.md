@@ -12,13 +12,12 @@ It's written in Stet, whose pages are experimental. It has been tried only in Ch
 
 ## Open questions for the owner
 
-The rules allow each of these today. The first should be settled before a release.
+The rules allow each of these today.
 
-1. **What does "would rather not separate" promise?** Only that such people share a group, and that nobody among them is literally alone. Walter, 78, can be sent on the railway with just a one-year-old he's approved for, while the others snorkel. It could instead promise him another adult, or the largest group, or rule out any split.
-2. **Is someone whose row is edited the same person?** A new name makes a new person, so mending a typo loses their answers and approvals. A new age doesn't, so changing Sam from 40 to 10 keeps "Strong swimmer". The form could ask.
-3. **Should an adult who joins later be offered as a child's escort?** The desk asks again only if a child has nobody, so it can miss a better split until "Approved adults" is changed.
-4. **May someone pay for the same tour twice?** It happens, rarely, to keep another person company. The alternative is that one of them goes alone.
-5. **Should a leg with no tour name people and escorts?** It's always the whole party, and the page says only "Straight to lunch". So the printout of a day that's just lunch names nobody. The copied message does.
+1. **Is someone whose row is edited the same person?** A new name makes a new person, so mending a typo loses their answers and approvals. A new age doesn't, so changing Sam from 40 to 10 keeps "Strong swimmer". The form could ask.
+2. **Should an adult who joins later be offered as a child's escort?** The desk asks again only if a child has nobody, so it can miss a better split until "Approved adults" is changed.
+3. **May someone pay for the same tour twice?** It happens, rarely, to keep another person company. The alternative is that one of them goes alone.
+4. **Should a leg with no tour name people and escorts?** It's always the whole party, and the page says only "Straight to lunch". So the printout of a day that's just lunch names nobody. The copied message does.
 
 ## The rules
 
@@ -32,7 +31,7 @@ These are in [promises.stet](site/src/model/promises.stet). They take the tours'
 - Every child is in a group with an adult of the party who was approved for that child.
 - Nobody is on a tour whose age, swimming or walking limit they fail. An unanswered question doesn't meet a limit. No child is at the rum distillery, and nobody snorkels or goes tubing unless they've said that they swim, or is sent on a walk or a climb unless they've said that they can manage it.
 - Every group reaches the pier with the chosen margin, by the ship's clock, and the last meeting there keeps it too. The day doesn't start before the party can go ashore.
-- Those who haven't agreed to separate are all in one group, and none of them is left alone by the others.
+- Those who haven't agreed to separate are all in one group. While the party is split, each of them has another adult in that group.
 - Every booking is a real departure, of a tour that wasn't skipped.
 - There are at most three groups at a time, and when the party is split, each has a tour.
 - A party that splits up has lunch together, if any lunch at all fits the ship's hours, with the rides to it and back and the margin.
@@ -65,6 +64,7 @@ These are in [promises.stet](site/src/model/promises.stet). They take the tours'
 - A child is under 18. A party has up to 10 people, whose names differ by more than case, extra spaces or invisible characters. Renaming someone, or removing and adding them, makes them a new person with no answers.
 - A day has up to one tour before lunch and one after, and up to three groups at a time. Groups can change at lunch, which everyone has together for an hour. A day together drops lunch if it doesn't fit, or would cost a wish.
 - If any lunch fits, a split day has it, even at the cost of a wish. Otherwise a split ends at the pier, and Celeste says that the hours leave no room for lunch.
+- Someone who would rather not separate has another adult with them while the party is apart. Someone who's happy to split off may be a child's only adult.
 - Each person of 3 or over has one wish, and all wishes count the same. Among days that grant as many, the planner leans to fewer groups, nobody alone, gentler tours for those who didn't ask for them, and less waiting. It doesn't weigh the price.
 - Old Town can't be skipped, so there's somewhere to go for those who can't join a tour.
 - The margin is from 15 minutes to 2 hours. Island time is up to 3 whole hours from the ship's. Neither it nor the ship's times have a default. The ship leaves on the day that it arrives.

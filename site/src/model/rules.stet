@@ -75,11 +75,16 @@ pub fn may_go_together(party: [Person], members: [Person]) -> Bool {
     and respects_stayers(party, members)
 }
 
-// Those who won't separate are all in one group, and aren't left alone by the others' leaving.
+// Those who won't separate are all in one group, and each has another adult if anyone has left it.
 fn respects_stayers(party: [Person], members: [Person]) -> Bool {
   if not members.any(member => member.stays_with_party()) { return true }
   party.all(person => not person.stays_with_party() or members.has(person))
-    and (party.size == 1 or members.any(member => member != members[0]))
+    and (party.all(person => members.has(person))
+      or members.all(member => not member.stays_with_party() or has_adult_company(member, members)))
+}
+
+fn has_adult_company(person: Person, members: [Person]) -> Bool {
+  members.any(other => not other.is_child() and other.name != person.name)
 }
 
 // Only the whole party goes without a tour, since the schedule names people only under their tour.

@@ -73,6 +73,15 @@ test "those who won't separate are kept together, and never left alone" {
   expect not allows([staying_dad, leo], [staying_gran, aunt])
 }
 
+test "a child is no company for someone who won't separate, unless the party is whole" {
+  (staying_dad, staying_leo) =
+    (Person { ..dad, will_separate: false }, Person { ..leo, will_separate: false })
+  expect not allows([staying_dad, each(leo, staying_leo)], [gran])
+  expect allows([staying_dad, Person { ..leo, age: 18 }], [gran])
+  expect allows([dad, staying_leo], [gran])
+  expect may_go_together([staying_dad, leo], [staying_dad, leo])
+}
+
 fn fits(call: PortCall) -> Bool { keeps_rules(Trip { ..usual_trip, call }, usual_plan) }
 
 test "the margin is measured to the minute, by the ship's clock" {

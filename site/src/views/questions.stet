@@ -64,6 +64,9 @@ pub view SkillRevision(everyone: [Person], skill: Skill) {
   <ChoiceForm prompts={asked.map(person => skill_prompt(skill, person))}/>
 }
 
+const promise_to_stayers = "Those who'd rather not will stay in one group, "
+  + "and each will have another adult with them while you're apart."
+
 fn separation_prompt(person: Person) -> Prompt {
   choices = [true, false].map(is_willing => Choice {
     label: words.separation(is_willing),
@@ -78,15 +81,13 @@ pub view SeparationQuestion(together: Day, wishes_if_split: Int) {
     "I tried keeping you all together, and the best such day grants "
     <b>"{together.wishes_granted()} of your {words.wishes(together.trip.wishes_made())}"</b>
     ". In smaller groups I might manage " <b>"{wishes_if_split}"</b>
-    ". Those who'd rather not will stay in one group, and never be left alone."
+    ". {promise_to_stayers}"
   </Says>
   <SeparationForm everyone={together.trip.party}/>
 }
 
 pub view SeparationRevision(everyone: [Person]) {
-  <Says headline="Who would be willing to separate?">
-    "Those who'd rather not will stay in one group, and never be left alone."
-  </Says>
+  <Says headline="Who would be willing to separate?">{promise_to_stayers}</Says>
   <SeparationForm everyone={everyone}/>
 }
 
