@@ -60,11 +60,13 @@ pub proof fn those_who_split_up_have_lunch_if_there_is_time(
 ) {
   spec call = day.trip.call
   spec on_ship = minutes - call.hours_ahead * 60
+
   require day.plan.legs.has(leg) and leg.groups.size > 1
   require restaurant is :wharf | :terrace | :shack
   require 11 * 60 + 30 <= minutes <= 13 * 60 + 30 and minutes % 30 == 0
   require call.ashore.ship_minutes + travel_minutes(:pier, restaurant) <= on_ship
   require on_ship + 60 + travel_minutes(restaurant, :pier) + call.margin <= call.aboard.ship_minutes
+
   claim day.plan.legs is [morning, _] and morning.to.place is :wharf | :terrace | :shack
 }
 

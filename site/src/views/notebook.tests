@@ -1,9 +1,11 @@
 import json
-import test_tabs { css, open_tab }
+import test_tabs { BrowserTab, css, open_tab }
 import ../model/notes { Notes }
 import ../model/party { Person, Wish }
 import ../model/samples { random_trip }
-import ../visitor { give_hours, headline, introduce, plan_a_split_day, reply }
+import ../visitor {
+  finish_interview, give_hours, headline, introduce, plan_a_split_day, reply, same_time,
+}
 
 with test_tabs
 
@@ -98,6 +100,41 @@ test "a son who joins under his father's name is asked about swimming for himsel
   reply(tab, ["Sam: Sam Sr"])
   reply(tab, ["Sam Sr: Snorkeling", "Sam: Snorkeling"])
   expect headline(tab) == "How well can Sam Sr and Sam swim?"
+}
+
+fn change_age(tab: BrowserTab, row: Int, age: Int) {
+  tab.click("Change party")
+  tab.type("Age {row}", "{age}")
+  tab.click("That's all of us")
+}
+
+test "a grown-up whose age is changed to a child's is asked everything again" {
+  tab = open_tab("/")
+  introduce(tab, [("Sam", 40), ("Ann", 40)])
+  give_hours(tab, island: same_time)
+  reply(tab, ["Sam: Snorkeling", "Ann: Snorkeling"])
+  _ = finish_interview(tab)
+  change_age(tab, 1, 41)
+  expect headline(tab) == "You can all go together."
+
+  change_age(tab, 1, 10)
+  expect headline(tab) == "Who may look after Sam?"
+  reply(tab, ["Sam: Ann"])
+  expect headline(tab) == "What would make the day for each of you?"
+  expect tab.is_checked("Ann: Snorkeling") and not tab.is_checked("Sam: Snorkeling")
+  reply(tab, ["Sam: Snorkeling"])
+  expect headline(tab) == "How well can Sam swim?"
+  expect tab.texts(css(".topic-swimming p")) == ["Ann: Strong swimmer"]
+}
+
+test "the party's form says what's asked again, but only when a party is being changed" {
+  warning =
+    "A new name, or an age changed between under 18 and 18 or over, means being asked again."
+  tab = open_tab("/")
+  expect not tab.is_visible(warning)
+  introduce(tab, [("Sam", 40)])
+  tab.click("Change party")
+  expect tab.is_visible(warning)
 }
 
 test "starting over asks first, and closes a form that's open in another tab" {
