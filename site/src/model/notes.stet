@@ -80,6 +80,11 @@ spec fn has_learned_just(said: Fact?, before: Person, after: Person) -> Bool {
   }
 }
 
+// A child never turns into an adult, or an adult into a child.
+spec fn is_still(guest: Guest, before: Person) -> Bool {
+  guest.is_known and guest.name == before.name and (guest.age >= 18) == (before.age >= 18)
+}
+
 // Whether `person` is this guest, with any answers that they gave themselves and no others.
 spec fn has_only_own_answers(
   person: Person,
@@ -87,7 +92,7 @@ spec fn has_only_own_answers(
   guests: [Guest],
   known: [Person],
 ) -> Bool {
-  before = known.first_where(other => guest.is_known and other.name == guest.name)
+  before = known.first_where(other => is_still(guest, other))
     else return person == Person { name: guest.name, age: guest.age }
   person.age == guest.age
     and person.wish == (if guest.age < 3 { none } else { before.wish })
@@ -100,7 +105,9 @@ spec fn has_only_own_answers(
     and every name: Text {
       person.approved_adults.has(name)
         == (before.approved_adults.has(name)
-          and any adult in guests { adult.is_known and adult.name == name and adult.age >= 18 })
+          and any adult in guests {
+            adult.name == name and adult.age >= 18 and any other in known { is_still(adult, other) }
+          })
     }
 }
 

@@ -2,13 +2,14 @@ import json
 import random
 import test_tabs { open_tab }
 import ../model/notes { Notes }
+import ../model/party { Age, Person }
 import ../model/samples { random_trip }
 import ../visitor { saved }
 
 with test_tabs
 
 // Names are drawn from those in use, so that one often passes from one row to another.
-test "answers and approvals stay with just those who keep their row and their name" (seed: u32) {
+test "answers and approvals stay just with the same row, name and side of 18" (seed: u32) {
   set_time_limit(120s)
   before = random_trip(seed, 2 + seed % 3).party
   var rng = random.new(seed)
@@ -16,7 +17,12 @@ test "answers and approvals stay with just those who keep their row and their na
   var names = (rows + before.filter(person => not rows.has(person))).map(person => person.name)
   names.push("Zed")
   names.swap(rng.below(names.size), rng.below(names.size))
-  staying = names.filter(name => names.find(name) == rows.find_where(row => row.name == name))
+  other_ages: List<Age> = [5, 17, 18, 41]
+  ages = rows.map(row => if rng.below(2) == 0 { row.age } else { other_ages[rng.below(4)] })
+  var staying = List<Text>()
+  for i, row in rows {
+    if names[i] == row.name and (ages[i] < 18) == (row.age < 18) { staying.push(row.name) }
+  }
 
   tab = open_tab("/")
   tab.store(:local, "notes", json.encode(Notes { party: before }))
@@ -26,9 +32,10 @@ test "answers and approvals stay with just those who keep their row and their na
     if not rows.has(person) { tab.click("Remove person {i + 1}") }
   }
 
-  tab.type("Age {rows.size + 1}", "30")
   var expected = rows + [Person { name: "", age: 30 }]
   for i, edit person in expected {
+    person.age = ages.get(i) else person.age
+    tab.type("Age {i + 1}", "{person.age}")
     if staying.has(person.name) {
       person.approved_adults.retain(name => staying.has(name))
     } else {
