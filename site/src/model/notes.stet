@@ -11,9 +11,16 @@ Notes is Json
 
 pub fn Notes.trip(self) -> Trip? { Trip { party: @party, call: try @call, skipped: @skipped } }
 
-// A person as they're introduced. `is_known` says that they're the one who's already in the notes
-// under this name. The name alone can't say so, since a newcomer may take one that's given up.
+// A person as they're introduced. `is_known` says that they've kept the row that had this name. The
+// name alone can't say so, since a newcomer may take one that's given up.
 pub data Guest { name: Text, age: Age, is_known: Bool = false }
+
+fn Guest.is_child(self) -> Bool { @age < party.adult_age }
+
+// Who this guest was before the party changed, or none for a new person.
+fn Guest.among(self, known: [Person]) -> Person? {
+  known.first_where(other => @is_known and other.name == @name and other.is_child() == @is_child())
+}
 
 // One thing that's said about one person.
 pub type Fact = approved_adults(List<Text>) | wish(Wish) | level(Skill, Level) | will_separate(Bool)
@@ -56,7 +63,7 @@ pub fn Notes.record(edit self, answer: Answer) {
   }
 
   match answer {
-    :guests(guests) => @set_party(welcome(guests, @party))
+    :guests(guests) => @set_party(guests.map(guest => welcome(guest, guests, @party)))
     :hours(call) => @call = call
     :facts(facts) => @set_party(@party.map(person => updated(person, facts.get(person.name))))
     :skip(tour) => if not @skipped.has(tour) { @skipped.push(tour) }
@@ -80,7 +87,7 @@ spec fn has_learned_just(said: Fact?, before: Person, after: Person) -> Bool {
   }
 }
 
-// A child never turns into an adult, or an adult into a child.
+// An age that's changed from a child's to an adult's, or back, makes a new person.
 spec fn is_still(guest: Guest, before: Person) -> Bool {
   guest.is_known and guest.name == before.name and (guest.age >= 18) == (before.age >= 18)
 }
@@ -104,10 +111,9 @@ spec fn has_only_own_answers(
     } == before
     and every name: Text {
       person.approved_adults.has(name)
-        == (before.approved_adults.has(name)
-          and any adult in guests {
-            adult.name == name and adult.age >= 18 and any other in known { is_still(adult, other) }
-          })
+        == (before.approved_adults.has(name) and any adult in guests {
+          adult.name == name and adult.age >= 18 and any other in known { is_still(adult, other) }
+        })
     }
 }
 
@@ -117,18 +123,19 @@ fn Notes.set_party(edit self, take people: List<Person>) {
 
 // Those who were already in the party keep their answers. An approval goes when its adult does, so
 // that it can't pass to someone who joins under the same name.
-fn welcome(guests: [Guest], known: [Person]) -> List<Person> {
-  adults =
-    guests.filter(guest => guest.is_known and guest.age >= party.adult_age).map(guest => guest.name)
-  guests.map(guest => {
-    person = known.first_where(other => guest.is_known and other.name == guest.name)
-      else return Person { name: guest.name, age: guest.age }
-    approved_adults = person.approved_adults.filter(name => adults.has(name))
+fn welcome(guest: Guest, guests: [Guest], known: [Person]) -> Person {
+  claim has_only_own_answers(result, guest, guests, known)
 
-    // The form for wishes leaves out the very young, so a wish of theirs couldn't be taken back.
-    wish = if guest.age >= party.youngest_with_a_wish { person.wish } else { none }
-    Person { ..person, age: guest.age, approved_adults, wish }
+  person = guest.among(known) else return Person { name: guest.name, age: guest.age }
+  approved_adults = person.approved_adults.filter(name => {
+    guests.any(
+      adult => adult.name == name and not adult.is_child() and adult.among(known) is not none
+    )
   })
+
+  // The form for wishes leaves out the very young, so a wish of theirs couldn't be taken back.
+  wish = if guest.age >= party.youngest_with_a_wish { person.wish } else { none }
+  Person { ..person, age: guest.age, approved_adults, wish }
 }
 
 fn updated(person: Person, fact: read Fact?) -> Person {

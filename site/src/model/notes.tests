@@ -29,6 +29,15 @@ test "an adult who leaves the party isn't approved on coming back" {
   expect notes.party[1].approved_adults == ["Mum"]
 }
 
+test "a child who is changed to an adult is a new person, and so is the reverse" {
+  var notes = family()
+  notes.record(:guests(known([mum, Guest { ..dad, age: 17 }, Guest { ..mia, age: 17 }])))
+  expect notes.party[2]
+    == Person { name: "Mia", age: 17, approved_adults: ["Mum"], swimming: :fair }
+  notes.record(:guests(known([mum, dad, Guest { ..mia, age: 18 }])))
+  expect notes.party[2] == Person { name: "Mia", age: 18 }
+}
+
 test "a child whose age is corrected to under three no longer has a wish" {
   var notes = family()
   notes.record(:facts(Map.of([mia], child => (child.name, Fact.wish(:beach)))))

@@ -90,6 +90,11 @@ pub view PartyForm() {
         </button>
       }
     </div>
+    if not desk.told.party.is_empty() {
+      <small class="muted">
+        "A new name, or an age changed between under 18 and 18 or over, means being asked again."
+      </small>
+    }
     if @problem is some(problem) { <p class="alert danger" role="alert">{problem}</p> }
     <footer><button class="primary">"That's all of us"</button></footer>
   </form>
