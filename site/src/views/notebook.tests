@@ -5,6 +5,7 @@ import ../model/party { Person, Wish }
 import ../model/samples { random_trip }
 import ../visitor {
   finish_interview, give_hours, headline, introduce, plan_a_split_day, reply, same_time,
+  wishes_granted,
 }
 
 with test_tabs
@@ -135,6 +136,74 @@ test "the party's form says what's asked again, but only when a party is being c
   introduce(tab, [("Sam", 40)])
   tab.click("Change party")
   expect tab.is_visible(warning)
+}
+
+fn add_person(tab: BrowserTab, name: Str, age: Int) {
+  tab.click("Change party")
+  tab.click("Add a person")
+  row = tab.count(css(".entry"))
+  tab.type("Name {row}", name)
+  tab.type("Age {row}", "{age}")
+  tab.click("That's all of us")
+}
+
+fn plan_for_dana_and_ivy(tab: BrowserTab) {
+  introduce(tab, [("Dana", 44), ("Ivy", 5)])
+  reply(tab, ["Ivy: Dana"])
+  give_hours(tab)
+  reply(tab, ["Dana: Snorkeling", "Ivy: Beach"])
+  expect headline(tab) == "You can all go together."
+}
+
+test "an adult who joins is offered as an escort, even after a reload" {
+  tab = open_tab("/")
+  plan_for_dana_and_ivy(tab)
+  add_person(tab, "Rose", 76)
+  if each(false, true) { tab.reload() }
+  expect headline(tab) == "Who may look after Ivy?"
+  expect tab.is_checked("Ivy: Dana") and not tab.is_checked("Ivy: Rose")
+  reply(tab, ["Ivy: Rose"])
+  reply(tab, ["Rose: Beach"])
+  _ = finish_interview(tab)
+  expect headline(tab) == "Split up, and meet for lunch." and wishes_granted(tab) == "3 of 3"
+}
+
+test "the question about an adult who joins can be sent unchanged, and doesn't come back" {
+  tab = open_tab("/")
+  plan_for_dana_and_ivy(tab)
+  add_person(tab, "Rose", 76)
+  expect headline(tab) == "Who may look after Ivy?"
+  reply(tab, [])
+  reply(tab, ["Rose: Beach"])
+  if each(false, true) { tab.reload() }
+  expect headline(tab) == "You can all go together." and wishes_granted(tab) == "2 of 3"
+  expect tab.texts(css(".topic-adults p")) == ["Ivy: With Dana"]
+}
+
+test "an adult who joins a party with no child is only asked for a wish" {
+  tab = open_tab("/")
+  introduce(tab, [("Dana", 44)])
+  give_hours(tab)
+  reply(tab, ["Dana: Beach"])
+  add_person(tab, "Rose", 76)
+  expect headline(tab) == "What would make the day for each of you?"
+}
+
+test "notes that an earlier version saved after an adult joined open with no extra question" {
+  tab = open_tab("/")
+  tab.store(
+    :local,
+    "notes",
+    """
+      \{"party":[\{"name":"Dana","age":44,"approved_adults":[],"wish":"snorkeling"},
+      \{"name":"Ivy","age":5,"approved_adults":["Dana"],"wish":"beach"},
+      \{"name":"Rose","age":76,"approved_adults":[],"wish":"beach"}],
+      "call":\{"ashore":\{"ship_minutes":480},"aboard":\{"ship_minutes":1020},
+      "hours_ahead":1,"margin":60},"skipped":[]}
+      """,
+  )
+  tab.reload()
+  expect headline(tab) == "You can all go together." and wishes_granted(tab) == "2 of 3"
 }
 
 test "starting over asks first, and closes a form that's open in another tab" {
