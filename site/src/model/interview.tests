@@ -1,5 +1,7 @@
+import json
 import random
-import ./notes { Fact }
+import ./notes { Fact, Guest }
+import ./party { Age }
 import ./samples { port_call, random_trip, summary }
 
 // Plays a party who know all their own answers, but give only those that they're asked for.
@@ -8,7 +10,7 @@ fn play(truth: Trip) -> (List<Text>, Advice?) {
   var told = Notes { skipped: truth.skipped }, asked = List<Text>()
   for _ in 0..40 {
     match next_step(told) {
-      :ask_party => told.record(:guests(truth.party.map(person => notes.Guest {
+      :ask_party => told.record(:guests(truth.party.map(person => Guest {
         name: person.name,
         age: person.age,
       })))
@@ -132,4 +134,61 @@ test "whatever is still blank, the hoped-for answers bring the hoped-for wishes"
 
   (_, some(advice)) = play(hope.trip) else panic("no day")
   expect (advice.split else advice.together).wishes_granted() >= hope.wishes_granted()
+}
+
+type Name = ana | ben | cy
+
+type Event =
+  | add(Name, Age)
+  | remove(Name)
+  | change_age(Name, Age)
+  | send_approvals
+  | send_wishes
+  | reload
+
+fn edited(people: [Person], event: Event) -> List<Guest> {
+  rows = people.map(person => Guest { name: person.name, age: person.age, is_known: true })
+  match event {
+    :add(who, age) => rows.filter(row => row.name != who.name) + [Guest { name: who.name, age }]
+    :remove(who) => rows.filter(row => row.name != who.name)
+    :change_age(who, age) =>
+      rows.map(row => if row.name == who.name { Guest { ..row, age } } else { row })
+    else => rows
+  }
+}
+
+// Mum is approved for every child, and never leaves. `considered` has those who were on the last
+// form that was sent, and `has_joined` says whether a new adult has come since.
+test "escorts are asked for from when a child or an adult joins until the form is sent" (
+  events: List<Event>,
+) {
+  var told = Notes {}, considered = List<Text>()
+  told.record(:guests([Guest { name: "Mum", age: 40 }]))
+  var has_joined = false
+  for event in events {
+    before = copy told.party
+    match event {
+      :send_approvals => {
+        tell(edit told, before.filter(it => it.age < 18), _ => :approved_adults(["Mum"]))
+        considered = before.map(person => person.name)
+        has_joined = false
+      }
+      :send_wishes => tell(edit told, before, _ => :wish(:beach))
+      :reload => told = json.decode<Notes>(json.encode(told))
+      else => {
+        guests = edited(before, event)
+        told.record(:guests(guests))
+        newcomers = guests.filter(guest => {
+          not guest.is_known
+            or before.any(was => was.name == guest.name and (was.age < 18) != (guest.age < 18))
+        })
+
+        considered.retain(name => not newcomers.any(guest => guest.name == name))
+        has_joined = has_joined or newcomers.any(guest => guest.age >= 18)
+      }
+    }
+
+    expect (next_step(told) is :ask_approved_adults)
+      == told.party.any(it => it.age < 18 and (has_joined or not considered.has(it.name)))
+  }
 }
