@@ -14,9 +14,8 @@ It's written in Stet, whose pages are experimental. It has been tried only in Ch
 
 The rules allow each of these today.
 
-1. **Should an adult who joins later be offered as a child's escort?** The desk asks again only if a child has nobody, so it can miss a better split until "Approved adults" is changed.
-2. **May someone pay for the same tour twice?** It happens, rarely, to keep another person company. The alternative is that one of them goes alone.
-3. **Should a leg with no tour name people and escorts?** It's always the whole party, and the page says only "Straight to lunch". So the printout of a day that's just lunch names nobody. The copied message does.
+1. **May someone pay for the same tour twice?** It happens, rarely, to keep another person company. The alternative is that one of them goes alone.
+2. **Should a leg with no tour name people and escorts?** It's always the whole party, and the page says only "Straight to lunch". So the printout of a day that's just lunch names nobody. The copied message does.
 
 ## The rules
 
@@ -40,6 +39,7 @@ These are in [promises.stet](site/src/model/promises.stet). They take the tours'
 
 - **The party** ([guest_list.stet](site/src/model/guest_list.stet)). A list that's accepted has every name that was typed, once, with the age that was typed beside it. It has an adult, and at most 10 people. That a good list is accepted is only tested.
 - **The notes** ([notes.stet](site/src/model/notes.stet)). An answer goes to the person and the topic that it was given for, and changes nothing else. When the party changes, a newcomer starts with no answers and is approved for no child, even under a name that someone else had. Anyone is a newcomer unless their row of the form began with their name, and their age is still a child's or still an adult's. That the form knows what each row began with is only tested. The others keep their answers, apart from approvals of anyone who is no longer an adult of the party, and the wish of a child who is now under 3.
+- **The escorts** (notes.stet, and `next_step` below). The desk asks who may look after the children just when a child has nobody, or a new adult has joined a party with a child and that question hasn't been answered since. Until then it asks nothing else, and recommends no day. That the question outlasts a reload, and what its form ticks, are only tested.
 - **The advice** (`next_step` in [interview.stet](site/src/model/interview.stet)). A recommended day is for exactly the party, hours and skipped tours in the notes. A split is recommended only if everyone has answered about separating, and it grants more wishes than the day together that's shown beside it. A wish counts just when that person is on a tour of that kind. That a day is recommended whenever one fits, and a split whenever it would help, is only tested.
 - **The questions** (the same file). Behind each question about swimming, walking or separating is a hoped-for day, which passes the check once such blanks are filled in, and overrules no answer.
   - One about swimming or walking names a tour of that day which has such a limit. It goes to just those who'd be in that group and haven't answered it. If that day is a split, everyone has already answered about separating.
@@ -62,6 +62,7 @@ These are in [promises.stet](site/src/model/promises.stet). They take the tours'
 
 - A child is under 18. A party has up to 10 people, whose names differ by more than case, extra spaces or invisible characters.
 - Renaming someone, even to mend a typo, makes them a new person, with no answers and no approvals either way. So does removing and adding them, or changing their age from under 18 to 18 or over, or back. Any other change of age keeps their answers.
+- When a change brings a new adult into a party that has a child, Celeste next asks who may look after the children, with the standing approvals ticked. She asks until that form is sent, changed or not, or no child is left.
 - A day has up to one tour before lunch and one after, and up to three groups at a time. Groups can change at lunch, which everyone has together for an hour. A day together drops lunch if it doesn't fit, or would cost a wish.
 - If any lunch fits, a split day has it, even at the cost of a wish. Otherwise a split ends at the pier, and Celeste says that the hours leave no room for lunch.
 - Someone who would rather not separate has another adult with them while the party is apart. Someone who's happy to split off may be a child's only adult.

@@ -13,6 +13,13 @@ live saved = storage.slot("notes", Notes {}, on.outside_change: follow_replaced_
 pub live told = @saved.value
 pub live step = interview.next_step(@told)
 
+// What follows a review of the approved adults, which may have interrupted it.
+pub live step_after_review = if @told.must_review_adults {
+  interview.next_step(Notes { ..@told, must_review_adults: false })
+} else {
+  @step
+}
+
 // The topic whose answers are being changed, if any.
 pub var revisiting: Topic? = none
 

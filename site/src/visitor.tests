@@ -21,6 +21,15 @@ pub fn introduce(tab: BrowserTab, people: [(Str, Int)]) {
   tab.click("That's all of us")
 }
 
+pub fn add_person(tab: BrowserTab, name: Str, age: Int) {
+  tab.click("Change party")
+  tab.click("Add a person")
+  row = tab.count(css(".entry"))
+  tab.type("Name {row}", name)
+  tab.type("Age {row}", "{age}")
+  tab.click("That's all of us")
+}
+
 // Picks answers such as "Ana: Beach", and sends the form.
 pub fn reply(tab: BrowserTab, answers: [Str]) {
   for answer in answers { tab.click(answer) }

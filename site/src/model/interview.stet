@@ -28,9 +28,10 @@ pub type Step =
 
 pub fn next_step(told: Notes) -> Step {
   // The first three questions come in order, and each just when its answer is missing.
-  spec is_introduced = told.party.size > 0 and has_an_adult_for_each_child(told.party)
+  spec has_chosen_adults = has_an_adult_for_each_child(told.party) and not told.must_review_adults
+  spec is_introduced = told.party.size > 0 and has_chosen_adults
   claim (result is :ask_party) == told.party.is_empty()
-  claim (result is :ask_approved_adults) == not has_an_adult_for_each_child(told.party)
+  claim (result is :ask_approved_adults) == (told.party.size > 0 and not has_chosen_adults)
   claim (result is :ask_hours) == (is_introduced and told.call is none)
   claim if result is :ask_wishes(asked) {
     is_as_noted(asked, told)
@@ -70,6 +71,7 @@ pub fn next_step(told: Notes) -> Step {
   }
 
   if told.party.is_empty() { return :ask_party }
+  if told.must_review_adults { return :ask_approved_adults }
   if not told.party.all(person => person.is_safe_with(told.party)) { return :ask_approved_adults }
   trip = told.trip() else return :ask_hours
   if wishers(trip).any(person => person.wish is none) { return :ask_wishes(trip) }

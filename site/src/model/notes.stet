@@ -5,7 +5,13 @@ import ./party { Age, Level, Party, Person, Skill, Wish }
 import ./plan { Trip }
 import ./tours { Tour }
 
-pub data Notes { party: Party = [], call: PortCall? = none, skipped: List<Tour> = [] }
+pub data Notes {
+  party: Party = [],
+  call: PortCall? = none,
+  skipped: List<Tour> = [],
+  // An adult has joined, and the party has yet to say whether they may look after its children.
+  must_review_adults: Bool = false,
+}
 
 Notes is Json
 
@@ -62,10 +68,34 @@ pub fn Notes.record(edit self, answer: Answer) {
       and every i, guest in guests { has_only_own_answers(@party[i], guest, guests, old @party) }
   }
 
+  // A new adult in a party with a child calls for a review, which is owed until every child's
+  // adults have been given, or no child is left.
+  claim @must_review_adults == match answer {
+    :guests(guests) => (any guest in guests { guest.age < 18 })
+      and (old @must_review_adults or brings_in_an_adult(guests, old @party))
+    :facts(facts) => old @must_review_adults and any person in old @party {
+      person.age < 18 and facts.get(person.name) is not some(:approved_adults(_))
+    }
+    else => old @must_review_adults
+  }
+
   match answer {
-    :guests(guests) => @set_party(guests.map(guest => welcome(guest, guests, @party)))
+    :guests(guests) => {
+      has_new_adult = not @party.is_empty()
+        and guests.any(guest => not guest.is_child() and guest.among(@party) is none)
+      @must_review_adults =
+        (@must_review_adults or has_new_adult) and guests.any(guest => guest.is_child())
+      @set_party(guests.map(guest => welcome(guest, guests, @party)))
+    }
     :hours(call) => @call = call
-    :facts(facts) => @set_party(@party.map(person => updated(person, facts.get(person.name))))
+    :facts(facts) => {
+      minors = @party.filter(person => person.is_child())
+      if minors.all(child => facts.get(child.name) is some(:approved_adults(_))) {
+        @must_review_adults = false
+      }
+
+      @set_party(@party.map(person => updated(person, facts.get(person.name))))
+    }
     :skip(tour) => if not @skipped.has(tour) { @skipped.push(tour) }
     :restore(tour) => @skipped.retain(other => other != tour)
   }
@@ -90,6 +120,13 @@ spec fn has_learned_just(said: Fact?, before: Person, after: Person) -> Bool {
 // An age that's changed from a child's to an adult's, or back, makes a new person.
 spec fn is_still(guest: Guest, before: Person) -> Bool {
   guest.is_known and guest.name == before.name and (guest.age >= 18) == (before.age >= 18)
+}
+
+// Introducing the party isn't a change to it.
+spec fn brings_in_an_adult(guests: [Guest], known: [Person]) -> Bool {
+  known.size > 0 and any guest in guests {
+    guest.age >= 18 and every other in known { not is_still(guest, other) }
+  }
 }
 
 // Whether `person` is this guest, with any answers that they gave themselves and no others.

@@ -16,19 +16,26 @@ pub view Conversation() {
         <Icon name={icons.undo_2}/>"Leave it as it was"
       </button>
     }
-
-    // A question that's waiting is only hidden, so that it keeps what was entered. It has to come
-    // last, since both have a headline called "agent" and the focus goes to the first.
-    <div style.display={if desk.revisiting is none { "contents" } else { "none" }}>
-      <NextStep/>
-    </div>
+    <Question is_waiting={desk.revisiting is not none}>
+      if desk.step is :ask_approved_adults { <AdultsForm everyone={desk.told.party}/> }
+      <Question is_waiting={desk.step is :ask_approved_adults}><NextStep/></Question>
+    </Question>
   </section>
 }
 
+// A question that's waiting is only hidden, so that it keeps what was entered. It has to come after
+// the one that's showing, since both have a headline called "agent" and the focus goes to the
+// first.
+view Question(is_waiting: Bool, children: view()) {
+  <div style.display={if is_waiting { "none" } else { "contents" }}>
+    children()
+  </div>
+}
+
 view NextStep() {
-  match desk.step {
+  match desk.step_after_review {
     :ask_party => <PartyForm/>
-    :ask_approved_adults => <AdultsForm everyone={desk.told.party}/>
+    :ask_approved_adults => {}  // Conversation draws this one.
     :ask_hours => <HoursForm known={desk.told.call}/>
     :ask_wishes(trip) => <questions.WishesQuestion trip={trip}/>
     :ask_skill(check) => <questions.SkillQuestion check={check}/>

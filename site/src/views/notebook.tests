@@ -4,7 +4,7 @@ import ../model/notes { Notes }
 import ../model/party { Person, Wish }
 import ../model/samples { random_trip }
 import ../visitor {
-  finish_interview, give_hours, headline, introduce, plan_a_split_day, reply, same_time,
+  add_person, finish_interview, give_hours, headline, introduce, plan_a_split_day, reply, same_time,
   wishes_granted,
 }
 
@@ -136,15 +136,6 @@ test "the party's form says what's asked again, but only when a party is being c
   introduce(tab, [("Sam", 40)])
   tab.click("Change party")
   expect tab.is_visible(warning)
-}
-
-fn add_person(tab: BrowserTab, name: Str, age: Int) {
-  tab.click("Change party")
-  tab.click("Add a person")
-  row = tab.count(css(".entry"))
-  tab.type("Name {row}", name)
-  tab.type("Age {row}", "{age}")
-  tab.click("That's all of us")
 }
 
 fn plan_for_dana_and_ivy(tab: BrowserTab) {

@@ -1,6 +1,6 @@
 import test_tabs { css, open_tab }
 import ../visitor {
-  bring_sample_family, give_hours, headline, introduce, reply, wish_for_six_things,
+  add_person, bring_sample_family, give_hours, headline, introduce, reply, wish_for_six_things,
 }
 
 with test_tabs
@@ -42,13 +42,26 @@ test "wishes that were picked are still there after a forgotten person is added"
     tab.click(wish)
   }
 
-  tab.click("Change party")
-  tab.click("Add a person")
-  tab.type("Name 7", "Jo")
-  tab.type("Age 7", "50")
-  tab.click("That's all of us")
+  add_person(tab, "Jo", 50)
+  expect tab.texts(css("h2:focus")) == ["Who may look after Theo and Ivy?"]
+  tab.click("Continue")
+  expect tab.texts(css("h2:focus")) == ["What would make the day for each of you?"]
   tab.click("Continue")
   expect tab.texts(css("form .alert")) == ["I still need to hear from Theo, Ivy and Jo."]
+}
+
+test "escorts that were ticked and hours that were typed are still there after an adult is added" {
+  tab = open_tab("/")
+  introduce(tab, [("Dana", 44), ("Ivy", 5)])
+  tab.click("Ivy: Dana")
+  add_person(tab, "Rose", 76)
+  expect tab.is_checked("Ivy: Dana")
+  tab.click("Continue")
+  tab.type("All aboard (ship time)", "14:00")
+  add_person(tab, "Jo", 50)
+  expect headline(tab) == "Who may look after Ivy?"
+  tab.click("Continue")
+  expect tab.value("All aboard (ship time)") == "14:00"
 }
 
 test "what was picked for someone doesn't pass to a namesake while the question waits" {
