@@ -77,3 +77,16 @@ test "what was picked for someone doesn't pass to a namesake while the question 
     if age == 40 { give_hours(tab) }
   }
 }
+
+test "a tick that wasn't sent doesn't pass to a new adult of the same name and age" {
+  tab = open_tab("/")
+  introduce(tab, [("Dana", 44), ("Ivy", 5)])
+  reply(tab, ["Ivy: Dana"])
+  add_person(tab, "Rose", 76)
+  tab.click("Ivy: Rose")
+  tab.click("Change party")
+  tab.click("Remove person 3")
+  tab.click("That's all of us")
+  add_person(tab, "Rose", 76)
+  expect tab.is_checked("Ivy: Dana") and not tab.is_checked("Ivy: Rose")
+}
