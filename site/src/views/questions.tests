@@ -1,4 +1,4 @@
-import test_tabs { css, open_tab }
+import test_tabs { BrowserTab, css, open_tab }
 import ../visitor {
   add_person, bring_sample_family, give_hours, headline, introduce, reply, wish_for_six_things,
 }
@@ -89,4 +89,50 @@ test "a tick that wasn't sent doesn't pass to a new adult of the same name and a
   tab.click("That's all of us")
   add_person(tab, "Rose", 76)
   expect tab.is_checked("Ivy: Dana") and not tab.is_checked("Ivy: Rose")
+}
+
+type Replacement = retyped | removed_first | renamed_and_back | other_age_and_back
+
+// Leaves a new person in the last of three rows, with the name and age that it had.
+fn replace_last(tab: BrowserTab, name: Str, age: Int, how: Replacement) {
+  tab.click("Change party")
+  match how {
+    :retyped | :removed_first => tab.click("Remove person 3")
+    :renamed_and_back => tab.type("Name 3", "Zed")
+    :other_age_and_back => tab.type("Age 3", if age < 18 { "18" } else { "17" })
+  }
+
+  if how != :retyped {
+    tab.click("That's all of us")
+    tab.click("Change party")
+  }
+
+  if how is :retyped | :removed_first { tab.click("Add a person") }
+  tab.type("Name 3", name)
+  tab.type("Age 3", "{age}")
+  tab.click("That's all of us")
+}
+
+test "however someone is replaced, a waiting form drops what was picked for them alone" {
+  (age, theirs, anothers) = each(
+    (76, "Ivy: Sam", "Ivy: Dana"),
+    (9, "Sam: Dana", "Ivy: Dana"),
+    (76, "Sam: Beach", "Dana: Beach"),
+  )
+  how = each(Replacement.all)
+  is_a_wish = theirs == "Sam: Beach"
+  tab = open_tab("/")
+  introduce(tab, [("Dana", 44), ("Ivy", 5), ("Sam", age)])
+  if is_a_wish {
+    reply(tab, ["Ivy: Dana"])
+    give_hours(tab)
+  }
+
+  for pick in [theirs, anothers] { tab.click(pick) }
+  replace_last(tab, "Sam", age, how)
+  if is_a_wish { tab.click("Continue") }
+  expect not tab.is_checked(theirs)
+
+  // No question waits behind that of a child who has no approved adult.
+  if not (is_a_wish and how == :other_age_and_back) { expect tab.is_checked(anothers) }
 }
