@@ -69,7 +69,8 @@ These are in [promises.stet](site/src/model/promises.stet). They take the tours'
 - Each person of 3 or over has one wish, and all wishes count the same. Among days that grant as many, the planner leans to fewer groups, nobody alone, gentler tours for those who didn't ask for them, and less waiting. It doesn't weigh the price.
 - Old Town can't be skipped, so there's somewhere to go for those who can't join a tour.
 - The margin is from 15 minutes to 2 hours. Island time is up to 3 whole hours from the ship's. Neither it nor the ship's times have a default. The ship leaves on the day that it arrives.
-- A half-answered question waits while the notes are changed. A form that hasn't been sent is lost in a reload. A half-made change to the notes is also dropped if another is begun, or another tab saves one.
+- A half-answered question waits while the notes are changed, and while Celeste asks about a new adult. It's dropped if the change brings up any other question first. What was picked for someone goes when they're replaced, unless that's done in another tab and the name and age are the same.
+- A form that hasn't been sent is lost in a reload. A half-made change to the notes is also dropped if another is begun, or another tab saves one.
 - Travel times come from distances on the map, and each tour has 10 minutes to check in.
 
 ## The code

@@ -2,6 +2,7 @@
 import storage
 import ./model/interview
 import ./model/notes { Answer, Notes }
+import ./model/party { Person }
 import ./model/recap { Topic }
 import ./model/rules { Day }
 import ./model/tours { Tour }
@@ -40,7 +41,22 @@ tested claim if @told.party.is_empty() { @arrangement == :split and @revisiting 
 
 pub fn show(chosen: Arrangement) { @arrangement = chosen }
 
+// How many new people this tab has introduced under each name.
+var arrivals = Map<Text, Int>()
+
+// What a waiting form keeps a person's picks under, so that they don't pass to a namesake. Only the
+// age can tell of one who was introduced in another tab.
+pub fn identity(person: Person) -> Text {
+  "{person.name} {person.age} {@arrivals.get(person.name) else 0}"
+}
+
 pub fn answer(given: Answer) {
+  if given is :guests(guests) {
+    for guest in guests {
+      if guest.among(@told.party) is none { @arrivals.get_or_insert(guest.name, 0) += 1 }
+    }
+  }
+
   @saved.change(it => it.record(given))
   revisit(none)
 }

@@ -24,7 +24,7 @@ pub data Guest { name: Text, age: Age, is_known: Bool = false }
 fn Guest.is_child(self) -> Bool { @age < party.adult_age }
 
 // Who this guest was before the party changed, or none for a new person.
-fn Guest.among(self, known: [Person]) -> Person? {
+pub fn Guest.among(self, known: [Person]) -> Person? {
   known.first_where(other => @is_known and other.name == @name and other.is_child() == @is_child())
 }
 

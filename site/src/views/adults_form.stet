@@ -5,9 +5,8 @@ import ../model/words
 import ./agent { Says }
 import ./people { PersonRow }
 
-// The party can change while the form waits, and the ages keep a tick from passing to a namesake.
 fn box(child: Person, adult: Person) -> (Text, Text) {
-  (words.name_and_age(child), words.name_and_age(adult))
+  (desk.identity(child), desk.identity(adult))
 }
 
 pub view AdultsForm(everyone: [Person]) {

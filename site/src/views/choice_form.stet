@@ -12,10 +12,9 @@ pub data Choice { key label: Text, fact: Fact }
 // `known` is the answer that this person gave before, if they did.
 pub data Prompt { person: Person, choices: List<Choice>, known: Fact? }
 
-// The notes can change while a form waits. So a pick only counts while it's among the choices, and
-// is kept by name and age, so that it doesn't pass to a namesake.
+// The notes can change while a form waits. So a pick only counts while it's among the choices.
 fn Prompt.answer(self, picked: Map<Text, Fact>) -> Fact? {
-  fact = picked.get(words.name_and_age(@person)) else try @known
+  fact = picked.get(desk.identity(@person)) else try @known
   @choices.first_where(choice => choice.fact == fact)?.fact
 }
 
@@ -25,7 +24,7 @@ pub view ChoiceForm(prompts: List<Prompt>, shortcuts: List<Choice> = []) {
   var was_sent = false
   live unanswered = prompts.filter(prompt => prompt.answer(@picked) is none).map(it => it.person)
 
-  fn pick(person: Person, fact: Fact) { @picked[words.name_and_age(person)] = fact }
+  fn pick(person: Person, fact: Fact) { @picked[desk.identity(person)] = fact }
 
   fn submit() {
     @was_sent = true
