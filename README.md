@@ -10,12 +10,14 @@ Tell her who's coming (or press "Try a sample family"), who may look after each 
 
 It's written in Stet, whose pages are experimental. It has been tried only in Chromium.
 
-## Open questions for the owner
+## What the owner has decided
 
-The rules allow each of these today.
-
-1. **May someone pay for the same tour twice?** It happens, rarely, to keep another person company. The alternative is that one of them goes alone.
-2. **Should a leg with no tour name people and escorts?** It's always the whole party, and the page says only "Straight to lunch". So the printout of a day that's just lunch names nobody. The copied message does.
+1. **A split day has lunch** if any lunch at all fits, even at the cost of a wish. Otherwise it ends at the pier, and Celeste says that the hours leave no room for lunch.
+2. **Someone who would rather not separate has another adult with them** while the party is apart. Someone who's happy to split off may be a child's only adult.
+3. **A new name makes a new person,** even to mend a typo, and so does an age that's changed from under 18 to 18 or over, or back. They have no answers, and no approvals either way. Any other change of age keeps the answers.
+4. **A new adult is offered as an escort.** If the party has a child, Celeste next asks who may look after the children, with the standing approvals ticked. She asks until that form is sent, changed or not.
+5. **Someone may take the same tour twice** to keep another company.
+6. **A leg with no tour needn't name anyone.** It's always the whole party.
 
 ## The rules
 
@@ -39,7 +41,7 @@ These are in [promises.stet](site/src/model/promises.stet). They take the tours'
 
 - **The party** ([guest_list.stet](site/src/model/guest_list.stet)). A list that's accepted has every name that was typed, once, with the age that was typed beside it. It has an adult, and at most 10 people. That a good list is accepted is only tested.
 - **The notes** ([notes.stet](site/src/model/notes.stet)). An answer goes to the person and the topic that it was given for, and changes nothing else. When the party changes, a newcomer starts with no answers and is approved for no child, even under a name that someone else had. Anyone is a newcomer unless their row of the form began with their name, and their age is still a child's or still an adult's. That the form knows what each row began with is only tested. The others keep their answers, apart from approvals of anyone who is no longer an adult of the party, and the wish of a child who is now under 3.
-- **The escorts** (notes.stet, and `next_step` below). The desk asks who may look after the children just when a child has nobody, or a new adult has joined a party with a child and that question hasn't been answered since. Until then it asks nothing else, and recommends no day. That the question outlasts a reload, and what its form ticks, are only tested.
+- **The escorts** (notes.stet, and `next_step` below). The desk asks who may look after the children just when a child has nobody, or a new adult has joined a party with a child and since then the question hasn't been answered, nor the last child removed. Until then it asks nothing else, and recommends no day. That the question outlasts a reload, and what its form ticks, are only tested.
 - **The advice** (`next_step` in [interview.stet](site/src/model/interview.stet)). A recommended day is for exactly the party, hours and skipped tours in the notes. A split is recommended only if everyone has answered about separating, and it grants more wishes than the day together that's shown beside it. A wish counts just when that person is on a tour of that kind. That a day is recommended whenever one fits, and a split whenever it would help, is only tested.
 - **The questions** (the same file). Behind each question about swimming, walking or separating is a hoped-for day, which passes the check once such blanks are filled in, and overrules no answer.
   - One about swimming or walking names a tour of that day which has such a limit. It goes to just those who'd be in that group and haven't answered it. If that day is a split, everyone has already answered about separating.
@@ -53,19 +55,18 @@ These are in [promises.stet](site/src/model/promises.stet). They take the tours'
 - That the planner's days pass the check, and that the interview ends, on generated parties.
 - That no day grants more wishes, or as many with fewer groups or with lunch, and that "nothing fits" is true. The planner is compared with [an exhaustive search](site/src/model/exhaustive.tests) on generated parties of one to ten. The two share only the tables of tours and places.
 - That asking so little loses no wishes, on generated parties of up to six.
-- That the forms pass on what was typed and clicked. Generated parties of up to six answer through the page, and the saved notes are read back after each form. Generated edits of the party are read back too. Each kind of question keeps what was entered through a visit to the notes, a skip, or a save in another tab. Each topic of generated notes can be reopened and sent unchanged. Other changes are tested by examples.
+- That the forms pass on what was typed and clicked. Generated parties of up to six answer through the page, and the saved notes are read back after each form. Generated edits of the party's names and ages are read back too. Each kind of question keeps what was entered through a visit to the notes, a skip, or a save in another tab. Each topic of generated notes can be reopened and sent unchanged. Other changes are tested by examples.
 - That the schedule, the copied message and the figures above them give the checked day. They're read back from the page for generated parties of up to ten. After each event in a page test, the day that's shown has to be for the current notes, and an empty desk may keep nothing that the last party chose.
+- That Celeste says when there's no room for lunch. Whether a lunch fits is proved, in [timetable.stet](site/src/model/timetable.stet).
 - Travel times, for every pair of places.
 - Saving, the choice among equally good days, the reasons that are given, the map, the timeline and all else that the page draws.
 
 ## What the brief left open
 
 - A child is under 18. A party has up to 10 people, whose names differ by more than case, extra spaces or invisible characters.
-- Renaming someone, even to mend a typo, makes them a new person, with no answers and no approvals either way. So does removing and adding them, or changing their age from under 18 to 18 or over, or back. Any other change of age keeps their answers.
-- When a change brings a new adult into a party that has a child, Celeste next asks who may look after the children, with the standing approvals ticked. She asks until that form is sent, changed or not, or no child is left.
+- Someone who is removed and added again is a new person too.
+- The question about a new adult is still asked if that adult is removed before it's sent, but not if the last child is.
 - A day has up to one tour before lunch and one after, and up to three groups at a time. Groups can change at lunch, which everyone has together for an hour. A day together drops lunch if it doesn't fit, or would cost a wish.
-- If any lunch fits, a split day has it, even at the cost of a wish. Otherwise a split ends at the pier, and Celeste says that the hours leave no room for lunch.
-- Someone who would rather not separate has another adult with them while the party is apart. Someone who's happy to split off may be a child's only adult.
 - Each person of 3 or over has one wish, and all wishes count the same. Among days that grant as many, the planner leans to fewer groups, nobody alone, gentler tours for those who didn't ask for them, and less waiting. It doesn't weigh the price.
 - Old Town can't be skipped, so there's somewhere to go for those who can't join a tour.
 - The margin is from 15 minutes to 2 hours. Island time is up to 3 whole hours from the ship's. Neither it nor the ship's times have a default. The ship leaves on the day that it arrives.
