@@ -206,14 +206,9 @@ pub proof fn whoever_would_rather_not_separate_has_another_adult(
   spec elsewhere = if leg.groups[0] == group { leg.groups[1] } else { leg.groups[0] }
   spec absent = elsewhere.members[0]
   proof a_group_lists_only_the_party_and_nobody_twice(day, leg, elsewhere)
-  proof a_group_lists_only_the_party_and_nobody_twice(day, leg, group)
   proof everyone_is_in_exactly_one_group(day, leg, absent)
-  prove leg.groups is [_, _] | [_, _, _]
-  proof count_join(leg.groups[..2], leg.groups[2..], it => it.members.has(absent))
-  prove not (leg.groups[0].members.has(absent) and leg.groups[1].members.has(absent))
   prove day.trip.party.has(absent) and not group.members.has(absent)
   prove rules.may_go_together(day.trip.party, group.members)
-  prove not day.trip.party.all(other => group.members.has(other))
   prove any other in group.members { other.age >= 18 and other.name != person.name }
 }
 
