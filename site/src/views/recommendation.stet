@@ -42,9 +42,9 @@ view SplitVerdict(split: Day, together: Day) {
   }
 
   <Says headline={headline}>
-    if not lunch_fits(split.trip.call) { "The ship's hours leave no room for lunch. " }
     "That grants {split.wishes_granted()} of your {words.wishes(split.trip.wishes_made())}, "
     "where the best day together grants {together.wishes_granted()}. Here are both, to compare."
+    if not lunch_fits(split.trip.call) { " The ship's hours leave no room for lunch." }
   </Says>
 }
 
