@@ -137,7 +137,7 @@ test "every form keeps what was entered in it through every detour" {
         walking: :strong,
         will_separate: true,
       },
-      Person { name: "Ben", age: 41, wish: :beach, will_separate: false },
+      Person { name: "Ben", age: 41, wish: :beach, will_separate: true },
       Person { name: "Mia", age: 4, approved_adults: ["Ben"], wish: :beach, will_separate: false },
     ],
     call: samples.port_call("07:30", "18:00", hours_ahead: -1, margin: 90),
