@@ -19,6 +19,16 @@ It's written in Stet, whose pages are experimental. It has been tried only in Ch
 5. **Someone may take the same tour twice** to keep another company.
 6. **A leg with no tour needn't name anyone.** It's always the whole party.
 
+## Money
+
+- **A day costs** its tours, its lunch and its vans. Lunch is $12 a head at the Conch Shack, $18 at Mama Lune's and $24 at the Breadfruit Terrace. For tours and lunch, under 3 is free, and 3 to 11 pays half, rounded up to a dollar for each child and item. Each group takes one van, at $1 for each minute of each ride.
+- **The budget** is optional, and for the whole party: whole dollars from 0 to 9,999, or blank for no limit. It outlasts reloads and changes to the party, and Start over clears it.
+- **With a budget,** each day that's shown costs no more than it, and grants the most wishes that the money allows. A day that's within a lower budget stays as it is. Nobody is asked about a skill, or separating, for a day beyond the budget.
+- **Money bends no other rule.** A party that can't afford a split's lunch doesn't split. A day together may drop lunch, and Celeste says so when the budget is why.
+- **Spend less.** If the recommended day grants a wish, and as many could be granted for less, she offers the least. That's a promise, so it takes anyone unasked as unable and unwilling.
+- **Spend more.** If a larger budget might grant more wishes, she offers the least that might, hoping for the best from unasked questions. While she does, her reasons for missed wishes name the budget, unless limits, hours or skips rule the wish out.
+- **If no day fits the budget,** but one fits the hours, she offers the least that any day costs.
+
 ## The rules
 
 The planner only proposes. Its answer is **checked on every call** by [rules.stet](site/src/model/rules.stet), and a plan that failed would be an error, and never be shown. That the day together has just one group is checked in the same way. The proofs below are about calls that return, and don't rule out such an error.
