@@ -58,6 +58,30 @@ pub fn taxi_minutes(from: Place, to: Place) -> Int {
   minutes
 }
 
+pub fn fare(person: Person, price: Int) -> Int {
+  match person.age {
+    0..=2 => 0
+    3..=11 => (price + 1) / 2
+    else => price
+  }
+}
+
+pub fn lunch_bill(party: [Person], place: Place) -> Int {
+  price = match place {
+    :shack => 12
+    :wharf => 18
+    :terrace => 24
+    else => panic("not a restaurant")
+  }
+
+  party.sum(person => fare(person, price))
+}
+
+pub fn van_bill(from: Place, tour: Tour?, to: Place) -> Int {
+  taken = tour else return taxi_minutes(from, to)
+  taxi_minutes(from, taken.place) + taxi_minutes(taken.place, to)
+}
+
 // The tours that could be taken between two meetings, whose times are in island minutes.
 fn running(trip: Trip, from: Place, start: Int, to: Place, end: Int) -> List<Tour> {
   Tour.all.filter(tour => {

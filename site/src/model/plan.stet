@@ -2,6 +2,7 @@
 import ./clock { IslandTime, PortCall }
 import ./island { Place, travel_minutes }
 import ./party { Party, Person, Wish }
+import ./prices { Bill, lunch_price, price_for, van_fare }
 import ./tours { Tour, check_in_minutes }
 
 pub const lunch_minutes = 60
@@ -89,6 +90,19 @@ pub fn Plan.wishes_granted(self, party: [Person]) -> Int {
   party.count(person => @tour_granting_wish(person) is not none)
 }
 
-pub fn Group.dollars(self) -> Int { (@booking?.tour.dollars else 0) * @members.size }
+pub fn Group.tour_dollars(self) -> Int { price_for(@members, @booking?.tour.dollars else 0) }
 
-pub fn Plan.dollars(self) -> Int { @groups().sum(group => group.dollars()) }
+pub fn Leg.van_dollars(self, group: Group) -> Int {
+  van_fare(@from.place, group.booking?.tour, @to.place)
+}
+
+// For the lunch at the end of this leg, if there is one.
+pub fn Leg.lunch_dollars(self, party: [Person]) -> Int { price_for(party, lunch_price(@to.place)) }
+
+pub fn Plan.bill(self, party: [Person]) -> Bill {
+  Bill {
+    tours: @legs.sum(leg => leg.groups.sum(group => group.tour_dollars())),
+    vans: @legs.sum(leg => leg.groups.sum(group => leg.van_dollars(group))),
+    lunch: @legs.sum(leg => leg.lunch_dollars(party)),
+  }
+}

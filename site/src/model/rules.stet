@@ -4,6 +4,7 @@ import ./clock { PortCall }
 import ./island { lunch_places, lunch_times }
 import ./party { Person, have_distinct_names }
 import ./plan { Group, Leg, Plan, Trip, lunch_minutes, max_groups }
+import ./prices { Bill }
 import ./timetable { lunch_fits }
 import ./tours { departures }
 
@@ -11,6 +12,8 @@ pub type Day { pub readonly trip: Trip, pub readonly plan: Plan }
   claim keeps_rules(@trip, @plan)
 
 pub fn Day.wishes_granted(self) -> Int { @plan.wishes_granted(@trip.party) }
+
+pub fn Day.bill(self) -> Bill { @plan.bill(@trip.party) }
 
 pub fn approve(trip: Trip, plan: Plan) -> Day? {
   claim (result is not none) == keeps_rules(trip, plan)

@@ -43,9 +43,10 @@ fn allows(at_reef: List<Person>, at_beach: List<Person>) -> Bool {
   keeps_rules(Trip { ..usual_trip, party }, split_day(at_reef, at_beach, party))
 }
 
-test "a sound plan is approved, and priced by the head" {
+test "a sound plan is approved, and priced with its vans and lunch" {
   expect approve(usual_trip, usual_plan)?.plan == usual_plan
-  expect usual_plan.dollars() == 2 * 79 + 20
+  expect usual_plan.bill(usual_trip.party)
+    == Bill { tours: 2 * 79 + 20, vans: (10 + 10) + (10 + 15) + 10, lunch: 3 * 18 }
 }
 
 test "nobody is left out, or in two groups" {

@@ -1,5 +1,6 @@
 // The desk's wording for things that show in several places.
 import ./party { Level, Person, Skill }
+import ./prices { Bill }
 
 // Joins words as a sentence does: "a", "a and b", or "a, b and c".
 pub fn in_prose(items: [Text]) -> Text {
@@ -41,6 +42,12 @@ pub fn separation(is_willing: Bool) -> Str {
 }
 
 pub fn wishes(count: Int) -> Text { count.with_noun("wish", "wishes") }
+
+pub fn dollars(amount: Int) -> Text { "${amount.with_commas()}" }
+
+pub fn parts_of(bill: Bill) -> Text {
+  "tours {dollars(bill.tours)}, vans {dollars(bill.vans)} and lunch {dollars(bill.lunch)}"
+}
 
 expect in_prose(["a"]) == "a" and in_prose(["a", "b", "c"]) == "a, b and c"
 expect clock_difference(-2) == "2 hours behind ship time"

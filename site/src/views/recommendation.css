@@ -3,3 +3,4 @@
 .figures > div { flex: 1 1 auto }
 dt { font-size: 0.8rem; color: var(--muted-foreground) }
 dd { margin: 0; font: 700 clamp(1.2rem, 4vw, 1.6rem) var(--font-heading) }
+.parts { font: 0.8rem var(--font-sans); color: var(--muted-foreground) }

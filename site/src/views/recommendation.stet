@@ -79,7 +79,11 @@ view DayInFull(day: Day) {
         </div>
       }
       <div><dt>"Back before all aboard"</dt><dd>{itinerary.time_to_spare(day)}</dd></div>
-      <div><dt>"Cost of tours"</dt><dd>"${day.plan.dollars().with_commas()}"</dd></div>
+      <div>
+        <dt>"Total cost"</dt>
+        <dd>{words.dollars(day.bill().total())}</dd>
+        <dd class="parts">{words.parts_of(day.bill())}</dd>
+      </div>
     </dl>
     <Timeline day={day}/>
     <Schedule day={day}/>

@@ -34,7 +34,8 @@ test "the split day names each group, its escorts, and its meetings on both cloc
     "Ends 10:45 am ship time, 11:45 am island time",
     "Reach lunch 11:00 am ship time, 12:00 pm island time",
   ]
-  expect tab.texts(css(".figures dd")) == ["6 of 6", "2 h 5 min", "${2 * (79 + 69 + 45) + 6 * 20}"]
+  expect tab.texts(css(".figures dd"))
+    == ["6 of 6", "2 h 5 min", "$656", "tours $462, vans $95 and lunch $99"]
 }
 
 test "an afternoon tour is timed from the restaurant, and shows its price" {
@@ -57,7 +58,10 @@ test "the day together is there to compare" {
   expect tab.has_text(css(".speech"), "6 of your 6 wishes, where the best day together grants 3.")
   tab.click("Stay together")
   expect tab.texts(css(".outing h3")) == ["Dolphin sail", "Sugar Bay beach"]
-  expect tab.texts(css(".figures dd")) == ["3 of 6", "2 h 5 min", "${6 * (69 + 20)}"]
+
+  // Ivy pays half. The rides take 10, 10, 15 and 10 minutes.
+  expect tab.texts(css(".figures dd"))
+    == ["3 of 6", "2 h 5 min", "$634", "tours ${5 * (69 + 20) + 35 + 10}, vans $45 and lunch $99"]
 }
 
 test "a new party is shown the day that's recommended, whichever tab started over" {

@@ -2,7 +2,7 @@
 // expected is written here without itinerary.stet, words.stet or the clocks' own text.
 import json
 import test_tabs { BrowserTab, css, open_tab }
-import ../model/exhaustive { taxi_minutes }
+import ../model/exhaustive { fare, lunch_bill, taxi_minutes, van_bill }
 import ../model/interview
 import ../model/notes { Notes }
 import ../model/party { Person, Wish }
@@ -67,6 +67,23 @@ fn reading(minutes: Int) -> Text {
   "{on_dial}:{minutes.floor_mod(60).zero_pad(2)} {if hour < 12 { "am" } else { "pm" }}"
 }
 
+// The total and its parts.
+fn costs(day: Day) -> (Text, Text) {
+  var tours = 0, vans = 0, lunch = 0
+  for leg in day.plan.legs {
+    if leg.to.place != :pier { lunch += lunch_bill(day.trip.party, leg.to.place) }
+    for group in leg.groups {
+      tours += group.members.sum(member => fare(member, group.booking?.tour.dollars else 0))
+      vans += van_bill(leg.from.place, group.booking?.tour, leg.to.place)
+    }
+  }
+
+  (
+    "${(tours + vans + lunch).with_commas()}",
+    "tours ${tours.with_commas()}, vans ${vans} and lunch ${lunch}",
+  )
+}
+
 fn expect_schedule(tab: BrowserTab, day: Day) {
   ahead = 60 * day.trip.call.hours_ahead
   var expected = List<Text>(), is_on_tour = false
@@ -116,11 +133,10 @@ fn expect_message(tab: BrowserTab, day: Day) {
 
 fn expect_figures(tab: BrowserTab, day: Day) {
   (call, legs) = (day.trip.call, day.plan.legs)
-  var dollars = 0, pleased = Set<Text>(), on_tours = List<Text>()
+  var pleased = Set<Text>(), on_tours = List<Text>()
   for group in legs.flat_map(leg => leg.groups) {
     tour = group.booking?.tour else continue
     for member in group.members {
-      dollars += tour.dollars
       on_tours.push(member.name)
       if member.wish == tour.wish { pleased.add(member.name) }
     }
@@ -130,10 +146,8 @@ fn expect_figures(tab: BrowserTab, day: Day) {
   missed = wishers.filter(name => not pleased.has(name))
   spare = call.aboard.ship_minutes + 60 * call.hours_ahead - legs[legs.size - 1].to.time.minutes
   units = [(spare / 60, "h"), (spare % 60, "min")].filter(((count, _)) => count > 0)
-  var figures: List<Text> = [
-    units.map(((count, unit)) => "{count} {unit}").join(" "),
-    "${dollars.with_commas()}",
-  ]
+  (total, parts) = costs(day)
+  var figures: List<Text> = [units.map(((count, unit)) => "{count} {unit}").join(" "), total, parts]
   if not wishers.is_empty() {
     figures.insert(0, "{wishers.size - missed.size} of {wishers.size}")
   }

@@ -3,3 +3,4 @@ b { display: inline-flex; align-items: center; gap: 0.5rem }
 b :global(svg) { color: var(--tone) }
 .booked { font-weight: 700; color: var(--success) }
 .board :global(tr:has(.booked)) { --row-background: var(--success-soft) }
+.prices { margin: 0 }

@@ -4,9 +4,12 @@ import icons { Icon }
 import extra/data_table
 import ../desk
 import ../model/clock { duration_text }
+import ../model/island { lunch_places }
 import ../model/plan { Trip }
+import ../model/prices
 import ../model/reasons
 import ../model/tours { Tour, departures }
+import ../model/words
 import ./symbols { wish_icon }
 
 data Listing {
@@ -72,10 +75,29 @@ pub view TourBoard() {
         }
       }
     </data_table.Table>
-    <small class="muted">
-      "St. Odile and its tours are imaginary. Prices are per person, and leave out taxis and lunch."
-    </small>
+    <PriceList/>
+    <small class="muted">"St. Odile and its tours are imaginary."</small>
   </section>
+}
+
+view PriceList() {
+  lunches = lunch_places.sorted_by(prices.lunch_price).map(place => {
+    "{words.dollars(prices.lunch_price(place))} at {place.label}"
+  })
+
+  <ul class="prices">
+    <li>"Tours and lunch are priced per person. Lunch is {words.in_prose(lunches)}."</li>
+    <li>
+      "For both, under {prices.youngest_who_pays} is free, "
+      "and {prices.youngest_who_pays} to {prices.youngest_at_full_price - 1} pays half, "
+      "rounded up to a dollar."
+    </li>
+    <li>
+      "Each group takes one van, whatever its size, "
+      "at {words.dollars(prices.van_dollars_a_minute)} for each minute of each ride. "
+      "Checking in and waiting are free."
+    </li>
+  </ul>
 }
 
 view SkipButton(tour: Tour) {

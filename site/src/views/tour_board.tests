@@ -74,3 +74,13 @@ test "a wish whose tour is skipped outlasts a change to someone else's" {
   tab.click("Restore Sugar Bay beach")
   expect tab.texts(css(".wish-list p")).has("Dana: Sugar Bay beach")
 }
+
+test "the board explains the prices" {
+  expect open_tab("/").texts(css(".prices li")) == [
+    "Tours and lunch are priced per person. Lunch is $12 at the Conch Shack, "
+      + "$18 at Mama Lune's on the wharf and $24 at the Breadfruit Terrace.",
+    "For both, under 3 is free, and 3 to 11 pays half, rounded up to a dollar.",
+    "Each group takes one van, whatever its size, at $1 for each minute of each ride. "
+      + "Checking in and waiting are free.",
+  ]
+}
