@@ -9,9 +9,15 @@ import ./words
 // Something that happens, with its time on both clocks.
 pub data Stop { key what: Text, on_ship: ShipTime, on_island: IslandTime }
 
-pub data Outing { group: Group, title: Text, stops: List<Stop> }
+pub data Outing {
+  group: Group,
+  title: Text,
+  stops: List<Stop>,
+  tour_dollars: Int,
+  van_dollars: Int,
+}
 
-pub type Part = meeting(List<Stop>) | outings(List<Outing>)
+pub type Part = meeting(List<Stop>) | lunch(stops: List<Stop>, dollars: Int) | outings(List<Outing>)
 
 fn stop(call: PortCall, what: Str, time: IslandTime) -> Stop {
   claim result.on_island == time
@@ -30,6 +36,8 @@ spec fn says(shown: Stop, call: PortCall, what: [u8], minutes: Int) -> Bool {
 spec fn describes(shown: Outing, call: PortCall, leg: Leg, group: Group) -> Bool {
   opaque
 
+  if shown.tour_dollars != group.tour_dollars() { return false }
+  if shown.van_dollars != leg.van_dollars(group) { return false }
   booking = group.booking else return shown.group == group and shown.stops.is_empty()
   (tour, starts) = (booking.tour, booking.starts.minutes)
   arriving = if leg.to.place == :pier { "Reach the pier" } else { "Reach lunch" }
@@ -54,7 +62,7 @@ spec fn lists_each_group(part: Part, call: PortCall, leg: Leg) -> Bool {
 }
 
 spec fn is_lunch(part: Part, call: PortCall, lunch: Meeting) -> Bool {
-  part is :meeting([start, end])
+  part is :lunch([start, end], _)
     and says(start, call, "Lunch at {lunch.place.label}", lunch.time.minutes)
     and says(end, call, "Lunch ends", lunch.time.minutes + 60)
 }
@@ -72,6 +80,8 @@ pub fn parts(day: Day) -> List<Part> {
     is_lunch(result[2], hours, first.to) and lists_each_group(result[3], hours, last)
   }
 
+  claim if result[2] is :lunch(_, dollars) { dollars == first.lunch_dollars(day.trip.party) }
+
   claim result[result.size - 1] is :meeting([back, aboard])
     and says(back, hours, "Everyone is back at the pier", last.to.time.minutes)
     and says(aboard, hours, "All aboard", hours.aboard.ship_minutes + hours.hours_ahead * 60)
@@ -82,16 +92,22 @@ pub fn parts(day: Day) -> List<Part> {
     invariant found.size == 2 * i + 1
     invariant if i >= 1 { lists_each_group(found[1], call, first) }
     invariant if i >= 1 and legs.size == 2 { is_lunch(found[2], call, first.to) }
+    invariant if i >= 1 and found[2] is :lunch(_, dollars) {
+      dollars == first.lunch_dollars(day.trip.party)
+    }
 
     // A day has at most two legs, so this covers the rest.
     invariant if i == 2 { lists_each_group(found[3], call, last) }
 
     found.push(:outings(leg.groups.map(group => outing(call, leg, group))))
     found.push(match legs.get(i + 1) {
-      some(next) => :meeting([
-        stop(call, "Lunch at {leg.to.place.label}", leg.to.time),
-        stop(call, "Lunch ends", next.from.time),
-      ])
+      some(next) => :lunch(
+        [
+          stop(call, "Lunch at {leg.to.place.label}", leg.to.time),
+          stop(call, "Lunch ends", next.from.time),
+        ],
+        leg.lunch_dollars(day.trip.party),
+      )
       none => :meeting([
         stop(call, "Everyone is back at the pier", leg.to.time),
         stop(call, "All aboard", call.on_island(call.aboard)),
@@ -106,16 +122,34 @@ fn outing(call: PortCall, leg: Leg, group: Group) -> Outing {
   claim describes(result, call, leg, group)
 
   destination = if leg.to.place == :pier { "the pier" } else { "lunch" }
-  booking = group.booking
-    else return Outing { group, title: "Straight to {destination}", stops: [] }
+  ride = Outing {
+    group,
+    title: "Straight to {destination}",
+    stops: [],
+    tour_dollars: group.tour_dollars(),
+    van_dollars: leg.van_dollars(group),
+  }
+
+  booking = group.booking else return ride
   stops: List<Stop> = [
     stop(call, "Set off by", booking.leave_by(leg.from.place)),
     stop(call, "Starts", booking.starts),
     stop(call, "Ends", booking.ends()),
     stop(call, "Reach {destination}", leg.arrival(group)),
   ]
-  Outing { group, title: booking.tour.title, stops }
+  Outing { ..ride, title: booking.tour.title, stops }
 }
+
+pub fn Outing.cost_text(self) -> Text {
+  van = words.dollars(@van_dollars)
+  if @group.booking is none {
+    "Van {van}"
+  } else {
+    "Tour {words.dollars(@tour_dollars)}, van {van}"
+  }
+}
+
+pub fn lunch_cost_text(dollars: Int) -> Text { "Lunch {words.dollars(dollars)}" }
 
 // A child, and those in their group who may be in charge of them.
 pub data Escort { child: Person, adults: List<Person> }
@@ -148,14 +182,18 @@ pub fn as_text(day: Day) -> Text {
     "Our day in St. Odile\nIsland time is {words.clock_difference(day.trip.call.hours_ahead)}."
   paragraphs = parts(day).map(part => match part {
     :meeting(stops) => stops.map(stop_text).join("\n")
+    :lunch(stops, dollars) => (stops.map(stop_text) + [lunch_cost_text(dollars)]).join("\n")
     :outings(outings) => outings.map(outing_text).join("\n\n")
   })
 
-  "{heading}\n\n{paragraphs.join("\n\n")}"
+  total = "Total {words.dollars(day.bill().total())}: {words.parts_of(day.bill())}"
+  "{heading}\n\n{paragraphs.join("\n\n")}\n\n{total}"
 }
 
 fn outing_text(shown: Outing) -> Text {
-  details = escorts(shown.group).map(escort => escort.text()) + shown.stops.map(stop_text)
+  details = escorts(shown.group).map(escort => escort.text())
+    + shown.stops.map(stop_text)
+    + [shown.cost_text()]
   "{shown.title}: {words.names(shown.group.members)}{details.map(line => "\n- {line}").join("")}"
 }
 

@@ -49,7 +49,18 @@ test "an afternoon tour is timed from the restaurant, and shows its price" {
     "Ends 2:45 pm ship time, 3:45 pm island time",
     "Reach the pier 2:55 pm ship time, 3:55 pm island time",
   ]
-  expect tab.has_text(css(".outing.wish-beach"), "At Sugar Bay, $20 each.")
+  expect tab.has_text(css(".outing.wish-beach"), "At Sugar Bay, $20 each, or less for under 12s.")
+  expect tab.has_text(css(".outing.wish-history"), "At Mill Halt, $45 each.")
+}
+
+test "the schedule's costs add up to the total" {
+  tab = open_tab("/")
+  plan_a_split_day(tab)
+  expect tab.texts(css(".schedule .cost")) == [
+    "Tour $158, van $20", "Tour $104, van $20", "Tour $90, van $30", "Lunch $99",
+    "Tour $110, van $25",
+  ]
+  expect 158 + 20 + 104 + 20 + 90 + 30 + 99 + 110 + 25 == 656
 }
 
 test "the day together is there to compare" {
@@ -115,7 +126,9 @@ test "the day that's showing is the one that's copied" {
   tab.click("Copy for the family chat")
   message = tab.copied() else ""
   expect not message.contains("reef")
-    and message.ends_with("All aboard: 5:00 pm ship, 6:00 pm island")
+  expect message.ends_with(
+    "All aboard: 5:00 pm ship, 6:00 pm island\n\nTotal $634: tours $490, vans $45 and lunch $99"
+  )
 }
 
 // Six tours can cover the three wishes that two people share, and three of the four others.

@@ -2,6 +2,7 @@
 import avatar { Avatar }
 import icons { Icon }
 import ../model/itinerary { Outing, Stop }
+import ../model/prices
 import ../model/rules { Day }
 import ../model/tours { Tour }
 import ./symbols { wish_icon }
@@ -11,6 +12,10 @@ pub view Schedule(day: Day) {
     for i, part in itinerary.parts(day) key i {
       match part {
         :meeting(stops) => <div class="meeting"><Stops stops={stops} heading="All together"/></div>
+        :lunch(stops, dollars) => <div class="meeting">
+          <Stops stops={stops} heading="All together"/>
+          <p class="cost">{itinerary.lunch_cost_text(dollars)}</p>
+        </div>
         :outings(outings) => <Outings outings={outings}/>
       }
     }
@@ -25,13 +30,22 @@ view Outings(outings: [Outing]) {
     if outing.group.booking is some(booking) {
       <TourCard outing={outing} tour={booking.tour}/>
     } else {
-      <p class="aside"><Icon name={icons.car_taxi_front}/>{outing.title}</p>
+      <div class="ride">
+        <p class="aside"><Icon name={icons.car_taxi_front}/>{outing.title}</p>
+        <p class="cost">{outing.cost_text()}</p>
+      </div>
     }
   }
 }
 
 view TourCard(outing: Outing, tour: Tour) {
-  price = if tour.dollars == 0 { "free" } else { "${tour.dollars} each" }
+  price: Text = if tour.dollars == 0 {
+    "free"
+  } else if outing.tour_dollars == tour.dollars * outing.group.members.size {
+    "${tour.dollars} each"
+  } else {
+    "${tour.dollars} each, or less for under {prices.youngest_at_full_price}s"
+  }
 
   <article class="outing wish-{tour.wish.name}">
     <div class="about">
@@ -45,6 +59,7 @@ view TourCard(outing: Outing, tour: Tour) {
       for escort in itinerary.escorts(outing.group) key escort.child.name {
         <p class="escort"><Icon name={icons.shield_check}/>{escort.text()}</p>
       }
+      <p class="cost">{outing.cost_text()}</p>
     </div>
     <Stops stops={outing.stops}/>
   </article>

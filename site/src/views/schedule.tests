@@ -9,6 +9,7 @@ import ../model/party { Person, Wish }
 import ../model/plan { Group, Leg }
 import ../model/rules { Day }
 import ../model/samples { random_trip }
+import ../visitor
 
 with test_tabs
 
@@ -18,12 +19,18 @@ type Line =
   | ride(title: Text, members: List<Person>)
   | escort(Text)
   | stop(what: Text, minutes: Int)
+  | group_cost(Text)
+  | lunch_cost(Text)
 
 fn lines_of(day: Day) -> List<Line> {
   (call, first) = (day.trip.call, day.plan.legs[0])
   var lines: List<Line> = [:meeting("Meet at the pier", first.from.time.minutes)]
   for leg in day.plan.legs {
-    if leg != first { lines.push(:meeting("Lunch ends", leg.from.time.minutes)) }
+    if leg != first {
+      lines.push(:meeting("Lunch ends", leg.from.time.minutes))
+      lines.push(:lunch_cost("Lunch ${lunch_bill(day.trip.party, leg.from.place)}"))
+    }
+
     for group in leg.groups { lines.append(lines_of_group(leg, group)) }
     lines.push(match leg.to.place {
       :pier => :meeting("Everyone is back at the pier", leg.to.time.minutes)
@@ -41,8 +48,12 @@ fn lines_of_group(leg: Leg, group: Group) -> List<Line> {
     Line.escort("{child.name} is with {listed(adults)}")
   })
 
-  booking =
-    group.booking else return [Line.ride("Straight to {destination}", group.members)] + escorts
+  van = van_bill(leg.from.place, group.booking?.tour, leg.to.place)
+  booking = group.booking else {
+    ride = Line.ride("Straight to {destination}", group.members)
+    return [ride] + escorts + [Line.group_cost("Van ${van}")]
+  }
+
   (tour, starts) = (booking.tour, booking.starts.minutes)
   stops: List<Line> = [
     :stop("Set off by", starts - 10 - taxi_minutes(leg.from.place, tour.place)),
@@ -50,7 +61,9 @@ fn lines_of_group(leg: Leg, group: Group) -> List<Line> {
     :stop("Ends", starts + tour.minutes),
     :stop("Reach {destination}", starts + tour.minutes + taxi_minutes(tour.place, leg.to.place)),
   ]
-  [Line.tour(tour.title, group.members)] + escorts + stops
+  fares = group.members.sum(member => fare(member, tour.dollars))
+  cost = Line.group_cost("Tour ${fares}, van ${van}")
+  [Line.tour(tour.title, group.members)] + escorts + stops + [cost]
 }
 
 fn listed(people: [Person]) -> Text {
@@ -86,7 +99,7 @@ fn costs(day: Day) -> (Text, Text) {
 
 fn expect_schedule(tab: BrowserTab, day: Day) {
   ahead = 60 * day.trip.call.hours_ahead
-  var expected = List<Text>(), is_on_tour = false
+  var expected = List<Text>(), prices = List<Text>(), is_on_tour = false
   for line in lines_of(day) {
     match line {
       :meeting(what, minutes) | :stop(what, minutes) =>
@@ -101,6 +114,7 @@ fn expect_schedule(tab: BrowserTab, day: Day) {
         expected.push(title)
       }
       :escort(text) => if is_on_tour { expected.push(text) }
+      :group_cost(text) | :lunch_cost(text) => prices.push(text)
     }
   }
 
@@ -109,6 +123,7 @@ fn expect_schedule(tab: BrowserTab, day: Day) {
     day.plan.legs.filter(leg => leg.groups.size > 1).map(leg => "In {leg.groups.size} groups")
   expect shown.filter(text => not text.starts_with("In ")) == expected
   expect shown.filter(text => text.starts_with("In ")) == splits
+  expect tab.texts(css(".schedule .cost")) == prices
 }
 
 fn expect_message(tab: BrowserTab, day: Day) {
@@ -117,7 +132,8 @@ fn expect_message(tab: BrowserTab, day: Day) {
     :meeting(what, minutes) => "{what}: {reading(minutes - ahead)} ship, {reading(minutes)} island"
     :stop(what, minutes) => "- {what}: {reading(minutes - ahead)} ship, {reading(minutes)} island"
     :tour(title, members) | :ride(title, members) => "{title}: {listed(members)}"
-    :escort(text) => "- {text}"
+    :escort(text) | :group_cost(text) => "- {text}"
+    :lunch_cost(text) => text
   })
 
   differences = [
@@ -128,7 +144,8 @@ fn expect_message(tab: BrowserTab, day: Day) {
   copied = tab.copied() else ""
   lines = copied.lines().filter(line => not line.is_empty())
   expect lines[1] == "Island time is {differences[day.trip.call.hours_ahead + 3]} ship time."
-  expect lines[2..].join("\n") == expected.join("\n")
+  (total, parts) = costs(day)
+  expect lines[2..].join("\n") == "{expected.join("\n")}\nTotal {total}: {parts}"
 }
 
 fn expect_figures(tab: BrowserTab, day: Day) {
@@ -195,4 +212,16 @@ test "so do those of a day that's only lunch, has no lunch, or ends past the isl
   :recommend(advice) = interview.next_step(told) else panic("no day")
   expect (advice.together.plan.tours().size > 0, advice.together.plan.legs.size) == tours_and_legs
   expect_advice(open_tab("/"), told)
+}
+
+test "lunch's two times have room between them, on a phone too" {
+  set_time_limit(120s)
+  tab = open_tab("/")
+  tab.resize(each(360, 1280), 800)
+  visitor.plan_a_split_day(tab)
+  lunch = ".meeting:has(.cost) .stop:nth-child(2)"
+  ship = tab.bounding_box(css("{lunch} .ship-time"))
+  island = tab.bounding_box(css("{lunch} .island-time"))
+  expect island.x - (ship.x + ship.width) >= 12
+  expect not tab.overflows_horizontally(css("{lunch} .island-time"))
 }
