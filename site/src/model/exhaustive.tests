@@ -47,7 +47,113 @@ pub fn best_day(trip: Trip, most_groups: Int) -> Merits? {
     }
   }
 
-  found.keys().max_by(day => (day.wishes, -day.extra_groups, day.has_lunch))
+  best_of(found.keys())
+}
+
+pub fn best_of(days: [Merits]) -> Merits? {
+  days.max_by(day => (day.wishes, -day.extra_groups, day.has_lunch))
+}
+
+// Every kind of day that fits the hours, with the least that it can cost.
+pub fn least_dollars(trip: Trip, most_groups: Int) -> Map<Merits, Int> {
+  (call, party) = (trip.call, trip.party)
+  start = call.ashore.ship_minutes + 60 * call.hours_ahead
+  end = call.aboard.ship_minutes + 60 * call.hours_ahead - call.margin
+  ways = divisions(party, most_groups)
+  var found = Map<Merits, Int>()
+
+  for place in [Place.wharf, :terrace, :shack] {
+    for lunch in (11 * 60 + 30)..=(13 * 60 + 30) by 30 {
+      ride = taxi_minutes(:pier, place)
+      if start + ride > lunch or lunch + 60 + ride > end { continue }
+      before = running(trip, :pier, start, place, lunch)
+      after = running(trip, place, lunch + 60, :pier, end)
+      var mornings = priced_outcomes(party, ways, before, :pier, place)
+      var afternoons = priced_outcomes(party, ways, after, place, :pier)
+
+      // The whole party may go straight there, or straight back.
+      keep_least(edit mornings, Outcome { pleased: 0, groups: 1 }, ride)
+      keep_least(edit afternoons, Outcome { pleased: 0, groups: 1 }, ride)
+      meal = lunch_bill(party, place)
+      for earlier, dollars_before in mornings {
+        for later, dollars_after in afternoons {
+          day = Merits {
+            wishes: (earlier.pleased | later.pleased).count_ones(),
+            extra_groups: earlier.groups + later.groups - 2,
+            has_lunch: true,
+          }
+
+          keep_least(edit found, day, dollars_before + meal + dollars_after)
+        }
+      }
+    }
+  }
+
+  lunch_fits = found.size > 0
+  all_day = running(trip, :pier, start, :pier, end)
+  for outcome, dollars in priced_outcomes(party, ways, all_day, :pier, :pier) {
+    if lunch_fits and outcome.groups > 1 { continue }
+    wishes = outcome.pleased.count_ones()
+    day = Merits { wishes, extra_groups: outcome.groups - 1, has_lunch: false }
+    keep_least(edit found, day, dollars)
+  }
+
+  found
+}
+
+pub fn least_for(days: Map<Merits, Int>, wishes: Int) -> Int? {
+  days.keys().filter(day => day.wishes >= wishes).filter_map(day => days.get(day)).min()
+}
+
+fn keep_least<K: Key + Copy + Owned>(edit least: Map<K, Int>, key: K, dollars: Int) {
+  least[key] = min(dollars, least.get(key) else dollars)
+}
+
+data Outcome { pleased: Subset, groups: Int }
+
+// The least that each outcome can cost, with every group on a tour, wished for or not.
+fn priced_outcomes(
+  party: [Person],
+  ways: [List<Subset>],
+  on_offer: [Tour],
+  from: Place,
+  to: Place,
+) -> Map<Outcome, Int> {
+  // For each group, whom it could please and for how little.
+  var choices = Map<Subset, Map<Subset, Int>>()
+  for group in Set.of(ways.flat_map(groups => groups)) {
+    var least = Map<Subset, Int>()
+    for tour in on_offer {
+      var dollars = van_bill(from, tour, to), pleased: Subset = 0, is_open = true
+      for i, person in party {
+        if (group >> i) & 1 == 0 { continue }
+        is_open = is_open and meets_limits(person, tour)
+        dollars += fare(person, tour.dollars)
+        if person.wish == tour.wish and tour.wish != Wish.anything { pleased |= 1 << i }
+      }
+
+      if is_open { keep_least(edit least, pleased, dollars) }
+    }
+
+    choices[group] = least
+  }
+
+  var found = Map<Outcome, Int>()
+  for groups in ways {
+    var so_far: List<(Subset, Int)> = [(0, 0)]
+    for group in groups {
+      least = choices.get(group) else panic("every group was priced")
+      so_far = so_far.flat_map(((pleased, spent)) => {
+        least.map((more, dollars) => (pleased | more, spent + dollars))
+      })
+    }
+
+    for (pleased, dollars) in so_far {
+      keep_least(edit found, Outcome { pleased, groups: groups.size }, dollars)
+    }
+  }
+
+  found
 }
 
 // A taxi covers 55 units of the map in five minutes, and a part of a unit doesn't count.

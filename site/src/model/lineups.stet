@@ -1,5 +1,6 @@
 // Who could go on which tours during one leg, whatever the time of day.
 import ./party { Person, Skill }
+import ./prices { price_for }
 import ./rules { may_go_together }
 import ./tours { Tour }
 
@@ -16,7 +17,9 @@ const cost_of_parting_child_and_adult = 15
 const worth_of_a_star = 60
 
 pub data Seating { tour: Tour?, people: People }
-pub data Lineup { seatings: List<Seating>, granted: People, cost: Int }
+
+// `dollars` only means anything in a lineup that came from `priced_lineups`.
+pub data Lineup { seatings: List<Seating>, granted: People, cost: Int, dollars: Int = 0 }
 
 // A tour, with those who might go on it, those who wish to, and how much swimming and walking it
 // takes.
@@ -45,8 +48,7 @@ pub fn members(party: [Person], people: People) -> List<Person> {
 pub fn lineups(party: [Person], tours: [Tour], max_groups: Int) -> List<Lineup> {
   everyone = people_where(party, _ => true)
   group_costs = List.filled_by(Int(everyone) + 1, people => group_cost(party, People(people)))
-  no_tour = Seating { tour: none, people: everyone }
-  var found: List<Lineup> = [Lineup { seatings: [no_tour], granted: 0, cost: cost_of_no_tour }]
+  var found: List<Lineup> = [with_no_tour(everyone)]
   for offers in selections(useful_offers(party, tours), max_groups) {
     var search = Search { offers, group_costs, chosen: List.filled(offers.size, People(0)) }
     appeal = worth_of_a_star * offers.sum(offer => offer.tour.stars)
@@ -55,6 +57,10 @@ pub fn lineups(party: [Person], tours: [Tour], max_groups: Int) -> List<Lineup> 
   }
 
   found
+}
+
+fn with_no_tour(everyone: People) -> Lineup {
+  Lineup { seatings: [Seating { tour: none, people: everyone }], granted: 0, cost: cost_of_no_tour }
 }
 
 // A tour that has limits is only worth its questions if someone who could go wishes for it.
@@ -88,6 +94,10 @@ fn group_cost(party: [Person], people: People) -> Int? {
   partings * cost_of_parting_child_and_adult
 }
 
+fn Offer.cost_of_effort(self, group: People) -> Int {
+  (group & ~@wishing).count_ones() * @effort * cost_of_an_unwanted_effort
+}
+
 // Tries the ways to divide the party among some offers, and keeps those that no other outdoes.
 data Search { offers: [Offer], group_costs: [Int?], chosen: List<People>, kept: List<Lineup> = [] }
 
@@ -109,8 +119,7 @@ fn Search.seat(edit self, at: Int, waiting: People, granted: People, cost: Int) 
   var group = candidates
   while group != 0 and (not is_last or group == waiting) {
     if @group_costs[group] is some(company) {
-      unwanted = (group & ~offer.wishing).count_ones() * offer.effort
-      total = cost + company + unwanted * cost_of_an_unwanted_effort
+      total = cost + company + offer.cost_of_effort(group)
       @chosen[at] = group
       @seat(at + 1, waiting & ~group, granted | (group & offer.wishing), total)
     }
@@ -126,4 +135,126 @@ fn Search.keep(edit self, granted: People, cost: Int) {
   found = Lineup { seatings, granted, cost }
   @kept.retain(lineup => not found.outdoes(lineup.granted, lineup.cost))
   @kept.push(found)
+}
+
+// Like `lineups`, but with those too that give up a wish or some comfort to save money. So few can
+// be ruled out early that `Search` would take seconds. This adds one tour at a time, and shares the
+// work on the first two among all the thirds.
+pub fn priced_lineups(party: [Person], tours: [Tour], max_groups: Int) -> List<Lineup> {
+  everyone = people_where(party, _ => true)
+  groups = List.filled_by(Int(everyone) + 1, people => members(party, People(people)))
+  group_costs = List.filled_by(groups.size, people => group_cost(party, People(people)))
+  quotes = useful_offers(party, tours).map(offer => Quote {
+    offer,
+    charges: List.filled_by(groups.size, people => {
+      company = try group_costs[people]
+      appeal = worth_of_a_star * offer.tour.stars
+      cost = cost_of_an_extra_group + company + offer.cost_of_effort(People(people)) - appeal
+      some(Charge { cost, dollars: price_for(groups[people], offer.tour.dollars) })
+    }),
+  })
+
+  // The first group isn't an extra one.
+  nobody = Lineup { seatings: [], granted: 0, cost: -cost_of_an_extra_group }
+  var seated = List.filled(groups.size, List<Lineup>())
+  var sieve = Sieve { by_wishes: seated }
+  seated[0].push(nobody)
+  [with_no_tour(everyone)] + with_more_tours(seated, quotes, max_groups, edit sieve)
+}
+
+// What each set of people would add to a lineup by taking this offer, if they may be a group.
+data Quote { offer: Offer, charges: List<Charge?> }
+data Charge { cost: Int, dollars: Int }
+
+// The lineups for the whole party that add from one to `most` of these tours. For each set of
+// people, `seated` has the ways to seat just them on the tours so far.
+fn with_more_tours(
+  seated: [List<Lineup>],
+  quotes: [Quote],
+  most: Int,
+  edit sieve: Sieve,
+) -> List<Lineup> {
+  everyone = People(seated.size - 1)
+  var found = List<Lineup>()
+  for i, quote in quotes {
+    found.append(with_tour(seated, quote, everyone, edit sieve))
+    if most == 1 { continue }
+
+    // Two tours that nobody wishes for might as well be the cheaper one.
+    later = quotes[i + 1..].filter(other => (quote.offer.wishing | other.offer.wishing) != 0)
+    next =
+      List.filled_by(seated.size, people => with_tour(seated, quote, People(people), edit sieve))
+    found.append(with_more_tours(next, later, most - 1, edit sieve))
+  }
+
+  found
+}
+
+// The ways to seat these people with some on this tour, and the rest as they're `seated` already.
+fn with_tour(
+  seated: [List<Lineup>],
+  quote: Quote,
+  people: People,
+  edit sieve: Sieve,
+) -> List<Lineup> {
+  candidates = people & quote.offer.able
+  var group = candidates
+  while group != 0 {
+    if quote.charges[group] is some(charge) {
+      for rest in seated[people & ~group] {
+        granted = rest.granted | (group & quote.offer.wishing)
+        cost = rest.cost + charge.cost
+        dollars = rest.dollars + charge.dollars
+        if sieve.has_as_good(granted, cost, dollars) { continue }
+        seatings = rest.seatings + [Seating { tour: quote.offer.tour, people: group }]
+        sieve.add(Lineup { seatings, granted, cost, dollars })
+      }
+    }
+
+    group = (group - 1) & candidates
+  }
+
+  sieve.take_best(people)
+}
+
+// Keeps the lineups that are cheaper or more comfortable than each other one with the same wishes.
+// `filled` says which sets of wishes have any.
+data Sieve { by_wishes: List<List<Lineup>>, filled: List<People> = [] }
+
+fn Sieve.has_as_good(self, granted: People, cost: Int, dollars: Int) -> Bool {
+  @by_wishes[granted].any(lineup => lineup.cost <= cost and lineup.dollars <= dollars)
+}
+
+fn Sieve.add(edit self, take found: Lineup) {
+  edit alike = @by_wishes[found.granted]
+  if alike.is_empty() { @filled.push(found.granted) }
+  alike.retain(lineup => lineup.cost < found.cost or lineup.dollars < found.dollars)
+  alike.push(found)
+}
+
+// Empties the sieve, leaving out a lineup if one more of these people's wishes would be no dearer.
+fn Sieve.take_best(edit self, people: People) -> List<Lineup> {
+  var best = List<Lineup>()
+  for granted in @filled {
+    for lineup in @by_wishes[granted] {
+      if not @grants_more_for(lineup, people & ~granted) { best.push(lineup) }
+    }
+  }
+
+  for granted in replace(edit @filled, []) { @by_wishes[granted].clear() }
+  best
+}
+
+fn Sieve.grants_more_for(self, lineup: Lineup, others: People) -> Bool {
+  var left = others
+  while left != 0 {
+    rest = left & (left - 1)
+    if @by_wishes[lineup.granted | (left ^ rest)].any(it => it.dollars <= lineup.dollars) {
+      return true
+    }
+
+    left = rest
+  }
+
+  false
 }

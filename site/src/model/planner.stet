@@ -1,8 +1,10 @@
 // Finds the plan that grants the most wishes, and among those the most comfortable. It's hopeful
 // about anything that hasn't been asked, so its plan may still depend on an answer.
+import ./clock { PortCall }
 import ./island { travel_minutes }
 import ./lineups { Lineup }
 import ./plan { Group, Leg, Plan, Trip }
+import ./prices { van_fare }
 import ./timetable { Span, runs_in_time }
 import ./tours { Tour }
 
@@ -21,24 +23,28 @@ pub fn open_tours(trip: Trip) -> List<Tour> {
 }
 
 // A lineup for each span of an outline.
-data Candidate { outline: List<Span>, lineups: List<Lineup>, wishes: Int, cost: Int }
+pub data Candidate { outline: List<Span>, lineups: List<Lineup>, wishes: Int, cost: Int }
 
 // This is none if there's no time for any tour or for lunch.
 pub fn best_plan(trip: Trip, most_groups: Int) -> Plan? {
   all = lineups.lineups(trip.party, open_tours(trip), most_groups)
   candidates = timetable.outlines(trip.call).filter_map(outline => match outline {
     [morning, afternoon] => best_around_lunch(morning, afternoon, all)
-    else => best_without_lunch(outline[0], all, not timetable.lunch_fits(trip.call))
+    else => best_without_lunch(outline[0], all_day(trip.call, outline[0], all))
   })
 
   to_plan(trip, try candidates.min_by(candidate => (-candidate.wishes, candidate.cost)))
 }
 
-fn best_without_lunch(day: Span, all: [Lineup], may_split: Bool) -> Candidate? {
-  touring = fitting(day, all).filter(lineup => {
+// The lineups that could make a day with no lunch.
+pub fn all_day(call: PortCall, day: Span, all: [Lineup]) -> List<Lineup> {
+  may_split = not timetable.lunch_fits(call)
+  fitting(day, all).filter(lineup => {
     lineup.seatings[0].tour is not none and (may_split or lineup.seatings.size == 1)
   })
+}
 
+pub fn best_without_lunch(day: Span, touring: [Lineup]) -> Candidate? {
   best = try touring.min_by(lineup => (-lineup.granted.count_ones(), lineup.cost))
   wishes = best.granted.count_ones()
   Candidate { outline: [day], lineups: [best], wishes, cost: best.cost + cost_of_no_lunch }
@@ -61,7 +67,7 @@ fn best_around_lunch(morning: Span, afternoon: Span, all: [Lineup]) -> Candidate
 }
 
 // A day is better if its halves differ, and if any time apart comes before lunch.
-fn cost_of_pairing(first: Lineup, second: Lineup) -> Int {
+pub fn cost_of_pairing(first: Lineup, second: Lineup) -> Int {
   repeats = first.seatings.count(earlier => {
     earlier.tour is some(tour) and second.seatings.any(later => later.tour?.wish == tour.wish)
   })
@@ -69,19 +75,25 @@ fn cost_of_pairing(first: Lineup, second: Lineup) -> Int {
   repeats * cost_of_more_of_the_same + (second.seatings.size - 1) * cost_of_returning_apart
 }
 
-// The lineups whose tours all fit this span, with the time that each wastes added to its cost.
-fn fitting(span: Span, all: [Lineup]) -> List<Lineup> {
+// The lineups whose tours all fit this span, with the time that each wastes added to its cost, and
+// its vans to its dollars.
+pub fn fitting(span: Span, all: [Lineup]) -> List<Lineup> {
   wasted = Tour.all.map(tour => wasted_minutes(span, tour))
+  (from, to) = (span.from.place, span.to.place)
+  vans = Tour.all.map(tour => van_fare(from, tour, to))
   all.filter_map(lineup => {
-    var cost = lineup.cost
+    var cost = lineup.cost, dollars = lineup.dollars
     for seating in lineup.seatings {
-      cost += match seating.tour {
-        some(tour) => try wasted[Int(tour)]
-        none => travel_minutes(span.from.place, span.to.place)
+      if seating.tour is some(tour) {
+        cost += try wasted[Int(tour)]
+        dollars += vans[Int(tour)]
+      } else {
+        cost += travel_minutes(from, to)
+        dollars += van_fare(from, none, to)
       }
     }
 
-    some(Lineup { ..lineup, cost })
+    some(Lineup { ..lineup, cost, dollars })
   })
 }
 
@@ -93,7 +105,7 @@ fn wasted_minutes(span: Span, tour: Tour) -> Int? {
   to.minutes - from.minutes - tour.minutes
 }
 
-fn to_plan(trip: Trip, candidate: Candidate) -> Plan {
+pub fn to_plan(trip: Trip, candidate: Candidate) -> Plan {
   var legs = List<Leg>()
   for i, span in candidate.outline {
     groups = candidate.lineups[i].seatings.map(seating => Group {

@@ -1,7 +1,7 @@
 // Values that several files' tests start from.
 import random
 import ./clock { HoursAhead, IslandTime, Margin, PortCall, ShipTime }
-import ./party { Level, Person, Wish }
+import ./party { Age, Level, Person, Wish }
 import ./plan { Plan, Trip }
 import ./tours { Tour }
 
@@ -63,6 +63,18 @@ pub fn random_trip(seed: u32, size: Int) -> Trip {
   call = port_call(ashore, aboard, pick(edit rng, [-3, -1, 0, 1, 2]), pick(edit rng, [15, 60, 120]))
   skipping = pick(edit rng, [0, 0, 3, 10])
   Trip { party: people, call, skipped: Tour.all.filter(_ => rng.below(10) < skipping) }
+}
+
+// The same, but some of the children's ages lie on each side of a change in price.
+pub fn random_family(seed: u32, size: Int) -> Trip {
+  var rng = random.new(seed), trip = random_trip(seed, size)
+  people = trip.party.map(person => {
+    if person.age >= 18 or rng.below(2) == 0 { return person }
+    age: Age = pick(edit rng, [2, 3, 11, 12])
+    Person { ..person, age, wish: if age < 3 { none } else { person.wish } }
+  })
+
+  Trip { ..trip, party: people }
 }
 
 // Hours that often end just as a tour or lunch would, since all of those fall on five minutes.

@@ -1,0 +1,48 @@
+import ./exhaustive { Merits }
+import ./plan { max_groups }
+import ./rules
+import ./samples { port_call, random_call, random_family }
+
+fn merits(trip: Trip, day: Plan) -> Merits {
+  expect rules.keeps_rules(trip, day)
+  Merits {
+    wishes: day.wishes_granted(trip.party),
+    extra_groups: day.groups().size - day.legs.size,
+    has_lunch: day.legs.size == 2,
+  }
+}
+
+// Tries each budget at which some kind of day comes within reach, and a dollar less.
+fn expect_the_best_buys(trip: Trip, most_groups: Int) {
+  catalog = Catalog(trip, most_groups)
+  least = exhaustive.least_dollars(trip, most_groups)
+  for budget in least.values().flat_map(dollars => [dollars - 1, dollars]) + [9_999] {
+    found = catalog.best_within(budget)
+    affordable = least.keys().filter(day => least.get(day) is some(dollars) and dollars <= budget)
+    expect found.map(day => merits(trip, day)) == exhaustive.best_of(affordable)
+    if found is some(day) { expect day.bill(trip.party).total() <= budget }
+  }
+
+  for wishes in 0..=trip.party.size + 1 {
+    found = catalog.cheapest(wishes)
+    expect found?.bill(trip.party).total() == exhaustive.least_for(least, wishes)
+    if found is some(day) { expect merits(trip, day).wishes >= wishes }
+  }
+}
+
+test "each budget buys the best day that it can, and no wishes can be had for less" (seed: u32) {
+  set_time_limit(120s)
+  expect_the_best_buys(random_family(seed, 1 + seed % 6), each(1, max_groups))
+}
+
+test "the best buys are found in awkward hours too" (seed: u32) {
+  set_time_limit(120s)
+  trip = Trip { ..random_family(seed, 1 + seed % 5), call: random_call(seed) }
+  expect_the_best_buys(trip, max_groups)
+}
+
+test "the best buys are found for parties of seven to ten" (seed: u32) {
+  set_time_limit(120s)
+  trip = Trip { party: random_family(seed, 7 + seed % 4).party, call: port_call("08:00", "18:00") }
+  expect_the_best_buys(trip, max_groups)
+}
