@@ -3,6 +3,7 @@ import storage
 import ./model/interview
 import ./model/notes { Answer, Notes }
 import ./model/party { Person }
+import ./model/prices { Budget }
 import ./model/recap { Topic }
 import ./model/rules { Day }
 import ./model/tours { Tour }
@@ -59,6 +60,12 @@ pub fn answer(given: Answer) {
 
   @saved.change(it => it.record(given))
   revisit(none)
+}
+
+// An offer is about the recommended day, so that's the one to show once it's taken.
+pub fn take_offer(dollars: Budget) {
+  @arrangement = :split
+  answer(:budget(dollars))
 }
 
 // The person is only taken back up to the desk if this changes their day.

@@ -1,16 +1,6 @@
-import ./exhaustive { Merits }
+import ./exhaustive
 import ./plan { max_groups }
-import ./rules
-import ./samples { port_call, random_call, random_family }
-
-fn merits(trip: Trip, day: Plan) -> Merits {
-  expect rules.keeps_rules(trip, day)
-  Merits {
-    wishes: day.wishes_granted(trip.party),
-    extra_groups: day.groups().size - day.legs.size,
-    has_lunch: day.legs.size == 2,
-  }
-}
+import ./samples { checked_merits, port_call, random_call, random_family }
 
 // Tries each budget at which some kind of day comes within reach, and a dollar less.
 fn expect_the_best_buys(trip: Trip, most_groups: Int) {
@@ -18,15 +8,14 @@ fn expect_the_best_buys(trip: Trip, most_groups: Int) {
   least = exhaustive.least_dollars(trip, most_groups)
   for budget in least.values().flat_map(dollars => [dollars - 1, dollars]) + [9_999] {
     found = catalog.best_within(budget)
-    affordable = least.keys().filter(day => least.get(day) is some(dollars) and dollars <= budget)
-    expect found.map(day => merits(trip, day)) == exhaustive.best_of(affordable)
+    expect found.map(day => checked_merits(trip, day)) == exhaustive.best_within(least, budget)
     if found is some(day) { expect day.bill(trip.party).total() <= budget }
   }
 
   for wishes in 0..=trip.party.size + 1 {
     found = catalog.cheapest(wishes)
     expect found?.bill(trip.party).total() == exhaustive.least_for(least, wishes)
-    if found is some(day) { expect merits(trip, day).wishes >= wishes }
+    if found is some(day) { expect checked_merits(trip, day).wishes >= wishes }
   }
 }
 

@@ -50,7 +50,7 @@ pub fn best_day(trip: Trip, most_groups: Int) -> Merits? {
   best_of(found.keys())
 }
 
-pub fn best_of(days: [Merits]) -> Merits? {
+fn best_of(days: [Merits]) -> Merits? {
   days.max_by(day => (day.wishes, -day.extra_groups, day.has_lunch))
 }
 
@@ -99,6 +99,10 @@ pub fn least_dollars(trip: Trip, most_groups: Int) -> Map<Merits, Int> {
   }
 
   found
+}
+
+pub fn best_within(days: Map<Merits, Int>, budget: Int) -> Merits? {
+  best_of(days.keys().filter(day => days.get(day) is some(dollars) and dollars <= budget))
 }
 
 pub fn least_for(days: Map<Merits, Int>, wishes: Int) -> Int? {

@@ -49,6 +49,7 @@ fn with_best_answers(person: Person) -> Person {
 pub spec fn only_fills_in_blanks(hoped: Trip, known: Trip) -> Bool {
   hoped.call == known.call
     and hoped.skipped == known.skipped
+    and hoped.budget == known.budget
     and hoped.party.size == known.party.size
     and every i, person in known.party {
       supposed = hoped.party[i]

@@ -5,6 +5,7 @@ import ./notes { Notes }
 import ./party { Party, Person, Skill, Wish, youngest_with_a_wish }
 import ./plan { Plan, Trip, max_groups, wish_count }
 import ./planner
+import ./prices { Budget }
 import ./rules { Day }
 import ./timetable { runs_in_time }
 import ./tours { Tour, limits }
@@ -12,6 +13,9 @@ import ./tours { Tour, limits }
 // A tour that the desk would like to book for some people, if they're up to it. `hope` is the day
 // that it would be part of.
 pub data SkillCheck { tour: Tour, skill: Skill, people: List<Person>, hope: Day }
+
+// A budget that the desk suggests, and a day that it would pay for to the dollar.
+pub data Offer { dollars: Budget, day: Day }
 
 // The best day together, and a day apart if that grants more wishes.
 pub data Advice { together: Day, split: Day? }
@@ -24,6 +28,7 @@ pub type Step =
   | ask_skill(SkillCheck)
   | ask_who_would_separate(together: Day, hope: Day)
   | recommend(Advice)
+  | no_money(Offer)
   | no_time
 
 pub fn next_step(told: Notes) -> Step {
@@ -70,6 +75,8 @@ pub fn next_step(told: Notes) -> Step {
       and every person in told.party { person.will_separate is not none }
   }
 
+  claim if result is :no_money(offer) { is_real(offer, told) }
+
   if told.party.is_empty() { return :ask_party }
   if told.must_review_adults { return :ask_approved_adults }
   if not told.party.all(person => person.is_safe_with(told.party)) { return :ask_approved_adults }
@@ -79,7 +86,16 @@ pub fn next_step(told: Notes) -> Step {
 }
 
 spec fn is_as_noted(trip: Trip, told: Notes) -> Bool {
-  trip.party == told.party and told.call == trip.call and trip.skipped == told.skipped
+  trip.party == told.party
+    and told.call == trip.call
+    and trip.skipped == told.skipped
+    and trip.budget == told.budget
+}
+
+// The day keeps every rule on the answers already given, and costs just what's offered.
+spec fn is_real(offer: Offer, told: Notes) -> Bool {
+  is_as_noted(offer.day.trip, Notes { ..told, budget: offer.dollars })
+    and offer.day.bill().total() == offer.dollars
 }
 
 spec fn grants_more(day: Day, other: Day) -> Bool {
@@ -88,7 +104,12 @@ spec fn grants_more(day: Day, other: Day) -> Bool {
 
 spec fn could_come_true(hope: Day, told: Notes) -> Bool {
   call = told.call else return false
-  only_fills_in_blanks(hope.trip, Trip { party: told.party, call, skipped: told.skipped })
+  only_fills_in_blanks(hope.trip, Trip {
+    party: told.party,
+    call,
+    skipped: told.skipped,
+    budget: told.budget,
+  })
 }
 
 // The question goes to just those who'd be on the tour, and haven't said if they meet its limit.
@@ -148,7 +169,13 @@ pub fn wishers(trip: Trip) -> List<Person> {
 }
 
 fn plan_the_day(trip: Trip) -> Step {
-  as_one = planner.best_plan(trip, 1) else return :no_time
+  for_one_group = planner.propose(trip, 1)
+  as_one = for_one_group.best else {
+    // No split is cheaper, and this has no limits, since Old Town fits whenever any tour does.
+    cheapest = for_one_group.beyond else return :no_time
+    return :no_money(sure_offer(trip, cheapest))
+  }
+
   hope_as_one = hoped_for(trip, as_one)
   if not as_one.is_together() { panic("the planner was allowed only one group") }
   if skill_to_check(trip.party, hope_as_one) is some(check) { return :ask_skill(check) }
@@ -167,6 +194,15 @@ fn plan_the_day(trip: Trip) -> Step {
 
   if skill_to_check(trip.party, hope) is some(check) { return :ask_skill(check) }
   :recommend(Advice { together, split: approved(trip, apart) })
+}
+
+fn sure_offer(trip: Trip, proposal: Plan) -> Offer {
+  dollars = budget_for(trip, proposal)
+  Offer { dollars, day: approved(Trip { ..trip, budget: dollars }, proposal) }
+}
+
+fn budget_for(trip: Trip, proposal: Plan) -> Budget {
+  Budget.of(proposal.bill(trip.party).total()) else panic("the dearest day is under $3,000")
 }
 
 fn hoped_for(trip: Trip, proposal: Plan) -> Day {

@@ -1,13 +1,14 @@
 import json
 import random
+import ./exhaustive
 import ./notes { Fact, Guest }
 import ./party { Age }
-import ./samples { port_call, random_trip, summary }
+import ./samples { port_call, random_budget, random_call, random_family, random_trip, summary }
 
 // Plays a party who know all their own answers, but give only those that they're asked for.
 // Returns the questions in order, and the advice.
 fn play(truth: Trip) -> (List<Text>, Advice?) {
-  var told = Notes { skipped: truth.skipped }, asked = List<Text>()
+  var told = Notes { skipped: truth.skipped, budget: truth.budget }, asked = List<Text>()
   for _ in 0..40 {
     match next_step(told) {
       :ask_party => told.record(:guests(truth.party.map(person => Guest {
@@ -32,7 +33,7 @@ fn play(truth: Trip) -> (List<Text>, Advice?) {
         tell(edit told, truth.party, it => :will_separate(it.will_separate else true))
       }
       :recommend(advice) => return (asked, advice)
-      :no_time => return (asked, none)
+      :no_money(_) | :no_time => return (asked, none)
     }
   }
 
@@ -99,7 +100,7 @@ test "a child is offered only the wishes that their age allows" {
 
 test "asking less loses no wishes, and ends in a day that suits the whole truth" (seed: u32) {
   set_time_limit(120s)
-  truth = random_trip(seed, 1 + seed % 6)
+  truth = Trip { ..random_trip(seed, 1 + seed % 6), budget: each(none, some(random_budget(seed))) }
   (_, found) = play(truth)
   best = planner.best_plan(truth, max_groups)
   expect (found is none) == (best is none)
@@ -115,9 +116,7 @@ test "asking less loses no wishes, and ends in a day that suits the whole truth"
 }
 
 // Adding people and changing answers can leave any mix of blanks in the notes.
-test "whatever is still blank, the hoped-for answers bring the hoped-for wishes" (seed: u32) {
-  set_time_limit(120s)
-  trip = random_trip(seed, 1 + seed % 7)
+fn with_blanks(trip: Trip, seed: u32) -> Notes {
   var rng = random.new(seed)
   people = trip.party.map(person => Person {
     ..person,
@@ -126,7 +125,13 @@ test "whatever is still blank, the hoped-for answers bring the hoped-for wishes"
     will_separate: if rng.below(4) == 0 { none } else { person.will_separate },
   })
 
-  hope = match next_step(Notes { party: people, call: trip.call, skipped: trip.skipped }) {
+  Notes { party: people, call: trip.call, skipped: trip.skipped, budget: trip.budget }
+}
+
+test "whatever is still blank, the hoped-for answers bring the hoped-for wishes" (seed: u32) {
+  set_time_limit(120s)
+  trip = Trip { ..random_trip(seed, 1 + seed % 7), budget: each(none, some(random_budget(seed))) }
+  hope = match next_step(with_blanks(trip, seed)) {
     :ask_skill(check) => check.hope
     :ask_who_would_separate(_, hoped) => hoped
     else => return
@@ -134,6 +139,21 @@ test "whatever is still blank, the hoped-for answers bring the hoped-for wishes"
 
   (_, some(advice)) = play(hope.trip) else panic("no day")
   expect (advice.split else advice.together).wishes_granted() >= hope.wishes_granted()
+}
+
+test "when no day fits the budget, she names the least that any costs, split or not" (seed: u32) {
+  set_time_limit(120s)
+  trip = Trip { ..random_family(seed, 1 + seed % 5), call: random_call(seed), budget: 0 }
+  least = exhaustive.least_for(exhaustive.least_dollars(trip, max_groups), 0)
+  match next_step(with_blanks(trip, seed)) {
+    :no_money(offer) => {
+      expect offer.dollars == least
+      (_, advice) = play(Trip { ..trip, budget: offer.dollars })
+      expect advice?.together.bill().total() == least
+    }
+    :no_time => expect least is none
+    else => panic("there's no day for nothing")
+  }
 }
 
 type Name = ana | ben | cy

@@ -3,6 +3,7 @@ import json { Json }
 import ./clock { PortCall }
 import ./party { Age, Level, Party, Person, Skill, Wish }
 import ./plan { Trip }
+import ./prices { Budget }
 import ./tours { Tour }
 
 pub data Notes {
@@ -11,11 +12,14 @@ pub data Notes {
   skipped: List<Tour> = [],
   // An adult has joined, and the party has yet to say whether they may look after its children.
   must_review_adults: Bool = false,
+  budget: Budget? = none,
 }
 
 Notes is Json
 
-pub fn Notes.trip(self) -> Trip? { Trip { party: @party, call: try @call, skipped: @skipped } }
+pub fn Notes.trip(self) -> Trip? {
+  Trip { party: @party, call: try @call, skipped: @skipped, budget: @budget }
+}
 
 // A person as they're introduced. `is_known` says that they've kept the row that had this name. The
 // name alone can't say so, since a newcomer may take one that's given up.
@@ -35,6 +39,7 @@ pub type Answer =
   | guests(List<Guest>)
   | hours(PortCall)
   | facts(Map<Text, Fact>)
+  | budget(Budget?)
   | skip(Tour)
   | restore(Tour)
 
@@ -43,8 +48,10 @@ pub fn Notes.record(edit self, answer: Answer) {
   claim answer is :guests(_) | :facts(_) or @party == old @party
   claim answer is :hours(_) or @call == old @call
   claim answer is :skip(_) | :restore(_) or @skipped == old @skipped
+  claim answer is :budget(_) or @budget == old @budget
 
   claim if answer is :hours(call) { @call == call }
+  claim if answer is :budget(budget) { @budget == budget }
   claim if answer is :skip(tour) {
     every other: Tour {
       @skipped.has(other) == (other == tour or (old @skipped).has(other))
@@ -96,6 +103,7 @@ pub fn Notes.record(edit self, answer: Answer) {
 
       @set_party(@party.map(person => updated(person, facts.get(person.name))))
     }
+    :budget(budget) => @budget = budget
     :skip(tour) => if not @skipped.has(tour) { @skipped.push(tour) }
     :restore(tour) => @skipped.retain(other => other != tour)
   }

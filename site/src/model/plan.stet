@@ -2,14 +2,14 @@
 import ./clock { IslandTime, PortCall }
 import ./island { Place, travel_minutes }
 import ./party { Party, Person, Wish }
-import ./prices { Bill, lunch_price, price_for, van_fare }
+import ./prices { Bill, Budget, lunch_price, price_for, van_fare }
 import ./tours { Tour, check_in_minutes }
 
 pub const lunch_minutes = 60
 pub const max_groups = 3
 
 // All that a day is planned from. `skipped` has the tours that the party has turned down.
-pub data Trip { party: Party, call: PortCall, skipped: List<Tour> = [] }
+pub data Trip { party: Party, call: PortCall, skipped: List<Tour> = [], budget: Budget? = none }
 
 // A time and place at which the whole party is together.
 pub data Meeting { place: Place, time: IslandTime }

@@ -1,10 +1,13 @@
-// Finds the plan that grants the most wishes, and among those the most comfortable. It's hopeful
-// about anything that hasn't been asked, so its plan may still depend on an answer.
+// Finds the plan within the budget that grants the most wishes, and among those the most
+// comfortable. It's hopeful about anything that hasn't been asked, so its plan may still depend on
+// an answer.
+import ./catalog { Catalog }
 import ./clock { PortCall }
 import ./island { travel_minutes }
 import ./lineups { Lineup }
 import ./plan { Group, Leg, Plan, Trip }
 import ./prices { van_fare }
+import ./rules
 import ./timetable { Span, runs_in_time }
 import ./tours { Tour }
 
@@ -25,8 +28,25 @@ pub fn open_tours(trip: Trip) -> List<Tour> {
 // A lineup for each span of an outline.
 pub data Candidate { outline: List<Span>, lineups: List<Lineup>, wishes: Int, cost: Int }
 
+// `best` is none if nothing fits the hours and the budget. `beyond` is the cheapest plan that would
+// do better on a larger budget, by granting more wishes or by being a day at all.
+pub data Proposal { best: Plan? = none, beyond: Plan? = none }
+
+pub fn propose(trip: Trip, most_groups: Int) -> Proposal {
+  favorite = best_at_any_price(trip, most_groups) else return Proposal {}
+  budget = trip.budget else return Proposal { best: favorite }
+
+  // The catalog can rank a day above this one, which mustn't change while it can be paid for.
+  if rules.is_affordable(trip, favorite) { return Proposal { best: favorite } }
+  days = Catalog(trip, most_groups)
+  best = days.best_within(budget) else return Proposal { beyond: days.cheapest(0) }
+  Proposal { best, beyond: days.cheapest(best.wishes_granted(trip.party) + 1) }
+}
+
+pub fn best_plan(trip: Trip, most_groups: Int) -> Plan? { propose(trip, most_groups).best }
+
 // This is none if there's no time for any tour or for lunch.
-pub fn best_plan(trip: Trip, most_groups: Int) -> Plan? {
+fn best_at_any_price(trip: Trip, most_groups: Int) -> Plan? {
   all = lineups.lineups(trip.party, open_tours(trip), most_groups)
   candidates = timetable.outlines(trip.call).filter_map(outline => match outline {
     [morning, afternoon] => best_around_lunch(morning, afternoon, all)

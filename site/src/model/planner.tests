@@ -1,10 +1,13 @@
 import ./clock { PortCall, ShipTime }
-import ./exhaustive { Merits }
+import ./exhaustive
 import ./island { Place }
 import ./party { Age, Person, Wish }
 import ./plan { max_groups }
+import ./prices { Budget }
 import ./rules
-import ./samples { port_call, random_call, random_trip, summary }
+import ./samples {
+  checked_merits, port_call, random_budget, random_call, random_family, random_trip, summary,
+}
 
 const ana = Person { name: "Ana", age: 40, wish: :beach }
 const ben = Person { name: "Ben", age: 42, wish: :history }
@@ -44,14 +47,7 @@ test "every booking is a real departure of a tour that wasn't skipped" (seed: u3
 }
 
 fn expect_the_best_day(trip: Trip, most_groups: Int) {
-  found = best_plan(trip, most_groups)
-  if found is some(day) { expect rules.keeps_rules(trip, day) }
-  merits = found.map(day => Merits {
-    wishes: day.wishes_granted(trip.party),
-    extra_groups: day.groups().size - day.legs.size,
-    has_lunch: day.legs.size == 2,
-  })
-
+  merits = best_plan(trip, most_groups).map(day => checked_merits(trip, day))
   expect merits == exhaustive.best_day(trip, most_groups)
 }
 
@@ -114,6 +110,29 @@ test "the best day is found for parties of nine and ten" (seed: u32) {
   set_time_limit(120s)
   trip = random_trip(seed, 9 + seed % 2)
   expect_the_best_day(Trip { party: trip.party, call: port_call("08:00", "18:00") }, max_groups)
+}
+
+test "a budget buys the best day that it can, and the next one up is found" (seed: u32) {
+  set_time_limit(120s)
+  (budget, most_groups) = (random_budget(seed), each(1, max_groups))
+  trip = Trip { ..random_family(seed, 1 + seed % 7), budget }
+  least = exhaustive.least_dollars(trip, most_groups)
+  best = exhaustive.best_within(least, budget)
+  found = propose(trip, most_groups)
+  expect found.best.map(day => checked_merits(trip, day)) == best
+  expect found.beyond?.bill(trip.party).total()
+    == exhaustive.least_for(least, best.map(day => day.wishes + 1) else 0)
+}
+
+test "a day stays as it is on any lower budget that pays for it" (seed: u32) {
+  set_time_limit(120s)
+  (budget, most_groups) = (each(none, some(random_budget(seed))), each(1, max_groups))
+  trip = Trip { ..random_family(seed, 1 + seed % 7), budget }
+  day = best_plan(trip, most_groups) else return
+  (cost, before) = (day.bill(trip.party).total(), budget else 9_999)
+  for lower in [cost, (cost + before) / 2, before] {
+    expect best_plan(Trip { ..trip, budget: Budget(lower) }, most_groups) == day
+  }
 }
 
 test "every journey takes as long as the map says" {

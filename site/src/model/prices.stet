@@ -7,6 +7,10 @@ pub const youngest_who_pays = 3
 pub const youngest_at_full_price = 12
 pub const van_dollars_a_minute = 1
 
+// The most that the whole party will spend on the day.
+pub const max_budget = 9_999
+pub type Budget = Int where 0 <= it <= max_budget
+
 // For one person at full price. Nowhere else serves lunch.
 pub table lunch_price(place: Place) -> Int {
   :shack   => 12

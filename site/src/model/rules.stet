@@ -36,6 +36,12 @@ pub fn keeps_rules(trip: Trip, plan: Plan) -> Bool {
   keeps_ship_hours(trip.call, plan)
     and meets_for_lunch(trip.call, plan)
     and plan.legs.all(leg => is_sound_leg(trip, leg))
+    and is_affordable(trip, plan)
+}
+
+pub fn is_affordable(trip: Trip, plan: Plan) -> Bool {
+  budget = trip.budget else return true
+  plan.bill(trip.party).total() <= budget
 }
 
 fn keeps_ship_hours(call: PortCall, plan: Plan) -> Bool {

@@ -49,6 +49,11 @@ test "a sound plan is approved, and priced with its vans and lunch" {
     == Bill { tours: 2 * 79 + 20, vans: (10 + 10) + (10 + 15) + 10, lunch: 3 * 18 }
 }
 
+test "a day may cost the whole budget, and not a dollar more" {
+  expect keeps_rules(Trip { ..usual_trip, budget: 178 + 55 + 54 }, usual_plan)
+  expect not keeps_rules(Trip { ..usual_trip, budget: 178 + 55 + 53 }, usual_plan)
+}
+
 test "nobody is left out, or in two groups" {
   expect not keeps_rules(usual_trip, split_day([dad], [gran], usual_trip.party))
   expect not keeps_rules(usual_trip, split_day([dad, leo], [gran, dad], usual_trip.party))

@@ -1,8 +1,11 @@
 // Values that several files' tests start from.
 import random
 import ./clock { HoursAhead, IslandTime, Margin, PortCall, ShipTime }
+import ./exhaustive { Merits }
 import ./party { Age, Level, Person, Wish }
 import ./plan { Plan, Trip }
+import ./prices { Budget }
+import ./rules
 import ./tours { Tour }
 
 pub fn island_time(hour: Int, minute: Int = 0) -> IslandTime {
@@ -34,6 +37,15 @@ pub fn summary(day: Plan) -> List<Text> {
 
     lines.join(" / ")
   })
+}
+
+pub fn checked_merits(trip: Trip, day: Plan) -> Merits {
+  expect rules.keeps_rules(trip, day)
+  Merits {
+    wishes: day.wishes_granted(trip.party),
+    extra_groups: day.groups().size - day.legs.size,
+    has_lunch: day.legs.size == 2,
+  }
 }
 
 fn pick<T: Copy>(edit rng: random.Rng, choices: [T]) -> T { choices[rng.below(choices.size)] }
@@ -75,6 +87,12 @@ pub fn random_family(seed: u32, size: Int) -> Trip {
   })
 
   Trip { ..trip, party: people }
+}
+
+// From too little for any day to enough for most.
+pub fn random_budget(seed: u32) -> Budget {
+  var rng = random.new(seed)
+  Budget(rng.below(pick(edit rng, [100, 300, 600, 1_000])))
 }
 
 // Hours that often end just as a tour or lunch would, since all of those fall on five minutes.

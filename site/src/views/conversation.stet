@@ -6,7 +6,7 @@ import ./adults_form { AdultsForm }
 import ./hours_form { HoursForm }
 import ./party_form { PartyForm }
 import ./questions
-import ./recommendation { NoTime, Recommendation }
+import ./recommendation { NoMoney, NoTime, Recommendation }
 
 pub view Conversation() {
   <section class="panel desk" aria-label="The desk">
@@ -44,6 +44,7 @@ view NextStep() {
       wishes_if_split={hope.wishes_granted()}
     />
     :recommend(advice) => <Recommendation advice={advice}/>
+    :no_money(offer) => <NoMoney least={offer.dollars}/>
     :no_time => <NoTime/>
   }
 }

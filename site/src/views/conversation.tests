@@ -79,7 +79,7 @@ fn fill_in_form(tab: BrowserTab, truth: Trip, edit said: Notes) -> Bool {
       }
     }
     :ask_party => panic("the party has been introduced")
-    :recommend(_) | :no_time => return false
+    :recommend(_) | :no_money(_) | :no_time => return false
   }
 
   said.party = people

@@ -4,6 +4,7 @@ import widgets/toasts
 import ../desk { Arrangement }
 import ../model/interview { Advice }
 import ../model/itinerary
+import ../model/prices { Budget }
 import ../model/rules { Day }
 import ../model/timetable { lunch_fits }
 import ../model/words
@@ -104,6 +105,19 @@ action copy_day(message: Text) {
   } else {
     toasts.show("This browser wouldn't copy it. You could print it instead.", kind: :error)
   }
+}
+
+pub view NoMoney(least: Budget) {
+  <Says headline="I'm afraid no day fits that budget.">
+    "There's time for one, but the least that any day costs is {words.dollars(least)}."
+  </Says>
+  <OfferButton dollars={least} class="primary"/>
+}
+
+view OfferButton(dollars: Budget, ...button) {
+  <button on.click={desk.take_offer(dollars)} ...>
+    "Make the budget {words.dollars(dollars)}"
+  </button>
 }
 
 pub view NoTime() {
