@@ -51,14 +51,21 @@ pub fn identity(person: Person) -> Text {
   "{person.name} {person.age} {@arrivals.get(person.name) else 0}"
 }
 
-pub fn answer(given: Answer) {
-  if given is :guests(guests) {
+pub fn answer(given: Answer) { answer_all([given]) }
+
+// These are saved as one change, so that no day is planned from just some of them.
+pub fn answer_all(answers: [Answer]) {
+  for given in answers {
+    :guests(guests) = given else continue
     for guest in guests {
       if guest.among(@told.party) is none { @arrivals.get_or_insert(guest.name, 0) += 1 }
     }
   }
 
-  @saved.change(it => it.record(given))
+  @saved.change(it => {
+    for given in answers { it.record(given) }
+  })
+
   revisit(none)
 }
 

@@ -73,6 +73,16 @@ pub fn finish_interview(tab: BrowserTab, exceptions: [Str] = []) -> List<Text> {
 // Such as "1 of 2".
 pub fn wishes_granted(tab: BrowserTab) -> Text { tab.texts(css(".figures dd"))[0] }
 
+pub fn total(tab: BrowserTab) -> Text { tab.texts(css(".figures dd:has(+ .parts)")).join("") }
+
+pub const budget_field = "Budget in dollars"
+
+pub fn change_budget(tab: BrowserTab, typed: Str) {
+  tab.click("Change budget")
+  tab.type(budget_field, typed)
+  tab.click("Continue")
+}
+
 pub fn bring_sample_family(tab: BrowserTab) {
   tab.click("Try a sample family")
   tab.click("That's all of us")

@@ -9,6 +9,7 @@ pub table Topic | label: Str {
   adults        | "Approved adults"
   hours         | "Ship's hours"
   wishes        | "Wishes"
+  budget        | "Budget"
   swimming      | "Swimming"
   walking       | "Walking"
   separating    | "Separating"
@@ -22,6 +23,10 @@ pub fn lines(told: Notes, topic: Topic) -> List<Text> {
     :adults => by_answer(told.party, approvals)
     :hours => hours(told.call else return [])
     :wishes => by_answer(told.party, person => person.wish.map(wish => "{wish.label}"))
+    :budget if told.call is none => []
+    :budget => [
+      told.budget.map(limit => "{words.dollars(limit)} for the whole party") else "No limit",
+    ]
     :swimming => abilities(told.party, :swimming)
     :walking => abilities(told.party, :walking)
     :separating => by_answer(told.party, person => "{words.separation(try person.will_separate)}")

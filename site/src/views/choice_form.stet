@@ -1,7 +1,8 @@
-// A form that takes one answer from each of several people.
+// A form that takes one answer from each of several people, and perhaps the party's budget.
 import icons { Icon }
 import ../desk
-import ../model/notes { Fact }
+import ../model/budget_text { read_budget }
+import ../model/notes { Answer, Fact }
 import ../model/party { Person }
 import ../model/words
 import ./people { PersonRow }
@@ -19,21 +20,46 @@ fn Prompt.answer(self, picked: Map<Text, Fact>) -> Fact? {
 }
 
 // Each of the `shortcuts` is a button that gives everyone the same answer.
-pub view ChoiceForm(prompts: List<Prompt>, shortcuts: List<Choice> = []) {
+pub view ChoiceForm(prompts: List<Prompt>, shortcuts: List<Choice> = [], has_budget: Bool = false) {
   var picked = Map<Text, Fact>()
   var was_sent = false
+  var typed_budget: Text? = none
+  var budget_problem: Text? = none
   live unanswered = prompts.filter(prompt => prompt.answer(@picked) is none).map(it => it.person)
+
+  // A budget that's noted while this form waits is newer than the one that was typed here.
+  task follow_noted_budget {
+    restart on desk.told.budget
+
+    @typed_budget = none
+    @budget_problem = none
+  }
+
+  fn type_budget(text: Str) {
+    @typed_budget = text
+    @budget_problem = none
+  }
 
   fn pick(person: Person, fact: Fact) { @picked[desk.identity(person)] = fact }
 
   fn submit() {
     @was_sent = true
-    var facts = Map<Text, Fact>()
+    var answers = List<Answer>(), facts = Map<Text, Fact>()
+    if @typed_budget is some(typed) {
+      budget = read_budget(typed) catch refusal {
+        @budget_problem = refusal.message
+        return
+      }
+
+      answers.push(:budget(budget))
+    }
+
     for prompt in prompts {
       facts[prompt.person.name] = prompt.answer(@picked) else return
     }
 
-    desk.answer(:facts(facts))
+    answers.push(:facts(facts))
+    desk.answer_all(answers)
   }
 
   <form on.submit={submit()}>
@@ -61,6 +87,13 @@ pub view ChoiceForm(prompts: List<Prompt>, shortcuts: List<Choice> = []) {
         "I still need to hear from {words.names(@unanswered)}."
       </p>
     }
+    if has_budget {
+      <BudgetField
+        text={@typed_budget else desk.told.budget.map(budget => "{budget}") else ""}
+        problem={@budget_problem}
+        on.type={type_budget(value)}
+      />
+    }
     <footer>
       for shortcut in shortcuts {
         <button
@@ -74,4 +107,24 @@ pub view ChoiceForm(prompts: List<Prompt>, shortcuts: List<Choice> = []) {
       <button class="primary">"Continue"</button>
     </footer>
   </form>
+}
+
+view BudgetField(text: Str, problem: Text?, on.type: Text) {
+  <label class="budget">
+    "Budget"
+    <span class="input">
+      "$"
+      <input
+        aria-label="Budget in dollars"
+        aria-invalid={problem is not none}
+        inputmode="numeric"
+        autocomplete="off"
+        placeholder="No limit"
+        value={text}
+        on.input={on.type(value)}
+      />
+    </span>
+    <small>"Optional, and for the whole party's tours, vans and lunch."</small>
+  </label>
+  if problem is some(message) { <p class="alert danger" role="alert">{message}</p> }
 }

@@ -57,6 +57,7 @@ view Revision(topic: Topic) {
     :adults => <AdultsForm everyone={everyone}/>
     :hours => <HoursForm known={desk.told.call}/>
     :wishes => if desk.told.trip() is some(trip) { <questions.WishesQuestion trip={trip}/> }
+    :budget => <questions.BudgetRevision/>
     :swimming => <questions.SkillRevision everyone={everyone} skill={:swimming}/>
     :walking => <questions.SkillRevision everyone={everyone} skill={:walking}/>
     :separating => <questions.SeparationRevision everyone={everyone}/>

@@ -2,7 +2,7 @@ import json
 import test_tabs { BrowserTab, css, open_tab }
 import ../model/notes { Notes }
 import ../model/party { Person, Wish }
-import ../model/samples { random_trip }
+import ../model/samples { random_budget, random_trip }
 import ../visitor {
   add_person, finish_interview, give_hours, headline, introduce, plan_a_split_day, reply, same_time,
   wishes_granted,
@@ -26,6 +26,7 @@ test "the notes hold just what was asked, and outlast a reload" {
     "Walter: History",
     "Dana: Beach",
     "Marcus and Theo: Snorkeling",
+    "No limit",
     "Marcus and Theo: Strong swimmer",
     "Walter: Little or no walking",
     "Dana: Steep trails",
@@ -195,6 +196,7 @@ test "notes that an earlier version saved after an adult joined open with no ext
   )
   tab.reload()
   expect headline(tab) == "You can all go together." and wishes_granted(tab) == "2 of 3"
+  expect tab.texts(css(".topic-budget p")) == ["No limit"]
 }
 
 test "starting over asks first, and closes a form that's open in another tab" {
@@ -240,7 +242,8 @@ test "every form opens on all that's noted, and sending it untouched changes not
     approved_adults: names.filter(name => person.approved_adults.has(name)),
   })
 
-  told = Notes { party: people, call: trip.call, skipped: trip.skipped }
+  budget = if seed % 5 == 0 { none } else { some(random_budget(seed)) }
+  told = Notes { party: people, call: trip.call, skipped: trip.skipped, budget }
   topic = Topic.all[seed % Topic.all.size]
   if topic == :adults and people.all(person => person.age >= 18) { return }
   if topic == :wishes and trip.wishes_made() == 0 { return }

@@ -27,7 +27,15 @@ pub view WishesQuestion(trip: Trip) {
   <Says headline="What would make the day for each of you?">
     "One wish each. I'm only offering what suits your ages and fits your ship's hours."
   </Says>
-  <ChoiceForm prompts={wishers.map(person => wish_prompt(trip, person))}/>
+  <ChoiceForm prompts={wishers.map(person => wish_prompt(trip, person))} has_budget={true}/>
+}
+
+// The budget is first given with the wishes, but it can be changed when there are none to offer.
+pub view BudgetRevision() {
+  <Says headline="What's the most you'd like to spend?">
+    "I'll grant as many wishes as it allows."
+  </Says>
+  <ChoiceForm prompts={[]} has_budget={true}/>
 }
 
 fn skill_prompt(skill: Skill, person: Person) -> Prompt {

@@ -1,0 +1,1 @@
+.budget .input { max-width: 10rem }
