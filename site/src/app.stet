@@ -20,7 +20,9 @@ view Page() {
     <Conversation/>
     <div class="column">
       <IslandMap day={desk.shown_day}/>
-      if desk.shown_day is some(day) { <WishList day={day}/> }
+      if desk.shown_day is some(day) {
+        <WishList day={day} is_short_of_money={desk.is_short_of_money}/>
+      }
       <Notebook/>
     </div>
     <TourBoard/>

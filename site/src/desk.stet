@@ -29,10 +29,12 @@ pub var revisiting: Topic? = none
 pub var arrangement = Arrangement.split
 
 pub live shown_day: Day? = match @step {
-  :recommend(advice) if @arrangement == :split => advice.split else advice.together
+  :recommend(advice) if @arrangement == :split => advice.recommended()
   :recommend(advice) => advice.together
   else => none
 }
+
+pub live is_short_of_money = @step is :recommend(advice) and advice.for_more is not none
 
 // No handler leaves a day on the page that was planned from other notes.
 tested claim if @shown_day is some(day) { @told.trip() == day.trip }

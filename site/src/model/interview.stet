@@ -18,7 +18,14 @@ pub data SkillCheck { tour: Tour, skill: Skill, people: List<Person>, hope: Day 
 pub data Offer { dollars: Budget, day: Day }
 
 // The best day together, and a day apart if that grants more wishes.
-pub data Advice { together: Day, split: Day? }
+pub data Advice {
+  together: Day,
+  split: Day?,
+  // The least that might grant more wishes than the recommended day.
+  for_more: Offer?,
+}
+
+pub fn Advice.recommended(self) -> read Day { @split else @together }
 
 pub type Step =
   | ask_party
@@ -73,6 +80,14 @@ pub fn next_step(told: Notes) -> Step {
     is_as_noted(day.trip, told)
       and grants_more(day, advice.together)
       and every person in told.party { person.will_separate is not none }
+  }
+
+  claim if result is :recommend(advice) and advice.for_more is some(offer) {
+    could_come_true(offer.day, Notes { ..told, budget: offer.dollars })
+      and offer.day.bill().total() == offer.dollars
+      and grants_more(offer.day, advice.recommended())
+      and told.budget is some(budget)
+      and offer.dollars > budget
   }
 
   claim if result is :no_money(offer) { is_real(offer, told) }
@@ -181,19 +196,38 @@ fn plan_the_day(trip: Trip) -> Step {
   if skill_to_check(trip.party, hope_as_one) is some(check) { return :ask_skill(check) }
   together = approved(trip, as_one)
 
-  apart =
-    planner.best_plan(assume_willing(trip), max_groups) else panic("a day together is still a day")
+  for_any_groups = planner.propose(assume_willing(trip), max_groups)
+  apart = for_any_groups.best else panic("a day together is still a day")
   hope = hoped_for(trip, apart)
-  if hope.wishes_granted() <= together.wishes_granted() {
-    return :recommend(Advice { together, split: none })
+  var split: Day? = none
+  if hope.wishes_granted() > together.wishes_granted() {
+    if trip.party.any(person => person.will_separate is none) {
+      return :ask_who_would_separate(together, hope)
+    }
+
+    if skill_to_check(trip.party, hope) is some(check) { return :ask_skill(check) }
+    split = approved(trip, apart)
   }
 
-  if trip.party.any(person => person.will_separate is none) {
-    return :ask_who_would_separate(together, hope)
+  :recommend(advise(together, split, for_any_groups.beyond))
+}
+
+// `beyond` is the planner's cheapest hope of more wishes.
+fn advise(together: Day, split: Day?, beyond: Plan?) -> Advice {
+  day = split else together
+  Advice { together, split, for_more: beyond.map(proposal => offer_of_more(day, proposal)) }
+}
+
+fn offer_of_more(day: Day, proposal: Plan) -> Offer {
+  dollars = budget_for(day.trip, proposal)
+  hope = hoped_for(Trip { ..day.trip, budget: dollars }, proposal)
+  is_dearer =
+    day.trip.budget is some(budget) and budget < dollars and hope.bill().total() == dollars
+  if not is_dearer or hope.wishes_granted() <= day.wishes_granted() {
+    panic("the planner's next step up isn't one")
   }
 
-  if skill_to_check(trip.party, hope) is some(check) { return :ask_skill(check) }
-  :recommend(Advice { together, split: approved(trip, apart) })
+  Offer { dollars, day: hope }
 }
 
 fn sure_offer(trip: Trip, proposal: Plan) -> Offer {

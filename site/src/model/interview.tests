@@ -2,13 +2,18 @@ import json
 import random
 import ./exhaustive
 import ./notes { Fact, Guest }
-import ./party { Age }
+import ./party { Age, Level }
 import ./samples { port_call, random_budget, random_call, random_family, random_trip, summary }
 
 // Plays a party who know all their own answers, but give only those that they're asked for.
 // Returns the questions in order, and the advice.
 fn play(truth: Trip) -> (List<Text>, Advice?) {
-  var told = Notes { skipped: truth.skipped, budget: truth.budget }, asked = List<Text>()
+  var told = Notes { skipped: truth.skipped, budget: truth.budget }
+  play_on(edit told, truth)
+}
+
+fn play_on(edit told: Notes, truth: Trip) -> (List<Text>, Advice?) {
+  var asked = List<Text>()
   for _ in 0..40 {
     match next_step(told) {
       :ask_party => told.record(:guests(truth.party.map(person => Guest {
@@ -154,6 +159,36 @@ test "when no day fits the budget, she names the least that any costs, split or 
     :no_time => expect least is none
     else => panic("there's no day for nothing")
   }
+}
+
+// The trip as it would be if all who haven't been asked were able and willing, or were neither.
+fn supposing(told: Notes, is_at_best: Bool) -> Trip {
+  level = if is_at_best { Level.strong } else { Level.low }
+  people = told.party.map(person => Person {
+    ..person,
+    swimming: person.swimming else level,
+    walking: person.walking else level,
+    will_separate: person.will_separate else is_at_best,
+  })
+
+  Trip { ..told.trip() else panic("no hours"), party: people }
+}
+
+// Answers just the questions that she asks, from the truth, until she recommends a day.
+fn hear_out(edit told: Notes, truth: Trip) -> Advice? { play_on(edit told, truth).1 }
+
+test "she offers the least that might grant more, and it does if all goes well" (seed: u32) {
+  set_time_limit(120s)
+  truth = Trip { ..random_family(seed, 1 + seed % 6), budget: random_budget(seed) }
+  var told = with_blanks(truth, seed)
+  advice = hear_out(edit told, truth) else return
+  (wishes, at_best) = (advice.recommended().wishes_granted(), supposing(told, true))
+  least = exhaustive.least_for(exhaustive.least_dollars(at_best, max_groups), wishes + 1)
+  expect advice.for_more.map(offer => Int(offer.dollars)) == least
+
+  told.record(:budget(advice.for_more?.dollars else return))
+  after = hear_out(edit told, at_best) else panic("no day")
+  expect after.recommended().wishes_granted() > wishes
 }
 
 type Name = ana | ben | cy

@@ -7,10 +7,15 @@ expect limits_text(:beach) == "All ages"
 
 fn excuse(person: Person, aboard: Str, skipped: List<Tour> = []) -> Text? {
   trip = Trip { party: [person], call: port_call("08:00", aboard), skipped }
-  why_not_granted(try rules.approve(trip, try planner.best_plan(trip, 1)), person)
+  is_short_of_money = each(false, true)
+  why_not_granted(
+    try rules.approve(trip, try planner.best_plan(trip, 1)),
+    person,
+    is_short_of_money,
+  )
 }
 
-test "a wish that isn't granted gets the reason that applies" {
+test "a wish that isn't granted gets the reason that applies, ahead of the budget" {
   ana = Person { name: "Ana", age: 40, wish: :snorkeling, swimming: :fair }
   expect excuse(Person { ..ana, swimming: :low }, "17:00")
     == "Every tour of this kind has a limit that Ana doesn't meet."

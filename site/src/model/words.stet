@@ -1,5 +1,6 @@
 // The desk's wording for things that show in several places.
 import ./party { Level, Person, Skill }
+import ./plan { Trip }
 import ./prices { Bill }
 
 // Joins words as a sentence does: "a", "a and b", or "a, b and c".
@@ -44,6 +45,11 @@ pub fn separation(is_willing: Bool) -> Str {
 pub fn wishes(count: Int) -> Text { count.with_noun("wish", "wishes") }
 
 pub fn dollars(amount: Int) -> Text { "${amount.with_commas()}" }
+
+// For the middle of a sentence, which is as it was if there's no budget.
+pub fn within_budget(trip: Trip) -> Str {
+  if trip.budget is none { "" } else { " within your budget" }
+}
 
 pub fn parts_of(bill: Bill) -> Text {
   "tours {dollars(bill.tours)}, vans {dollars(bill.vans)} and lunch {dollars(bill.lunch)}"

@@ -86,7 +86,7 @@ fn separation_prompt(person: Person) -> Prompt {
 
 pub view SeparationQuestion(together: Day, wishes_if_split: Int) {
   <Says headline="Who would be willing to separate?">
-    "I tried keeping you all together, and the best such day grants "
+    "I tried keeping you all together, and the best such day{words.within_budget(together.trip)} grants "
     <b>"{together.wishes_granted()} of your {words.wishes(together.trip.wishes_made())}"</b>
     ". In smaller groups I might manage " <b>"{wishes_if_split}"</b>
     ". {promise_to_stayers}"

@@ -17,6 +17,7 @@ pub view Recommendation(advice: Advice) {
 
   if advice.split is some(split) {
     <SplitVerdict split={split} together={advice.together}/>
+    <Offers advice={advice}/>
     <tabs.Tabs
       id="days"
       aria-label="Days to compare"
@@ -31,6 +32,7 @@ pub view Recommendation(advice: Advice) {
     <tabs.Panel id="days"><DayInFull day={day}/></tabs.Panel>
   } else {
     <TogetherVerdict day={day}/>
+    <Offers advice={advice}/>
     <DayInFull day={day}/>
   }
 }
@@ -44,13 +46,15 @@ view SplitVerdict(split: Day, together: Day) {
 
   <Says headline={headline}>
     "That grants {split.wishes_granted()} of your {words.wishes(split.trip.wishes_made())}, "
-    "where the best day together grants {together.wishes_granted()}. Here are both, to compare."
+    "where the best day together{words.within_budget(together.trip)} grants {together.wishes_granted()}. "
+    "Here are both, to compare."
     if not lunch_fits(split.trip.call) { " The ship's hours leave no room for lunch." }
   </Says>
 }
 
 view TogetherVerdict(day: Day) {
   is_solo = day.trip.party.size == 1
+  reason = if desk.is_short_of_money { words.within_budget(day.trip) } else { "" }
 
   <Says headline={if is_solo { "Here's your day." } else { "You can all go together." }}>
     if day.trip.wishes_made() == 0 {
@@ -58,7 +62,9 @@ view TogetherVerdict(day: Day) {
     } else if day.wishes_granted() == day.trip.wishes_made() {
       "Every wish comes true, and you'll be back in good time."
     } else if is_solo {
-      "I couldn't grant your wish, so I've picked what I'd do in your place."
+      "I couldn't grant your wish{reason}, so I've picked what I'd do in your place."
+    } else if desk.is_short_of_money {
+      "I couldn't grant every wish{reason}."
     } else if day.trip.party.any(person => person.will_separate == false) {
       "I couldn't grant every wish. "
       "This is the most I can do without separating those who'd rather not."
@@ -69,6 +75,18 @@ view TogetherVerdict(day: Day) {
       "I couldn't grant every wish, but from what you've told me, splitting up wouldn't grant more."
     }
   </Says>
+}
+
+view Offers(advice: Advice) {
+  if advice.for_more is some(offer) {
+    <div class="offer more">
+      <p>
+        <b>"Spend more. "</b>
+        "With {words.dollars(offer.dollars)}, I might be able to grant more wishes."
+      </p>
+      <OfferButton dollars={offer.dollars}/>
+    </div>
+  }
 }
 
 view DayInFull(day: Day) {

@@ -3,7 +3,7 @@ import ../model/reasons
 import ../model/rules { Day }
 import ./symbols { wish_icon }
 
-pub view WishList(day: Day) {
+pub view WishList(day: Day, is_short_of_money: Bool) {
   if day.trip.wishes_made() == 0 { return }
   <section class="panel wish-list">
     <h2>"Who gets their wish"</h2>
@@ -21,7 +21,7 @@ pub view WishList(day: Day) {
               ": {granting.title}"
             } else {
               ": no {wish.name}. "
-              <small class="muted">{reasons.why_not_granted(day, person)}</small>
+              <small class="muted">{reasons.why_not_granted(day, person, is_short_of_money)}</small>
             }
           </p>
         </li>

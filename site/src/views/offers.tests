@@ -1,0 +1,122 @@
+// Parties with a budget, from their wishes to the offers that they take.
+import test_tabs { BrowserTab, css, open_tab }
+import ../visitor {
+  budget_field, change_budget, finish_interview, give_hours, headline, introduce, reply, same_time,
+  total, wishes_granted,
+}
+
+with test_tabs
+
+// Such as "2 of 2 for $111".
+fn outcome(tab: BrowserTab) -> Text { "{wishes_granted(tab)} for {total(tab)}" }
+
+fn offer_of_more(tab: BrowserTab) -> Text? {
+  tab.texts(css(".offer.more button")).first()?.strip_prefix("Make the budget ")
+}
+
+fn tours(tab: BrowserTab) -> List<Text> { tab.texts(css(".outing h3")) }
+
+fn lunch(tab: BrowserTab) -> Text? {
+  line = try tab.texts(css(".meeting:has(.cost) .stop > :first-child")).first()
+  line.strip_prefix("Lunch at ")
+}
+
+// Returns the questions that came after the wishes.
+fn bring_ann_and_bob(
+  tab: BrowserTab,
+  wishes: (Str, Str),
+  budget: Str = "",
+  aboard: Str = "17:00",
+  island: Str = same_time,
+) -> List<Text> {
+  introduce(tab, [("Ann", 40), ("Bob", 42)])
+  give_hours(tab, aboard: aboard, island: island)
+  tab.type(budget_field, budget)
+  reply(tab, ["Ann: {wishes.0}", "Bob: {wishes.1}"])
+  finish_interview(tab)
+}
+
+const together = "You can all go together."
+const separating = "Who would be willing to separate?"
+
+test "a budget too small for a wish is named as the reason, and one too small for a day buys none" {
+  tab = open_tab("/")
+  _ = bring_ann_and_bob(tab, ("Beach", "Beach"), budget: "59")
+  expect wishes_granted(tab) == "0 of 2" and offer_of_more(tab) == "$60"
+  expect tab.texts(css(".missed small")) == List.filled(2, "I couldn't fit it into your budget.")
+  expect tab.texts(css(".speech p")) == ["I couldn't grant every wish within your budget."]
+  expect tab.texts(css(".offer p"))
+    == ["Spend more. With $60, I might be able to grant more wishes."]
+
+  change_budget(tab, each("19", "0"))
+  expect headline(tab) == "I'm afraid no day fits that budget."
+  expect tours(tab) == [] and tab.count(css(".figures")) == 0
+  tab.click("Make the budget $20")
+  expect tours(tab) == ["Old Town at leisure"] and outcome(tab) == "0 of 2 for $20"
+}
+
+test "nobody is asked about a day beyond the budget, until the offer of more is taken" {
+  tab = open_tab("/")
+  expect bring_ann_and_bob(tab, ("Snorkeling", "Beach"), budget: "172") == []
+  expect headline(tab) == together and wishes_granted(tab) == "1 of 2"
+  expect offer_of_more(tab) == "$173"
+
+  tab.click("Make the budget $173")
+  expect tab.has_text(css(".speech"), "the best such day within your budget grants 1 of your 2")
+  expect finish_interview(tab) == [separating, "How well can Ann swim?"]
+  expect headline(tab) == "Split up, and meet for lunch." and outcome(tab) == "2 of 2 for $173"
+  expect lunch(tab) == "the Conch Shack" and offer_of_more(tab) is none
+
+  change_budget(tab, "217")
+  _ = finish_interview(tab)
+  expect headline(tab) == together and outcome(tab) == "2 of 2 for $217"
+}
+
+test "the offer of more is only a hope, which an answer can end" {
+  tab = open_tab("/")
+  _ = bring_ann_and_bob(tab, ("Snorkeling", "Beach"), budget: "172")
+  tab.click("Make the budget $173")
+  _ = finish_interview(tab, ["Ann: Doesn't swim"])
+  expect wishes_granted(tab) == "1 of 2" and offer_of_more(tab) is none
+  expect not tab.has_text(css(".wish-list"), "budget")
+}
+
+test "a party that can't afford a split's lunch doesn't split, unless no lunch fits" {
+  tab = open_tab("/")
+  ahead = "1 hour ahead of ship time"
+  asked =
+    bring_ann_and_bob(tab, ("Snorkeling", "Tasting"), budget: "229", aboard: "14:30", island: ahead)
+  expect headline(tab) == together and wishes_granted(tab) == "1 of 2"
+  expect not asked.has(separating) and offer_of_more(tab) == "$230"
+
+  tab.click("Make the budget $230")
+  _ = finish_interview(tab)
+  expect headline(tab) == "Split up, and meet for lunch." and outcome(tab) == "2 of 2 for $230"
+
+  tab.click("Change ship's hours")
+  give_hours(tab, aboard: "13:30", island: same_time)
+  change_budget(tab, "194")
+  _ = finish_interview(tab)
+  expect headline(tab) == "Split up, and meet back at the pier."
+  expect outcome(tab) == "2 of 2 for $194"
+}
+
+test "a twelfth birthday can put a wish beyond the budget" {
+  tab = open_tab("/")
+  introduce(tab, [("Dana", 44), ("Ivy", 11), ("Pip", 2)])
+  reply(tab, ["Ivy: Dana", "Pip: Dana"])
+  give_hours(tab, island: same_time)
+  tab.type(budget_field, "118")
+  reply(tab, ["Dana: Animals", "Ivy: Animals"])
+  expect tours(tab) == ["Turtle sanctuary"] and lunch(tab) is none
+  expect outcome(tab) == "2 of 2 for $118"
+  expect tab.texts(css(".parts")) == ["tours $38, vans $80 and lunch $0"]
+
+  tab.click("Change party")
+  tab.type("Age 2", "12")
+  tab.click("That's all of us")
+  expect headline(tab) == together and wishes_granted(tab) == "0 of 2"
+  expect offer_of_more(tab) == "$130"
+  tab.reload()
+  expect tab.texts(css(".topic-budget p")) == ["$118 for the whole party"]
+}
