@@ -1,6 +1,5 @@
-// The days that a trip could have, with their prices, whatever its budget. Like the planner, it's
-// hopeful about skills that haven't been asked about.
-import ./lineups { Lineup, People }
+// The days that a trip could have, with their prices, whatever its budget.
+import ./lineups { Lineup, Outlook, People }
 import ./plan { Plan, Trip }
 import ./planner { Candidate }
 import ./prices { lunch_price, price_for }
@@ -15,8 +14,8 @@ data Lunch { outline: List<Span>, dollars: Int, mornings: List<Shelf>, afternoon
 // The lineups for one span that grant the same wishes, with the most comfortable first.
 data Shelf { granted: People, lineups: List<Lineup>, cheapest: Lineup }
 
-pub fn Catalog.new(trip: Trip, most_groups: Int) -> Catalog {
-  all = lineups.priced_lineups(trip.party, planner.open_tours(trip), most_groups)
+pub fn Catalog.new(trip: Trip, most_groups: Int, outlook: Outlook) -> Catalog {
+  all = lineups.priced_lineups(trip.party, planner.open_tours(trip), most_groups, outlook)
   outlines = timetable.outlines(trip.call)
   day = outlines[0][0]
   lunches = outlines[1..].map(outline => Lunch {

@@ -4,7 +4,7 @@ import ./samples { checked_merits, port_call, random_call, random_family }
 
 // Tries each budget at which some kind of day comes within reach, and a dollar less.
 fn expect_the_best_buys(trip: Trip, most_groups: Int) {
-  catalog = Catalog(trip, most_groups)
+  catalog = Catalog(trip, most_groups, :hopeful)
   least = exhaustive.least_dollars(trip, most_groups)
   for budget in least.values().flat_map(dollars => [dollars - 1, dollars]) + [9_999] {
     found = catalog.best_within(budget)

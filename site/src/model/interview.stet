@@ -1,5 +1,6 @@
 // Decides what the desk says next. It plans hopefully, asks only for what that plan depends on, and
 // plans again with the answer, so a question that couldn't matter is never reached.
+import ./catalog { Catalog }
 import ./hopes { only_fills_in_blanks }
 import ./notes { Notes }
 import ./party { Party, Person, Skill, Wish, youngest_with_a_wish }
@@ -21,6 +22,8 @@ pub data Offer { dollars: Budget, day: Day }
 pub data Advice {
   together: Day,
   split: Day?,
+  // The least that's sure to grant as many wishes as the recommended day, if that's a saving.
+  for_less: Offer?,
   // The least that might grant more wishes than the recommended day.
   for_more: Offer?,
 }
@@ -80,6 +83,13 @@ pub fn next_step(told: Notes) -> Step {
     is_as_noted(day.trip, told)
       and grants_more(day, advice.together)
       and every person in told.party { person.will_separate is not none }
+  }
+
+  claim if result is :recommend(advice) and advice.for_less is some(offer) {
+    is_real(offer, told)
+      and offer.dollars < advice.recommended().bill().total()
+      and not grants_more(advice.recommended(), offer.day)
+      and advice.recommended().wishes_granted() > 0
   }
 
   claim if result is :recommend(advice) and advice.for_more is some(offer) {
@@ -215,7 +225,23 @@ fn plan_the_day(trip: Trip) -> Step {
 // `beyond` is the planner's cheapest hope of more wishes.
 fn advise(together: Day, split: Day?, beyond: Plan?) -> Advice {
   day = split else together
-  Advice { together, split, for_more: beyond.map(proposal => offer_of_more(day, proposal)) }
+  Advice {
+    together,
+    split,
+    for_less: offer_of_less(day),
+    for_more: beyond.map(proposal => offer_of_more(day, proposal)),
+  }
+}
+
+// This is a promise, so it hopes for nothing. Someone who hasn't been asked stays with the party.
+fn offer_of_less(day: Day) -> Offer? {
+  wishes = day.wishes_granted()
+  if wishes == 0 { return none }
+  cheapest = Catalog(day.trip, max_groups, :cautious).cheapest(wishes)
+    else panic("this day grants that many")
+  offer = sure_offer(day.trip, cheapest)
+  if offer.day.wishes_granted() < wishes { panic("the cheaper day has lost a wish") }
+  if offer.dollars < day.bill().total() { offer } else { none }
 }
 
 fn offer_of_more(day: Day, proposal: Plan) -> Offer {

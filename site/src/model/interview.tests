@@ -191,6 +191,27 @@ test "she offers the least that might grant more, and it does if all goes well" 
   expect after.recommended().wishes_granted() > wishes
 }
 
+test "she offers the least that's sure to grant as many, and keeps that promise" (seed: u32) {
+  set_time_limit(120s)
+  budget = each(none, some(random_budget(seed)))
+  truth = Trip { ..random_family(seed, 1 + seed % 6), budget }
+  var told = with_blanks(truth, seed)
+  advice = hear_out(edit told, truth) else return
+  day = advice.recommended()
+  (wishes, at_worst) = (day.wishes_granted(), supposing(told, false))
+  least = exhaustive.least_for(exhaustive.least_dollars(at_worst, max_groups), wishes)
+    else panic("the recommended day depends on an answer")
+  is_a_saving = wishes > 0 and least < day.bill().total()
+  expect advice.for_less.map(offer => Int(offer.dollars))
+    == if is_a_saving { some(least) } else { none }
+
+  // However the questions that follow are answered.
+  told.record(:budget(advice.for_less?.dollars else return))
+  after = hear_out(edit told, each(truth, at_worst, supposing(told, true))) else panic("no day")
+  expect after.recommended().wishes_granted() >= wishes
+  expect after.recommended().bill().total() <= least and after.together.bill().total() <= least
+}
+
 type Name = ana | ben | cy
 
 type Event =

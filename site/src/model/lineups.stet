@@ -16,6 +16,9 @@ const cost_of_an_unwanted_effort = 40
 const cost_of_parting_child_and_adult = 15
 const worth_of_a_star = 60
 
+// Whether someone who hasn't been asked about a skill is taken to have it, or to lack it.
+pub type Outlook = hopeful | cautious
+
 pub data Seating { tour: Tour?, people: People }
 
 // `dollars` only means anything in a lineup that came from `priced_lineups`.
@@ -49,7 +52,7 @@ pub fn lineups(party: [Person], tours: [Tour], max_groups: Int) -> List<Lineup> 
   everyone = people_where(party, _ => true)
   group_costs = List.filled_by(Int(everyone) + 1, people => group_cost(party, People(people)))
   var found: List<Lineup> = [with_no_tour(everyone)]
-  for offers in selections(useful_offers(party, tours), max_groups) {
+  for offers in selections(useful_offers(party, tours, :hopeful), max_groups) {
     var search = Search { offers, group_costs, chosen: List.filled(offers.size, People(0)) }
     appeal = worth_of_a_star * offers.sum(offer => offer.tour.stars)
     search.seat(0, everyone, 0, cost_of_an_extra_group * (offers.size - 1) - appeal)
@@ -64,9 +67,13 @@ fn with_no_tour(everyone: People) -> Lineup {
 }
 
 // A tour that has limits is only worth its questions if someone who could go wishes for it.
-fn useful_offers(party: [Person], tours: [Tour]) -> List<Offer> {
+fn useful_offers(party: [Person], tours: [Tour], outlook: Outlook) -> List<Offer> {
   offers = tours.map(tour => {
-    able = people_where(party, person => tour.might_take(person))
+    able = people_where(party, person => match outlook {
+      :hopeful => tour.might_take(person)
+      :cautious => tour.takes(person)
+    })
+
     wishing = able & people_where(party, person => tour.grants_wish_of(person))
     Offer { tour, able, wishing, effort: Skill.all.sum(skill => tour.needs(skill).rank) }
   })
@@ -140,11 +147,16 @@ fn Search.keep(edit self, granted: People, cost: Int) {
 // Like `lineups`, but with those too that give up a wish or some comfort to save money. So few can
 // be ruled out early that `Search` would take seconds. This adds one tour at a time, and shares the
 // work on the first two among all the thirds.
-pub fn priced_lineups(party: [Person], tours: [Tour], max_groups: Int) -> List<Lineup> {
+pub fn priced_lineups(
+  party: [Person],
+  tours: [Tour],
+  max_groups: Int,
+  outlook: Outlook,
+) -> List<Lineup> {
   everyone = people_where(party, _ => true)
   groups = List.filled_by(Int(everyone) + 1, people => members(party, People(people)))
   group_costs = List.filled_by(groups.size, people => group_cost(party, People(people)))
-  quotes = useful_offers(party, tours).map(offer => Quote {
+  quotes = useful_offers(party, tours, outlook).map(offer => Quote {
     offer,
     charges: List.filled_by(groups.size, people => {
       company = try group_costs[people]

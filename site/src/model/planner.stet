@@ -38,7 +38,7 @@ pub fn propose(trip: Trip, most_groups: Int) -> Proposal {
 
   // The catalog can rank a day above this one, which mustn't change while it can be paid for.
   if rules.is_affordable(trip, favorite) { return Proposal { best: favorite } }
-  days = Catalog(trip, most_groups)
+  days = Catalog(trip, most_groups, :hopeful)
   best = days.best_within(budget) else return Proposal { beyond: days.cheapest(0) }
   Proposal { best, beyond: days.cheapest(best.wishes_granted(trip.party) + 1) }
 }

@@ -14,6 +14,10 @@ fn offer_of_more(tab: BrowserTab) -> Text? {
   tab.texts(css(".offer.more button")).first()?.strip_prefix("Make the budget ")
 }
 
+fn offer_of_less(tab: BrowserTab) -> Text? {
+  tab.texts(css(".offer.less button")).first()?.strip_prefix("Make the budget ")
+}
+
 fn tours(tab: BrowserTab) -> List<Text> { tab.texts(css(".outing h3")) }
 
 fn lunch(tab: BrowserTab) -> Text? {
@@ -37,12 +41,76 @@ fn bring_ann_and_bob(
 }
 
 const together = "You can all go together."
+const wharf = "Mama Lune's on the wharf"
+const walter: List<Text> = ["Walter: Little or no walking", "Walter: Would rather not"]
 const separating = "Who would be willing to separate?"
+
+test "the sample family can have all its wishes for less, and then gives them up one by one" {
+  tab = open_tab("/")
+  visitor.plan_a_split_day(tab)
+  expect outcome(tab) == "6 of 6 for $656" and offer_of_less(tab) == "$487"
+  expect tab.texts(css(".offer p"))
+    == ["Spend less. I can grant as many wishes as the day that I recommend for $487."]
+
+  // The offer is about the split, even while the other day is showing.
+  if each(false, true) { tab.click("Stay together") }
+  tab.click("Make the budget $487")
+  _ = finish_interview(tab, walter)
+  expect outcome(tab) == "6 of 6 for $487" and tab.count(css(".offer")) == 0
+
+  change_budget(tab, "486")
+  _ = finish_interview(tab, walter)
+  expect wishes_granted(tab) == "5 of 6" and offer_of_more(tab) == "$487"
+
+  change_budget(tab, "399")
+  _ = finish_interview(tab, walter)
+  expect wishes_granted(tab) == "5 of 6"
+  tab.click("Stay together")
+  expect wishes_granted(tab) == "3 of 6"
+
+  change_budget(tab, "398")
+  _ = finish_interview(tab, walter)
+  tab.click("Stay together")
+  expect wishes_granted(tab) == "2 of 6"
+}
+
+test "two who only want the beach can do without the railway, and then without lunch" {
+  tab = open_tab("/")
+  _ = bring_ann_and_bob(tab, ("Beach", "Beach"))
+  expect tours(tab) == ["Sugar cane railway", "Sugar Bay beach"] and lunch(tab) == wharf
+  expect total(tab) == "$221" and offer_of_less(tab) == "$60" and offer_of_more(tab) is none
+
+  change_budget(tab, "111")
+  expect tours(tab) == ["Sugar Bay beach"] and lunch(tab) == wharf
+  expect outcome(tab) == "2 of 2 for $111" and offer_of_less(tab) == "$60"
+
+  change_budget(tab, "110")
+  expect tours(tab) == ["Sugar Bay beach"] and lunch(tab) is none
+  expect outcome(tab) == "2 of 2 for $60" and offer_of_less(tab) is none
+}
+
+// The fort is cheaper than the railway, but only for those who can walk around it.
+test "the offer of less doesn't count on an answer that hasn't been given" {
+  tab = open_tab("/")
+  asked = bring_ann_and_bob(tab, ("History", "Beach"))
+  expect asked == [] and tours(tab).sorted() == ["Sugar Bay beach", "Sugar cane railway"]
+
+  // The same tours, with lunch at the Conch Shack.
+  expect offer_of_less(tab) == "${2 * (45 + 20 + 12) + 15 + 15 + 15 + 10}"
+}
+
+test "a party with no wishes gets its day at full cost, and neither offer" {
+  tab = open_tab("/")
+  _ = bring_ann_and_bob(tab, ("Anything", "Anything"))
+  expect tours(tab) == ["Sugar cane railway", "Sugar Bay beach"] and total(tab) == "$221"
+  expect tab.count(css(".offer")) == 0
+}
 
 test "a budget too small for a wish is named as the reason, and one too small for a day buys none" {
   tab = open_tab("/")
   _ = bring_ann_and_bob(tab, ("Beach", "Beach"), budget: "59")
   expect wishes_granted(tab) == "0 of 2" and offer_of_more(tab) == "$60"
+  expect offer_of_less(tab) is none
   expect tab.texts(css(".missed small")) == List.filled(2, "I couldn't fit it into your budget.")
   expect tab.texts(css(".speech p")) == ["I couldn't grant every wish within your budget."]
   expect tab.texts(css(".offer p"))

@@ -78,6 +78,15 @@ view TogetherVerdict(day: Day) {
 }
 
 view Offers(advice: Advice) {
+  if advice.for_less is some(offer) {
+    <div class="offer less">
+      <p>
+        <b>"Spend less. "</b>
+        "I can grant as many wishes as the day that I recommend for {words.dollars(offer.dollars)}."
+      </p>
+      <OfferButton dollars={offer.dollars}/>
+    </div>
+  }
   if advice.for_more is some(offer) {
     <div class="offer more">
       <p>
