@@ -104,3 +104,10 @@ pub fn Catalog.cheapest(self, wishes: Int) -> Plan? {
 
   planner.to_plan(@trip, try best)
 }
+
+// Whether a day with lunch grants at least this many wishes, at any price.
+pub fn Catalog.has_lunch_with(self, wishes: Int) -> Bool {
+  @lunches.any(lunch => lunch.mornings.any(earlier => {
+    lunch.afternoons.any(later => (earlier.granted | later.granted).count_ones() >= wishes)
+  }))
+}

@@ -1,4 +1,5 @@
-// Why a tour is or isn't in the day, and what became of each wish.
+// Why a tour is or isn't in the day, and what became of each wish and of lunch.
+import ./catalog { Catalog }
 import ./party { Person, Skill }
 import ./plan { Trip }
 import ./planner
@@ -44,4 +45,11 @@ pub fn why_not_granted(day: Day, person: Person, is_short_of_money: Bool) -> Tex
   if is_short_of_money { return "I couldn't fit it into your budget." }
   if day.plan.is_together() { return "It doesn't fit in this day together." }
   "I couldn't fit it in with everyone else's day."
+}
+
+// Whether only the budget keeps lunch out of this day together, and not the hours or a wish.
+pub fn cannot_afford_lunch(together: Day) -> Bool {
+  together.plan.legs.size == 1
+    and together.trip.budget is not none
+    and Catalog(together.trip, 1, :hopeful).has_lunch_with(together.wishes_granted())
 }

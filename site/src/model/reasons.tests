@@ -1,5 +1,6 @@
+import ./exhaustive
 import ./rules
-import ./samples { port_call }
+import ./samples { port_call, random_budget, random_family }
 
 expect limits_text(:zip_line) == "Ages 10 to 70, a steep climb on foot"
 expect limits_text(:tubing) == "Ages 7 and up, swimming with a vest, an easy mile on foot"
@@ -21,4 +22,14 @@ test "a wish that isn't granted gets the reason that applies, ahead of the budge
     == "Every tour of this kind has a limit that Ana doesn't meet."
   expect excuse(ana, "11:00") == "No tour that would suit fits the ship's hours."
   expect excuse(ana, "17:00", [:cove]) == "You skipped what would have suited."
+}
+
+test "the budget is blamed for no lunch just when money would add it at no loss" (seed: u32) {
+  set_time_limit(120s)
+  trip = Trip { ..random_family(seed, 1 + seed % 6), budget: random_budget(seed) }
+  day = rules.approve(trip, planner.best_plan(trip, 1) else return) else panic("a rule is broken")
+  is_on_sale = exhaustive.least_dollars(trip, 1)
+    .any((other, _) => { other.has_lunch and other.wishes >= day.wishes_granted() })
+
+  expect cannot_afford_lunch(day) == (day.plan.legs.size == 1 and is_on_sale)
 }

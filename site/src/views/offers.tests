@@ -43,6 +43,7 @@ fn bring_ann_and_bob(
 const together = "You can all go together."
 const wharf = "Mama Lune's on the wharf"
 const walter: List<Text> = ["Walter: Little or no walking", "Walter: Would rather not"]
+const no_lunch_money = "Your budget leaves no room for lunch"
 const separating = "Who would be willing to separate?"
 
 test "the sample family can have all its wishes for less, and then gives them up one by one" {
@@ -83,10 +84,12 @@ test "two who only want the beach can do without the railway, and then without l
   change_budget(tab, "111")
   expect tours(tab) == ["Sugar Bay beach"] and lunch(tab) == wharf
   expect outcome(tab) == "2 of 2 for $111" and offer_of_less(tab) == "$60"
+  expect not tab.has_text(css(".speech"), no_lunch_money)
 
   change_budget(tab, "110")
   expect tours(tab) == ["Sugar Bay beach"] and lunch(tab) is none
   expect outcome(tab) == "2 of 2 for $60" and offer_of_less(tab) is none
+  expect tab.has_text(css(".speech"), no_lunch_money)
 }
 
 // The fort is cheaper than the railway, but only for those who can walk around it.
@@ -121,6 +124,7 @@ test "a budget too small for a wish is named as the reason, and one too small fo
   expect tours(tab) == [] and tab.count(css(".figures")) == 0
   tab.click("Make the budget $20")
   expect tours(tab) == ["Old Town at leisure"] and outcome(tab) == "0 of 2 for $20"
+  expect tab.has_text(css(".speech"), no_lunch_money)
 }
 
 test "nobody is asked about a day beyond the budget, until the offer of more is taken" {
@@ -166,7 +170,7 @@ test "a party that can't afford a split's lunch doesn't split, unless no lunch f
   change_budget(tab, "194")
   _ = finish_interview(tab)
   expect headline(tab) == "Split up, and meet back at the pier."
-  expect outcome(tab) == "2 of 2 for $194"
+  expect outcome(tab) == "2 of 2 for $194" and not tab.has_text(css(".speech"), no_lunch_money)
 }
 
 test "a twelfth birthday can put a wish beyond the budget" {
@@ -187,4 +191,26 @@ test "a twelfth birthday can put a wish beyond the budget" {
   expect offer_of_more(tab) == "$130"
   tab.reload()
   expect tab.texts(css(".topic-budget p")) == ["$118 for the whole party"]
+}
+
+test "the budget isn't blamed for a lunch that would cost a wish at any price" {
+  tab = open_tab("/")
+  _ = bring_ann_and_bob(tab, ("Tasting", "Tasting"), budget: "500", aboard: "14:00")
+  expect wishes_granted(tab) == "2 of 2" and lunch(tab) is none
+  expect not tab.has_text(css(".speech"), no_lunch_money)
+}
+
+// Together, all six pay for the one wish that they grant.
+test "she says so too when it's the day to compare that can't afford lunch" {
+  tab = open_tab("/")
+  introduce(tab, [("Ann", 40), ("Bob", 42), ("Cy", 43), ("Di", 44), ("Ed", 45), ("Flo", 46)])
+  give_hours(tab, island: same_time)
+  for name in ["Cy", "Di", "Ed", "Flo"] { tab.click("{name}: Anything") }
+  tab.type(budget_field, "380")
+  reply(tab, ["Ann: Snorkeling", "Bob: Tasting"])
+  _ = finish_interview(tab)
+  expect wishes_granted(tab) == "2 of 2" and lunch(tab) is not none
+  expect tab.has_text(css(".speech"), "{no_lunch_money} in the day together.")
+  tab.click("Stay together")
+  expect wishes_granted(tab) == "1 of 2" and lunch(tab) is none
 }

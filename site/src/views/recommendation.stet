@@ -5,6 +5,7 @@ import ../desk { Arrangement }
 import ../model/interview { Advice }
 import ../model/itinerary
 import ../model/prices { Budget }
+import ../model/reasons
 import ../model/rules { Day }
 import ../model/timetable { lunch_fits }
 import ../model/words
@@ -49,6 +50,9 @@ view SplitVerdict(split: Day, together: Day) {
     "where the best day together{words.within_budget(together.trip)} grants {together.wishes_granted()}. "
     "Here are both, to compare."
     if not lunch_fits(split.trip.call) { " The ship's hours leave no room for lunch." }
+    if reasons.cannot_afford_lunch(together) {
+      " Your budget leaves no room for lunch in the day together."
+    }
   </Says>
 }
 
@@ -74,6 +78,7 @@ view TogetherVerdict(day: Day) {
     } else {
       "I couldn't grant every wish, but from what you've told me, splitting up wouldn't grant more."
     }
+    if reasons.cannot_afford_lunch(day) { " Your budget leaves no room for lunch." }
   </Says>
 }
 
