@@ -5,7 +5,7 @@ import ./hopes { only_fills_in_blanks }
 import ./notes { Notes }
 import ./party { Party, Person, Skill, Wish, youngest_with_a_wish }
 import ./plan { Plan, Trip, max_groups, wish_count }
-import ./planner
+import ./planner { Proposal }
 import ./prices { Budget }
 import ./rules { Day }
 import ./timetable { runs_in_time }
@@ -219,26 +219,32 @@ fn plan_the_day(trip: Trip) -> Step {
     split = approved(trip, apart)
   }
 
-  :recommend(advise(together, split, for_any_groups.beyond))
+  :recommend(advise(together, split, for_any_groups))
 }
 
-// `beyond` is the planner's cheapest hope of more wishes.
-fn advise(together: Day, split: Day?, beyond: Plan?) -> Advice {
+fn advise(together: Day, split: Day?, proposal: Proposal) -> Advice {
   day = split else together
   Advice {
     together,
     split,
-    for_less: offer_of_less(day),
-    for_more: beyond.map(proposal => offer_of_more(day, proposal)),
+    for_less: offer_of_less(day, proposal.bargain),
+    for_more: proposal.beyond.map(dearer => offer_of_more(day, dearer)),
   }
 }
 
 // This is a promise, so it hopes for nothing. Someone who hasn't been asked stays with the party.
-fn offer_of_less(day: Day) -> Offer? {
+fn offer_of_less(day: Day, bargain: Plan?) -> Offer? {
   wishes = day.wishes_granted()
   if wishes == 0 { return none }
-  cheapest = Catalog(day.trip, max_groups, :cautious).cheapest(wishes)
-    else panic("this day grants that many")
+
+  // The planner's hopeful bargain saves a second search, unless it depends on an answer.
+  found = if bargain is some(hoped) and rules.keeps_rules(day.trip, hoped) {
+    bargain
+  } else {
+    Catalog(day.trip, max_groups, :cautious).cheapest(wishes)
+  }
+
+  cheapest = found else panic("this day grants that many")
   offer = sure_offer(day.trip, cheapest)
   if offer.day.wishes_granted() < wishes { panic("the cheaper day has lost a wish") }
   if offer.dollars < day.bill().total() { offer } else { none }

@@ -239,8 +239,12 @@ fn Sieve.has_as_good(self, granted: People, cost: Int, dollars: Int) -> Bool {
 
 fn Sieve.add(edit self, take found: Lineup) {
   edit alike = @by_wishes[found.granted]
-  if alike.is_empty() { @filled.push(found.granted) }
-  alike.retain(lineup => lineup.cost < found.cost or lineup.dollars < found.dollars)
+  if alike.is_empty() {
+    @filled.push(found.granted)
+  } else {
+    alike.retain(lineup => lineup.cost < found.cost or lineup.dollars < found.dollars)
+  }
+
   alike.push(found)
 }
 

@@ -28,9 +28,15 @@ pub fn open_tours(trip: Trip) -> List<Tour> {
 // A lineup for each span of an outline.
 pub data Candidate { outline: List<Span>, lineups: List<Lineup>, wishes: Int, cost: Int }
 
-// `best` is none if nothing fits the hours and the budget. `beyond` is the cheapest plan that would
-// do better on a larger budget, by granting more wishes or by being a day at all.
-pub data Proposal { best: Plan? = none, beyond: Plan? = none }
+pub data Proposal {
+  // This is none if nothing fits the hours and the budget.
+  best: Plan? = none,
+  // The cheapest plan that would do better on a larger budget, by granting more wishes or by being
+  // a day at all.
+  beyond: Plan? = none,
+  // The cheapest plan that grants as many as the best, if finding the best meant pricing them all.
+  bargain: Plan? = none,
+}
 
 pub fn propose(trip: Trip, most_groups: Int) -> Proposal {
   favorite = best_at_any_price(trip, most_groups) else return Proposal {}
@@ -40,7 +46,8 @@ pub fn propose(trip: Trip, most_groups: Int) -> Proposal {
   if rules.is_affordable(trip, favorite) { return Proposal { best: favorite } }
   days = Catalog(trip, most_groups, :hopeful)
   best = days.best_within(budget) else return Proposal { beyond: days.cheapest(0) }
-  Proposal { best, beyond: days.cheapest(best.wishes_granted(trip.party) + 1) }
+  wishes = best.wishes_granted(trip.party)
+  Proposal { best, beyond: days.cheapest(wishes + 1), bargain: days.cheapest(wishes) }
 }
 
 pub fn best_plan(trip: Trip, most_groups: Int) -> Plan? { propose(trip, most_groups).best }
