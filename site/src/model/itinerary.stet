@@ -55,7 +55,7 @@ spec fn describes(shown: Outing, call: PortCall, leg: Leg, group: Group) -> Bool
     )
 }
 
-spec fn lists_each_group(part: Part, call: PortCall, leg: Leg) -> Bool {
+pub spec fn lists_each_group(part: Part, call: PortCall, leg: Leg) -> Bool {
   part is :outings(shown)
     and shown.size == leg.groups.size
     and every i, group in leg.groups { describes(shown[i], call, leg, group) }

@@ -96,13 +96,17 @@ pub fn Leg.van_dollars(self, group: Group) -> Int {
   van_fare(@from.place, group.booking?.tour, @to.place)
 }
 
+pub fn Leg.all_tours_dollars(self) -> Int { @groups.sum(group => group.tour_dollars()) }
+
+pub fn Leg.all_vans_dollars(self) -> Int { @groups.sum(group => @van_dollars(group)) }
+
 // For the lunch at the end of this leg, if there is one.
 pub fn Leg.lunch_dollars(self, party: [Person]) -> Int { price_for(party, lunch_price(@to.place)) }
 
 pub fn Plan.bill(self, party: [Person]) -> Bill {
   Bill {
-    tours: @legs.sum(leg => leg.groups.sum(group => group.tour_dollars())),
-    vans: @legs.sum(leg => leg.groups.sum(group => leg.van_dollars(group))),
+    tours: @legs.sum(leg => leg.all_tours_dollars()),
+    vans: @legs.sum(leg => leg.all_vans_dollars()),
     lunch: @legs.sum(leg => leg.lunch_dollars(party)),
   }
 }

@@ -1,9 +1,11 @@
 // What a party can count on in any Day. These are worded from the plain facts, and not with the
 // helpers that rules.stet uses, so a slip in one of those can't make both sides agree.
+import ./clock { PortCall }
 import ./island { Place, travel_minutes }
-import ./itinerary
+import ./itinerary { Part }
 import ./party { Level, Person }
 import ./plan { Group, Leg }
+import ./prices { price_for }
 import ./rules { Day }
 import ./tours { departures, limits }
 
@@ -221,6 +223,131 @@ pub proof fn the_schedule_gets_each_tour_back_in_time(day: Day) {
           and stop.what == "Reach the pier"
           and stop.on_ship.ship_minutes + day.trip.call.margin <= day.trip.call.aboard.ship_minutes
       }
+    }
+  }
+}
+
+spec fn paid_by(people: [Person], price: Int) -> Int {
+  people.sum(person => if person.age >= 12 {
+    price
+  } else if person.age >= 3 {
+    (price + 1) / 2
+  } else {
+    0
+  })
+}
+
+spec fn cost_of_tours(leg: Leg) -> Int {
+  leg.groups.sum(group => if group.booking is some(booking) {
+    paid_by(group.members, booking.tour.dollars)
+  } else {
+    0
+  })
+}
+
+spec fn minutes_in_van(leg: Leg, group: Group) -> Int {
+  place = group.booking?.tour.place else return travel_minutes(leg.from.place, leg.to.place)
+  travel_minutes(leg.from.place, place) + travel_minutes(place, leg.to.place)
+}
+
+spec fn cost_of_lunch(day: Day) -> Int {
+  [morning, _] = day.plan.legs else return 0
+  price = match morning.to.place {
+    :shack => 12
+    :wharf => 18
+    else => 24
+  }
+
+  paid_by(day.trip.party, price)
+}
+
+spec fn cost_of_vans(leg: Leg) -> Int { leg.groups.sum(group => minutes_in_van(leg, group)) }
+
+proof fn children_pay_less(people: [Person], price: Int) {
+  require price >= 0
+  claim price_for(people, price) == paid_by(people, price)
+}
+
+proof fn a_leg_is_billed_in_full(leg: Leg) {
+  claim leg.all_tours_dollars() == cost_of_tours(leg)
+  claim leg.all_vans_dollars() == cost_of_vans(leg)
+
+  prove every group in leg.groups {
+    group.tour_dollars()
+      == if group.booking is some(booking) {
+        paid_by(group.members, booking.tour.dollars)
+      } else {
+        0
+      }
+  } by {
+    children_pay_less(group.members, group.booking?.tour.dollars else 0)
+  }
+
+  prove every group in leg.groups { leg.van_dollars(group) == minutes_in_van(leg, group) }
+}
+
+pub proof fn the_bill_counts_every_tour_van_and_lunch(day: Day) {
+  spec legs = day.plan.legs
+  claim day.bill().tours == legs.sum(cost_of_tours)
+  claim day.bill().vans == legs.sum(cost_of_vans)
+  claim day.bill().lunch == cost_of_lunch(day)
+
+  lunch_is_at_a_restaurant_that_is_serving(day)
+  the_last_meeting_is_at_the_pier_in_time(day)
+  prove every leg in legs {
+    leg.all_tours_dollars() == cost_of_tours(leg) and leg.all_vans_dollars() == cost_of_vans(leg)
+  } by {
+    a_leg_is_billed_in_full(leg)
+  }
+
+  children_pay_less(day.trip.party, prices.lunch_price(legs[0].to.place))
+  prove legs[legs.size - 1].lunch_dollars(day.trip.party) == 0
+}
+
+pub proof fn no_day_costs_more_than_the_budget(day: Day) {
+  spec legs = day.plan.legs
+  claim if day.trip.budget is some(budget) {
+    legs.sum(cost_of_tours) + legs.sum(cost_of_vans) + cost_of_lunch(day) <= budget
+  }
+
+  the_bill_counts_every_tour_van_and_lunch(day)
+}
+
+spec fn prices_in(part: Part) -> Int {
+  match part {
+    :meeting(_) => 0
+    :lunch(_, dollars) => dollars
+    :outings(outings) => outings.sum(it => it.tour_dollars) + outings.sum(it => it.van_dollars)
+  }
+}
+
+proof fn a_leg_adds_up(part: Part, call: PortCall, leg: Leg) {
+  require itinerary.lists_each_group(part, call, leg)
+  claim prices_in(part) == leg.all_tours_dollars() + leg.all_vans_dollars()
+
+  if part is :outings(outings) {
+    prove outings.map(it => it.tour_dollars) == leg.groups.map(group => group.tour_dollars())
+    prove outings.map(it => it.van_dollars) == leg.groups.map(group => leg.van_dollars(group))
+  }
+}
+
+// Someone who adds up every price on the schedule gets the total.
+pub proof fn the_schedule_adds_up(day: Day) {
+  spec legs = day.plan.legs
+  claim if itinerary.parts(day) returns parts { parts.sum(prices_in) == day.bill().total() }
+
+  lunch_is_at_a_restaurant_that_is_serving(day)
+  the_last_meeting_is_at_the_pier_in_time(day)
+  prove legs[legs.size - 1].lunch_dollars(day.trip.party) == 0
+  if itinerary.parts(day) returns parts {
+    a_leg_adds_up(parts[1], day.trip.call, legs[0])
+    if legs.size == 2 {
+      a_leg_adds_up(parts[3], day.trip.call, legs[1])
+      prove parts == [parts[0], parts[1], parts[2], parts[3], parts[4]]
+      prove legs == [legs[0], legs[1]]
+    } else {
+      prove parts == [parts[0], parts[1], parts[2]]
+      prove legs == [legs[0]]
     }
   }
 }
