@@ -113,7 +113,7 @@ view BudgetField(text: Str, problem: Text?, on.type: Text) {
   <label class="budget">
     "Budget"
     <span class="input">
-      "$"
+      <span>"$"</span>
       <input
         aria-label="Budget in dollars"
         aria-invalid={problem is not none}

@@ -51,7 +51,7 @@ test "the sample family can have all its wishes for less, and then gives them up
   visitor.plan_a_split_day(tab)
   expect outcome(tab) == "6 of 6 for $656" and offer_of_less(tab) == "$487"
   expect tab.texts(css(".offer p"))
-    == ["Spend less. I can grant as many wishes as the day that I recommend for $487."]
+    == ["Spend less. For $487, I can grant as many wishes as in the recommended day."]
 
   // The offer is about the split, even while the other day is showing.
   if each(false, true) { tab.click("Stay together") }

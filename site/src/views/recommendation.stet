@@ -87,7 +87,7 @@ view Offers(advice: Advice) {
     <div class="offer less">
       <p>
         <b>"Spend less. "</b>
-        "I can grant as many wishes as the day that I recommend for {words.dollars(offer.dollars)}."
+        "For {words.dollars(offer.dollars)}, I can grant as many wishes as in the recommended day."
       </p>
       <OfferButton dollars={offer.dollars}/>
     </div>

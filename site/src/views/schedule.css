@@ -7,7 +7,7 @@ ul, ol, li, p, h3 { margin: 0; padding: 0; list-style: none }
 
 .outing {
   display: grid;
-  grid-template-columns: minmax(0, 1fr) 18rem;
+  grid-template-columns: minmax(0, 1fr) 16.5rem;
   gap: 0.6rem 1rem;
   border: 1px solid var(--border);
   border-inline-start: 5px solid var(--tone);
@@ -25,7 +25,8 @@ h3 :global(svg) { color: var(--tone) }
 .members :global(.avatar) { width: 1.5rem; height: 1.5rem }
 
 .stops { display: grid; gap: 0.1rem; align-content: start; font-size: 0.875rem }
-.stops li { display: grid; grid-template-columns: minmax(0, 1fr) 5.1rem 5.1rem; column-gap: 0.8rem; align-items: baseline }
+.stops li { display: grid; grid-template-columns: minmax(0, 1fr) 5.1rem 5.1rem; align-items: baseline }
+.meeting .stops li { column-gap: 0.8rem }
 .stops li > span + span { text-align: end; white-space: nowrap; font-variant-numeric: tabular-nums }
 .clocks { font-size: 0.7rem; font-weight: 700; letter-spacing: 0.06em; text-transform: uppercase; color: var(--muted-foreground) }
 
