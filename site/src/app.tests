@@ -86,6 +86,7 @@ test "hours are noted just when every fact about the ship has been given" {
 }
 
 test "no screen runs off the side of a phone" {
+  set_time_limit(120s)
   tab = open_tab("/")
   tab.resize(360, 740)
   expect not tab.overflows_horizontally(css("html"))
@@ -93,6 +94,8 @@ test "no screen runs off the side of a phone" {
   expect not tab.overflows_horizontally(css("html"))
   visitor.bring_largest_party(tab)
   expect tab.is_visible("Print") and not tab.overflows_horizontally(css("html"))
+  visitor.change_budget(tab, "800")
+  expect tab.count(css(".offer")) == 2 and not tab.overflows_horizontally(css("html"))
 }
 
 test "clicking and typing at random never breaks the page" {

@@ -212,6 +212,19 @@ test "she offers the least that's sure to grant as many, and keeps that promise"
   expect after.recommended().bill().total() <= least and after.together.bill().total() <= least
 }
 
+test "the recommended day stays as it is when its cost is made the budget" (seed: u32) {
+  set_time_limit(120s)
+  budget = each(none, some(random_budget(seed)))
+  truth = Trip { ..random_family(seed, 1 + seed % 7), budget }
+  (_, found) = play(truth)
+  day = (found else return).recommended()
+  var told = Notes { party: day.trip.party, call: truth.call, skipped: truth.skipped }
+  told.record(:budget(Budget(day.bill().total())))
+  after = hear_out(edit told, truth) else panic("no day")
+  expect summary(after.recommended().plan) == summary(day.plan)
+  expect after.recommended().bill() == day.bill()
+}
+
 type Name = ana | ben | cy
 
 type Event =

@@ -4,9 +4,9 @@ import ../model/interview
 import ../model/notes { Notes }
 import ../model/party { Person, Skill, Wish }
 import ../model/plan { Trip }
-import ../model/samples { random_trip }
+import ../model/samples { random_budget, random_trip }
 import ../model/words
-import ../visitor { introduce, saved }
+import ../visitor { budget_field, introduce, saved }
 
 with test_tabs
 
@@ -46,12 +46,17 @@ fn fill_in_form(tab: BrowserTab, truth: Trip, edit said: Notes) -> Bool {
       tab.type("Be at the pier", "{truth.call.margin} minutes early")
       said.call = truth.call
     }
-    :ask_wishes(trip) => for i, person in truth.party {
-      offered = interview.wishes_on_offer(trip, person)
-      if offered.is_empty() { continue }
-      wish = offered.first_where(it => person.wish == it) else Wish.anything
-      tab.click("{person.name}: {wish.label}")
-      people[i].wish = wish
+    :ask_wishes(trip) => {
+      for i, person in truth.party {
+        offered = interview.wishes_on_offer(trip, person)
+        if offered.is_empty() { continue }
+        wish = offered.first_where(it => person.wish == it) else Wish.anything
+        tab.click("{person.name}: {wish.label}")
+        people[i].wish = wish
+      }
+
+      if truth.budget is some(budget) { tab.type(budget_field, "{budget}") }
+      said.budget = truth.budget
     }
     :ask_skill(check) => {
       expect tab.texts(css(".who b")) == check.people.map(person => person.name)
@@ -88,7 +93,8 @@ fn fill_in_form(tab: BrowserTab, truth: Trip, edit said: Notes) -> Bool {
 
 test "after each form, the notes hold just what the party has said" (seed: u32) {
   set_time_limit(120s)
-  truth = random_trip(seed, 1 + seed % 6)
+  budget = if seed % 5 < 3 { none } else { some(random_budget(seed)) }
+  truth = Trip { ..random_trip(seed, 1 + seed % 6), budget }
   tab = open_tab("/")
   var said = begin_interview(tab, truth)
   expect saved(tab) == said
@@ -141,6 +147,7 @@ test "every form keeps what was entered in it through every detour" {
       Person { name: "Mia", age: 4, approved_adults: ["Ben"], wish: :beach, will_separate: false },
     ],
     call: samples.port_call("07:30", "18:00", hours_ahead: -1, margin: 90),
+    budget: 900,
   }
 
   (tab, other) = (open_tab("/"), open_tab("/"))

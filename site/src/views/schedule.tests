@@ -6,9 +6,9 @@ import ../model/exhaustive { fare, lunch_bill, taxi_minutes, van_bill }
 import ../model/interview
 import ../model/notes { Notes }
 import ../model/party { Person, Wish }
-import ../model/plan { Group, Leg }
+import ../model/plan { Group, Leg, Trip }
 import ../model/rules { Day }
-import ../model/samples { random_trip }
+import ../model/samples { random_budget, random_family, random_trip }
 import ../visitor
 
 with test_tabs
@@ -159,7 +159,8 @@ fn expect_figures(tab: BrowserTab, day: Day) {
     }
   }
 
-  wishers = day.trip.party.filter(it => it.wish != Wish.anything).map(it => it.name)
+  wishers =
+    day.trip.party.filter(it => it.wish is some(wish) and wish != Wish.anything).map(it => it.name)
   missed = wishers.filter(name => not pleased.has(name))
   spare = call.aboard.ship_minutes + 60 * call.hours_ahead - legs[legs.size - 1].to.time.minutes
   units = [(spare / 60, "h"), (spare % 60, "min")].filter(((count, _)) => count > 0)
@@ -183,6 +184,8 @@ fn expect_day(tab: BrowserTab, day: Day) {
 fn expect_advice(tab: BrowserTab, told: Notes) {
   tab.store(:local, "notes", json.encode(told))
   :recommend(advice) = interview.next_step(told) else return
+  offers = [advice.for_less, advice.for_more].filter_map(offer => offer?.dollars)
+  expect tab.texts(css(".offer button")) == offers.map(it => "Make the budget ${it.with_commas()}")
   if advice.split is some(day) {
     tab.click("Split up")
     expect_day(tab, day)
@@ -196,9 +199,10 @@ fn expect_advice(tab: BrowserTab, told: Notes) {
 test "the schedule, the message and the figures all give the checked day" (seed: u32) {
   set_time_limit(120s)
   tab = open_tab("/")
-  for size in [1 + seed % 10, 6] {
-    trip = random_trip(seed, size)
-    expect_advice(tab, Notes { party: trip.party, call: trip.call, skipped: trip.skipped })
+  on_a_budget = Trip { ..random_family(seed, 6), budget: random_budget(seed) }
+  for trip in [random_trip(seed, 1 + seed % 10), random_trip(seed, 6), on_a_budget] {
+    (call, skipped, budget) = (trip.call, trip.skipped, trip.budget)
+    expect_advice(tab, Notes { party: trip.party, call, skipped, budget })
   }
 }
 
