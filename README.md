@@ -2,10 +2,10 @@
 
 An excursion desk for a cruise party at St. Odile, an imaginary Caribbean island. Celeste, the agent, interviews you, and decides whether you can all go together or should split up and meet for lunch.
 
-Tell her who's coming (or press "Try a sample family"), who may look after each child, and the ship's hours. She asks for one wish each, and about swimming or walking only when a tour that she wants to book depends on it. She asks who would separate only if that could grant more wishes than the best day together. You get a schedule in both ship and island time, with a timeline and a map, and can copy or print the schedule. Change any answer in her notes, or skip a tour on the board, and she plans again. Your answers stay in the browser.
+Tell her who's coming (or press "Try a sample family"), who may look after each child, and the ship's hours. She asks for one wish each and an optional budget, and about swimming or walking only when a tour that she wants to book depends on it. She asks who would separate only if that could grant more wishes than the best day together. You get a schedule in both ship and island time, with its costs, a timeline and a map, and can copy or print the schedule. Change any answer in her notes, or skip a tour on the board, and she plans again. Your answers stay in the browser.
 
     stet run --watch    # serves it, and prints its address
-    stet test           # needs Node 22.15 or later, and Chromium for two tests
+    stet test           # needs Node 22.15 or later, and Chromium for three tests
     stet prove
 
 It's written in Stet, whose pages are experimental. It has been tried only in Chromium.
@@ -31,11 +31,11 @@ It's written in Stet, whose pages are experimental. It has been tried only in Ch
 
 ## The rules
 
-The planner only proposes. Its answer is **checked on every call** by [rules.stet](site/src/model/rules.stet), and a plan that failed would be an error, and never be shown. That the day together has just one group is checked in the same way. The proofs below are about calls that return, and don't rule out such an error.
+The planner only proposes. Its answer is **checked on every call** by [rules.stet](site/src/model/rules.stet), and a plan that failed would be an error, and never be shown. It's checked in the same way that the day together has just one group, that an offer to spend less loses no wish, and that an offer to spend more is dearer and would gain one. The proofs below are about calls that return, and don't rule out such an error.
 
 ### Proved of any day that passes the check
 
-These are in [promises.stet](site/src/model/promises.stet). They take the tours' departures, lengths and limits, and the travel times, as given.
+These are in [promises.stet](site/src/model/promises.stet). They take the tours' departures, lengths, limits and prices, and the travel times, as given.
 
 - Everyone is in exactly one group between one meeting and the next, and no tour or ride runs into lunch. A group lists only people of the party, and none twice.
 - Every child is in a group with an adult of the party who was approved for that child.
@@ -46,30 +46,38 @@ These are in [promises.stet](site/src/model/promises.stet). They take the tours'
 - There are at most three groups at a time, and when the party is split, each has a tour.
 - A party that splits up has lunch together, if any lunch at all fits the ship's hours, with the rides to it and back and the margin.
 - Any lunch is at one of the three restaurants, on the hour or half hour from 11:30 to 1:30, island time.
+- Its bill counts every tour, van and lunch at the prices above, and comes to no more than the budget. Everything else in this list holds whatever the budget is.
 
 ### Proved on the way from the answers to the schedule
 
 - **The party** ([guest_list.stet](site/src/model/guest_list.stet)). A list that's accepted has every name that was typed, once, with the age that was typed beside it. It has an adult, and at most 10 people. That a good list is accepted is only tested.
-- **The notes** ([notes.stet](site/src/model/notes.stet)). An answer goes to the person and the topic that it was given for, and changes nothing else. When the party changes, a newcomer starts with no answers and is approved for no child, even under a name that someone else had. Anyone is a newcomer unless their row of the form began with their name, and their age is still a child's or still an adult's. That the form knows what each row began with is only tested. The others keep their answers, apart from approvals of anyone who is no longer an adult of the party, and the wish of a child who is now under 3.
+- **The notes** ([notes.stet](site/src/model/notes.stet)). An answer goes to the person and the topic that it was given for, and changes nothing else, so no other answer changes the budget. When the party changes, a newcomer starts with no answers and is approved for no child, even under a name that someone else had. Anyone is a newcomer unless their row of the form began with their name, and their age is still a child's or still an adult's. That the form knows what each row began with is only tested. The others keep their answers, apart from approvals of anyone who is no longer an adult of the party, and the wish of a child who is now under 3.
 - **The escorts** (notes.stet, and `next_step` below). The desk asks who may look after the children just when a child has nobody, or a new adult has joined a party with a child and since then the question hasn't been answered, nor the last child removed. Until then it asks nothing else, and recommends no day. That the question outlasts a reload, and what its form ticks, are only tested.
-- **The advice** (`next_step` in [interview.stet](site/src/model/interview.stet)). A recommended day is for exactly the party, hours and skipped tours in the notes. A split is recommended only if everyone has answered about separating, and it grants more wishes than the day together that's shown beside it. A wish counts just when that person is on a tour of that kind. That a day is recommended whenever one fits, and a split whenever it would help, is only tested.
-- **The questions** (the same file). Behind each question about swimming, walking or separating is a hoped-for day, which passes the check once such blanks are filled in, and overrules no answer.
+- **The advice** (`next_step` in [interview.stet](site/src/model/interview.stet)). A recommended day is for exactly the party, hours, skipped tours and budget in the notes. A split is recommended only if everyone has answered about separating, and it grants more wishes than the day together that's shown beside it. A wish counts just when that person is on a tour of that kind. That a day is recommended whenever one fits, and a split whenever it would help, is only tested.
+- **The questions** (the same file). Behind each question about swimming, walking or separating is a hoped-for day, which passes the check once such blanks are filled in, is within the budget, and overrules no answer.
   - One about swimming or walking names a tour of that day which has such a limit. It goes to just those who'd be in that group and haven't answered it. If that day is a split, everyone has already answered about separating.
   - It asks who would separate only once it has a checked day with everyone together, someone hasn't answered, and the hoped-for day grants more wishes.
   - Once the party and the hours are known, it asks for wishes just when someone who could be offered one hasn't answered.
   - A wish is offered to someone of 3 or over just when a tour of that kind takes their age, fits the hours and isn't skipped. The form also shows the wish that they've already made, which is only tested.
-- **The itinerary** ([itinerary.stet](site/src/model/itinerary.stet)), from which the schedule and the copied message are written. It has the day's groups and tours, with each meeting and each step of a tour at its right time on both clocks. Each child's escorts are just the approved adults in their group. The proof stops before names and times are turned into text.
+- **The offers** (the same file). Behind each is a day that passes the check, and costs just the amount that she names.
+  - To spend less, that day needs no answer that hasn't been given, costs less than the recommended day, and grants at least as many wishes, of which there's at least one. That she then finds such a day, once the offer is taken, is only tested.
+  - To spend more, it's a hoped-for day that's over the budget, and grants more wishes than the recommended day.
+  - When no day fits the budget, it's one that needs no further answer.
+  - That each amount is the least, and that an offer is made whenever it should be, are only tested.
+- **The itinerary** ([itinerary.stet](site/src/model/itinerary.stet)), from which the schedule and the copied message are written. It has the day's groups and tours, with each meeting and each step of a tour at its right time on both clocks. Each child's escorts are just the approved adults in their group. The groups' tours and vans, with lunch, add up to the bill. The proof stops before names, times and prices are turned into text.
 
 ### Only tested
 
 - That the planner's days pass the check, and that the interview ends, on generated parties.
 - That no day grants more wishes, or as many with fewer groups or with lunch, and that "nothing fits" is true. The planner is compared with [an exhaustive search](site/src/model/exhaustive.tests) on generated parties of one to ten. The two share only the tables of tours and places.
+- That a budget buys the best day that it can, and that no number of wishes could be had for less than is offered. The same search prices every day, for parties of one to ten, and is tried at each price where another kind of day comes within reach. The offers themselves are compared with it on parties of up to six.
+- That taking the offer to spend less ends in as many wishes for no more, whether the questions that follow are answered at best, at worst or at random. That a day stays as it is on a lower budget that pays for it. Both are tried on generated parties.
 - That asking so little loses no wishes, on generated parties of up to six.
 - That the forms pass on what was typed and clicked. Generated parties of up to six answer through the page, and the saved notes are read back after each form. Generated edits of the party's names and ages are read back too. Each kind of question keeps what was entered through a visit to the notes, a skip, or a save in another tab. Each topic of generated notes can be reopened and sent unchanged. Other changes are tested by examples.
 - That the schedule, the copied message and the figures above them give the checked day. They're read back from the page for generated parties of up to ten. After each event in a page test, the day that's shown has to be for the current notes, and an empty desk may keep nothing that the last party chose.
-- That Celeste says when there's no room for lunch. Whether a lunch fits is proved, in [timetable.stet](site/src/model/timetable.stet).
+- That Celeste says when the hours or the budget leave no room for lunch. Whether a lunch fits is proved, in [timetable.stet](site/src/model/timetable.stet).
 - Travel times, for every pair of places.
-- Saving, the choice among equally good days, the reasons that are given, the map, the timeline and all else that the page draws.
+- Reading the budget's field, saving, the choice among equally good days, the reasons that are given, the map, the timeline and all else that the page draws.
 
 ## What the brief left open
 
@@ -77,7 +85,11 @@ These are in [promises.stet](site/src/model/promises.stet). They take the tours'
 - Someone who is removed and added again is a new person too.
 - The question about a new adult is still asked if that adult is removed before it's sent, but not if the last child is.
 - A day has up to one tour before lunch and one after, and up to three groups at a time. Groups can change at lunch, which everyone has together for an hour. A day together drops lunch if it doesn't fit, or would cost a wish.
-- Each person of 3 or over has one wish, and all wishes count the same. Among days that grant as many, the planner leans to fewer groups, nobody alone, gentler tours for those who didn't ask for them, and less waiting. It doesn't weigh the price.
+- Each person of 3 or over has one wish, and all wishes count the same. Among days that grant as many, the planner leans to fewer groups, nobody alone, gentler tours for those who didn't ask for them, and less waiting. It doesn't weigh the price, so it uses as much of a budget as comfort calls for, and a larger budget can change the day.
+- A budget may be typed with a dollar sign or a thousands comma, as in "$1,200". A refused one holds back the wishes that were sent with it. Change, beside its line in the notes, opens its field alone, since there may be no wishes to offer.
+- The offers are about the recommended day, even while the other one is showing, and taking one goes back to it. They aren't printed or copied.
+- The budget is why there's no lunch when, with more money, a day together could have lunch and as many wishes, hoping for the best from unasked questions.
+- For a missed wish, the limits that come before the budget as a reason are the wisher's own, and not their escort's.
 - Old Town can't be skipped, so there's somewhere to go for those who can't join a tour.
 - The margin is from 15 minutes to 2 hours. Island time is up to 3 whole hours from the ship's. Neither it nor the ship's times have a default. The ship leaves on the day that it arrives.
 - A half-answered question waits while the notes are changed, and while Celeste asks about a new adult. It's dropped if the change brings up any other question first. What was picked for someone goes when they're replaced, unless that's done in another tab and the name and age are the same.
@@ -86,7 +98,7 @@ These are in [promises.stet](site/src/model/promises.stet). They take the tours'
 
 ## The code
 
-site/src/model has the rules, the planner and the interview, with no vars or views. site/src/desk.stet has the state, and site/src/views draws it.
+site/src/model has the rules, the planner and the interview, with no vars or views. planner.stet finds the best day at any price, and catalog.stet prices them all, for a budget and the offers. For ten people, an answer took under a second in Chromium, and up to about a second and a half when it needed the days priced twice. site/src/desk.stet has the state, and site/src/views draws it.
 
 It uses Stet's look, icons, avatar, data_table, tabs, dialog and toasts. It leaves these parts that might have fitted:
 
