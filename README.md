@@ -10,6 +10,10 @@ Tell her who's coming (or press "Try a sample family"), who may look after each 
 
 It's written in Stet, whose pages are experimental. It has been tried only in Chromium.
 
+## A question for the owner
+
+**May a child stay aboard without one of their approved adults?** The ticket lets anyone be ticked, but the brief says that every child is with an approved adult. The brief's rule is kept, on the ship as well as ashore. So a teenager can't stay aboard alone either.
+
 ## What the owner has decided
 
 1. **A split day has lunch** if any lunch at all fits, even at the cost of a wish. Otherwise it ends at the pier, and Celeste says that the hours leave no room for lunch.
@@ -28,6 +32,15 @@ It's written in Stet, whose pages are experimental. It has been tried only in Ch
 - **Spend less.** If the recommended day grants a wish, and as many could be granted for less, she offers the least. That's a promise, so it takes anyone unasked as unable and unwilling.
 - **Spend more.** If a larger budget might grant more wishes, she offers the least that might, hoping for the best from unasked questions. While she does, her reasons for missed wishes name the budget, unless limits, hours or skips rule the wish out.
 - **If no day fits the budget,** but one fits the hours, she offers the least that any day costs.
+
+## Staying aboard
+
+- **The ticks.** Once the hours are known, the notes of a party of two or more have a line, "Staying aboard", whose Change gives a tick box for each person. Celeste never asks about it. Ticking everyone is refused.
+- **Those who go ashore** get the questions, the day and the offers that they'd get as the whole party, on the same budget. So wherever this page speaks of the party's day, it means theirs. Staying aboard isn't separating.
+- **Someone who's aboard** is on no tour, pays nothing, and isn't asked for a wish, or about swimming, walking or separating. Their wish isn't counted. They keep their answers and approvals, so ticking and unticking them gives back the same day.
+- **The schedule,** the copied message and the printout name them, in one line above the first meeting.
+- **The ticks last** through reloads and other answers. A new person starts unticked. Start over clears them all, and so does a change to the party that would leave nobody ashore.
+- **A child needs an approved adult in the same place,** aboard or ashore. Ticks that leave a child with no adult at all are refused, and a change to the party that would do so clears them all. If there's an adult but none who's approved, Celeste asks who may look after the children, and shows no day until each has one.
 
 ## The rules
 
