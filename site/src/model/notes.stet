@@ -13,9 +13,34 @@ pub data Notes {
   // An adult has joined, and the party has yet to say whether they may look after its children.
   must_review_adults: Bool = false,
   budget: Budget? = none,
+  // The names of those who aren't going ashore.
+  staying_aboard: List<Text> = [],
 }
 
 Notes is Json
+
+pub fn Notes.ashore(self) -> List<Person> {
+  @party.filter(person => not @staying_aboard.has(person.name))
+}
+
+pub fn Notes.aboard(self) -> List<Person> {
+  @party.filter(person => @staying_aboard.has(person.name))
+}
+
+pub type Objection = nobody_ashore | only_children_ashore | only_children_aboard
+
+// Why these people can't be the ones who stay aboard, whichever adults the party may approve.
+pub fn Notes.objection_to(self, names: [Text]) -> Objection? {
+  proposed = Notes { ..self, staying_aboard: names }
+  (ashore, aboard) = (proposed.ashore(), proposed.aboard())
+  if ashore.is_empty() { return :nobody_ashore }
+  if ashore.all(person => person.is_child()) { return :only_children_ashore }
+  if not aboard.is_empty() and aboard.all(person => person.is_child()) {
+    return :only_children_aboard
+  }
+
+  none
+}
 
 pub fn Notes.trip(self) -> Trip? {
   Trip { party: @party, call: try @call, skipped: @skipped, budget: @budget }
@@ -40,6 +65,7 @@ pub type Answer =
   | hours(PortCall)
   | facts(Map<Text, Fact>)
   | budget(Budget?)
+  | staying_aboard(List<Text>)
   | skip(Tour)
   | restore(Tour)
 
@@ -92,7 +118,12 @@ pub fn Notes.record(edit self, answer: Answer) {
         and guests.any(guest => not guest.is_child() and guest.among(@party) is none)
       @must_review_adults =
         (@must_review_adults or has_new_adult) and guests.any(guest => guest.is_child())
+      ticked = @staying_aboard.filter(name => {
+        guests.any(guest => guest.name == name and guest.among(@party) is not none)
+      })
+
       @set_party(guests.map(guest => welcome(guest, guests, @party)))
+      @staying_aboard = if @objection_to(ticked) is none { ticked } else { [] }
     }
     :hours(call) => @call = call
     :facts(facts) => {
@@ -104,6 +135,7 @@ pub fn Notes.record(edit self, answer: Answer) {
       @set_party(@party.map(person => updated(person, facts.get(person.name))))
     }
     :budget(budget) => @budget = budget
+    :staying_aboard(names) => if @objection_to(names) is none { @staying_aboard = names }
     :skip(tour) => if not @skipped.has(tour) { @skipped.push(tour) }
     :restore(tour) => @skipped.retain(other => other != tour)
   }

@@ -47,6 +47,45 @@ test "a child whose age is corrected to under three no longer has a wish" {
   expect notes.party[2].wish is none
 }
 
+fn family_with_aboard(names: List<Text>) -> Notes {
+  var notes = family()
+  notes.record(:staying_aboard(names))
+  expect notes == Notes { ..family(), staying_aboard: names }
+  notes
+}
+
+test "ticks that leave nobody ashore, or a child with no adult, are refused" {
+  (names, objection): (List<Text>, Objection) = each(
+    (["Mum", "Dad", "Mia"], :nobody_ashore),
+    (["Mum", "Dad"], :only_children_ashore),
+    (["Mia"], :only_children_aboard),
+  )
+  var notes = family_with_aboard(["Dad"])
+  expect notes.objection_to(names) == objection
+  notes.record(:staying_aboard(names))
+  expect notes == family_with_aboard(["Dad"])
+}
+
+test "a tick follows its person, and doesn't pass to a newcomer of the same name" {
+  var notes = family_with_aboard(["Dad", "Mia"])
+  notes.record(:guests(known([Guest { ..mia, age: 7 }, Guest { ..dad, age: 42 }, mum])))
+  expect notes.aboard().map(person => person.name) == ["Mia", "Dad"]
+  notes.record(:guests(known([mum, dad]) + [each(mia, Guest { ..mia, age: 18, is_known: true })]))
+  expect notes.staying_aboard == ["Dad"]
+}
+
+test "a change to the party that leaves nobody ashore, or a child with no adult, clears the ticks" {
+  (names, remaining): (List<Text>, List<Guest>) = each(
+    (["Dad", "Mia"], [dad, mia]),
+    (["Dad"], [dad, mia]),
+    (["Dad", "Mia"], [mum, mia]),
+    (["Dad", "Mia"], [mum, Guest { ..dad, age: 17 }, mia]),
+  )
+  var notes = family_with_aboard(names)
+  notes.record(:guests(known(remaining)))
+  expect notes.staying_aboard == []
+}
+
 test "notes read back as they were saved" (notes: Notes) {
   expect json.try_decode<Notes>(json.encode(notes)) == notes
 }
