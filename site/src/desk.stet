@@ -16,7 +16,7 @@ pub live told = @saved.value
 pub live step = interview.next_step(@told)
 
 // What follows a review of the approved adults, which may have interrupted it.
-pub live step_after_review = if @told.must_review_adults {
+pub live step_after_review = if interview.is_review_due(@told) {
   interview.next_step(Notes { ..@told, must_review_adults: false })
 } else {
   @step

@@ -102,12 +102,17 @@ pub fn next_step(told: Notes) -> Step {
 
   claim if result is :no_money(offer) { is_real(offer, told) }
 
-  if told.party.is_empty() { return :ask_party }
-  if told.must_review_adults { return :ask_approved_adults }
-  if not told.party.all(person => person.is_safe_with(told.party)) { return :ask_approved_adults }
+  if told.ashore().is_empty() { return :ask_party }
+  if is_review_due(told) { return :ask_approved_adults }
+  if not told.party.all(person => told.is_looked_after(person)) { return :ask_approved_adults }
   trip = told.trip() else return :ask_hours
   if wishers(trip).any(person => person.wish is none) { return :ask_wishes(trip) }
   plan_the_day(trip)
+}
+
+// While every child is aboard, the question about a new adult waits for one of them to go ashore.
+pub fn is_review_due(told: Notes) -> Bool {
+  told.must_review_adults and told.ashore().any(person => person.is_child())
 }
 
 spec fn is_as_noted(trip: Trip, told: Notes) -> Bool {

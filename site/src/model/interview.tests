@@ -3,7 +3,9 @@ import random
 import ./exhaustive
 import ./notes { Fact, Guest }
 import ./party { Age, Level }
-import ./samples { port_call, random_budget, random_call, random_family, random_trip, summary }
+import ./samples {
+  port_call, random_budget, random_call, random_family, random_trip, summary, with_random_ticks,
+}
 
 // Plays a party who know all their own answers, but give only those that they're asked for.
 // Returns the questions in order, and the advice.
@@ -223,6 +225,76 @@ test "the recommended day stays as it is when its cost is made the budget" (seed
   after = hear_out(edit told, truth) else panic("no day")
   expect summary(after.recommended().plan) == summary(day.plan)
   expect after.recommended().bill() == day.bill()
+}
+
+// All that a step says to the party, with the days behind it.
+fn gist(step: Step) -> List<Text> {
+  match step {
+    :ask_party => ["party"]
+    :ask_approved_adults => ["escorts"]
+    :ask_hours => ["hours"]
+    :ask_wishes(trip) => ["wishes {names(wishers(trip))}"]
+    :ask_skill(check) => ["{check.skill.name} for {check.tour.name} {names(check.people)}"]
+    :ask_who_would_separate(together, hope) => ["separate", day_text(together), day_text(hope)]
+    :recommend(advice) => [
+      day_text(advice.together),
+      advice.split.map(day_text) else "no split",
+      advice.for_less.map(offer => day_text(offer.day)) else "no less",
+      advice.for_more.map(offer => day_text(offer.day)) else "no more",
+    ]
+    :no_money(offer) => ["no money", day_text(offer.day)]
+    :no_time => ["no time"]
+  }
+}
+
+fn day_text(day: Day) -> Text {
+  wishes = "{day.wishes_granted()} of {day.trip.wishes_made()}"
+  "{summary(day.plan).join(", ")}: {wishes} for {day.bill().total()}"
+}
+
+test "those who go ashore hear just what they would if the others were removed" (seed: u32) {
+  set_time_limit(120s)
+  budget = each(none, some(random_budget(seed)))
+  truth = Trip { ..random_family(seed, 2 + seed % 7), budget }
+  var told = with_random_ticks(with_blanks(truth, seed), seed)
+  for edit person in told.party {
+    if told.staying_aboard.has(person.name) and seed % 2 == 0 { person.wish = none }
+  }
+
+  aboard = told.party.filter(person => told.staying_aboard.has(person.name))
+  var alone = Notes { ..told, staying_aboard: [] }
+  alone.record(:guests(told.party
+    .filter(person => not aboard.has(person))
+    .map(person => { Guest { name: person.name, age: person.age, is_known: true } })))
+
+  is_a_child_left = aboard.any(child => {
+    child.age < 18 and not aboard.any(adult => child.approved_adults.has(adult.name))
+  })
+
+  expect gist(next_step(told)) == if is_a_child_left { ["escorts"] } else { gist(next_step(alone)) }
+  if next_step(told) is :ask_approved_adults { return }
+
+  // They go on to the same day, by way of the same questions.
+  ashore = Trip { ..truth, party: named(truth, alone.party) }
+  expect play_on(edit told, ashore).0 == play_on(edit alone, ashore).0
+  expect gist(next_step(told)) == gist(next_step(alone))
+  expect told.aboard() == aboard
+}
+
+test "a new adult is offered as an escort once a child goes ashore" {
+  var told = Notes { party: [ana, ben, tot], call: port_call("08:00", "18:00") }
+  told.record(:staying_aboard(["Ben", "Tot"]))
+  told.record(:guests(edited(told.party, :add(:cy, 30))))
+  expect gist(next_step(told)) == ["wishes Ana cy"]
+  told.record(:staying_aboard([]))
+  expect next_step(told) is :ask_approved_adults
+}
+
+test "saved notes that have everyone aboard begin again from the party" {
+  var told = Notes { party: [ben], call: port_call("08:00", "18:00"), staying_aboard: ["Ben"] }
+  expect next_step(told) is :ask_party
+  told.record(:guests([Guest { name: "Ben", age: 41, is_known: true }]))
+  expect next_step(told) is :recommend(_)
 }
 
 type Name = ana | ben | cy

@@ -27,6 +27,11 @@ pub fn Notes.aboard(self) -> List<Person> {
   @party.filter(person => @staying_aboard.has(person.name))
 }
 
+// Whether this is an adult, or a child with an approved adult in the same place, aboard or ashore.
+pub fn Notes.is_looked_after(self, person: Person) -> Bool {
+  person.is_safe_with(if @staying_aboard.has(person.name) { @aboard() } else { @ashore() })
+}
+
 pub type Objection = nobody_ashore | only_children_ashore | only_children_aboard
 
 // Why these people can't be the ones who stay aboard, whichever adults the party may approve.
@@ -43,7 +48,13 @@ pub fn Notes.objection_to(self, names: [Text]) -> Objection? {
 }
 
 pub fn Notes.trip(self) -> Trip? {
-  Trip { party: @party, call: try @call, skipped: @skipped, budget: @budget }
+  Trip {
+    party: Party.of(@ashore()) else panic("part of a party is still a party"),
+    call: try @call,
+    skipped: @skipped,
+    budget: @budget,
+    staying_aboard: @aboard(),
+  }
 }
 
 // A person as they're introduced. `is_known` says that they've kept the row that had this name. The

@@ -1,4 +1,4 @@
-// The people who go ashore, and what the desk has learned about each.
+// The people of the party, and what the desk has learned about each.
 import json { Json }
 
 pub const adult_age = 18

@@ -8,8 +8,15 @@ import ./tours { Tour, check_in_minutes }
 pub const lunch_minutes = 60
 pub const max_groups = 3
 
-// All that a day is planned from. `skipped` has the tours that the party has turned down.
-pub data Trip { party: Party, call: PortCall, skipped: List<Tour> = [], budget: Budget? = none }
+// All that a day is planned from. `party` has just those who go ashore, and `skipped` has the tours
+// that they've turned down.
+pub data Trip {
+  party: Party,
+  call: PortCall,
+  skipped: List<Tour> = [],
+  budget: Budget? = none,
+  staying_aboard: List<Person> = [],
+}
 
 // A time and place at which the whole party is together.
 pub data Meeting { place: Place, time: IslandTime }

@@ -37,6 +37,11 @@ pub fn keeps_rules(trip: Trip, plan: Plan) -> Bool {
     and meets_for_lunch(trip.call, plan)
     and plan.legs.all(leg => is_sound_leg(trip, leg))
     and is_affordable(trip, plan)
+    and trip.staying_aboard.all(person => may_stay_aboard(trip, person))
+}
+
+fn may_stay_aboard(trip: Trip, person: Person) -> Bool {
+  person.is_safe_with(trip.staying_aboard) and trip.party.all(other => other.name != person.name)
 }
 
 pub fn is_affordable(trip: Trip, plan: Plan) -> Bool {

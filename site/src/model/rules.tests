@@ -66,6 +66,19 @@ test "a child needs someone who is both approved and grown up" {
   expect not allows([dad], [gran, Person { ..leo, approved_adults: ["Gran"] }, mia])
 }
 
+test "nobody is both aboard and ashore, and a child aboard has an approved adult there" {
+  mum = Person { name: "Mum", age: 44 }
+  mia = Person { name: "Mia", age: 17, approved_adults: ["Mum", "Dad"] }
+  (staying_aboard, is_allowed): (List<Person>, Bool) = each(
+    ([mum], true),
+    ([mum, mia], true),
+    ([mia], false),
+    ([Person { ..mum, name: "Aunt" }, mia], false),
+    ([Person { name: "Gran", age: 74 }], false),
+  )
+  expect keeps_rules(Trip { ..usual_trip, staying_aboard }, usual_plan) == is_allowed
+}
+
 test "a limit has to be known to be met" {
   expect not allows([Person { ..dad, swimming: each(none, some(Level.fair)) }, leo], [gran])
 }

@@ -2,6 +2,7 @@
 import random
 import ./clock { HoursAhead, IslandTime, Margin, PortCall, ShipTime }
 import ./exhaustive { Merits }
+import ./notes { Notes }
 import ./party { Age, Level, Person, Wish }
 import ./plan { Plan, Trip }
 import ./prices { Budget }
@@ -87,6 +88,14 @@ pub fn random_family(seed: u32, size: Int) -> Trip {
   })
 
   Trip { ..trip, party: people }
+}
+
+// Ticks about a third of the party as staying aboard, unless those ticks are refused.
+pub fn with_random_ticks(take told: Notes, seed: u32) -> Notes {
+  var rng = random.new(seed +% 1)
+  names = told.party.filter(_ => rng.below(3) == 0).map(person => person.name)
+  told.record(:staying_aboard(names))
+  told
 }
 
 // From too little for any day to enough for most.
