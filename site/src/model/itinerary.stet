@@ -176,16 +176,23 @@ pub fn time_to_spare(day: Day) -> Text {
   duration_text(call.aboard.ship_minutes - back.ship_minutes)
 }
 
+// This goes above the first meeting, if anyone is aboard.
+pub fn who_is_aboard(day: Day) -> Text? {
+  if day.trip.staying_aboard.is_empty() { return none }
+  "Staying aboard: {words.names(day.trip.staying_aboard)}"
+}
+
 // The whole day as a message, for the family's group chat.
 pub fn as_text(day: Day) -> Text {
   heading =
     "Our day in St. Odile\nIsland time is {words.clock_difference(day.trip.call.hours_ahead)}."
-  paragraphs = parts(day).map(part => match part {
+  var paragraphs = parts(day).map(part => match part {
     :meeting(stops) => stops.map(stop_text).join("\n")
     :lunch(stops, dollars) => (stops.map(stop_text) + [lunch_cost_text(dollars)]).join("\n")
     :outings(outings) => outings.map(outing_text).join("\n\n")
   })
 
+  if who_is_aboard(day) is some(line) { paragraphs.insert(0, line) }
   total = "Total {words.dollars(day.bill().total())}: {words.parts_of(day.bill())}"
   "{heading}\n\n{paragraphs.join("\n\n")}\n\n{total}"
 }

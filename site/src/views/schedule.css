@@ -19,6 +19,8 @@ h3, .escort, .aside, .members li { display: flex; align-items: center; gap: 0.4r
 h3 { font-size: 1.2rem }
 h3 :global(svg) { color: var(--tone) }
 .aside { padding-inline: 1rem; color: var(--muted-foreground) }
+.aboard { font-weight: 600; color: var(--foreground); overflow-wrap: anywhere }
+.aboard :global(svg) { flex: none }
 .ride { display: flex; align-items: center }
 .schedule .cost { font-size: 0.85rem; font-weight: 600; color: var(--foreground) }
 .members { display: flex; flex-wrap: wrap; gap: 0.3rem 0.8rem; font-size: 0.9rem }

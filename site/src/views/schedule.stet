@@ -9,6 +9,9 @@ import ./symbols { wish_icon }
 
 pub view Schedule(day: Day) {
   <div class="schedule">
+    if itinerary.who_is_aboard(day) is some(line) {
+      <p class="aside aboard"><Icon name={icons.ship}/>{line}</p>
+    }
     for i, part in itinerary.parts(day) key i {
       match part {
         :meeting(stops) => <div class="meeting"><Stops stops={stops} heading="All together"/></div>

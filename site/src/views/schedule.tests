@@ -8,12 +8,13 @@ import ../model/notes { Notes }
 import ../model/party { Person, Wish }
 import ../model/plan { Group, Leg, Trip }
 import ../model/rules { Day }
-import ../model/samples { random_budget, random_family, random_trip }
+import ../model/samples { random_budget, random_family, random_trip, with_random_ticks }
 import ../visitor
 
 with test_tabs
 
 type Line =
+  | aboard(Text)
   | meeting(what: Text, minutes: Int)
   | tour(title: Text, members: List<Person>)
   | ride(title: Text, members: List<Person>)
@@ -25,6 +26,10 @@ type Line =
 fn lines_of(day: Day) -> List<Line> {
   (call, first) = (day.trip.call, day.plan.legs[0])
   var lines: List<Line> = [:meeting("Meet at the pier", first.from.time.minutes)]
+  if not day.trip.staying_aboard.is_empty() {
+    lines.insert(0, :aboard("Staying aboard: {listed(day.trip.staying_aboard)}"))
+  }
+
   for leg in day.plan.legs {
     if leg != first {
       lines.push(:meeting("Lunch ends", leg.from.time.minutes))
@@ -102,6 +107,7 @@ fn expect_schedule(tab: BrowserTab, day: Day) {
   var expected = List<Text>(), prices = List<Text>(), is_on_tour = false
   for line in lines_of(day) {
     match line {
+      :aboard(text) => expected.push(text)
       :meeting(what, minutes) | :stop(what, minutes) =>
         expected.push("{what} {reading(minutes - ahead)} ship time, {reading(minutes)} island time")
       :tour(title, members) => {
@@ -133,7 +139,7 @@ fn expect_message(tab: BrowserTab, day: Day) {
     :stop(what, minutes) => "- {what}: {reading(minutes - ahead)} ship, {reading(minutes)} island"
     :tour(title, members) | :ride(title, members) => "{title}: {listed(members)}"
     :escort(text) | :group_cost(text) => "- {text}"
-    :lunch_cost(text) => text
+    :aboard(text) | :lunch_cost(text) => text
   })
 
   differences = [
@@ -206,6 +212,13 @@ test "the schedule, the message and the figures all give the checked day" (seed:
   }
 }
 
+test "so do they when some of the party stay aboard" (seed: u32) {
+  set_time_limit(120s)
+  trip = random_family(seed, 3 + seed % 5)
+  told = Notes { party: trip.party, call: trip.call, skipped: trip.skipped }
+  expect_advice(open_tab("/"), with_random_ticks(told, seed))
+}
+
 test "so do those of a day that's only lunch, has no lunch, or ends past the island's midnight" {
   (call, tours_and_legs) = each(
     (samples.port_call("11:20", "13:50"), (false, 2)),
@@ -216,6 +229,15 @@ test "so do those of a day that's only lunch, has no lunch, or ends past the isl
   :recommend(advice) = interview.next_step(told) else panic("no day")
   expect (advice.together.plan.tours().size > 0, advice.together.plan.legs.size) == tours_and_legs
   expect_advice(open_tab("/"), told)
+}
+
+test "the printout says who's aboard" {
+  tab = open_tab("/")
+  people = ["Ann", "Bob", "Cy"].map(name => Person { name, age: 40, wish: :beach })
+  call = samples.port_call("08:00", "17:00")
+  expect_advice(tab, Notes { party: people, call, staying_aboard: ["Cy", "Ann"] })
+  tab.set_printing(true)
+  expect tab.is_visible("Staying aboard: Ann and Cy") and not tab.is_visible("Celeste's notes")
 }
 
 test "lunch's two times have room between them, on a phone too" {
