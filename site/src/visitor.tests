@@ -83,6 +83,13 @@ pub fn change_budget(tab: BrowserTab, typed: Str) {
   tab.click("Continue")
 }
 
+// Clicks these people's tick boxes, which ticks or unticks them, and sends the form.
+pub fn change_aboard(tab: BrowserTab, names: [Str]) {
+  tab.click("Change staying aboard")
+  for name in names { tab.click("{name}: Staying aboard") }
+  tab.click("Continue")
+}
+
 pub fn bring_sample_family(tab: BrowserTab) {
   tab.click("Try a sample family")
   tab.click("That's all of us")

@@ -8,6 +8,7 @@ pub table Topic | label: Str {
   guests        | "Party"
   adults        | "Approved adults"
   hours         | "Ship's hours"
+  aboard        | "Staying aboard"
   wishes        | "Wishes"
   budget        | "Budget"
   swimming      | "Swimming"
@@ -22,6 +23,9 @@ pub fn lines(told: Notes, topic: Topic) -> List<Text> {
     :guests => [words.in_prose(told.party.map(words.name_and_age))]
     :adults => by_answer(told.party, approvals)
     :hours => hours(told.call else return [])
+    :aboard if told.call is none or told.party.size < 2 => []
+    :aboard if told.aboard().is_empty() => ["Nobody"]
+    :aboard => [words.names(told.aboard())]
     :wishes => by_answer(told.party, person => person.wish.map(wish => "{wish.label}"))
     :budget if told.call is none => []
     :budget => [

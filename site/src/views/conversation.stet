@@ -2,6 +2,7 @@
 import icons { Icon }
 import ../desk
 import ../model/recap { Topic }
+import ./aboard_form { AboardForm }
 import ./adults_form { AdultsForm }
 import ./hours_form { HoursForm }
 import ./party_form { PartyForm }
@@ -56,6 +57,7 @@ view Revision(topic: Topic) {
     :guests => <PartyForm/>
     :adults => <AdultsForm everyone={everyone}/>
     :hours => <HoursForm known={desk.told.call}/>
+    :aboard => <AboardForm told={desk.told}/>
     :wishes => if desk.told.trip() is some(trip) { <questions.WishesQuestion trip={trip}/> }
     :budget => <questions.BudgetRevision/>
     :swimming => <questions.SkillRevision everyone={everyone} skill={:swimming}/>

@@ -22,6 +22,7 @@ test "the notes hold just what was asked, and outlast a reload" {
     "8:00 am to 5:00 pm, ship time",
     "Island time is 1 hour ahead of ship time",
     "At the pier 60 minutes early",
+    "Nobody",
     "Rose and Ivy: Animals",
     "Walter: History",
     "Dana: Beach",
@@ -197,6 +198,7 @@ test "notes that an earlier version saved after an adult joined open with no ext
   tab.reload()
   expect headline(tab) == "You can all go together." and wishes_granted(tab) == "2 of 3"
   expect tab.texts(css(".topic-budget p")) == ["No limit"]
+  expect tab.texts(css(".topic-aboard p")) == ["Nobody"]
 }
 
 test "starting over asks first, and closes a form that's open in another tab" {
@@ -244,7 +246,8 @@ test "every form opens on all that's noted, and sending it untouched changes not
 
   budget = if seed % 5 == 0 { none } else { some(random_budget(seed)) }
   told = Notes { party: people, call: trip.call, skipped: trip.skipped, budget }
-  topic = Topic.all[seed % Topic.all.size]
+  topic = Topic.all[seed / 3 % Topic.all.size]
+  if topic == :aboard and people.size == 1 { return }
   if topic == :adults and people.all(person => person.age >= 18) { return }
   if topic == :wishes and trip.wishes_made() == 0 { return }
 

@@ -1,0 +1,168 @@
+import test_tabs { BrowserTab, css, open_tab }
+import ../visitor {
+  add_person, budget_field, change_aboard, give_hours, headline, introduce, plan_a_split_day, reply,
+  same_time, saved, total, wishes_granted,
+}
+
+with test_tabs
+
+const split = "Split up, and meet for lunch."
+const wishes_question = "What would make the day for each of you?"
+
+fn noted(tab: BrowserTab) -> List<Text> { tab.texts(css(".topic-aboard p")) }
+
+// Such as "2 of 2 for $111".
+fn outcome(tab: BrowserTab) -> Text { "{wishes_granted(tab)} for {total(tab)}" }
+
+fn offers(tab: BrowserTab) -> List<Text> {
+  tab.texts(css(".offer button")).map(text => text.replace("Make the budget ", ""))
+}
+
+fn message(tab: BrowserTab) -> Text {
+  tab.click("Copy for the family chat")
+  tab.copied() else ""
+}
+
+fn open_with_sample_family() -> BrowserTab {
+  tab = open_tab("/")
+  plan_a_split_day(tab)
+  expect outcome(tab) == "6 of 6 for $656" and noted(tab) == ["Nobody"]
+  tab
+}
+
+fn open_with_ann_and_bob() -> BrowserTab {
+  tab = open_tab("/")
+  introduce(tab, [("Ann", 40), ("Bob", 42)])
+  expect noted(tab) == []
+  give_hours(tab, island: same_time)
+  expect noted(tab) == ["Nobody"]
+  tab
+}
+
+test "Walter stays aboard, and then changes his mind" {
+  tab = open_with_sample_family()
+  (day, first_message) = (tab.texts(css(".desk, .wish-list")), message(tab))
+  change_aboard(tab, ["Walter"])
+  expect headline(tab) == split and outcome(tab) == "5 of 5 for $567" and offers(tab) == ["$350"]
+  expect tab.texts(css(".parts")) == ["tours $421, vans $65 and lunch $81"]
+  expect tab.texts(css(".schedule > :first-child")) == ["Staying aboard: Walter"]
+  expect message(tab).contains("\n\nStaying aboard: Walter\n\nMeet at the pier")
+  expect not tab.texts(css(".members b, .timeline .name, .wish-list b")).has("Walter")
+  expect not tab.has_text(css(".board"), "Walter")
+
+  tab.reload()
+  expect noted(tab) == ["Walter"] and outcome(tab) == "5 of 5 for $567"
+  change_aboard(tab, ["Walter"])
+  expect outcome(tab) == "6 of 6 for $656" and noted(tab) == ["Nobody"]
+  expect tab.texts(css(".desk, .wish-list")) == day and message(tab) == first_message
+  expect not tab.has_text(css(".desk"), "Staying aboard")
+  expect not first_message.contains("Staying aboard")
+}
+
+test "with Rose and Ivy aboard, the others are asked about a tour that's now open to them" {
+  tab = open_with_sample_family()
+  change_aboard(tab, ["Ivy", "Rose"])
+  expect headline(tab) == "How well can Walter and Dana swim?"
+  reply(tab, ["Walter: Strong swimmer", "Dana: Strong swimmer"])
+  expect tab.is_visible("Split up")
+    and outcome(tab) == "4 of 4 for $475"
+    and offers(tab) == ["$371"]
+  expect tab.is_visible("Staying aboard: Rose and Ivy") and noted(tab) == ["Rose and Ivy"]
+}
+
+test "with Dana aboard, the children go with their other adults, and she's still approved" {
+  tab = open_with_sample_family()
+  change_aboard(tab, ["Dana"])
+  expect outcome(tab) == "5 of 5 for $685"
+  expect Set.of(tab.texts(css(".escort"))) == Set.of(["Theo is with Marcus", "Ivy is with Rose"])
+  expect tab.texts(css(".topic-adults p"))
+    == ["Theo: With Dana or Marcus", "Ivy: With Rose or Dana"]
+}
+
+test "the one who goes ashore has the whole budget, and no missed wish to spend more on" {
+  tab = open_with_ann_and_bob()
+  tab.type(budget_field, "172")
+  reply(tab, ["Ann: Snorkeling", "Bob: Beach"])
+  expect wishes_granted(tab) == "1 of 2" and tab.count(css(".offer.more")) == 1
+  change_aboard(tab, ["Ann"])
+  expect headline(tab) == "Here's your day." and outcome(tab) == "1 of 1 for $73"
+  expect offers(tab) == ["$40"] and tab.count(css(".offer.more")) == 0
+  expect tab.texts(css(".topic-budget p")) == ["$172 for the whole party"]
+}
+
+test "someone who's aboard is only asked for a wish once they're unticked" {
+  tab = open_with_ann_and_bob()
+  change_aboard(tab, ["Bob"])
+  expect headline(tab) == wishes_question and tab.texts(css(".who b")) == ["Ann"]
+  tab.type(budget_field, "73")
+  reply(tab, ["Ann: Beach"])
+  expect outcome(tab) == "1 of 1 for $73"
+  change_aboard(tab, ["Bob"])
+  expect headline(tab) == wishes_question and tab.is_checked("Ann: Beach")
+  tab.click("Continue")
+  expect tab.texts(css("form .alert")) == ["I still need to hear from Bob."]
+}
+
+test "somebody always goes ashore, and a tick lasts as long as its person" {
+  tab = open_with_ann_and_bob()
+  change_aboard(tab, ["Bob"])
+  change_aboard(tab, ["Ann"])
+  expect tab.texts(css("form .alert")) == ["Someone has to go ashore, or there's no day to plan."]
+  expect noted(tab) == ["Bob"]
+
+  for (field, typed, aboard) in [("Age 2", "43", "Bob"), ("Name 2", "Rob", "Nobody")] {
+    tab.click("Change party")
+    tab.type(field, typed)
+    tab.click("That's all of us")
+    expect noted(tab) == [aboard]
+  }
+
+  change_aboard(tab, ["Rob"])
+  tab.click("Change party")
+  tab.click("Remove person 1")
+  tab.click("That's all of us")
+  expect tab.texts(css(".who b")) == ["Rob"] and not tab.is_visible("Staying aboard")
+  add_person(tab, "Ann", 40)
+  expect tab.is_visible("Staying aboard") and noted(tab) == ["Nobody"]
+}
+
+test "a child isn't left aboard, or sent ashore, with no adult" {
+  (names, refusal): (List<Str>, Str) = each(
+    (["Ivy"], "Ivy can't stay aboard without an adult."),
+    (["Theo", "Ivy"], "Theo and Ivy can't stay aboard without an adult."),
+    (["Rose", "Walter", "Dana", "Marcus", "Ivy"], "Theo can't go ashore without an adult."),
+  )
+  tab = open_with_sample_family()
+  before = saved(tab)
+  change_aboard(tab, names)
+  expect tab.texts(css("form .alert")) == [refusal] and saved(tab) == before
+  tab.click("Dana: Staying aboard")
+  expect tab.count(css("form .alert")) == 0
+}
+
+test "the ticks outlast other answers, and go when the party starts over" {
+  tab = open_with_ann_and_bob()
+  change_aboard(tab, ["Bob"])
+  tab.click("Change ship's hours")
+  give_hours(tab, aboard: "16:00")
+  tab.click("Skip Rum distillery")
+  visitor.change_budget(tab, "300")
+  add_person(tab, "Cy", 30)
+  expect noted(tab) == ["Bob"] and tab.texts(css(".who b")) == ["Ann", "Cy"]
+
+  tab.click("Start over")
+  tab.click("Forget it all")
+  introduce(tab, [("Ann", 40), ("Bob", 42)])
+  give_hours(tab)
+  expect noted(tab) == ["Nobody"]
+}
+
+test "two tabs can't keep everyone aboard between them" {
+  (tab, other) = (open_with_ann_and_bob(), open_tab("/"))
+  other.click("Change staying aboard")
+  other.click("Ann: Staying aboard")
+  change_aboard(tab, ["Bob"])
+  expect headline(other) == wishes_question and noted(other) == ["Bob"]
+  change_aboard(other, ["Ann"])
+  expect other.count(css("form .alert")) == 1 and noted(tab) == ["Bob"]
+}
