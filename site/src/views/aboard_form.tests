@@ -1,7 +1,7 @@
 import test_tabs { BrowserTab, css, open_tab }
 import ../visitor {
-  add_person, budget_field, change_aboard, give_hours, headline, introduce, plan_a_split_day, reply,
-  same_time, saved, total, wishes_granted,
+  add_person, budget_field, change_aboard, finish_interview, give_hours, headline, introduce,
+  plan_a_split_day, reply, same_time, saved, total, wishes_granted,
 }
 
 with test_tabs
@@ -21,6 +21,12 @@ fn offers(tab: BrowserTab) -> List<Text> {
 fn message(tab: BrowserTab) -> Text {
   tab.click("Copy for the family chat")
   tab.copied() else ""
+}
+
+fn remove_person(tab: BrowserTab, row: Int) {
+  tab.click("Change party")
+  tab.click("Remove person {row}")
+  tab.click("That's all of us")
 }
 
 fn open_with_sample_family() -> BrowserTab {
@@ -118,9 +124,7 @@ test "somebody always goes ashore, and a tick lasts as long as its person" {
   }
 
   change_aboard(tab, ["Rob"])
-  tab.click("Change party")
-  tab.click("Remove person 1")
-  tab.click("That's all of us")
+  remove_person(tab, 1)
   expect tab.texts(css(".who b")) == ["Rob"] and not tab.is_visible("Staying aboard")
   add_person(tab, "Ann", 40)
   expect tab.is_visible("Staying aboard") and noted(tab) == ["Nobody"]
@@ -165,4 +169,68 @@ test "two tabs can't keep everyone aboard between them" {
   expect headline(other) == wishes_question and noted(other) == ["Bob"]
   change_aboard(other, ["Ann"])
   expect other.count(css("form .alert")) == 1 and noted(tab) == ["Bob"]
+}
+
+const escorts_question = "Who may look after Theo and Ivy?"
+
+test "a child whose adults are all aboard needs another ashore, and keeps the first ones" {
+  tab = open_with_sample_family()
+  change_aboard(tab, ["Dana", "Marcus"])
+  expect headline(tab) == escorts_question and not tab.is_visible("Print")
+  expect tab.texts(css(".pill"))[..4] == ["Rose", "Walter", "Dana (aboard)", "Marcus (aboard)"]
+  tab.click("Continue")
+  expect tab.texts(css("form .alert")) == ["Pick at least one adult who's going ashore for Theo."]
+  reply(tab, ["Theo: Walter"])
+  _ = finish_interview(tab)
+  expect tab.texts(css(".escort")).has("Theo is with Walter")
+  expect tab.texts(css(".topic-adults p"))
+    == ["Theo: With Walter or Dana or Marcus", "Ivy: With Rose or Dana"]
+}
+
+test "unticking the adults takes back the question about another" {
+  tab = open_with_sample_family()
+  before = tab.screen()
+  names: List<Str> = each(["Dana", "Marcus"], ["Walter", "Ivy"])
+  change_aboard(tab, names)
+  expect headline(tab) == escorts_question
+  change_aboard(tab, names)
+  expect tab.screen() == before
+}
+
+test "there's no day while a child is aboard without an approved adult" {
+  tab = open_with_sample_family()
+  change_aboard(tab, ["Rose", "Walter", "Ivy"])
+  _ = finish_interview(tab)
+  expect tab.is_visible("Print")
+  match each("untick Rose", "remove Rose", "take back her approval") {
+    "untick Rose" => change_aboard(tab, ["Rose"])
+    "remove Rose" => remove_person(tab, 1)
+    else => {
+      tab.click("Change approved adults")
+      tab.click("Ivy: Rose")
+    }
+  }
+
+  expect headline(tab) == escorts_question and not tab.is_visible("Print")
+  tab.click("Continue")
+  expect tab.texts(css("form .alert")) == ["Pick at least one adult who's staying aboard for Ivy."]
+  reply(tab, ["Ivy: Walter"])
+  _ = finish_interview(tab)
+  expect tab.is_visible("Print") and saved(tab).staying_aboard.has("Ivy")
+}
+
+test "going over the answers leaves out someone who's aboard, and keeps theirs" {
+  tab = open_with_sample_family()
+  walter = saved(tab).party[1]
+  change_aboard(tab, ["Walter"])
+  for topic in ["wishes", "walking", "separating"] {
+    tab.click("Change {topic}")
+    expect tab.texts(css(".who b")).has("Dana") and not tab.texts(css(".who b")).has("Walter")
+    reply(tab, if topic == "separating" { ["All of us"] } else { [] })
+  }
+
+  expect saved(tab).party[1] == walter
+  change_aboard(tab, ["Dana"])
+  tab.click("Change walking")
+  expect headline(tab) == "There's no walking to go over." and not tab.is_visible("Continue")
 }

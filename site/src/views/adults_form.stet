@@ -1,5 +1,5 @@
 import ../desk
-import ../model/notes { Fact }
+import ../model/notes { Fact, Notes }
 import ../model/party { Person }
 import ../model/words
 import ./agent { Says }
@@ -9,18 +9,30 @@ fn box(child: Person, adult: Person) -> (Text, Text) {
   (desk.identity(child), desk.identity(adult))
 }
 
-pub view AdultsForm(everyone: [Person]) {
+fn request_for(unescorted: [Person], aboard: [Text]) -> Text {
+  if aboard.is_empty() { return "Pick at least one adult for {words.names(unescorted)}." }
+  sentences = [(false, "going ashore"), (true, "staying aboard")].filter_map(((is_aboard, doing)) => {
+    minors = unescorted.filter(child => aboard.has(child.name) == is_aboard)
+    if minors.is_empty() { return none }
+    some("Pick at least one adult who's {doing} for {words.names(minors)}.")
+  })
+
+  sentences.join(" ")
+}
+
+// Those who are staying aboard are here too, since they keep their approvals.
+pub view AdultsForm(told: Notes) {
   // The boxes that were clicked, by child and adult. Nothing is approved until the form is sent.
   var clicked = Map<(Text, Text), Bool>()
   var was_sent = false
-  live adults = everyone.filter(person => not person.is_child())
-  live minors = everyone.filter(person => person.is_child()).map(child => {
+  live adults = told.party.filter(person => not person.is_child())
+  live minors = told.party.filter(person => person.is_child()).map(child => {
     approved =
       @adults.filter(adult => @clicked.get(box(child, adult)) else adult.may_look_after(child))
     Person { ..child, approved_adults: approved.map(adult => adult.name) }
   })
 
-  live unescorted = @minors.filter(child => not child.is_safe_with(everyone))
+  live unescorted = @minors.filter(child => not told.is_looked_after(child))
 
   fn submit() {
     @was_sent = true
@@ -32,6 +44,10 @@ pub view AdultsForm(everyone: [Person]) {
   <Says headline="Who may look after {words.names(@minors)}?">
     "Pick every adult you'd trust to be in charge. Whatever the day turns out to be, "
     "each child will be with at least one of theirs."
+    if not told.staying_aboard.is_empty() {
+      " With {words.names(told.aboard())} staying aboard, "
+      "each needs one in the same place, on the ship or ashore."
+    }
   </Says>
   <form on.submit={submit()}>
     <div>
@@ -46,15 +62,14 @@ pub view AdultsForm(everyone: [Person]) {
                 on.change={@clicked[box(child, adult)] = checked}
               />
               {adult.name}
+              if told.staying_aboard.has(adult.name) { " (aboard)" }
             </label>
           }
         </PersonRow>
       }
     </div>
     if @was_sent and not @unescorted.is_empty() {
-      <p class="alert danger" role="alert">
-        "Pick at least one adult for {words.names(@unescorted)}."
-      </p>
+      <p class="alert danger" role="alert">{request_for(@unescorted, told.staying_aboard)}</p>
     }
     <footer><button class="primary">"Continue"</button></footer>
   </form>

@@ -18,7 +18,7 @@ pub view Conversation() {
       </button>
     }
     <Question is_waiting={desk.revisiting is not none}>
-      if desk.step is :ask_approved_adults { <AdultsForm everyone={desk.told.party}/> }
+      if desk.step is :ask_approved_adults { <AdultsForm told={desk.told}/> }
       <Question is_waiting={desk.step is :ask_approved_adults}><NextStep/></Question>
     </Question>
   </section>
@@ -51,17 +51,17 @@ view NextStep() {
 }
 
 view Revision(topic: Topic) {
-  everyone = desk.told.party
+  ashore = desk.told.ashore()
 
   match topic {
     :guests => <PartyForm/>
-    :adults => <AdultsForm everyone={everyone}/>
+    :adults => <AdultsForm told={desk.told}/>
     :hours => <HoursForm known={desk.told.call}/>
     :aboard => <AboardForm told={desk.told}/>
     :wishes => if desk.told.trip() is some(trip) { <questions.WishesQuestion trip={trip}/> }
     :budget => <questions.BudgetRevision/>
-    :swimming => <questions.SkillRevision everyone={everyone} skill={:swimming}/>
-    :walking => <questions.SkillRevision everyone={everyone} skill={:walking}/>
-    :separating => <questions.SeparationRevision everyone={everyone}/>
+    :swimming => <questions.SkillRevision everyone={ashore} skill={:swimming}/>
+    :walking => <questions.SkillRevision everyone={ashore} skill={:walking}/>
+    :separating => <questions.SeparationRevision everyone={ashore}/>
   }
 }

@@ -66,6 +66,13 @@ pub view SkillQuestion(check: SkillCheck) {
 pub view SkillRevision(everyone: [Person], skill: Skill) {
   asked = everyone.filter(person => person.level(skill) is not none)
 
+  if asked.is_empty() {
+    <Says headline="There's no {skill.name} to go over.">
+      "Everyone who told me about it is staying aboard."
+    </Says>
+    return
+  }
+
   <Says headline="Let's go over the {skill.name} again.">
     "Answer for an ordinary day, and not for your best one."
   </Says>
