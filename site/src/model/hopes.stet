@@ -50,6 +50,7 @@ pub spec fn only_fills_in_blanks(hoped: Trip, known: Trip) -> Bool {
   hoped.call == known.call
     and hoped.skipped == known.skipped
     and hoped.budget == known.budget
+    and hoped.staying_aboard == known.staying_aboard
     and hoped.party.size == known.party.size
     and every i, person in known.party {
       supposed = hoped.party[i]

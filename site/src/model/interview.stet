@@ -42,29 +42,32 @@ pub type Step =
   | no_time
 
 pub fn next_step(told: Notes) -> Step {
+  spec ashore = those_ashore(told)
+
   // The first three questions come in order, and each just when its answer is missing.
-  spec has_chosen_adults = has_an_adult_for_each_child(told.party) and not told.must_review_adults
-  spec is_introduced = told.party.size > 0 and has_chosen_adults
-  claim (result is :ask_party) == told.party.is_empty()
-  claim (result is :ask_approved_adults) == (told.party.size > 0 and not has_chosen_adults)
+  spec has_chosen_adults = has_an_adult_for_each_child(ashore)
+    and has_an_adult_for_each_child(those_aboard(told))
+    and not (told.must_review_adults and any person in ashore { person.age < 18 })
+  spec is_introduced = ashore.size > 0 and has_chosen_adults
+  claim (result is :ask_party) == ashore.is_empty()
+  claim (result is :ask_approved_adults) == (ashore.size > 0 and not has_chosen_adults)
   claim (result is :ask_hours) == (is_introduced and told.call is none)
   claim if result is :ask_wishes(asked) {
-    is_as_noted(asked, told)
-      and any person in told.party { person.age >= 3 and person.wish is none }
+    is_as_noted(asked, told) and any person in ashore { person.age >= 3 and person.wish is none }
   }
 
   // Nothing is planned until everyone who could be granted a wish has been asked for one.
   claim if is_introduced and told.trip() is some(noted) {
-    (result is :ask_wishes(_)) == any person in told.party {
+    (result is :ask_wishes(_)) == any person in ashore {
       person.wish is none and any wish: Wish { could_be_granted(noted, person, wish) }
     }
   }
 
   claim if result is :ask_skill(check) {
     could_come_true(check.hope, told)
-      and is_needed(check, told.party)
+      and is_needed(check, ashore)
       and (check.hope.plan.is_together()
-        or every person in told.party { person.will_separate is not none })
+        or every person in ashore { person.will_separate is not none })
   }
 
   claim if result is :ask_who_would_separate(day, hope) {
@@ -72,7 +75,7 @@ pub fn next_step(told: Notes) -> Step {
       and day.plan.is_together()
       and could_come_true(hope, told)
       and grants_more(hope, day)
-      and any person in told.party { person.will_separate is none }
+      and any person in ashore { person.will_separate is none }
   }
 
   claim if result is :recommend(advice) {
@@ -82,7 +85,7 @@ pub fn next_step(told: Notes) -> Step {
   claim if result is :recommend(advice) and advice.split is some(day) {
     is_as_noted(day.trip, told)
       and grants_more(day, advice.together)
-      and every person in told.party { person.will_separate is not none }
+      and every person in ashore { person.will_separate is not none }
   }
 
   claim if result is :recommend(advice) and advice.for_less is some(offer) {
@@ -115,11 +118,31 @@ pub fn is_review_due(told: Notes) -> Bool {
   told.must_review_adults and told.ashore().any(person => person.is_child())
 }
 
+spec fn those_ashore(told: Notes) -> [Person] {
+  told.party.filter(person => not told.staying_aboard.has(person.name))
+}
+
+spec fn those_aboard(told: Notes) -> [Person] {
+  told.party.filter(person => told.staying_aboard.has(person.name))
+}
+
 spec fn is_as_noted(trip: Trip, told: Notes) -> Bool {
-  trip.party == told.party
+  trip.party == those_ashore(told)
+    and trip.staying_aboard == those_aboard(told)
     and told.call == trip.call
     and trip.skipped == told.skipped
     and trip.budget == told.budget
+}
+
+// A day's lunch and wishes are counted for `trip.party`, and its tours for the groups' members.
+pub proof fn whoever_is_ticked_is_on_no_tour_and_no_bill(told: Notes, day: Day, name: Text) {
+  require is_as_noted(day.trip, told) and told.staying_aboard.has(name)
+  claim every person in day.trip.party { person.name != name }
+  claim every leg in day.plan.legs {
+    every group in leg.groups {
+      every member in group.members { member.name != name }
+    }
+  }
 }
 
 // The day keeps every rule on the answers already given, and costs just what's offered.
@@ -133,13 +156,8 @@ spec fn grants_more(day: Day, other: Day) -> Bool {
 }
 
 spec fn could_come_true(hope: Day, told: Notes) -> Bool {
-  call = told.call else return false
-  only_fills_in_blanks(hope.trip, Trip {
-    party: told.party,
-    call,
-    skipped: told.skipped,
-    budget: told.budget,
-  })
+  noted = told.trip() else return false
+  is_as_noted(noted, told) and only_fills_in_blanks(hope.trip, noted)
 }
 
 // The question goes to just those who'd be on the tour, and haven't said if they meet its limit.

@@ -36,6 +36,8 @@ pub type Objection = nobody_ashore | only_children_ashore | only_children_aboard
 
 // Why these people can't be the ones who stay aboard, whichever adults the party may approve.
 pub fn Notes.objection_to(self, names: [Text]) -> Objection? {
+  claim (result is none) == leaves_an_adult_where_needed(@party, names)
+
   proposed = Notes { ..self, staying_aboard: names }
   (ashore, aboard) = (proposed.ashore(), proposed.aboard())
   if ashore.is_empty() { return :nobody_ashore }
@@ -55,6 +57,17 @@ pub fn Notes.trip(self) -> Trip? {
     budget: @budget,
     staying_aboard: @aboard(),
   }
+}
+
+// An adult goes ashore, and one stays aboard if anyone does.
+spec fn leaves_an_adult_where_needed(people: [Person], aboard: [Text]) -> Bool {
+  (any person in people { person.age >= 18 and not aboard.has(person.name) })
+    and ((every person in people { not aboard.has(person.name) })
+      or any person in people { person.age >= 18 and aboard.has(person.name) })
+}
+
+spec fn has_sound_ticks(told: Notes) -> Bool {
+  told.staying_aboard.is_empty() or leaves_an_adult_where_needed(told.party, told.staying_aboard)
 }
 
 // A person as they're introduced. `is_known` says that they've kept the row that had this name. The
@@ -86,6 +99,7 @@ pub fn Notes.record(edit self, answer: Answer) {
   claim answer is :hours(_) or @call == old @call
   claim answer is :skip(_) | :restore(_) or @skipped == old @skipped
   claim answer is :budget(_) or @budget == old @budget
+  claim answer is :staying_aboard(_) | :guests(_) or @staying_aboard == old @staying_aboard
 
   claim if answer is :hours(call) { @call == call }
   claim if answer is :budget(budget) { @budget == budget }
@@ -112,6 +126,24 @@ pub fn Notes.record(edit self, answer: Answer) {
       and every i, guest in guests { has_only_own_answers(@party[i], guest, guests, old @party) }
   }
 
+  claim if answer is :staying_aboard(names) {
+    @staying_aboard
+      == if leaves_an_adult_where_needed(@party, names) { names } else { old @staying_aboard }
+  }
+
+  // Through a change to the party, only those who are still the same person keep their ticks.
+  claim if answer is :guests(guests) {
+    kept = (old @staying_aboard).filter(name => is_still_here(name, guests, old @party))
+    if leaves_an_adult_where_needed(@party, kept) {
+      @staying_aboard == kept
+    } else {
+      @staying_aboard.is_empty()
+    }
+  }
+
+  // No answer leaves the whole party aboard, or a child with no adult.
+  claim if has_sound_ticks(old self) { has_sound_ticks(self) }
+
   // A new adult in a party with a child calls for a review, which is owed until every child's
   // adults have been given, or no child is left.
   claim @must_review_adults == match answer {
@@ -129,10 +161,7 @@ pub fn Notes.record(edit self, answer: Answer) {
         and guests.any(guest => not guest.is_child() and guest.among(@party) is none)
       @must_review_adults =
         (@must_review_adults or has_new_adult) and guests.any(guest => guest.is_child())
-      ticked = @staying_aboard.filter(name => {
-        guests.any(guest => guest.name == name and guest.among(@party) is not none)
-      })
-
+      ticked = still_here(@staying_aboard, guests, @party)
       @set_party(guests.map(guest => welcome(guest, guests, @party)))
       @staying_aboard = if @objection_to(ticked) is none { ticked } else { [] }
     }
@@ -150,6 +179,18 @@ pub fn Notes.record(edit self, answer: Answer) {
     :skip(tour) => if not @skipped.has(tour) { @skipped.push(tour) }
     :restore(tour) => @skipped.retain(other => other != tour)
   }
+}
+
+// The day follows from the notes alone, so it comes back with them.
+pub proof fn changing_the_ticks_back_restores_the_notes(before: Notes, names: List<Text>) {
+  require has_sound_ticks(before)
+  claim with_ticks(with_ticks(before, names), before.staying_aboard) == before
+}
+
+spec fn with_ticks(told: Notes, names: List<Text>) -> Notes {
+  var changed = told
+  changed.record(:staying_aboard(names))
+  changed
 }
 
 // Whether `after` is `before` with this fact in its place, and with nothing else changed.
@@ -171,6 +212,12 @@ spec fn has_learned_just(said: Fact?, before: Person, after: Person) -> Bool {
 // An age that's changed from a child's to an adult's, or back, makes a new person.
 spec fn is_still(guest: Guest, before: Person) -> Bool {
   guest.is_known and guest.name == before.name and (guest.age >= 18) == (before.age >= 18)
+}
+
+spec fn is_still_here(name: Text, guests: [Guest], known: [Person]) -> Bool {
+  any guest in guests {
+    guest.name == name and any other in known { is_still(guest, other) }
+  }
 }
 
 // Introducing the party isn't a change to it.
@@ -224,6 +271,12 @@ fn welcome(guest: Guest, guests: [Guest], known: [Person]) -> Person {
   // The form for wishes leaves out the very young, so a wish of theirs couldn't be taken back.
   wish = if guest.age >= party.youngest_with_a_wish { person.wish } else { none }
   Person { ..person, age: guest.age, approved_adults, wish }
+}
+
+fn still_here(names: [Text], guests: [Guest], known: [Person]) -> List<Text> {
+  claim result == names.filter(name => is_still_here(name, guests, known))
+
+  names.filter(name => guests.any(guest => guest.name == name and guest.among(known) is not none))
 }
 
 fn updated(person: Person, fact: read Fact?) -> Person {

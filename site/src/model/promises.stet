@@ -110,6 +110,18 @@ pub proof fn every_child_is_with_an_approved_adult(
   }
 }
 
+pub proof fn a_child_who_stays_aboard_has_an_approved_adult_there(day: Day, child: Person) {
+  require day.trip.staying_aboard.has(child) and child.age < 18
+  claim any adult in day.trip.staying_aboard {
+    adult.age >= 18 and child.approved_adults.has(adult.name)
+  }
+}
+
+pub proof fn nobody_is_both_aboard_and_ashore(day: Day, person: Person) {
+  require day.trip.staying_aboard.has(person)
+  claim every other in day.trip.party { other.name != person.name }
+}
+
 spec fn said_enough(answer: Level?, needed: Level) -> Bool {
   needed == :low or answer == Level.strong or answer == needed
 }
