@@ -2,10 +2,10 @@
 
 An excursion desk for a cruise party at St. Odile, an imaginary Caribbean island. Celeste, the agent, interviews you, and decides whether you can all go together or should split up and meet for lunch.
 
-Tell her who's coming (or press "Try a sample family"), who may look after each child, and the ship's hours. She asks for one wish each and an optional budget, and about swimming or walking only when a tour that she wants to book depends on it. She asks who would separate only if that could grant more wishes than the best day together. You get a schedule in both ship and island time, with its costs, a timeline and a map, and can copy or print the schedule. Change any answer in her notes, or skip a tour on the board, and she plans again. Your answers stay in the browser.
+Tell her who's coming (or press "Try a sample family"), who may look after each child, and the ship's hours. She asks for one wish each and an optional budget, and about swimming or walking only when a tour that she wants to book depends on it. She asks who would separate only if that could grant more wishes than the best day together. You get a schedule in both ship and island time, with its costs, a timeline and a map, and can copy or print the schedule. Change any answer in her notes, tick someone there as staying aboard, or skip a tour on the board, and she plans again. Your answers stay in the browser.
 
     stet run --watch    # serves it, and prints its address
-    stet test           # needs Node 22.15 or later, and Chromium for three tests
+    stet test           # needs Node 22.15 or later, and Chromium for four tests
     stet prove
 
 It's written in Stet, whose pages are experimental. It has been tried only in Chromium.
@@ -19,7 +19,7 @@ It's written in Stet, whose pages are experimental. It has been tried only in Ch
 1. **A split day has lunch** if any lunch at all fits, even at the cost of a wish. Otherwise it ends at the pier, and Celeste says that the hours leave no room for lunch.
 2. **Someone who would rather not separate has another adult with them** while the party is apart. Someone who's happy to split off may be a child's only adult.
 3. **A new name makes a new person,** even to mend a typo, and so does an age that's changed from under 18 to 18 or over, or back. They have no answers, and no approvals either way. Any other change of age keeps the answers.
-4. **A new adult is offered as an escort.** If the party has a child, Celeste next asks who may look after the children, with the standing approvals ticked. She asks until that form is sent, changed or not.
+4. **A new adult is offered as an escort.** If the party has a child, Celeste next asks who may look after the children, with the standing approvals ticked. She asks until that form is sent, changed or not. (While every child is staying aboard, the question waits for one to go ashore, since those ashore wouldn't be asked it.)
 5. **Someone may take the same tour twice** to keep another company.
 6. **A leg with no tour needn't name anyone.** It's always the whole party.
 
@@ -36,7 +36,7 @@ It's written in Stet, whose pages are experimental. It has been tried only in Ch
 ## Staying aboard
 
 - **The ticks.** Once the hours are known, the notes of a party of two or more have a line, "Staying aboard", whose Change gives a tick box for each person. Celeste never asks about it. Ticking everyone is refused.
-- **Those who go ashore** get the questions, the day and the offers that they'd get as the whole party, on the same budget. So wherever this page speaks of the party's day, it means theirs. Staying aboard isn't separating.
+- **Those who go ashore** get the questions, the day and the offers that they'd get as the whole party, on the same budget. So wherever this file speaks of the party's day, it means theirs. Staying aboard isn't separating.
 - **Someone who's aboard** is on no tour, pays nothing, and isn't asked for a wish, or about swimming, walking or separating. Their wish isn't counted. They keep their answers and approvals, so ticking and unticking them gives back the same day.
 - **The schedule,** the copied message and the printout name them, in one line above the first meeting.
 - **The ticks last** through reloads and other answers. A new person starts unticked. Start over clears them all, and so does a change to the party that would leave nobody ashore.
@@ -51,7 +51,7 @@ The planner only proposes. Its answer is **checked on every call** by [rules.ste
 These are in [promises.stet](site/src/model/promises.stet). They take the tours' departures, lengths, limits and prices, and the travel times, as given.
 
 - Everyone is in exactly one group between one meeting and the next, and no tour or ride runs into lunch. A group lists only people of the party, and none twice.
-- Every child is in a group with an adult of the party who was approved for that child.
+- Every child is in a group with an adult of the party who was approved for that child. A child who stays aboard has such an adult aboard, and nobody is both aboard and ashore.
 - Nobody is on a tour whose age, swimming or walking limit they fail. An unanswered question doesn't meet a limit. No child is at the rum distillery, and nobody snorkels or goes tubing unless they've said that they swim, or is sent on a walk or a climb unless they've said that they can manage it.
 - Every group reaches the pier with the chosen margin, by the ship's clock, and the last meeting there keeps it too. The day doesn't start before the party can go ashore.
 - Those who haven't agreed to separate are all in one group. While the party is split, each of them has another adult in that group.
@@ -65,9 +65,10 @@ These are in [promises.stet](site/src/model/promises.stet). They take the tours'
 
 - **The party** ([guest_list.stet](site/src/model/guest_list.stet)). A list that's accepted has every name that was typed, once, with the age that was typed beside it. It has an adult, and at most 10 people. That a good list is accepted is only tested.
 - **The notes** ([notes.stet](site/src/model/notes.stet)). An answer goes to the person and the topic that it was given for, and changes nothing else, so no other answer changes the budget. When the party changes, a newcomer starts with no answers and is approved for no child, even under a name that someone else had. Anyone is a newcomer unless their row of the form began with their name, and their age is still a child's or still an adult's. That the form knows what each row began with is only tested. The others keep their answers, apart from approvals of anyone who is no longer an adult of the party, and the wish of a child who is now under 3.
-- **The escorts** (notes.stet, and `next_step` below). The desk asks who may look after the children just when a child has nobody, or a new adult has joined a party with a child and since then the question hasn't been answered, nor the last child removed. Until then it asks nothing else, and recommends no day. That the question outlasts a reload, and what its form ticks, are only tested.
-- **The advice** (`next_step` in [interview.stet](site/src/model/interview.stet)). A recommended day is for exactly the party, hours, skipped tours and budget in the notes. A split is recommended only if everyone has answered about separating, and it grants more wishes than the day together that's shown beside it. A wish counts just when that person is on a tour of that kind. That a day is recommended whenever one fits, and a split whenever it would help, is only tested.
-- **The questions** (the same file). Behind each question about swimming, walking or separating is a hoped-for day, which passes the check once such blanks are filled in, is within the budget, and overrules no answer.
+- **The ticks** (notes.stet). They're accepted just when an adult goes ashore, and an adult stays aboard if anyone does. They change nothing else in the notes, so ticking and unticking restores the very notes from which the day is planned. Only a change to the party affects them: a newcomer is unticked and the others keep theirs, unless those ticks would be refused, and then all are cleared. That the form passes on what was ticked, and that the ticks outlast a reload and go with Start over, are only tested.
+- **The escorts** (notes.stet, and `next_step` below). The desk asks who may look after the children just when a child has no approved adult in the same place, aboard or ashore, or when a child is ashore and a review is owed. One is owed from when a new adult joins a party with a child until the question is answered, or the last child is removed. Until then it asks nothing else, and recommends no day. That the question outlasts a reload, and what its form ticks, are only tested.
+- **The advice** (`next_step` in [interview.stet](site/src/model/interview.stet)). A recommended day is for exactly those who go ashore, and the hours, skipped tours and budget in the notes. Whoever is ticked is in none of its groups, and isn't counted for lunch or wishes. A split is recommended only if everyone ashore has answered about separating, and it grants more wishes than the day together that's shown beside it. A wish counts just when that person is on a tour of that kind. That a day is recommended whenever one fits, and a split whenever it would help, is only tested.
+- **The questions** (the same file). Here "everyone" and "someone" are those ashore. Behind each question about swimming, walking or separating is a hoped-for day for just them, which passes the check once such blanks are filled in, is within the budget, and overrules no answer.
   - One about swimming or walking names a tour of that day which has such a limit. It goes to just those who'd be in that group and haven't answered it. If that day is a split, everyone has already answered about separating.
   - It asks who would separate only once it has a checked day with everyone together, someone hasn't answered, and the hoped-for day grants more wishes.
   - Once the party and the hours are known, it asks for wishes just when someone who could be offered one hasn't answered.
@@ -85,6 +86,7 @@ These are in [promises.stet](site/src/model/promises.stet). They take the tours'
 - That no day grants more wishes, or as many with fewer groups or with lunch, and that "nothing fits" is true. The planner is compared with [an exhaustive search](site/src/model/exhaustive.tests) on generated parties of one to ten. The two share only the tables of tours and places.
 - That a budget buys the best day that it can, and that no number of wishes could be had for less than is offered. The same search prices every day, for parties of one to ten, and is tried at each price where another kind of day comes within reach. The offers themselves are compared with it on parties of up to six.
 - That taking the offer to spend less ends in as many wishes for no more, whether the questions that follow are answered at best, at worst or at random. That a day stays as it is on a lower budget that pays for it. Both are tried on generated parties.
+- That those ashore get the same questions, days and offers as if the others had been removed, on generated parties of up to eight. That the schedule and the message name those aboard, on generated parties, and that the printout does, by an example.
 - That asking so little loses no wishes, on generated parties of up to six.
 - That the forms pass on what was typed and clicked. Generated parties of up to six answer through the page, and the saved notes are read back after each form. Generated edits of the party's names and ages are read back too. Each kind of question keeps what was entered through a visit to the notes, a skip, or a save in another tab. Each topic of generated notes can be reopened and sent unchanged. Other changes are tested by examples.
 - That the schedule, the copied message and the figures above them give the checked day. They're read back from the page for generated parties of up to ten. After each event in a page test, the day that's shown has to be for the current notes, and an empty desk may keep nothing that the last party chose.
@@ -97,6 +99,7 @@ These are in [promises.stet](site/src/model/promises.stet). They take the tours'
 - A child is under 18. A party has up to 10 people, whose names differ by more than case, extra spaces or invisible characters.
 - Someone who is removed and added again is a new person too.
 - The question about a new adult is still asked if that adult is removed before it's sent, but not if the last child is.
+- The question about escorts lists every child and adult, and marks the adults who are aboard, so that their approvals can be seen and kept. The forms for wishes, swimming, walking and separating leave out those aboard, whose answers stay in the notes.
 - A day has up to one tour before lunch and one after, and up to three groups at a time. Groups can change at lunch, which everyone has together for an hour. A day together drops lunch if it doesn't fit, or would cost a wish.
 - Each person of 3 or over has one wish, and all wishes count the same. Among days that grant as many, the planner leans to fewer groups, nobody alone, gentler tours for those who didn't ask for them, and less waiting. It doesn't weigh the price, so it uses as much of a budget as comfort calls for, and a larger budget can change the day.
 - A budget may be typed with a dollar sign or a thousands comma, as in "$1,200". A refused one holds back the wishes that were sent with it. Change, beside its line in the notes, opens its field alone, since there may be no wishes to offer.
@@ -115,6 +118,6 @@ site/src/model has the rules, the planner and the interview, with no vars or vie
 
 It uses Stet's look, icons, avatar, data_table, tabs, dialog and toasts. It leaves these parts that might have fitted:
 
-- combobox's MultiSelect, for approved adults. There are at most nine, and checkboxes show who is *not* approved too.
+- combobox's MultiSelect, for approved adults and for who's aboard. There are at most ten, and checkboxes show who is *not* chosen too.
 - data_table, for the schedule. That's a sequence of cards whose order is its meaning, so it's made of lists.
 - zoomable, for the map and the timeline. The map has no finer detail, and on a phone the timeline scrolls sideways at a size that can be read.

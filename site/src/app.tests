@@ -96,6 +96,10 @@ test "no screen runs off the side of a phone" {
   expect tab.is_visible("Print") and not tab.overflows_horizontally(css("html"))
   visitor.change_budget(tab, "800")
   expect tab.count(css(".offer")) == 2 and not tab.overflows_horizontally(css("html"))
+  visitor.change_aboard(tab, ["Alexandria-Josephine", "Bo"])
+  expect tab.is_visible(css(".aboard")) and not tab.overflows_horizontally(css("html"))
+  tab.click("Change staying aboard")
+  expect not tab.overflows_horizontally(css("html"))
 }
 
 test "clicking and typing at random never breaks the page" {

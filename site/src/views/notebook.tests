@@ -2,7 +2,7 @@ import json
 import test_tabs { BrowserTab, css, open_tab }
 import ../model/notes { Notes }
 import ../model/party { Person, Wish }
-import ../model/samples { random_budget, random_trip }
+import ../model/samples { random_budget, random_trip, with_random_ticks }
 import ../visitor {
   add_person, finish_interview, give_hours, headline, introduce, plan_a_split_day, reply, same_time,
   wishes_granted,
@@ -245,9 +245,10 @@ test "every form opens on all that's noted, and sending it untouched changes not
   })
 
   budget = if seed % 5 == 0 { none } else { some(random_budget(seed)) }
-  told = Notes { party: people, call: trip.call, skipped: trip.skipped, budget }
+  var told = Notes { party: people, call: trip.call, skipped: trip.skipped, budget }
   topic = Topic.all[seed / 3 % Topic.all.size]
   if topic == :aboard and people.size == 1 { return }
+  if topic == :aboard { told = with_random_ticks(told, seed) }
   if topic == :adults and people.all(person => person.age >= 18) { return }
   if topic == :wishes and trip.wishes_made() == 0 { return }
 
