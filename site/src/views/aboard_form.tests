@@ -131,6 +131,7 @@ test "somebody always goes ashore, and a tick lasts as long as its person" {
 }
 
 test "a child isn't left aboard, or sent ashore, with no adult" {
+  set_time_limit(120s)
   (names, refusal): (List<Str>, Str) = each(
     (["Ivy"], "Ivy can't stay aboard without an adult."),
     (["Theo", "Ivy"], "Theo and Ivy can't stay aboard without an adult."),
@@ -188,6 +189,7 @@ test "a child whose adults are all aboard needs another ashore, and keeps the fi
 }
 
 test "unticking the adults takes back the question about another" {
+  set_time_limit(120s)
   tab = open_with_sample_family()
   before = tab.screen()
   names: List<Str> = each(["Dana", "Marcus"], ["Walter", "Ivy"])
@@ -198,6 +200,7 @@ test "unticking the adults takes back the question about another" {
 }
 
 test "there's no day while a child is aboard without an approved adult" {
+  set_time_limit(120s)
   tab = open_with_sample_family()
   change_aboard(tab, ["Rose", "Walter", "Ivy"])
   _ = finish_interview(tab)

@@ -10,7 +10,10 @@ fn box(child: Person, adult: Person) -> (Text, Text) {
 }
 
 fn request_for(unescorted: [Person], aboard: [Text]) -> Text {
-  if aboard.is_empty() { return "Pick at least one adult for {words.names(unescorted)}." }
+  if aboard.is_empty() {
+    return "Pick at least one adult for {words.names(unescorted)}."
+  }
+
   var sentences = List<Text>()
   for (is_aboard, doing) in [(false, "going ashore"), (true, "staying aboard")] {
     minors = unescorted.filter(child => aboard.has(child.name) == is_aboard)
