@@ -19,7 +19,7 @@ It's written in Stet, whose pages are experimental. It has been tried only in Ch
 1. **A split day has lunch** if any lunch at all fits, even at the cost of a wish. Otherwise it ends at the pier, and Celeste says that the hours leave no room for lunch.
 2. **Someone who would rather not separate has another adult with them** while the party is apart. Someone who's happy to split off may be a child's only adult.
 3. **A new name makes a new person,** even to mend a typo, and so does an age that's changed from under 18 to 18 or over, or back. They have no answers, and no approvals either way. Any other change of age keeps the answers.
-4. **A new adult is offered as an escort.** If the party has a child, Celeste next asks who may look after the children, with the standing approvals ticked. She asks until that form is sent, changed or not. (While every child is staying aboard, the question waits for one to go ashore, since those ashore wouldn't be asked it.)
+4. **A new adult is offered as an escort.** If the party has a child, Celeste next asks who may look after the children, with the standing approvals ticked. She asks until that form is sent, changed or not.
 5. **Someone may take the same tour twice** to keep another company.
 6. **A leg with no tour needn't name anyone.** It's always the whole party.
 
@@ -98,7 +98,7 @@ These are in [promises.stet](site/src/model/promises.stet). They take the tours'
 
 - A child is under 18. A party has up to 10 people, whose names differ by more than case, extra spaces or invisible characters.
 - Someone who is removed and added again is a new person too.
-- The question about a new adult is still asked if that adult is removed before it's sent, but not if the last child is.
+- The question about a new adult is still asked if that adult is removed before it's sent, but not if the last child is. While every child is staying aboard, it waits for one to go ashore, since those ashore wouldn't be asked it as the whole party.
 - The question about escorts lists every child and adult, and marks the adults who are aboard, so that their approvals can be seen and kept. The forms for wishes, swimming, walking and separating leave out those aboard, whose answers stay in the notes.
 - A day has up to one tour before lunch and one after, and up to three groups at a time. Groups can change at lunch, which everyone has together for an hour. A day together drops lunch if it doesn't fit, or would cost a wish.
 - Each person of 3 or over has one wish, and all wishes count the same. Among days that grant as many, the planner leans to fewer groups, nobody alone, gentler tours for those who didn't ask for them, and less waiting. It doesn't weigh the price, so it uses as much of a budget as comfort calls for, and a larger budget can change the day.
