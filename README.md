@@ -37,48 +37,88 @@ It's written in Stet, whose pages are experimental. It has been tried only in Ch
 
 - **The ticks.** Once the hours are known, the notes of a party of two or more have a line, "Staying aboard", whose Change gives a tick box for each person. Celeste never asks about it. Ticking everyone is refused.
 - **Those who go ashore** get the questions, the day and the offers that they'd get as the whole party, on the same budget. So wherever this file speaks of the party's day, it means theirs. Staying aboard isn't separating.
-- **Someone who's aboard** is on no tour, pays nothing, and isn't asked for a wish, or about swimming, walking or separating. Their wish isn't counted. They keep their answers and approvals, so ticking and unticking them gives back the same day.
+- **Someone who's aboard** is on no tour, pays nothing, and isn't asked for a wish, or about swimming, walking or separating. Their wish isn't counted. They keep their answers and approvals, so ticking and unticking them, with nothing changed in between, gives back the same day.
 - **The schedule,** the copied message and the printout name them, in one line above the first meeting.
 - **The ticks last** through reloads and other answers. A new person starts unticked. Start over clears them all, and so does a change to the party that would leave nobody ashore.
 - **A child needs an approved adult in the same place,** aboard or ashore. Ticks that leave a child with no adult at all are refused, and a change to the party that would do so clears them all. If there's an adult but none who's approved, Celeste asks who may look after the children, and shows no day until each has one.
 
 ## The rules
 
-The planner only proposes. Its answer is **checked on every call** by [rules.stet](site/src/model/rules.stet), and a plan that failed would be an error, and never be shown. It's checked in the same way that the day together has just one group, that an offer to spend less loses no wish, and that an offer to spend more is dearer and would gain one. The proofs below are about calls that return, and don't rule out such an error.
+The planner only proposes a day. [rules.stet](site/src/model/rules.stet) then **checks it on every call**, and a day that failed the check would be an error, and never be shown. Three more things are checked on every call: that the day together has just one group, that an offer to spend less loses no wish, and that an offer to spend more is dearer and would gain one.
+
+All the proofs below have the same limits:
+
+- They don't rule out such an error.
+- They say that a day keeps the rules, and not that it's the best day, or that one is found whenever one fits. That's only tested.
+- They begin after a form is sent, and end before anything is drawn. That the forms pass on what was entered, that the notes are saved, and that the page prints the right names, times and prices are only tested.
+- They take the tours' departures, lengths, limits and prices, and the travel times, as given.
 
 ### Proved of any day that passes the check
 
-These are in [promises.stet](site/src/model/promises.stet). They take the tours' departures, lengths, limits and prices, and the travel times, as given.
+These are in [promises.stet](site/src/model/promises.stet), and hold whatever the budget is. "The party" means those who go ashore.
 
 - Everyone is in exactly one group between one meeting and the next, and no tour or ride runs into lunch. A group lists only people of the party, and none twice.
-- Every child is in a group with an adult of the party who was approved for that child. A child who stays aboard has such an adult aboard, and nobody is both aboard and ashore.
-- Nobody is on a tour whose age, swimming or walking limit they fail. An unanswered question doesn't meet a limit. No child is at the rum distillery, and nobody snorkels or goes tubing unless they've said that they swim, or is sent on a walk or a climb unless they've said that they can manage it.
+- Every child is in a group with an adult who was approved for that child. A child who stays aboard has such an adult aboard, and nobody is both aboard and ashore.
+- Nobody is on a tour whose age, swimming or walking limit they fail. An unanswered question doesn't meet a limit.
+- No child is at the rum distillery. Nobody snorkels or goes tubing unless they've said that they swim, and nobody is sent on a walk or a climb unless they've said that they can manage it.
 - Every group reaches the pier with the chosen margin, by the ship's clock, and the last meeting there keeps it too. The day doesn't start before the party can go ashore.
 - Those who haven't agreed to separate are all in one group. While the party is split, each of them has another adult in that group.
 - Every booking is a real departure, of a tour that wasn't skipped.
 - There are at most three groups at a time, and when the party is split, each has a tour.
 - A party that splits up has lunch together, if any lunch at all fits the ship's hours, with the rides to it and back and the margin.
 - Any lunch is at one of the three restaurants, on the hour or half hour from 11:30 to 1:30, island time.
-- Its bill counts every tour, van and lunch at the prices above, and comes to no more than the budget. Everything else in this list holds whatever the budget is.
+- The bill counts every tour, van and lunch at the prices above, and comes to no more than the budget.
 
 ### Proved on the way from the answers to the schedule
 
-- **The party** ([guest_list.stet](site/src/model/guest_list.stet)). A list that's accepted has every name that was typed, once, with the age that was typed beside it. It has an adult, and at most 10 people. That a good list is accepted is only tested.
-- **The notes** ([notes.stet](site/src/model/notes.stet)). An answer goes to the person and the topic that it was given for, and changes nothing else, so no other answer changes the budget. When the party changes, a newcomer starts with no answers and is approved for no child, even under a name that someone else had. Anyone is a newcomer unless their row of the form began with their name, and their age is still a child's or still an adult's. That the form knows what each row began with is only tested. The others keep their answers, apart from approvals of anyone who is no longer an adult of the party, and the wish of a child who is now under 3.
-- **The ticks** (notes.stet). They're accepted just when an adult goes ashore, and an adult stays aboard if anyone does. They change nothing else in the notes, so ticking and unticking restores the very notes from which the day is planned. Only a change to the party affects them: a newcomer is unticked and the others keep theirs, unless those ticks would be refused, and then all are cleared. That the form passes on what was ticked, and that the ticks outlast a reload and go with Start over, are only tested.
-- **The escorts** (notes.stet, and `next_step` below). The desk asks who may look after the children just when a child has no approved adult in the same place, aboard or ashore, or when a child is ashore and a review is owed. One is owed from when a new adult joins a party with a child until the question is answered, or the last child is removed. Until then it asks nothing else, and recommends no day. That the question outlasts a reload, and what its form ticks, are only tested.
-- **The advice** (`next_step` in [interview.stet](site/src/model/interview.stet)). A recommended day is for exactly those who go ashore, and the hours, skipped tours and budget in the notes. Whoever is ticked is in none of its groups, and isn't counted for lunch or wishes. A split is recommended only if everyone ashore has answered about separating, and it grants more wishes than the day together that's shown beside it. A wish counts just when that person is on a tour of that kind. That a day is recommended whenever one fits, and a split whenever it would help, is only tested.
-- **The questions** (the same file). Here "everyone" and "someone" are those ashore. Behind each question about swimming, walking or separating is a hoped-for day for just them, which passes the check once such blanks are filled in, is within the budget, and overrules no answer.
-  - One about swimming or walking names a tour of that day which has such a limit. It goes to just those who'd be in that group and haven't answered it. If that day is a split, everyone has already answered about separating.
-  - It asks who would separate only once it has a checked day with everyone together, someone hasn't answered, and the hoped-for day grants more wishes.
-  - Once the party and the hours are known, it asks for wishes just when someone who could be offered one hasn't answered.
-  - A wish is offered to someone of 3 or over just when a tour of that kind takes their age, fits the hours and isn't skipped. The form also shows the wish that they've already made, which is only tested.
-- **The offers** (the same file). Behind each is a day that passes the check, and costs just the amount that she names.
-  - To spend less, that day needs no answer that hasn't been given, costs less than the recommended day, and grants at least as many wishes, of which there's at least one. That she then finds such a day, once the offer is taken, is only tested.
-  - To spend more, it's a hoped-for day that's over the budget, and grants more wishes than the recommended day.
-  - When no day fits the budget, it's one that needs no further answer.
-  - That each amount is the least, and that an offer is made whenever it should be, are only tested.
-- **The itinerary** ([itinerary.stet](site/src/model/itinerary.stet)), from which the schedule and the copied message are written. It has the day's groups and tours, with each meeting and each step of a tour at its right time on both clocks. Each child's escorts are just the approved adults in their group. The groups' tours and vans, with lunch, add up to the bill. The proof stops before names, times and prices are turned into text.
+**The party** ([guest_list.stet](site/src/model/guest_list.stet))
+
+- A list that's accepted has every name that was typed, once, with the age that was typed beside it. It has an adult, and at most 10 people.
+- That a good list is accepted, and that two people with the same name are refused, are only tested.
+
+**The notes** ([notes.stet](site/src/model/notes.stet)). These have the answers that were sent. Nothing is proved about a half-answered form.
+
+- An answer goes to the person and the topic that it was given for, and changes nothing else.
+- A new person, by the owner's decision 3, starts with no answers and is approved for no child. That holds even under a name that someone else had.
+- When the party changes, everyone else keeps their answers, with two exceptions. An adult who's gone is no longer approved, and a child who's now under 3 has no wish.
+
+**Staying aboard** (notes.stet, and `next_step` in [interview.stet](site/src/model/interview.stet))
+
+- The ticks are accepted just when an adult goes ashore and, if anyone is ticked, an adult stays aboard.
+- Whoever is ticked is in no group, and isn't counted for lunch or wishes.
+- Ticking changes no other answer. So ticking and unticking, with nothing changed in between, restores the very notes that the day is planned from.
+- Of the other answers, only a change to the party affects the ticks. A new person is unticked, and the rest keep their ticks. If those would be refused, all are cleared.
+
+**Who may look after the children** (the same two files)
+
+- Celeste asks this in just two cases, and recommends no day and asks nothing else while she does. One is that a child has no approved adult in the same place, aboard or ashore. The other is that a new adult has joined since it was last answered, and a child is going ashore.
+- So while every child is aboard, the question about a new adult waits, and a day can be recommended without it. It's dropped if the last child is removed.
+
+**The recommended day** (`next_step`). From here on, "everyone" means everyone who goes ashore.
+
+- It's for exactly those people, and for the hours, skipped tours and budget in the notes.
+- A split is recommended only if everyone has answered about separating, and it grants more wishes than the day together that's shown beside it.
+- A wish counts as granted just when that person is on a tour of that kind.
+
+**The other questions** (interview.stet). A *hoped-for day* is one that would pass the check if the open questions about swimming, walking and separating were answered well. It overrules no answer that has been given.
+
+- Celeste asks about swimming or walking only for a tour that needs it, in a hoped-for day within the budget. She asks just those who'd be on that tour and haven't answered. If that day is a split, she has already asked everyone about separating.
+- She asks who would separate only if someone hasn't answered, she has a checked day together, and a hoped-for day within the budget grants more wishes than that.
+- Once the party, the children's adults and the hours are known, she asks for wishes just when someone who could be offered one hasn't answered.
+- A wish is on offer to someone of 3 or over just when a tour of that kind takes their age, fits the hours and isn't skipped. That the form lists these, and any wish already made, is only tested.
+
+**The offers** (interview.stet). Behind each is a day that costs just the amount that she names.
+
+- To spend less, that day passes the check on the answers already given. It costs less than the recommended day, and grants at least as many wishes, and at least one.
+- To spend more, it's a hoped-for day that's over the budget, and grants more wishes than the recommended day.
+- When no day fits the budget, it's one that passes the check on the answers already given.
+- That each amount is the least, that an offer is made whenever it should be, and that taking the offer to spend less keeps her promise, are only tested.
+
+**The itinerary** ([itinerary.stet](site/src/model/itinerary.stet)), from which the schedule and the copied message are written
+
+- It has the day's groups and tours, with each meeting and each step of a tour at its right time on both clocks.
+- The adults who are named for a child are just the approved adults in that child's group.
+- The groups' tours and vans, with lunch, add up to the bill.
 
 ### Only tested
 
@@ -88,7 +128,7 @@ These are in [promises.stet](site/src/model/promises.stet). They take the tours'
 - That taking the offer to spend less ends in as many wishes for no more, whether the questions that follow are answered at best, at worst or at random. That a day stays as it is on a lower budget that pays for it. Both are tried on generated parties.
 - That those ashore get the same questions, days and offers as if the others had been removed, on generated parties of up to eight. That the schedule and the message name those aboard, on generated parties, and that the printout does, by an example.
 - That asking so little loses no wishes, on generated parties of up to six.
-- That the forms pass on what was typed and clicked. Generated parties of up to six answer through the page, and the saved notes are read back after each form. Generated edits of the party's names and ages are read back too. Each kind of question keeps what was entered through a visit to the notes, a skip, or a save in another tab. Each topic of generated notes can be reopened and sent unchanged. Other changes are tested by examples.
+- That the forms pass on what was typed and clicked. Generated parties of up to six answer through the page, and the saved notes are read back after each form. Generated edits of the party's names and ages are read back too. Each kind of question keeps what was entered through a visit to the notes that changes nothing, a skip, or a save in another tab that's then undone. Each topic of generated notes can be reopened and sent unchanged. Other changes are tested by examples.
 - That the schedule, the copied message and the figures above them give the checked day. They're read back from the page for generated parties of up to ten. After each event in a page test, the day that's shown has to be for the current notes, and an empty desk may keep nothing that the last party chose.
 - That Celeste says when the hours or the budget leave no room for lunch. Whether a lunch fits is proved, in [timetable.stet](site/src/model/timetable.stet).
 - Travel times, for every pair of places.
