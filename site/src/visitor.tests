@@ -30,6 +30,12 @@ pub fn add_person(tab: BrowserTab, name: Str, age: Int) {
   tab.click("That's all of us")
 }
 
+pub fn change_age(tab: BrowserTab, row: Int, age: Int) {
+  tab.click("Change party")
+  tab.type("Age {row}", "{age}")
+  tab.click("That's all of us")
+}
+
 // Picks answers such as "Ana: Beach", and sends the form.
 pub fn reply(tab: BrowserTab, answers: [Str]) {
   for answer in answers { tab.click(answer) }

@@ -4,7 +4,7 @@ import ../model/notes { Notes }
 import ../model/party { Person, Wish }
 import ../model/samples { random_budget, random_trip, with_random_ticks }
 import ../visitor {
-  add_person, finish_interview, give_hours, headline, introduce, plan_a_split_day, reply, same_time,
+  add_person, change_age, finish_interview, give_hours, headline, introduce, plan_a_split_day, reply, same_time,
   wishes_granted,
 }
 
@@ -103,12 +103,6 @@ test "a son who joins under his father's name is asked about swimming for himsel
   reply(tab, ["Sam: Sam Sr"])
   reply(tab, ["Sam Sr: Snorkeling", "Sam: Snorkeling"])
   expect headline(tab) == "How well can Sam Sr and Sam swim?"
-}
-
-fn change_age(tab: BrowserTab, row: Int, age: Int) {
-  tab.click("Change party")
-  tab.type("Age {row}", "{age}")
-  tab.click("That's all of us")
 }
 
 test "a grown-up whose age is changed to a child's is asked everything again" {
