@@ -1,5 +1,11 @@
 // Ages are corrected while a form is half answered.
+import json
+import random
 import test_tabs { BrowserTab, css, open_tab }
+import ../model/notes { Notes }
+import ../model/party { Person }
+import ../model/recap { Topic }
+import ../model/samples { port_call, random_family }
 import ../visitor {
   add_person, change_age, finish_interview, give_hours, headline, introduce, reply, same_time,
 }
@@ -87,4 +93,70 @@ test "picks are kept when a new age brings up another question first" {
   reply(tab, ["Pip: Beach"])
   expect tab.texts(css("h2:focus")) == ["Who would be willing to separate?"]
   expect tab.is_checked("Bob: Would rather not")
+}
+
+// The labels of the choices that are showing, with a list for each person.
+fn rows_of_choices(tab: BrowserTab) -> List<List<Text>> {
+  pills = tab.texts(css(".who b")).map(name => {
+    tab.texts(css(".person-row[aria-label='{name}'] .pill")).map(choice => "{name}: {choice}")
+  })
+
+  pills + tab.texts(css(".ticks b")).map(name => List.filled(1, "{name}: Staying aboard"))
+}
+
+// Leaves a generated party at any of the questions, or in any form of the notes that has picks.
+fn open_at_some_form(seed: u32, edit rng: random.Rng) -> BrowserTab {
+  topics: List<Topic> = [:adults, :aboard, :wishes, :swimming, :walking, :separating]
+  (topic, is_a_change) = (topics[rng.below(topics.size)], rng.below(3) == 0)
+  people = random_family(seed, 2 + seed % 3).party.map(person => {
+    if is_a_change { return person }
+    wish = if topic == :wishes { none } else { person.wish }
+    Person { ..person, wish, swimming: none, walking: none, will_separate: none }
+  })
+
+  must_review_adults = topic == :adults and not is_a_change
+  told = Notes { party: people, call: port_call("08:00", "18:00"), must_review_adults }
+  tab = open_tab("/")
+  tab.store(:local, "notes", json.encode(told))
+  change = "Change {topic.label.lower_ascii()}"
+  if is_a_change and tab.is_visible(change) { tab.click(change) }
+  tab
+}
+
+test "after any correction of an age, each unsent pick is as it was left" (seed: u32) {
+  set_time_limit(120s)
+  var rng = random.new(seed), unsent = Map<Text, Bool>()
+  tab = open_at_some_form(seed, edit rng)
+  for choices in rows_of_choices(tab) {
+    choice = choices[rng.below(choices.size)]
+    was_checked = tab.is_checked(choice)
+    tab.click(choice)
+    if tab.is_checked(choice) != was_checked { unsent[choice] = not was_checked }
+  }
+
+  if unsent.is_empty() { return }
+  is_a_change = tab.is_visible("Leave it as it was")
+  people = visitor.saved(tab).party
+  row = rng.below(people.size)
+  ages = [2, 3, 5, 6, 9, 10, 17, 18, 70, 71].filter(age => {
+    age != people[row].age and (age < 18) == (people[row].age < 18)
+  })
+
+  change_age(tab, row + 1, ages[rng.below(ages.size)])
+  expect tab.is_visible("Leave it as it was") == is_a_change
+
+  // Other questions may come first, or a pick may be asked for by itself later.
+  for _ in 0..if is_a_change { 1 } else { 6 } {
+    if not tab.is_visible("Continue") { break }
+    for choices in rows_of_choices(tab) {
+      kept = choices.filter(choice => unsent.has(choice))
+      for choice in kept { expect unsent.swap_remove(choice) == tab.is_checked(choice) }
+      if not choices.any(choice => tab.is_checked(choice)) {
+        tab.click(choices[rng.below(choices.size)])
+      }
+    }
+
+    if unsent.is_empty() { break }
+    tab.click("Continue")
+  }
 }
