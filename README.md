@@ -42,6 +42,14 @@ It's written in Stet, whose pages are experimental. It has been tried only in Ch
 - **The ticks last** through reloads and other answers. A new person starts unticked. Start over clears them all, and so does a change to the party that would leave nobody ashore.
 - **A child needs an approved adult in the same place,** aboard or ashore. Ticks that leave a child with no adult at all are refused, and a change to the party that would do so clears them all. If there's an adult but none who's approved, Celeste asks who may look after the children, and shows no day until each has one.
 
+## Forms that haven't been sent
+
+- **A half-answered question waits** while the notes are changed, and while Celeste asks about a new adult. It's dropped if the change brings up any other question first, unless that change corrected an age.
+- **A half-made change to the notes** is dropped if another is begun, unless that one corrects an age. Then it comes back, as it was left, when the party's form is sent.
+- **So correcting an age keeps every pick that's still a choice.** A new person inherits none.
+- **After a change in another tab,** someone with the same name, on the same side of 18, is taken for the same person. The limit is that a namesake who replaces them there inherits their unsent picks here. Another tab's save, even of an age, also drops a half-made change to the notes here, and a question that it puts behind another.
+- A reload loses them all.
+
 ## The rules
 
 The planner only proposes a day. [rules.stet](site/src/model/rules.stet) then **checks it on every call**, and a day that failed the check would be an error, and never be shown. Three more things are checked on every call: that the day together has just one group, that an offer to spend less loses no wish, and that an offer to spend more is dearer and would gain one.
@@ -129,6 +137,7 @@ These are in [promises.stet](site/src/model/promises.stet), and hold whatever th
 - That those ashore get the same questions, days and offers as if the others had been removed, on generated parties of up to eight. That the schedule and the message name those aboard, on generated parties, and that the printout does, by an example.
 - That asking so little loses no wishes, on generated parties of up to six.
 - That the forms pass on what was typed and clicked. Generated parties of up to six answer through the page, and the saved notes are read back after each form. Generated edits of the party's names and ages are read back too. Each kind of question keeps what was entered through a visit to the notes that changes nothing, a skip, or a save in another tab that's then undone. Each topic of generated notes can be reopened and sent unchanged. Other changes are tested by examples.
+- That correcting an age keeps the unsent picks, for generated parties of two to four at each form that has picks. That a new person inherits none, by examples.
 - That the schedule, the copied message and the figures above them give the checked day. They're read back from the page for generated parties of up to ten. After each event in a page test, the day that's shown has to be for the current notes, and an empty desk may keep nothing that the last party chose.
 - That Celeste says when the hours or the budget leave no room for lunch. Whether a lunch fits is proved, in [timetable.stet](site/src/model/timetable.stet).
 - Travel times, for every pair of places.
@@ -148,8 +157,6 @@ These are in [promises.stet](site/src/model/promises.stet), and hold whatever th
 - For a missed wish, the limits that come before the budget as a reason are the wisher's own, and not their escort's.
 - Old Town can't be skipped, so there's somewhere to go for those who can't join a tour.
 - The margin is from 15 minutes to 2 hours. Island time is up to 3 whole hours from the ship's. Neither it nor the ship's times have a default. The ship leaves on the day that it arrives.
-- A half-answered question waits while the notes are changed, and while Celeste asks about a new adult. It's dropped if the change brings up any other question first. What was picked for someone goes when they're replaced, unless that's done in another tab and the name and age are the same.
-- A form that hasn't been sent is lost in a reload. A half-made change to the notes is also dropped if another is begun, or another tab saves one.
 - Travel times come from distances on the map, and each tour has 10 minutes to check in.
 
 ## The code

@@ -1,6 +1,6 @@
 // The page's state. Only the notes are saved, and what the agent says follows from them.
 import storage
-import ./model/interview
+import ./model/interview { Step }
 import ./model/notes { Answer, Notes }
 import ./model/party { Person }
 import ./model/prices { Budget }
@@ -25,6 +25,14 @@ pub live step_after_review = if interview.is_review_due(@told) {
 // The topic whose answers are being changed, if any.
 pub var revisiting: Topic? = none
 
+// The topic whose revision has something entered in it. It waits while the party's form is open,
+// since that's the only way to correct an age.
+pub var half_revised: Topic? = none
+
+// The questions that were being asked when an age was corrected. They wait until the interview is
+// over, since the new age may bring up others first.
+pub var interrupted = Map<Topic, Step>()
+
 // Which day is shown, when there are two to compare.
 pub var arrangement = Arrangement.split
 
@@ -40,35 +48,55 @@ pub live is_short_of_money = @step is :recommend(advice) and advice.for_more is 
 tested claim if @shown_day is some(day) { @told.trip() == day.trip }
 
 // Nothing that one party chose is left for the next.
-tested claim if @told.party.is_empty() { @arrangement == :split and @revisiting is none }
+tested claim if @told.party.is_empty() {
+  @arrangement == :split and @revisiting is none and @half_revised is none and @interrupted.is_empty()
+}
 
 pub fn show(chosen: Arrangement) { @arrangement = chosen }
 
 // How many new people this tab has introduced under each name.
 var arrivals = Map<Text, Int>()
 
-// What a waiting form keeps a person's picks under, so that they don't pass to a namesake. Only the
-// age can tell of one who was introduced in another tab.
+// What a waiting form keeps a person's picks under, so that they don't pass to a namesake. Of one
+// who was introduced in another tab, this can only tell if they're on the other side of 18.
 pub fn identity(person: Person) -> Text {
-  "{person.name} {person.age} {@arrivals.get(person.name) else 0}"
+  "{person.name} {person.is_child()} {@arrivals.get(person.name) else 0}"
 }
 
 pub fn answer(given: Answer) { answer_all([given]) }
 
 // These are saved as one change, so that no day is planned from just some of them.
 pub fn answer_all(answers: [Answer]) {
+  var corrects_an_age = false
   for given in answers {
     :guests(guests) = given else continue
     for guest in guests {
       if guest.among(@told.party) is none { @arrivals.get_or_insert(guest.name, 0) += 1 }
+      if guest.has_another_age_in(@told.party) { corrects_an_age = true }
     }
   }
 
+  if corrects_an_age and recap.topic_of(@step_after_review) is some(topic) {
+    @interrupted[topic] = @step_after_review
+  }
+
+  record(answers)
+
+  // The same change may have left no child to choose adults for.
+  is_moot = @half_revised == Topic.adults and not @told.party.any(person => person.is_child())
+  revisit(if corrects_an_age and not is_moot { @half_revised } else { none })
+}
+
+fn record(answers: [Answer]) {
   @saved.change(it => {
     for given in answers { it.record(given) }
   })
 
-  revisit(none)
+  drop_finished_questions()
+}
+
+fn drop_finished_questions() {
+  if @step is :ask_party | :recommend(_) | :no_money(_) | :no_time { @interrupted.clear() }
 }
 
 // An offer is about the recommended day, so that's the one to show once it's taken.
@@ -80,13 +108,19 @@ pub fn take_offer(dollars: Budget) {
 // The person is only taken back up to the desk if this changes their day.
 pub fn set_skipped(tour: Tour, is_skipped: Bool) {
   before = copy @shown_day?.plan
-  @saved.change(it => it.record(if is_skipped { :skip(tour) } else { :restore(tour) }))
+  record([if is_skipped { :skip(tour) } else { :restore(tour) }])
   if @shown_day?.plan != before { turn_to_agent() }
 }
 
 pub fn revisit(topic: Topic?) {
   @revisiting = topic
+  if topic != Topic.guests and topic != @half_revised { @half_revised = none }
   turn_to_agent()
+}
+
+// Something has been entered in the form that's showing.
+pub fn note_entry() {
+  if @revisiting != Topic.guests { @half_revised = @revisiting }
 }
 
 pub fn start_over() {
@@ -98,6 +132,8 @@ pub fn start_over() {
 fn follow_replaced_notes() {
   // A revision starts from a copy of the notes, so it would undo whatever has replaced them since.
   @revisiting = none
+  @half_revised = none
+  drop_finished_questions()
   if @told.party.is_empty() { @arrangement = :split }
 }
 

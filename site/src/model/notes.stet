@@ -81,6 +81,10 @@ pub fn Guest.among(self, known: [Person]) -> Person? {
   known.first_where(other => @is_known and other.name == @name and other.is_child() == @is_child())
 }
 
+pub fn Guest.has_another_age_in(self, known: [Person]) -> Bool {
+  @is_known and known.any(other => other.name == @name and other.age != @age)
+}
+
 // One thing that's said about one person.
 pub type Fact = approved_adults(List<Text>) | wish(Wish) | level(Skill, Level) | will_separate(Bool)
 

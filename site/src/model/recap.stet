@@ -1,5 +1,6 @@
 // The notes read back by topic, so that the party can check them and change them.
 import ./clock { PortCall }
+import ./interview { Step }
 import ./notes { Notes }
 import ./party { Person, Skill }
 import ./words
@@ -14,6 +15,16 @@ pub table Topic | label: Str {
   swimming      | "Swimming"
   walking       | "Walking"
   separating    | "Separating"
+}
+
+// This is none unless the step takes one answer from each person.
+pub fn topic_of(step: Step) -> Topic? {
+  match step {
+    :ask_wishes(_) => :wishes
+    :ask_skill(check) => if check.skill == :swimming { :swimming } else { :walking }
+    :ask_who_would_separate(_, _) => :separating
+    else => none
+  }
 }
 
 // This is empty for a topic that hasn't come up.

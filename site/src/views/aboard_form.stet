@@ -1,6 +1,7 @@
 // Only the notes open this form. Celeste never asks it herself.
 import ../desk
 import ../model/notes { Notes, Objection }
+import ../model/party { Person }
 import ../model/words
 import ./agent { Says }
 
@@ -13,16 +14,19 @@ fn reason(objection: Objection, proposed: Notes) -> Text {
 }
 
 pub view AboardForm(told: Notes) {
-  var ticked = Set.of(told.staying_aboard)
+  var clicked = Map<Text, Bool>()
   var problem: Text? = none
+  live ticked = told.party.filter(person => {
+    @clicked.get(desk.identity(person)) else told.staying_aboard.has(person.name)
+  })
 
-  fn tick(name: Text, is_ticked: Bool) {
-    if is_ticked { @ticked.add(name) } else { @ticked.swap_remove(name) }
+  fn tick(person: Person, is_ticked: Bool) {
+    @clicked[desk.identity(person)] = is_ticked
     @problem = none
   }
 
   fn submit() {
-    names = told.party.map(person => person.name).filter(name => @ticked.has(name))
+    names = @ticked.map(person => person.name)
     if told.objection_to(names) is some(objection) {
       @problem = reason(objection, Notes { ..told, staying_aboard: names })
       return
@@ -42,8 +46,8 @@ pub view AboardForm(told: Notes) {
           <input
             type="checkbox"
             aria-label="{person.name}: Staying aboard"
-            checked={@ticked.has(person.name)}
-            on.change={tick(person.name, checked)}
+            checked={@ticked.has(person)}
+            on.change={tick(person, checked)}
           />
           <span><b>{person.name}</b>" "<small class="muted">"{person.age}"</small></span>
         </label>

@@ -42,6 +42,11 @@ pub view ChoiceForm(prompts: List<Prompt>, shortcuts: List<Choice> = [], has_bud
 
   fn pick(person: Person, fact: Fact) { @picked[desk.identity(person)] = fact }
 
+  fn pick_for_everyone(fact: Fact) {
+    for prompt in prompts { pick(prompt.person, fact) }
+    desk.note_entry()
+  }
+
   fn submit() {
     @was_sent = true
     var answers = List<Answer>(), facts = Map<Text, Fact>()
@@ -58,6 +63,9 @@ pub view ChoiceForm(prompts: List<Prompt>, shortcuts: List<Choice> = [], has_bud
       facts[prompt.person.name] = prompt.answer(@picked) else return
     }
 
+    // The same question may be put to others next, who keep any picks of their own.
+    for prompt in prompts { @picked.swap_remove(desk.identity(prompt.person)) }
+    @was_sent = false
     answers.push(:facts(facts))
     desk.answer_all(answers)
   }
@@ -96,11 +104,7 @@ pub view ChoiceForm(prompts: List<Prompt>, shortcuts: List<Choice> = [], has_bud
     }
     <footer>
       for shortcut in shortcuts {
-        <button
-          type="button"
-          class="ghost"
-          on.click={for prompt in prompts { pick(prompt.person, shortcut.fact) }}
-        >
+        <button type="button" class="ghost" on.click={pick_for_everyone(shortcut.fact)}>
           {shortcut.label}
         </button>
       }

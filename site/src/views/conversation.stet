@@ -1,6 +1,7 @@
 // Chooses what's on the desk: the next step of the interview, or an answer that's being changed.
 import icons { Icon }
 import ../desk
+import ../model/interview { Step }
 import ../model/recap { Topic }
 import ./aboard_form { AboardForm }
 import ./adults_form { AdultsForm }
@@ -10,9 +11,12 @@ import ./questions
 import ./recommendation { NoMoney, NoTime, Recommendation }
 
 pub view Conversation() {
-  <section class="panel desk" aria-label="The desk">
-    if desk.revisiting is some(topic) {
-      <Revision topic={topic}/>
+  <section class="panel desk" aria-label="The desk" on.input={desk.note_entry()}>
+    if desk.revisiting is some(showing) {
+      waiting = [desk.half_revised].filter_map(topic => topic).filter(topic => topic != showing)
+      for topic in [showing] + waiting key topic {
+        <Question is_waiting={topic != showing}><Revision topic={topic}/></Question>
+      }
       <button class="ghost" on.click={desk.revisit(none)}>
         <Icon name={icons.undo_2}/>"Leave it as it was"
       </button>
@@ -34,7 +38,16 @@ view Question(is_waiting: Bool, children: view()) {
 }
 
 view NextStep() {
-  match desk.step_after_review {
+  showing = recap.topic_of(desk.step_after_review)
+  waiting = desk.interrupted.values().filter(step => recap.topic_of(step) != showing)
+
+  for i, step in [desk.step_after_review] + waiting key recap.topic_of(step) {
+    <Question is_waiting={i > 0}><InterviewStep step={step}/></Question>
+  }
+}
+
+view InterviewStep(step: Step) {
+  match step {
     :ask_party => <PartyForm/>
     :ask_approved_adults => {}  // Conversation draws this one.
     :ask_hours => <HoursForm known={desk.told.call}/>

@@ -57,10 +57,7 @@ pub view SkillQuestion(check: SkillCheck) {
     ", but it calls for {words.demand(skill, tour.needs(skill)) else skill.name}. "
     "If that's too much, I'll look for something gentler."
   </Says>
-  <ChoiceForm
-    key="{tour.name} {skill.name} {words.names(check.people)}"
-    prompts={check.people.map(person => skill_prompt(skill, person))}
-  />
+  <ChoiceForm prompts={check.people.map(person => skill_prompt(skill, person))}/>
 }
 
 pub view SkillRevision(everyone: [Person], skill: Skill) {

@@ -70,8 +70,12 @@ test "what was picked for someone doesn't pass to a namesake while the question 
   for (pick, age) in [("Mia: Sam", 40), ("Sam: Beach", 19)] {
     tab.click(pick)
     tab.click("Change party")
-    tab.type("Age 1", "{age}")
+    tab.click("Remove person {if age == 40 { 1 } else { 2 }}")
+    tab.click("Add a person")
+    tab.type("Name 2", "Sam")
+    tab.type("Age 2", "{age}")
     tab.click("That's all of us")
+    if age == 19 { reply(tab, ["Mia: Sam"]) }
     expect not tab.is_checked(pick)
     reply(tab, [pick])
     if age == 40 { give_hours(tab) }
@@ -131,8 +135,5 @@ test "however someone is replaced, a waiting form drops what was picked for them
   for pick in [theirs, anothers] { tab.click(pick) }
   replace_last(tab, "Sam", age, how)
   if is_a_wish { tab.click("Continue") }
-  expect not tab.is_checked(theirs)
-
-  // No question waits behind that of a child who has no approved adult.
-  if not (is_a_wish and how == :other_age_and_back) { expect tab.is_checked(anothers) }
+  expect not tab.is_checked(theirs) and tab.is_checked(anothers)
 }

@@ -95,6 +95,32 @@ test "picks are kept when a new age brings up another question first" {
   expect tab.is_checked("Bob: Would rather not")
 }
 
+test "a change to the notes waits for a corrected age, but not for its new people" {
+  tab = open_with_dana_rose_and_ivy()
+  tab.click("Change staying aboard")
+  for name in ["Rose", "Ivy"] { tab.click("{name}: Staying aboard") }
+  change_age(tab, 3, 18)
+  expect tab.is_checked("Rose: Staying aboard") and not tab.is_checked("Ivy: Staying aboard")
+}
+
+test "what a shortcut picked in the notes waits too" {
+  tab = open_with_dana_rose_and_ivy()
+  tab.click("Change separating")
+  tab.click("None of us")
+  change_age(tab, 2, 77)
+  reply(tab, [])
+  expect tab.texts(css(".topic-separating p")) == ["Dana, Rose and Ivy: Would rather not"]
+}
+
+test "a change to the notes is dropped if it's untouched or moot, or no age is corrected" {
+  tab = open_with_dana_rose_and_ivy()
+  (is_touched, row, age) = each((false, 2, 77), (true, 3, 18), (true, 2, 76))
+  tab.click("Change approved adults")
+  if is_touched { tab.click("Ivy: Rose") }
+  change_age(tab, row, age)
+  expect not tab.is_visible("Leave it as it was")
+}
+
 // The labels of the choices that are showing, with a list for each person.
 fn rows_of_choices(tab: BrowserTab) -> List<List<Text>> {
   pills = tab.texts(css(".who b")).map(name => {
