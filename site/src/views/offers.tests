@@ -1,5 +1,5 @@
 // Parties with a budget, from their wishes to the offers that they take.
-import test_tabs { BrowserTab, css, open_tab }
+import test_tabs { BrowserTab, css, open_tab, wait }
 import ../visitor {
   budget_field, change_budget, finish_interview, give_hours, headline, introduce, reply, same_time,
   total, wishes_granted,
@@ -73,6 +73,17 @@ test "the sample family can have all its wishes for less, and then gives them up
   _ = finish_interview(tab, walter)
   tab.click("Stay together")
   expect wishes_granted(tab) == "2 of 6"
+}
+
+test "a double click takes one offer, and a click a second later takes the next" {
+  tab = open_tab("/")
+  visitor.plan_a_split_day(tab)
+  change_budget(tab, "350")
+  tab.double_click("Make the budget $382")
+  expect visitor.saved(tab).budget == 382 and outcome(tab) == "5 of 6 for $382"
+  wait(1s)
+  tab.click("Make the budget $487")
+  expect outcome(tab) == "6 of 6 for $487"
 }
 
 test "two who only want the beach can do without the railway, and then without lunch" {
