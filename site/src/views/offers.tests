@@ -86,6 +86,44 @@ test "a double click takes one offer, and a click a second later takes the next"
   expect outcome(tab) == "6 of 6 for $487"
 }
 
+// Takes the sample family through every offer, from no day at all up to every wish. The budget has
+// to be the amount that was pressed each time.
+fn expect_each_offer_alone(press_twice: fn(BrowserTab, Str)) {
+  tab = open_tab("/")
+  visitor.plan_a_split_day(tab)
+  var taken = 0
+  for budget in ["0", "480"] {
+    change_budget(tab, budget)
+    loop {
+      _ = finish_interview(tab, walter)
+      buttons = tab.texts(css(".desk button"))
+      offer = buttons.first_where(label => label.starts_with("Make the budget")) else break
+      wait(1s)
+      press_twice(tab, offer)
+      expect offer == "Make the budget ${visitor.saved(tab).budget else -1}"
+      taken += 1
+    }
+
+    expect outcome(tab) == "6 of 6 for $487"
+  }
+
+  expect taken >= 6
+}
+
+test "a double click on any offer takes just that offer" {
+  set_time_limit(120s)
+  expect_each_offer_alone((tab, offer) => tab.double_click(offer))
+}
+
+test "so do two quick presses that the device doesn't count as a double click" {
+  set_time_limit(120s)
+  expect_each_offer_alone((tab, offer) => {
+    tab.click(offer)
+    wait(300ms)
+    if tab.is_visible(css(".offer.more")) { tab.click(css(".offer.more button")) }
+  })
+}
+
 test "two who only want the beach can do without the railway, and then without lunch" {
   tab = open_tab("/")
   _ = bring_ann_and_bob(tab, ("Beach", "Beach"))
