@@ -32,6 +32,7 @@ It's written in Stet, whose pages are experimental. It has been tried only in Ch
 - **Spend less.** If the recommended day grants a wish, and as many could be granted for less, she offers the least. That's a promise, so it takes anyone unasked as unable and unwilling.
 - **Spend more.** If a larger budget might grant more wishes, she offers the least that might, hoping for the best from unasked questions. While she does, her reasons for missed wishes name the budget, unless limits, hours or skips rule the wish out.
 - **If no day fits the budget,** but one fits the hours, she offers the least that any day costs.
+- **A double click takes one offer.** A press on an offer is ignored if it's the rest of a double click, or comes within half a second of taking one.
 
 ## Staying aboard
 
@@ -139,6 +140,7 @@ These are in [promises.stet](site/src/model/promises.stet), and hold whatever th
 - That the forms pass on what was typed and clicked. Generated parties of up to six answer through the page, and the saved notes are read back after each form. Generated edits of the party's names and ages are read back too. Each kind of question keeps what was entered through a visit to the notes that changes nothing, a skip, or a save in another tab that's then undone. Each topic of generated notes can be reopened and sent unchanged. Other changes are tested by examples.
 - That correcting an age keeps the unsent picks, for generated parties of two to four at each form that has picks. That a new person inherits none, by examples.
 - That the schedule, the copied message and the figures above them give the checked day. They're read back from the page for generated parties of up to ten. After each event in a page test, the day that's shown has to be for the current notes, and an empty desk may keep nothing that the last party chose.
+- That a double click takes one offer, for each of the sample family's offers from $0 up.
 - That Celeste says when the hours or the budget leave no room for lunch. Whether a lunch fits is proved, in [timetable.stet](site/src/model/timetable.stet).
 - Travel times, for every pair of places.
 - Reading the budget's field, saving, the choice among equally good days, the reasons that are given, the map, the timeline and all else that the page draws.

@@ -146,8 +146,22 @@ pub view NoMoney(least: Budget) {
   <OfferButton dollars={least} class="primary"/>
 }
 
+const double_press_ms = 500.0
+
+// When an offer was last taken.
+var taken_at: F64? = none
+
+// The next offer may appear under the pointer. Some devices don't count clicks, so the time between
+// them tells too. It's the events' own time, since planning can hold up the second for longer.
+fn press_offer(dollars: Budget, press: PointerEvent) {
+  is_too_soon = @taken_at is some(earlier) and press.time_stamp - earlier < double_press_ms
+  if press.click_count > 1 or is_too_soon { return }
+  @taken_at = press.time_stamp
+  desk.take_offer(dollars)
+}
+
 view OfferButton(dollars: Budget, ...button) {
-  <button on.click={desk.take_offer(dollars)} ...>
+  <button on.click={press_offer(dollars, event)} ...>
     "Make the budget {words.dollars(dollars)}"
   </button>
 }
