@@ -75,6 +75,23 @@ test "the day together is there to compare" {
     == ["3 of 6", "2 h 5 min", "$634", "tours ${5 * (69 + 20) + 35 + 10}, vans $45 and lunch $99"]
 }
 
+fn chosen_day(tab: BrowserTab) -> Text { tab.texts(css("[role=tab][aria-selected=true]")).join("") }
+
+test "the day together is still chosen after a reload, until an offer is taken" {
+  tab = open_tab("/")
+  plan_a_split_day(tab)
+  tab.click("Stay together")
+  tab.reload()
+  expect chosen_day(tab) == "Stay together" and wishes_granted(tab) == "3 of 6"
+  tab.click("Copy for the family chat")
+  expect visitor.total(tab) == "$634" and (tab.copied() else "").contains("Total $634")
+
+  tab.click("Make the budget $487")
+  tab.reload()
+  expect chosen_day(tab) == "Split up" and wishes_granted(tab) == "6 of 6"
+  expect visitor.total(tab) == "$487"
+}
+
 test "a new party is shown the day that's recommended, whichever tab started over" {
   tab = open_tab("/")
   plan_a_split_day(tab)
