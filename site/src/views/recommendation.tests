@@ -1,4 +1,8 @@
+import json
 import test_tabs { BrowserTab, css, open_tab }
+import ../model/notes { Notes }
+import ../model/party { Person, Wish }
+import ../model/samples { port_call }
 import ../visitor {
   bring_sample_family, finish_interview, give_hours, headline, introduce, plan_a_split_day, reply,
   same_time, wishes_granted,
@@ -90,6 +94,51 @@ test "the day together is still chosen after a reload, until an offer is taken" 
   tab.reload()
   expect chosen_day(tab) == "Split up" and wishes_granted(tab) == "6 of 6"
   expect visitor.total(tab) == "$487"
+}
+
+type Move = split_up | stay_together | skip_a_tour | clear_the_budget | take_an_offer | start_over
+type Moves = List<Move> where it.size <= 4
+
+// Saves the notes as an older page would, with nothing beside them. Only a split grants both
+// wishes.
+fn store_snorkeler_and_taster(tab: BrowserTab) {
+  people = [Wish.snorkeling, :tasting].map(wish => {
+    Person { name: wish.name, age: 40, wish, swimming: :strong, will_separate: true }
+  })
+
+  told = Notes { party: people, call: port_call("08:00", "14:30", hours_ahead: 1) }
+  tab.store(:local, "notes", json.encode(told))
+}
+
+test "whatever was done last, the page opens again just as it was closed" (moves: Moves) {
+  set_time_limit(120s)
+  var tab = open_tab("/"), expected = "Split up"
+  store_snorkeler_and_taster(tab)
+  for move in moves {
+    match move {
+      :split_up | :stay_together => {
+        expected = if move == :split_up { "Split up" } else { "Stay together" }
+        tab.click(expected)
+      }
+      :skip_a_tour => if tab.is_visible("Skip Dolphin sail") { tab.click("Skip Dolphin sail") }
+      :clear_the_budget => visitor.change_budget(tab, "")
+      :take_an_offer => if tab.is_visible(css(".offer")) {
+        tab.click(css(".offer button"))
+        expected = "Split up"
+      }
+      :start_over => {
+        tab.click("Start over")
+        tab.click("Forget it all")
+        store_snorkeler_and_taster(tab)
+        expected = "Split up"
+      }
+    }
+
+    before = tab.screen()
+    tab.close()
+    tab = open_tab("/")
+    expect chosen_day(tab) == expected and tab.screen() == before
+  }
 }
 
 test "a new party is shown the day that's recommended, whichever tab started over" {
