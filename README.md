@@ -140,6 +140,7 @@ These are in [promises.stet](site/src/model/promises.stet), and hold whatever th
 - That the forms pass on what was typed and clicked. Generated parties of up to six answer through the page, and the saved notes are read back after each form. Generated edits of the party's names and ages are read back too. Each kind of question keeps what was entered through a visit to the notes that changes nothing, a skip, or a save in another tab that's then undone. Each topic of generated notes can be reopened and sent unchanged. Other changes are tested by examples.
 - That correcting an age keeps the unsent picks, for generated parties of two to four at each form that has picks. That a new person inherits none, by examples.
 - That the schedule, the copied message and the figures above them give the checked day. They're read back from the page for generated parties of up to ten. After each event in a page test, the day that's shown has to be for the current notes, and an empty desk may keep nothing that the last party chose.
+- That the page opens again on the day that was chosen, from either choice, after an offer, Start over and other changes.
 - That a double click takes one offer, for each of the sample family's offers from $0 up.
 - That Celeste says when the hours or the budget leave no room for lunch. Whether a lunch fits is proved, in [timetable.stet](site/src/model/timetable.stet).
 - Travel times, for every pair of places.
@@ -154,6 +155,7 @@ These are in [promises.stet](site/src/model/promises.stet), and hold whatever th
 - A day has up to one tour before lunch and one after, and up to three groups at a time. Groups can change at lunch, which everyone has together for an hour. A day together drops lunch if it doesn't fit, or would cost a wish.
 - Each person of 3 or over has one wish, and all wishes count the same. Among days that grant as many, the planner leans to fewer groups, nobody alone, gentler tours for those who didn't ask for them, and less waiting. It doesn't weigh the price, so it uses as much of a budget as comfort calls for, and a larger budget can change the day.
 - A budget may be typed with a dollar sign or a thousands comma, as in "$1,200". A refused one holds back the wishes that were sent with it. Change, beside its line in the notes, opens its field alone, since there may be no wishes to offer.
+- The choice between "Split up" and "Stay together" outlasts a reload and closing the page, and is the same in every tab. Taking an offer and Start over go back to "Split up", and older notes open on it.
 - The offers are about the recommended day, even while the other one is showing, and taking one goes back to it. They aren't printed or copied.
 - The budget is why there's no lunch when, with more money, a day together could have lunch and as many wishes, hoping for the best from unasked questions.
 - For a missed wish, the limits that come before the budget as a reason are the wisher's own, and not their escort's.

@@ -1,4 +1,6 @@
-// The page's state. Only the notes are saved, and what the agent says follows from them.
+// The page's state. Only the notes and the choice of a day are saved, and what the agent says
+// follows from them.
+import json { Json }
 import storage
 import ./model/interview { Step }
 import ./model/notes { Answer, Notes }
@@ -9,6 +11,8 @@ import ./model/rules { Day }
 import ./model/tours { Tour }
 
 pub type Arrangement = split | together
+
+Arrangement is Json
 
 live saved = storage.slot("notes", Notes {}, on.outside_change: follow_replaced_notes())
 
@@ -33,8 +37,11 @@ pub var half_revised: Topic? = none
 // over, since the new age may bring up others first.
 pub var interrupted = Map<Topic, Step>()
 
+// This is saved apart from the notes, so that choosing a day doesn't plan it again.
+live choice = storage.slot("arrangement", Arrangement.split)
+
 // Which day is shown, when there are two to compare.
-pub var arrangement = Arrangement.split
+pub live arrangement = if @told.party.is_empty() { Arrangement.split } else { @choice.value }
 
 pub live shown_day: Day? = match @step {
   :recommend(advice) if @arrangement == :split => advice.recommended()
@@ -52,7 +59,7 @@ tested claim if @told.party.is_empty() {
   @arrangement == :split and @revisiting is none and @half_revised is none and @interrupted.is_empty()
 }
 
-pub fn show(chosen: Arrangement) { @arrangement = chosen }
+pub fn show(chosen: Arrangement) { @choice.set(chosen) }
 
 // How many new people this tab has introduced under each name.
 var arrivals = Map<Text, Int>()
@@ -80,6 +87,8 @@ pub fn answer_all(answers: [Answer]) {
     @interrupted[topic] = @step_after_review
   }
 
+  // Notes that were lost, or couldn't be read, may have left their choice behind.
+  if @told.party.is_empty() { show(:split) }
   record(answers)
 
   // The same change may have left no child to choose adults for.
@@ -101,7 +110,7 @@ fn drop_finished_questions() {
 
 // An offer is about the recommended day, so that's the one to show once it's taken.
 pub fn take_offer(dollars: Budget) {
-  @arrangement = :split
+  show(:split)
   answer(:budget(dollars))
 }
 
@@ -134,7 +143,7 @@ fn follow_replaced_notes() {
   @revisiting = none
   @half_revised = none
   drop_finished_questions()
-  if @told.party.is_empty() { @arrangement = :split }
+  if @told.party.is_empty() { show(:split) }
 }
 
 // The focus goes to what the agent says next, so that it's in view and a screen reader reads it.

@@ -1,4 +1,4 @@
-// Everything that the party has told the desk. This is all that the page saves.
+// Everything that the party has told the desk.
 import json { Json }
 import ./clock { PortCall }
 import ./party { Age, Level, Party, Person, Skill, Wish }

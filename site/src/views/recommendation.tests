@@ -97,7 +97,6 @@ test "the day together is still chosen after a reload, until an offer is taken" 
 }
 
 type Move = split_up | stay_together | skip_a_tour | clear_the_budget | take_an_offer | start_over
-type Moves = List<Move> where it.size <= 4
 
 // Saves the notes as an older page would, with nothing beside them. Only a split grants both
 // wishes.
@@ -110,11 +109,11 @@ fn store_snorkeler_and_taster(tab: BrowserTab) {
   tab.store(:local, "notes", json.encode(told))
 }
 
-test "whatever was done last, the page opens again just as it was closed" (moves: Moves) {
+test "whatever was done last, the page opens again just as it was closed" {
   set_time_limit(120s)
   var tab = open_tab("/"), expected = "Split up"
   store_snorkeler_and_taster(tab)
-  for move in moves {
+  for move in [each(Move.split_up, Move.stay_together), each(Move.all)] {
     match move {
       :split_up | :stay_together => {
         expected = if move == :split_up { "Split up" } else { "Stay together" }
@@ -139,6 +138,26 @@ test "whatever was done last, the page opens again just as it was closed" (moves
     tab = open_tab("/")
     expect chosen_day(tab) == expected and tab.screen() == before
   }
+}
+
+test "a choice that has outlasted its notes doesn't pass to the next party" {
+  tab = open_tab("/")
+  store_snorkeler_and_taster(tab)
+  tab.click("Stay together")
+  tab.store(:local, "notes", "cut short", is_heard: false)
+  tab.reload()
+  plan_a_split_day(tab)
+  expect chosen_day(tab) == "Split up"
+}
+
+test "every tab shows the chosen day, and one can be chosen when nothing can be saved" {
+  (tab, other) = (open_tab("/"), open_tab("/"))
+  store_snorkeler_and_taster(tab)
+  other.click("Stay together")
+  expect chosen_day(tab) == "Stay together"
+  tab.set_storage_full(true)
+  tab.click("Split up")
+  expect chosen_day(tab) == "Split up"
 }
 
 test "a new party is shown the day that's recommended, whichever tab started over" {
