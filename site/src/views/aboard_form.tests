@@ -237,3 +237,24 @@ test "going over the answers leaves out someone who's aboard, and keeps theirs" 
   tab.click("Change walking")
   expect headline(tab) == "There's no walking to go over." and not tab.is_visible("Continue")
 }
+
+fn notice(tab: BrowserTab) -> List<Text> { tab.texts(css(".desk > .sent-ashore:first-child")) }
+
+test "Celeste says that Ivy is going ashore once Rose is removed, until the notes next change" {
+  tab = open_with_sample_family()
+  change_aboard(tab, ["Ivy", "Rose"])
+  reply(tab, ["Walter: Strong swimmer", "Dana: Strong swimmer"])
+  remove_person(tab, 1)
+  expect outcome(tab) == "5 of 5 for $647"
+  expect notice(tab)
+    == ["Ivy is no longer staying aboard, because no adult would be left on the ship."]
+  visitor.change_budget(tab, "700")
+  expect notice(tab) == []
+}
+
+test "she says nothing when the only one aboard is removed" {
+  tab = open_with_sample_family()
+  change_aboard(tab, ["Walter"])
+  remove_person(tab, 2)
+  expect outcome(tab) == "5 of 5 for $567" and notice(tab) == []
+}
