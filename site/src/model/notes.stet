@@ -97,7 +97,10 @@ pub type Answer =
   | skip(Tour)
   | restore(Tour)
 
-pub fn Notes.record(edit self, answer: Answer) {
+// Those whose ticks a change to the party has cleared, and what was wrong with keeping them.
+pub data SentAshore { names: List<Text>, objection: Objection }
+
+pub fn Notes.record(edit self, answer: Answer) -> ignorable SentAshore? {
   // An answer changes only the part of the notes that it's about.
   claim answer is :guests(_) | :facts(_) or @party == old @party
   claim answer is :hours(_) or @call == old @call
@@ -145,6 +148,16 @@ pub fn Notes.record(edit self, answer: Answer) {
     }
   }
 
+  // Whoever stays in the party and loses a tick, without being unticked, is named. Nobody else is.
+  claim every name: Text {
+    (result is some(sent) and sent.names.has(name)) == (answer is :guests(guests)
+      and is_still_here(name, guests, old @party)
+      and (old @staying_aboard).has(name)
+      and not @staying_aboard.has(name))
+  }
+
+  claim if result is some(sent) { sent.names.size > 0 }
+
   // No answer leaves the whole party aboard, or a child with no adult.
   claim if has_sound_ticks(old self) { has_sound_ticks(self) }
 
@@ -183,6 +196,8 @@ pub fn Notes.record(edit self, answer: Answer) {
     :skip(tour) => if not @skipped.has(tour) { @skipped.push(tour) }
     :restore(tour) => @skipped.retain(other => other != tour)
   }
+
+  none
 }
 
 // The day follows from the notes alone, so it comes back with them.

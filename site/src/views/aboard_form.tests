@@ -1,4 +1,9 @@
+import json
+import random
 import test_tabs { BrowserTab, css, open_tab }
+import ../model/notes { Notes }
+import ../model/party { Person }
+import ../model/samples { port_call, random_trip, with_random_ticks }
 import ../visitor {
   add_person, budget_field, change_aboard, finish_interview, give_hours, headline, introduce,
   plan_a_split_day, reply, same_time, saved, total, wishes_granted,
@@ -257,4 +262,44 @@ test "she says nothing when the only one aboard is removed" {
   change_aboard(tab, ["Walter"])
   remove_person(tab, 2)
   expect outcome(tab) == "5 of 5 for $567" and notice(tab) == []
+}
+
+test "any change to the party names just those whom it sends ashore, and says why" (seed: u32) {
+  set_time_limit(120s)
+  var rng = random.new(seed)
+  people = random_trip(seed, 2 + seed % 3).party.map(person => Person { ..person, wish: none })
+  var told = Notes { party: people, call: port_call("08:00", "17:00") }
+  for attempt in 0..5 {
+    if told.staying_aboard.is_empty() { told = with_random_ticks(told, seed +% u32(attempt)) }
+  }
+
+  tab = open_tab("/")
+  tab.store(:local, "notes", json.encode(told))
+  tab.click("Change party")
+  row = rng.below(people.size)
+  match rng.below(4) {
+    0 => tab.type("Name {row + 1}", "Zed")
+    1 => tab.type("Age {row + 1}", if people[row].age < 18 { "18" } else { "17" })
+    else => tab.click("Remove person {row + 1}")
+  }
+
+  tab.click("That's all of us")
+  after = saved(tab)
+  were_aboard = told.staying_aboard.filter(name => name != people[row].name)
+  sent = were_aboard.filter(name => not after.staying_aboard.has(name))
+  expect notice(tab).size == min(sent.size, 1)
+  (subject, some(rest)) = (notice(tab).first() else return).cut_text(" no longer staying aboard, ")
+    else panic("she doesn't say what has happened")
+  expect people.map(person => person.name).filter(name => subject.contains(name)) == sent
+  expect subject.ends_with(if sent.size == 1 { " is" } else { " are" })
+
+  others = after.party.filter(person => not were_aboard.has(person.name))
+  expect rest
+    == if others.is_empty() {
+      "because nobody would be left to go ashore."
+    } else if others.all(person => person.age < 18) {
+      "because children can't go ashore without an adult."
+    } else {
+      "because no adult would be left on the ship."
+    }
 }
