@@ -42,6 +42,7 @@ It's written in Stet, whose pages are experimental. It has been tried only in Ch
 - **The schedule,** the copied message and the printout name them, in one line above the first meeting.
 - **The ticks last** through reloads and other answers. A new person starts unticked. Start over clears them all, and so does a change to the party that would leave nobody ashore.
 - **A child needs an approved adult in the same place,** aboard or ashore. Ticks that leave a child with no adult at all are refused, and a change to the party that would do so clears them all. If there's an adult but none who's approved, Celeste asks who may look after the children, and shows no day until each has one.
+- **Nobody is sent ashore without a word.** When a change to the party clears the tick of someone who's still in it, Celeste names them and says why, at the top of the desk. That stays until the notes next change. It's only in the tab that made the change, is lost in a reload, and isn't printed. A new person, by the owner's decision 3, never had a tick, so isn't named.
 
 ## Forms that haven't been sent
 
@@ -97,6 +98,7 @@ These are in [promises.stet](site/src/model/promises.stet), and hold whatever th
 - Whoever is ticked is in no group, and isn't counted for lunch or wishes.
 - Ticking changes no other answer. So ticking and unticking, with nothing changed in between, restores the very notes that the day is planned from.
 - Of the other answers, only a change to the party affects the ticks. A new person is unticked, and the rest keep their ticks. If those would be refused, all are cleared.
+- Recording that change gives the names of just those who are still in the party and have lost a tick. That the page shows them, with the right reason and for as long as it should, is only tested.
 
 **Who may look after the children** (the same two files)
 

@@ -95,5 +95,5 @@ main { display: grid; grid-template-columns: minmax(0, 7fr) minmax(0, 5fr); gap:
   html, body { background: none }
   main { display: block }
   .desk { padding: 0; border: 0; border-radius: 0; background: none }
-  .desk::before, .column, .board, .agent, .offer, [role="tablist"], button { display: none !important }
+  .desk::before, .column, .board, .agent, .sent-ashore, .offer, [role="tablist"], button { display: none !important }
 }

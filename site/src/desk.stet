@@ -3,7 +3,7 @@
 import json { Json }
 import storage
 import ./model/interview { Step }
-import ./model/notes { Answer, Notes }
+import ./model/notes { Answer, Notes, SentAshore }
 import ./model/party { Person }
 import ./model/prices { Budget }
 import ./model/recap { Topic }
@@ -36,6 +36,9 @@ pub var half_revised: Topic? = none
 // The questions that were being asked when an age was corrected. They wait until the interview is
 // over, since the new age may bring up others first.
 pub var interrupted = Map<Topic, Step>()
+
+// Those whom the last change to the notes sent ashore, if it was made in this tab.
+pub var sent_ashore: SentAshore? = none
 
 // This is saved apart from the notes, so that choosing a day doesn't plan it again.
 live choice = storage.slot("arrangement", Arrangement.split)
@@ -97,10 +100,14 @@ pub fn answer_all(answers: [Answer]) {
 }
 
 fn record(answers: [Answer]) {
-  @saved.change(it => {
-    for given in answers { it.record(given) }
+  before = copy @told
+  sent = @saved.change(it => {
+    var named: SentAshore? = none
+    for given in answers { named = it.record(given) else named }
+    named
   })
 
+  if @told != before { @sent_ashore = sent }
   drop_finished_questions()
 }
 
@@ -142,6 +149,7 @@ fn follow_replaced_notes() {
   // A revision starts from a copy of the notes, so it would undo whatever has replaced them since.
   @revisiting = none
   @half_revised = none
+  @sent_ashore = none
   drop_finished_questions()
   if @told.party.is_empty() { show(:split) }
 }

@@ -180,7 +180,9 @@ pub fn Notes.record(edit self, answer: Answer) -> ignorable SentAshore? {
         (@must_review_adults or has_new_adult) and guests.any(guest => guest.is_child())
       ticked = still_here(@staying_aboard, guests, @party)
       @set_party(guests.map(guest => welcome(guest, guests, @party)))
-      @staying_aboard = if @objection_to(ticked) is none { ticked } else { [] }
+      objection = @objection_to(ticked)
+      @staying_aboard = if objection is none { ticked } else { [] }
+      if not ticked.is_empty() { return SentAshore { names: ticked, objection: try objection } }
     }
     :hours(call) => @call = call
     :facts(facts) => {

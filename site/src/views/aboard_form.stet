@@ -1,6 +1,6 @@
 // Only the notes open this form. Celeste never asks it herself.
 import ../desk
-import ../model/notes { Notes, Objection }
+import ../model/notes { Notes, Objection, SentAshore }
 import ../model/party { Person }
 import ../model/words
 import ./agent { Says }
@@ -56,4 +56,17 @@ pub view AboardForm(told: Notes) {
     if @problem is some(problem) { <p class="alert danger" role="alert">{problem}</p> }
     <footer><button class="primary">"Continue"</button></footer>
   </form>
+}
+
+pub view SentAshoreNotice(sent: SentAshore) {
+  verb = if sent.names.size == 1 { "is" } else { "are" }
+  why = match sent.objection {
+    :nobody_ashore => "nobody would be left to go ashore"
+    :only_children_ashore => "children can't go ashore without an adult"
+    :only_children_aboard => "no adult would be left on the ship"
+  }
+
+  <p class="alert warning sent-ashore" role="alert">
+    "{words.in_prose(sent.names)} {verb} no longer staying aboard, because {why}."
+  </p>
 }

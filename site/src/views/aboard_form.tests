@@ -264,6 +264,31 @@ test "she says nothing when the only one aboard is removed" {
   expect outcome(tab) == "5 of 5 for $567" and notice(tab) == []
 }
 
+test "the notice stays while the notes are the same, and goes with any change, from any tab" {
+  tab = open_with_ann_and_bob()
+  add_person(tab, "Cy", 30)
+  change_aboard(tab, ["Bob", "Cy"])
+  remove_person(tab, 1)
+  said: List<Text> = [
+    "Bob and Cy are no longer staying aboard, because nobody would be left to go ashore.",
+  ]
+  tab.click("Change ship's hours")
+  expect notice(tab) == said
+  tab.click("Continue")
+  expect notice(tab) == said
+
+  changer = if each(false, true) { open_tab("/") } else { tab }
+  if each(false, true) {
+    changer.click("Start over")
+    changer.click("Forget it all")
+  } else {
+    changer.click("Skip Rum distillery")
+    changer.click("Restore Rum distillery")
+  }
+
+  expect notice(tab) == []
+}
+
 test "any change to the party names just those whom it sends ashore, and says why" (seed: u32) {
   set_time_limit(120s)
   var rng = random.new(seed)

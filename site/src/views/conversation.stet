@@ -3,7 +3,7 @@ import icons { Icon }
 import ../desk
 import ../model/interview { Step }
 import ../model/recap { Topic }
-import ./aboard_form { AboardForm }
+import ./aboard_form { AboardForm, SentAshoreNotice }
 import ./adults_form { AdultsForm }
 import ./hours_form { HoursForm }
 import ./party_form { PartyForm }
@@ -12,6 +12,7 @@ import ./recommendation { NoMoney, NoTime, Recommendation }
 
 pub view Conversation() {
   <section class="panel desk" aria-label="The desk" on.input={desk.note_entry()}>
+    if desk.sent_ashore is some(sent) { <SentAshoreNotice sent={sent}/> }
     if desk.revisiting is some(showing) {
       waiting = [desk.half_revised].filter_map(topic => topic).filter(topic => topic != showing)
       for topic in [showing] + waiting key topic {
