@@ -20,8 +20,8 @@ view Page() {
     <Conversation/>
     <div class="column">
       <IslandMap day={desk.shown_day}/>
-      if desk.shown_day is some(day) {
-        <WishList day={day} is_short_of_money={desk.is_short_of_money}/>
+      if desk.step is :recommend(advice) and desk.shown_day is some(day) {
+        <WishList advice={advice} day={day}/>
       }
       <Notebook/>
     </div>

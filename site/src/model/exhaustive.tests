@@ -12,11 +12,32 @@ pub data Merits { wishes: Int, extra_groups: Int, has_lunch: Bool }
 // The best day has the most wishes, then the fewest groups, and then lunch. This is none if there's
 // no time for a tour or for lunch.
 pub fn best_day(trip: Trip, most_groups: Int) -> Merits? {
+  best_of(every_day(trip, most_groups).map(((_, merits)) => merits))
+}
+
+// Whether some day, at any price, grants this person's wish and more than this many in all.
+pub fn could_grant(trip: Trip, most_groups: Int, name: Str, more_than: Int) -> Bool {
+  wisher = subset(trip.party, person => person.name == name)
+  every_day(trip, most_groups).any(((pleased, merits)) => {
+    pleased & wisher != 0 and merits.wishes > more_than
+  })
+}
+
+// The tours that would grant this person's wish, and that their limits, the hours and skips allow.
+pub fn tours_left_for(trip: Trip, person: Person) -> List<Tour> {
+  start = trip.call.ashore.ship_minutes + 60 * trip.call.hours_ahead
+  end = trip.call.aboard.ship_minutes + 60 * trip.call.hours_ahead - trip.call.margin
+  running(trip, :pier, start, :pier, end)
+    .filter(tour => person.wish == tour.wish and meets_limits(person, tour))
+}
+
+// Every kind of day that fits the hours, with those whose wishes it grants.
+fn every_day(trip: Trip, most_groups: Int) -> List<(Subset, Merits)> {
   call = trip.call
   start = call.ashore.ship_minutes + 60 * call.hours_ahead
   end = call.aboard.ship_minutes + 60 * call.hours_ahead - call.margin
   ways = divisions(trip.party, most_groups)
-  var found = Set<Merits>()
+  var found = Set<(Subset, Merits)>()
 
   for place in [Place.wharf, :terrace, :shack] {
     for lunch in (11 * 60 + 30)..=(13 * 60 + 30) by 30 {
@@ -27,11 +48,8 @@ pub fn best_day(trip: Trip, most_groups: Int) -> Merits? {
       for earlier, groups_before in mornings {
         for later, groups_after in afternoons {
           wishes = (earlier | later).count_ones()
-          found.add(Merits {
-            wishes,
-            extra_groups: groups_before + groups_after - 2,
-            has_lunch: true,
-          })
+          extra_groups = groups_before + groups_after - 2
+          found.add((earlier | later, Merits { wishes, extra_groups, has_lunch: true }))
         }
       }
     }
@@ -43,11 +61,12 @@ pub fn best_day(trip: Trip, most_groups: Int) -> Merits? {
   if not all_day.is_empty() {
     for pleased, groups in outcomes(trip.party, ways, all_day) {
       if lunch_fits and groups > 1 { continue }
-      found.add(Merits { wishes: pleased.count_ones(), extra_groups: groups - 1, has_lunch: false })
+      wishes = pleased.count_ones()
+      found.add((pleased, Merits { wishes, extra_groups: groups - 1, has_lunch: false }))
     }
   }
 
-  best_of(found.keys())
+  found.keys()
 }
 
 fn best_of(days: [Merits]) -> Merits? {
@@ -278,7 +297,7 @@ fn outcomes(party: [Person], ways: [List<Subset>], on_offer: [Tour]) -> Map<Subs
   found
 }
 
-fn meets_limits(person: Person, tour: Tour) -> Bool {
+pub fn meets_limits(person: Person, tour: Tour) -> Bool {
   limit = limits(tour)
   limit.min_age <= person.age <= (limit.max_age else 120)
     and reaches(person.swimming, limit.swimming)

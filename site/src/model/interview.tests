@@ -3,6 +3,7 @@ import random
 import ./exhaustive
 import ./notes { Fact, Guest }
 import ./party { Age, Level }
+import ./reasons
 import ./samples {
   port_call, random_budget, random_call, random_family, random_trip, summary, with_random_ticks,
 }
@@ -212,6 +213,45 @@ test "she offers the least that's sure to grant as many, and keeps that promise"
   after = hear_out(edit told, each(truth, at_worst, supposing(told, true))) else panic("no day")
   expect after.recommended().wishes_granted() >= wishes
   expect after.recommended().bill().total() <= least and after.together.bill().total() <= least
+}
+
+// The reason that's due, or none if it's the person's own limits, the hours or skips.
+fn reason_due(advice: Advice, day: Day, most_groups: Int, at_best: Trip, person: Person) -> Text? {
+  left = exhaustive.tours_left_for(at_best, person)
+  if left.is_empty() { return none }
+  escorts = at_best.party.filter(adult => person.approved_adults.has(adult.name))
+  can_be_taken = escorts.any(adult => left.any(tour => exhaustive.meets_limits(adult, tour)))
+  if person.age < 18 and not can_be_taken {
+    return "No adult who may look after {person.name} can go on a tour that would suit."
+  }
+
+  can_be_bought = exhaustive.could_grant(at_best, most_groups, person.name, day.wishes_granted())
+  if advice.for_more is not none and can_be_bought { return "I couldn't fit it into your budget." }
+  if day.plan.is_together() { return "It doesn't fit in this day together." }
+  "I couldn't fit it in with everyone else's day."
+}
+
+test "every missed wish gets the reason that a search of every day bears out" (seed: u32) {
+  set_time_limit(120s)
+  budget = each(none, some(random_budget(seed)))
+  family = random_family(seed, 1 + seed % 7)
+  truth = if seed % 2 == 0 { family } else { full_day(family.party) }
+  var told = with_blanks(Trip { ..truth, budget }, seed)
+  advice = hear_out(edit told, truth) else return
+  at_best = supposing(told, true)
+  var days: List<(Day, Int)> = [(advice.recommended(), max_groups)]
+  if advice.split is not none { days.push((advice.together, 1)) }
+  for (day, most_groups) in days {
+    for i, person in day.trip.party {
+      if not person.has_wish() or day.plan.tour_granting_wish(person) is not none { continue }
+      given = reasons.why_not_granted(advice, day, person)
+      if reason_due(advice, day, most_groups, at_best, at_best.party[i]) is some(due) {
+        expect given == due
+      } else {
+        expect ["a limit", "ship's hours", "You skipped"].any(cause => given.contains(cause))
+      }
+    }
+  }
 }
 
 test "the recommended day stays as it is when its cost is made the budget" (seed: u32) {

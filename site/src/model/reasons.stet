@@ -1,5 +1,6 @@
 // Why a tour is or isn't in the day, and what became of each wish and of lunch.
 import ./catalog { Catalog }
+import ./interview { Advice }
 import ./party { Person, Skill }
 import ./plan { Trip }
 import ./planner
@@ -31,8 +32,8 @@ pub fn prospect(trip: Trip, tour: Tour) -> Text {
   "Depends on {words.in_prose(unknown.map(skill => "{skill.name}"))}"
 }
 
-// The party `is_short_of_money` while a larger budget might grant it more wishes.
-pub fn why_not_granted(day: Day, person: Person, is_short_of_money: Bool) -> Text {
+// `day` is the one of the advice's days that's showing.
+pub fn why_not_granted(advice: Advice, day: Day, person: Person) -> Text {
   wanted = Tour.all.filter(tour => tour.grants_wish_of(person))
   suitable = wanted.filter(tour => tour.might_take(person))
   if suitable.is_empty() {
@@ -42,7 +43,7 @@ pub fn why_not_granted(day: Day, person: Person, is_short_of_money: Bool) -> Tex
   timely = suitable.filter(tour => timetable.fits_the_day(day.trip.call, tour))
   if timely.is_empty() { return "No tour that would suit fits the ship's hours." }
   if timely.all(tour => day.trip.skipped.has(tour)) { return "You skipped what would have suited." }
-  if is_short_of_money { return "I couldn't fit it into your budget." }
+  if advice.for_more is not none { return "I couldn't fit it into your budget." }
   if day.plan.is_together() { return "It doesn't fit in this day together." }
   "I couldn't fit it in with everyone else's day."
 }

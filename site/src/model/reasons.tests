@@ -8,12 +8,9 @@ expect limits_text(:beach) == "All ages"
 
 fn excuse(person: Person, aboard: Str, skipped: List<Tour> = []) -> Text? {
   trip = Trip { party: [person], call: port_call("08:00", aboard), skipped }
-  is_short_of_money = each(false, true)
-  why_not_granted(
-    try rules.approve(trip, try planner.best_plan(trip, 1)),
-    person,
-    is_short_of_money,
-  )
+  day = try rules.approve(trip, try planner.best_plan(trip, 1))
+  for_more = if each(false, true) { some(interview.Offer { dollars: 999, day }) } else { none }
+  why_not_granted(Advice { together: day, split: none, for_less: none, for_more }, day, person)
 }
 
 test "a wish that isn't granted gets the reason that applies, ahead of the budget" {

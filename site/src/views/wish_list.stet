@@ -1,9 +1,10 @@
 import icons { Icon }
+import ../model/interview { Advice }
 import ../model/reasons
 import ../model/rules { Day }
 import ./symbols { wish_icon }
 
-pub view WishList(day: Day, is_short_of_money: Bool) {
+pub view WishList(advice: Advice, day: Day) {
   if day.trip.wishes_made() == 0 { return }
   <section class="panel wish-list">
     <h2>"Who gets their wish"</h2>
@@ -21,7 +22,7 @@ pub view WishList(day: Day, is_short_of_money: Bool) {
               ": {granting.title}"
             } else {
               ": no {wish.name}. "
-              <small class="muted">{reasons.why_not_granted(day, person, is_short_of_money)}</small>
+              <small class="muted">{reasons.why_not_granted(advice, day, person)}</small>
             }
           </p>
         </li>
