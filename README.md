@@ -30,9 +30,18 @@ It's written in Stet, whose pages are experimental. It has been tried only in Ch
 - **With a budget,** each day that's shown costs no more than it, and grants the most wishes that the money allows. A day that's within a lower budget stays as it is. Nobody is asked about a skill, or separating, for a day beyond the budget.
 - **Money bends no other rule.** A party that can't afford a split's lunch doesn't split. A day together may drop lunch, and Celeste says so when the budget is why.
 - **Spend less.** If the recommended day grants a wish, and as many could be granted for less, she offers the least. That's a promise, so it takes anyone unasked as unable and unwilling.
-- **Spend more.** If a larger budget might grant more wishes, she offers the least that might, hoping for the best from unasked questions. While she does, her reasons for missed wishes name the budget, unless limits, hours or skips rule the wish out.
+- **Spend more.** If a larger budget might grant more wishes, she offers the least that might, hoping for the best from unasked questions.
 - **If no day fits the budget,** but one fits the hours, she offers the least that any day costs.
 - **A double click takes one offer.** A press on an offer is ignored if it's the rest of a double click, or comes within half a second of taking one.
+
+## Why a wish is missed
+
+Celeste gives the first of these that applies, hoping for the best from unasked questions.
+
+1. **The person's own limits, the hours or skips** leave no tour for it.
+2. **It's a child's, and no approved adult ashore** could take any of the tours that are left. This holds with or without a budget.
+3. **The budget,** just when she's offering to spend more, and more money might buy a day that grants this wish, and more wishes in all than the day that's showing. On "Stay together", only days together count. With that money she may still choose another day that grants as many wishes, or more.
+4. **It doesn't fit** in this day together, or with everyone else's day.
 
 ## Staying aboard
 
@@ -54,7 +63,7 @@ It's written in Stet, whose pages are experimental. It has been tried only in Ch
 
 ## The rules
 
-The planner only proposes a day. [rules.stet](site/src/model/rules.stet) then **checks it on every call**, and a day that failed the check would be an error, and never be shown. Three more things are checked on every call: that the day together has just one group, that an offer to spend less loses no wish, and that an offer to spend more is dearer and would gain one.
+The planner only proposes a day. [rules.stet](site/src/model/rules.stet) then **checks it on every call**, and a day that failed the check would be an error, and never be shown. Three more things are checked on every call: that each day together has just one group, that an offer to spend less loses no wish, and that each day behind an offer to spend more, or behind blaming the budget, is dearer and would gain one.
 
 All the proofs below have the same limits:
 
@@ -125,6 +134,12 @@ These are in [promises.stet](site/src/model/promises.stet), and hold whatever th
 - When no day fits the budget, it's one that passes the check on the answers already given.
 - That each amount is the least, that an offer is made whenever it should be, and that taking the offer to spend less keeps her promise, are only tested.
 
+**The reasons for missed wishes** ([reasons.stet](site/src/model/reasons.stet), and `next_step`)
+
+- She blames the budget only while she offers to spend more, and has a hoped-for day over the budget that grants this wish, and more wishes than the day that's showing. On "Stay together", that's a day together. That she finds such a day whenever there is one is only tested.
+- She gives limits, hours or skips as the reason just when they leave no tour for the wish. Which of the three she names is only tested.
+- She says that no adult can go just when some tour is left for a child's wish, and each of their approved adults ashore is known to fail a limit of every such tour.
+
 **The itinerary** ([itinerary.stet](site/src/model/itinerary.stet)), from which the schedule and the copied message are written
 
 - It has the day's groups and tours, with each meeting and each step of a tour at its right time on both clocks.
@@ -136,6 +151,7 @@ These are in [promises.stet](site/src/model/promises.stet), and hold whatever th
 - That the planner's days pass the check, and that the interview ends, on generated parties.
 - That no day grants more wishes, or as many with fewer groups or with lunch, and that "nothing fits" is true. The planner is compared with [an exhaustive search](site/src/model/exhaustive.tests) on generated parties of one to ten. The two share only the tables of tours and places.
 - That a budget buys the best day that it can, and that no number of wishes could be had for less than is offered. The same search prices every day, for parties of one to ten, and is tried at each price where another kind of day comes within reach. The offers themselves are compared with it on parties of up to six.
+- That each missed wish gets the reason that the same search bears out, on both days, for generated parties of up to seven. Whose wishes more money could grant is compared with it for parties of up to ten.
 - That taking the offer to spend less ends in as many wishes for no more, whether the questions that follow are answered at best, at worst or at random. That a day stays as it is on a lower budget that pays for it. Both are tried on generated parties.
 - That those ashore get the same questions, days and offers as if the others had been removed, on generated parties of up to eight. That the schedule and the message name those aboard, on generated parties, and that the printout does, by an example.
 - That asking so little loses no wishes, on generated parties of up to six.
@@ -146,7 +162,7 @@ These are in [promises.stet](site/src/model/promises.stet), and hold whatever th
 - That a double click takes one offer, for each of the sample family's offers from $0 up.
 - That Celeste says when the hours or the budget leave no room for lunch. Whether a lunch fits is proved, in [timetable.stet](site/src/model/timetable.stet).
 - Travel times, for every pair of places.
-- Reading the budget's field, saving, the choice among equally good days, the reasons that are given, the map, the timeline and all else that the page draws.
+- Reading the budget's field, saving, the choice among equally good days, the wording of the reasons, the map, the timeline and all else that the page draws.
 
 ## What the brief left open
 
@@ -160,7 +176,6 @@ These are in [promises.stet](site/src/model/promises.stet), and hold whatever th
 - The choice between "Split up" and "Stay together" outlasts a reload and closing the page, and is the same in every tab. Taking an offer and Start over go back to "Split up", and older notes open on it.
 - The offers are about the recommended day, even while the other one is showing, and taking one goes back to it. They aren't printed or copied.
 - The budget is why there's no lunch when, with more money, a day together could have lunch and as many wishes, hoping for the best from unasked questions.
-- For a missed wish, the limits that come before the budget as a reason are the wisher's own, and not their escort's.
 - Old Town can't be skipped, so there's somewhere to go for those who can't join a tour.
 - The margin is from 15 minutes to 2 hours. Island time is up to 3 whole hours from the ship's. Neither it nor the ship's times have a default. The ship leaves on the day that it arrives.
 - Travel times come from distances on the map, and each tour has 10 minutes to check in.

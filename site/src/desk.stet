@@ -59,7 +59,10 @@ tested claim if @shown_day is some(day) { @told.trip() == day.trip }
 
 // Nothing that one party chose is left for the next.
 tested claim if @told.party.is_empty() {
-  @arrangement == :split and @revisiting is none and @half_revised is none and @interrupted.is_empty()
+  @arrangement == :split
+    and @revisiting is none
+    and @half_revised is none
+    and @interrupted.is_empty()
 }
 
 pub fn show(chosen: Arrangement) { @choice.set(chosen) }

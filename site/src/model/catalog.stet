@@ -105,6 +105,31 @@ pub fn Catalog.cheapest(self, wishes: Int) -> Plan? {
   planner.to_plan(@trip, try best)
 }
 
+// Some days, at any price, that each grant at least this many wishes. Between them they grant every
+// wish that any such day does.
+pub fn Catalog.days_granting(self, wishes: Int) -> List<Plan> {
+  var found = List<Candidate>(), covered: People = 0
+  for lineup in @all_day {
+    if lineup.granted & ~covered == 0 or lineup.granted.count_ones() < wishes { continue }
+    covered |= lineup.granted
+    found.push(Candidate { outline: [@day], lineups: [lineup], wishes, cost: 0 })
+  }
+
+  for lunch in @lunches {
+    for earlier in lunch.mornings {
+      for later in lunch.afternoons {
+        (first, second) = (earlier.cheapest, later.cheapest)
+        granted = first.granted | second.granted
+        if granted & ~covered == 0 or granted.count_ones() < wishes { continue }
+        covered |= granted
+        found.push(Candidate { outline: lunch.outline, lineups: [first, second], wishes, cost: 0 })
+      }
+    }
+  }
+
+  found.map(candidate => planner.to_plan(@trip, candidate))
+}
+
 // Whether a day with lunch grants at least this many wishes, at any price.
 pub fn Catalog.has_lunch_with(self, wishes: Int) -> Bool {
   @lunches.any(lunch => lunch.mornings.any(earlier => {

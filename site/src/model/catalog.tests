@@ -17,6 +17,12 @@ fn expect_the_best_buys(trip: Trip, most_groups: Int) {
     expect found?.bill(trip.party).total() == exhaustive.least_for(least, wishes)
     if found is some(day) { expect checked_merits(trip, day).wishes >= wishes }
   }
+
+  wanted = (exhaustive.best_within(least, 9_999)?.wishes else 0) - trip.party.size % 2
+  days = catalog.days_granting(wanted)
+  expect days.all(day => checked_merits(trip, day).wishes >= wanted)
+  expect trip.party.filter(person => days.any(day => day.tour_granting_wish(person) is not none))
+    == exhaustive.could_be_pleased(trip, most_groups, wanted)
 }
 
 test "each budget buys the best day that it can, and no wishes can be had for less" (seed: u32) {

@@ -15,12 +15,14 @@ pub fn best_day(trip: Trip, most_groups: Int) -> Merits? {
   best_of(every_day(trip, most_groups).map(((_, merits)) => merits))
 }
 
-// Whether some day, at any price, grants this person's wish and more than this many in all.
-pub fn could_grant(trip: Trip, most_groups: Int, name: Str, more_than: Int) -> Bool {
-  wisher = subset(trip.party, person => person.name == name)
-  every_day(trip, most_groups).any(((pleased, merits)) => {
-    pleased & wisher != 0 and merits.wishes > more_than
-  })
+// Those whose wish is granted by some day, at any price, that grants at least this many in all.
+pub fn could_be_pleased(trip: Trip, most_groups: Int, wishes: Int) -> List<Person> {
+  var anyone: Subset = 0
+  for (pleased, merits) in every_day(trip, most_groups) {
+    if merits.wishes >= wishes { anyone |= pleased }
+  }
+
+  trip.party.filter(person => anyone & subset(trip.party, other => other == person) != 0)
 }
 
 // The tours that would grant this person's wish, and that their limits, the hours and skips allow.

@@ -26,6 +26,11 @@ pub data Advice {
   for_less: Offer?,
   // The least that might grant more wishes than the recommended day.
   for_more: Offer?,
+  // What else more money might buy, which tells whose wishes the budget holds back. These grant
+  // more than the recommended day.
+  dearer: List<Offer> = [],
+  // These are days together that grant more than `together`.
+  dearer_together: List<Offer> = [],
 }
 
 pub fn Advice.recommended(self) -> read Day { @split else @together }
@@ -96,11 +101,17 @@ pub fn next_step(told: Notes) -> Step {
   }
 
   claim if result is :recommend(advice) and advice.for_more is some(offer) {
-    could_come_true(offer.day, Notes { ..told, budget: offer.dollars })
-      and offer.day.bill().total() == offer.dollars
-      and grants_more(offer.day, advice.recommended())
-      and told.budget is some(budget)
-      and offer.dollars > budget
+    is_a_step_up(offer, advice.recommended(), told)
+  }
+
+  claim if result is :recommend(advice) {
+    every offer in advice.dearer { is_a_step_up(offer, advice.recommended(), told) }
+  }
+
+  claim if result is :recommend(advice) {
+    every offer in advice.dearer_together {
+      is_a_step_up(offer, advice.together, told) and offer.day.plan.is_together()
+    }
   }
 
   claim if result is :no_money(offer) { is_real(offer, told) }
@@ -149,6 +160,15 @@ pub proof fn whoever_is_ticked_is_on_no_tour_and_no_bill(told: Notes, day: Day, 
 spec fn is_real(offer: Offer, told: Notes) -> Bool {
   is_as_noted(offer.day.trip, Notes { ..told, budget: offer.dollars })
     and offer.day.bill().total() == offer.dollars
+}
+
+// The offer is a hoped-for day that's over the budget, and grants more wishes than `day`.
+spec fn is_a_step_up(offer: Offer, day: Day, told: Notes) -> Bool {
+  could_come_true(offer.day, Notes { ..told, budget: offer.dollars })
+    and offer.day.bill().total() == offer.dollars
+    and grants_more(offer.day, day)
+    and told.budget is some(budget)
+    and offer.dollars > budget
 }
 
 spec fn grants_more(day: Day, other: Day) -> Bool {
@@ -242,16 +262,23 @@ fn plan_the_day(trip: Trip) -> Step {
     split = approved(trip, apart)
   }
 
-  :recommend(advise(together, split, for_any_groups))
+  :recommend(advise(together, split, for_one_group, for_any_groups))
 }
 
-fn advise(together: Day, split: Day?, proposal: Proposal) -> Advice {
+fn advise(together: Day, split: Day?, for_one_group: Proposal, proposal: Proposal) -> Advice {
   day = split else together
+  dearer_together = for_one_group.dearer.map(dearer => offer_of_more(together, dearer))
+  if not dearer_together.all(offer => offer.day.plan.is_together()) {
+    panic("the planner was allowed only one group")
+  }
+
   Advice {
     together,
     split,
     for_less: offer_of_less(day, proposal.bargain),
     for_more: proposal.beyond.map(dearer => offer_of_more(day, dearer)),
+    dearer: proposal.dearer.map(dearer => offer_of_more(day, dearer)),
+    dearer_together,
   }
 }
 

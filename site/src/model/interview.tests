@@ -225,7 +225,8 @@ fn reason_due(advice: Advice, day: Day, most_groups: Int, at_best: Trip, person:
     return "No adult who may look after {person.name} can go on a tour that would suit."
   }
 
-  can_be_bought = exhaustive.could_grant(at_best, most_groups, person.name, day.wishes_granted())
+  can_be_bought =
+    exhaustive.could_be_pleased(at_best, most_groups, day.wishes_granted() + 1).has(person)
   if advice.for_more is not none and can_be_bought { return "I couldn't fit it into your budget." }
   if day.plan.is_together() { return "It doesn't fit in this day together." }
   "I couldn't fit it in with everyone else's day."

@@ -150,10 +150,11 @@ pub fn Notes.record(edit self, answer: Answer) -> ignorable SentAshore? {
 
   // Whoever stays in the party and loses a tick, without being unticked, is named. Nobody else is.
   claim every name: Text {
-    (result is some(sent) and sent.names.has(name)) == (answer is :guests(guests)
-      and is_still_here(name, guests, old @party)
-      and (old @staying_aboard).has(name)
-      and not @staying_aboard.has(name))
+    (result is some(sent) and sent.names.has(name))
+      == (answer is :guests(guests)
+        and is_still_here(name, guests, old @party)
+        and (old @staying_aboard).has(name)
+        and not @staying_aboard.has(name))
   }
 
   claim if result is some(sent) { sent.names.size > 0 }
@@ -182,7 +183,9 @@ pub fn Notes.record(edit self, answer: Answer) -> ignorable SentAshore? {
       @set_party(guests.map(guest => welcome(guest, guests, @party)))
       objection = @objection_to(ticked)
       @staying_aboard = if objection is none { ticked } else { [] }
-      if not ticked.is_empty() { return SentAshore { names: ticked, objection: try objection } }
+      if not ticked.is_empty() {
+        return SentAshore { names: ticked, objection: try objection }
+      }
     }
     :hours(call) => @call = call
     :facts(facts) => {

@@ -34,6 +34,8 @@ pub data Proposal {
   // The cheapest plan that would do better on a larger budget, by granting more wishes or by being
   // a day at all.
   beyond: Plan? = none,
+  // Plans that grant more wishes than the best, and between them every wish that such a plan could.
+  dearer: List<Plan> = [],
   // The cheapest plan that grants as many as the best, if finding the best meant pricing them all.
   bargain: Plan? = none,
 }
@@ -47,7 +49,9 @@ pub fn propose(trip: Trip, most_groups: Int) -> Proposal {
   days = Catalog(trip, most_groups, :hopeful)
   best = days.best_within(budget) else return Proposal { beyond: days.cheapest(0) }
   wishes = best.wishes_granted(trip.party)
-  Proposal { best, beyond: days.cheapest(wishes + 1), bargain: days.cheapest(wishes) }
+  beyond = days.cheapest(wishes + 1)
+  dearer = if beyond is none { [] } else { days.days_granting(wishes + 1) }
+  Proposal { best, beyond, dearer, bargain: days.cheapest(wishes) }
 }
 
 pub fn best_plan(trip: Trip, most_groups: Int) -> Plan? { propose(trip, most_groups).best }

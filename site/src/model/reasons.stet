@@ -2,7 +2,7 @@
 import ./catalog { Catalog }
 import ./interview { Advice }
 import ./party { Person, Skill }
-import ./plan { Trip }
+import ./plan { Trip, gets_their_wish }
 import ./planner
 import ./rules { Day }
 import ./timetable
@@ -32,20 +32,77 @@ pub fn prospect(trip: Trip, tour: Tour) -> Text {
   "Depends on {words.in_prose(unknown.map(skill => "{skill.name}"))}"
 }
 
+type Reason = limits | hours | skips | no_escort | budget | rest_of_day
+
 // `day` is the one of the advice's days that's showing.
 pub fn why_not_granted(advice: Advice, day: Day, person: Person) -> Text {
-  wanted = Tour.all.filter(tour => tour.grants_wish_of(person))
-  suitable = wanted.filter(tour => tour.might_take(person))
-  if suitable.is_empty() {
-    return "Every tour of this kind has a limit that {person.name} doesn't meet."
+  match reason_for(advice, day, person) {
+    :limits => "Every tour of this kind has a limit that {person.name} doesn't meet."
+    :hours => "No tour that would suit fits the ship's hours."
+    :skips => "You skipped what would have suited."
+    :no_escort => "No adult who may look after {person.name} can go on a tour that would suit."
+    :budget => "I couldn't fit it into your budget."
+    :rest_of_day if day.plan.is_together() => "It doesn't fit in this day together."
+    :rest_of_day => "I couldn't fit it in with everyone else's day."
+  }
+}
+
+fn reason_for(advice: Advice, day: Day, person: Person) -> Reason {
+  spec has_a_tour = any tour: Tour { is_left_for(day.trip, person, tour) }
+  claim (result is :limits | :hours | :skips) == not has_a_tour
+  claim (result == :no_escort)
+    == (has_a_tour and person.age < 18 and every tour: Tour {
+      if is_left_for(day.trip, person, tour) {
+        every adult in day.trip.party {
+          adult.age < 18 or not person.approved_adults.has(adult.name) or not tour.might_take(adult)
+        }
+      }
+    })
+
+  // The budget is never blamed without a day to show for it. `next_step` says what those days are.
+  claim if result == :budget {
+    advice.for_more is not none
+      and if advice.split is not none and day.plan.is_together() {
+        any offer in advice.dearer_together { pleases(offer.day, person.name) }
+      } else {
+        any offer in advice.dearer { pleases(offer.day, person.name) }
+      }
   }
 
+  wanted = Tour.all.filter(tour => tour.grants_wish_of(person))
+  suitable = wanted.filter(tour => tour.might_take(person))
+  if suitable.is_empty() { return :limits }
   timely = suitable.filter(tour => timetable.fits_the_day(day.trip.call, tour))
-  if timely.is_empty() { return "No tour that would suit fits the ship's hours." }
-  if timely.all(tour => day.trip.skipped.has(tour)) { return "You skipped what would have suited." }
-  if advice.for_more is not none { return "I couldn't fit it into your budget." }
-  if day.plan.is_together() { return "It doesn't fit in this day together." }
-  "I couldn't fit it in with everyone else's day."
+  if timely.is_empty() { return :hours }
+  left = timely.filter(tour => not day.trip.skipped.has(tour))
+  if left.is_empty() { return :skips }
+  has_an_escort =
+    left.any(tour => person.is_safe_with(day.trip.party.filter(other => tour.might_take(other))))
+  if not has_an_escort { return :no_escort }
+
+  is_on_stay_together = advice.split is not none and day.plan.is_together()
+  dearer = if is_on_stay_together { advice.dearer_together } else { advice.dearer }
+  can_be_bought = dearer.any(offer => grants_wish_to(offer.day, person.name))
+  if advice.for_more is not none and can_be_bought { :budget } else { :rest_of_day }
+}
+
+// A hoped-for day has more answers for a person than the notes do, so this goes by the name.
+fn grants_wish_to(day: Day, name: Str) -> Bool {
+  day.trip.party.any(
+    person => person.name == name and day.plan.tour_granting_wish(person) is not none
+  )
+}
+
+spec fn pleases(day: Day, name: Text) -> Bool {
+  any person in day.trip.party { person.name == name and gets_their_wish(day.plan, person) }
+}
+
+spec fn is_left_for(trip: Trip, person: Person, tour: Tour) -> Bool {
+  tour.wish != :anything
+    and person.wish == tour.wish
+    and tour.might_take(person)
+    and timetable.runs_in_time(trip.call, tour)
+    and not trip.skipped.has(tour)
 }
 
 // Whether only the budget keeps lunch out of this day together, and not the hours or a wish.

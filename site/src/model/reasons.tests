@@ -9,8 +9,20 @@ expect limits_text(:beach) == "All ages"
 fn excuse(person: Person, aboard: Str, skipped: List<Tour> = []) -> Text? {
   trip = Trip { party: [person], call: port_call("08:00", aboard), skipped }
   day = try rules.approve(trip, try planner.best_plan(trip, 1))
-  for_more = if each(false, true) { some(interview.Offer { dollars: 999, day }) } else { none }
-  why_not_granted(Advice { together: day, split: none, for_less: none, for_more }, day, person)
+  var advice = Advice { together: day, split: none, for_less: none, for_more: none }
+  if each(false, true) {
+    // Even a dearer day that granted the wish wouldn't come first.
+    people: List<Person> = [Person { ..person, swimming: :strong }]
+    easy = Trip { party: people, call: port_call("08:00", "17:00") }
+    offer = interview.Offer {
+      dollars: 999,
+      day: try rules.approve(easy, try planner.best_plan(easy, 1)),
+    }
+
+    advice = Advice { ..advice, for_more: offer, dearer: [offer] }
+  }
+
+  why_not_granted(advice, day, person)
 }
 
 test "a wish that isn't granted gets the reason that applies, ahead of the budget" {

@@ -4,8 +4,8 @@ import ../model/notes { Notes }
 import ../model/party { Person, Wish }
 import ../model/samples { random_budget, random_trip, with_random_ticks }
 import ../visitor {
-  add_person, change_age, finish_interview, give_hours, headline, introduce, plan_a_split_day, reply, same_time,
-  wishes_granted,
+  add_person, change_age, finish_interview, give_hours, headline, introduce, plan_a_split_day,
+  reply, same_time, wishes_granted,
 }
 
 with test_tabs
