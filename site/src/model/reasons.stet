@@ -54,7 +54,7 @@ fn reason_for(advice: Advice, day: Day, person: Person) -> Reason {
     == (has_a_tour and person.age < 18 and every tour: Tour {
       if is_left_for(day.trip, person, tour) {
         every adult in day.trip.party {
-          adult.age < 18 or not person.approved_adults.has(adult.name) or not tour.might_take(adult)
+          adult.age < 18 or not person.approved_adults.has(adult.name) or fails_a_limit(adult, tour)
         }
       }
     })
@@ -75,10 +75,13 @@ fn reason_for(advice: Advice, day: Day, person: Person) -> Reason {
   timely = suitable.filter(tour => timetable.fits_the_day(day.trip.call, tour))
   if timely.is_empty() { return :hours }
   left = timely.filter(tour => not day.trip.skipped.has(tour))
+  prove every tour: Tour { left.has(tour) == is_left_for(day.trip, person, tour) }
   if left.is_empty() { return :skips }
-  has_an_escort =
-    left.any(tour => person.is_safe_with(day.trip.party.filter(other => tour.might_take(other))))
-  if not has_an_escort { return :no_escort }
+  has_an_escort = day.trip.party.any(adult => {
+    adult.may_look_after(person) and left.any(tour => tour.might_take(adult))
+  })
+
+  if person.is_child() and not has_an_escort { return :no_escort }
 
   is_on_stay_together = advice.split is not none and day.plan.is_together()
   dearer = if is_on_stay_together { advice.dearer_together } else { advice.dearer }
@@ -100,9 +103,16 @@ spec fn pleases(day: Day, name: Text) -> Bool {
 spec fn is_left_for(trip: Trip, person: Person, tour: Tour) -> Bool {
   tour.wish != :anything
     and person.wish == tour.wish
-    and tour.might_take(person)
+    and not fails_a_limit(person, tour)
     and timetable.runs_in_time(trip.call, tour)
     and not trip.skipped.has(tour)
+}
+
+// A question that hasn't been asked fails no limit.
+spec fn fails_a_limit(person: Person, tour: Tour) -> Bool {
+  not (limits(tour).min_age <= person.age <= (limits(tour).max_age else 120))
+    or (person.swimming else :strong).rank < limits(tour).swimming.rank
+    or (person.walking else :strong).rank < limits(tour).walking.rank
 }
 
 // Whether only the budget keeps lunch out of this day together, and not the hours or a wish.
