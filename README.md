@@ -5,14 +5,10 @@ An excursion desk for a cruise party at St. Odile, an imaginary Caribbean island
 Tell her who's coming (or press "Try a sample family"), who may look after each child, and the ship's hours. She asks for one wish each and an optional budget, and about swimming or walking only when a tour that she wants to book depends on it. She asks who would separate only if that could grant more wishes than the best day together. You get a schedule in both ship and island time, with its costs, a timeline and a map, and can copy or print the schedule. Change any answer in her notes, tick someone there as staying aboard, or skip a tour on the board, and she plans again. Your answers stay in the browser.
 
     stet run --watch    # serves it, and prints its address
-    stet test           # needs Node 22.15 or later, and Chromium for four tests
+    stet test           # needs Node 22.15 or later, and Chromium for five tests
     stet prove
 
 It's written in Stet, whose pages are experimental. It has been tried only in Chromium.
-
-## A question for the owner
-
-**May a child stay aboard without one of their approved adults?** The ticket lets anyone be ticked, but the brief says that every child is with an approved adult. The brief's rule is kept, on the ship as well as ashore. So a teenager can't stay aboard alone either.
 
 ## What the owner has decided
 
@@ -22,6 +18,9 @@ It's written in Stet, whose pages are experimental. It has been tried only in Ch
 4. **A new adult is offered as an escort.** If the party has a child, Celeste next asks who may look after the children, with the standing approvals ticked. She asks until that form is sent, changed or not.
 5. **Someone may take the same tour twice** to keep another company.
 6. **A leg with no tour needn't name anyone.** It's always the whole party.
+7. **No child stays aboard without an approved adult,** even a teenager.
+8. **The question about a new adult waits** while every child is aboard.
+9. **A day with no lunch has one tour for each group,** even where two in a row would fit.
 
 ## Money
 
@@ -168,7 +167,7 @@ These are in [promises.stet](site/src/model/promises.stet), and hold whatever th
 
 - A child is under 18. A party has up to 10 people, whose names differ by more than case, extra spaces or invisible characters.
 - Someone who is removed and added again is a new person too.
-- The question about a new adult is still asked if that adult is removed before it's sent, but not if the last child is. While every child is staying aboard, it waits for one to go ashore, since those ashore wouldn't be asked it as the whole party.
+- The question about a new adult is still asked if that adult is removed before it's sent, but not if the last child is.
 - The question about escorts lists every child and adult, and marks the adults who are aboard, so that their approvals can be seen and kept. The forms for wishes, swimming, walking and separating leave out those aboard, whose answers stay in the notes.
 - A day has up to one tour before lunch and one after, and up to three groups at a time. Groups can change at lunch, which everyone has together for an hour. A day together drops lunch if it doesn't fit, or would cost a wish.
 - Each person of 3 or over has one wish, and all wishes count the same. Among days that grant as many, the planner leans to fewer groups, nobody alone, gentler tours for those who didn't ask for them, and less waiting. It doesn't weigh the price, so it uses as much of a budget as comfort calls for, and a larger budget can change the day.
