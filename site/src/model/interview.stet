@@ -301,6 +301,10 @@ fn offer_of_less(day: Day, bargain: Plan?) -> Offer? {
 }
 
 fn offer_of_more(day: Day, proposal: Plan) -> Offer {
+  claim only_fills_in_blanks(result.day.trip, Trip { ..day.trip, budget: result.dollars })
+  claim result.day.bill().total() == result.dollars and grants_more(result.day, day)
+  claim day.trip.budget is some(budget) and result.dollars > budget
+
   dollars = budget_for(day.trip, proposal)
   hope = hoped_for(Trip { ..day.trip, budget: dollars }, proposal)
   is_dearer =
