@@ -81,6 +81,15 @@ pub fn wishes_granted(tab: BrowserTab) -> Text { tab.texts(css(".figures dd"))[0
 
 pub fn total(tab: BrowserTab) -> Text { tab.texts(css(".figures dd:has(+ .parts)")).join("") }
 
+// Such as "2 of 2 for $111".
+pub fn outcome(tab: BrowserTab) -> Text { "{wishes_granted(tab)} for {total(tab)}" }
+
+pub fn offers(tab: BrowserTab) -> List<Text> {
+  tab.texts(css(".offer button")).map(text => text.replace("Make the budget ", ""))
+}
+
+pub fn tours(tab: BrowserTab) -> List<Text> { tab.texts(css(".outing h3")) }
+
 pub const budget_field = "Budget in dollars"
 
 pub fn change_budget(tab: BrowserTab, typed: Str) {

@@ -6,7 +6,7 @@ import ../model/party { Person }
 import ../model/samples { port_call, random_trip, with_random_ticks }
 import ../visitor {
   add_person, budget_field, change_aboard, finish_interview, give_hours, headline, introduce,
-  plan_a_split_day, reply, same_time, saved, total, wishes_granted,
+  offers, outcome, plan_a_split_day, reply, same_time, saved, wishes_granted,
 }
 
 with test_tabs
@@ -15,13 +15,6 @@ const split = "Split up, and meet for lunch."
 const wishes_question = "What would make the day for each of you?"
 
 fn noted(tab: BrowserTab) -> List<Text> { tab.texts(css(".topic-aboard p")) }
-
-// Such as "2 of 2 for $111".
-fn outcome(tab: BrowserTab) -> Text { "{wishes_granted(tab)} for {total(tab)}" }
-
-fn offers(tab: BrowserTab) -> List<Text> {
-  tab.texts(css(".offer button")).map(text => text.replace("Make the budget ", ""))
-}
 
 fn message(tab: BrowserTab) -> Text {
   tab.click("Copy for the family chat")

@@ -1,14 +1,11 @@
 // Parties with a budget, from their wishes to the offers that they take.
 import test_tabs { BrowserTab, css, open_tab, wait }
 import ../visitor {
-  budget_field, change_budget, finish_interview, give_hours, headline, introduce, reply, same_time,
-  total, wishes_granted,
+  budget_field, change_budget, finish_interview, give_hours, headline, introduce, outcome, reply,
+  same_time, total, tours, wishes_granted,
 }
 
 with test_tabs
-
-// Such as "2 of 2 for $111".
-fn outcome(tab: BrowserTab) -> Text { "{wishes_granted(tab)} for {total(tab)}" }
 
 fn offer_of_more(tab: BrowserTab) -> Text? {
   tab.texts(css(".offer.more button")).first()?.strip_prefix("Make the budget ")
@@ -17,8 +14,6 @@ fn offer_of_more(tab: BrowserTab) -> Text? {
 fn offer_of_less(tab: BrowserTab) -> Text? {
   tab.texts(css(".offer.less button")).first()?.strip_prefix("Make the budget ")
 }
-
-fn tours(tab: BrowserTab) -> List<Text> { tab.texts(css(".outing h3")) }
 
 fn lunch(tab: BrowserTab) -> Text? {
   line = try tab.texts(css(".meeting:has(.cost) .stop > :first-child")).first()
