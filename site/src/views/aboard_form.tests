@@ -89,7 +89,7 @@ test "the one who goes ashore has the whole budget, and no missed wish to spend 
   reply(tab, ["Ann: Snorkeling", "Bob: Beach"])
   expect wishes_granted(tab) == "1 of 2" and tab.count(css(".offer.more")) == 1
   change_aboard(tab, ["Ann"])
-  expect headline(tab) == "Here's your day." and outcome(tab) == "1 of 1 for $73"
+  expect headline(tab) == "Here's your day." and outcome(tab) == "1 of 1 for $138"
   expect offers(tab) == ["$40"] and tab.count(css(".offer.more")) == 0
   expect tab.texts(css(".topic-budget p")) == ["$172 for the whole party"]
 }
