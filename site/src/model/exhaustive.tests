@@ -7,10 +7,10 @@ import ./plan { Trip }
 import ./tours { Tour, departures, limits }
 
 // `extra_groups` adds up the groups beyond the first, before lunch and after.
-pub data Merits { wishes: Int, extra_groups: Int, has_lunch: Bool }
+pub data Merits { wishes: Int, extra_groups: Int, has_lunch: Bool, has_tour: Bool }
 
-// The best day has the most wishes, then the fewest groups, and then lunch. This is none if there's
-// no time for a tour or for lunch.
+// The best day has the most wishes, then the fewest groups, then lunch, and then a tour. This is
+// none if there's no time for a tour or for lunch.
 pub fn best_day(trip: Trip, most_groups: Int) -> Merits? {
   best_of(every_day(trip, most_groups).map(((_, merits)) => merits))
 }
@@ -45,13 +45,18 @@ fn every_day(trip: Trip, most_groups: Int) -> List<(Subset, Merits)> {
     for lunch in (11 * 60 + 30)..=(13 * 60 + 30) by 30 {
       ride = taxi_minutes(:pier, place)
       if start + ride > lunch or lunch + 60 + ride > end { continue }
-      mornings = outcomes(trip.party, ways, running(trip, :pier, start, place, lunch))
-      afternoons = outcomes(trip.party, ways, running(trip, place, lunch + 60, :pier, end))
+      before = running(trip, :pier, start, place, lunch)
+      after = running(trip, place, lunch + 60, :pier, end)
+      mornings = outcomes(trip.party, ways, before)
+      afternoons = outcomes(trip.party, ways, after)
+      can_all_tour =
+        (before + after).any(tour => trip.party.all(person => meets_limits(person, tour)))
       for earlier, groups_before in mornings {
         for later, groups_after in afternoons {
           wishes = (earlier | later).count_ones()
           extra_groups = groups_before + groups_after - 2
-          found.add((earlier | later, Merits { wishes, extra_groups, has_lunch: true }))
+          has_tour = wishes > 0 or can_all_tour
+          found.add((earlier | later, Merits { wishes, extra_groups, has_lunch: true, has_tour }))
         }
       }
     }
@@ -64,7 +69,8 @@ fn every_day(trip: Trip, most_groups: Int) -> List<(Subset, Merits)> {
     for pleased, groups in outcomes(trip.party, ways, all_day) {
       if lunch_fits and groups > 1 { continue }
       wishes = pleased.count_ones()
-      found.add((pleased, Merits { wishes, extra_groups: groups - 1, has_lunch: false }))
+      day = Merits { wishes, extra_groups: groups - 1, has_lunch: false, has_tour: true }
+      found.add((pleased, day))
     }
   }
 
@@ -72,7 +78,7 @@ fn every_day(trip: Trip, most_groups: Int) -> List<(Subset, Merits)> {
 }
 
 fn best_of(days: [Merits]) -> Merits? {
-  days.max_by(day => (day.wishes, -day.extra_groups, day.has_lunch))
+  days.max_by(day => (day.wishes, -day.extra_groups, day.has_lunch, day.has_tour))
 }
 
 // Every kind of day that fits the hours, with the least that it can cost.
@@ -93,8 +99,8 @@ pub fn least_dollars(trip: Trip, most_groups: Int) -> Map<Merits, Int> {
       var afternoons = priced_outcomes(party, ways, after, place, :pier)
 
       // The whole party may go straight there, or straight back.
-      keep_least(edit mornings, Outcome { pleased: 0, groups: 1 }, ride)
-      keep_least(edit afternoons, Outcome { pleased: 0, groups: 1 }, ride)
+      keep_least(edit mornings, Outcome { pleased: 0, groups: 1, has_tour: false }, ride)
+      keep_least(edit afternoons, Outcome { pleased: 0, groups: 1, has_tour: false }, ride)
       meal = lunch_bill(party, place)
       for earlier, dollars_before in mornings {
         for later, dollars_after in afternoons {
@@ -102,6 +108,7 @@ pub fn least_dollars(trip: Trip, most_groups: Int) -> Map<Merits, Int> {
             wishes: (earlier.pleased | later.pleased).count_ones(),
             extra_groups: earlier.groups + later.groups - 2,
             has_lunch: true,
+            has_tour: earlier.has_tour or later.has_tour,
           }
 
           keep_least(edit found, day, dollars_before + meal + dollars_after)
@@ -115,7 +122,7 @@ pub fn least_dollars(trip: Trip, most_groups: Int) -> Map<Merits, Int> {
   for outcome, dollars in priced_outcomes(party, ways, all_day, :pier, :pier) {
     if lunch_fits and outcome.groups > 1 { continue }
     wishes = outcome.pleased.count_ones()
-    day = Merits { wishes, extra_groups: outcome.groups - 1, has_lunch: false }
+    day = Merits { wishes, extra_groups: outcome.groups - 1, has_lunch: false, has_tour: true }
     keep_least(edit found, day, dollars)
   }
 
@@ -134,7 +141,7 @@ fn keep_least<K: Key + Copy + Owned>(edit least: Map<K, Int>, key: K, dollars: I
   least[key] = min(dollars, least.get(key) else dollars)
 }
 
-data Outcome { pleased: Subset, groups: Int }
+data Outcome { pleased: Subset, groups: Int, has_tour: Bool }
 
 // The least that each outcome can cost, with every group on a tour, wished for or not.
 fn priced_outcomes(
@@ -174,7 +181,7 @@ fn priced_outcomes(
     }
 
     for (pleased, dollars) in so_far {
-      keep_least(edit found, Outcome { pleased, groups: groups.size }, dollars)
+      keep_least(edit found, Outcome { pleased, groups: groups.size, has_tour: true }, dollars)
     }
   }
 

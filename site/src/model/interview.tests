@@ -3,6 +3,8 @@ import random
 import ./exhaustive
 import ./notes { Fact, Guest }
 import ./party { Age, Level }
+import ./plan { Group, Leg }
+import ./prices { Bill }
 import ./reasons
 import ./samples {
   port_call, random_budget, random_call, random_family, random_trip, summary, with_random_ticks,
@@ -266,6 +268,45 @@ test "the recommended day stays as it is when its cost is made the budget" (seed
   after = hear_out(edit told, truth) else panic("no day")
   expect summary(after.recommended().plan) == summary(day.plan)
   expect after.recommended().bill() == day.bill()
+}
+
+test "lunch alone is never her advice when lunch and a tour would fit" (seed: u32) {
+  set_time_limit(120s)
+  family = random_family(seed, each(1, 2 + seed % 4))
+  trip = Trip { ..family, call: each(family.call, random_call(seed)) }
+  days = exhaustive.least_dollars(trip, max_groups)
+  fuller = days.keys().filter(day => day.has_lunch and day.has_tour)
+  least = fuller.filter_map(day => days.get(day)).min() else return
+  for budget in [some(Budget(least)), some(Budget(least + seed % 100)), none] {
+    truth = Trip { ..trip, budget }
+    var told = with_blanks(truth, seed)
+    advice = hear_out(edit told, truth) else panic("no day")
+    expect not advice.together.plan.tours().is_empty()
+    expect not advice.recommended().plan.tours().is_empty()
+  }
+}
+
+// A day's meetings and bookings, without who's on them.
+fn timings(day: Day) -> List<Leg> {
+  day.plan.legs.map(leg => Leg {
+    ..leg,
+    groups: leg.groups.map(group => Group { ..group, members: [] }),
+  })
+}
+
+test "with no budget, someone alone gets the day of two such people, and pays for one" (seed: u32) {
+  set_time_limit(120s)
+  drawn = random_trip(seed, 1)
+  trip = Trip { ..drawn, call: each(drawn.call, random_call(seed)) }
+  ages: List<Age> = [18, 40, 70, 71, 120]
+  person = Person { ..trip.party[0], age: ages[seed % 5] }
+  (_, alone) = play(Trip { ..trip, party: [person] })
+  (_, as_two) = play(Trip { ..trip, party: [person, Person { ..person, name: "Twin" }] })
+  expect (alone is none) == (as_two is none)
+  (day, their_day) = ((alone else return).recommended(), (as_two else return).recommended())
+  expect timings(day) == timings(their_day)
+  bill = day.bill()
+  expect their_day.bill() == Bill { tours: 2 * bill.tours, vans: bill.vans, lunch: 2 * bill.lunch }
 }
 
 // All that a step says to the party, with the days behind it.

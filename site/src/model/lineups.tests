@@ -33,3 +33,11 @@ test "someone who wishes for neither tour goes on the one that takes less effort
   expect described(people, [:zip_line, :dolphins], 2).last()
     == "zip_line: Mum Dad, dolphins: Sailor Mate Gran"
 }
+
+test "in a split, they take the harder one sooner than leave someone to go alone" {
+  sailor = Person { name: "Sailor", age: 30, wish: :animals, will_separate: true }
+  gran = Person { name: "Gran", age: 70, will_separate: true }
+  people = [mum, sailor, Person { ..sailor, name: "Mate" }, gran]
+  expect described(people, [:zip_line, :dolphins], 2).last()
+    == "zip_line: Mum Gran, dolphins: Sailor Mate"
+}

@@ -51,7 +51,7 @@ fn expect_the_best_day(trip: Trip, most_groups: Int) {
   expect merits == exhaustive.best_day(trip, most_groups)
 }
 
-test "no day has more wishes, or as many with fewer groups or with lunch" (seed: u32) {
+test "no day has more wishes, or as many with fewer groups, with lunch or with a tour" (seed: u32) {
   set_time_limit(120s)
   expect_the_best_day(random_trip(seed, 1 + seed % 8), each(1, max_groups))
 }

@@ -46,6 +46,7 @@ pub fn checked_merits(trip: Trip, day: Plan) -> Merits {
     wishes: day.wishes_granted(trip.party),
     extra_groups: day.groups().size - day.legs.size,
     has_lunch: day.legs.size == 2,
+    has_tour: not day.tours().is_empty(),
   }
 }
 
