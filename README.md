@@ -22,6 +22,11 @@ It's written in Stet, whose pages are experimental. It has been tried only in Ch
 8. **The question about a new adult waits** while every child is aboard.
 9. **A day with no lunch has one tour for each group,** even where two in a row would fit.
 
+## Lunch alone, and coming ashore alone
+
+- **The day is lunch alone** only if no day with both lunch and a tour fits the hours and the budget, whatever the size of the party.
+- **With no budget, someone who's the only one ashore** gets the tours, the lunch and the times that two such people would, of the same age and with the same answers. They pay for one, and for the van.
+
 ## Money
 
 - **A day costs** its tours, its lunch and its vans. Lunch is $12 a head at the Conch Shack, $18 at Mama Lune's and $24 at the Breadfruit Terrace. For tours and lunch, under 3 is free, and 3 to 11 pays half, rounded up to a dollar for each child and item. Each group takes one van, at $1 for each minute of each ride.
@@ -148,8 +153,10 @@ These are in [promises.stet](site/src/model/promises.stet), and hold whatever th
 ### Only tested
 
 - That the planner's days pass the check, and that the interview ends, on generated parties.
-- That no day grants more wishes, or as many with fewer groups or with lunch, and that "nothing fits" is true. The planner is compared with [an exhaustive search](site/src/model/exhaustive.tests) on generated parties of one to ten. The two share only the tables of tours and places.
+- That no day grants more wishes, or as many with fewer groups, with lunch or with a tour, and that "nothing fits" is true. The planner is compared with [an exhaustive search](site/src/model/exhaustive.tests) on generated parties of one to ten. The two share only the tables of tours and places.
 - That a budget buys the best day that it can, and that no number of wishes could be had for less than is offered. The same search prices every day, for parties of one to ten, and is tried at each price where another kind of day comes within reach. The offers themselves are compared with it on parties of up to six.
+- That the day is lunch alone only when it has to be. The comparisons above cover it, and generated parties of up to five are interviewed, on the least budget that pays for lunch and a tour, on a larger one and on none.
+- That someone alone, with no budget, gets the day of two such people and pays for one, on generated answers, hours and skips.
 - That each missed wish gets the reason that the same search bears out, on both days, for generated parties of up to seven. Whose wishes more money could grant is compared with it for parties of up to ten.
 - That taking the offer to spend less ends in as many wishes for no more, whether the questions that follow are answered at best, at worst or at random. That a day stays as it is on a lower budget that pays for it. Both are tried on generated parties.
 - That those ashore get the same questions, days and offers as if the others had been removed, on generated parties of up to eight. That the schedule and the message name those aboard, on generated parties, and that the printout does, by an example.
@@ -170,7 +177,7 @@ These are in [promises.stet](site/src/model/promises.stet), and hold whatever th
 - The question about a new adult is still asked if that adult is removed before it's sent, but not if the last child is.
 - The question about escorts lists every child and adult, and marks the adults who are aboard, so that their approvals can be seen and kept. The forms for wishes, swimming, walking and separating leave out those aboard, whose answers stay in the notes.
 - A day has up to one tour before lunch and one after, and up to three groups at a time. Groups can change at lunch, which everyone has together for an hour. A day together drops lunch if it doesn't fit, or would cost a wish.
-- Each person of 3 or over has one wish, and all wishes count the same. Among days that grant as many, the planner leans to fewer groups, nobody alone, gentler tours for those who didn't ask for them, and less waiting. It doesn't weigh the price, so it uses as much of a budget as comfort calls for, and a larger budget can change the day.
+- Each person of 3 or over has one wish, and all wishes count the same. Among days that grant as many, the planner leans to fewer groups, nobody sent off alone in a split, gentler tours for those who didn't ask for them, and less waiting. It doesn't weigh the price, so it uses as much of a budget as comfort calls for, and a larger budget can change the day.
 - A budget may be typed with a dollar sign or a thousands comma, as in "$1,200". A refused one holds back the wishes that were sent with it. Change, beside its line in the notes, opens its field alone, since there may be no wishes to offer.
 - The choice between "Split up" and "Stay together" outlasts a reload and closing the page, and is the same in every tab. Taking an offer and Start over go back to "Split up", and older notes open on it.
 - The offers are about the recommended day, even while the other one is showing, and taking one goes back to it. They aren't printed or copied.

@@ -95,7 +95,9 @@ fn selections(offers: [Offer], most: Int) -> List<List<Offer>> {
 fn group_cost(party: [Person], people: People) -> Int? {
   group = members(party, people)
   if not may_go_together(party, group) { return none }
-  if group.size == 1 { return cost_of_going_alone }
+
+  // Someone who's the whole party hasn't been sent off alone.
+  if group.size == 1 and party.size > 1 { return cost_of_going_alone }
   absent = party.filter(person => not group.has(person))
   partings = group.sum(member => absent.count(adult => adult.may_look_after(member)))
   partings * cost_of_parting_child_and_adult
