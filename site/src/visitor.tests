@@ -11,6 +11,14 @@ pub fn saved(tab: BrowserTab) -> Notes {
   json.try_decode<Notes>(tab.stored(:local, "notes") else "") else panic("no notes were saved")
 }
 
+// The page hears this as it would another tab's save.
+pub fn store_notes(tab: BrowserTab, told: Notes) { tab.store(:local, "notes", json.encode(told)) }
+
+pub fn start_over(tab: BrowserTab) {
+  tab.click("Start over")
+  tab.click("Forget it all")
+}
+
 pub fn introduce(tab: BrowserTab, people: [(Str, Int)]) {
   for i, (name, age) in people {
     if i >= 3 { tab.click("Add a person") }
@@ -27,6 +35,12 @@ pub fn add_person(tab: BrowserTab, name: Str, age: Int) {
   row = tab.count(css(".entry"))
   tab.type("Name {row}", name)
   tab.type("Age {row}", "{age}")
+  tab.click("That's all of us")
+}
+
+pub fn remove_person(tab: BrowserTab, row: Int) {
+  tab.click("Change party")
+  tab.click("Remove person {row}")
   tab.click("That's all of us")
 }
 
@@ -84,8 +98,14 @@ pub fn total(tab: BrowserTab) -> Text { tab.texts(css(".figures dd:has(+ .parts)
 // Such as "2 of 2 for $111".
 pub fn outcome(tab: BrowserTab) -> Text { "{wishes_granted(tab)} for {total(tab)}" }
 
+// Such as ["less $487", "more $700"].
 pub fn offers(tab: BrowserTab) -> List<Text> {
-  tab.texts(css(".offer button")).map(text => text.replace("Make the budget ", ""))
+  (headings, buttons) = (tab.texts(css(".offer b")), tab.texts(css(".offer button")))
+  expect headings.size == buttons.size
+  List.filled_by(buttons.size, i => {
+    kind = headings[i].strip_prefix("Spend ")?.strip_suffix(".") else panic("not an offer")
+    "{kind} {buttons[i].strip_prefix("Make the budget ") else panic("not an offer")}"
+  })
 }
 
 pub fn tours(tab: BrowserTab) -> List<Text> { tab.texts(css(".outing h3")) }
@@ -103,6 +123,29 @@ pub fn change_aboard(tab: BrowserTab, names: [Str]) {
   tab.click("Change staying aboard")
   for name in names { tab.click("{name}: Staying aboard") }
   tab.click("Continue")
+}
+
+// Takes Ann (40) and Bob (42) as far as their wishes.
+pub fn bring_ann_and_bob(
+  tab: BrowserTab,
+  ashore: Str = "08:00",
+  aboard: Str = "17:00",
+  island: Str = same_time,
+) {
+  // The notes have these two lines only once the hours are known.
+  lines = css(".topic-aboard p, .topic-budget p")
+  introduce(tab, [("Ann", 40), ("Bob", 42)])
+  expect tab.texts(lines) == []
+  give_hours(tab, ashore: ashore, aboard: aboard, island: island)
+  expect tab.texts(lines) == ["Nobody", "No limit"]
+}
+
+// Sends wishes such as "Ann: Beach", finishes the interview, and returns the questions that came
+// up.
+pub fn make_wishes(tab: BrowserTab, wishes: [Str], budget: Str = "") -> List<Text> {
+  tab.type(budget_field, budget)
+  reply(tab, wishes)
+  finish_interview(tab)
 }
 
 pub fn bring_sample_family(tab: BrowserTab) {
@@ -146,5 +189,5 @@ pub fn bring_largest_party(tab: BrowserTab) {
   })
 
   told = Notes { party: people, call: port_call("07:00", "20:00", hours_ahead: -1) }
-  tab.store(:local, "notes", json.encode(told))
+  store_notes(tab, told)
 }

@@ -1,12 +1,12 @@
-import json
 import random
 import test_tabs { BrowserTab, css, open_tab }
 import ../model/notes { Notes }
 import ../model/party { Person }
 import ../model/samples { port_call, random_trip, with_random_ticks }
 import ../visitor {
-  add_person, budget_field, change_aboard, finish_interview, give_hours, headline, introduce,
-  offers, outcome, plan_a_split_day, reply, same_time, saved, wishes_granted,
+  add_person, bring_ann_and_bob, budget_field, change_aboard, finish_interview, give_hours,
+  headline, introduce, offers, outcome, plan_a_split_day, remove_person, reply, same_time, saved,
+  start_over, store_notes, wishes_granted,
 }
 
 with test_tabs
@@ -21,12 +21,6 @@ fn message(tab: BrowserTab) -> Text {
   tab.copied() else ""
 }
 
-fn remove_person(tab: BrowserTab, row: Int) {
-  tab.click("Change party")
-  tab.click("Remove person {row}")
-  tab.click("That's all of us")
-}
-
 fn open_with_sample_family() -> BrowserTab {
   tab = open_tab("/")
   plan_a_split_day(tab)
@@ -34,20 +28,13 @@ fn open_with_sample_family() -> BrowserTab {
   tab
 }
 
-fn open_with_ann_and_bob() -> BrowserTab {
-  tab = open_tab("/")
-  introduce(tab, [("Ann", 40), ("Bob", 42)])
-  expect noted(tab) == []
-  give_hours(tab, island: same_time)
-  expect noted(tab) == ["Nobody"]
-  tab
-}
-
 test "Walter stays aboard, and then changes his mind" {
   tab = open_with_sample_family()
   (day, first_message) = (tab.texts(css(".desk, .wish-list")), message(tab))
   change_aboard(tab, ["Walter"])
-  expect headline(tab) == split and outcome(tab) == "5 of 5 for $567" and offers(tab) == ["$350"]
+  expect headline(tab) == split
+    and outcome(tab) == "5 of 5 for $567"
+    and offers(tab) == ["less $350"]
   expect tab.texts(css(".parts")) == ["tours $421, vans $65 and lunch $81"]
   expect tab.texts(css(".schedule > :first-child")) == ["Staying aboard: Walter"]
   expect message(tab).contains("\n\nStaying aboard: Walter\n\nMeet at the pier")
@@ -70,7 +57,7 @@ test "with Rose and Ivy aboard, the others are asked about a tour that's now ope
   reply(tab, ["Walter: Strong swimmer", "Dana: Strong swimmer"])
   expect tab.is_visible("Split up")
     and outcome(tab) == "4 of 4 for $475"
-    and offers(tab) == ["$371"]
+    and offers(tab) == ["less $371"]
   expect tab.is_visible("Staying aboard: Rose and Ivy") and noted(tab) == ["Rose and Ivy"]
 }
 
@@ -84,18 +71,20 @@ test "with Dana aboard, the children go with their other adults, and she's still
 }
 
 test "the one who goes ashore has the whole budget, and no missed wish to spend more on" {
-  tab = open_with_ann_and_bob()
+  tab = open_tab("/")
+  bring_ann_and_bob(tab)
   tab.type(budget_field, "172")
   reply(tab, ["Ann: Snorkeling", "Bob: Beach"])
   expect wishes_granted(tab) == "1 of 2" and tab.count(css(".offer.more")) == 1
   change_aboard(tab, ["Ann"])
   expect headline(tab) == "Here's your day." and outcome(tab) == "1 of 1 for $138"
-  expect offers(tab) == ["$40"] and tab.count(css(".offer.more")) == 0
+  expect offers(tab) == ["less $40"]
   expect tab.texts(css(".topic-budget p")) == ["$172 for the whole party"]
 }
 
 test "someone who's aboard is only asked for a wish once they're unticked" {
-  tab = open_with_ann_and_bob()
+  tab = open_tab("/")
+  bring_ann_and_bob(tab)
   change_aboard(tab, ["Bob"])
   expect headline(tab) == wishes_question and tab.texts(css(".who b")) == ["Ann"]
   tab.type(budget_field, "73")
@@ -108,7 +97,8 @@ test "someone who's aboard is only asked for a wish once they're unticked" {
 }
 
 test "somebody always goes ashore, and a tick lasts as long as its person" {
-  tab = open_with_ann_and_bob()
+  tab = open_tab("/")
+  bring_ann_and_bob(tab)
   change_aboard(tab, ["Bob"])
   change_aboard(tab, ["Ann"])
   expect tab.texts(css("form .alert")) == ["Someone has to go ashore, or there's no day to plan."]
@@ -144,7 +134,8 @@ test "a child isn't left aboard, or sent ashore, with no adult" {
 }
 
 test "the ticks outlast other answers, and go when the party starts over" {
-  tab = open_with_ann_and_bob()
+  tab = open_tab("/")
+  bring_ann_and_bob(tab)
   change_aboard(tab, ["Bob"])
   tab.click("Change ship's hours")
   give_hours(tab, aboard: "16:00")
@@ -153,15 +144,15 @@ test "the ticks outlast other answers, and go when the party starts over" {
   add_person(tab, "Cy", 30)
   expect noted(tab) == ["Bob"] and tab.texts(css(".who b")) == ["Ann", "Cy"]
 
-  tab.click("Start over")
-  tab.click("Forget it all")
-  introduce(tab, [("Ann", 40), ("Bob", 42)])
-  give_hours(tab)
+  start_over(tab)
+  bring_ann_and_bob(tab)
   expect noted(tab) == ["Nobody"]
 }
 
 test "two tabs can't keep everyone aboard between them" {
-  (tab, other) = (open_with_ann_and_bob(), open_tab("/"))
+  tab = open_tab("/")
+  bring_ann_and_bob(tab)
+  other = open_tab("/")
   other.click("Change staying aboard")
   other.click("Ann: Staying aboard")
   change_aboard(tab, ["Bob"])
@@ -258,7 +249,8 @@ test "she says nothing when the only one aboard is removed" {
 }
 
 test "the notice stays while the notes are the same, and goes with any change, from any tab" {
-  tab = open_with_ann_and_bob()
+  tab = open_tab("/")
+  bring_ann_and_bob(tab)
   add_person(tab, "Cy", 30)
   change_aboard(tab, ["Bob", "Cy"])
   remove_person(tab, 1)
@@ -272,8 +264,7 @@ test "the notice stays while the notes are the same, and goes with any change, f
 
   changer = if each(false, true) { open_tab("/") } else { tab }
   if each(false, true) {
-    changer.click("Start over")
-    changer.click("Forget it all")
+    start_over(changer)
   } else {
     changer.click("Skip Rum distillery")
     changer.click("Restore Rum distillery")
@@ -292,7 +283,7 @@ test "any change to the party names just those whom it sends ashore, and says wh
   }
 
   tab = open_tab("/")
-  tab.store(:local, "notes", json.encode(told))
+  store_notes(tab, told)
   tab.click("Change party")
   row = rng.below(people.size)
   match rng.below(4) {

@@ -1,8 +1,8 @@
 // The day of someone who's the only one ashore.
 import test_tabs { BrowserTab, css, open_tab }
 import ../visitor {
-  change_aboard, change_budget, finish_interview, give_hours, headline, introduce, offers, outcome,
-  reply, same_time, total, tours,
+  bring_ann_and_bob, change_aboard, change_budget, finish_interview, give_hours, headline,
+  introduce, offers, outcome, reply, same_time, total, tours,
 }
 
 with test_tabs
@@ -66,15 +66,14 @@ test "when her wish can't be granted, Celeste picks a full day, and asks nothing
 test "her wish for the beach leaves half of the day empty only on a budget" {
   tab = open_with_ann("Beach")
   expect_the_full_day(tab)
-  expect outcome(tab) == "1 of 1 for $138" and offers(tab) == ["$40"]
+  expect outcome(tab) == "1 of 1 for $138" and offers(tab) == ["less $40"]
   change_budget(tab, "73")
   expect tours(tab) == ["Sugar Bay beach"] and has_lunch(tab) and outcome(tab) == "1 of 1 for $73"
 }
 
 test "she keeps the couple's tours and times when Bob stays aboard" {
   tab = open_tab("/")
-  introduce(tab, [("Ann", 40), ("Bob", 42)])
-  give_hours(tab, ashore: "12:00", aboard: "20:00", island: same_time)
+  bring_ann_and_bob(tab, ashore: "12:00", aboard: "20:00")
   reply(tab, ["Ann: Anything", "Bob: Anything"])
   expect tours(tab) == ["Old Town at leisure", "Sugar Bay beach"] and total(tab) == "$121"
   expect meetings(tab).has("{lunch_at_the_wharf} 1:30 pm")

@@ -1,19 +1,12 @@
 import test_tabs { BrowserTab, css, open_tab }
 import ../visitor {
-  add_person, budget_field, change_budget, give_hours, headline, introduce, reply, same_time, saved,
-  total,
+  add_person, bring_ann_and_bob, budget_field, change_budget, give_hours, headline, introduce,
+  reply, same_time, saved, start_over, total,
 }
 
 with test_tabs
 
 fn noted_budget(tab: BrowserTab) -> List<Text> { tab.texts(css(".topic-budget p")) }
-
-fn bring_ann_and_bob(tab: BrowserTab) {
-  introduce(tab, [("Ann", 40), ("Bob", 42)])
-  expect noted_budget(tab) == []
-  give_hours(tab, island: same_time)
-  expect noted_budget(tab) == ["No limit"]
-}
 
 test "the budget is given with the wishes, and lasts until the party starts over" {
   tab = open_tab("/")
@@ -27,8 +20,7 @@ test "the budget is given with the wishes, and lasts until the party starts over
   reply(tab, ["Cy: Beach"])
   expect saved(tab).budget == 1_200
 
-  tab.click("Start over")
-  tab.click("Forget it all")
+  start_over(tab)
   bring_ann_and_bob(tab)
   expect tab.value(budget_field) == ""
 }

@@ -6,7 +6,7 @@ import ../model/party { Person, Skill, Wish }
 import ../model/plan { Trip }
 import ../model/samples { random_budget, random_trip }
 import ../model/words
-import ../visitor { budget_field, introduce, saved }
+import ../visitor { budget_field, change_age, introduce, saved }
 
 with test_tabs
 
@@ -122,11 +122,7 @@ fn take_detour(tab: BrowserTab, other: BrowserTab, detour: Detour) {
       tab.click("Skip Rum distillery")
       tab.click("Restore Rum distillery")
     }
-    :save_in_another_tab => for age in ["42", "41"] {
-      other.click("Change party")
-      other.type("Age 2", age)
-      other.click("That's all of us")
-    }
+    :save_in_another_tab => for age in [42, 41] { change_age(other, 2, age) }
   }
 }
 

@@ -1,11 +1,10 @@
-import json
 import test_tabs { BrowserTab, css, open_tab }
 import ../model/notes { Notes }
 import ../model/party { Person, Wish }
 import ../model/samples { random_budget, random_trip, with_random_ticks }
 import ../visitor {
   add_person, change_age, finish_interview, give_hours, headline, introduce, plan_a_split_day,
-  reply, same_time, wishes_granted,
+  reply, same_time, start_over, store_notes, wishes_granted,
 }
 
 with test_tabs
@@ -203,8 +202,7 @@ test "starting over asks first, and closes a form that's open in another tab" {
   tab.click("Start over")
   tab.click("Cancel")
   expect other.value("Name 1") == "Rose"
-  tab.click("Start over")
-  tab.click("Forget it all")
+  start_over(tab)
   expect tab.value("Name 1") == "" and other.value("Name 1") == ""
 }
 
@@ -247,7 +245,7 @@ test "every form opens on all that's noted, and sending it untouched changes not
   if topic == :wishes and trip.wishes_made() == 0 { return }
 
   tab = open_tab("/")
-  tab.store(:local, "notes", json.encode(told))
+  store_notes(tab, told)
   tab.click("Change {topic.label.lower_ascii()}")
   if topic == :wishes {
     expect people.all(

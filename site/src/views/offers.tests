@@ -1,38 +1,15 @@
 // Parties with a budget, from their wishes to the offers that they take.
 import test_tabs { BrowserTab, css, open_tab, wait }
 import ../visitor {
-  budget_field, change_budget, finish_interview, give_hours, headline, introduce, outcome, reply,
-  same_time, total, tours, wishes_granted,
+  bring_ann_and_bob, budget_field, change_age, change_budget, finish_interview, give_hours,
+  headline, introduce, make_wishes, offers, outcome, reply, same_time, total, tours, wishes_granted,
 }
 
 with test_tabs
 
-fn offer_of_more(tab: BrowserTab) -> Text? {
-  tab.texts(css(".offer.more button")).first()?.strip_prefix("Make the budget ")
-}
-
-fn offer_of_less(tab: BrowserTab) -> Text? {
-  tab.texts(css(".offer.less button")).first()?.strip_prefix("Make the budget ")
-}
-
 fn lunch(tab: BrowserTab) -> Text? {
   line = try tab.texts(css(".meeting:has(.cost) .stop > :first-child")).first()
   line.strip_prefix("Lunch at ")
-}
-
-// Returns the questions that came after the wishes.
-fn bring_ann_and_bob(
-  tab: BrowserTab,
-  wishes: (Str, Str),
-  budget: Str = "",
-  aboard: Str = "17:00",
-  island: Str = same_time,
-) -> List<Text> {
-  introduce(tab, [("Ann", 40), ("Bob", 42)])
-  give_hours(tab, aboard: aboard, island: island)
-  tab.type(budget_field, budget)
-  reply(tab, ["Ann: {wishes.0}", "Bob: {wishes.1}"])
-  finish_interview(tab)
 }
 
 const together = "You can all go together."
@@ -44,7 +21,7 @@ const separating = "Who would be willing to separate?"
 test "the sample family can have all its wishes for less, and then gives them up one by one" {
   tab = open_tab("/")
   visitor.plan_a_split_day(tab)
-  expect outcome(tab) == "6 of 6 for $656" and offer_of_less(tab) == "$487"
+  expect outcome(tab) == "6 of 6 for $656" and offers(tab) == ["less $487"]
   expect tab.texts(css(".offer p"))
     == ["Spend less. For $487, I can grant as many wishes as in the recommended day."]
 
@@ -56,7 +33,7 @@ test "the sample family can have all its wishes for less, and then gives them up
 
   change_budget(tab, "486")
   _ = finish_interview(tab, walter)
-  expect wishes_granted(tab) == "5 of 6" and offer_of_more(tab) == "$487"
+  expect wishes_granted(tab) == "5 of 6" and offers(tab) == ["less $382", "more $487"]
 
   change_budget(tab, "399")
   _ = finish_interview(tab, walter)
@@ -121,43 +98,46 @@ test "so do two quick presses that the device doesn't count as a double click" {
 
 test "two who only want the beach can do without the railway, and then without lunch" {
   tab = open_tab("/")
-  _ = bring_ann_and_bob(tab, ("Beach", "Beach"))
+  bring_ann_and_bob(tab)
+  _ = make_wishes(tab, ["Ann: Beach", "Bob: Beach"])
   expect tours(tab) == ["Sugar cane railway", "Sugar Bay beach"] and lunch(tab) == wharf
-  expect total(tab) == "$221" and offer_of_less(tab) == "$60" and offer_of_more(tab) is none
+  expect total(tab) == "$221" and offers(tab) == ["less $60"]
 
   change_budget(tab, "111")
   expect tours(tab) == ["Sugar Bay beach"] and lunch(tab) == wharf
-  expect outcome(tab) == "2 of 2 for $111" and offer_of_less(tab) == "$60"
+  expect outcome(tab) == "2 of 2 for $111" and offers(tab) == ["less $60"]
   expect not tab.has_text(css(".speech"), no_lunch_money)
 
   change_budget(tab, "110")
   expect tours(tab) == ["Sugar Bay beach"] and lunch(tab) is none
-  expect outcome(tab) == "2 of 2 for $60" and offer_of_less(tab) is none
+  expect outcome(tab) == "2 of 2 for $60" and offers(tab) == []
   expect tab.has_text(css(".speech"), no_lunch_money)
 }
 
 // The fort is cheaper than the railway, but only for those who can walk around it.
 test "the offer of less doesn't count on an answer that hasn't been given" {
   tab = open_tab("/")
-  asked = bring_ann_and_bob(tab, ("History", "Beach"))
+  bring_ann_and_bob(tab)
+  asked = make_wishes(tab, ["Ann: History", "Bob: Beach"])
   expect asked == [] and tours(tab).sorted() == ["Sugar Bay beach", "Sugar cane railway"]
 
   // The same tours, with lunch at the Conch Shack.
-  expect offer_of_less(tab) == "${2 * (45 + 20 + 12) + 15 + 15 + 15 + 10}"
+  expect offers(tab) == ["less ${2 * (45 + 20 + 12) + 15 + 15 + 15 + 10}"]
 }
 
 test "a party with no wishes gets its day at full cost, and neither offer" {
   tab = open_tab("/")
-  _ = bring_ann_and_bob(tab, ("Anything", "Anything"))
+  bring_ann_and_bob(tab)
+  _ = make_wishes(tab, ["Ann: Anything", "Bob: Anything"])
   expect tours(tab) == ["Sugar cane railway", "Sugar Bay beach"] and total(tab) == "$221"
   expect tab.count(css(".offer")) == 0
 }
 
 test "a budget too small for a wish is named as the reason, and one too small for a day buys none" {
   tab = open_tab("/")
-  _ = bring_ann_and_bob(tab, ("Beach", "Beach"), budget: "59")
-  expect wishes_granted(tab) == "0 of 2" and offer_of_more(tab) == "$60"
-  expect offer_of_less(tab) is none
+  bring_ann_and_bob(tab)
+  _ = make_wishes(tab, ["Ann: Beach", "Bob: Beach"], budget: "59")
+  expect wishes_granted(tab) == "0 of 2" and offers(tab) == ["more $60"]
   expect tab.texts(css(".missed small")) == List.filled(2, "I couldn't fit it into your budget.")
   expect tab.texts(css(".speech p")) == ["I couldn't grant every wish within your budget."]
   expect tab.texts(css(".offer p"))
@@ -173,15 +153,16 @@ test "a budget too small for a wish is named as the reason, and one too small fo
 
 test "nobody is asked about a day beyond the budget, until the offer of more is taken" {
   tab = open_tab("/")
-  expect bring_ann_and_bob(tab, ("Snorkeling", "Beach"), budget: "172") == []
+  bring_ann_and_bob(tab)
+  expect make_wishes(tab, ["Ann: Snorkeling", "Bob: Beach"], budget: "172") == []
   expect headline(tab) == together and wishes_granted(tab) == "1 of 2"
-  expect offer_of_more(tab) == "$173"
+  expect offers(tab) == ["less $60", "more $173"]
 
   tab.click("Make the budget $173")
   expect tab.has_text(css(".speech"), "the best such day within your budget grants 1 of your 2")
   expect finish_interview(tab) == [separating, "How well can Ann swim?"]
   expect headline(tab) == "Split up, and meet for lunch." and outcome(tab) == "2 of 2 for $173"
-  expect lunch(tab) == "the Conch Shack" and offer_of_more(tab) is none
+  expect lunch(tab) == "the Conch Shack" and offers(tab) == []
 
   change_budget(tab, "217")
   _ = finish_interview(tab)
@@ -190,20 +171,21 @@ test "nobody is asked about a day beyond the budget, until the offer of more is 
 
 test "the offer of more is only a hope, which an answer can end" {
   tab = open_tab("/")
-  _ = bring_ann_and_bob(tab, ("Snorkeling", "Beach"), budget: "172")
+  bring_ann_and_bob(tab)
+  _ = make_wishes(tab, ["Ann: Snorkeling", "Bob: Beach"], budget: "172")
   tab.click("Make the budget $173")
   _ = finish_interview(tab, ["Ann: Doesn't swim"])
-  expect wishes_granted(tab) == "1 of 2" and offer_of_more(tab) is none
+  expect wishes_granted(tab) == "1 of 2" and offers(tab) == ["less $60"]
   expect not tab.has_text(css(".wish-list"), "budget")
 }
 
 test "a party that can't afford a split's lunch doesn't split, unless no lunch fits" {
   tab = open_tab("/")
   ahead = "1 hour ahead of ship time"
-  asked =
-    bring_ann_and_bob(tab, ("Snorkeling", "Tasting"), budget: "229", aboard: "14:30", island: ahead)
+  bring_ann_and_bob(tab, aboard: "14:30", island: ahead)
+  asked = make_wishes(tab, ["Ann: Snorkeling", "Bob: Tasting"], budget: "229")
   expect headline(tab) == together and wishes_granted(tab) == "1 of 2"
-  expect not asked.has(separating) and offer_of_more(tab) == "$230"
+  expect not asked.has(separating) and offers(tab) == ["less $160", "more $230"]
 
   tab.click("Make the budget $230")
   _ = finish_interview(tab)
@@ -228,18 +210,17 @@ test "a twelfth birthday can put a wish beyond the budget" {
   expect outcome(tab) == "2 of 2 for $118"
   expect tab.texts(css(".parts")) == ["tours $38, vans $80 and lunch $0"]
 
-  tab.click("Change party")
-  tab.type("Age 2", "12")
-  tab.click("That's all of us")
+  change_age(tab, 2, 12)
   expect headline(tab) == together and wishes_granted(tab) == "0 of 2"
-  expect offer_of_more(tab) == "$130"
+  expect offers(tab) == ["more $130"]
   tab.reload()
   expect tab.texts(css(".topic-budget p")) == ["$118 for the whole party"]
 }
 
 test "the budget isn't blamed for a lunch that would cost a wish at any price" {
   tab = open_tab("/")
-  _ = bring_ann_and_bob(tab, ("Tasting", "Tasting"), budget: "500", aboard: "14:00")
+  bring_ann_and_bob(tab, aboard: "14:00")
+  _ = make_wishes(tab, ["Ann: Tasting", "Bob: Tasting"], budget: "500")
   expect wishes_granted(tab) == "2 of 2" and lunch(tab) is none
   expect not tab.has_text(css(".speech"), no_lunch_money)
 }

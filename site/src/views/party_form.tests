@@ -1,10 +1,9 @@
-import json
 import random
 import test_tabs { open_tab }
 import ../model/notes { Notes }
 import ../model/party { Age, Person }
 import ../model/samples { random_trip }
-import ../visitor { saved }
+import ../visitor { saved, store_notes }
 
 with test_tabs
 
@@ -25,7 +24,7 @@ test "answers and approvals stay just with the same row, name and side of 18" (s
   }
 
   tab = open_tab("/")
-  tab.store(:local, "notes", json.encode(Notes { party: before }))
+  store_notes(tab, Notes { party: before })
   tab.click("Change party")
   tab.click("Add a person")
   for i, person in reverse before {

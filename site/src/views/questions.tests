@@ -1,6 +1,7 @@
 import test_tabs { BrowserTab, css, open_tab }
 import ../visitor {
-  add_person, bring_sample_family, give_hours, headline, introduce, reply, wish_for_six_things,
+  add_person, bring_sample_family, give_hours, headline, introduce, remove_person, reply,
+  wish_for_six_things,
 }
 
 with test_tabs
@@ -88,9 +89,7 @@ test "a tick that wasn't sent doesn't pass to a new adult of the same name and a
   reply(tab, ["Ivy: Dana"])
   add_person(tab, "Rose", 76)
   tab.click("Ivy: Rose")
-  tab.click("Change party")
-  tab.click("Remove person 3")
-  tab.click("That's all of us")
+  remove_person(tab, 3)
   add_person(tab, "Rose", 76)
   expect tab.is_checked("Ivy: Dana") and not tab.is_checked("Ivy: Rose")
 }

@@ -1,11 +1,10 @@
-import json
 import test_tabs { BrowserTab, css, open_tab }
 import ../model/notes { Notes }
 import ../model/party { Person, Wish }
 import ../model/samples { port_call }
 import ../visitor {
-  bring_sample_family, finish_interview, give_hours, headline, introduce, plan_a_split_day, reply,
-  same_time, wishes_granted,
+  bring_ann_and_bob, bring_sample_family, finish_interview, give_hours, headline, introduce,
+  make_wishes, plan_a_split_day, reply, same_time, start_over, store_notes, wishes_granted,
 }
 
 with test_tabs
@@ -106,7 +105,7 @@ fn store_snorkeler_and_taster(tab: BrowserTab) {
   })
 
   told = Notes { party: people, call: port_call("08:00", "14:30", hours_ahead: 1) }
-  tab.store(:local, "notes", json.encode(told))
+  store_notes(tab, told)
 }
 
 test "whatever was done last, the page opens again just as it was closed" {
@@ -126,8 +125,7 @@ test "whatever was done last, the page opens again just as it was closed" {
         expected = "Split up"
       }
       :start_over => {
-        tab.click("Start over")
-        tab.click("Forget it all")
+        start_over(tab)
         store_snorkeler_and_taster(tab)
         expected = "Split up"
       }
@@ -165,8 +163,7 @@ test "a new party is shown the day that's recommended, whichever tab started ove
   plan_a_split_day(tab)
   tab.click("Stay together")
   starter = if each(false, true) { open_tab("/") } else { tab }
-  starter.click("Start over")
-  starter.click("Forget it all")
+  start_over(starter)
   plan_a_split_day(tab)
   expect headline(tab) == "Split up, and meet for lunch." and tab.is_visible("In 3 groups")
 }
@@ -223,17 +220,10 @@ test "the largest party is planned in three groups at a time" {
   expect tab.count(css(".outing")) == 6 and tab.texts(css(".figures dd")).first() == "9 of 10"
 }
 
-// Returns the questions that came after the wishes.
-fn bring_snorkeler_and_taster(tab: BrowserTab, aboard: Str) -> List<Text> {
-  introduce(tab, [("Ann", 40), ("Bob", 42)])
-  give_hours(tab, aboard: aboard, island: same_time)
-  reply(tab, ["Ann: Snorkeling", "Bob: Tasting"])
-  finish_interview(tab)
-}
-
 test "when there's time for lunch, a party isn't split without it, even for a wish" {
   tab = open_tab("/")
-  asked = bring_snorkeler_and_taster(tab, aboard: "14:30")
+  bring_ann_and_bob(tab, aboard: "14:30")
+  asked = make_wishes(tab, ["Ann: Snorkeling", "Bob: Tasting"])
   expect headline(tab) == "You can all go together." and wishes_granted(tab) == "1 of 2"
   expect not asked.has("Who would be willing to separate?")
   expect tab.has_text(css(".speech"), "splitting up and meeting for lunch wouldn't grant more.")
@@ -247,15 +237,15 @@ test "when there's time for lunch, a party isn't split without it, even for a wi
 
 test "when no lunch fits, a split ends at the pier, and Celeste says why" {
   tab = open_tab("/")
-  _ = bring_snorkeler_and_taster(tab, aboard: "13:30")
+  bring_ann_and_bob(tab, aboard: "13:30")
+  _ = make_wishes(tab, ["Ann: Snorkeling", "Bob: Tasting"])
   expect headline(tab) == "Split up, and meet back at the pier." and wishes_granted(tab) == "2 of 2"
   expect tab.has_text(css(".speech"), "The ship's hours leave no room for lunch.")
 }
 
 test "when no lunch fits, Celeste doesn't speak of meeting for one" {
   tab = open_tab("/")
-  introduce(tab, [("Ann", 40), ("Bob", 42)])
-  give_hours(tab, aboard: "13:30", island: same_time)
+  bring_ann_and_bob(tab, aboard: "13:30")
   reply(tab, ["Ann: Snorkeling", "Bob: Beach"])
   _ = finish_interview(tab, ["Ann: Doesn't swim"])
   expect tab.has_text(css(".speech"), "splitting up wouldn't grant more.")

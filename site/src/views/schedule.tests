@@ -1,6 +1,5 @@
 // Reads whole generated days back from the page, and compares them with the checked Day. What's
 // expected is written here without itinerary.stet, words.stet or the clocks' own text.
-import json
 import test_tabs { BrowserTab, css, open_tab }
 import ../model/exhaustive { fare, lunch_bill, taxi_minutes, van_bill }
 import ../model/interview
@@ -9,7 +8,7 @@ import ../model/party { Person, Wish }
 import ../model/plan { Group, Leg, Trip }
 import ../model/rules { Day }
 import ../model/samples { random_budget, random_family, random_trip, with_random_ticks }
-import ../visitor
+import ../visitor { offers, store_notes }
 
 with test_tabs
 
@@ -188,10 +187,11 @@ fn expect_day(tab: BrowserTab, day: Day) {
 }
 
 fn expect_advice(tab: BrowserTab, told: Notes) {
-  tab.store(:local, "notes", json.encode(told))
+  store_notes(tab, told)
   :recommend(advice) = interview.next_step(told) else return
-  offers = [advice.for_less, advice.for_more].filter_map(offer => offer?.dollars)
-  expect tab.texts(css(".offer button")) == offers.map(it => "Make the budget ${it.with_commas()}")
+  less = advice.for_less.map(offer => "less ${offer.dollars.with_commas()}")
+  more = advice.for_more.map(offer => "more ${offer.dollars.with_commas()}")
+  expect offers(tab) == [less, more].filter_map(offer => offer)
   if advice.split is some(day) {
     tab.click("Split up")
     expect_day(tab, day)

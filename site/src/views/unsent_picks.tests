@@ -1,5 +1,4 @@
 // Ages are corrected while a form is half answered.
-import json
 import random
 import test_tabs { BrowserTab, css, open_tab }
 import ../model/notes { Notes }
@@ -7,7 +6,8 @@ import ../model/party { Person }
 import ../model/recap { Topic }
 import ../model/samples { port_call, random_family }
 import ../visitor {
-  add_person, change_age, finish_interview, give_hours, headline, introduce, reply, same_time,
+  add_person, bring_ann_and_bob, change_age, finish_interview, give_hours, headline, introduce,
+  reply, same_time, store_notes,
 }
 
 with test_tabs
@@ -54,8 +54,7 @@ test "nor does it when the approval was being taken away in the notes" {
 
 test "a wish that wasn't sent outlasts a new age, but not a new name" {
   tab = open_tab("/")
-  introduce(tab, [("Ann", 40), ("Bob", 42)])
-  give_hours(tab, island: same_time)
+  bring_ann_and_bob(tab)
   for wish in ["Ann: Beach", "Bob: History"] { tab.click(wish) }
   change_age(tab, 2, 43)
   expect tab.is_checked("Ann: Beach") and tab.is_checked("Bob: History")
@@ -143,7 +142,7 @@ fn open_at_some_form(seed: u32, edit rng: random.Rng) -> BrowserTab {
   must_review_adults = topic == :adults and not is_a_change
   told = Notes { party: people, call: port_call("08:00", "18:00"), must_review_adults }
   tab = open_tab("/")
-  tab.store(:local, "notes", json.encode(told))
+  store_notes(tab, told)
   change = "Change {topic.label.lower_ascii()}"
   if is_a_change and tab.is_visible(change) { tab.click(change) }
   tab

@@ -1,7 +1,8 @@
 // The reasons that Celeste gives for the wishes that she misses.
 import test_tabs { BrowserTab, css, open_tab }
 import ../visitor {
-  change_budget, finish_interview, give_hours, introduce, reply, same_time, total, wishes_granted,
+  bring_ann_and_bob, change_budget, finish_interview, give_hours, introduce, reply, same_time,
+  total, wishes_granted,
 }
 
 with test_tabs
@@ -62,8 +63,7 @@ test "a child's wish that none of their adults could share is put down to that, 
 
 test "the budget isn't blamed for a wish that would leave someone alone against their will" {
   tab = open_tab("/")
-  introduce(tab, [("Ann", 40), ("Bob", 42)])
-  give_hours(tab, island: same_time)
+  bring_ann_and_bob(tab)
   reply(tab, ["Ann: Beach", "Bob: Snorkeling"])
   _ = finish_interview(tab, ["Ann: Doesn't swim", "Ann: Would rather not"])
   change_budget(tab, "20")
