@@ -26,6 +26,14 @@ test "the form stops at ten people" {
 
 const hours_question = "When must you be back aboard?"
 
+test "a name may have 20 letters, but not 21" {
+  tab = open_tab("/")
+  introduce(tab, [("Abcdefghijklmnopqrstu", 40)])
+  expect tab.texts(css("form .alert")) == ["Please keep names to 20 letters."]
+  introduce(tab, [("Abcdefghijklmnopqrst", 40)])
+  expect headline(tab) == hours_question
+}
+
 test "each child needs an approved adult, and a teenager can't be one" {
   tab = open_tab("/")
   introduce(tab, [("Ana", 40), ("Leo", 17), ("Mia", 5)])

@@ -241,6 +241,18 @@ test "Celeste says that Ivy is going ashore once Rose is removed, until the note
   expect notice(tab) == []
 }
 
+test "when a child's only adult ashore is removed, she says who's sent ashore, and then asks" {
+  tab = open_tab("/")
+  introduce(tab, [("Ann", 40), ("Bob", 42), ("Ivy", 8)])
+  reply(tab, ["Ivy: Ann"])
+  give_hours(tab, island: same_time)
+  change_aboard(tab, ["Bob"])
+  remove_person(tab, 1)
+  expect notice(tab)
+    == ["Bob is no longer staying aboard, because children can't go ashore without an adult."]
+  expect headline(tab) == "Who may look after Ivy?"
+}
+
 test "she says nothing when the only one aboard is removed" {
   tab = open_with_sample_family()
   change_aboard(tab, ["Walter"])

@@ -71,6 +71,15 @@ test "her wish for the beach leaves half of the day empty only on a budget" {
   expect tours(tab) == ["Sugar Bay beach"] and has_lunch(tab) and outcome(tab) == "1 of 1 for $73"
 }
 
+test "a dollar short of the beach, she has lunch alone, and Celeste blames the budget" {
+  tab = open_with_ann("Beach")
+  change_budget(tab, "39")
+  expect tab.texts(css(".speech p"))
+    == ["I couldn't grant your wish within your budget, so I've picked what I'd do in your place."]
+  expect tours(tab) == [] and has_lunch(tab)
+  expect outcome(tab) == "0 of 1 for $38" and offers(tab) == ["more $40"]
+}
+
 test "she keeps the couple's tours and times when Bob stays aboard" {
   tab = open_tab("/")
   bring_ann_and_bob(tab, ashore: "12:00", aboard: "20:00")
@@ -88,4 +97,25 @@ test "she has lunch alone when no tour fits her hours" {
   introduce(tab, [("Ann", 40)])
   give_hours(tab, ashore: "11:20", aboard: "13:40", island: same_time)
   expect tours(tab) == [] and has_lunch(tab) and total(tab) == "$38"
+}
+
+test "when only Old Town fits her new hours, there are no wishes to offer her" {
+  tab = open_with_ann("Anything")
+  tab.click("Change ship's hours")
+  give_hours(tab, ashore: "07:00", aboard: "10:00", island: same_time)
+  expect tours(tab) == ["Old Town at leisure"] and total(tab) == "$20"
+  expect not tab.has_text(css(".schedule"), "Lunch")
+  tab.click("Change wishes")
+  expect headline(tab) == "I have no wishes to offer."
+}
+
+test "when nothing fits her hours, she can change them, starting from what she gave" {
+  tab = open_tab("/")
+  introduce(tab, [("Ann", 40)])
+  give_hours(tab, aboard: "09:15", island: same_time)
+  expect headline(tab) == "I'm afraid nothing fits those hours."
+  tab.click("Change the hours")
+  expect tab.value("Ashore from (ship time)") == "08:00"
+  expect tab.value("All aboard (ship time)") == "09:15"
+  expect tab.value("Island time is") == "0" and tab.value("Be at the pier") == "60"
 }

@@ -4,7 +4,8 @@ import ../model/party { Person, Wish }
 import ../model/samples { port_call }
 import ../visitor {
   bring_ann_and_bob, bring_sample_family, finish_interview, give_hours, headline, introduce,
-  make_wishes, plan_a_split_day, reply, same_time, start_over, store_notes, wishes_granted,
+  make_wishes, offers, outcome, plan_a_split_day, reply, same_time, start_over, store_notes, tours,
+  wishes_granted,
 }
 
 with test_tabs
@@ -233,6 +234,19 @@ test "when there's time for lunch, a party isn't split without it, even for a wi
   expect finish_interview(tab).has("Who would be willing to separate?")
   expect headline(tab) == "Split up, and meet for lunch." and wishes_granted(tab) == "2 of 2"
   expect not tab.has_text(css(".speech"), "no room for lunch")
+}
+
+test "a party that comes ashore late stays together until lunch, and splits up after it" {
+  tab = open_tab("/")
+  bring_ann_and_bob(tab, ashore: "11:00", aboard: "18:00")
+  _ = make_wishes(tab, ["Ann: Snorkeling", "Bob: Tasting"])
+  expect headline(tab) == "Stay together until lunch, and then split up."
+  expect tours(tab) == ["Old Town at leisure", "Outer reef snorkel", "Rum distillery"]
+  expect tab.texts(css(".members b")) == ["Ann", "Bob", "Ann", "Bob"]
+  meetings = tab.texts(css(".meeting .stop"))
+  expect meetings[1].starts_with("Lunch at ") and meetings[1].contains(" 12:30 pm ship time")
+  expect meetings[3].starts_with("Everyone is back at the pier 4:25 pm ship time")
+  expect outcome(tab) == "2 of 2 for $250" and offers(tab) == ["less $230"]
 }
 
 test "when no lunch fits, a split ends at the pier, and Celeste says why" {

@@ -1,8 +1,8 @@
 // The reasons that Celeste gives for the wishes that she misses.
 import test_tabs { BrowserTab, css, open_tab }
 import ../visitor {
-  bring_ann_and_bob, change_budget, finish_interview, give_hours, introduce, reply, same_time,
-  total, wishes_granted,
+  bring_ann_and_bob, change_budget, finish_interview, give_hours, headline, introduce, make_wishes,
+  outcome, reply, same_time, total, wishes_granted,
 }
 
 with test_tabs
@@ -69,4 +69,15 @@ test "the budget isn't blamed for a wish that would leave someone alone against 
   change_budget(tab, "20")
   expect wishes_granted(tab) == "0 of 2" and tab.is_visible("Make the budget $60")
   expect_reasons(tab, [("Ann", budget), ("Bob", together)])
+}
+
+test "a fourth wish doesn't fit in with three groups and no lunch" {
+  tab = open_tab("/")
+  introduce(tab, [("Ann", 40), ("Bob", 42), ("Cy", 44), ("Di", 46)])
+  give_hours(tab, aboard: "13:30", island: same_time)
+  _ = make_wishes(tab, ["Ann: Snorkeling", "Bob: Tasting", "Cy: Beach", "Di: History"])
+  expect headline(tab) == "Split up, and meet back at the pier."
+  expect outcome(tab) == "3 of 4 for $223"
+  expect tab.texts(css(".outing.wish-beach .members b")) == ["Bob", "Cy"]
+  expect_reasons(tab, [("Bob", "I couldn't fit it in with everyone else's day.")])
 }
