@@ -3,7 +3,7 @@
 import json { Json }
 import storage
 import ./model/interview { Step }
-import ./model/notes { Answer, Notes, SentAshore }
+import ./model/notes { Answer, Guest, Notes, SentAshore }
 import ./model/party { Person }
 import ./model/prices { Budget }
 import ./model/recap { Topic }
@@ -76,41 +76,40 @@ pub fn identity(person: Person) -> Text {
   "{person.name} {person.is_child()} {@arrivals.get(person.name) else 0}"
 }
 
-pub fn answer(given: Answer) { answer_all([given]) }
-
-// These are saved as one change, so that no day is planned from just some of them.
-pub fn answer_all(answers: [Answer]) {
-  var corrects_an_age = false
-  for given in answers {
-    :guests(guests) = given else continue
-    for guest in guests {
-      if guest.among(@told.party) is none { @arrivals.get_or_insert(guest.name, 0) += 1 }
-      if guest.has_another_age_in(@told.party) { corrects_an_age = true }
-    }
+pub fn change_party(guests: [Guest]) {
+  for guest in guests {
+    if guest.among(@told.party) is none { @arrivals.get_or_insert(guest.name, 0) += 1 }
   }
 
+  corrects_an_age = guests.any(guest => guest.has_another_age_in(@told.party))
   if corrects_an_age and recap.topic_of(@step_after_review) is some(topic) {
     @interrupted[topic] = @step_after_review
   }
 
   // Notes that were lost, or couldn't be read, may have left their choice behind.
   if @told.party.is_empty() { show(:split) }
-  record(answers)
+  before = copy @told
+  sent = @saved.change(it => it.change_party(guests))
+  if @told != before { @sent_ashore = sent }
+  drop_finished_questions()
 
   // The same change may have left no child to choose adults for.
   is_moot = @half_revised == Topic.adults and not @told.party.any(person => person.is_child())
   revisit(if corrects_an_age and not is_moot { @half_revised } else { none })
 }
 
+pub fn answer(given: Answer) { answer_all([given]) }
+
+// These are saved as one change, so that no day is planned from just some of them.
+pub fn answer_all(answers: [Answer]) {
+  record(answers)
+  revisit(none)
+}
+
 fn record(answers: [Answer]) {
   before = copy @told
-  sent = @saved.change(it => {
-    var named: SentAshore? = none
-    for given in answers { named = it.record(given) else named }
-    named
-  })
-
-  if @told != before { @sent_ashore = sent }
+  @saved.change(it => for given in answers { it.record(given) })
+  if @told != before { @sent_ashore = none }
   drop_finished_questions()
 }
 

@@ -21,10 +21,7 @@ fn play_on(edit told: Notes, truth: Trip) -> (List<Text>, Advice?) {
   var asked = List<Text>()
   for _ in 0..40 {
     match next_step(told) {
-      :ask_party => told.record(:guests(truth.party.map(person => Guest {
-        name: person.name,
-        age: person.age,
-      })))
+      :ask_party => told.change_party(truth.party.map(it => Guest { name: it.name, age: it.age }))
       :ask_hours => told.record(:hours(truth.call))
       :ask_approved_adults =>
         tell(edit told, truth.party, it => :approved_adults(it.approved_adults))
@@ -345,9 +342,8 @@ test "those who go ashore hear just what they would if the others were removed" 
 
   aboard = told.party.filter(person => told.staying_aboard.has(person.name))
   var alone = Notes { ..told, staying_aboard: [] }
-  alone.record(:guests(told.party
-    .filter(person => not aboard.has(person))
-    .map(person => { Guest { name: person.name, age: person.age, is_known: true } })))
+  others = told.party.filter(person => not aboard.has(person))
+  alone.change_party(others.map(it => Guest { name: it.name, age: it.age, is_known: true }))
 
   is_a_child_left = aboard.any(child => {
     child.age < 18 and not aboard.any(adult => child.approved_adults.has(adult.name))
@@ -366,7 +362,7 @@ test "those who go ashore hear just what they would if the others were removed" 
 test "a new adult is offered as an escort once a child goes ashore" {
   var told = Notes { party: [ana, ben, tot], call: port_call("08:00", "18:00") }
   told.record(:staying_aboard(["Ben", "Tot"]))
-  told.record(:guests(edited(told.party, :add(:cy, 30))))
+  told.change_party(edited(told.party, :add(:cy, 30)))
   expect gist(next_step(told)) == ["wishes Ana cy"]
   told.record(:staying_aboard([]))
   expect next_step(told) is :ask_approved_adults
@@ -375,7 +371,7 @@ test "a new adult is offered as an escort once a child goes ashore" {
 test "saved notes that have everyone aboard begin again from the party" {
   var told = Notes { party: [ben], call: port_call("08:00", "18:00"), staying_aboard: ["Ben"] }
   expect next_step(told) is :ask_party
-  told.record(:guests([Guest { name: "Ben", age: 41, is_known: true }]))
+  told.change_party([Guest { name: "Ben", age: 41, is_known: true }])
   expect next_step(told) is :recommend(_)
 }
 
@@ -406,7 +402,7 @@ test "escorts are asked for from when a child or an adult joins until the form i
   events: List<Event>,
 ) {
   var told = Notes {}, considered = List<Text>()
-  told.record(:guests([Guest { name: "Mum", age: 40 }]))
+  told.change_party([Guest { name: "Mum", age: 40 }])
   var has_joined = false
   for event in events {
     before = copy told.party
@@ -420,7 +416,7 @@ test "escorts are asked for from when a child or an adult joins until the form i
       :reload => told = json.decode<Notes>(json.encode(told))
       else => {
         guests = edited(before, event)
-        told.record(:guests(guests))
+        told.change_party(guests)
         newcomers = guests.filter(guest => {
           not guest.is_known
             or before.any(was => was.name == guest.name and (was.age < 18) != (guest.age < 18))

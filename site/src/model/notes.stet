@@ -88,8 +88,8 @@ pub fn Guest.has_another_age_in(self, known: [Person]) -> Bool {
 // One thing that's said about one person.
 pub type Fact = approved_adults(List<Text>) | wish(Wish) | level(Skill, Level) | will_separate(Bool)
 
+// Anything that's said once the party has been introduced, apart from a change to who's in it.
 pub type Answer =
-  | guests(List<Guest>)
   | hours(PortCall)
   | facts(Map<Text, Fact>)
   | budget(Budget?)
@@ -97,16 +97,13 @@ pub type Answer =
   | skip(Tour)
   | restore(Tour)
 
-// Those whose ticks a change to the party has cleared, and what was wrong with keeping them.
-pub data SentAshore { names: List<Text>, objection: Objection }
-
-pub fn Notes.record(edit self, answer: Answer) -> ignorable SentAshore? {
+pub fn Notes.record(edit self, answer: Answer) {
   // An answer changes only the part of the notes that it's about.
-  claim answer is :guests(_) | :facts(_) or @party == old @party
+  claim answer is :facts(_) or @party == old @party
   claim answer is :hours(_) or @call == old @call
   claim answer is :skip(_) | :restore(_) or @skipped == old @skipped
   claim answer is :budget(_) or @budget == old @budget
-  claim answer is :staying_aboard(_) | :guests(_) or @staying_aboard == old @staying_aboard
+  claim answer is :staying_aboard(_) or @staying_aboard == old @staying_aboard
 
   claim if answer is :hours(call) { @call == call }
   claim if answer is :budget(budget) { @budget == budget }
@@ -128,45 +125,16 @@ pub fn Notes.record(edit self, answer: Answer) -> ignorable SentAshore? {
     }
   }
 
-  claim if answer is :guests(guests) {
-    @party.size == guests.size
-      and every i, guest in guests { has_only_own_answers(@party[i], guest, guests, old @party) }
-  }
-
   claim if answer is :staying_aboard(names) {
     @staying_aboard
       == if leaves_an_adult_where_needed(@party, names) { names } else { old @staying_aboard }
   }
 
-  // Through a change to the party, only those who are still the same person keep their ticks.
-  claim if answer is :guests(guests) {
-    kept = (old @staying_aboard).filter(name => is_still_here(name, guests, old @party))
-    if leaves_an_adult_where_needed(@party, kept) {
-      @staying_aboard == kept
-    } else {
-      @staying_aboard.is_empty()
-    }
-  }
-
-  // Whoever stays in the party and loses a tick, without being unticked, is named. Nobody else is.
-  claim every name: Text {
-    (result is some(sent) and sent.names.has(name))
-      == (answer is :guests(guests)
-        and is_still_here(name, guests, old @party)
-        and (old @staying_aboard).has(name)
-        and not @staying_aboard.has(name))
-  }
-
-  claim if result is some(sent) { sent.names.size > 0 }
-
   // No answer leaves the whole party aboard, or a child with no adult.
   claim if has_sound_ticks(old self) { has_sound_ticks(self) }
 
-  // A new adult in a party with a child calls for a review, which is owed until every child's
-  // adults have been given, or no child is left.
+  // A review is owed until every child's adults have been given.
   claim @must_review_adults == match answer {
-    :guests(guests) => (any guest in guests { guest.age < 18 })
-      and (old @must_review_adults or brings_in_an_adult(guests, old @party))
     :facts(facts) => old @must_review_adults and any person in old @party {
       person.age < 18 and facts.get(person.name) is not some(:approved_adults(_))
     }
@@ -174,35 +142,77 @@ pub fn Notes.record(edit self, answer: Answer) -> ignorable SentAshore? {
   }
 
   match answer {
-    :guests(guests) => {
-      has_new_adult = not @party.is_empty()
-        and guests.any(guest => not guest.is_child() and guest.among(@party) is none)
-      @must_review_adults =
-        (@must_review_adults or has_new_adult) and guests.any(guest => guest.is_child())
-      ticked = still_here(@staying_aboard, guests, @party)
-      @set_party(guests.map(guest => welcome(guest, guests, @party)))
-      objection = @objection_to(ticked)
-      @staying_aboard = if objection is none { ticked } else { [] }
-      if not ticked.is_empty() {
-        return SentAshore { names: ticked, objection: try objection }
-      }
-    }
     :hours(call) => @call = call
-    :facts(facts) => {
-      minors = @party.filter(person => person.is_child())
-      if minors.all(child => facts.get(child.name) is some(:approved_adults(_))) {
-        @must_review_adults = false
-      }
-
-      @set_party(@party.map(person => updated(person, facts.get(person.name))))
-    }
+    :facts(facts) => @learn(facts)
     :budget(budget) => @budget = budget
     :staying_aboard(names) => if @objection_to(names) is none { @staying_aboard = names }
     :skip(tour) => if not @skipped.has(tour) { @skipped.push(tour) }
     :restore(tour) => @skipped.retain(other => other != tour)
   }
+}
 
-  none
+fn Notes.learn(edit self, facts: Map<Text, Fact>) {
+  minors = @party.filter(person => person.is_child())
+  if minors.all(child => facts.get(child.name) is some(:approved_adults(_))) {
+    @must_review_adults = false
+  }
+
+  @set_party(@party.map(person => updated(person, facts.get(person.name))))
+}
+
+// Those whose ticks a change to the party has cleared, and what was wrong with keeping them.
+pub data SentAshore { names: List<Text>, objection: Objection }
+
+// Makes these guests the party, whether it's being introduced or changed.
+pub fn Notes.change_party(edit self, guests: [Guest]) -> ignorable SentAshore? {
+  claim @call == old @call and @skipped == old @skipped and @budget == old @budget
+  claim @party.size == guests.size
+    and every i, guest in guests { has_only_own_answers(@party[i], guest, guests, old @party) }
+
+  // A new adult in a party with a child calls for a review, which is dropped if no child is left.
+  claim @must_review_adults
+    == ((any guest in guests { guest.age < 18 })
+      and (old @must_review_adults or brings_in_an_adult(guests, old @party)))
+
+  // Only those who are still the same person keep their ticks.
+  spec kept = (old @staying_aboard).filter(name => is_still_here(name, guests, old @party))
+  claim if leaves_an_adult_where_needed(@party, kept) {
+    @staying_aboard == kept
+  } else {
+    @staying_aboard.is_empty()
+  }
+
+  // Whoever stays in the party and loses a tick is named. Nobody else is.
+  claim every name: Text {
+    (result is some(sent) and sent.names.has(name))
+      == (is_still_here(name, guests, old @party)
+        and (old @staying_aboard).has(name)
+        and not @staying_aboard.has(name))
+  }
+
+  claim if result is some(sent) { sent.names.size > 0 }
+
+  // No change leaves the whole party aboard, or a child with no adult.
+  claim has_sound_ticks(self)
+
+  @must_review_adults = @owes_review_after(guests)
+  ticked = still_here(@staying_aboard, guests, @party)
+  @set_party(guests.map(guest => welcome(guest, guests, @party)))
+  @keep_or_clear_ticks(ticked)
+}
+
+fn Notes.owes_review_after(self, guests: [Guest]) -> Bool {
+  has_new_adult = not @party.is_empty()
+    and guests.any(guest => not guest.is_child() and guest.among(@party) is none)
+  (@must_review_adults or has_new_adult) and guests.any(guest => guest.is_child())
+}
+
+// If the ticks would be refused for the party as it now is, they're all cleared.
+fn Notes.keep_or_clear_ticks(edit self, ticked: List<Text>) -> SentAshore? {
+  objection = @objection_to(ticked)
+  @staying_aboard = if objection is none { ticked } else { [] }
+  if ticked.is_empty() { return none }
+  SentAshore { names: ticked, objection: try objection }
 }
 
 // The day follows from the notes alone, so it comes back with them.

@@ -6,7 +6,7 @@ fn known(guests: [Guest]) -> List<Guest> { guests.map(guest => Guest { ..guest, 
 
 fn family() -> Notes {
   var notes = Notes {}
-  notes.record(:guests([mum, dad, mia]))
+  notes.change_party([mum, dad, mia])
   notes.record(:facts(Map.of([mia], child => (child.name, Fact.approved_adults(["Mum", "Dad"])))))
   notes.record(:facts(Map.of([mia], child => (child.name, Fact.level(:swimming, :fair)))))
   notes
@@ -14,7 +14,7 @@ fn family() -> Notes {
 
 test "answers follow a person when the party is reordered or an age is corrected" {
   var notes = family()
-  notes.record(:guests(known([Guest { ..mia, age: 7 }, dad, mum])))
+  notes.change_party(known([Guest { ..mia, age: 7 }, dad, mum]))
   expect notes.party == [
     Person { name: "Mia", age: 7, approved_adults: ["Mum", "Dad"], swimming: :fair },
     Person { name: "Dad", age: 41 },
@@ -24,26 +24,26 @@ test "answers follow a person when the party is reordered or an age is corrected
 
 test "an adult who leaves the party isn't approved on coming back" {
   var notes = family()
-  notes.record(:guests(known([mum, mia])))
-  notes.record(:guests(known([mum, mia]) + [dad]))
+  notes.change_party(known([mum, mia]))
+  notes.change_party(known([mum, mia]) + [dad])
   expect notes.party[1].approved_adults == ["Mum"]
 }
 
 test "a child who is changed to an adult is a new person, and so is the reverse" {
   var notes = family()
-  notes.record(:guests(known([mum, Guest { ..dad, age: 17 }, Guest { ..mia, age: 17 }])))
+  notes.change_party(known([mum, Guest { ..dad, age: 17 }, Guest { ..mia, age: 17 }]))
   expect notes.party[2]
     == Person { name: "Mia", age: 17, approved_adults: ["Mum"], swimming: :fair }
-  notes.record(:guests(known([mum, dad, Guest { ..mia, age: 18 }])))
+  notes.change_party(known([mum, dad, Guest { ..mia, age: 18 }]))
   expect notes.party[2] == Person { name: "Mia", age: 18 }
 }
 
 test "a child whose age is corrected to under three no longer has a wish" {
   var notes = family()
   notes.record(:facts(Map.of([mia], child => (child.name, Fact.wish(:beach)))))
-  notes.record(:guests(known([mum, dad, Guest { ..mia, age: 3 }])))
+  notes.change_party(known([mum, dad, Guest { ..mia, age: 3 }]))
   expect notes.party[2].wish == Wish.beach
-  notes.record(:guests(known([mum, dad, Guest { ..mia, age: 2 }])))
+  notes.change_party(known([mum, dad, Guest { ..mia, age: 2 }]))
   expect notes.party[2].wish is none
 }
 
@@ -68,9 +68,9 @@ test "ticks that leave nobody ashore, or a child with no adult, are refused" {
 
 test "a tick follows its person, and doesn't pass to a newcomer of the same name" {
   var notes = family_with_aboard(["Dad", "Mia"])
-  notes.record(:guests(known([Guest { ..mia, age: 7 }, Guest { ..dad, age: 42 }, mum])))
+  notes.change_party(known([Guest { ..mia, age: 7 }, Guest { ..dad, age: 42 }, mum]))
   expect notes.aboard().map(person => person.name) == ["Mia", "Dad"]
-  notes.record(:guests(known([mum, dad]) + [each(mia, Guest { ..mia, age: 18, is_known: true })]))
+  notes.change_party(known([mum, dad]) + [each(mia, Guest { ..mia, age: 18, is_known: true })])
   expect notes.staying_aboard == ["Dad"]
 }
 
@@ -82,7 +82,7 @@ test "a change to the party that leaves nobody ashore, or a child with no adult,
     (["Dad", "Mia"], [mum, Guest { ..dad, age: 17 }, mia]),
   )
   var notes = family_with_aboard(names)
-  notes.record(:guests(known(remaining)))
+  notes.change_party(known(remaining))
   expect notes.staying_aboard == []
 }
 

@@ -42,7 +42,7 @@ pub view PartyForm() {
       return
     }
 
-    desk.answer(:guests(guests))
+    desk.change_party(guests)
   }
 
   <Says headline="Welcome to St. Odile! Who's coming ashore?">
