@@ -9,6 +9,7 @@ import ./model/prices { Budget }
 import ./model/recap { Topic }
 import ./model/rules { Day }
 import ./model/tours { Tour }
+import ./model/unsent { Identity, Unsent }
 
 pub type Arrangement = split | together
 
@@ -20,22 +21,16 @@ pub live told = @saved.value
 pub live step = interview.next_step(@told)
 
 // What follows a review of the approved adults, which may have interrupted it.
-pub live step_after_review = if interview.is_review_due(@told) {
+live step_after_review = if interview.is_review_due(@told) {
   interview.next_step(Notes { ..@told, must_review_adults: false })
 } else {
   @step
 }
 
-// The topic whose answers are being changed, if any.
-pub var revisiting: Topic? = none
+var unsent = Unsent()
 
-// The topic whose revision has something entered in it. It waits while the party's form is open,
-// since that's the only way to correct an age.
-pub var half_revised: Topic? = none
-
-// The questions that were being asked when an age was corrected. They wait until the interview is
-// over, since the new age may bring up others first.
-pub var interrupted = Map<Topic, Step>()
+// The first of these is showing, and the rest are waiting.
+pub live forms = @unsent.forms([@step, @step_after_review])
 
 // Those whom the last change to the notes sent ashore, if it was made in this tab.
 pub var sent_ashore: SentAshore? = none
@@ -44,7 +39,14 @@ pub var sent_ashore: SentAshore? = none
 live choice = storage.slot("arrangement", Arrangement.split)
 
 // Which day is shown, when there are two to compare.
-pub live arrangement = if @told.party.is_empty() { Arrangement.split } else { @choice.value }
+pub live arrangement = @choice.value
+
+// The notes may have been started over, here or in another tab, or been lost since the last visit.
+task forget_the_last_choice {
+  run while @told.party.is_empty() and @arrangement != :split
+
+  show(:split)
+}
 
 pub live shown_day: Day? = match @step {
   :recommend(advice) if @arrangement == :split => advice.recommended()
@@ -58,44 +60,18 @@ pub live is_short_of_money = @step is :recommend(advice) and advice.for_more is 
 tested claim if @shown_day is some(day) { @told.trip() == day.trip }
 
 // Nothing that one party chose is left for the next.
-tested claim if @told.party.is_empty() {
-  @arrangement == :split
-    and @revisiting is none
-    and @half_revised is none
-    and @interrupted.is_empty()
-}
+tested claim if @told.party.is_empty() { @arrangement == :split and @unsent.is_empty() }
 
 pub fn show(chosen: Arrangement) { @choice.set(chosen) }
 
-// How many new people this tab has introduced under each name.
-var arrivals = Map<Text, Int>()
-
-// What a waiting form keeps a person's picks under, so that they don't pass to a namesake. Of one
-// who was introduced in another tab, this can only tell if they're on the other side of 18.
-pub fn identity(person: Person) -> Text {
-  "{person.name} {person.is_child()} {@arrivals.get(person.name) else 0}"
-}
+pub fn identity(person: Person) -> Identity { @unsent.identity(person) }
 
 pub fn change_party(guests: [Guest]) {
-  for guest in guests {
-    if guest.among(@told.party) is none { @arrivals.get_or_insert(guest.name, 0) += 1 }
-  }
-
-  corrects_an_age = guests.any(guest => guest.has_another_age_in(@told.party))
-  if corrects_an_age and recap.topic_of(@step_after_review) is some(topic) {
-    @interrupted[topic] = @step_after_review
-  }
-
-  // Notes that were lost, or couldn't be read, may have left their choice behind.
-  if @told.party.is_empty() { show(:split) }
   before = copy @told
+  @unsent.follow_party(before.party, guests, @step_after_review)
   sent = @saved.change(it => it.change_party(guests))
-  if @told != before { @sent_ashore = sent }
-  drop_finished_questions()
-
-  // The same change may have left no child to choose adults for.
-  is_moot = @half_revised == Topic.adults and not @told.party.any(person => person.is_child())
-  revisit(if corrects_an_age and not is_moot { @half_revised } else { none })
+  if @told != before { follow_notes(sent) }
+  turn_to_agent()
 }
 
 pub fn answer(given: Answer) { answer_all([given]) }
@@ -103,18 +79,19 @@ pub fn answer(given: Answer) { answer_all([given]) }
 // These are saved as one change, so that no day is planned from just some of them.
 pub fn answer_all(answers: [Answer]) {
   record(answers)
-  revisit(none)
+  close_revision()
 }
 
 fn record(answers: [Answer]) {
   before = copy @told
   @saved.change(it => for given in answers { it.record(given) })
-  if @told != before { @sent_ashore = none }
-  drop_finished_questions()
+  if @told != before { follow_notes(none) }
 }
 
-fn drop_finished_questions() {
-  if @step is :ask_party | :recommend(_) | :no_money(_) | :no_time { @interrupted.clear() }
+// The notes have changed, and `sent` has anyone whom that sent ashore.
+fn follow_notes(sent: SentAshore?) {
+  @sent_ashore = sent
+  @unsent.follow_interview(@step)
 }
 
 // An offer is about the recommended day, so that's the one to show once it's taken.
@@ -130,16 +107,17 @@ pub fn set_skipped(tour: Tour, is_skipped: Bool) {
   if @shown_day?.plan != before { turn_to_agent() }
 }
 
-pub fn revisit(topic: Topic?) {
-  @revisiting = topic
-  if topic != Topic.guests and topic != @half_revised { @half_revised = none }
+pub fn open_revision(topic: Topic) {
+  @unsent.open_revision(topic)
   turn_to_agent()
 }
 
-// Something has been entered in the form that's showing.
-pub fn note_entry() {
-  if @revisiting != Topic.guests { @half_revised = @revisiting }
+pub fn close_revision() {
+  @unsent.close_revision()
+  turn_to_agent()
 }
+
+pub fn note_entry() { @unsent.note_entry() }
 
 pub fn start_over() {
   @saved.set(Notes {})
@@ -149,11 +127,8 @@ pub fn start_over() {
 
 fn follow_replaced_notes() {
   // A revision starts from a copy of the notes, so it would undo whatever has replaced them since.
-  @revisiting = none
-  @half_revised = none
-  @sent_ashore = none
-  drop_finished_questions()
-  if @told.party.is_empty() { show(:split) }
+  @unsent.close_revision()
+  follow_notes(none)
 }
 
 // The focus goes to what the agent says next, so that it's in view and a screen reader reads it.

@@ -74,7 +74,7 @@ spec fn has_sound_ticks(told: Notes) -> Bool {
 // name alone can't say so, since a newcomer may take one that's given up.
 pub data Guest { name: Text, age: Age, is_known: Bool = false }
 
-fn Guest.is_child(self) -> Bool { @age < party.adult_age }
+pub fn Guest.is_child(self) -> Bool { @age < party.adult_age }
 
 // Who this guest was before the party changed, or none for a new person.
 pub fn Guest.among(self, known: [Person]) -> Person? {

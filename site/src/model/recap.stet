@@ -17,13 +17,16 @@ pub table Topic | label: Str {
   separating    | "Separating"
 }
 
-// This is none unless the step takes one answer from each person.
+// This is none unless the step asks a question.
 pub fn topic_of(step: Step) -> Topic? {
   match step {
+    :ask_party => :guests
+    :ask_approved_adults => :adults
+    :ask_hours => :hours
     :ask_wishes(_) => :wishes
     :ask_skill(check) => if check.skill == :swimming { :swimming } else { :walking }
     :ask_who_would_separate(_, _) => :separating
-    else => none
+    :recommend(_) | :no_money(_) | :no_time => none
   }
 }
 

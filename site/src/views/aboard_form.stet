@@ -2,6 +2,7 @@
 import ../desk
 import ../model/notes { Notes, Objection, SentAshore }
 import ../model/party { Person }
+import ../model/unsent { Identity }
 import ../model/words
 import ./agent { Says }
 
@@ -14,7 +15,7 @@ fn reason(objection: Objection, proposed: Notes) -> Text {
 }
 
 pub view AboardForm(told: Notes) {
-  var clicked = Map<Text, Bool>()
+  var clicked = Map<Identity, Bool>()
   var problem: Text? = none
   live ticked = told.party.filter(person => {
     @clicked.get(desk.identity(person)) else told.staying_aboard.has(person.name)

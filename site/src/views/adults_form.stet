@@ -1,11 +1,12 @@
 import ../desk
 import ../model/notes { Fact, Notes }
 import ../model/party { Person }
+import ../model/unsent { Identity }
 import ../model/words
 import ./agent { Says }
 import ./people { PersonRow }
 
-fn box(child: Person, adult: Person) -> (Text, Text) {
+fn box(child: Person, adult: Person) -> (Identity, Identity) {
   (desk.identity(child), desk.identity(adult))
 }
 
@@ -27,7 +28,7 @@ fn request_for(unescorted: [Person], aboard: [Text]) -> Text {
 // Those who are staying aboard are here too, since they keep their approvals.
 pub view AdultsForm(told: Notes) {
   // The boxes that were clicked, by child and adult. Nothing is approved until the form is sent.
-  var clicked = Map<(Text, Text), Bool>()
+  var clicked = Map<(Identity, Identity), Bool>()
   var was_sent = false
   live adults = told.party.filter(person => not person.is_child())
   live minors = told.party.filter(person => person.is_child()).map(child => {

@@ -4,6 +4,7 @@ import ../desk
 import ../model/budget_text { read_budget }
 import ../model/notes { Answer, Fact }
 import ../model/party { Person }
+import ../model/unsent { Identity }
 import ../model/words
 import ./people { PersonRow }
 import ./symbols { wish_icon }
@@ -14,14 +15,14 @@ pub data Choice { key label: Text, fact: Fact }
 pub data Prompt { person: Person, choices: List<Choice>, known: Fact? }
 
 // The notes can change while a form waits. So a pick only counts while it's among the choices.
-fn Prompt.answer(self, picked: Map<Text, Fact>) -> Fact? {
+fn Prompt.answer(self, picked: Map<Identity, Fact>) -> Fact? {
   fact = picked.get(desk.identity(@person)) else try @known
   @choices.first_where(choice => choice.fact == fact)?.fact
 }
 
 // Each of the `shortcuts` is a button that gives everyone the same answer.
 pub view ChoiceForm(prompts: List<Prompt>, shortcuts: List<Choice> = [], has_budget: Bool = false) {
-  var picked = Map<Text, Fact>()
+  var picked = Map<Identity, Fact>()
   var was_sent = false
   var typed_budget: Text? = none
   var budget_problem: Text? = none

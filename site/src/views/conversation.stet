@@ -1,4 +1,4 @@
-// Chooses what's on the desk: the next step of the interview, or an answer that's being changed.
+// Draws the forms that are on the desk: steps of the interview, and answers that are being changed.
 import icons { Icon }
 import ../desk
 import ../model/interview { Step }
@@ -13,44 +13,29 @@ import ./recommendation { NoMoney, NoTime, Recommendation }
 pub view Conversation() {
   <section class="panel desk" aria-label="The desk" on.input={desk.note_entry()}>
     if desk.sent_ashore is some(sent) { <SentAshoreNotice sent={sent}/> }
-    if desk.revisiting is some(showing) {
-      waiting = [desk.half_revised].filter_map(topic => topic).filter(topic => topic != showing)
-      for topic in [showing] + waiting key topic {
-        <Question is_waiting={topic != showing}><Revision topic={topic}/></Question>
-      }
-      <button class="ghost" on.click={desk.revisit(none)}>
+
+    // A form that's waiting is only hidden, so that it keeps what was entered. It comes after the
+    // one that's showing, since each has a headline called "agent" and the focus goes to the first.
+    for i, form in desk.forms key form.key() {
+      <div style.display={if i == 0 { "contents" } else { "none" }}>
+        match form {
+          :revision(topic) => <Revision topic={topic}/>
+          :step(step) => <InterviewStep step={step}/>
+        }
+      </div>
+    }
+    if desk.forms.first() is some(:revision(_)) {
+      <button class="ghost" on.click={desk.close_revision()}>
         <Icon name={icons.undo_2}/>"Leave it as it was"
       </button>
     }
-    <Question is_waiting={desk.revisiting is not none}>
-      if desk.step is :ask_approved_adults { <AdultsForm told={desk.told}/> }
-      <Question is_waiting={desk.step is :ask_approved_adults}><NextStep/></Question>
-    </Question>
   </section>
-}
-
-// A question that's waiting is only hidden, so that it keeps what was entered. It has to come after
-// the one that's showing, since both have a headline called "agent" and the focus goes to the
-// first.
-view Question(is_waiting: Bool, children: view()) {
-  <div style.display={if is_waiting { "none" } else { "contents" }}>
-    children()
-  </div>
-}
-
-view NextStep() {
-  showing = recap.topic_of(desk.step_after_review)
-  waiting = desk.interrupted.values().filter(step => recap.topic_of(step) != showing)
-
-  for i, step in [desk.step_after_review] + waiting key recap.topic_of(step) {
-    <Question is_waiting={i > 0}><InterviewStep step={step}/></Question>
-  }
 }
 
 view InterviewStep(step: Step) {
   match step {
     :ask_party => <PartyForm/>
-    :ask_approved_adults => {}  // Conversation draws this one.
+    :ask_approved_adults => <AdultsForm told={desk.told}/>
     :ask_hours => <HoursForm known={desk.told.call}/>
     :ask_wishes(trip) => <questions.WishesQuestion trip={trip}/>
     :ask_skill(check) => <questions.SkillQuestion check={check}/>

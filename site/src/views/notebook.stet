@@ -17,7 +17,7 @@ pub view Notebook() {
         <button
           class="link"
           aria-label="Change {topic.label.lower_ascii()}"
-          on.click={desk.revisit(topic)}
+          on.click={desk.open_revision(topic)}
         >
           "Change"
         </button>

@@ -171,5 +171,5 @@ pub view NoTime() {
     "No tour or lunch would have you back with the margin that you chose. "
     "Have another look at the ship's times."
   </Says>
-  <button class="primary" on.click={desk.revisit(:hours)}>"Change the hours"</button>
+  <button class="primary" on.click={desk.open_revision(:hours)}>"Change the hours"</button>
 }
