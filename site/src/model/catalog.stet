@@ -1,7 +1,7 @@
 // The days that a trip could have, with their prices, whatever its budget.
+import ./candidates { Candidate, Contest }
 import ./lineups { Lineup, Outlook, People }
 import ./plan { Plan, Trip }
-import ./planner { Candidate }
 import ./prices { lunch_price, price_for }
 import ./timetable { Span }
 
@@ -15,7 +15,7 @@ data Lunch { outline: List<Span>, dollars: Int, mornings: List<Shelf>, afternoon
 data Shelf { granted: People, lineups: List<Lineup>, cheapest: Lineup }
 
 pub fn Catalog.new(trip: Trip, most_groups: Int, outlook: Outlook) -> Catalog {
-  all = lineups.priced_lineups(trip.party, planner.open_tours(trip), most_groups, outlook)
+  all = lineups.priced_lineups(trip.party, timetable.open_tours(trip), most_groups, outlook)
   outlines = timetable.outlines(trip.call)
   day = outlines[0][0]
   lunches = outlines[1..].map(outline => Lunch {
@@ -25,84 +25,95 @@ pub fn Catalog.new(trip: Trip, most_groups: Int, outlook: Outlook) -> Catalog {
     afternoons: shelves(outline[1], all),
   })
 
-  Catalog { trip, day, all_day: planner.all_day(trip.call, day, all), lunches }
+  Catalog { trip, day, all_day: candidates.all_day(trip.call, day, all), lunches }
 }
 
 fn shelves(span: Span, all: [Lineup]) -> List<Shelf> {
   var by_wishes = Map<People, List<Lineup>>()
-  for lineup in take planner.fitting(span, all) {
+  for lineup in take candidates.fitting(span, all) {
     by_wishes.get_or_insert(lineup.granted, []).push(lineup)
   }
 
   by_wishes.map((granted, found) => Shelf {
     granted,
-    lineups: found.sorted_by(lineup => lineup.cost),
+    lineups: found.sorted_by(lineup => lineup.discomfort),
     cheapest: found.min_by(lineup => lineup.dollars) else panic("a shelf is never empty"),
   })
+}
+
+// A morning's shelf and an afternoon's, for the same lunch.
+data Pairing { lunch: read Lunch, earlier: read Shelf, later: read Shelf }
+
+// There can be a million of these, so they're visited and not listed.
+fn Catalog.each_pairing(self, visit: fn(Pairing)) {
+  for lunch in @lunches {
+    for earlier in lunch.mornings {
+      for later in lunch.afternoons { visit(Pairing { lunch, earlier, later }) }
+    }
+  }
+}
+
+fn Pairing.granted(self) -> People { @earlier.granted | @later.granted }
+
+fn Pairing.least_dollars(self) -> Int {
+  @lunch.dollars + @earlier.cheapest.dollars + @later.cheapest.dollars
+}
+
+fn Pairing.cheapest(self) -> Candidate {
+  Candidate { outline: @lunch.outline, lineups: [@earlier.cheapest, @later.cheapest] }
+}
+
+// Enters each of this pairing's days that's within the budget, and has a chance.
+fn Pairing.enter(self, edit contest: Contest, budget: Int) {
+  wishes = @granted().count_ones()
+  for first in @earlier.lineups {
+    if not contest.would_lead(wishes, first.discomfort + @later.lineups[0].discomfort) { return }
+    for second in @later.lineups {
+      if not contest.would_lead(wishes, first.discomfort + second.discomfort) { break }
+      if @lunch.dollars + first.dollars + second.dollars <= budget {
+        contest.enter_around_lunch(@lunch.outline, first, second)
+      }
+    }
+  }
+}
+
+fn Catalog.without_lunch(self, lineup: Lineup) -> Candidate {
+  Candidate { outline: [@day], lineups: [lineup] }
 }
 
 // The day within the budget that grants the most wishes, and among those the most comfortable. The
 // budget has no say in the order of the days, so lowering it changes nothing until this one is out.
 pub fn Catalog.best_within(self, budget: Int) -> Plan? {
-  var best = planner.best_without_lunch(@day, @all_day.filter(lineup => lineup.dollars <= budget))
-  for lunch in @lunches {
-    left = budget - lunch.dollars
-    for earlier in lunch.mornings {
-      for later in lunch.afternoons {
-        if earlier.cheapest.dollars + later.cheapest.dollars <= left {
-          improve(edit best, lunch.outline, earlier, later, left)
-        }
-      }
-    }
-  }
-
-  planner.to_plan(@trip, try best)
-}
-
-// Replaces `best` if a lineup from each shelf makes a better day, for no more than `dollars`.
-fn improve(edit best: Candidate?, outline: [Span], earlier: Shelf, later: Shelf, dollars: Int) {
-  wishes = (earlier.granted | later.granted).count_ones()
-  for first in earlier.lineups {
-    if not would_beat(best, wishes, first.cost + later.lineups[0].cost) { return }
-    for second in later.lineups {
-      if not would_beat(best, wishes, first.cost + second.cost) { break }
-      if first.dollars + second.dollars > dollars { continue }
-      cost = first.cost + second.cost + planner.cost_of_pairing(first, second)
-      if would_beat(best, wishes, cost) {
-        best = Candidate { outline, lineups: [first, second], wishes, cost }
-      }
-    }
-  }
-}
-
-fn would_beat(best: Candidate?, wishes: Int, cost: Int) -> Bool {
-  known = best else return true
-  wishes > known.wishes or (wishes == known.wishes and cost < known.cost)
-}
-
-// The cheapest day that grants at least this many wishes. Here a candidate's cost is in dollars.
-pub fn Catalog.cheapest(self, wishes: Int) -> Plan? {
-  var best: Candidate? = none
+  var contest = Contest()
   for lineup in @all_day {
-    if would_beat(best, wishes, lineup.dollars) and lineup.granted.count_ones() >= wishes {
-      best = Candidate { outline: [@day], lineups: [lineup], wishes, cost: lineup.dollars }
+    if lineup.dollars <= budget { contest.enter_without_lunch(@day, lineup) }
+  }
+
+  @each_pairing(pairing => if pairing.least_dollars() <= budget {
+    pairing.enter(edit contest, budget)
+  })
+
+  contest.winner(@trip)
+}
+
+// The cheapest day that grants at least this many wishes.
+pub fn Catalog.cheapest(self, wishes: Int) -> Plan? {
+  var found: Candidate? = none, least_dollars = Int.max_value()
+  for lineup in @all_day {
+    if lineup.dollars < least_dollars and lineup.granted.count_ones() >= wishes {
+      found = @without_lunch(lineup)
+      least_dollars = lineup.dollars
     }
   }
 
-  for lunch in @lunches {
-    for earlier in lunch.mornings {
-      for later in lunch.afternoons {
-        (first, second) = (earlier.cheapest, later.cheapest)
-        cost = lunch.dollars + first.dollars + second.dollars
-        if would_beat(best, wishes, cost)
-            and (first.granted | second.granted).count_ones() >= wishes {
-          best = Candidate { outline: lunch.outline, lineups: [first, second], wishes, cost }
-        }
-      }
+  @each_pairing(pairing => {
+    if pairing.least_dollars() < least_dollars and pairing.granted().count_ones() >= wishes {
+      found = pairing.cheapest()
+      least_dollars = pairing.least_dollars()
     }
-  }
+  })
 
-  planner.to_plan(@trip, try best)
+  found?.to_plan(@trip)
 }
 
 // Some days, at any price, that each grant at least this many wishes. Between them they grant every
@@ -112,27 +123,22 @@ pub fn Catalog.days_granting(self, wishes: Int) -> List<Plan> {
   for lineup in @all_day {
     if lineup.granted & ~covered == 0 or lineup.granted.count_ones() < wishes { continue }
     covered |= lineup.granted
-    found.push(Candidate { outline: [@day], lineups: [lineup], wishes, cost: 0 })
+    found.push(@without_lunch(lineup))
   }
 
-  for lunch in @lunches {
-    for earlier in lunch.mornings {
-      for later in lunch.afternoons {
-        (first, second) = (earlier.cheapest, later.cheapest)
-        granted = first.granted | second.granted
-        if granted & ~covered == 0 or granted.count_ones() < wishes { continue }
-        covered |= granted
-        found.push(Candidate { outline: lunch.outline, lineups: [first, second], wishes, cost: 0 })
-      }
-    }
-  }
+  @each_pairing(pairing => {
+    granted = pairing.granted()
+    if granted & ~covered == 0 or granted.count_ones() < wishes { return }
+    covered |= granted
+    found.push(pairing.cheapest())
+  })
 
-  found.map(candidate => planner.to_plan(@trip, candidate))
+  found.map(candidate => candidate.to_plan(@trip))
 }
 
 // Whether a day with lunch grants at least this many wishes, at any price.
 pub fn Catalog.has_lunch_with(self, wishes: Int) -> Bool {
-  @lunches.any(lunch => lunch.mornings.any(earlier => {
-    lunch.afternoons.any(later => (earlier.granted | later.granted).count_ones() >= wishes)
-  }))
+  var is_found = false
+  @each_pairing(pairing => if pairing.granted().count_ones() >= wishes { is_found = true })
+  is_found
 }

@@ -222,7 +222,7 @@ pub fn wishes_on_offer(trip: Trip, person: Person) -> List<Wish> {
   claim (result.size > 0) == any wish: Wish { could_be_granted(trip, person, wish) }
 
   if person.age < youngest_with_a_wish { return [] }
-  open = planner.open_tours(trip).filter(tour => tour.takes_age(person.age))
+  open = timetable.open_tours(trip).filter(tour => tour.takes_age(person.age))
   Wish.all.filter(wish => wish != :anything and open.any(tour => tour.wish == wish))
 }
 

@@ -7,7 +7,8 @@ import ./plan { Group, Leg }
 import ./prices { Bill }
 import ./reasons
 import ./samples {
-  port_call, random_budget, random_call, random_family, random_trip, summary, with_random_ticks,
+  best_plan, port_call, random_budget, random_call, random_family, random_trip, summary,
+  with_random_ticks,
 }
 
 // Plays a party who know all their own answers, but give only those that they're asked for.
@@ -109,13 +110,12 @@ test "asking less loses no wishes, and ends in a day that suits the whole truth"
   set_time_limit(120s)
   truth = Trip { ..random_trip(seed, 1 + seed % 6), budget: each(none, some(random_budget(seed))) }
   (_, found) = play(truth)
-  best = planner.best_plan(truth, max_groups)
+  best = best_plan(truth, max_groups)
   expect (found is none) == (best is none)
   advice = found else return
   day = advice.split else advice.together
   expect day.wishes_granted() == best?.wishes_granted(truth.party)
-  expect advice.together.wishes_granted()
-    == planner.best_plan(truth, 1)?.wishes_granted(truth.party)
+  expect advice.together.wishes_granted() == best_plan(truth, 1)?.wishes_granted(truth.party)
   for group in day.plan.groups() {
     tour = group.booking?.tour else continue
     expect named(truth, group.members).all(person => tour.takes(person))

@@ -7,13 +7,13 @@ import ./tours { Tour }
 // A set of people, with one bit for each position in the party.
 pub type People = u16
 
-// Costs choose between lineups that grant as many wishes. One point is about as unwelcome as a
-// minute in a taxi.
-const cost_of_an_extra_group = 10_000
-const cost_of_going_alone = 1_000
-const cost_of_no_tour = 400
-const cost_of_an_unwanted_effort = 40
-const cost_of_parting_child_and_adult = 15
+// Discomfort chooses between lineups that grant as many wishes. One point is about as unwelcome as
+// a minute in a taxi.
+const discomfort_of_an_extra_group = 10_000
+const discomfort_of_going_alone = 1_000
+const discomfort_of_no_tour = 400
+const discomfort_of_an_unwanted_effort = 40
+const discomfort_of_parting_child_and_adult = 15
 const worth_of_a_star = 60
 
 // Whether someone who hasn't been asked about a skill is taken to have it, or to lack it.
@@ -22,7 +22,7 @@ pub type Outlook = hopeful | cautious
 pub data Seating { tour: Tour?, people: People }
 
 // `dollars` only means anything in a lineup that came from `priced_lineups`.
-pub data Lineup { seatings: List<Seating>, granted: People, cost: Int, dollars: Int = 0 }
+pub data Lineup { seatings: List<Seating>, granted: People, discomfort: Int, dollars: Int = 0 }
 
 // A tour, with those who might go on it, those who wish to, and how much swimming and walking it
 // takes.
@@ -50,12 +50,13 @@ pub fn members(party: [Person], people: People) -> List<Person> {
 // Anyone who hasn't been asked about a skill is taken to have it.
 pub fn lineups(party: [Person], tours: [Tour], max_groups: Int) -> List<Lineup> {
   everyone = people_where(party, _ => true)
-  group_costs = List.filled_by(Int(everyone) + 1, people => group_cost(party, People(people)))
+  group_discomforts =
+    List.filled_by(Int(everyone) + 1, people => group_discomfort(party, People(people)))
   var found: List<Lineup> = [with_no_tour(everyone)]
   for offers in selections(useful_offers(party, tours, :hopeful), max_groups) {
-    var search = Search { offers, group_costs, chosen: List.filled(offers.size, People(0)) }
+    var search = Search { offers, group_discomforts, chosen: List.filled(offers.size, People(0)) }
     appeal = worth_of_a_star * offers.sum(offer => offer.tour.stars)
-    search.seat(0, everyone, 0, cost_of_an_extra_group * (offers.size - 1) - appeal)
+    search.seat(0, everyone, 0, discomfort_of_an_extra_group * (offers.size - 1) - appeal)
     found.extend(search.kept)
   }
 
@@ -63,7 +64,11 @@ pub fn lineups(party: [Person], tours: [Tour], max_groups: Int) -> List<Lineup> 
 }
 
 fn with_no_tour(everyone: People) -> Lineup {
-  Lineup { seatings: [Seating { tour: none, people: everyone }], granted: 0, cost: cost_of_no_tour }
+  Lineup {
+    seatings: [Seating { tour: none, people: everyone }],
+    granted: 0,
+    discomfort: discomfort_of_no_tour,
+  }
 }
 
 // A tour that has limits is only worth its questions if someone who could go wishes for it.
@@ -92,43 +97,48 @@ fn selections(offers: [Offer], most: Int) -> List<List<Offer>> {
 }
 
 // This is none if the rules don't let these people be a group.
-fn group_cost(party: [Person], people: People) -> Int? {
+fn group_discomfort(party: [Person], people: People) -> Int? {
   group = members(party, people)
   if not may_go_together(party, group) { return none }
 
   // Someone who's the whole party hasn't been sent off alone.
-  if group.size == 1 and party.size > 1 { return cost_of_going_alone }
+  if group.size == 1 and party.size > 1 { return discomfort_of_going_alone }
   absent = party.filter(person => not group.has(person))
   partings = group.sum(member => absent.count(adult => adult.may_look_after(member)))
-  partings * cost_of_parting_child_and_adult
+  partings * discomfort_of_parting_child_and_adult
 }
 
-fn Offer.cost_of_effort(self, group: People) -> Int {
-  (group & ~@wishing).count_ones() * @effort * cost_of_an_unwanted_effort
+fn Offer.discomfort_of_effort(self, group: People) -> Int {
+  (group & ~@wishing).count_ones() * @effort * discomfort_of_an_unwanted_effort
 }
 
 // Tries the ways to divide the party among some offers, and keeps those that no other outdoes.
-data Search { offers: [Offer], group_costs: [Int?], chosen: List<People>, kept: List<Lineup> = [] }
+data Search {
+  offers: [Offer],
+  group_discomforts: [Int?],
+  chosen: List<People>,
+  kept: List<Lineup> = [],
+}
 
-// Whether this grants those wishes and more, or just those at no greater cost.
-fn Lineup.outdoes(self, granted: People, cost: Int) -> Bool {
-  if @granted == granted { @cost <= cost } else { (granted & ~@granted) == 0 }
+// Whether this grants those wishes and more, or just those at no greater discomfort.
+fn Lineup.outdoes(self, granted: People, discomfort: Int) -> Bool {
+  if @granted == granted { @discomfort <= discomfort } else { (granted & ~@granted) == 0 }
 }
 
 // Seats the people who are `waiting` on the offers from `at` onward.
-fn Search.seat(edit self, at: Int, waiting: People, granted: People, cost: Int) {
-  // The cost only rises from here, so give up if even the best outcome is already outdone.
+fn Search.seat(edit self, at: Int, waiting: People, granted: People, discomfort: Int) {
+  // The discomfort only rises from here, so give up if even the best outcome is already outdone.
   var at_best = granted
   for later in @offers[at..] { at_best |= waiting & later.wishing }
-  if @kept.any(lineup => lineup.outdoes(at_best, cost)) { return }
+  if @kept.any(lineup => lineup.outdoes(at_best, discomfort)) { return }
 
-  offer = @offers.get(at) else return @keep(granted, cost)
+  offer = @offers.get(at) else return @keep(granted, discomfort)
   is_last = at == @offers.size - 1
   candidates = waiting & offer.able
   var group = candidates
   while group != 0 and (not is_last or group == waiting) {
-    if @group_costs[group] is some(company) {
-      total = cost + company + offer.cost_of_effort(group)
+    if @group_discomforts[group] is some(company) {
+      total = discomfort + company + offer.discomfort_of_effort(group)
       @chosen[at] = group
       @seat(at + 1, waiting & ~group, granted | (group & offer.wishing), total)
     }
@@ -138,11 +148,11 @@ fn Search.seat(edit self, at: Int, waiting: People, granted: People, cost: Int) 
   }
 }
 
-fn Search.keep(edit self, granted: People, cost: Int) {
+fn Search.keep(edit self, granted: People, discomfort: Int) {
   seatings =
     List.filled_by(@offers.size, i => Seating { tour: @offers[i].tour, people: @chosen[i] })
-  found = Lineup { seatings, granted, cost }
-  @kept.retain(lineup => not found.outdoes(lineup.granted, lineup.cost))
+  found = Lineup { seatings, granted, discomfort }
+  @kept.retain(lineup => not found.outdoes(lineup.granted, lineup.discomfort))
   @kept.push(found)
 }
 
@@ -157,19 +167,20 @@ pub fn priced_lineups(
 ) -> List<Lineup> {
   everyone = people_where(party, _ => true)
   groups = List.filled_by(Int(everyone) + 1, people => members(party, People(people)))
-  group_costs = List.filled_by(groups.size, people => group_cost(party, People(people)))
+  group_discomforts = List.filled_by(groups.size, people => group_discomfort(party, People(people)))
   quotes = useful_offers(party, tours, outlook).map(offer => Quote {
     offer,
     charges: List.filled_by(groups.size, people => {
-      company = try group_costs[people]
+      company = try group_discomforts[people]
       appeal = worth_of_a_star * offer.tour.stars
-      cost = cost_of_an_extra_group + company + offer.cost_of_effort(People(people)) - appeal
-      some(Charge { cost, dollars: price_for(groups[people], offer.tour.dollars) })
+      discomfort =
+        discomfort_of_an_extra_group + company + offer.discomfort_of_effort(People(people)) - appeal
+      some(Charge { discomfort, dollars: price_for(groups[people], offer.tour.dollars) })
     }),
   })
 
   // The first group isn't an extra one.
-  nobody = Lineup { seatings: [], granted: 0, cost: -cost_of_an_extra_group }
+  nobody = Lineup { seatings: [], granted: 0, discomfort: -discomfort_of_an_extra_group }
   var seated = List.filled(groups.size, List<Lineup>())
   var sieve = Sieve { by_wishes: seated }
   seated[0].push(nobody)
@@ -178,7 +189,7 @@ pub fn priced_lineups(
 
 // What each set of people would add to a lineup by taking this offer, if they may be a group.
 data Quote { offer: Offer, charges: List<Charge?> }
-data Charge { cost: Int, dollars: Int }
+data Charge { discomfort: Int, dollars: Int }
 
 // The lineups for the whole party that add from one to `most` of these tours. For each set of
 // people, `seated` has the ways to seat just them on the tours so far.
@@ -217,11 +228,11 @@ fn with_tour(
     if quote.charges[group] is some(charge) {
       for rest in seated[people & ~group] {
         granted = rest.granted | (group & quote.offer.wishing)
-        cost = rest.cost + charge.cost
+        discomfort = rest.discomfort + charge.discomfort
         dollars = rest.dollars + charge.dollars
-        if sieve.has_as_good(granted, cost, dollars) { continue }
+        if sieve.has_as_good(granted, discomfort, dollars) { continue }
         seatings = rest.seatings + [Seating { tour: quote.offer.tour, people: group }]
-        sieve.add(Lineup { seatings, granted, cost, dollars })
+        sieve.add(Lineup { seatings, granted, discomfort, dollars })
       }
     }
 
@@ -235,8 +246,8 @@ fn with_tour(
 // `filled` says which sets of wishes have any.
 data Sieve { by_wishes: List<List<Lineup>>, filled: List<People> = [] }
 
-fn Sieve.has_as_good(self, granted: People, cost: Int, dollars: Int) -> Bool {
-  @by_wishes[granted].any(lineup => lineup.cost <= cost and lineup.dollars <= dollars)
+fn Sieve.has_as_good(self, granted: People, discomfort: Int, dollars: Int) -> Bool {
+  @by_wishes[granted].any(lineup => lineup.discomfort <= discomfort and lineup.dollars <= dollars)
 }
 
 fn Sieve.add(edit self, take found: Lineup) {
@@ -244,7 +255,7 @@ fn Sieve.add(edit self, take found: Lineup) {
   if alike.is_empty() {
     @filled.push(found.granted)
   } else {
-    alike.retain(lineup => lineup.cost < found.cost or lineup.dollars < found.dollars)
+    alike.retain(lineup => lineup.discomfort < found.discomfort or lineup.dollars < found.dollars)
   }
 
   alike.push(found)

@@ -1,12 +1,14 @@
 import ./clock { PortCall, ShipTime }
 import ./exhaustive
-import ./island { Place }
+import ./island { Place, travel_minutes }
 import ./party { Age, Person, Wish }
 import ./plan { max_groups }
 import ./prices { Budget }
 import ./rules
+import ./tours
 import ./samples {
-  checked_merits, port_call, random_budget, random_call, random_family, random_trip, summary,
+  best_plan, checked_merits, port_call, random_budget, random_call, random_family, random_trip,
+  summary,
 }
 
 const ana = Person { name: "Ana", age: 40, wish: :beach }

@@ -3,7 +3,6 @@ import ./catalog { Catalog }
 import ./interview { Advice }
 import ./party { Person, Skill }
 import ./plan { Trip, gets_their_wish }
-import ./planner
 import ./rules { Day }
 import ./timetable
 import ./tours { Tour, limits }
@@ -24,7 +23,7 @@ pub fn limits_text(tour: Tour) -> Text {
 // What's known so far about whether this party can take the tour.
 pub fn prospect(trip: Trip, tour: Tour) -> Text {
   if not timetable.fits_the_day(trip.call, tour) { return "Doesn't fit your hours" }
-  if not planner.open_tours(trip).has(tour) { return "Skipped" }
+  if not timetable.open_tours(trip).has(tour) { return "Skipped" }
   barred = trip.party.filter(person => not tour.might_take(person))
   if not barred.is_empty() { return "Not for {words.names(barred)}" }
   unknown = Skill.all.filter(skill => trip.party.any(person => tour.must_ask(person, skill)))

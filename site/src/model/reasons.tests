@@ -1,6 +1,6 @@
 import ./exhaustive
 import ./rules
-import ./samples { port_call, random_budget, random_family }
+import ./samples { best_plan, port_call, random_budget, random_family }
 
 expect limits_text(:zip_line) == "Ages 10 to 70, a steep climb on foot"
 expect limits_text(:tubing) == "Ages 7 and up, swimming with a vest, an easy mile on foot"
@@ -8,16 +8,13 @@ expect limits_text(:beach) == "All ages"
 
 fn excuse(person: Person, aboard: Str, skipped: List<Tour> = []) -> Text? {
   trip = Trip { party: [person], call: port_call("08:00", aboard), skipped }
-  day = try rules.approve(trip, try planner.best_plan(trip, 1))
+  day = try rules.approve(trip, try best_plan(trip, 1))
   var advice = Advice { together: day, split: none, for_less: none, for_more: none }
   if each(false, true) {
     // Even a dearer day that granted the wish wouldn't come first.
     people: List<Person> = [Person { ..person, swimming: :strong }]
     easy = Trip { party: people, call: port_call("08:00", "17:00") }
-    offer = interview.Offer {
-      dollars: 999,
-      day: try rules.approve(easy, try planner.best_plan(easy, 1)),
-    }
+    offer = interview.Offer { dollars: 999, day: try rules.approve(easy, try best_plan(easy, 1)) }
 
     advice = Advice { ..advice, for_more: offer, dearer: [offer] }
   }
@@ -36,7 +33,7 @@ test "a wish that isn't granted gets the reason that applies, ahead of the budge
 test "the budget is blamed for no lunch just when money would add it at no loss" (seed: u32) {
   set_time_limit(120s)
   trip = Trip { ..random_family(seed, 1 + seed % 6), budget: random_budget(seed) }
-  day = rules.approve(trip, planner.best_plan(trip, 1) else return) else panic("a rule is broken")
+  day = rules.approve(trip, best_plan(trip, 1) else return) else panic("a rule is broken")
   is_on_sale = exhaustive.least_dollars(trip, 1)
     .any((other, _) => { other.has_lunch and other.wishes >= day.wishes_granted() })
 

@@ -5,6 +5,7 @@ import ./exhaustive { Merits }
 import ./notes { Notes }
 import ./party { Age, Level, Person, Wish }
 import ./plan { Plan, Trip }
+import ./planner
 import ./prices { Budget }
 import ./rules
 import ./tours { Tour }
@@ -39,6 +40,8 @@ pub fn summary(day: Plan) -> List<Text> {
     lines.join(" / ")
   })
 }
+
+pub fn best_plan(trip: Trip, most_groups: Int) -> Plan? { planner.propose(trip, most_groups).best }
 
 pub fn checked_merits(trip: Trip, day: Plan) -> Merits {
   expect rules.keeps_rules(trip, day)

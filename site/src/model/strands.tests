@@ -1,11 +1,10 @@
 import ./plan { max_groups }
-import ./planner
 import ./rules
-import ./samples { random_trip }
+import ./samples { best_plan, random_trip }
 
 test "in any day, each strand has a row of its own inside the picture" (seed: u32) {
   trip = random_trip(seed, 1 + seed % 10)
-  proposal = planner.best_plan(trip, max_groups) else return
+  proposal = best_plan(trip, max_groups) else return
   day = rules.approve(trip, proposal) else panic("the plan breaks a rule")
   layout = Layout(day)
   expect layout.hours().all(hour => left_edge <= layout.x(hour) <= right_edge)

@@ -1,7 +1,7 @@
 // When things can happen: the ways to cut the day at lunch, and the departures that fit each part.
 import ./clock { PortCall }
 import ./island { lunch_places, lunch_times, travel_minutes }
-import ./plan { Booking, Meeting, Plan, lunch_minutes }
+import ./plan { Booking, Meeting, Plan, Trip, lunch_minutes }
 import ./tours { Tour, departures }
 
 // The time that a leg has to fit in.
@@ -78,6 +78,16 @@ pub fn fits_the_day(call: PortCall, tour: Tour) -> Bool {
   claim result == runs_in_time(call, tour)
 
   whole_day(call).book(tour) is not none
+}
+
+// The tours that fit the ship's hours, and haven't been skipped.
+pub fn open_tours(trip: Trip) -> List<Tour> {
+  claim every tour: Tour {
+    result.has(tour)
+      == (runs_in_time(trip.call, tour) and (tour == :stroll or not trip.skipped.has(tour)))
+  }
+
+  Tour.all.filter(tour => fits_the_day(trip.call, tour) and not trip.skips(tour))
 }
 
 // Moves the two meetings at the pier to when the first group must leave and the last gets back.
