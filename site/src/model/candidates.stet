@@ -1,10 +1,8 @@
 // Fits lineups into the spans of a day, and judges the days that they make. The planner and the
 // catalog share this, so that they agree on which of two days is better.
-import ./clock { PortCall }
 import ./island { travel_minutes }
 import ./lineups { Lineup }
 import ./plan { Group, Leg, Plan, Trip }
-import ./prices { van_fare }
 import ./timetable { Span }
 import ./tours { Tour }
 
@@ -33,26 +31,19 @@ pub fn Candidate.to_plan(self, trip: Trip) -> Plan {
 }
 
 // Keeps the candidate that grants the most wishes, and among those the most comfortable. A tie goes
-// to the one that was entered first.
-pub type Contest { leader: Leader? = none }
-
-data Leader { candidate: Candidate, wishes: Int, discomfort: Int }
+// to the one that was entered first. Until there's a leader, `wishes` is less than any day grants.
+pub type Contest { leader: Candidate? = none, wishes: Int = -1, discomfort: Int = 0 }
 
 pub fn Contest.new() -> Contest { Contest {} }
 
 pub fn Contest.would_lead(self, wishes: Int, discomfort: Int) -> Bool {
-  leader = @leader else return true
-  wishes > leader.wishes or (wishes == leader.wishes and discomfort < leader.discomfort)
+  wishes > @wishes or (wishes == @wishes and discomfort < @discomfort)
 }
 
 pub fn Contest.enter_without_lunch(edit self, day: Span, lineup: Lineup) {
   (wishes, discomfort) = (lineup.granted.count_ones(), lineup.discomfort + discomfort_of_no_lunch)
   if @would_lead(wishes, discomfort) {
-    @leader = Leader {
-      candidate: Candidate { outline: [day], lineups: [lineup] },
-      wishes,
-      discomfort,
-    }
+    self = Contest { leader: Candidate { outline: [day], lineups: [lineup] }, wishes, discomfort }
   }
 }
 
@@ -64,15 +55,11 @@ pub fn Contest.enter_around_lunch(edit self, outline: [Span], first: Lineup, sec
   if not @would_lead(wishes, apart) { return }
   discomfort = apart + discomfort_of_pairing(first, second)
   if @would_lead(wishes, discomfort) {
-    @leader = Leader {
-      candidate: Candidate { outline, lineups: [first, second] },
-      wishes,
-      discomfort,
-    }
+    self = Contest { leader: Candidate { outline, lineups: [first, second] }, wishes, discomfort }
   }
 }
 
-pub fn Contest.winner(self, trip: Trip) -> Plan? { @leader?.candidate.to_plan(trip) }
+pub fn Contest.winner(self, trip: Trip) -> Plan? { @leader?.to_plan(trip) }
 
 // A day is better if its halves differ, and if any time apart comes before lunch.
 fn discomfort_of_pairing(first: Lineup, second: Lineup) -> Int {
@@ -84,34 +71,29 @@ fn discomfort_of_pairing(first: Lineup, second: Lineup) -> Int {
     + (second.seatings.size - 1) * discomfort_of_returning_apart
 }
 
-// The lineups that could make a day with no lunch.
-pub fn all_day(call: PortCall, day: Span, all: [Lineup]) -> List<Lineup> {
-  may_split = not timetable.lunch_fits(call)
-  fitting(day, all).filter(lineup => {
-    lineup.seatings[0].tour is not none and (may_split or lineup.seatings.size == 1)
-  })
+// A day with no lunch needs a tour, and may only be a split if no lunch fits.
+pub fn can_go_without_lunch(lineup: Lineup, lunch_fits: Bool) -> Bool {
+  lineup.seatings[0].tour is not none and (not lunch_fits or lineup.seatings.size == 1)
 }
 
-// The lineups whose tours all fit this span, with the time that each wastes added to its
-// discomfort, and its vans to its dollars.
-pub fn fitting(span: Span, all: [Lineup]) -> List<Lineup> {
-  wasted = Tour.all.map(tour => wasted_minutes(span, tour))
-  (from, to) = (span.from.place, span.to.place)
-  vans = Tour.all.map(tour => van_fare(from, tour, to))
-  all.filter_map(lineup => {
-    var discomfort = lineup.discomfort, dollars = lineup.dollars
-    for seating in lineup.seatings {
-      if seating.tour is some(tour) {
-        discomfort += try wasted[Int(tour)]
-        dollars += vans[Int(tour)]
-      } else {
-        discomfort += travel_minutes(from, to)
-        dollars += van_fare(from, none, to)
-      }
-    }
+// The minutes that a group would waste in one span, on each tour and on none.
+pub type Waste { on_tours: List<Int?>, with_no_tour: Int }
 
-    some(Lineup { ..lineup, discomfort, dollars })
-  })
+pub fn Waste.new(span: Span) -> Waste {
+  Waste {
+    on_tours: Tour.all.map(tour => wasted_minutes(span, tour)),
+    with_no_tour: travel_minutes(span.from.place, span.to.place),
+  }
+}
+
+// The lineup with its wasted time added to its discomfort, or none if one of its tours doesn't fit.
+pub fn Waste.added_to(self, lineup: Lineup) -> Lineup? {
+  var discomfort = lineup.discomfort
+  for seating in lineup.seatings {
+    discomfort += if seating.tour is some(tour) { try @on_tours[Int(tour)] } else { @with_no_tour }
+  }
+
+  Lineup { ..lineup, discomfort }
 }
 
 // The time spent traveling or waiting, or none if the tour doesn't fit. Time aboard isn't counted.

@@ -1,21 +1,23 @@
 // The days that a trip could have, with their prices, whatever its budget.
-import ./candidates { Candidate, Contest }
+import ./candidates { Candidate, Contest, Waste }
 import ./lineups { Lineup, Outlook, People }
 import ./plan { Plan, Trip }
-import ./prices { lunch_price, price_for }
+import ./price_search { PricedLineup }
+import ./prices { lunch_price, price_for, van_fare }
 import ./timetable { Span }
+import ./tours { Tour }
 
 // `all_day` has the lineups for a day with no lunch, which takes the whole of `day`.
-pub type Catalog { trip: Trip, day: Span, all_day: List<Lineup>, lunches: List<Lunch> }
+pub type Catalog { trip: Trip, day: Span, all_day: List<PricedLineup>, lunches: List<Lunch> }
 
 // One sitting at one restaurant, what it costs the party, and what could go on each side of it.
 data Lunch { outline: List<Span>, dollars: Int, mornings: List<Shelf>, afternoons: List<Shelf> }
 
 // The lineups for one span that grant the same wishes, with the most comfortable first.
-data Shelf { granted: People, lineups: List<Lineup>, cheapest: Lineup }
+data Shelf { granted: People, lineups: List<PricedLineup>, cheapest: PricedLineup }
 
 pub fn Catalog.new(trip: Trip, most_groups: Int, outlook: Outlook) -> Catalog {
-  all = lineups.priced_lineups(trip.party, timetable.open_tours(trip), most_groups, outlook)
+  all = price_search.find(trip.party, timetable.open_tours(trip), most_groups, outlook)
   outlines = timetable.outlines(trip.call)
   day = outlines[0][0]
   lunches = outlines[1..].map(outline => Lunch {
@@ -25,19 +27,33 @@ pub fn Catalog.new(trip: Trip, most_groups: Int, outlook: Outlook) -> Catalog {
     afternoons: shelves(outline[1], all),
   })
 
-  Catalog { trip, day, all_day: candidates.all_day(trip.call, day, all), lunches }
+  lunch_fits = timetable.lunch_fits(trip.call)
+  all_day = fitting(day, all).filter(it => candidates.can_go_without_lunch(it.lineup, lunch_fits))
+  Catalog { trip, day, all_day, lunches }
 }
 
-fn shelves(span: Span, all: [Lineup]) -> List<Shelf> {
-  var by_wishes = Map<People, List<Lineup>>()
-  for lineup in take candidates.fitting(span, all) {
-    by_wishes.get_or_insert(lineup.granted, []).push(lineup)
+// The lineups whose tours all fit this span, with their wasted time and their vans counted in.
+fn fitting(span: Span, all: [PricedLineup]) -> List<PricedLineup> {
+  (waste, from, to) = (Waste(span), span.from.place, span.to.place)
+  (fares, direct_fare) = (Tour.all.map(tour => van_fare(from, tour, to)), van_fare(from, none, to))
+  all.filter_map(priced => {
+    lineup = try waste.added_to(priced.lineup)
+    vans =
+      lineup.seatings.sum(it => if it.tour is some(tour) { fares[Int(tour)] } else { direct_fare })
+    some(PricedLineup { lineup, dollars: priced.dollars + vans })
+  })
+}
+
+fn shelves(span: Span, all: [PricedLineup]) -> List<Shelf> {
+  var by_wishes = Map<People, List<PricedLineup>>()
+  for priced in take fitting(span, all) {
+    by_wishes.get_or_insert(priced.lineup.granted, []).push(priced)
   }
 
   by_wishes.map((granted, found) => Shelf {
     granted,
-    lineups: found.sorted_by(lineup => lineup.discomfort),
-    cheapest: found.min_by(lineup => lineup.dollars) else panic("a shelf is never empty"),
+    lineups: found.sorted_by(priced => priced.lineup.discomfort),
+    cheapest: found.min_by(priced => priced.dollars) else panic("a shelf is never empty"),
   })
 }
 
@@ -60,18 +76,21 @@ fn Pairing.least_dollars(self) -> Int {
 }
 
 fn Pairing.cheapest(self) -> Candidate {
-  Candidate { outline: @lunch.outline, lineups: [@earlier.cheapest, @later.cheapest] }
+  Candidate { outline: @lunch.outline, lineups: [@earlier.cheapest.lineup, @later.cheapest.lineup] }
 }
 
 // Enters each of this pairing's days that's within the budget, and has a chance.
 fn Pairing.enter(self, edit contest: Contest, budget: Int) {
-  wishes = @granted().count_ones()
+  (wishes, least_later) = (@granted().count_ones(), @later.lineups[0].lineup.discomfort)
   for first in @earlier.lineups {
-    if not contest.would_lead(wishes, first.discomfort + @later.lineups[0].discomfort) { return }
+    if not contest.would_lead(wishes, first.lineup.discomfort + least_later) { return }
     for second in @later.lineups {
-      if not contest.would_lead(wishes, first.discomfort + second.discomfort) { break }
+      if not contest.would_lead(wishes, first.lineup.discomfort + second.lineup.discomfort) {
+        break
+      }
+
       if @lunch.dollars + first.dollars + second.dollars <= budget {
-        contest.enter_around_lunch(@lunch.outline, first, second)
+        contest.enter_around_lunch(@lunch.outline, first.lineup, second.lineup)
       }
     }
   }
@@ -85,8 +104,8 @@ fn Catalog.without_lunch(self, lineup: Lineup) -> Candidate {
 // budget has no say in the order of the days, so lowering it changes nothing until this one is out.
 pub fn Catalog.best_within(self, budget: Int) -> Plan? {
   var contest = Contest()
-  for lineup in @all_day {
-    if lineup.dollars <= budget { contest.enter_without_lunch(@day, lineup) }
+  for priced in @all_day {
+    if priced.dollars <= budget { contest.enter_without_lunch(@day, priced.lineup) }
   }
 
   @each_pairing(pairing => if pairing.least_dollars() <= budget {
@@ -99,10 +118,10 @@ pub fn Catalog.best_within(self, budget: Int) -> Plan? {
 // The cheapest day that grants at least this many wishes.
 pub fn Catalog.cheapest(self, wishes: Int) -> Plan? {
   var found: Candidate? = none, least_dollars = Int.max_value()
-  for lineup in @all_day {
-    if lineup.dollars < least_dollars and lineup.granted.count_ones() >= wishes {
-      found = @without_lunch(lineup)
-      least_dollars = lineup.dollars
+  for priced in @all_day {
+    if priced.dollars < least_dollars and priced.lineup.granted.count_ones() >= wishes {
+      found = @without_lunch(priced.lineup)
+      least_dollars = priced.dollars
     }
   }
 
@@ -120,10 +139,13 @@ pub fn Catalog.cheapest(self, wishes: Int) -> Plan? {
 // wish that any such day does.
 pub fn Catalog.days_granting(self, wishes: Int) -> List<Plan> {
   var found = List<Candidate>(), covered: People = 0
-  for lineup in @all_day {
-    if lineup.granted & ~covered == 0 or lineup.granted.count_ones() < wishes { continue }
-    covered |= lineup.granted
-    found.push(@without_lunch(lineup))
+  for priced in @all_day {
+    if priced.lineup.granted & ~covered == 0 or priced.lineup.granted.count_ones() < wishes {
+      continue
+    }
+
+    covered |= priced.lineup.granted
+    found.push(@without_lunch(priced.lineup))
   }
 
   @each_pairing(pairing => {

@@ -1,12 +1,13 @@
 // Finds the plan within the budget that grants the most wishes, and among those the most
 // comfortable. It's hopeful about anything that hasn't been asked, so its plan may still depend on
 // an answer.
-import ./candidates { Contest }
+import ./candidates { Contest, Waste }
 import ./catalog { Catalog }
-import ./lineups
+import ./comfort_search
+import ./lineups { Lineup, People }
 import ./plan { Plan, Trip }
 import ./rules
-import ./timetable
+import ./timetable { Span }
 
 pub data Proposal {
   // This is none if nothing fits the hours and the budget.
@@ -36,17 +37,33 @@ pub fn propose(trip: Trip, most_groups: Int) -> Proposal {
 
 // This is none if there's no time for any tour or for lunch.
 fn best_at_any_price(trip: Trip, most_groups: Int) -> Plan? {
-  all = lineups.lineups(trip.party, timetable.open_tours(trip), most_groups)
+  all = comfort_search.find(trip.party, timetable.open_tours(trip), most_groups)
   outlines = timetable.outlines(trip.call)
-  day = outlines[0][0]
+  (day, lunch_fits) = (outlines[0][0], timetable.lunch_fits(trip.call))
   var contest = Contest()
-  for lineup in candidates.all_day(trip.call, day, all) { contest.enter_without_lunch(day, lineup) }
-  for outline in outlines[1..] {
-    afternoons = candidates.fitting(outline[1], all)
-    for first in candidates.fitting(outline[0], all) {
-      for second in afternoons { contest.enter_around_lunch(outline, first, second) }
+  for lineup in fitting(day, all) {
+    if candidates.can_go_without_lunch(lineup, lunch_fits) {
+      contest.enter_without_lunch(day, lineup)
     }
   }
 
+  for outline in outlines[1..] { enter_days_with_lunch(edit contest, outline, all) }
   contest.winner(trip)
+}
+
+fn enter_days_with_lunch(edit contest: Contest, outline: [Span], all: [Lineup]) {
+  afternoons = fitting(outline[1], all)
+  var granted_later: People = 0
+  for second in afternoons { granted_later |= second.granted }
+  least_later = afternoons.map(second => second.discomfort).min() else return
+  for first in fitting(outline[0], all) {
+    most_wishes = (first.granted | granted_later).count_ones()
+    if not contest.would_lead(most_wishes, first.discomfort + least_later) { continue }
+    for second in afternoons { contest.enter_around_lunch(outline, first, second) }
+  }
+}
+
+fn fitting(span: Span, all: [Lineup]) -> List<Lineup> {
+  waste = Waste(span)
+  all.filter_map(lineup => waste.added_to(lineup))
 }

@@ -3,10 +3,10 @@ const dad = Person { name: "Dad", age: 41, wish: :thrills, will_separate: true }
 const baby = Person { name: "Baby", age: 1, approved_adults: ["Mum", "Dad"], will_separate: true }
 
 fn described(party: [Person], tours: [Tour], max_groups: Int) -> List<Text> {
-  lineups(party, tours, max_groups).map(lineup => {
+  find(party, tours, max_groups).map(lineup => {
     lineup.seatings
       .map(seating => {
-        names = members(party, seating.people).map(person => person.name)
+        names = lineups.members(party, seating.people).map(person => person.name)
         "{seating.tour?.name else "nothing"}: {names.join(" ")}"
       })
       .join(", ")
