@@ -20,9 +20,7 @@ view Page() {
     <Conversation/>
     <div class="column">
       <IslandMap day={desk.shown_day}/>
-      if desk.step is :recommend(advice) and desk.shown_day is some(day) {
-        <WishList advice={advice} day={day}/>
-      }
+      if desk.shown is some(shown) { <WishList shown={shown}/> }
       <Notebook/>
     </div>
     <TourBoard/>

@@ -2,7 +2,7 @@
 // follows from them.
 import json { Json }
 import storage
-import ./model/interview { Step }
+import ./model/interview { Suggestion }
 import ./model/notes { Answer, Guest, Notes, SentAshore }
 import ./model/party { Person }
 import ./model/prices { Budget }
@@ -48,11 +48,13 @@ task forget_the_last_choice {
   show(:split)
 }
 
-pub live shown_day: Day? = match @step {
+pub live shown: Suggestion? = match @step {
   :recommend(advice) if @arrangement == :split => advice.recommended()
   :recommend(advice) => advice.together
   else => none
 }
+
+pub live shown_day: Day? = @shown?.day
 
 pub live is_short_of_money = @step is :recommend(advice) and advice.for_more is not none
 

@@ -4,27 +4,27 @@ import ./party { Party, Person }
 import ./plan { Group, Leg, Plan, Trip, gets_their_wish, wish_count }
 import ./rules { Day, has_no_strangers }
 
-// The proposal as it would be if every open question got the best answer. This is none if it would
+// The plan as it would be if every open question got the best answer. This is none if it would
 // break a rule even then.
-pub fn at_best(trip: Trip, proposal: Plan) -> Day? {
+pub fn at_best(trip: Trip, plan: Plan) -> Day? {
   claim if result is some(day) { only_fills_in_blanks(day.trip, trip) }
-  claim if result is some(day) and proposal.is_together() { day.plan.is_together() }
-  claim if result is some(day) and has_no_strangers(proposal, trip.party) {
-    wish_count(day.plan, day.trip.party) == wish_count(proposal, trip.party)
+  claim if result is some(day) and plan.is_together() { day.plan.is_together() }
+  claim if result is some(day) and has_no_strangers(plan, trip.party) {
+    wish_count(day.plan, day.trip.party) == wish_count(plan, trip.party)
   }
 
   people = Party.of(trip.party.map(with_best_answers)) else panic("the names haven't changed")
-  hoped = Plan { legs: proposal.legs.map(leg_at_best) }
-  prove if has_no_strangers(proposal, trip.party) {
-    wish_count(hoped, people) == wish_count(proposal, trip.party)
+  hoped = Plan { legs: plan.legs.map(leg_at_best) }
+  prove if has_no_strangers(plan, trip.party) {
+    wish_count(hoped, people) == wish_count(plan, trip.party)
   } by {
-    prove every i, leg in proposal.legs {
+    prove every i, leg in plan.legs {
       every j, group in leg.groups { seats_the_same(trip.party, group, hoped.legs[i].groups[j]) }
     } by {
       answers_change_no_seat(trip.party, group, hoped.legs[i].groups[j])
     }
 
-    answers_change_no_wish(trip.party, proposal, people, hoped)
+    answers_change_no_wish(trip.party, plan, people, hoped)
   }
 
   rules.approve(Trip { ..trip, party: people }, hoped)
@@ -63,17 +63,17 @@ pub spec fn only_fills_in_blanks(hoped: Trip, known: Trip) -> Bool {
     }
 }
 
-proof fn answers_change_no_wish(known: Party, proposal: Plan, people: Party, hoped: Plan) {
-  require people == known.map(with_best_answers) and hoped.legs.size == proposal.legs.size
-  require every i, leg in proposal.legs {
+proof fn answers_change_no_wish(known: Party, plan: Plan, people: Party, hoped: Plan) {
+  require people == known.map(with_best_answers) and hoped.legs.size == plan.legs.size
+  require every i, leg in plan.legs {
     hoped.legs[i].groups.size == leg.groups.size
       and every j, group in leg.groups { seats_the_same(known, group, hoped.legs[i].groups[j]) }
   }
 
-  claim wish_count(hoped, people) == wish_count(proposal, known)
+  claim wish_count(hoped, people) == wish_count(plan, known)
 
   prove every i, person in known {
-    gets_their_wish(proposal, person) == gets_their_wish(hoped, people[i])
+    gets_their_wish(plan, person) == gets_their_wish(hoped, people[i])
   }
 }
 

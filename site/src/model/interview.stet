@@ -18,22 +18,21 @@ pub data SkillCheck { tour: Tour, skill: Skill, people: List<Person>, hope: Day 
 // A budget that the desk suggests, and a day that it would pay for to the dollar.
 pub data Offer { dollars: Budget, day: Day }
 
+// A day that can be shown. While there's an offer to spend more, `dearer` has days that more money
+// might buy in its place, which tell whose wishes the budget holds back.
+pub data Suggestion { day: Day, dearer: List<Day> = [] }
+
 // The best day together, and a day apart if that grants more wishes.
 pub data Advice {
-  together: Day,
-  split: Day?,
+  together: Suggestion,
+  split: Suggestion?,
   // The least that's sure to grant as many wishes as the recommended day, if that's a saving.
   for_less: Offer?,
   // The least that might grant more wishes than the recommended day.
   for_more: Offer?,
-  // What else more money might buy, which tells whose wishes the budget holds back. These grant
-  // more than the recommended day.
-  dearer: List<Offer> = [],
-  // These are days together that grant more than `together`.
-  dearer_together: List<Offer> = [],
 }
 
-pub fn Advice.recommended(self) -> read Day { @split else @together }
+pub fn Advice.recommended(self) -> read Suggestion { @split else @together }
 
 pub type Step =
   | ask_party
@@ -84,33 +83,42 @@ pub fn next_step(told: Notes) -> Step {
   }
 
   claim if result is :recommend(advice) {
-    is_as_noted(advice.together.trip, told) and advice.together.plan.is_together()
+    is_as_noted(advice.together.day.trip, told) and advice.together.day.plan.is_together()
   }
 
-  claim if result is :recommend(advice) and advice.split is some(day) {
-    is_as_noted(day.trip, told)
-      and grants_more(day, advice.together)
+  claim if result is :recommend(advice) and advice.split is some(split) {
+    is_as_noted(split.day.trip, told)
+      and grants_more(split.day, advice.together.day)
       and every person in ashore { person.will_separate is not none }
   }
 
   claim if result is :recommend(advice) and advice.for_less is some(offer) {
     is_real(offer, told)
-      and offer.dollars < advice.recommended().bill().total()
-      and not grants_more(advice.recommended(), offer.day)
-      and advice.recommended().wishes_granted() > 0
+      and offer.dollars < advice.recommended().day.bill().total()
+      and not grants_more(advice.recommended().day, offer.day)
+      and advice.recommended().day.wishes_granted() > 0
   }
 
   claim if result is :recommend(advice) and advice.for_more is some(offer) {
-    is_a_step_up(offer, advice.recommended(), told)
+    is_a_step_up(offer.day, advice.recommended().day, told)
+      and offer.day.bill().total() == offer.dollars
+  }
+
+  // Without an offer to spend more, there's nothing to blame the budget with.
+  claim if result is :recommend(advice) and advice.for_more is none {
+    advice.together.dearer.is_empty() and advice.recommended().dearer.is_empty()
   }
 
   claim if result is :recommend(advice) {
-    every offer in advice.dearer { is_a_step_up(offer, advice.recommended(), told) }
+    every dearer in advice.recommended().dearer {
+      is_a_step_up(dearer, advice.recommended().day, told)
+    }
   }
 
-  claim if result is :recommend(advice) {
-    every offer in advice.dearer_together {
-      is_a_step_up(offer, advice.together, told) and offer.day.plan.is_together()
+  // Beside a split, the day together is only compared with other days together.
+  claim if result is :recommend(advice) and advice.split is not none {
+    every dearer in advice.together.dearer {
+      is_a_step_up(dearer, advice.together.day, told) and dearer.plan.is_together()
     }
   }
 
@@ -162,13 +170,14 @@ spec fn is_real(offer: Offer, told: Notes) -> Bool {
     and offer.day.bill().total() == offer.dollars
 }
 
-// The offer is a hoped-for day that's over the budget, and grants more wishes than `day`.
-spec fn is_a_step_up(offer: Offer, day: Day, told: Notes) -> Bool {
-  could_come_true(offer.day, Notes { ..told, budget: offer.dollars })
-    and offer.day.bill().total() == offer.dollars
-    and grants_more(offer.day, day)
+// `dearer` is a hoped-for day that's over the budget, and grants more wishes than `day`.
+spec fn is_a_step_up(dearer: Day, day: Day, told: Notes) -> Bool {
+  dearer.trip.budget is some(dollars)
+    and could_come_true(dearer, Notes { ..told, budget: dollars })
+    and dearer.bill().total() == dollars
+    and grants_more(dearer, day)
     and told.budget is some(budget)
-    and offer.dollars > budget
+    and dollars > budget
 }
 
 spec fn grants_more(day: Day, other: Day) -> Bool {
@@ -237,7 +246,7 @@ pub fn wishers(trip: Trip) -> List<Person> {
 }
 
 fn plan_the_day(trip: Trip) -> Step {
-  for_one_group = planner.propose(trip, 1)
+  for_one_group = propose_together(trip)
   as_one = for_one_group.best else {
     // No split is cheaper, and this has no limits, since Old Town fits whenever any tour does.
     cheapest = for_one_group.beyond else return :no_time
@@ -245,7 +254,6 @@ fn plan_the_day(trip: Trip) -> Step {
   }
 
   hope_as_one = hoped_for(trip, as_one)
-  if not as_one.is_together() { panic("the planner was allowed only one group") }
   if skill_to_check(trip.party, hope_as_one) is some(check) { return :ask_skill(check) }
   together = approved(trip, as_one)
 
@@ -265,21 +273,33 @@ fn plan_the_day(trip: Trip) -> Step {
   :recommend(advise(together, split, for_one_group, for_any_groups))
 }
 
-fn advise(together: Day, split: Day?, for_one_group: Proposal, proposal: Proposal) -> Advice {
+fn propose_together(trip: Trip) -> Proposal {
+  claim if result.best is some(plan) { plan.is_together() }
+  claim every plan in result.dearer { plan.is_together() }
+
+  proposal = planner.propose(trip, 1)
+  is_split =
+    proposal.best?.is_together() == false or proposal.dearer.any(plan => not plan.is_together())
+  if is_split { panic("the planner was allowed only one group") }
+  proposal
+}
+
+fn advise(together: Day, split: Day?, for_one_group: Proposal, for_any_groups: Proposal) -> Advice {
   day = split else together
-  dearer_together = for_one_group.dearer.map(dearer => offer_of_more(together, dearer))
-  if not dearer_together.all(offer => offer.day.plan.is_together()) {
-    panic("the planner was allowed only one group")
+  for_less = offer_of_less(day, for_any_groups.bargain)
+  for_more = for_any_groups.beyond.map(plan => offer_of_more(day, plan))
+  recommended = suggest(day, for_any_groups.dearer, for_more)
+  if split is none {
+    return Advice { together: recommended, split: none, for_less, for_more }
   }
 
-  Advice {
-    together,
-    split,
-    for_less: offer_of_less(day, proposal.bargain),
-    for_more: proposal.beyond.map(dearer => offer_of_more(day, dearer)),
-    dearer: proposal.dearer.map(dearer => offer_of_more(day, dearer)),
-    dearer_together,
-  }
+  to_compare = suggest(together, for_one_group.dearer, for_more)
+  Advice { together: to_compare, split: recommended, for_less, for_more }
+}
+
+fn suggest(day: Day, dearer: [Plan], for_more: Offer?) -> Suggestion {
+  if for_more is none { return Suggestion { day } }
+  Suggestion { day, dearer: dearer.map(plan => step_up(day, plan)) }
 }
 
 // This is a promise, so it hopes for nothing. Someone who hasn't been asked stays with the party.
@@ -300,37 +320,47 @@ fn offer_of_less(day: Day, bargain: Plan?) -> Offer? {
   if offer.dollars < day.bill().total() { offer } else { none }
 }
 
-fn offer_of_more(day: Day, proposal: Plan) -> Offer {
-  claim only_fills_in_blanks(result.day.trip, Trip { ..day.trip, budget: result.dollars })
-  claim result.day.bill().total() == result.dollars and grants_more(result.day, day)
-  claim day.trip.budget is some(budget) and result.dollars > budget
+fn offer_of_more(day: Day, plan: Plan) -> Offer {
+  dearer = step_up(day, plan)
+  Offer { dollars: dearer.trip.budget else panic("a step up has its own budget"), day: dearer }
+}
 
-  dollars = budget_for(day.trip, proposal)
-  hope = hoped_for(Trip { ..day.trip, budget: dollars }, proposal)
+// The hoped-for day of this plan, on a budget that pays for it to the dollar.
+fn step_up(day: Day, plan: Plan) -> Day {
+  claim result.trip.budget is some(dollars)
+    and only_fills_in_blanks(result.trip, Trip { ..day.trip, budget: dollars })
+    and result.bill().total() == dollars
+    and day.trip.budget is some(budget)
+    and dollars > budget
+  claim grants_more(result, day)
+  claim if plan.is_together() { result.plan.is_together() }
+
+  dollars = budget_for(day.trip, plan)
+  hope = hoped_for(Trip { ..day.trip, budget: dollars }, plan)
   is_dearer =
     day.trip.budget is some(budget) and budget < dollars and hope.bill().total() == dollars
   if not is_dearer or hope.wishes_granted() <= day.wishes_granted() {
     panic("the planner's next step up isn't one")
   }
 
-  Offer { dollars, day: hope }
+  hope
 }
 
-fn sure_offer(trip: Trip, proposal: Plan) -> Offer {
-  dollars = budget_for(trip, proposal)
-  Offer { dollars, day: approved(Trip { ..trip, budget: dollars }, proposal) }
+fn sure_offer(trip: Trip, plan: Plan) -> Offer {
+  dollars = budget_for(trip, plan)
+  Offer { dollars, day: approved(Trip { ..trip, budget: dollars }, plan) }
 }
 
-fn budget_for(trip: Trip, proposal: Plan) -> Budget {
-  Budget.of(proposal.bill(trip.party).total()) else panic("the dearest day is under $3,000")
+fn budget_for(trip: Trip, plan: Plan) -> Budget {
+  Budget.of(plan.bill(trip.party).total()) else panic("the dearest day is under $3,000")
 }
 
-fn hoped_for(trip: Trip, proposal: Plan) -> Day {
-  hopes.at_best(trip, proposal) else panic("the planner proposed a day that no answers could allow")
+fn hoped_for(trip: Trip, plan: Plan) -> Day {
+  hopes.at_best(trip, plan) else panic("the planner proposed a day that no answers could allow")
 }
 
-fn approved(trip: Trip, proposal: Plan) -> Day {
-  rules.approve(trip, proposal) else panic("the planner proposed a day that breaks a rule")
+fn approved(trip: Trip, plan: Plan) -> Day {
+  rules.approve(trip, plan) else panic("the planner proposed a day that breaks a rule")
 }
 
 // Supposes that everyone who hasn't been asked would be willing to separate.

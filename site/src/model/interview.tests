@@ -74,14 +74,14 @@ test "a weak swimmer moves everyone to the gentler snorkel, with no talk of spli
   (asked, some(advice)) =
     play(full_day([ana, Person { ..ben, swimming: :fair }])) else panic("no day")
   expect asked == ["wishes Ana Ben", "swimming for reef Ana Ben"]
-  expect advice.together.plan.groups().any(group => group.booking?.tour == Tour.cove)
+  expect advice.together.day.plan.groups().any(group => group.booking?.tour == Tour.cove)
   expect advice.split is none
 }
 
 test "with a toddler along, only the one who goes off to snorkel is asked about swimming" {
   (asked, advice) = play(full_day([ana, ben, tot]))
   expect asked == ["wishes Ana Ben", "separate", "swimming for reef Ana"]
-  expect advice?.together.wishes_granted() == 1 and advice?.split?.wishes_granted() == 2
+  expect advice?.together.day.wishes_granted() == 1 and advice?.split?.day.wishes_granted() == 2
 }
 
 test "if nobody will separate, the party stays together and the swimming never comes up" {
@@ -98,7 +98,7 @@ test "nobody is asked to separate when the snorkeler is the child's only approve
 test "wishes aren't asked for when no tour could grant one" {
   (asked, some(advice)) =
     play(Trip { party: [ana, ben], call: port_call("07:00", "10:00") }) else panic("no day")
-  expect asked.is_empty() and summary(advice.together.plan) == ["stroll 7:30 am Ana Ben"]
+  expect asked.is_empty() and summary(advice.together.day.plan) == ["stroll 7:30 am Ana Ben"]
 }
 
 test "a child is offered only the wishes that their age allows" {
@@ -113,9 +113,9 @@ test "asking less loses no wishes, and ends in a day that suits the whole truth"
   best = best_plan(truth, max_groups)
   expect (found is none) == (best is none)
   advice = found else return
-  day = advice.split else advice.together
+  day = advice.recommended().day
   expect day.wishes_granted() == best?.wishes_granted(truth.party)
-  expect advice.together.wishes_granted() == best_plan(truth, 1)?.wishes_granted(truth.party)
+  expect advice.together.day.wishes_granted() == best_plan(truth, 1)?.wishes_granted(truth.party)
   for group in day.plan.groups() {
     tour = group.booking?.tour else continue
     expect named(truth, group.members).all(person => tour.takes(person))
@@ -145,7 +145,7 @@ test "whatever is still blank, the hoped-for answers bring the hoped-for wishes"
   }
 
   (_, some(advice)) = play(hope.trip) else panic("no day")
-  expect (advice.split else advice.together).wishes_granted() >= hope.wishes_granted()
+  expect advice.recommended().day.wishes_granted() >= hope.wishes_granted()
 }
 
 test "when no day fits the budget, she names the least that any costs, split or not" (seed: u32) {
@@ -156,7 +156,7 @@ test "when no day fits the budget, she names the least that any costs, split or 
     :no_money(offer) => {
       expect offer.dollars == least
       (_, advice) = play(Trip { ..trip, budget: offer.dollars })
-      expect advice?.together.bill().total() == least
+      expect advice?.together.day.bill().total() == least
     }
     :no_time => expect least is none
     else => panic("there's no day for nothing")
@@ -184,13 +184,13 @@ test "she offers the least that might grant more, and it does if all goes well" 
   truth = Trip { ..random_family(seed, 1 + seed % 6), budget: random_budget(seed) }
   var told = with_blanks(truth, seed)
   advice = hear_out(edit told, truth) else return
-  (wishes, at_best) = (advice.recommended().wishes_granted(), supposing(told, true))
+  (wishes, at_best) = (advice.recommended().day.wishes_granted(), supposing(told, true))
   least = exhaustive.least_for(exhaustive.least_dollars(at_best, max_groups), wishes + 1)
   expect advice.for_more.map(offer => Int(offer.dollars)) == least
 
   told.record(:budget(advice.for_more?.dollars else return))
   after = hear_out(edit told, at_best) else panic("no day")
-  expect after.recommended().wishes_granted() > wishes
+  expect after.recommended().day.wishes_granted() > wishes
 }
 
 test "she offers the least that's sure to grant as many, and keeps that promise" (seed: u32) {
@@ -199,7 +199,7 @@ test "she offers the least that's sure to grant as many, and keeps that promise"
   truth = Trip { ..random_family(seed, 1 + seed % 6), budget }
   var told = with_blanks(truth, seed)
   advice = hear_out(edit told, truth) else return
-  day = advice.recommended()
+  day = advice.recommended().day
   (wishes, at_worst) = (day.wishes_granted(), supposing(told, false))
   least = exhaustive.least_for(exhaustive.least_dollars(at_worst, max_groups), wishes)
     else panic("the recommended day depends on an answer")
@@ -210,8 +210,9 @@ test "she offers the least that's sure to grant as many, and keeps that promise"
   // However the questions that follow are answered.
   told.record(:budget(advice.for_less?.dollars else return))
   after = hear_out(edit told, each(truth, at_worst, supposing(told, true))) else panic("no day")
-  expect after.recommended().wishes_granted() >= wishes
-  expect after.recommended().bill().total() <= least and after.together.bill().total() <= least
+  expect after.recommended().day.wishes_granted() >= wishes
+  expect after.recommended().day.bill().total() <= least
+    and after.together.day.bill().total() <= least
 }
 
 // The reason that's due, or none if it's the person's own limits, the hours or skips.
@@ -239,12 +240,13 @@ test "every missed wish gets the reason that a search of every day bears out" (s
   var told = with_blanks(Trip { ..truth, budget }, seed)
   advice = hear_out(edit told, truth) else return
   at_best = supposing(told, true)
-  var days: List<(Day, Int)> = [(advice.recommended(), max_groups)]
+  var days: List<(Suggestion, Int)> = [(advice.recommended(), max_groups)]
   if advice.split is not none { days.push((advice.together, 1)) }
-  for (day, most_groups) in days {
+  for (shown, most_groups) in days {
+    day = shown.day
     for i, person in day.trip.party {
       if not person.has_wish() or day.plan.tour_granting_wish(person) is not none { continue }
-      given = reasons.why_not_granted(advice, day, person)
+      given = reasons.why_not_granted(shown, person)
       if reason_due(advice, day, most_groups, at_best, at_best.party[i]) is some(due) {
         expect given == due
       } else {
@@ -259,12 +261,12 @@ test "the recommended day stays as it is when its cost is made the budget" (seed
   budget = each(none, some(random_budget(seed)))
   truth = Trip { ..random_family(seed, 1 + seed % 7), budget }
   (_, found) = play(truth)
-  day = (found else return).recommended()
+  day = (found else return).recommended().day
   var told = Notes { party: day.trip.party, call: truth.call, skipped: truth.skipped }
   told.record(:budget(Budget(day.bill().total())))
   after = hear_out(edit told, truth) else panic("no day")
-  expect summary(after.recommended().plan) == summary(day.plan)
-  expect after.recommended().bill() == day.bill()
+  expect summary(after.recommended().day.plan) == summary(day.plan)
+  expect after.recommended().day.bill() == day.bill()
 }
 
 test "lunch alone is never her advice when lunch and a tour would fit" (seed: u32) {
@@ -278,8 +280,8 @@ test "lunch alone is never her advice when lunch and a tour would fit" (seed: u3
     truth = Trip { ..trip, budget }
     var told = with_blanks(truth, seed)
     advice = hear_out(edit told, truth) else panic("no day")
-    expect not advice.together.plan.tours().is_empty()
-    expect not advice.recommended().plan.tours().is_empty()
+    expect not advice.together.day.plan.tours().is_empty()
+    expect not advice.recommended().day.plan.tours().is_empty()
   }
 }
 
@@ -300,7 +302,7 @@ test "with no budget, someone alone gets the day of two such people, and pays fo
   (_, alone) = play(Trip { ..trip, party: [person] })
   (_, as_two) = play(Trip { ..trip, party: [person, Person { ..person, name: "Twin" }] })
   expect (alone is none) == (as_two is none)
-  (day, their_day) = ((alone else return).recommended(), (as_two else return).recommended())
+  (day, their_day) = ((alone else return).recommended().day, (as_two else return).recommended().day)
   expect timings(day) == timings(their_day)
   bill = day.bill()
   expect their_day.bill() == Bill { tours: 2 * bill.tours, vans: bill.vans, lunch: 2 * bill.lunch }
@@ -316,8 +318,8 @@ fn gist(step: Step) -> List<Text> {
     :ask_skill(check) => ["{check.skill.name} for {check.tour.name} {names(check.people)}"]
     :ask_who_would_separate(together, hope) => ["separate", day_text(together), day_text(hope)]
     :recommend(advice) => [
-      day_text(advice.together),
-      advice.split.map(day_text) else "no split",
+      day_text(advice.together.day),
+      advice.split.map(split => day_text(split.day)) else "no split",
       advice.for_less.map(offer => day_text(offer.day)) else "no less",
       advice.for_more.map(offer => day_text(offer.day)) else "no more",
     ]

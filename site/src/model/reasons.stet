@@ -1,52 +1,27 @@
-// Why a tour is or isn't in the day, and what became of each wish and of lunch.
+// Why a day misses a wish, or has no lunch.
 import ./catalog { Catalog }
-import ./interview { Advice }
-import ./party { Person, Skill }
+import ./interview { Suggestion }
+import ./party { Person }
 import ./plan { Trip, gets_their_wish }
 import ./rules { Day }
 import ./timetable
 import ./tours { Tour, limits }
-import ./words
-
-pub fn limits_text(tour: Tour) -> Text {
-  limit = limits(tour)
-  ages: Text = match (limit.min_age, limit.max_age) {
-    (youngest, some(oldest)) => "Ages {youngest} to {oldest}"
-    (0, none) => "All ages"
-    (youngest, none) => "Ages {youngest} and up"
-  }
-
-  demands = Skill.all.filter_map(skill => ", {try words.demand(skill, tour.needs(skill))}")
-  ages + demands.join("")
-}
-
-// What's known so far about whether this party can take the tour.
-pub fn prospect(trip: Trip, tour: Tour) -> Text {
-  if not timetable.fits_the_day(trip.call, tour) { return "Doesn't fit your hours" }
-  if not timetable.open_tours(trip).has(tour) { return "Skipped" }
-  barred = trip.party.filter(person => not tour.might_take(person))
-  if not barred.is_empty() { return "Not for {words.names(barred)}" }
-  unknown = Skill.all.filter(skill => trip.party.any(person => tour.must_ask(person, skill)))
-  if unknown.is_empty() { return "Open to all of you" }
-  "Depends on {words.in_prose(unknown.map(skill => "{skill.name}"))}"
-}
 
 type Reason = limits | hours | skips | no_escort | budget | rest_of_day
 
-// `day` is the one of the advice's days that's showing.
-pub fn why_not_granted(advice: Advice, day: Day, person: Person) -> Text {
-  match reason_for(advice, day, person) {
+pub fn why_not_granted(shown: Suggestion, person: Person) -> Text {
+  match reason_for(shown.day, shown.dearer, person) {
     :limits => "Every tour of this kind has a limit that {person.name} doesn't meet."
     :hours => "No tour that would suit fits the ship's hours."
     :skips => "You skipped what would have suited."
     :no_escort => "No adult who may look after {person.name} can go on a tour that would suit."
     :budget => "I couldn't fit it into your budget."
-    :rest_of_day if day.plan.is_together() => "It doesn't fit in this day together."
+    :rest_of_day if shown.day.plan.is_together() => "It doesn't fit in this day together."
     :rest_of_day => "I couldn't fit it in with everyone else's day."
   }
 }
 
-fn reason_for(advice: Advice, day: Day, person: Person) -> Reason {
+fn reason_for(day: Day, dearer: [Day], person: Person) -> Reason {
   spec has_a_tour = any tour: Tour { is_left_for(day.trip, person, tour) }
   claim (result is :limits | :hours | :skips) == not has_a_tour
   claim (result == :no_escort)
@@ -60,12 +35,7 @@ fn reason_for(advice: Advice, day: Day, person: Person) -> Reason {
 
   // The budget is never blamed without a day to show for it. `next_step` says what those days are.
   claim if result == :budget {
-    advice.for_more is not none
-      and if advice.split is not none and day.plan.is_together() {
-        any offer in advice.dearer_together { pleases(offer.day, person.name) }
-      } else {
-        any offer in advice.dearer { pleases(offer.day, person.name) }
-      }
+    any other in dearer { pleases(other, person.name) }
   }
 
   wanted = Tour.all.filter(tour => tour.grants_wish_of(person))
@@ -82,10 +52,7 @@ fn reason_for(advice: Advice, day: Day, person: Person) -> Reason {
 
   if person.is_child() and not has_an_escort { return :no_escort }
 
-  is_on_stay_together = advice.split is not none and day.plan.is_together()
-  dearer = if is_on_stay_together { advice.dearer_together } else { advice.dearer }
-  can_be_bought = dearer.any(offer => grants_wish_to(offer.day, person.name))
-  if advice.for_more is not none and can_be_bought { :budget } else { :rest_of_day }
+  if dearer.any(other => grants_wish_to(other, person.name)) { :budget } else { :rest_of_day }
 }
 
 // A hoped-for day has more answers for a person than the notes do, so this goes by the name.

@@ -2,24 +2,18 @@ import ./exhaustive
 import ./rules
 import ./samples { best_plan, port_call, random_budget, random_family }
 
-expect limits_text(:zip_line) == "Ages 10 to 70, a steep climb on foot"
-expect limits_text(:tubing) == "Ages 7 and up, swimming with a vest, an easy mile on foot"
-expect limits_text(:beach) == "All ages"
-
 fn excuse(person: Person, aboard: Str, skipped: List<Tour> = []) -> Text? {
   trip = Trip { party: [person], call: port_call("08:00", aboard), skipped }
   day = try rules.approve(trip, try best_plan(trip, 1))
-  var advice = Advice { together: day, split: none, for_less: none, for_more: none }
+  var shown = Suggestion { day }
   if each(false, true) {
     // Even a dearer day that granted the wish wouldn't come first.
     people: List<Person> = [Person { ..person, swimming: :strong }]
     easy = Trip { party: people, call: port_call("08:00", "17:00") }
-    offer = interview.Offer { dollars: 999, day: try rules.approve(easy, try best_plan(easy, 1)) }
-
-    advice = Advice { ..advice, for_more: offer, dearer: [offer] }
+    shown.dearer.push(try rules.approve(easy, try best_plan(easy, 1)))
   }
 
-  why_not_granted(advice, day, person)
+  why_not_granted(shown, person)
 }
 
 test "a wish that isn't granted gets the reason that applies, ahead of the budget" {

@@ -17,7 +17,7 @@ pub view Recommendation(advice: Advice) {
   day = desk.shown_day else return
 
   if advice.split is some(split) {
-    <SplitVerdict split={split} together={advice.together}/>
+    <SplitVerdict split={split.day} together={advice.together.day}/>
     <Offers advice={advice}/>
     <tabs.Tabs
       id="days"

@@ -192,13 +192,13 @@ fn expect_advice(tab: BrowserTab, told: Notes) {
   less = advice.for_less.map(offer => "less ${offer.dollars.with_commas()}")
   more = advice.for_more.map(offer => "more ${offer.dollars.with_commas()}")
   expect offers(tab) == [less, more].filter_map(offer => offer)
-  if advice.split is some(day) {
+  if advice.split is some(split) {
     tab.click("Split up")
-    expect_day(tab, day)
+    expect_day(tab, split.day)
     tab.click("Stay together")
   }
 
-  expect_day(tab, advice.together)
+  expect_day(tab, advice.together.day)
 }
 
 // One day replaces another in the same tab, so anything that's left over would show.
@@ -227,7 +227,8 @@ test "so do those of a day that's only lunch, has no lunch, or ends past the isl
   )
   told = Notes { party: random_trip(1, 6).party, call }
   :recommend(advice) = interview.next_step(told) else panic("no day")
-  expect (advice.together.plan.tours().size > 0, advice.together.plan.legs.size) == tours_and_legs
+  expect (advice.together.day.plan.tours().size > 0, advice.together.day.plan.legs.size)
+    == tours_and_legs
   expect_advice(open_tab("/"), told)
 }
 

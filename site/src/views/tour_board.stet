@@ -5,10 +5,11 @@ import extra/data_table
 import ../desk
 import ../model/clock { duration_text }
 import ../model/island { lunch_places }
+import ../model/party { Skill }
 import ../model/plan { Trip }
 import ../model/prices
-import ../model/reasons
-import ../model/tours { Tour, departures }
+import ../model/timetable
+import ../model/tours { Tour, departures, limits }
 import ../model/words
 import ./symbols { wish_icon }
 
@@ -26,17 +27,40 @@ data Listing {
 pub Listing is fields.Fields
 
 fn listing(tour: Tour, trip: Trip?, booked: [Tour]) -> Listing {
-  prospect = trip.map(known => reasons.prospect(known, tour)) else "Ask at the desk"
+  standing = trip.map(known => prospect(known, tour)) else "Ask at the desk"
   Listing {
     tour,
     title: tour.title,
-    limits: reasons.limits_text(tour),
+    limits: limits_text(tour),
     starts: starting_times(tour),
     minutes: tour.minutes,
     dollars: tour.dollars,
-    prospect: if booked.has(tour) { "In your day" } else { prospect },
+    prospect: if booked.has(tour) { "In your day" } else { standing },
     is_booked: booked.has(tour),
   }
+}
+
+fn limits_text(tour: Tour) -> Text {
+  limit = limits(tour)
+  ages: Text = match (limit.min_age, limit.max_age) {
+    (youngest, some(oldest)) => "Ages {youngest} to {oldest}"
+    (0, none) => "All ages"
+    (youngest, none) => "Ages {youngest} and up"
+  }
+
+  demands = Skill.all.filter_map(skill => ", {try words.demand(skill, tour.needs(skill))}")
+  ages + demands.join("")
+}
+
+// What's known so far about whether this party can take the tour.
+fn prospect(trip: Trip, tour: Tour) -> Text {
+  if not timetable.fits_the_day(trip.call, tour) { return "Doesn't fit your hours" }
+  if not timetable.open_tours(trip).has(tour) { return "Skipped" }
+  barred = trip.party.filter(person => not tour.might_take(person))
+  if not barred.is_empty() { return "Not for {words.names(barred)}" }
+  unknown = Skill.all.filter(skill => trip.party.any(person => tour.must_ask(person, skill)))
+  if unknown.is_empty() { return "Open to all of you" }
+  "Depends on {words.in_prose(unknown.map(skill => "{skill.name}"))}"
 }
 
 fn starting_times(tour: Tour) -> Text {

@@ -3,6 +3,10 @@ import ../visitor { bring_sample_family, plan_a_split_day }
 
 with test_tabs
 
+expect limits_text(:zip_line) == "Ages 10 to 70, a steep climb on foot"
+expect limits_text(:tubing) == "Ages 7 and up, swimming with a vest, an easy mile on foot"
+expect limits_text(:beach) == "All ages"
+
 test "the board says how each tour stands for the party" {
   tab = open_tab("/")
   plan_a_split_day(tab)

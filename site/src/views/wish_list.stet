@@ -1,10 +1,11 @@
 import icons { Icon }
-import ../model/interview { Advice }
+import ../model/interview { Suggestion }
 import ../model/reasons
-import ../model/rules { Day }
 import ./symbols { wish_icon }
 
-pub view WishList(advice: Advice, day: Day) {
+pub view WishList(shown: Suggestion) {
+  day = shown.day
+
   if day.trip.wishes_made() == 0 { return }
   <section class="panel wish-list">
     <h2>"Who gets their wish"</h2>
@@ -22,7 +23,7 @@ pub view WishList(advice: Advice, day: Day) {
               ": {granting.title}"
             } else {
               ": no {wish.name}. "
-              <small class="muted">{reasons.why_not_granted(advice, day, person)}</small>
+              <small class="muted">{reasons.why_not_granted(shown, person)}</small>
             }
           </p>
         </li>
