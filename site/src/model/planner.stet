@@ -4,7 +4,7 @@
 import ./candidates { Contest, Waste }
 import ./catalog { Catalog }
 import ./comfort_search
-import ./lineups { Lineup, People }
+import ./lineups { Lineup }
 import ./plan { Plan, Trip }
 import ./rules
 import ./timetable { Span }
@@ -47,17 +47,20 @@ fn best_at_any_price(trip: Trip, most_groups: Int) -> Plan? {
     }
   }
 
-  for outline in outlines[1..] { enter_days_with_lunch(edit contest, outline, all) }
+  for outline in outlines[1..] {
+    enter_days_with_lunch(edit contest, outline, all, trip.wishes_made())
+  }
+
   contest.winner(trip)
 }
 
-fn enter_days_with_lunch(edit contest: Contest, outline: [Span], all: [Lineup]) {
+fn enter_days_with_lunch(edit contest: Contest, outline: [Span], all: [Lineup], wishes_made: Int) {
   afternoons = fitting(outline[1], all)
-  var granted_later: People = 0
-  for second in afternoons { granted_later |= second.granted }
+  most_later = afternoons.map(second => second.granted.count_ones()).max() else return
   least_later = afternoons.map(second => second.discomfort).min() else return
   for first in fitting(outline[0], all) {
-    most_wishes = (first.granted | granted_later).count_ones()
+    // Most mornings couldn't lead, even with the best that any afternoon has to add.
+    most_wishes = min(first.granted.count_ones() + most_later, wishes_made)
     if not contest.would_lead(most_wishes, first.discomfort + least_later) { continue }
     for second in afternoons { contest.enter_around_lunch(outline, first, second) }
   }
