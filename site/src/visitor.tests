@@ -61,12 +61,12 @@ pub const same_time = "the same as ship time"
 // The margin is an hour.
 pub fn give_hours(
   tab: BrowserTab,
-  ashore: Str = "08:00",
-  aboard: Str = "17:00",
+  ashore_from: Str = "08:00",
+  all_aboard: Str = "17:00",
   island: Str = "1 hour ahead of ship time",
 ) {
-  tab.type("Ashore from (ship time)", ashore)
-  tab.type("All aboard (ship time)", aboard)
+  tab.type("Ashore from (ship time)", ashore_from)
+  tab.type("All aboard (ship time)", all_aboard)
   tab.type("Island time is", island)
   tab.click("Continue")
 }
@@ -128,15 +128,15 @@ pub fn change_aboard(tab: BrowserTab, names: [Str]) {
 // Takes Ann (40) and Bob (42) as far as their wishes.
 pub fn bring_ann_and_bob(
   tab: BrowserTab,
-  ashore: Str = "08:00",
-  aboard: Str = "17:00",
+  ashore_from: Str = "08:00",
+  all_aboard: Str = "17:00",
   island: Str = same_time,
 ) {
   // The notes have these two lines only once the hours are known.
   lines = css(".topic-aboard p, .topic-budget p")
   introduce(tab, [("Ann", 40), ("Bob", 42)])
   expect tab.texts(lines) == []
-  give_hours(tab, ashore: ashore, aboard: aboard, island: island)
+  give_hours(tab, ashore_from: ashore_from, all_aboard: all_aboard, island: island)
   expect tab.texts(lines) == ["Nobody", "No limit"]
 }
 

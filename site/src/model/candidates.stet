@@ -18,7 +18,7 @@ pub fn Candidate.to_plan(self, trip: Trip) -> Plan {
   var legs = List<Leg>()
   for i, span in @outline {
     groups = @lineups[i].seatings.map(seating => Group {
-      members: lineups.members(trip.party, seating.people),
+      members: lineups.members(trip.ashore, seating.people),
       booking: if seating.tour is some(tour) { span.book(tour) } else { none },
     })
 

@@ -17,12 +17,12 @@ data Lunch { outline: List<Span>, dollars: Int, mornings: List<Shelf>, afternoon
 data Shelf { granted: People, lineups: List<PricedLineup>, cheapest: PricedLineup }
 
 pub fn Catalog.new(trip: Trip, most_groups: Int, outlook: Outlook) -> Catalog {
-  all = price_search.find(trip.party, timetable.open_tours(trip), most_groups, outlook)
+  all = price_search.find(trip.ashore, timetable.open_tours(trip), most_groups, outlook)
   outlines = timetable.outlines(trip.call)
   day = outlines[0][0]
   lunches = outlines[1..].map(outline => Lunch {
     outline,
-    dollars: price_for(trip.party, lunch_price(outline[0].to.place)),
+    dollars: price_for(trip.ashore, lunch_price(outline[0].to.place)),
     mornings: shelves(outline[0], all),
     afternoons: shelves(outline[1], all),
   })

@@ -9,19 +9,19 @@ fn expect_the_best_buys(trip: Trip, most_groups: Int) {
   for budget in least.values().flat_map(dollars => [dollars - 1, dollars]) + [9_999] {
     found = catalog.best_within(budget)
     expect found.map(day => checked_merits(trip, day)) == exhaustive.best_within(least, budget)
-    if found is some(day) { expect day.bill(trip.party).total() <= budget }
+    if found is some(day) { expect day.bill(trip.ashore).total() <= budget }
   }
 
-  for wishes in 0..=trip.party.size + 1 {
+  for wishes in 0..=trip.ashore.size + 1 {
     found = catalog.cheapest(wishes)
-    expect found?.bill(trip.party).total() == exhaustive.least_for(least, wishes)
+    expect found?.bill(trip.ashore).total() == exhaustive.least_for(least, wishes)
     if found is some(day) { expect checked_merits(trip, day).wishes >= wishes }
   }
 
-  wanted = (exhaustive.best_within(least, 9_999)?.wishes else 0) - trip.party.size % 2
+  wanted = (exhaustive.best_within(least, 9_999)?.wishes else 0) - trip.ashore.size % 2
   days = catalog.days_granting(wanted)
   expect days.all(day => checked_merits(trip, day).wishes >= wanted)
-  expect trip.party.filter(person => days.any(day => day.tour_granting_wish(person) is not none))
+  expect trip.ashore.filter(person => days.any(day => day.tour_granting_wish(person) is not none))
     == exhaustive.could_be_pleased(trip, most_groups, wanted)
 }
 
@@ -38,6 +38,10 @@ test "the best buys are found in awkward hours too" (seed: u32) {
 
 test "the best buys are found for parties of seven to ten" (seed: u32) {
   set_time_limit(120s)
-  trip = Trip { party: random_family(seed, 7 + seed % 4).party, call: port_call("08:00", "18:00") }
+  trip = Trip {
+    ashore: random_family(seed, 7 + seed % 4).ashore,
+    call: port_call("08:00", "18:00"),
+  }
+
   expect_the_best_buys(trip, max_groups)
 }

@@ -15,11 +15,20 @@ pub type HoursAhead = Int where -3 <= it <= 3
 pub type Margin = Int where 15 <= it <= 120
 
 // The ship's hours in port.
-pub data PortCall { ashore: ShipTime, aboard: ShipTime, hours_ahead: HoursAhead, margin: Margin }
-  where 0 <= ashore.ship_minutes < aboard.ship_minutes < minutes_in_day
+pub data PortCall {
+  ashore_from: ShipTime,
+  all_aboard: ShipTime,
+  hours_ahead: HoursAhead,
+  margin: Margin,
+} where 0 <= ashore_from.ship_minutes < all_aboard.ship_minutes < minutes_in_day
 
 ShipTime is Json
-PortCall is Json
+
+// The two times are saved under their first names, so that older notes still open.
+PortCall is Json {
+  ashore_from as "ashore"
+  all_aboard as "aboard"
+}
 
 pub fn PortCall.on_island(self, time: ShipTime) -> IslandTime {
   claim @on_ship(result) == time
@@ -35,7 +44,7 @@ pub fn PortCall.on_ship(self, time: IslandTime) -> ShipTime {
 
 // The latest that anyone may reach the pier.
 pub fn PortCall.back_by(self) -> ShipTime {
-  ShipTime { ship_minutes: @aboard.ship_minutes - @margin }
+  ShipTime { ship_minutes: @all_aboard.ship_minutes - @margin }
 }
 
 pub fn IslandTime.plus(self, minutes: Int) -> IslandTime {

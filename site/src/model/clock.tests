@@ -1,8 +1,14 @@
 fn ship(text: Str) -> ShipTime { ShipTime.from_field(text) else panic("not a time") }
 
 test "an island that's an hour ahead shows a later time than the ship does" {
-  call = PortCall { ashore: ship("08:00"), aboard: ship("16:30"), hours_ahead: 1, margin: 45 }
-  expect call.on_island(call.aboard).text() == "5:30 pm"
+  call = PortCall {
+    ashore_from: ship("08:00"),
+    all_aboard: ship("16:30"),
+    hours_ahead: 1,
+    margin: 45,
+  }
+
+  expect call.on_island(call.all_aboard).text() == "5:30 pm"
   expect call.on_ship(IslandTime { minutes: 12 * 60 }).text() == "11:00 am"
   expect call.back_by().text() == "3:45 pm"
 }

@@ -6,14 +6,14 @@ import ./tours { Tour }
 
 // The lineups of up to `max_groups` tours that are worth considering, and the one with no tour.
 // Anyone who hasn't been asked about a skill is taken to have it.
-pub fn find(party: [Person], tours: [Tour], max_groups: Int) -> List<Lineup> {
-  everyone = lineups.all_of(party)
-  companies = lineups.companies(party)
-  var found: List<Lineup> = [lineups.with_no_tour(everyone)]
-  for openings in selections(lineups.useful_openings(party, tours, :hopeful), max_groups) {
+pub fn find(ashore: [Person], tours: [Tour], max_groups: Int) -> List<Lineup> {
+  all_ashore = lineups.all_of(ashore)
+  companies = lineups.companies(ashore)
+  var found: List<Lineup> = [lineups.with_no_tour(all_ashore)]
+  for openings in selections(lineups.useful_openings(ashore, tours, :hopeful), max_groups) {
     var search = Search { openings, companies, chosen: List.filled(openings.size, People(0)) }
     least = lineups.discomfort_before_seating + openings.sum(opening => opening.least_discomfort)
-    search.seat(0, everyone, 0, least)
+    search.seat(0, all_ashore, 0, least)
     found.extend(search.kept)
   }
 

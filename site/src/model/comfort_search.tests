@@ -2,11 +2,11 @@ const mum = Person { name: "Mum", age: 40, wish: :thrills, will_separate: true }
 const dad = Person { name: "Dad", age: 41, wish: :thrills, will_separate: true }
 const baby = Person { name: "Baby", age: 1, approved_adults: ["Mum", "Dad"], will_separate: true }
 
-fn described(party: [Person], tours: [Tour], max_groups: Int) -> List<Text> {
-  find(party, tours, max_groups).map(lineup => {
+fn described(ashore: [Person], tours: [Tour], max_groups: Int) -> List<Text> {
+  find(ashore, tours, max_groups).map(lineup => {
     lineup.seatings
       .map(seating => {
-        names = lineups.members(party, seating.people).map(person => person.name)
+        names = lineups.members(ashore, seating.people).map(person => person.name)
         "{seating.tour?.name else "nothing"}: {names.join(" ")}"
       })
       .join(", ")

@@ -22,13 +22,13 @@ pub fn could_be_pleased(trip: Trip, most_groups: Int, wishes: Int) -> List<Perso
     if merits.wishes >= wishes { anyone |= pleased }
   }
 
-  trip.party.filter(person => anyone & subset(trip.party, other => other == person) != 0)
+  trip.ashore.filter(person => anyone & subset(trip.ashore, other => other == person) != 0)
 }
 
 // The tours that would grant this person's wish, and that their limits, the hours and skips allow.
 pub fn tours_left_for(trip: Trip, person: Person) -> List<Tour> {
-  start = trip.call.ashore.ship_minutes + 60 * trip.call.hours_ahead
-  end = trip.call.aboard.ship_minutes + 60 * trip.call.hours_ahead - trip.call.margin
+  start = trip.call.ashore_from.ship_minutes + 60 * trip.call.hours_ahead
+  end = trip.call.all_aboard.ship_minutes + 60 * trip.call.hours_ahead - trip.call.margin
   running(trip, :pier, start, :pier, end)
     .filter(tour => person.wish == tour.wish and meets_limits(person, tour))
 }
@@ -36,9 +36,9 @@ pub fn tours_left_for(trip: Trip, person: Person) -> List<Tour> {
 // Every kind of day that fits the hours, with those whose wishes it grants.
 fn every_day(trip: Trip, most_groups: Int) -> List<(Subset, Merits)> {
   call = trip.call
-  start = call.ashore.ship_minutes + 60 * call.hours_ahead
-  end = call.aboard.ship_minutes + 60 * call.hours_ahead - call.margin
-  ways = divisions(trip.party, most_groups)
+  start = call.ashore_from.ship_minutes + 60 * call.hours_ahead
+  end = call.all_aboard.ship_minutes + 60 * call.hours_ahead - call.margin
+  ways = divisions(trip.ashore, most_groups)
   var found = Set<(Subset, Merits)>()
 
   for place in [Place.wharf, :terrace, :shack] {
@@ -47,10 +47,10 @@ fn every_day(trip: Trip, most_groups: Int) -> List<(Subset, Merits)> {
       if start + ride > lunch or lunch + 60 + ride > end { continue }
       before = running(trip, :pier, start, place, lunch)
       after = running(trip, place, lunch + 60, :pier, end)
-      mornings = outcomes(trip.party, ways, before)
-      afternoons = outcomes(trip.party, ways, after)
+      mornings = outcomes(trip.ashore, ways, before)
+      afternoons = outcomes(trip.ashore, ways, after)
       can_all_tour =
-        (before + after).any(tour => trip.party.all(person => meets_limits(person, tour)))
+        (before + after).any(tour => trip.ashore.all(person => meets_limits(person, tour)))
       for earlier, groups_before in mornings {
         for later, groups_after in afternoons {
           wishes = (earlier | later).count_ones()
@@ -66,7 +66,7 @@ fn every_day(trip: Trip, most_groups: Int) -> List<(Subset, Merits)> {
   lunch_fits = found.size > 0
   all_day = running(trip, :pier, start, :pier, end)
   if not all_day.is_empty() {
-    for pleased, groups in outcomes(trip.party, ways, all_day) {
+    for pleased, groups in outcomes(trip.ashore, ways, all_day) {
       if lunch_fits and groups > 1 { continue }
       wishes = pleased.count_ones()
       day = Merits { wishes, extra_groups: groups - 1, has_lunch: false, has_tour: true }
@@ -83,10 +83,10 @@ fn best_of(days: [Merits]) -> Merits? {
 
 // Every kind of day that fits the hours, with the least that it can cost.
 pub fn least_dollars(trip: Trip, most_groups: Int) -> Map<Merits, Int> {
-  (call, party) = (trip.call, trip.party)
-  start = call.ashore.ship_minutes + 60 * call.hours_ahead
-  end = call.aboard.ship_minutes + 60 * call.hours_ahead - call.margin
-  ways = divisions(party, most_groups)
+  (call, ashore) = (trip.call, trip.ashore)
+  start = call.ashore_from.ship_minutes + 60 * call.hours_ahead
+  end = call.all_aboard.ship_minutes + 60 * call.hours_ahead - call.margin
+  ways = divisions(ashore, most_groups)
   var found = Map<Merits, Int>()
 
   for place in [Place.wharf, :terrace, :shack] {
@@ -95,13 +95,13 @@ pub fn least_dollars(trip: Trip, most_groups: Int) -> Map<Merits, Int> {
       if start + ride > lunch or lunch + 60 + ride > end { continue }
       before = running(trip, :pier, start, place, lunch)
       after = running(trip, place, lunch + 60, :pier, end)
-      var mornings = priced_outcomes(party, ways, before, :pier, place)
-      var afternoons = priced_outcomes(party, ways, after, place, :pier)
+      var mornings = priced_outcomes(ashore, ways, before, :pier, place)
+      var afternoons = priced_outcomes(ashore, ways, after, place, :pier)
 
       // The whole party may go straight there, or straight back.
       keep_least(edit mornings, Outcome { pleased: 0, groups: 1, has_tour: false }, ride)
       keep_least(edit afternoons, Outcome { pleased: 0, groups: 1, has_tour: false }, ride)
-      meal = lunch_bill(party, place)
+      meal = lunch_bill(ashore, place)
       for earlier, dollars_before in mornings {
         for later, dollars_after in afternoons {
           day = Merits {
@@ -119,7 +119,7 @@ pub fn least_dollars(trip: Trip, most_groups: Int) -> Map<Merits, Int> {
 
   lunch_fits = found.size > 0
   all_day = running(trip, :pier, start, :pier, end)
-  for outcome, dollars in priced_outcomes(party, ways, all_day, :pier, :pier) {
+  for outcome, dollars in priced_outcomes(ashore, ways, all_day, :pier, :pier) {
     if lunch_fits and outcome.groups > 1 { continue }
     wishes = outcome.pleased.count_ones()
     day = Merits { wishes, extra_groups: outcome.groups - 1, has_lunch: false, has_tour: true }
@@ -145,7 +145,7 @@ data Outcome { pleased: Subset, groups: Int, has_tour: Bool }
 
 // The least that each outcome can cost, with every group on a tour, wished for or not.
 fn priced_outcomes(
-  party: [Person],
+  ashore: [Person],
   ways: [List<Subset>],
   on_offer: [Tour],
   from: Place,
@@ -157,7 +157,7 @@ fn priced_outcomes(
     var least = Map<Subset, Int>()
     for tour in on_offer {
       var dollars = van_bill(from, tour, to), pleased: Subset = 0, is_open = true
-      for i, person in party {
+      for i, person in ashore {
         if (group >> i) & 1 == 0 { continue }
         is_open = is_open and meets_limits(person, tour)
         dollars += fare(person, tour.dollars)
@@ -204,7 +204,7 @@ pub fn fare(person: Person, price: Int) -> Int {
   }
 }
 
-pub fn lunch_bill(party: [Person], place: Place) -> Int {
+pub fn lunch_bill(ashore: [Person], place: Place) -> Int {
   price = match place {
     :shack => 12
     :wharf => 18
@@ -212,7 +212,7 @@ pub fn lunch_bill(party: [Person], place: Place) -> Int {
     else => panic("not a restaurant")
   }
 
-  party.sum(person => fare(person, price))
+  ashore.sum(person => fare(person, price))
 }
 
 pub fn van_bill(from: Place, tour: Tour?, to: Place) -> Int {
@@ -233,9 +233,9 @@ fn running(trip: Trip, from: Place, start: Int, to: Place, end: Int) -> List<Tou
 // Some of the party, with one bit for each position in it.
 type Subset = u16
 
-fn subset(party: [Person], is_in: fn(Person) -> Bool) -> Subset {
+fn subset(ashore: [Person], is_in: fn(Person) -> Bool) -> Subset {
   var found: Subset = 0
-  for i, person in party {
+  for i, person in ashore {
     if is_in(person) { found |= 1 << i }
   }
 
@@ -243,9 +243,9 @@ fn subset(party: [Person], is_in: fn(Person) -> Bool) -> Subset {
 }
 
 // Every way to divide the party into groups that are allowed.
-fn divisions(party: [Person], most_groups: Int) -> List<List<Subset>> {
+fn divisions(ashore: [Person], most_groups: Int) -> List<List<Subset>> {
   var found: List<List<List<Person>>> = [[]]
-  for person in party {
+  for person in ashore {
     var longer = List<List<List<Person>>>()
     for groups in found {
       if groups.size < most_groups { longer.push(groups + [[person]]) }
@@ -260,11 +260,11 @@ fn divisions(party: [Person], most_groups: Int) -> List<List<Subset>> {
   }
 
   found
-    .filter(groups => groups.all(group => is_allowed(party, group)))
-    .map(groups => groups.map(group => subset(party, person => group.has(person))))
+    .filter(groups => groups.all(group => is_allowed(ashore, group)))
+    .map(groups => groups.map(group => subset(ashore, person => group.has(person))))
 }
 
-fn is_allowed(party: [Person], group: [Person]) -> Bool {
+fn is_allowed(ashore: [Person], group: [Person]) -> Bool {
   adults = group.filter(person => person.age >= 18)
   children = group.filter(person => person.age < 18)
   unwilling = group.count(person => person.will_separate != true)
@@ -273,17 +273,17 @@ fn is_allowed(party: [Person], group: [Person]) -> Bool {
   })
 
   children.all(child => adults.any(adult => child.approved_adults.has(adult.name)))
-    and (unwilling == 0 or unwilling == party.count(person => person.will_separate != true))
-    and (has_company or group.size == party.size)
+    and (unwilling == 0 or unwilling == ashore.count(person => person.will_separate != true))
+    and (has_company or group.size == ashore.size)
 }
 
 // Each set of people whose wishes could be granted at once, with the fewest groups that do it. Any
 // group may go without a tour here, to show that a Day loses nothing by ruling that out.
-fn outcomes(party: [Person], ways: [List<Subset>], on_offer: [Tour]) -> Map<Subset, Int> {
-  offers = on_offer.map(
+fn outcomes(ashore: [Person], ways: [List<Subset>], on_offer: [Tour]) -> Map<Subset, Int> {
+  openings = on_offer.map(
     tour => (
-      subset(party, person => not meets_limits(person, tour)),
-      subset(party, person => person.wish == tour.wish and tour.wish != Wish.anything),
+      subset(ashore, person => not meets_limits(person, tour)),
+      subset(ashore, person => person.wish == tour.wish and tour.wish != Wish.anything),
     )
   )
 
@@ -292,7 +292,7 @@ fn outcomes(party: [Person], ways: [List<Subset>], on_offer: [Tour]) -> Map<Subs
     var so_far: List<Subset> = [0]
     for group in groups {
       without_a_tour = copy so_far
-      for (barred, keen) in offers {
+      for (barred, keen) in openings {
         if group & barred != 0 or group & keen == 0 { continue }
         for pleased in without_a_tour { so_far.push(pleased | (group & keen)) }
       }

@@ -9,25 +9,25 @@ import ./rules { Day, has_no_strangers }
 pub fn at_best(trip: Trip, plan: Plan) -> Day? {
   claim if result is some(day) { only_fills_in_blanks(day.trip, trip) }
   claim if result is some(day) and plan.is_together() { day.plan.is_together() }
-  claim if result is some(day) and has_no_strangers(plan, trip.party) {
-    wish_count(day.plan, day.trip.party) == wish_count(plan, trip.party)
+  claim if result is some(day) and has_no_strangers(plan, trip.ashore) {
+    wish_count(day.plan, day.trip.ashore) == wish_count(plan, trip.ashore)
   }
 
-  people = Party.of(trip.party.map(with_best_answers)) else panic("the names haven't changed")
+  people = Party.of(trip.ashore.map(with_best_answers)) else panic("the names haven't changed")
   hoped = Plan { legs: plan.legs.map(leg_at_best) }
-  prove if has_no_strangers(plan, trip.party) {
-    wish_count(hoped, people) == wish_count(plan, trip.party)
+  prove if has_no_strangers(plan, trip.ashore) {
+    wish_count(hoped, people) == wish_count(plan, trip.ashore)
   } by {
     prove every i, leg in plan.legs {
-      every j, group in leg.groups { seats_the_same(trip.party, group, hoped.legs[i].groups[j]) }
+      every j, group in leg.groups { seats_the_same(trip.ashore, group, hoped.legs[i].groups[j]) }
     } by {
-      answers_change_no_seat(trip.party, group, hoped.legs[i].groups[j])
+      answers_change_no_seat(trip.ashore, group, hoped.legs[i].groups[j])
     }
 
-    answers_change_no_wish(trip.party, plan, people, hoped)
+    answers_change_no_wish(trip.ashore, plan, people, hoped)
   }
 
-  rules.approve(Trip { ..trip, party: people }, hoped)
+  rules.approve(Trip { ..trip, ashore: people }, hoped)
 }
 
 fn leg_at_best(leg: Leg) -> Leg { Leg { ..leg, groups: leg.groups.map(group_at_best) } }
@@ -51,9 +51,9 @@ pub spec fn only_fills_in_blanks(hoped: Trip, known: Trip) -> Bool {
     and hoped.skipped == known.skipped
     and hoped.budget == known.budget
     and hoped.staying_aboard == known.staying_aboard
-    and hoped.party.size == known.party.size
-    and every i, person in known.party {
-      supposed = hoped.party[i]
+    and hoped.ashore.size == known.ashore.size
+    and every i, person in known.ashore {
+      supposed = hoped.ashore[i]
       person == Person {
         ..supposed,
         swimming: if person.swimming is none { none } else { supposed.swimming },

@@ -11,7 +11,7 @@ fn may_hope_for_the_reef(person: Person) -> Bool {
     to: Meeting { place: :pier, time: island_time(13) },
   }
 
-  at_best(Trip { party: [person], call: port_call("08:00", "17:00") }, Plan { legs: [leg] })
+  at_best(Trip { ashore: [person], call: port_call("08:00", "17:00") }, Plan { legs: [leg] })
     is not none
 }
 

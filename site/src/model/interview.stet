@@ -146,17 +146,17 @@ spec fn those_aboard(told: Notes) -> [Person] {
 }
 
 spec fn is_as_noted(trip: Trip, told: Notes) -> Bool {
-  trip.party == those_ashore(told)
+  trip.ashore == those_ashore(told)
     and trip.staying_aboard == those_aboard(told)
     and told.call == trip.call
     and trip.skipped == told.skipped
     and trip.budget == told.budget
 }
 
-// A day's lunch and wishes are counted for `trip.party`, and its tours for the groups' members.
+// A day's lunch and wishes are counted for `trip.ashore`, and its tours for the groups' members.
 pub proof fn whoever_is_ticked_is_on_no_tour_and_no_bill(told: Notes, day: Day, name: Text) {
   require is_as_noted(day.trip, told) and told.staying_aboard.has(name)
-  claim every person in day.trip.party { person.name != name }
+  claim every person in day.trip.ashore { person.name != name }
   claim every leg in day.plan.legs {
     every group in leg.groups {
       every member in group.members { member.name != name }
@@ -181,7 +181,7 @@ spec fn is_a_step_up(dearer: Day, day: Day, told: Notes) -> Bool {
 }
 
 spec fn grants_more(day: Day, other: Day) -> Bool {
-  wish_count(day.plan, day.trip.party) > wish_count(other.plan, other.trip.party)
+  wish_count(day.plan, day.trip.ashore) > wish_count(other.plan, other.trip.ashore)
 }
 
 spec fn could_come_true(hope: Day, told: Notes) -> Bool {
@@ -190,11 +190,11 @@ spec fn could_come_true(hope: Day, told: Notes) -> Bool {
 }
 
 // The question goes to just those who'd be on the tour, and haven't said if they meet its limit.
-spec fn is_needed(check: SkillCheck, everyone: [Person]) -> Bool {
+spec fn is_needed(check: SkillCheck, ashore: [Person]) -> Bool {
   check.people.size > 0 and any leg in check.hope.plan.legs {
     any group in leg.groups {
       group.booking?.tour == check.tour
-        and check.people == everyone.filter(person => {
+        and check.people == ashore.filter(person => {
           group.members.any(member => member.name == person.name)
             and is_unsettled(check.tour, check.skill, person)
         })
@@ -242,7 +242,7 @@ pub fn wishes_to_choose_from(trip: Trip, person: Person) -> List<Wish> {
 }
 
 pub fn wishers(trip: Trip) -> List<Person> {
-  trip.party.filter(person => person.has_wish() or not wishes_on_offer(trip, person).is_empty())
+  trip.ashore.filter(person => person.has_wish() or not wishes_on_offer(trip, person).is_empty())
 }
 
 fn plan_the_day(trip: Trip) -> Step {
@@ -254,7 +254,7 @@ fn plan_the_day(trip: Trip) -> Step {
   }
 
   hope_as_one = hoped_for(trip, as_one)
-  if skill_to_check(trip.party, hope_as_one) is some(check) { return :ask_skill(check) }
+  if skill_to_check(trip.ashore, hope_as_one) is some(check) { return :ask_skill(check) }
   together = approved(trip, as_one)
 
   for_any_groups = planner.propose(assume_willing(trip), max_groups)
@@ -262,11 +262,11 @@ fn plan_the_day(trip: Trip) -> Step {
   hope = hoped_for(trip, apart)
   var split: Day? = none
   if hope.wishes_granted() > together.wishes_granted() {
-    if trip.party.any(person => person.will_separate is none) {
+    if trip.ashore.any(person => person.will_separate is none) {
       return :ask_who_would_separate(together, hope)
     }
 
-    if skill_to_check(trip.party, hope) is some(check) { return :ask_skill(check) }
+    if skill_to_check(trip.ashore, hope) is some(check) { return :ask_skill(check) }
     split = approved(trip, apart)
   }
 
@@ -352,7 +352,7 @@ fn sure_offer(trip: Trip, plan: Plan) -> Offer {
 }
 
 fn budget_for(trip: Trip, plan: Plan) -> Budget {
-  Budget.of(plan.bill(trip.party).total()) else panic("the dearest day is under $3,000")
+  Budget.of(plan.bill(trip.ashore).total()) else panic("the dearest day is under $3,000")
 }
 
 fn hoped_for(trip: Trip, plan: Plan) -> Day {
@@ -366,19 +366,19 @@ fn approved(trip: Trip, plan: Plan) -> Day {
 // Supposes that everyone who hasn't been asked would be willing to separate.
 fn assume_willing(trip: Trip) -> Trip {
   people =
-    trip.party.map(person => Person { ..person, will_separate: person.will_separate else true })
-  Trip { ..trip, party: Party.of(people) else panic("the names haven't changed") }
+    trip.ashore.map(person => Person { ..person, will_separate: person.will_separate else true })
+  Trip { ..trip, ashore: Party.of(people) else panic("the names haven't changed") }
 }
 
 // The first unanswered question that one of the day's bookings depends on.
-fn skill_to_check(everyone: [Person], hope: Day) -> SkillCheck? {
-  claim if result is some(check) { check.hope == hope and is_needed(check, everyone) }
+fn skill_to_check(ashore: [Person], hope: Day) -> SkillCheck? {
+  claim if result is some(check) { check.hope == hope and is_needed(check, ashore) }
 
   for leg in hope.plan.legs {
     for group in leg.groups {
       tour = group.booking?.tour else continue
       for skill in Skill.all {
-        people = everyone.filter(person => {
+        people = ashore.filter(person => {
           group.members.any(member => member.name == person.name) and tour.must_ask(person, skill)
         })
 

@@ -22,10 +22,10 @@ fn play_on(edit told: Notes, truth: Trip) -> (List<Text>, Advice?) {
   var asked = List<Text>()
   for _ in 0..40 {
     match next_step(told) {
-      :ask_party => told.change_party(truth.party.map(it => Guest { name: it.name, age: it.age }))
+      :ask_party => told.change_party(truth.ashore.map(it => Guest { name: it.name, age: it.age }))
       :ask_hours => told.record(:hours(truth.call))
       :ask_approved_adults =>
-        tell(edit told, truth.party, it => :approved_adults(it.approved_adults))
+        tell(edit told, truth.ashore, it => :approved_adults(it.approved_adults))
       :ask_wishes(trip) => {
         people = named(truth, wishers(trip))
         asked.push("wishes {names(people)}")
@@ -38,7 +38,7 @@ fn play_on(edit told: Notes, truth: Trip) -> (List<Text>, Advice?) {
       }
       :ask_who_would_separate(_, _) => {
         asked.push("separate")
-        tell(edit told, truth.party, it => :will_separate(it.will_separate else true))
+        tell(edit told, truth.ashore, it => :will_separate(it.will_separate else true))
       }
       :recommend(advice) => return (asked, advice)
       :no_money(_) | :no_time => return (asked, none)
@@ -53,12 +53,12 @@ fn tell(edit told: Notes, people: [Person], fact: fn(Person) -> Fact) {
 }
 
 fn named(truth: Trip, people: [Person]) -> List<Person> {
-  truth.party.filter(person => people.any(other => other.name == person.name))
+  truth.ashore.filter(person => people.any(other => other.name == person.name))
 }
 
 fn names(people: [Person]) -> Text { people.map(person => person.name).join(" ") }
 
-fn full_day(people: Party) -> Trip { Trip { party: people, call: port_call("08:00", "18:00") } }
+fn full_day(people: Party) -> Trip { Trip { ashore: people, call: port_call("08:00", "18:00") } }
 
 const ana = Person { name: "Ana", age: 40, wish: :snorkeling }
 const ben = Person { name: "Ben", age: 41, wish: :beach }
@@ -97,7 +97,7 @@ test "nobody is asked to separate when the snorkeler is the child's only approve
 
 test "wishes aren't asked for when no tour could grant one" {
   (asked, some(advice)) =
-    play(Trip { party: [ana, ben], call: port_call("07:00", "10:00") }) else panic("no day")
+    play(Trip { ashore: [ana, ben], call: port_call("07:00", "10:00") }) else panic("no day")
   expect asked.is_empty() and summary(advice.together.day.plan) == ["stroll 7:30 am Ana Ben"]
 }
 
@@ -114,8 +114,8 @@ test "asking less loses no wishes, and ends in a day that suits the whole truth"
   expect (found is none) == (best is none)
   advice = found else return
   day = advice.recommended().day
-  expect day.wishes_granted() == best?.wishes_granted(truth.party)
-  expect advice.together.day.wishes_granted() == best_plan(truth, 1)?.wishes_granted(truth.party)
+  expect day.wishes_granted() == best?.wishes_granted(truth.ashore)
+  expect advice.together.day.wishes_granted() == best_plan(truth, 1)?.wishes_granted(truth.ashore)
   for group in day.plan.groups() {
     tour = group.booking?.tour else continue
     expect named(truth, group.members).all(person => tour.takes(person))
@@ -125,7 +125,7 @@ test "asking less loses no wishes, and ends in a day that suits the whole truth"
 // Adding people and changing answers can leave any mix of blanks in the notes.
 fn with_blanks(trip: Trip, seed: u32) -> Notes {
   var rng = random.new(seed)
-  people = trip.party.map(person => Person {
+  people = trip.ashore.map(person => Person {
     ..person,
     swimming: if rng.below(2) == 0 { none } else { person.swimming },
     walking: if rng.below(2) == 0 { none } else { person.walking },
@@ -173,7 +173,7 @@ fn supposing(told: Notes, is_at_best: Bool) -> Trip {
     will_separate: person.will_separate else is_at_best,
   })
 
-  Trip { ..told.trip() else panic("no hours"), party: people }
+  Trip { ..told.trip() else panic("no hours"), ashore: people }
 }
 
 // Answers just the questions that she asks, from the truth, until she recommends a day.
@@ -219,7 +219,7 @@ test "she offers the least that's sure to grant as many, and keeps that promise"
 fn reason_due(advice: Advice, day: Day, most_groups: Int, at_best: Trip, person: Person) -> Text? {
   left = exhaustive.tours_left_for(at_best, person)
   if left.is_empty() { return none }
-  escorts = at_best.party.filter(adult => person.approved_adults.has(adult.name))
+  escorts = at_best.ashore.filter(adult => person.approved_adults.has(adult.name))
   can_be_taken = escorts.any(adult => left.any(tour => exhaustive.meets_limits(adult, tour)))
   if person.age < 18 and not can_be_taken {
     return "No adult who may look after {person.name} can go on a tour that would suit."
@@ -236,7 +236,7 @@ test "every missed wish gets the reason that a search of every day bears out" (s
   set_time_limit(120s)
   budget = each(none, some(random_budget(seed)))
   family = random_family(seed, 1 + seed % 7)
-  truth = if seed % 2 == 0 { family } else { full_day(family.party) }
+  truth = if seed % 2 == 0 { family } else { full_day(family.ashore) }
   var told = with_blanks(Trip { ..truth, budget }, seed)
   advice = hear_out(edit told, truth) else return
   at_best = supposing(told, true)
@@ -244,10 +244,10 @@ test "every missed wish gets the reason that a search of every day bears out" (s
   if advice.split is not none { days.push((advice.together, 1)) }
   for (shown, most_groups) in days {
     day = shown.day
-    for i, person in day.trip.party {
+    for i, person in day.trip.ashore {
       if not person.has_wish() or day.plan.tour_granting_wish(person) is not none { continue }
       given = reasons.why_not_granted(shown, person)
-      if reason_due(advice, day, most_groups, at_best, at_best.party[i]) is some(due) {
+      if reason_due(advice, day, most_groups, at_best, at_best.ashore[i]) is some(due) {
         expect given == due
       } else {
         expect ["a limit", "ship's hours", "You skipped"].any(cause => given.contains(cause))
@@ -262,7 +262,7 @@ test "the recommended day stays as it is when its cost is made the budget" (seed
   truth = Trip { ..random_family(seed, 1 + seed % 7), budget }
   (_, found) = play(truth)
   day = (found else return).recommended().day
-  var told = Notes { party: day.trip.party, call: truth.call, skipped: truth.skipped }
+  var told = Notes { party: day.trip.ashore, call: truth.call, skipped: truth.skipped }
   told.record(:budget(Budget(day.bill().total())))
   after = hear_out(edit told, truth) else panic("no day")
   expect summary(after.recommended().day.plan) == summary(day.plan)
@@ -298,9 +298,9 @@ test "with no budget, someone alone gets the day of two such people, and pays fo
   drawn = random_trip(seed, 1)
   trip = Trip { ..drawn, call: each(drawn.call, random_call(seed)) }
   ages: List<Age> = [18, 40, 70, 71, 120]
-  person = Person { ..trip.party[0], age: ages[seed % 5] }
-  (_, alone) = play(Trip { ..trip, party: [person] })
-  (_, as_two) = play(Trip { ..trip, party: [person, Person { ..person, name: "Twin" }] })
+  person = Person { ..trip.ashore[0], age: ages[seed % 5] }
+  (_, alone) = play(Trip { ..trip, ashore: [person] })
+  (_, as_two) = play(Trip { ..trip, ashore: [person, Person { ..person, name: "Twin" }] })
   expect (alone is none) == (as_two is none)
   (day, their_day) = ((alone else return).recommended().day, (as_two else return).recommended().day)
   expect timings(day) == timings(their_day)
@@ -355,7 +355,7 @@ test "those who go ashore hear just what they would if the others were removed" 
   if next_step(told) is :ask_approved_adults { return }
 
   // They go on to the same day, by way of the same questions.
-  ashore = Trip { ..truth, party: named(truth, alone.party) }
+  ashore = Trip { ..truth, ashore: named(truth, alone.party) }
   expect play_on(edit told, ashore).0 == play_on(edit alone, ashore).0
   expect gist(next_step(told)) == gist(next_step(alone))
   expect told.aboard() == aboard

@@ -80,11 +80,16 @@ pub fn parts(day: Day) -> List<Part> {
     is_lunch(result[2], hours, first.to) and lists_each_group(result[3], hours, last)
   }
 
-  claim if result[2] is :lunch(_, dollars) { dollars == first.lunch_dollars(day.trip.party) }
+  claim if result[2] is :lunch(_, dollars) { dollars == first.lunch_dollars(day.trip.ashore) }
 
-  claim result[result.size - 1] is :meeting([back, aboard])
+  claim result[result.size - 1] is :meeting([back, all_aboard])
     and says(back, hours, "Everyone is back at the pier", last.to.time.minutes)
-    and says(aboard, hours, "All aboard", hours.aboard.ship_minutes + hours.hours_ahead * 60)
+    and says(
+      all_aboard,
+      hours,
+      "All aboard",
+      hours.all_aboard.ship_minutes + hours.hours_ahead * 60,
+    )
 
   (call, legs) = (day.trip.call, day.plan.legs)
   var found: List<Part> = [:meeting([stop(call, "Meet at the pier", legs[0].from.time)])]
@@ -93,7 +98,7 @@ pub fn parts(day: Day) -> List<Part> {
     invariant if i >= 1 { lists_each_group(found[1], call, first) }
     invariant if i >= 1 and legs.size == 2 { is_lunch(found[2], call, first.to) }
     invariant if i >= 1 and found[2] is :lunch(_, dollars) {
-      dollars == first.lunch_dollars(day.trip.party)
+      dollars == first.lunch_dollars(day.trip.ashore)
     }
 
     // A day has at most two legs, so this covers the rest.
@@ -106,11 +111,11 @@ pub fn parts(day: Day) -> List<Part> {
           stop(call, "Lunch at {leg.to.place.label}", leg.to.time),
           stop(call, "Lunch ends", next.from.time),
         ],
-        leg.lunch_dollars(day.trip.party),
+        leg.lunch_dollars(day.trip.ashore),
       )
       none => :meeting([
         stop(call, "Everyone is back at the pier", leg.to.time),
-        stop(call, "All aboard", call.on_island(call.aboard)),
+        stop(call, "All aboard", call.on_island(call.all_aboard)),
       ])
     })
   }
@@ -173,7 +178,7 @@ pub fn Escort.text(self) -> Text { "{@child.name} is with {words.names(@adults)}
 pub fn time_to_spare(day: Day) -> Text {
   call = day.trip.call
   back = call.on_ship(day.plan.end().time)
-  duration_text(call.aboard.ship_minutes - back.ship_minutes)
+  duration_text(call.all_aboard.ship_minutes - back.ship_minutes)
 }
 
 // This goes above the first meeting, if anyone is aboard.

@@ -4,7 +4,7 @@ import ./party { Person, Skill }
 import ./rules { may_go_together }
 import ./tours { Tour }
 
-// A set of people, with one bit for each position in the party.
+// A set of people, with one bit for each position in `Trip.ashore`.
 pub type People = u16
 
 // Discomfort chooses between lineups that grant as many wishes. One point is about as unwelcome as
@@ -24,29 +24,29 @@ pub data Seating { tour: Tour?, people: People }
 // `granted` has those whose wishes it grants.
 pub data Lineup { seatings: List<Seating>, granted: People, discomfort: Int }
 
-fn people_where(party: [Person], is_in: fn(Person) -> Bool) -> People {
+fn people_where(ashore: [Person], is_in: fn(Person) -> Bool) -> People {
   var people: People = 0
-  for position, person in party {
+  for position, person in ashore {
     if is_in(person) { people |= 1 << position }
   }
 
   people
 }
 
-pub fn all_of(party: [Person]) -> People { people_where(party, _ => true) }
+pub fn all_of(ashore: [Person]) -> People { people_where(ashore, _ => true) }
 
-pub fn members(party: [Person], people: People) -> List<Person> {
+pub fn members(ashore: [Person], people: People) -> List<Person> {
   var found = List<Person>()
-  for position, person in party {
+  for position, person in ashore {
     if (people >> position) & 1 == 1 { found.push(person) }
   }
 
   found
 }
 
-pub fn with_no_tour(everyone: People) -> Lineup {
+pub fn with_no_tour(all_ashore: People) -> Lineup {
   Lineup {
-    seatings: [Seating { tour: none, people: everyone }],
+    seatings: [Seating { tour: none, people: all_ashore }],
     granted: 0,
     discomfort: discomfort_of_no_tour,
   }
@@ -57,9 +57,9 @@ pub fn with_no_tour(everyone: People) -> Lineup {
 pub data Opening { tour: Tour, able: People, wishing: People, effort: Int, least_discomfort: Int }
 
 // A tour that has limits is only worth its questions if someone who could go wishes for it.
-pub fn useful_openings(party: [Person], tours: [Tour], outlook: Outlook) -> List<Opening> {
+pub fn useful_openings(ashore: [Person], tours: [Tour], outlook: Outlook) -> List<Opening> {
   openings = tours.map(tour => {
-    able = people_where(party, person => match outlook {
+    able = people_where(ashore, person => match outlook {
       :hopeful => tour.might_take(person)
       :cautious => tour.takes(person)
     })
@@ -67,7 +67,7 @@ pub fn useful_openings(party: [Person], tours: [Tour], outlook: Outlook) -> List
     Opening {
       tour,
       able,
-      wishing: able & people_where(party, person => tour.grants_wish_of(person)),
+      wishing: able & people_where(ashore, person => tour.grants_wish_of(person)),
       effort: Skill.all.sum(skill => tour.needs(skill).rank),
       least_discomfort: discomfort_of_an_extra_group - worth_of_a_star * tour.stars,
     }
@@ -86,19 +86,19 @@ pub fn Opening.discomfort_for(self, group: People, company: Int) -> Int {
 }
 
 // For each set of people, the discomfort of being a group, or none if the rules don't let them be.
-pub fn companies(party: [Person]) -> List<Int?> {
+pub fn companies(ashore: [Person]) -> List<Int?> {
   List.filled_by(
-    Int(all_of(party)) + 1,
-    people => discomfort_of_company(party, members(party, People(people))),
+    Int(all_of(ashore)) + 1,
+    people => discomfort_of_company(ashore, members(ashore, People(people))),
   )
 }
 
-fn discomfort_of_company(party: [Person], group: [Person]) -> Int? {
-  if not may_go_together(party, group) { return none }
+fn discomfort_of_company(ashore: [Person], group: [Person]) -> Int? {
+  if not may_go_together(ashore, group) { return none }
 
   // Someone who's the whole party hasn't been sent off alone.
-  if group.size == 1 and party.size > 1 { return discomfort_of_going_alone }
-  absent = party.filter(person => not group.has(person))
+  if group.size == 1 and ashore.size > 1 { return discomfort_of_going_alone }
+  absent = ashore.filter(person => not group.has(person))
   partings = group.sum(member => absent.count(adult => adult.may_look_after(member)))
   partings * discomfort_of_parting_child_and_adult
 }

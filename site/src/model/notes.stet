@@ -7,6 +7,7 @@ import ./prices { Budget }
 import ./tours { Tour }
 
 pub data Notes {
+  // Everyone, whether they go ashore or stay aboard.
   party: Party = [],
   call: PortCall? = none,
   skipped: List<Tour> = [],
@@ -51,7 +52,7 @@ pub fn Notes.objection_to(self, names: [Text]) -> Objection? {
 
 pub fn Notes.trip(self) -> Trip? {
   Trip {
-    party: Party.of(@ashore()) else panic("part of a party is still a party"),
+    ashore: Party.of(@ashore()) else panic("part of a party is still a party"),
     call: try @call,
     skipped: @skipped,
     budget: @budget,

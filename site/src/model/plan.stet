@@ -8,10 +8,9 @@ import ./tours { Tour, check_in_minutes }
 pub const lunch_minutes = 60
 pub const max_groups = 3
 
-// All that a day is planned from. `party` has just those who go ashore, and `skipped` has the tours
-// that they've turned down.
+// All that a day is planned from. `skipped` has the tours that those ashore have turned down.
 pub data Trip {
-  party: Party,
+  ashore: Party,
   call: PortCall,
   skipped: List<Tour> = [],
   budget: Budget? = none,
@@ -32,7 +31,7 @@ pub data Leg { from: Meeting, groups: List<Group>, to: Meeting }
 // The party has lunch together between one leg and the next, so a day with no lunch has one leg.
 pub data Plan { legs: List<Leg> }
 
-pub fn Trip.wishes_made(self) -> Int { @party.count(person => person.has_wish()) }
+pub fn Trip.wishes_made(self) -> Int { @ashore.count(person => person.has_wish()) }
 
 pub fn Trip.skips(self, tour: Tour) -> Bool { tour.can_be_skipped() and @skipped.has(tour) }
 
@@ -81,8 +80,8 @@ pub spec fn gets_their_wish(plan: Plan, person: Person) -> Bool {
   }
 }
 
-pub spec fn wish_count(plan: Plan, party: [Person]) -> Int {
-  party.count(person => gets_their_wish(plan, person))
+pub spec fn wish_count(plan: Plan, ashore: [Person]) -> Int {
+  ashore.count(person => gets_their_wish(plan, person))
 }
 
 pub fn Plan.tour_granting_wish(self, person: Person) -> Tour? {
@@ -91,10 +90,10 @@ pub fn Plan.tour_granting_wish(self, person: Person) -> Tour? {
   @tours_of(person).first_where(tour => tour.grants_wish_of(person))
 }
 
-pub fn Plan.wishes_granted(self, party: [Person]) -> Int {
-  claim result == wish_count(self, party)
+pub fn Plan.wishes_granted(self, ashore: [Person]) -> Int {
+  claim result == wish_count(self, ashore)
 
-  party.count(person => @tour_granting_wish(person) is not none)
+  ashore.count(person => @tour_granting_wish(person) is not none)
 }
 
 pub fn Group.tour_dollars(self) -> Int { price_for(@members, @booking?.tour.dollars else 0) }
@@ -108,12 +107,14 @@ pub fn Leg.all_tours_dollars(self) -> Int { @groups.sum(group => group.tour_doll
 pub fn Leg.all_vans_dollars(self) -> Int { @groups.sum(group => @van_dollars(group)) }
 
 // For the lunch at the end of this leg, if there is one.
-pub fn Leg.lunch_dollars(self, party: [Person]) -> Int { price_for(party, lunch_price(@to.place)) }
+pub fn Leg.lunch_dollars(self, ashore: [Person]) -> Int {
+  price_for(ashore, lunch_price(@to.place))
+}
 
-pub fn Plan.bill(self, party: [Person]) -> Bill {
+pub fn Plan.bill(self, ashore: [Person]) -> Bill {
   Bill {
     tours: @legs.sum(leg => leg.all_tours_dollars()),
     vans: @legs.sum(leg => leg.all_vans_dollars()),
-    lunch: @legs.sum(leg => leg.lunch_dollars(party)),
+    lunch: @legs.sum(leg => leg.lunch_dollars(ashore)),
   }
 }

@@ -29,7 +29,7 @@ pub fn propose(trip: Trip, most_groups: Int) -> Proposal {
   if rules.is_affordable(trip, favorite) { return Proposal { best: favorite } }
   days = Catalog(trip, most_groups, :hopeful)
   best = days.best_within(budget) else return Proposal { beyond: days.cheapest(0) }
-  wishes = best.wishes_granted(trip.party)
+  wishes = best.wishes_granted(trip.ashore)
   beyond = days.cheapest(wishes + 1)
   dearer = if beyond is none { [] } else { days.days_granting(wishes + 1) }
   Proposal { best, beyond, dearer, bargain: days.cheapest(wishes) }
@@ -37,7 +37,7 @@ pub fn propose(trip: Trip, most_groups: Int) -> Proposal {
 
 // This is none if there's no time for any tour or for lunch.
 fn best_at_any_price(trip: Trip, most_groups: Int) -> Plan? {
-  all = comfort_search.find(trip.party, timetable.open_tours(trip), most_groups)
+  all = comfort_search.find(trip.ashore, timetable.open_tours(trip), most_groups)
   outlines = timetable.outlines(trip.call)
   (day, lunch_fits) = (outlines[0][0], timetable.lunch_fits(trip.call))
   var contest = Contest()

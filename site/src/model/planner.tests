@@ -14,8 +14,8 @@ import ./samples {
 const ana = Person { name: "Ana", age: 40, wish: :beach }
 const ben = Person { name: "Ben", age: 42, wish: :history }
 
-fn day_for_two(ashore: Str, aboard: Str) -> Plan? {
-  best_plan(Trip { party: [ana, ben], call: port_call(ashore, aboard) }, max_groups)
+fn day_for_two(ashore_from: Str, all_aboard: Str) -> Plan? {
+  best_plan(Trip { ashore: [ana, ben], call: port_call(ashore_from, all_aboard) }, max_groups)
 }
 
 test "two wishes are granted together, one on each side of lunch" {
@@ -71,8 +71,14 @@ test "no lunch or departure is lost at either end of the day" {
   all_day = port_call("00:00", "23:59")
   for minutes in (6 * 60)..(22 * 60) by 5 {
     time = ShipTime { ship_minutes: minutes }
-    expect_the_best_day(Trip { party: [person], call: PortCall { ..all_day, ashore: time } }, 1)
-    expect_the_best_day(Trip { party: [person], call: PortCall { ..all_day, aboard: time } }, 1)
+    expect_the_best_day(
+      Trip { ashore: [person], call: PortCall { ..all_day, ashore_from: time } },
+      1,
+    )
+    expect_the_best_day(
+      Trip { ashore: [person], call: PortCall { ..all_day, all_aboard: time } },
+      1,
+    )
   }
 }
 
@@ -88,13 +94,21 @@ test "a split goes without lunch until the very minute that one fits" {
   })
 
   for minutes in (13 * 60 + 30)..(13 * 60 + 50) {
-    call = PortCall { ..port_call("08:00", "23:59"), aboard: ShipTime { ship_minutes: minutes } }
-    expect_the_best_day(Trip { party: people, call }, max_groups)
+    call = PortCall {
+      ..port_call("08:00", "23:59"),
+      all_aboard: ShipTime { ship_minutes: minutes },
+    }
+
+    expect_the_best_day(Trip { ashore: people, call }, max_groups)
   }
 
   for minutes in (13 * 60 + 10)..(13 * 60 + 30) {
-    call = PortCall { ..port_call("08:00", "18:00"), ashore: ShipTime { ship_minutes: minutes } }
-    expect_the_best_day(Trip { party: people, call }, max_groups)
+    call = PortCall {
+      ..port_call("08:00", "18:00"),
+      ashore_from: ShipTime { ship_minutes: minutes },
+    }
+
+    expect_the_best_day(Trip { ashore: people, call }, max_groups)
   }
 }
 
@@ -104,14 +118,14 @@ test "the best day is found for the sample family's ages, whatever they answer" 
   ages: List<Age> = [76, 78, 44, 46, 14, 5]
   approvals: List<List<Text>> = [[], [], [], [], ["P2", "P3"], ["P2", "P0"]]
   family =
-    List.filled_by(6, i => Person { ..trip.party[i], age: ages[i], approved_adults: approvals[i] })
-  expect_the_best_day(Trip { party: family, call: port_call("08:00", "17:00", 1) }, max_groups)
+    List.filled_by(6, i => Person { ..trip.ashore[i], age: ages[i], approved_adults: approvals[i] })
+  expect_the_best_day(Trip { ashore: family, call: port_call("08:00", "17:00", 1) }, max_groups)
 }
 
 test "the best day is found for parties of nine and ten" (seed: u32) {
   set_time_limit(120s)
   trip = random_trip(seed, 9 + seed % 2)
-  expect_the_best_day(Trip { party: trip.party, call: port_call("08:00", "18:00") }, max_groups)
+  expect_the_best_day(Trip { ashore: trip.ashore, call: port_call("08:00", "18:00") }, max_groups)
 }
 
 test "a budget buys the best day that it can, and the next one up is found" (seed: u32) {
@@ -122,7 +136,7 @@ test "a budget buys the best day that it can, and the next one up is found" (see
   best = exhaustive.best_within(least, budget)
   found = propose(trip, most_groups)
   expect found.best.map(day => checked_merits(trip, day)) == best
-  expect found.beyond?.bill(trip.party).total()
+  expect found.beyond?.bill(trip.ashore).total()
     == exhaustive.least_for(least, best.map(day => day.wishes + 1) else 0)
 }
 
@@ -131,7 +145,7 @@ test "a day stays as it is on any lower budget that pays for it" (seed: u32) {
   (budget, most_groups) = (each(none, some(random_budget(seed))), each(1, max_groups))
   trip = Trip { ..random_family(seed, 1 + seed % 7), budget }
   day = best_plan(trip, most_groups) else return
-  (cost, before) = (day.bill(trip.party).total(), budget else 9_999)
+  (cost, before) = (day.bill(trip.ashore).total(), budget else 9_999)
   for lower in [cost, (cost + before) / 2, before] {
     expect best_plan(Trip { ..trip, budget: Budget(lower) }, most_groups) == day
   }

@@ -10,14 +10,14 @@ pub data PricedLineup { lineup: Lineup, dollars: Int }
 
 // The dollars are for the tours alone, since the vans depend on where the party meets.
 pub fn find(
-  party: [Person],
+  ashore: [Person],
   tours: [Tour],
   max_groups: Int,
   outlook: Outlook,
 ) -> List<PricedLineup> {
-  companies = lineups.companies(party)
-  groups = List.filled_by(companies.size, people => lineups.members(party, People(people)))
-  quotes = lineups.useful_openings(party, tours, outlook).map(opening => Quote {
+  companies = lineups.companies(ashore)
+  groups = List.filled_by(companies.size, people => lineups.members(ashore, People(people)))
+  quotes = lineups.useful_openings(ashore, tours, outlook).map(opening => Quote {
     opening,
     charges: List.filled_by(groups.size, people => {
       if People(people) & ~opening.able != 0 { return none }
@@ -37,7 +37,7 @@ pub fn find(
   var sieve = Sieve { by_wishes: seated }
   seated[0].push(nobody)
   var found: List<PricedLineup> = [
-    PricedLineup { lineup: lineups.with_no_tour(lineups.all_of(party)), dollars: 0 },
+    PricedLineup { lineup: lineups.with_no_tour(lineups.all_of(ashore)), dollars: 0 },
   ]
   for draft in take with_more_tours(seated, quotes, max_groups, edit sieve) {
     Draft { seatings, granted, discomfort, dollars } = take draft
@@ -62,10 +62,10 @@ fn with_more_tours(
   most: Int,
   edit sieve: Sieve,
 ) -> List<Draft> {
-  everyone = People(seated.size - 1)
+  all_ashore = People(seated.size - 1)
   var found = List<Draft>()
   for i, quote in quotes {
-    found.append(with_tour(seated, quote, everyone, edit sieve))
+    found.append(with_tour(seated, quote, all_ashore, edit sieve))
 
     // Two tours that nobody wishes for might as well be the cheaper one.
     later = quotes[i + 1..].filter(other => (quote.opening.wishing | other.opening.wishing) != 0)

@@ -10,7 +10,7 @@ import ./rules { Day }
 import ./tours { departures, limits }
 
 pub proof fn everyone_is_in_exactly_one_group(day: Day, leg: Leg, person: Person) {
-  require day.plan.legs.has(leg) and day.trip.party.has(person)
+  require day.plan.legs.has(leg) and day.trip.ashore.has(person)
   claim leg.groups.count(group => group.members.has(person)) == 1
 }
 
@@ -18,12 +18,12 @@ pub proof fn a_group_lists_only_the_party_and_nobody_twice(day: Day, leg: Leg, g
   require day.plan.legs.has(leg) and leg.groups.has(group)
   claim group.members.size > 0
   claim every member in group.members {
-    day.trip.party.has(member) and group.members.count(other => other.name == member.name) == 1
+    day.trip.ashore.has(member) and group.members.count(other => other.name == member.name) == 1
   }
 }
 
 pub proof fn a_day_together_has_everyone_in_each_group(day: Day, leg: Leg, person: Person) {
-  require day.plan.is_together() and day.plan.legs.has(leg) and day.trip.party.has(person)
+  require day.plan.is_together() and day.plan.legs.has(leg) and day.trip.ashore.has(person)
   claim leg.groups is [group] and group.members.has(person)
 }
 
@@ -66,8 +66,9 @@ pub proof fn those_who_split_up_have_lunch_if_there_is_time(
   require day.plan.legs.has(leg) and leg.groups.size > 1
   require restaurant is :wharf | :terrace | :shack
   require 11 * 60 + 30 <= minutes <= 13 * 60 + 30 and minutes % 30 == 0
-  require call.ashore.ship_minutes + travel_minutes(:pier, restaurant) <= on_ship
-  require on_ship + 60 + travel_minutes(restaurant, :pier) + call.margin <= call.aboard.ship_minutes
+  require call.ashore_from.ship_minutes + travel_minutes(:pier, restaurant) <= on_ship
+  require on_ship + 60 + travel_minutes(restaurant, :pier) + call.margin
+    <= call.all_aboard.ship_minutes
 
   claim day.plan.legs is [morning, _] and morning.to.place is :wharf | :terrace | :shack
 }
@@ -106,7 +107,7 @@ pub proof fn every_child_is_with_an_approved_adult(
   require day.plan.legs.has(leg) and leg.groups.has(group)
   require group.members.has(child) and child.age < 18
   claim any adult in group.members {
-    adult.age >= 18 and child.approved_adults.has(adult.name) and day.trip.party.has(adult)
+    adult.age >= 18 and child.approved_adults.has(adult.name) and day.trip.ashore.has(adult)
   }
 }
 
@@ -119,7 +120,7 @@ pub proof fn a_child_who_stays_aboard_has_an_approved_adult_there(day: Day, chil
 
 pub proof fn nobody_is_both_aboard_and_ashore(day: Day, person: Person) {
   require day.trip.staying_aboard.has(person)
-  claim every other in day.trip.party { other.name != person.name }
+  claim every other in day.trip.ashore { other.name != person.name }
 }
 
 spec fn said_enough(answer: Level?, needed: Level) -> Bool {
@@ -178,14 +179,14 @@ pub proof fn nobody_is_due_ashore_before_the_ship_is_in(day: Day) {
   spec call = day.trip.call
   claim day.plan.legs.first() is some(leg)
     and leg.from.place == :pier
-    and leg.from.time.minutes - call.hours_ahead * 60 >= call.ashore.ship_minutes
+    and leg.from.time.minutes - call.hours_ahead * 60 >= call.ashore_from.ship_minutes
 }
 
 pub proof fn nobody_misses_the_ship(day: Day) {
   spec call = day.trip.call
   claim day.plan.legs.last() is some(leg) and every group in leg.groups {
     island_minutes_at_pier(leg, group) - call.hours_ahead * 60 + call.margin
-      <= call.aboard.ship_minutes
+      <= call.all_aboard.ship_minutes
   }
 }
 
@@ -194,14 +195,14 @@ pub proof fn the_last_meeting_is_at_the_pier_in_time(day: Day) {
   spec call = day.trip.call
   claim day.plan.legs.last() is some(leg)
     and leg.to.place == :pier
-    and leg.to.time.minutes - call.hours_ahead * 60 + call.margin <= call.aboard.ship_minutes
+    and leg.to.time.minutes - call.hours_ahead * 60 + call.margin <= call.all_aboard.ship_minutes
 }
 
 pub proof fn nobody_is_separated_unwillingly(day: Day, leg: Leg, group: Group, person: Person) {
   require day.plan.legs.has(leg) and leg.groups.has(group)
   require group.members.has(person) and person.will_separate != true
-  claim every other in day.trip.party { other.will_separate == true or group.members.has(other) }
-  claim day.trip.party.size == 1 or any other in group.members { other != person }
+  claim every other in day.trip.ashore { other.will_separate == true or group.members.has(other) }
+  claim day.trip.ashore.size == 1 or any other in group.members { other != person }
 }
 
 pub proof fn whoever_would_rather_not_separate_has_another_adult(
@@ -213,7 +214,7 @@ pub proof fn whoever_would_rather_not_separate_has_another_adult(
   require day.plan.legs.has(leg) and leg.groups.size > 1 and leg.groups.has(group)
   require group.members.has(person) and person.will_separate != true
   claim any other in group.members {
-    other.age >= 18 and other.name != person.name and day.trip.party.has(other)
+    other.age >= 18 and other.name != person.name and day.trip.ashore.has(other)
   }
 
   // Whoever is in another group isn't in this one, so this one isn't the whole party.
@@ -221,8 +222,8 @@ pub proof fn whoever_would_rather_not_separate_has_another_adult(
   spec absent = elsewhere.members[0]
   proof a_group_lists_only_the_party_and_nobody_twice(day, leg, elsewhere)
   proof everyone_is_in_exactly_one_group(day, leg, absent)
-  prove day.trip.party.has(absent) and not group.members.has(absent)
-  prove rules.may_go_together(day.trip.party, group.members)
+  prove day.trip.ashore.has(absent) and not group.members.has(absent)
+  prove rules.may_go_together(day.trip.ashore, group.members)
   prove any other in group.members { other.age >= 18 and other.name != person.name }
 }
 
@@ -233,7 +234,8 @@ pub proof fn the_schedule_gets_each_tour_back_in_time(day: Day) {
       if outing.group.booking is not none {
         outing.stops.last() is some(stop)
           and stop.what == "Reach the pier"
-          and stop.on_ship.ship_minutes + day.trip.call.margin <= day.trip.call.aboard.ship_minutes
+          and stop.on_ship.ship_minutes + day.trip.call.margin
+            <= day.trip.call.all_aboard.ship_minutes
       }
     }
   }
@@ -270,7 +272,7 @@ spec fn cost_of_lunch(day: Day) -> Int {
     else => 24
   }
 
-  paid_by(day.trip.party, price)
+  paid_by(day.trip.ashore, price)
 }
 
 spec fn cost_of_vans(leg: Leg) -> Int { leg.groups.sum(group => minutes_in_van(leg, group)) }
@@ -312,8 +314,8 @@ pub proof fn the_bill_counts_every_tour_van_and_lunch(day: Day) {
     a_leg_is_billed_in_full(leg)
   }
 
-  children_pay_less(day.trip.party, prices.lunch_price(legs[0].to.place))
-  prove legs[legs.size - 1].lunch_dollars(day.trip.party) == 0
+  children_pay_less(day.trip.ashore, prices.lunch_price(legs[0].to.place))
+  prove legs[legs.size - 1].lunch_dollars(day.trip.ashore) == 0
 }
 
 pub proof fn no_day_costs_more_than_the_budget(day: Day) {
@@ -350,7 +352,7 @@ pub proof fn the_schedule_adds_up(day: Day) {
 
   lunch_is_at_a_restaurant_that_is_serving(day)
   the_last_meeting_is_at_the_pier_in_time(day)
-  prove legs[legs.size - 1].lunch_dollars(day.trip.party) == 0
+  prove legs[legs.size - 1].lunch_dollars(day.trip.ashore) == 0
   if itinerary.parts(day) returns parts {
     a_leg_adds_up(parts[1], day.trip.call, legs[0])
     if legs.size == 2 {

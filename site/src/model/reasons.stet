@@ -27,7 +27,7 @@ fn reason_for(day: Day, dearer: [Day], person: Person) -> Reason {
   claim (result == :no_escort)
     == (has_a_tour and person.age < 18 and every tour: Tour {
       if is_left_for(day.trip, person, tour) {
-        every adult in day.trip.party {
+        every adult in day.trip.ashore {
           adult.age < 18 or not person.approved_adults.has(adult.name) or fails_a_limit(adult, tour)
         }
       }
@@ -46,7 +46,7 @@ fn reason_for(day: Day, dearer: [Day], person: Person) -> Reason {
   left = timely.filter(tour => not day.trip.skipped.has(tour))
   prove every tour: Tour { left.has(tour) == is_left_for(day.trip, person, tour) }
   if left.is_empty() { return :skips }
-  has_an_escort = day.trip.party.any(adult => {
+  has_an_escort = day.trip.ashore.any(adult => {
     adult.may_look_after(person) and left.any(tour => tour.might_take(adult))
   })
 
@@ -57,13 +57,13 @@ fn reason_for(day: Day, dearer: [Day], person: Person) -> Reason {
 
 // A hoped-for day has more answers for a person than the notes do, so this goes by the name.
 fn grants_wish_to(day: Day, name: Str) -> Bool {
-  day.trip.party.any(
+  day.trip.ashore.any(
     person => person.name == name and day.plan.tour_granting_wish(person) is not none
   )
 }
 
 spec fn pleases(day: Day, name: Text) -> Bool {
-  any person in day.trip.party { person.name == name and gets_their_wish(day.plan, person) }
+  any person in day.trip.ashore { person.name == name and gets_their_wish(day.plan, person) }
 }
 
 spec fn is_left_for(trip: Trip, person: Person, tour: Tour) -> Bool {

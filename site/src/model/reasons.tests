@@ -2,14 +2,14 @@ import ./exhaustive
 import ./rules
 import ./samples { best_plan, port_call, random_budget, random_family }
 
-fn excuse(person: Person, aboard: Str, skipped: List<Tour> = []) -> Text? {
-  trip = Trip { party: [person], call: port_call("08:00", aboard), skipped }
+fn excuse(person: Person, all_aboard: Str, skipped: List<Tour> = []) -> Text? {
+  trip = Trip { ashore: [person], call: port_call("08:00", all_aboard), skipped }
   day = try rules.approve(trip, try best_plan(trip, 1))
   var shown = Suggestion { day }
   if each(false, true) {
     // Even a dearer day that granted the wish wouldn't come first.
     people: List<Person> = [Person { ..person, swimming: :strong }]
-    easy = Trip { party: people, call: port_call("08:00", "17:00") }
+    easy = Trip { ashore: people, call: port_call("08:00", "17:00") }
     shown.dearer.push(try rules.approve(easy, try best_plan(easy, 1)))
   }
 

@@ -58,7 +58,7 @@ fn approvals(person: Person) -> Text? {
 
 fn hours(call: PortCall) -> List<Text> {
   [
-    "{call.ashore.text()} to {call.aboard.text()}, ship time",
+    "{call.ashore_from.text()} to {call.all_aboard.text()}, ship time",
     "Island time is {words.clock_difference(call.hours_ahead)}",
     "At the pier {call.margin} minutes early",
   ]

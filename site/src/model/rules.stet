@@ -11,23 +11,23 @@ import ./tours { departures }
 pub type Day { pub readonly trip: Trip, pub readonly plan: Plan }
   claim keeps_rules(@trip, @plan)
 
-pub fn Day.wishes_granted(self) -> Int { @plan.wishes_granted(@trip.party) }
+pub fn Day.wishes_granted(self) -> Int { @plan.wishes_granted(@trip.ashore) }
 
-pub fn Day.bill(self) -> Bill { @plan.bill(@trip.party) }
+pub fn Day.bill(self) -> Bill { @plan.bill(@trip.ashore) }
 
 pub fn approve(trip: Trip, plan: Plan) -> Day? {
   claim (result is not none) == keeps_rules(trip, plan)
   claim if result is some(day) { day.trip == trip and day.plan == plan }
-  claim if result is not none { has_no_strangers(plan, trip.party) }
+  claim if result is not none { has_no_strangers(plan, trip.ashore) }
 
   if not keeps_rules(trip, plan) { return none }
   Day { trip, plan }
 }
 
-pub spec fn has_no_strangers(plan: Plan, party: [Person]) -> Bool {
+pub spec fn has_no_strangers(plan: Plan, ashore: [Person]) -> Bool {
   every leg in plan.legs {
     every group in leg.groups {
-      every member in group.members { party.has(member) }
+      every member in group.members { ashore.has(member) }
     }
   }
 }
@@ -41,19 +41,19 @@ pub fn keeps_rules(trip: Trip, plan: Plan) -> Bool {
 }
 
 fn may_stay_aboard(trip: Trip, person: Person) -> Bool {
-  person.is_safe_with(trip.staying_aboard) and trip.party.all(other => other.name != person.name)
+  person.is_safe_with(trip.staying_aboard) and trip.ashore.all(other => other.name != person.name)
 }
 
 pub fn is_affordable(trip: Trip, plan: Plan) -> Bool {
   budget = trip.budget else return true
-  plan.bill(trip.party).total() <= budget
+  plan.bill(trip.ashore).total() <= budget
 }
 
 fn keeps_ship_hours(call: PortCall, plan: Plan) -> Bool {
   start = plan.legs.first()?.from else return false
   end = plan.legs.last()?.to else return false
   start.place == :pier
-    and call.on_ship(start.time).ship_minutes >= call.ashore.ship_minutes
+    and call.on_ship(start.time).ship_minutes >= call.ashore_from.ship_minutes
     and end.place == :pier
     and call.on_ship(end.time).ship_minutes <= call.back_by().ship_minutes
 }
@@ -72,10 +72,10 @@ fn meets_for_lunch(call: PortCall, plan: Plan) -> Bool {
 
 fn is_sound_leg(trip: Trip, leg: Leg) -> Bool {
   leg.groups.size <= max_groups
-    and trip.party.all(person => leg.groups.count(group => group.members.has(person)) == 1)
+    and trip.ashore.all(person => leg.groups.count(group => group.members.has(person)) == 1)
     and leg.groups.all(group => {
       have_distinct_names(group.members)
-        and may_go_together(trip.party, group.members)
+        and may_go_together(trip.ashore, group.members)
         and is_on_offer(trip, leg, group)
         and meets_limits(group)
         and is_on_time(leg, group)
@@ -83,17 +83,17 @@ fn is_sound_leg(trip: Trip, leg: Leg) -> Bool {
 }
 
 // Whether these people can be a group, whatever it does.
-pub fn may_go_together(party: [Person], members: [Person]) -> Bool {
+pub fn may_go_together(ashore: [Person], members: [Person]) -> Bool {
   not members.is_empty()
-    and members.all(member => party.has(member) and member.is_safe_with(members))
-    and respects_stayers(party, members)
+    and members.all(member => ashore.has(member) and member.is_safe_with(members))
+    and respects_stayers(ashore, members)
 }
 
 // Those who won't separate are all in one group, and each has another adult if anyone has left it.
-fn respects_stayers(party: [Person], members: [Person]) -> Bool {
+fn respects_stayers(ashore: [Person], members: [Person]) -> Bool {
   if not members.any(member => member.stays_with_party()) { return true }
-  party.all(person => not person.stays_with_party() or members.has(person))
-    and (party.all(person => members.has(person))
+  ashore.all(person => not person.stays_with_party() or members.has(person))
+    and (ashore.all(person => members.has(person))
       or members.all(member => not member.stays_with_party() or has_adult_company(member, members)))
 }
 

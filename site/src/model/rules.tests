@@ -16,7 +16,7 @@ const leo = Person {
 }
 
 // The morning is split between the reef and the beach. Everyone is at the pier at 1:40 pm.
-fn split_day(at_reef: List<Person>, at_beach: List<Person>, party: List<Person>) -> Plan {
+fn split_day(at_reef: List<Person>, at_beach: List<Person>, ashore: List<Person>) -> Plan {
   morning = Leg {
     from: Meeting { place: :pier, time: island_time(9) },
     groups: [
@@ -28,24 +28,24 @@ fn split_day(at_reef: List<Person>, at_beach: List<Person>, party: List<Person>)
 
   afternoon = Leg {
     from: Meeting { place: :wharf, time: island_time(13, 30) },
-    groups: [Group { members: party, booking: none }],
+    groups: [Group { members: ashore, booking: none }],
     to: Meeting { place: :pier, time: island_time(13, 40) },
   }
 
   Plan { legs: [morning, afternoon] }
 }
 
-const usual_trip = Trip { party: [gran, dad, leo], call: port_call("08:00", "17:00") }
-const usual_plan = split_day([dad, leo], [gran], usual_trip.party)
+const usual_trip = Trip { ashore: [gran, dad, leo], call: port_call("08:00", "17:00") }
+const usual_plan = split_day([dad, leo], [gran], usual_trip.ashore)
 
 fn allows(at_reef: List<Person>, at_beach: List<Person>) -> Bool {
-  party = at_reef + at_beach
-  keeps_rules(Trip { ..usual_trip, party }, split_day(at_reef, at_beach, party))
+  ashore = at_reef + at_beach
+  keeps_rules(Trip { ..usual_trip, ashore }, split_day(at_reef, at_beach, ashore))
 }
 
 test "a sound plan is approved, and priced with its vans and lunch" {
   expect approve(usual_trip, usual_plan)?.plan == usual_plan
-  expect usual_plan.bill(usual_trip.party)
+  expect usual_plan.bill(usual_trip.ashore)
     == Bill { tours: 2 * 79 + 20, vans: (10 + 10) + (10 + 15) + 10, lunch: 3 * 18 }
 }
 
@@ -55,8 +55,8 @@ test "a day may cost the whole budget, and not a dollar more" {
 }
 
 test "nobody is left out, or in two groups" {
-  expect not keeps_rules(usual_trip, split_day([dad], [gran], usual_trip.party))
-  expect not keeps_rules(usual_trip, split_day([dad, leo], [gran, dad], usual_trip.party))
+  expect not keeps_rules(usual_trip, split_day([dad], [gran], usual_trip.ashore))
+  expect not keeps_rules(usual_trip, split_day([dad, leo], [gran, dad], usual_trip.ashore))
 }
 
 test "a child needs someone who is both approved and grown up" {
@@ -137,21 +137,21 @@ test "a skipped tour can't be booked, but Old Town can't be skipped" {
 
 test "there can be three groups, but not four" {
   (size, is_allowed) = each((3, true), (4, false))
-  party = List.filled_by(size, i => Person { ..dad, name: "P{i}" })
+  ashore = List.filled_by(size, i => Person { ..dad, name: "P{i}" })
   bookings = [
     Booking { tour: :reef, starts: island_time(9, 45) },
     Booking { tour: :beach, starts: island_time(10) },
     Booking { tour: :dolphins, starts: island_time(10) },
     Booking { tour: :stroll, starts: island_time(10) },
   ]
-  var plan = split_day([], [], party)
+  var plan = split_day([], [], ashore)
   plan.legs[0].groups =
-    List.filled_by(size, i => Group { members: [party[i]], booking: bookings[i] })
-  expect keeps_rules(Trip { ..usual_trip, party }, plan) == is_allowed
+    List.filled_by(size, i => Group { members: [ashore[i]], booking: bookings[i] })
+  expect keeps_rules(Trip { ..usual_trip, ashore }, plan) == is_allowed
 }
 
 test "nobody is listed twice in a group, or sent off in a group that has no tour" {
-  expect not keeps_rules(usual_trip, split_day([dad, leo, dad], [gran], usual_trip.party))
+  expect not keeps_rules(usual_trip, split_day([dad, leo, dad], [gran], usual_trip.ashore))
   var plan = usual_plan
   plan.legs[0].groups[1].booking = none
   expect not keeps_rules(usual_trip, plan)
@@ -159,10 +159,10 @@ test "nobody is listed twice in a group, or sent off in a group that has no tour
 
 // The earliest lunch ends at 12:30 on the wharf, which is 10 minutes from the pier.
 test "a split may go without lunch only if none fits, and a day together always may" {
-  (aboard, has_time) = each(("13:39", false), ("13:40", true))
-  trip = Trip { ..usual_trip, call: port_call("08:00", aboard) }
+  (all_aboard, has_time) = each(("13:39", false), ("13:40", true))
+  trip = Trip { ..usual_trip, call: port_call("08:00", all_aboard) }
   apart = Leg { ..usual_plan.legs[0], to: Meeting { place: :pier, time: island_time(12, 30) } }
-  as_one = Leg { ..apart, groups: [Group { ..apart.groups[1], members: trip.party }] }
+  as_one = Leg { ..apart, groups: [Group { ..apart.groups[1], members: trip.ashore }] }
   expect keeps_rules(trip, Plan { legs: [apart] }) == not has_time
   expect keeps_rules(trip, Plan { legs: [as_one] })
 }
@@ -170,7 +170,7 @@ test "a split may go without lunch only if none fits, and a day together always 
 // The day has nothing but lunch, and hours to spare on each side of it.
 fn serves_lunch(place: Place, time: IslandTime) -> Bool {
   var plan = usual_plan
-  plan.legs[0].groups = [Group { members: usual_trip.party, booking: none }]
+  plan.legs[0].groups = [Group { members: usual_trip.ashore, booking: none }]
   plan.legs[0].to = Meeting { place, time }
   plan.legs[1].from = Meeting { place, time: time.plus(60) }
   plan.legs[1].to.time = island_time(16)

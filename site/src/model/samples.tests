@@ -15,14 +15,14 @@ pub fn island_time(hour: Int, minute: Int = 0) -> IslandTime {
 }
 
 pub fn port_call(
-  ashore: Str,
-  aboard: Str,
+  ashore_from: Str,
+  all_aboard: Str,
   hours_ahead: HoursAhead = 0,
   margin: Margin = 60,
 ) -> PortCall {
   PortCall {
-    ashore: ShipTime.from_field(ashore) else panic("not a time"),
-    aboard: ShipTime.from_field(aboard) else panic("not a time"),
+    ashore_from: ShipTime.from_field(ashore_from) else panic("not a time"),
+    all_aboard: ShipTime.from_field(all_aboard) else panic("not a time"),
     hours_ahead,
     margin,
   }
@@ -46,7 +46,7 @@ pub fn best_plan(trip: Trip, most_groups: Int) -> Plan? { planner.propose(trip, 
 pub fn checked_merits(trip: Trip, day: Plan) -> Merits {
   expect rules.keeps_rules(trip, day)
   Merits {
-    wishes: day.wishes_granted(trip.party),
+    wishes: day.wishes_granted(trip.ashore),
     extra_groups: day.groups().size - day.legs.size,
     has_lunch: day.legs.size == 2,
     has_tour: not day.tours().is_empty(),
@@ -75,23 +75,28 @@ pub fn random_trip(seed: u32, size: Int) -> Trip {
     }
   }
 
-  ashore = pick(edit rng, ["00:00", "07:00", "08:00", "08:00", "09:10", "11:00", "12:30"])
-  aboard = pick(edit rng, ["13:00", "14:30", "16:30", "17:00", "18:00", "23:59"])
-  call = port_call(ashore, aboard, pick(edit rng, [-3, -1, 0, 1, 2]), pick(edit rng, [15, 60, 120]))
+  ashore_from = pick(edit rng, ["00:00", "07:00", "08:00", "08:00", "09:10", "11:00", "12:30"])
+  all_aboard = pick(edit rng, ["13:00", "14:30", "16:30", "17:00", "18:00", "23:59"])
+  call = port_call(
+    ashore_from,
+    all_aboard,
+    pick(edit rng, [-3, -1, 0, 1, 2]),
+    pick(edit rng, [15, 60, 120]),
+  )
   skipping = pick(edit rng, [0, 0, 3, 10])
-  Trip { party: people, call, skipped: Tour.all.filter(_ => rng.below(10) < skipping) }
+  Trip { ashore: people, call, skipped: Tour.all.filter(_ => rng.below(10) < skipping) }
 }
 
 // The same, but some of the children's ages lie on each side of a change in price.
 pub fn random_family(seed: u32, size: Int) -> Trip {
   var rng = random.new(seed), trip = random_trip(seed, size)
-  people = trip.party.map(person => {
+  people = trip.ashore.map(person => {
     if person.age >= 18 or rng.below(2) == 0 { return person }
     age: Age = pick(edit rng, [2, 3, 11, 12])
     Person { ..person, age, wish: if age < 3 { none } else { person.wish } }
   })
 
-  Trip { ..trip, party: people }
+  Trip { ..trip, ashore: people }
 }
 
 // Ticks about a third of the party as staying aboard, unless those ticks are refused.
@@ -111,11 +116,11 @@ pub fn random_budget(seed: u32) -> Budget {
 // Hours that often end just as a tour or lunch would, since all of those fall on five minutes.
 pub fn random_call(seed: u32) -> PortCall {
   var rng = random.new(seed)
-  ashore = 6 * 60 + 5 * rng.below(100)
+  ashore_from = 6 * 60 + 5 * rng.below(100)
   PortCall {
-    ashore: ShipTime { ship_minutes: ashore + pick(edit rng, [0, 0, 0, 1]) },
-    aboard: ShipTime {
-      ship_minutes: ashore + 60 + 5 * rng.below(100) - pick(edit rng, [0, 0, 0, 1]),
+    ashore_from: ShipTime { ship_minutes: ashore_from + pick(edit rng, [0, 0, 0, 1]) },
+    all_aboard: ShipTime {
+      ship_minutes: ashore_from + 60 + 5 * rng.below(100) - pick(edit rng, [0, 0, 0, 1]),
     },
     hours_ahead: pick(edit rng, [-3, -2, -1, 0, 1, 2, 3]),
     margin: pick(edit rng, [15, 30, 45, 60, 90, 120]),

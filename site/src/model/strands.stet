@@ -19,15 +19,15 @@ pub data Layout { from: IslandTime, to: IslandTime, height: Int, order: List<Per
 
 pub fn Layout.new(day: Day) -> Layout {
   (call, legs) = (day.trip.call, day.plan.legs)
-  (back, aboard) = (day.plan.end().time, call.on_island(call.aboard))
-  last = if aboard.minutes - back.minutes <= longest_wait_drawn { aboard } else { back }
+  (back, all_aboard) = (day.plan.end().time, call.on_island(call.all_aboard))
+  last = if all_aboard.minutes - back.minutes <= longest_wait_drawn { all_aboard } else { back }
   most_groups = legs.map(leg => leg.groups.size).max() else 1
   Layout {
     from: legs[0].from.time.plus(-20),
     to: last.plus(15),
-    height: 2 * axis_height + day.trip.party.size * strand_gap + most_groups * gap_between_groups,
+    height: 2 * axis_height + day.trip.ashore.size * strand_gap + most_groups * gap_between_groups,
     // With each group's members side by side, fewer strands have to cross.
-    order: day.trip.party.sorted_by(person => legs.map(leg => group_number(leg, person))),
+    order: day.trip.ashore.sorted_by(person => legs.map(leg => group_number(leg, person))),
   }
 }
 

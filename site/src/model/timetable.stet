@@ -9,7 +9,7 @@ pub data Span { from: Meeting, to: Meeting }
 
 fn whole_day(call: PortCall) -> Span {
   Span {
-    from: Meeting { place: :pier, time: call.on_island(call.ashore) },
+    from: Meeting { place: :pier, time: call.on_island(call.ashore_from) },
     to: Meeting { place: :pier, time: call.on_island(call.back_by()) },
   }
 }
@@ -34,8 +34,9 @@ pub fn lunch_fits(call: PortCall) -> Bool {
   claim result == any place in lunch_places {
     any time in lunch_times {
       on_ship = time.minutes - call.hours_ahead * 60
-      call.ashore.ship_minutes + travel_minutes(:pier, place) <= on_ship
-        and on_ship + 60 + travel_minutes(place, :pier) + call.margin <= call.aboard.ship_minutes
+      call.ashore_from.ship_minutes + travel_minutes(:pier, place) <= on_ship
+        and on_ship + 60 + travel_minutes(place, :pier) + call.margin
+          <= call.all_aboard.ship_minutes
     }
   }
 
@@ -68,9 +69,9 @@ pub fn Span.book(self, tour: Tour) -> Booking? {
 pub spec fn runs_in_time(call: PortCall, tour: Tour) -> Bool {
   any starts in departures(tour) {
     on_ship = starts.minutes - call.hours_ahead * 60
-    call.ashore.ship_minutes + travel_minutes(:pier, tour.place) + 10 <= on_ship
+    call.ashore_from.ship_minutes + travel_minutes(:pier, tour.place) + 10 <= on_ship
       and on_ship + tour.minutes + travel_minutes(tour.place, :pier) + call.margin
-        <= call.aboard.ship_minutes
+        <= call.all_aboard.ship_minutes
   }
 }
 

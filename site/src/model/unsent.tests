@@ -5,7 +5,7 @@ const ann = Person { name: "Ann", age: 40 }
 const ivy = Person { name: "Ivy", age: 8 }
 
 fn wishes() -> Step {
-  :ask_wishes(Trip { party: [ann, ivy], call: port_call("08:00", "17:00") })
+  :ask_wishes(Trip { ashore: [ann, ivy], call: port_call("08:00", "17:00") })
 }
 
 fn keys(unsent: Unsent, due: [Step]) -> List<FormKey> { unsent.forms(due).map(form => form.key()) }

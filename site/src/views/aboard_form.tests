@@ -138,7 +138,7 @@ test "the ticks outlast other answers, and go when the party starts over" {
   bring_ann_and_bob(tab)
   change_aboard(tab, ["Bob"])
   tab.click("Change ship's hours")
-  give_hours(tab, aboard: "16:00")
+  give_hours(tab, all_aboard: "16:00")
   tab.click("Skip Rum distillery")
   visitor.change_budget(tab, "300")
   add_person(tab, "Cy", 30)
@@ -288,7 +288,7 @@ test "the notice stays while the notes are the same, and goes with any change, f
 test "any change to the party names just those whom it sends ashore, and says why" (seed: u32) {
   set_time_limit(120s)
   var rng = random.new(seed)
-  people = random_trip(seed, 2 + seed % 3).party.map(person => Person { ..person, wish: none })
+  people = random_trip(seed, 2 + seed % 3).ashore.map(person => Person { ..person, wish: none })
   var told = Notes { party: people, call: port_call("08:00", "17:00") }
   for attempt in 0..5 {
     if told.staying_aboard.is_empty() { told = with_random_ticks(told, seed +% u32(attempt)) }

@@ -82,7 +82,7 @@ test "a dollar short of the beach, she has lunch alone, and Celeste blames the b
 
 test "she keeps the couple's tours and times when Bob stays aboard" {
   tab = open_tab("/")
-  bring_ann_and_bob(tab, ashore: "12:00", aboard: "20:00")
+  bring_ann_and_bob(tab, ashore_from: "12:00", all_aboard: "20:00")
   reply(tab, ["Ann: Anything", "Bob: Anything"])
   expect tours(tab) == ["Old Town at leisure", "Sugar Bay beach"] and total(tab) == "$121"
   expect meetings(tab).has("{lunch_at_the_wharf} 1:30 pm")
@@ -95,14 +95,14 @@ test "she keeps the couple's tours and times when Bob stays aboard" {
 test "she has lunch alone when no tour fits her hours" {
   tab = open_tab("/")
   introduce(tab, [("Ann", 40)])
-  give_hours(tab, ashore: "11:20", aboard: "13:40", island: same_time)
+  give_hours(tab, ashore_from: "11:20", all_aboard: "13:40", island: same_time)
   expect tours(tab) == [] and has_lunch(tab) and total(tab) == "$38"
 }
 
 test "when only Old Town fits her new hours, there are no wishes to offer her" {
   tab = open_with_ann("Anything")
   tab.click("Change ship's hours")
-  give_hours(tab, ashore: "07:00", aboard: "10:00", island: same_time)
+  give_hours(tab, ashore_from: "07:00", all_aboard: "10:00", island: same_time)
   expect tours(tab) == ["Old Town at leisure"] and total(tab) == "$20"
   expect not tab.has_text(css(".schedule"), "Lunch")
   tab.click("Change wishes")
@@ -112,7 +112,7 @@ test "when only Old Town fits her new hours, there are no wishes to offer her" {
 test "when nothing fits her hours, she can change them, starting from what she gave" {
   tab = open_tab("/")
   introduce(tab, [("Ann", 40)])
-  give_hours(tab, aboard: "09:15", island: same_time)
+  give_hours(tab, all_aboard: "09:15", island: same_time)
   expect headline(tab) == "I'm afraid nothing fits those hours."
   tab.click("Change the hours")
   expect tab.value("Ashore from (ship time)") == "08:00"

@@ -69,7 +69,7 @@ test "a half-typed budget waits through other changes, but gives way to a newer 
 test "a party that has no wishes to make can still have a budget" {
   tab = open_tab("/")
   introduce(tab, [("Ann", 40)])
-  give_hours(tab, ashore: "11:20", aboard: "13:40", island: same_time)
+  give_hours(tab, ashore_from: "11:20", all_aboard: "13:40", island: same_time)
   expect total(tab) == "$38"
   change_budget(tab, "37")
   expect headline(tab) == "I'm afraid no day fits that budget." and not tab.is_visible("Print")
@@ -80,7 +80,7 @@ test "a party that has no wishes to make can still have a budget" {
 test "when nothing fits the hours, she says nothing of the budget" {
   tab = open_tab("/")
   introduce(tab, [("Ann", 40)])
-  give_hours(tab, aboard: "09:15", island: same_time)
+  give_hours(tab, all_aboard: "09:15", island: same_time)
   change_budget(tab, "0")
   expect headline(tab) == "I'm afraid nothing fits those hours."
   expect not tab.has_text(css(".desk"), "budget")

@@ -59,8 +59,8 @@ view Revision(topic: Topic) {
     :aboard => <AboardForm told={desk.told}/>
     :wishes => if desk.told.trip() is some(trip) { <questions.WishesQuestion trip={trip}/> }
     :budget => <questions.BudgetRevision/>
-    :swimming => <questions.SkillRevision everyone={ashore} skill={:swimming}/>
-    :walking => <questions.SkillRevision everyone={ashore} skill={:walking}/>
-    :separating => <questions.SeparationRevision everyone={ashore}/>
+    :swimming => <questions.SkillRevision ashore={ashore} skill={:swimming}/>
+    :walking => <questions.SkillRevision ashore={ashore} skill={:walking}/>
+    :separating => <questions.SeparationRevision ashore={ashore}/>
   }
 }

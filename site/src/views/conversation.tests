@@ -24,8 +24,8 @@ fn ability(person: Person, skill: Skill) -> Str {
 
 // Introduces the party, and returns what has then been said.
 fn begin_interview(tab: BrowserTab, truth: Trip) -> Notes {
-  introduce(tab, truth.party.map(person => (person.name[..], Int(person.age))))
-  Notes { party: truth.party.map(it => Person { name: it.name, age: it.age }) }
+  introduce(tab, truth.ashore.map(person => (person.name[..], Int(person.age))))
+  Notes { party: truth.ashore.map(it => Person { name: it.name, age: it.age }) }
 }
 
 // Fills in the form that's showing, and writes the same answers in `said`. Returns false if the
@@ -33,21 +33,21 @@ fn begin_interview(tab: BrowserTab, truth: Trip) -> Notes {
 fn fill_in_form(tab: BrowserTab, truth: Trip, edit said: Notes) -> Bool {
   var people: List<Person> = said.party
   match interview.next_step(said) {
-    :ask_approved_adults => for i, child in truth.party {
-      for adult in truth.party.filter(it => child.approved_adults.has(it.name)) {
+    :ask_approved_adults => for i, child in truth.ashore {
+      for adult in truth.ashore.filter(it => child.approved_adults.has(it.name)) {
         tab.click("{child.name}: {adult.name}")
         people[i].approved_adults.push(adult.name)
       }
     }
     :ask_hours => {
-      tab.type("Ashore from (ship time)", truth.call.ashore.for_field())
-      tab.type("All aboard (ship time)", truth.call.aboard.for_field())
+      tab.type("Ashore from (ship time)", truth.call.ashore_from.for_field())
+      tab.type("All aboard (ship time)", truth.call.all_aboard.for_field())
       tab.type("Island time is", words.clock_difference(truth.call.hours_ahead))
       tab.type("Be at the pier", "{truth.call.margin} minutes early")
       said.call = truth.call
     }
     :ask_wishes(trip) => {
-      for i, person in truth.party {
+      for i, person in truth.ashore {
         offered = interview.wishes_on_offer(trip, person)
         if offered.is_empty() { continue }
         wish = offered.first_where(it => person.wish == it) else Wish.anything
@@ -61,7 +61,7 @@ fn fill_in_form(tab: BrowserTab, truth: Trip, edit said: Notes) -> Bool {
     :ask_skill(check) => {
       expect tab.texts(css(".who b")) == check.people.map(person => person.name)
       expect tab.texts(css(".speech b")) == [check.tour.title]
-      for i, person in truth.party {
+      for i, person in truth.ashore {
         if not check.people.any(asked => asked.name == person.name) { continue }
         tab.click("{person.name}: {ability(person, check.skill)}")
         match check.skill {
@@ -72,7 +72,7 @@ fn fill_in_form(tab: BrowserTab, truth: Trip, edit said: Notes) -> Bool {
     }
     :ask_who_would_separate(_, hope) => {
       expect tab.texts(css(".speech b")).last() == "{hope.wishes_granted()}"
-      for i, person in truth.party {
+      for i, person in truth.ashore {
         answer = if person.will_separate == true {
           "Happy to split off"
         } else {
@@ -130,7 +130,7 @@ test "every form keeps what was entered in it through every detour" {
   set_time_limit(120s)
   detour = each(Detour.all)
   truth = Trip {
-    party: [
+    ashore: [
       Person {
         name: "Ana",
         age: 75,
@@ -155,5 +155,5 @@ test "every form keeps what was entered in it through every detour" {
   }
 
   // So each kind of question came up.
-  expect said.party == truth.party
+  expect said.party == truth.ashore
 }

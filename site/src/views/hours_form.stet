@@ -7,29 +7,40 @@ const margins: List<Margin> = [15, 30, 45, 60, 90, 120]
 
 data Problem { message: Text }
 
-fn read_call(ashore_text: Str, aboard_text: Str, ahead: HoursAhead?, margin: Margin) -> PortCall {
-  ashore = ShipTime.from_field(ashore_text) else fail Problem { message: "When can you go ashore?" }
-  aboard = ShipTime.from_field(aboard_text) else fail Problem { message: "When is all aboard?" }
-  if aboard.ship_minutes <= ashore.ship_minutes {
+fn read_call(
+  ashore_from_text: Str,
+  all_aboard_text: Str,
+  ahead: HoursAhead?,
+  margin: Margin,
+) -> PortCall {
+  ashore_from = ShipTime.from_field(ashore_from_text)
+    else fail Problem { message: "When can you go ashore?" }
+  all_aboard = ShipTime.from_field(all_aboard_text)
+    else fail Problem { message: "When is all aboard?" }
+  if all_aboard.ship_minutes <= ashore_from.ship_minutes {
     fail Problem { message: "All aboard has to be later in the day than going ashore." }
   }
 
   hours_ahead = ahead else fail Problem { message: "How does island time compare with the ship's?" }
-  PortCall { ashore, aboard, hours_ahead, margin }
+  PortCall { ashore_from, all_aboard, hours_ahead, margin }
 }
 
 pub view HoursForm(known: PortCall?) {
   // These have no defaults, since a wrong guess that went unnoticed could cost someone the ship.
-  var ashore = known?.ashore.for_field() else ""
-  var aboard = known?.aboard.for_field() else ""
+  var ashore_from = known?.ashore_from.for_field() else ""
+  var all_aboard = known?.all_aboard.for_field() else ""
   var hours_ahead: HoursAhead? = known?.hours_ahead
 
   var margin: Margin = known?.margin else 60
   var problem: Text? = none
-  live draft: PortCall? = some(read_call(@ashore, @aboard, @hours_ahead, @margin)) catch _ { none }
+  live draft: PortCall? = some(
+    read_call(@ashore_from, @all_aboard, @hours_ahead, @margin)
+  ) catch _ {
+    none
+  }
 
   fn submit() {
-    call = read_call(@ashore, @aboard, @hours_ahead, @margin) catch refusal {
+    call = read_call(@ashore_from, @all_aboard, @hours_ahead, @margin) catch refusal {
       @problem = refusal.message
       return
     }
@@ -43,8 +54,8 @@ pub view HoursForm(known: PortCall?) {
   </Says>
   <form on.submit={submit()} on.input={@problem = none}>
     <div class="fields">
-      <label>"Ashore from (ship time)"<input type="time" value={edit @ashore}/></label>
-      <label>"All aboard (ship time)"<input type="time" value={edit @aboard}/></label>
+      <label>"Ashore from (ship time)"<input type="time" value={edit @ashore_from}/></label>
+      <label>"All aboard (ship time)"<input type="time" value={edit @all_aboard}/></label>
       <label>
         "Island time is"
         <select value={edit @hours_ahead}>

@@ -230,8 +230,8 @@ test "saved notes that make no sense are set aside" {
 test "every form opens on all that's noted, and sending it untouched changes nothing" (seed: u32) {
   set_time_limit(120s)
   trip = random_trip(seed, 1 + seed % 3)
-  names = trip.party.map(person => person.name)
-  people = trip.party.map(person => Person {
+  names = trip.ashore.map(person => person.name)
+  people = trip.ashore.map(person => Person {
     ..person,
     approved_adults: names.filter(name => person.approved_adults.has(name)),
   })

@@ -182,7 +182,7 @@ test "the offer of more is only a hope, which an answer can end" {
 test "a party that can't afford a split's lunch doesn't split, unless no lunch fits" {
   tab = open_tab("/")
   ahead = "1 hour ahead of ship time"
-  bring_ann_and_bob(tab, aboard: "14:30", island: ahead)
+  bring_ann_and_bob(tab, all_aboard: "14:30", island: ahead)
   asked = make_wishes(tab, ["Ann: Snorkeling", "Bob: Tasting"], budget: "229")
   expect headline(tab) == together and wishes_granted(tab) == "1 of 2"
   expect not asked.has(separating) and offers(tab) == ["less $160", "more $230"]
@@ -192,7 +192,7 @@ test "a party that can't afford a split's lunch doesn't split, unless no lunch f
   expect headline(tab) == "Split up, and meet for lunch." and outcome(tab) == "2 of 2 for $230"
 
   tab.click("Change ship's hours")
-  give_hours(tab, aboard: "13:30", island: same_time)
+  give_hours(tab, all_aboard: "13:30", island: same_time)
   change_budget(tab, "194")
   _ = finish_interview(tab)
   expect headline(tab) == "Split up, and meet back at the pier."
@@ -219,7 +219,7 @@ test "a twelfth birthday can put a wish beyond the budget" {
 
 test "the budget isn't blamed for a lunch that would cost a wish at any price" {
   tab = open_tab("/")
-  bring_ann_and_bob(tab, aboard: "14:00")
+  bring_ann_and_bob(tab, all_aboard: "14:00")
   _ = make_wishes(tab, ["Ann: Tasting", "Bob: Tasting"], budget: "500")
   expect wishes_granted(tab) == "2 of 2" and lunch(tab) is none
   expect not tab.has_text(css(".speech"), no_lunch_money)

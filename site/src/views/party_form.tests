@@ -10,7 +10,7 @@ with test_tabs
 // Names are drawn from those in use, so that one often passes from one row to another.
 test "answers and approvals stay just with the same row, name and side of 18" (seed: u32) {
   set_time_limit(120s)
-  before = random_trip(seed, 2 + seed % 3).party
+  before = random_trip(seed, 2 + seed % 3).ashore
   var rng = random.new(seed)
   rows = before.filter(_ => rng.below(4) > 0)
   var names = (rows + before.filter(person => not rows.has(person))).map(person => person.name)

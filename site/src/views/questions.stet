@@ -60,8 +60,8 @@ pub view SkillQuestion(check: SkillCheck) {
   <ChoiceForm prompts={check.people.map(person => skill_prompt(skill, person))}/>
 }
 
-pub view SkillRevision(everyone: [Person], skill: Skill) {
-  asked = everyone.filter(person => person.level(skill) is not none)
+pub view SkillRevision(ashore: [Person], skill: Skill) {
+  asked = ashore.filter(person => person.level(skill) is not none)
 
   if asked.is_empty() {
     <Says headline="There's no {skill.name} to go over.">
@@ -95,17 +95,17 @@ pub view SeparationQuestion(together: Day, wishes_if_split: Int) {
     ". In smaller groups I might manage " <b>"{wishes_if_split}"</b>
     ". {promise_to_stayers}"
   </Says>
-  <SeparationForm everyone={together.trip.party}/>
+  <SeparationForm ashore={together.trip.ashore}/>
 }
 
-pub view SeparationRevision(everyone: [Person]) {
+pub view SeparationRevision(ashore: [Person]) {
   <Says headline="Who would be willing to separate?">{promise_to_stayers}</Says>
-  <SeparationForm everyone={everyone}/>
+  <SeparationForm ashore={ashore}/>
 }
 
-view SeparationForm(everyone: [Person]) {
+view SeparationForm(ashore: [Person]) {
   <ChoiceForm
-    prompts={everyone.map(separation_prompt)}
+    prompts={ashore.map(separation_prompt)}
     shortcuts={[
       Choice { label: "None of us", fact: :will_separate(false) },
       Choice { label: "All of us", fact: :will_separate(true) },

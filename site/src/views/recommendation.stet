@@ -57,7 +57,7 @@ view SplitVerdict(split: Day, together: Day) {
 }
 
 view TogetherVerdict(day: Day) {
-  is_solo = day.trip.party.size == 1
+  is_solo = day.trip.ashore.size == 1
   reason = if desk.is_short_of_money { words.within_budget(day.trip) } else { "" }
 
   <Says headline={if is_solo { "Here's your day." } else { "You can all go together." }}>
@@ -69,7 +69,7 @@ view TogetherVerdict(day: Day) {
       "I couldn't grant your wish{reason}, so I've picked what I'd do in your place."
     } else if desk.is_short_of_money {
       "I couldn't grant every wish{reason}."
-    } else if day.trip.party.any(person => person.will_separate == false) {
+    } else if day.trip.ashore.any(person => person.will_separate == false) {
       "I couldn't grant every wish. "
       "This is the most I can do without separating those who'd rather not."
     } else if lunch_fits(day.trip.call) {

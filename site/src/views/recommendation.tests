@@ -183,9 +183,9 @@ test "a family with gentle wishes goes together, with no more questions" {
 
 test "a call that only has room for lunch gets lunch, and a shorter one gets nothing" {
   tab = open_tab("/")
-  (aboard, has_lunch) = each(("12:50", true), ("12:30", false))
+  (all_aboard, has_lunch) = each(("12:50", true), ("12:30", false))
   introduce(tab, [("Ana", 40), ("Ben", 41)])
-  give_hours(tab, ashore: "10:20", aboard: aboard)
+  give_hours(tab, ashore_from: "10:20", all_aboard: all_aboard)
   expect tab.is_visible("Straight to lunch") == has_lunch
   expect (headline(tab) == "I'm afraid nothing fits those hours.") == not has_lunch
 }
@@ -223,14 +223,14 @@ test "the largest party is planned in three groups at a time" {
 
 test "when there's time for lunch, a party isn't split without it, even for a wish" {
   tab = open_tab("/")
-  bring_ann_and_bob(tab, aboard: "14:30")
+  bring_ann_and_bob(tab, all_aboard: "14:30")
   asked = make_wishes(tab, ["Ann: Snorkeling", "Bob: Tasting"])
   expect headline(tab) == "You can all go together." and wishes_granted(tab) == "1 of 2"
   expect not asked.has("Who would be willing to separate?")
   expect tab.has_text(css(".speech"), "splitting up and meeting for lunch wouldn't grant more.")
 
   tab.click("Change ship's hours")
-  give_hours(tab, aboard: "14:30", island: "1 hour ahead of ship time")
+  give_hours(tab, all_aboard: "14:30", island: "1 hour ahead of ship time")
   expect finish_interview(tab).has("Who would be willing to separate?")
   expect headline(tab) == "Split up, and meet for lunch." and wishes_granted(tab) == "2 of 2"
   expect not tab.has_text(css(".speech"), "no room for lunch")
@@ -238,7 +238,7 @@ test "when there's time for lunch, a party isn't split without it, even for a wi
 
 test "a party that comes ashore late stays together until lunch, and splits up after it" {
   tab = open_tab("/")
-  bring_ann_and_bob(tab, ashore: "11:00", aboard: "18:00")
+  bring_ann_and_bob(tab, ashore_from: "11:00", all_aboard: "18:00")
   _ = make_wishes(tab, ["Ann: Snorkeling", "Bob: Tasting"])
   expect headline(tab) == "Stay together until lunch, and then split up."
   expect tours(tab) == ["Old Town at leisure", "Outer reef snorkel", "Rum distillery"]
@@ -251,7 +251,7 @@ test "a party that comes ashore late stays together until lunch, and splits up a
 
 test "when no lunch fits, a split ends at the pier, and Celeste says why" {
   tab = open_tab("/")
-  bring_ann_and_bob(tab, aboard: "13:30")
+  bring_ann_and_bob(tab, all_aboard: "13:30")
   _ = make_wishes(tab, ["Ann: Snorkeling", "Bob: Tasting"])
   expect headline(tab) == "Split up, and meet back at the pier." and wishes_granted(tab) == "2 of 2"
   expect tab.has_text(css(".speech"), "The ship's hours leave no room for lunch.")
@@ -259,7 +259,7 @@ test "when no lunch fits, a split ends at the pier, and Celeste says why" {
 
 test "when no lunch fits, Celeste doesn't speak of meeting for one" {
   tab = open_tab("/")
-  bring_ann_and_bob(tab, aboard: "13:30")
+  bring_ann_and_bob(tab, all_aboard: "13:30")
   reply(tab, ["Ann: Snorkeling", "Bob: Beach"])
   _ = finish_interview(tab, ["Ann: Doesn't swim"])
   expect tab.has_text(css(".speech"), "splitting up wouldn't grant more.")

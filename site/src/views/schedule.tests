@@ -32,7 +32,7 @@ fn lines_of(day: Day) -> List<Line> {
   for leg in day.plan.legs {
     if leg != first {
       lines.push(:meeting("Lunch ends", leg.from.time.minutes))
-      lines.push(:lunch_cost("Lunch ${lunch_bill(day.trip.party, leg.from.place)}"))
+      lines.push(:lunch_cost("Lunch ${lunch_bill(day.trip.ashore, leg.from.place)}"))
     }
 
     for group in leg.groups { lines.append(lines_of_group(leg, group)) }
@@ -42,7 +42,7 @@ fn lines_of(day: Day) -> List<Line> {
     })
   }
 
-  lines + [Line.meeting("All aboard", call.aboard.ship_minutes + 60 * call.hours_ahead)]
+  lines + [Line.meeting("All aboard", call.all_aboard.ship_minutes + 60 * call.hours_ahead)]
 }
 
 fn lines_of_group(leg: Leg, group: Group) -> List<Line> {
@@ -88,7 +88,7 @@ fn reading(minutes: Int) -> Text {
 fn costs(day: Day) -> (Text, Text) {
   var tours = 0, vans = 0, lunch = 0
   for leg in day.plan.legs {
-    if leg.to.place != :pier { lunch += lunch_bill(day.trip.party, leg.to.place) }
+    if leg.to.place != :pier { lunch += lunch_bill(day.trip.ashore, leg.to.place) }
     for group in leg.groups {
       tours += group.members.sum(member => fare(member, group.booking?.tour.dollars else 0))
       vans += van_bill(leg.from.place, group.booking?.tour, leg.to.place)
@@ -165,9 +165,9 @@ fn expect_figures(tab: BrowserTab, day: Day) {
   }
 
   wishers =
-    day.trip.party.filter(it => it.wish is some(wish) and wish != Wish.anything).map(it => it.name)
+    day.trip.ashore.filter(it => it.wish is some(wish) and wish != Wish.anything).map(it => it.name)
   missed = wishers.filter(name => not pleased.has(name))
-  spare = call.aboard.ship_minutes + 60 * call.hours_ahead - legs[legs.size - 1].to.time.minutes
+  spare = call.all_aboard.ship_minutes + 60 * call.hours_ahead - legs[legs.size - 1].to.time.minutes
   units = [(spare / 60, "h"), (spare % 60, "min")].filter(((count, _)) => count > 0)
   (total, parts) = costs(day)
   var figures: List<Text> = [units.map(((count, unit)) => "{count} {unit}").join(" "), total, parts]
@@ -208,14 +208,14 @@ test "the schedule, the message and the figures all give the checked day" (seed:
   on_a_budget = Trip { ..random_family(seed, 6), budget: random_budget(seed) }
   for trip in [random_trip(seed, 1 + seed % 10), random_trip(seed, 6), on_a_budget] {
     (call, skipped, budget) = (trip.call, trip.skipped, trip.budget)
-    expect_advice(tab, Notes { party: trip.party, call, skipped, budget })
+    expect_advice(tab, Notes { party: trip.ashore, call, skipped, budget })
   }
 }
 
 test "so do they when some of the party stay aboard" (seed: u32) {
   set_time_limit(120s)
   trip = random_family(seed, 3 + seed % 5)
-  told = Notes { party: trip.party, call: trip.call, skipped: trip.skipped }
+  told = Notes { party: trip.ashore, call: trip.call, skipped: trip.skipped }
   expect_advice(open_tab("/"), with_random_ticks(told, seed))
 }
 
@@ -225,7 +225,7 @@ test "so do those of a day that's only lunch, has no lunch, or ends past the isl
     (samples.port_call("17:00", "22:00", hours_ahead: -3), (true, 1)),
     (samples.port_call("00:00", "23:59", hours_ahead: 3), (true, 2)),
   )
-  told = Notes { party: random_trip(1, 6).party, call }
+  told = Notes { party: random_trip(1, 6).ashore, call }
   :recommend(advice) = interview.next_step(told) else panic("no day")
   expect (advice.together.day.plan.tours().size > 0, advice.together.day.plan.legs.size)
     == tours_and_legs

@@ -61,11 +61,11 @@ view Hours(layout: Layout, call: PortCall) {
 }
 
 view MarginBand(layout: Layout, call: PortCall) {
-  aboard = call.on_island(call.aboard)
+  all_aboard = call.on_island(call.all_aboard)
 
-  if aboard.minutes > layout.to.minutes { return }
+  if all_aboard.minutes > layout.to.minutes { return }
 
-  (left, right) = (layout.x(call.on_island(call.back_by())), layout.x(aboard))
+  (left, right) = (layout.x(call.on_island(call.back_by())), layout.x(all_aboard))
 
   <g class="margin">
     <rect x={left} y="22" width={right - left} height={layout.height - 44}/>

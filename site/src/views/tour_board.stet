@@ -56,9 +56,9 @@ fn limits_text(tour: Tour) -> Text {
 fn prospect(trip: Trip, tour: Tour) -> Text {
   if not timetable.fits_the_day(trip.call, tour) { return "Doesn't fit your hours" }
   if not timetable.open_tours(trip).has(tour) { return "Skipped" }
-  barred = trip.party.filter(person => not tour.might_take(person))
+  barred = trip.ashore.filter(person => not tour.might_take(person))
   if not barred.is_empty() { return "Not for {words.names(barred)}" }
-  unknown = Skill.all.filter(skill => trip.party.any(person => tour.must_ask(person, skill)))
+  unknown = Skill.all.filter(skill => trip.ashore.any(person => tour.must_ask(person, skill)))
   if unknown.is_empty() { return "Open to all of you" }
   "Depends on {words.in_prose(unknown.map(skill => "{skill.name}"))}"
 }

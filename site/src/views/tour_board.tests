@@ -34,7 +34,7 @@ test "the board says how each tour stands for the party" {
 test "the board doesn't call a tour open while it depends on an answer" {
   tab = open_tab("/")
   visitor.introduce(tab, [("Ana", 40)])
-  visitor.give_hours(tab, ashore: "09:00")
+  visitor.give_hours(tab, ashore_from: "09:00")
   tab.click("Skip Turtle Cove snorkel")
   expect tab.texts(css(".prospect"))[..5] == [
     "Depends on swimming",

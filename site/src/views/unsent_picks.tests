@@ -133,7 +133,7 @@ fn rows_of_choices(tab: BrowserTab) -> List<List<Text>> {
 fn open_at_some_form(seed: u32, edit rng: random.Rng) -> BrowserTab {
   topics: List<Topic> = [:adults, :aboard, :wishes, :swimming, :walking, :separating]
   (topic, is_a_change) = (topics[rng.below(topics.size)], rng.below(3) == 0)
-  people = random_family(seed, 2 + seed % 3).party.map(person => {
+  people = random_family(seed, 2 + seed % 3).ashore.map(person => {
     if is_a_change { return person }
     wish = if topic == :wishes { none } else { person.wish }
     Person { ..person, wish, swimming: none, walking: none, will_separate: none }

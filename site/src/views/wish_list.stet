@@ -10,7 +10,7 @@ pub view WishList(shown: Suggestion) {
   <section class="panel wish-list">
     <h2>"Who gets their wish"</h2>
     <ul>
-      for person in day.trip.party.filter(it => it.has_wish()) {
+      for person in day.trip.ashore.filter(it => it.has_wish()) {
         wish = person.wish else continue
         tour = day.plan.tour_granting_wish(person)
         <li class="wish-{wish.name}" class.missed={tour is none}>

@@ -74,7 +74,7 @@ test "the budget isn't blamed for a wish that would leave someone alone against 
 test "a fourth wish doesn't fit in with three groups and no lunch" {
   tab = open_tab("/")
   introduce(tab, [("Ann", 40), ("Bob", 42), ("Cy", 44), ("Di", 46)])
-  give_hours(tab, aboard: "13:30", island: same_time)
+  give_hours(tab, all_aboard: "13:30", island: same_time)
   _ = make_wishes(tab, ["Ann: Snorkeling", "Bob: Tasting", "Cy: Beach", "Di: History"])
   expect headline(tab) == "Split up, and meet back at the pier."
   expect outcome(tab) == "3 of 4 for $223"
