@@ -123,7 +123,7 @@ Celeste gives the first of these reasons that applies, hoping for the best from 
 
 ## What is proved, and what is only tested
 
-The planner only proposes a day. A small checker, [rules.stet](site/src/model/rules.stet), then checks it on every call, and a day that failed would be an error and never be shown. It's proved that any day that passes keeps the six rules that must always hold, and is billed correctly. It's also proved that the notes record answers faithfully, and that Celeste's questions and offers each rest on a checked day. That she finds the *best* day is only tested, against a search of every possible day. The forms, the saving and all that the page draws are only tested too.
+The planner only proposes a day. A small checker, [rules.stet](site/src/model/rules.stet), then checks it on every call, and a day that failed would be an error and never be shown. It's proved that any day that passes keeps the six rules that must always hold, and is billed correctly. It's also proved that the notes record answers faithfully, and that each offer, and each question about a skill or separating, rests on a checked day. That she finds the *best* day is only tested, against a search of every possible day. The forms, the saving and all that the page draws are only tested too.
 
 ### The limits of the proofs
 
@@ -134,51 +134,27 @@ The planner only proposes a day. A small checker, [rules.stet](site/src/model/ru
 
 ### Proved
 
-**Any day that passes the check** ([promises.stet](site/src/model/promises.stet)) keeps the six rules, and these too.
+A *hoped-for day* is one that would pass the check if the open questions about swimming, walking and separating were answered well. It overrules no answer that has been given.
 
-- A group lists only people who go ashore, and none twice. Nobody is both aboard and ashore. There are at most three groups at a time, and in a split each has a tour.
-- No child is at the rum distillery. Nobody snorkels or goes tubing unless they've said that they swim, and nobody is sent on a walk or a climb unless they've said that they can manage it.
-- Every booking is a real departure of a tour that wasn't skipped. The day doesn't start before the party can go ashore, and the last meeting at the pier keeps the margin.
-- Any lunch is at one of the restaurants, at one of its times, and no tour or ride runs into it. A split has lunch if any lunch fits, with the rides and the margin. Whether one fits is proved in [timetable.stet](site/src/model/timetable.stet).
-- The bill counts every tour, van and lunch at the prices above.
-
-**The party's list** ([guest_list.stet](site/src/model/guest_list.stet)), if it's accepted, has every name that was typed, once, with the age that was typed beside it. It has an adult, and at most 10 people.
-
-**The notes** ([notes.stet](site/src/model/notes.stet)) keep these rules for answers that were sent.
-
-- An answer goes to the person and the topic that it was given for, and changes nothing else.
-- A new person starts with no answers, no approvals and no tick. Everyone else keeps their answers, with the two exceptions under "The party".
-- Ticks are accepted just when an adult goes ashore and, if anyone is ticked, an adult stays aboard. Ticking and unticking restores the very same notes.
-- A change to the party keeps the remaining ticks, or clears them all if they'd be refused. It reports just those who are still in the party and have lost one.
-
-**The interview** ([interview.stet](site/src/model/interview.stet)) keeps the next rules. A *hoped-for day* is one that would pass the check if the open questions about swimming, walking and separating were answered well. It overrules no answer that has been given.
-
-- Celeste asks who may look after the children in just the two cases above, and does nothing else while she asks.
-- Once the party, the children's adults and the hours are known, she asks for wishes just when someone ashore who could be offered one hasn't answered. The wishes on offer are just those that the rule above gives.
-- She asks about swimming or walking only for a tour that needs it, in a hoped-for day within the budget. She asks just those who'd be on it and haven't answered. If that day is a split, everyone ashore has already answered about separating.
-- She asks who would separate only if someone ashore hasn't answered, and a hoped-for day within the budget grants more wishes than a checked day together.
-- The recommended day is for exactly those ashore, with the hours, skips and budget in the notes, so whoever is ticked is in no group and isn't counted for lunch or wishes. A wish counts as granted just when that person is on a tour of that kind.
-- A split is recommended only if everyone ashore has answered about separating, and it grants more wishes than the day together beside it.
-- Behind each offer is a day that costs just the amount that she names. To spend more, it's a hoped-for day over the budget that grants more wishes than the recommended day. For the other two offers, it passes the check on the answers already given. To spend less, it's also cheaper than the recommended day, and grants at least as many wishes, and at least one.
-
-**The reasons** ([reasons.stet](site/src/model/reasons.stet), with the interview) are true in these ways.
-
-- She gives limits, hours or skips as the reason just when they leave no tour for the wish.
-- She says that no adult can go just when a tour is left for a child's wish, and each of the child's approved adults ashore is known to fail a limit of every such tour.
-- She blames the budget only while she offers to spend more, and has a hoped-for day over the budget that grants this wish, and more wishes than the day that's showing. On "Stay together", that's a day together.
-
-**The itinerary** ([itinerary.stet](site/src/model/itinerary.stet)), from which the schedule and the copied message are written, has the day's groups and tours, with every time right on both clocks. It names just the approved adults in each child's group, and its prices add up to the bill.
+- **A checked day** ([promises.stet](site/src/model/promises.stet)) keeps the six rules, and the rules above on the number of groups, their tours, the time and place of lunch, a split's lunch, and the prices. Its groups list only people who go ashore, once each. Its bookings are real departures that weren't skipped, and nothing starts before the party can go ashore or runs into lunch. No child is at the rum distillery, and nobody is sent snorkeling, tubing, walking or climbing without having said that they can.
+- **An accepted list of names** ([guest_list.stet](site/src/model/guest_list.stet)) has each name once, with the age typed beside it. It has an adult, and at most 10 people.
+- **The notes** ([notes.stet](site/src/model/notes.stet)) put an answer with its own person and topic, and change nothing else. They keep the rules above on which answers and ticks outlast a change to the party, which ticks are refused, and whom to name as sent ashore. Ticking and unticking restores the very same notes.
+- **The questions** ([interview.stet](site/src/model/interview.stet)) about the children's adults and about wishes come just when the rules say, and the wishes on offer are the right ones. A question about a skill goes to just those who haven't answered and would be on a tour that needs it, in a hoped-for day within the budget. If that day is a split, separating was asked first. Separating is asked only if someone hasn't answered, and a hoped-for day within the budget grants more than a checked day together.
+- **The recommended day** is for exactly those ashore, with the hours, skips and budget in the notes. A wish counts just when its person is on a tour of that kind. A split grants more than the day together beside it, and everyone ashore has answered about separating.
+- **Each offer** has a day behind it that costs just that amount. To spend more, it's a hoped-for day over the budget that grants more wishes. For the other two offers, it passes the check on the answers already given. To spend less, it's also cheaper, and grants at least as many wishes, and at least one.
+- **The reasons** ([reasons.stet](site/src/model/reasons.stet)) numbered 1 and 2 are given just when they apply. The budget is blamed only beside an offer to spend more, and with a hoped-for day that bears out reason 3.
+- **The itinerary** ([itinerary.stet](site/src/model/itinerary.stet)), from which the schedule and the copied message are written, has the day's groups and tours, with their times right on both clocks. It names just the approved adults in each child's group, and its prices add up to the bill.
 
 ### Only tested
 
 Most of these are tried on generated parties, and the rest by examples.
 
-- **The best day.** The planner is compared with [an exhaustive search](site/src/model/exhaustive.tests) for parties of one to ten, with and without a budget. No day may have more wishes, or as many with fewer groups, with lunch or with a tour, and "nothing fits" must be true. The two share only the tables of tours and places. The leanings among equally good days, the travel times, the day of someone alone, and a day's staying put on a lower budget are tested too.
-- **The interview.** Tests check that the planner's days pass the check, that the interview ends, and that asking so little loses no wishes, for parties of up to six. They check that those ashore hear what they would if the others were removed, for up to eight.
-- **The offers.** The same search checks that each offer is made when it should be, and for the least amount, for parties of up to six. Taking the offer to spend less has to keep her promise, however the later questions are answered. A double click has to take one offer.
-- **The reasons.** The search checks each missed wish's reason for parties of up to seven, and whose wishes money could buy for up to ten. Which of limits, hours or skips she names, and what she says about a missing lunch, are only tested.
-- **The forms.** Tests check that a good list of names is accepted and a repeated name refused, that each form offers the right choices and passes on what was entered, and that the budget's field is read correctly. Nothing is proved about a form that hasn't been sent, so keeping and dropping those is only tested.
-- **The page.** The schedule, the copied message and the figures are read back and compared with the checked day, for parties of up to ten. After each event in a page test, the day that's shown has to be for the current notes, and an empty desk may keep nothing that the last party chose. Saving, reloads, other tabs, the notice about who is sent ashore, the printout, the map, the timeline and all wording are only tested.
+- **The best day** is compared with [an exhaustive search](site/src/model/exhaustive.tests), for parties of one to ten, with and without a budget. No day may have more wishes, or as many with fewer groups, with lunch or with a tour, and "nothing fits" must be true. Other tests cover the leanings among equally good days, the travel times, the day of someone alone, and a day's staying as it is on a lower budget.
+- **The interview** has to end, propose only days that pass the check, and lose no wishes by asking so little, for parties of up to six. Those ashore have to hear what they would if the others were removed, for up to eight.
+- **Each offer** has to be made when it should be, for the least amount, for parties of up to six. The offer to spend less has to keep its promise however later questions are answered, and a double click has to take one offer.
+- **The reasons** are compared with the same search for parties of up to seven, which shows that the budget is blamed whenever it should be. Which of limits, hours or skips she names, and what she says about a missing lunch, are only tested too.
+- **The forms** have to accept good input, refuse a repeated name or a bad budget, offer the right choices, pass on what was entered, and keep or drop their unsent picks by the rules.
+- **The page's** schedule, message and figures are read back and compared with the checked day, for parties of up to ten. After each event, the day that's shown has to be for the current notes, and an empty desk may keep nothing that the last party chose. Saving, reloads, other tabs, the notice about who is sent ashore, the printout, the map, the timeline and all wording are only tested.
 
 ## The code
 
